@@ -1,0 +1,238 @@
+// Tidies an address, so that the ways in which agents write the same one compare equal.
+import text_search
+import unicode
+
+pub data Address {
+  house: Text? = none,
+  street: Text,
+  apartment: Text? = none,
+  // The words after the street, apart from postcodes.
+  town: List<Text> = [],
+}
+
+// One address was given two different apartment numbers.
+pub data TwoApartments { first: Text, second: Text }
+
+// Words are shortened and not spelled out, since "St" may be a street or a saint.
+table short_form(word: Str) -> Str {
+  "street" or "saint" or "str" => "st"
+  "avenue" or "av"             => "ave"
+  "road"                       => "rd"
+  "lane"                       => "ln"
+  "drive"                      => "dr"
+  "boulevard"                  => "blvd"
+  "court"                      => "ct"
+  "place"                      => "pl"
+  "square"                     => "sq"
+  "terrace"                    => "ter"
+  "crescent"                   => "cres"
+  "gardens"                    => "gdns"
+  "highway"                    => "hwy"
+  "parkway"                    => "pkwy"
+  "mount"                      => "mt"
+  "north"                      => "n"
+  "south"                      => "s"
+  "east"                       => "e"
+  "west"                       => "w"
+  "northeast"                  => "ne"
+  "northwest"                  => "nw"
+  "southeast"                  => "se"
+  "southwest"                  => "sw"
+  "first"                      => "1st"
+  "second"                     => "2nd"
+  "third"                      => "3rd"
+  "fourth"                     => "4th"
+  "fifth"                      => "5th"
+  "sixth"                      => "6th"
+  "seventh"                    => "7th"
+  "eighth"                     => "8th"
+  "ninth"                      => "9th"
+  "tenth"                      => "10th"
+  else                         => word
+}
+
+fn is_street_kind(word: Str) -> Bool {
+  word is "st" | "ave" | "rd" | "ln" | "dr" | "blvd" | "ct" | "pl" | "sq" | "ter" | "cres" | "gdns"
+    | "hwy" | "pkwy" | "way" | "close" | "row" | "walk"
+}
+
+fn is_direction(word: Str) -> Bool { word is "n" | "s" | "e" | "w" | "ne" | "nw" | "se" | "sw" }
+
+fn is_apartment_marker(word: Str) -> Bool {
+  word is "apartment" | "apt" | "flat" | "unit" | "suite" | "ste" | "#"
+}
+
+fn is_number_marker(word: Str) -> Bool { word is "no" | "nr" | "number" | "#" }
+
+fn has_digit(word: Str) -> Bool { word.bytes.any(byte => byte.is_digit()) }
+
+fn is_single_letter(word: Str) -> Bool { word.size == 1 and word[0].is_letter() }
+
+// "12" and "12b" are numbers, but "12th" is a street's name.
+fn is_number(word: Str) -> Bool {
+  (word.get(0) is some(first) and first.is_digit())
+    and not ["st", "nd", "rd", "th"].any(ending => word.ends_with(ending))
+}
+
+// Splits text into words in lower case and without accents. A # is a word of its own, and a hyphen
+// or a slash stays inside a number, as in "12-14" and "4/12".
+pub fn words(text: Str) -> List<Text> {
+  var found = List<Text>(), word = ""
+  for char in text_search.fold(text).chars {
+    if unicode.is_letter(char) or unicode.is_digit(char) or (char is '-' | '/' and is_code(word)) {
+      word.push_char(char)
+    } else if char is not '\'' | '’' {
+      if not word.is_empty() { found.push(replace(edit word, "")) }
+      if char == '#' { found.push("#") }
+    }
+  }
+
+  if not word.is_empty() { found.push(word) }
+  found
+}
+
+// Whether a word could be an apartment's number, such as "4", "4b" or "c".
+fn is_code(word: Str) -> Bool { has_digit(word) or is_single_letter(word) }
+
+// Spells a number one way, so that "04-B" and "4 b" are both "4b". "1-12" and "11-2" still differ.
+fn tidy_number(parts: [Text]) -> Text {
+  var number = ""
+  for part in parts {
+    for piece in part.split_in(ascii_set("-/")) {
+      var rest = piece
+      while rest.size > 1 and rest[0] == '0' and rest[1].is_digit() { rest = rest[1..] }
+      if is_number(rest) and (number.bytes.last() is some(last) and last.is_digit()) {
+        number.push('-')
+      }
+
+      number.add(rest)
+    }
+  }
+
+  number
+}
+
+// Tidies a cell that holds only an apartment number, such as "Apt. 4-B". It's none if that's blank.
+fn apartment_number(text: Str) -> Text? {
+  parts = words(text).filter(word => not is_apartment_marker(word) and not is_number_marker(word))
+  if parts.is_empty() { none } else { tidy_number(parts) }
+}
+
+fn Address.set_apartment(edit self, take number: Text) {
+  if @apartment is some(first) and first != number { fail TwoApartments { first, second: number } }
+  @apartment = number
+}
+
+// Finds words such as "apt 4 b". Returns where they start and end, and the number.
+fn find_apartment(line: [Text]) -> (Size, Size, Text)? {
+  for start, word in line {
+    if not is_apartment_marker(word) { continue }
+    at = if line.get(start + 1) is some(next) and is_number_marker(next) {
+      start + 2
+    } else {
+      start + 1
+    }
+
+    number = line.get(at) else continue
+
+    // "Flat Rock Road" has no apartment, but "Unit PH" does.
+    is_last = at == line.size - 1
+    if not is_code(number) and (not is_last or is_street_kind(short_form(number))) { continue }
+    has_letter = at == line.size - 2 and is_single_letter(line[at + 1])
+    end = if has_letter { at + 2 } else { at + 1 }
+    return (start, end, tidy_number(line[at..end]))
+  }
+
+  none
+}
+
+// Returns the address's parts between commas, after moving a marked apartment number into
+// `address`.
+fn lines_without_apartment(text: Str, edit address: Address) -> List<List<Text>> {
+  var lines = List<List<Text>>()
+  for part in text.split_in(ascii_set(",;\n")) {
+    var line = words(part)
+    while find_apartment(line) is some((start, end, number)) {
+      address.set_apartment(number)
+      line.remove_range(start, end)
+    }
+
+    line.retain(word => not is_number_marker(word))
+    if not line.is_empty() { lines.push(line.map(word => Text(short_form(word)))) }
+  }
+
+  // The comma in "12, Maple Street" doesn't end anything.
+  if lines.size >= 2 and lines[0].size == 1 and is_number(lines[0][0]) {
+    house = lines.remove(0)
+    lines[0].insert(0, house[0])
+  }
+
+  lines
+}
+
+// The street's name ends at a word such as "road", or else at a number, as in "Kastanienallee 12".
+fn street_end(line: [Text]) -> Size {
+  if line.find_last_where(word => is_street_kind(word)) is some(at) and at > 0 {
+    return if line.get(at + 1) is some(next) and is_direction(next) { at + 2 } else { at + 1 }
+  }
+
+  line.find_where(word => is_number(word)) else line.size
+}
+
+// Longer numbers are postcodes.
+fn is_short_number(word: Str) -> Bool { is_number(word) and word.size <= 4 }
+
+// A building's name or a floor may come before the street.
+fn street_line(lines: [List<Text>]) -> Size {
+  lines.find_where(line => is_number(line[0]) and line.any(word => is_street_kind(word)))
+    else lines.find_where(line => line.any(word => is_short_number(word)))
+    else lines.find_where(line => line.any(word => is_street_kind(word)))
+    else 0
+}
+
+// Reads an apartment number that has no "apt" before it, such as "4", "4 b" or "b2".
+fn unmarked_apartment(after_street: [Text]) -> Text? {
+  word = try after_street.first()
+  if not is_short_number(word) and not (word[0].is_letter() and is_short_number(word[1..])) {
+    return none
+  }
+
+  has_letter = after_street.get(1) is some(next) and is_single_letter(next)
+  tidy_number(after_street[..if has_letter { 2 } else { 1 }])
+}
+
+// `apartment` is a number that was given apart from the address, and may be blank.
+pub fn tidy(text: Str, apartment: Str = "") -> Address {
+  var address = Address { street: "", apartment: apartment_number(apartment) }
+  lines = lines_without_apartment(text, edit address)
+  if lines.is_empty() { return address }
+
+  street_at = street_line(lines)
+  var line = copy lines[street_at]
+  if line.size >= 2 and is_number(line[0]) {
+    number = line.remove(0)
+    (before_slash, after_slash) = number.cut('/')
+    if after_slash is not none { address.set_apartment(tidy_number([before_slash])) }
+    address.house = tidy_number([after_slash else before_slash])
+  }
+
+  var rest = line.split_off(street_end(line))
+  address.street = line.join(" ")
+  for later in lines[street_at + 1..] { rest.extend(later) }
+
+  if address.house is none and (rest.first() is some(word) and is_short_number(word)) {
+    address.house = tidy_number([rest.remove(0)])
+  }
+
+  // An unmarked number may be a postal district, so it never contradicts a marked one.
+  if address.apartment is none { address.apartment = unmarked_apartment(rest) }
+  address.town = rest.filter(word => not is_code(word) and word != "floor")
+  address
+}
+
+// Agents give more or less of the town, as in "Camden, London" and "London NW1".
+pub fn Address.may_share_town(self, other: Address) -> Bool {
+  mine = @town.first() else return true
+  theirs = other.town.first() else return true
+  other.town.has(mine) or @town.has(theirs)
+}

@@ -1,0 +1,70 @@
+fn on_maple(apartment: Text?) -> Address { Address { house: "12", street: "maple st", apartment } }
+
+test "spelling, case and punctuation don't matter" {
+  written =
+    each("12 Maple Street", "12 MAPLE ST.", " 12,  Máple St", "No. 12 Maple Str", "Maple Street 12")
+  expect tidy(written) == on_maple(none)
+}
+
+test "an apartment number is found wherever it's written" {
+  written = each(
+    "12 Maple St Apt 4B",
+    "12 Maple St, apartment no. 4-b",
+    "Flat 4B, 12 Maple Street",
+    "Flat 4B 12 Maple Street",
+    "12 Maple St #04B",
+    "12 Maple St, Unit #4 B",
+    "12 Maple St 4B",
+    "12 Maple St, 4B",
+    "12 Maple St, 4 B",
+    "2nd floor, 12 Maple St #4B",
+    "4B/12 Maple St",
+    "Flat 4B, Rose Court, 12 Maple St",
+  )
+  expect tidy(written) == on_maple("4b")
+}
+
+test "an apartment may start with a letter" {
+  expect tidy("12 Maple St, Unit C") == on_maple("c")
+  expect tidy("12 Maple St, Unit PH") == on_maple("ph")
+  expect tidy("12 Maple St, B2") == on_maple("b2")
+}
+
+test "a street's name isn't taken for a number" {
+  expect tidy("7 Flat Rock Road") == Address { house: "7", street: "flat rock rd" }
+  expect tidy("350 West 42nd Street") == Address { house: "350", street: "w 42nd st" }
+  expect tidy("Fifth Avenue") == tidy("5th Ave") and tidy("5th Ave").house is none
+  expect tidy("3 Saint John's Road") == tidy("3 St. Johns Rd")
+}
+
+test "the town is apart from the street, with or without a comma" {
+  expected = Address { ..on_maple(none), town: ["springfield", "il"] }
+  expect tidy(each("12 Maple St, Springfield, IL 62701", "12 Maple St Springfield IL")) == expected
+  expect tidy("Kastanienallee 12, 10435 Berlin")
+    == Address { house: "12", street: "kastanienallee", town: ["berlin"] }
+}
+
+test "towns agree if one is left out, or is part of the other" {
+  expect tidy("1 High St, Camden, London").may_share_town(tidy("1 High St, London NW1"))
+  expect tidy("1 High St, London").may_share_town(tidy("1 High St"))
+  expect not tidy("1 High St, Peoria, IL").may_share_town(tidy("1 High St, Chicago, IL"))
+}
+
+test "an address can't have two apartment numbers" {
+  expect tidy("Flat 3, 12 Maple St #4") fails TwoApartments { first: "3", second: "4" }
+  expect tidy("12 Maple St #4", apartment: "3") fails TwoApartments { first: "3", second: "4" }
+  expect tidy("12 Maple St, N7", apartment: "3") == on_maple("3")
+}
+
+test "an apartment's cell is tidied without making different numbers equal" {
+  expect apartment_number(each("4B", "Apt. 4-b", "#04 B")) == "4b"
+  expect apartment_number(each("", " ", "-")) is none
+  expect apartment_number("1-12") != apartment_number("11-2")
+  expect apartment_number("10") == "10" and apartment_number("0") == "0"
+}
+
+const pieces = ["12", "4/", "B", " ", ",", "#", "-", "Flat ", "No ", "St ", "N ", "Elm ", "é", "0"]
+
+test "any text can be tidied" (picks: List<u8>, noise: Text) {
+  _ = tidy(picks.map(pick => pieces[pick % pieces.size]).join("") + noise) catch TwoApartments(_) {}
+}
