@@ -1,0 +1,176 @@
+// Reads the CSV file of listings. Each row says what one agent advertised on one date.
+import csv
+import time
+import unicode
+import ./amounts { Area, Price }
+import ./days { Day }
+
+// A cell that was left blank is empty or none.
+pub data Row {
+  line: Int,
+  day: Day,
+  agent: Text,
+  reference: Text,
+  is_withdrawal: Bool = false,
+  price: Price? = none,
+  address: Text = "",
+  apartment: Text = "",
+  area: Area? = none,
+  bedrooms: Size? = none,
+  description: Text = "",
+}
+
+// A row that wasn't used, and why.
+pub data Skipped { line: Int, reason: Text }
+
+pub data Sheet { rows: List<Row> = [], skipped: List<Skipped> = [] }
+
+// Without its header, none of the file can be read.
+pub data BadHeader { reason: Text }
+
+data BadRow { reason: Text }
+
+table Column  | is_required: Bool | other_names: [Str] {
+  date        | true              | []
+  agent       | true              | []
+  reference   | true              | ["ref", "id"]
+  status      | false             | []
+  price       | true              | []
+  address     | true              | []
+  apartment   | false             | ["apt", "unit", "flat"]
+  area        | false             | []
+  bedrooms    | false             | ["beds"]
+  description | false             | []
+}
+
+type Header { positions: Map<Column, Size>, cell_count: Size }
+
+fn Header.read(cells: [Text]) -> Header {
+  var positions = Map<Column, Size>()
+  for position, cell in cells {
+    name = cell.trim().lower_ascii()
+    column = Column.all.first_where(known => known.name == name or known.other_names.has(name))
+      else continue
+    if positions.has(column) {
+      fail BadHeader { reason: "two columns give the {column.name}" }
+    }
+
+    positions[column] = position
+  }
+
+  for column in Column.all {
+    if column.is_required and not positions.has(column) {
+      fail BadHeader { reason: "the first row names no {column.name} column" }
+    }
+  }
+
+  Header { positions, cell_count: cells.size }
+}
+
+fn Header.cell(self, cells: [Text], column: Column) -> Str {
+  unicode.trim(cells[@positions.get(column) else return ""])
+}
+
+fn Header.required_cell(self, cells: [Text], column: Column) -> Str {
+  cell = @cell(cells, column)
+  if cell.is_empty() { fail BadRow { reason: "the {column.name} is blank" } }
+  cell
+}
+
+// Returns none for a blank cell, and fails for one that `parse` refuses.
+fn parse_cell<T: Owned>(cell: Str, expected: Str, parse: fn(Str) -> T?) -> T? {
+  if cell.is_empty() { return none }
+  some(parse(cell) else fail BadRow { reason: "\"{cell}\" isn't {expected}" })
+}
+
+table means_withdrawn(status: Str) -> Bool? {
+  "listed" or "active"                       => false
+  "withdrawn" or "sold" or "let" or "rented" => true
+  else                                       => none
+}
+
+fn read_bedrooms(text: Str) -> Size? {
+  if text.lower_ascii() == "studio" { 0 } else { Size.of(try text.parse_digits(10)) }
+}
+
+fn Header.read_row(self, cells: [Text], line: Int) -> Row {
+  if cells.size != @cell_count {
+    fail BadRow { reason: "it has {cells.size.with_noun("cell", "cells")}, and not {@cell_count}" }
+  }
+
+  written_date = @required_cell(cells, :date)
+  date = time.Date.parse(written_date)
+    else fail BadRow { reason: "\"{written_date}\" isn't a date such as 2026-12-31" }
+  is_withdrawal = parse_cell(
+    @cell(cells, :status),
+    "a status such as listed or withdrawn",
+    text => { means_withdrawn(text.lower_ascii()) },
+  )
+
+  Row {
+    line,
+    day: date.day_number(),
+    agent: @required_cell(cells, :agent),
+    reference: @required_cell(cells, :reference),
+    is_withdrawal: is_withdrawal == true,
+    price: parse_cell(@cell(cells, :price), "a price", amounts.read_price),
+    address: @cell(cells, :address),
+    apartment: @cell(cells, :apartment),
+    area: parse_cell(@cell(cells, :area), "a floor area", amounts.read_area),
+    bedrooms: parse_cell(@cell(cells, :bedrooms), "a number of bedrooms", read_bedrooms),
+    description: @cell(cells, :description),
+  }
+}
+
+// Passes on each row's line number and cells, or what's wrong with it. A quote that's never closed
+// costs only its own line.
+fn each_record<E>(contents: [u8], handle: fn(Int, [Text], csv.ErrorKind?) fails E) {
+  first_line = contents.cut('\n').0
+  var reader = csv.line_reader(csv.guess_separator(first_line.utf8_lossy())), rest = contents
+  (reader.reread_after_error, reader.max_row_bytes) = (true, contents.size)
+  loop {
+    step = if reader.reread_next() is some(again) {
+      again
+    } else if not rest.is_empty() {
+      end = if rest.find('\n') is some(at) { at + 1 } else { rest.size }
+      line = rest[..end]
+      rest = rest[end..]
+      reader.add_line(line)
+    } else if reader.is_mid_row() {
+      reader.end()
+    } else {
+      return
+    }
+
+    match step {
+      :row => handle(reader.line, reader.row, none)
+      :invalid(fault) => handle(reader.line, [], fault)
+      :need_input => {}
+    }
+  }
+}
+
+// A row that can't be read is set aside, so that one agent's mistake doesn't hide the other homes.
+pub fn read(contents: [u8]) -> Sheet {
+  var sheet = Sheet {}, header: Header? = none
+  each_record(contents, (line, cells, fault) => {
+    if fault is some(kind) {
+      if header is none {
+        fail BadHeader { reason: "in the first row, {kind.message()}" }
+      }
+
+      sheet.skipped.push(Skipped { line, reason: "{kind.message()}" })
+    } else if cells.all(cell => cell.is_blank()) {
+      // Spreadsheets write an empty row as a line of commas.
+    } else if header is some(columns) {
+      sheet.rows.push(columns.read_row(cells, line)) catch BadRow(bad) {
+        sheet.skipped.push(Skipped { line, reason: bad.reason })
+      }
+    } else {
+      header = Header.read(cells)
+    }
+  })
+
+  if header is none { fail BadHeader { reason: "it has no row of column names" } }
+  sheet
+}

@@ -1,0 +1,72 @@
+const header = "date,agent,reference,status,price,address,apartment,area,bedrooms,description\n"
+const good_row = "1970-01-11,Acme,A1,,300000,12 Maple St,,,,\n"
+
+test "every column is read" {
+  text = header
+    + "1970-01-11, Acme ,A1,Sold,\"$300,000\",\"12 Maple St, Ely\",4B,72,studio,\"Two\nlines\""
+  expected = Row {
+    line: 2,
+    day: 10,
+    agent: "Acme",
+    reference: "A1",
+    is_withdrawal: true,
+    price: 300_000,
+    address: "12 Maple St, Ely",
+    apartment: "4B",
+    area: Area { written: "72", square_meters: 72.0 },
+    bedrooms: 0,
+    description: "Two\nlines",
+  }
+
+  expect read(text) == Sheet { rows: [expected] }
+}
+
+test "a spreadsheet's export is read, with its columns in any order" {
+  text =
+    "\u{feff}Price;URL;Unit;Address;Ref;Agent;Date\r\n;;;;;;\r\n9;x;3;Elm Rd;7;Bo;1970-01-01\r\n"
+  expected = Row {
+    line: 3,
+    day: 0,
+    agent: "Bo",
+    reference: "7",
+    price: 9,
+    address: "Elm Rd",
+    apartment: "3",
+  }
+
+  expect read(text) == Sheet { rows: [expected] }
+}
+
+test "a bad row is set aside with its reason, and the next is still read" {
+  (row, reason) = each(
+    ("1970-02-30,Acme,A2,,1,Elm Rd,,,,", `"1970-02-30" isn't a date such as 2026-12-31`),
+    ("1970-01-01,,A2,,1,Elm Rd,,,,", "the agent is blank"),
+    ("1970-01-01,Acme,,,1,Elm Rd,,,,", "the reference is blank"),
+    ("1970-01-01,Acme,A2,gone,1,Elm Rd,,,,", `"gone" isn't a status such as listed or withdrawn`),
+    ("1970-01-01,Acme,A2,,POA,Elm Rd,,,,", `"POA" isn't a price`),
+    ("1970-01-01,Acme,A2,,1,Elm Rd,,big,,", `"big" isn't a floor area`),
+    ("1970-01-01,Acme,A2,,1,Elm Rd,,,-1,", `"-1" isn't a number of bedrooms`),
+    ("1970-01-01,Acme,A2,,300,000,Elm Rd,,,,", "it has 11 cells, and not 10"),
+  )
+  sheet = read("{header}{row}\n{good_row}")
+  expect sheet.skipped == [Skipped { line: 2, reason }] and sheet.rows.map(kept => kept.line) == [3]
+}
+
+test "an open quote or a byte that isn't UTF-8 costs only its own line" {
+  damaged =
+    each(concat(["1970-01-01,Acme,A2,,1,Elm Rd,,,,\"Nice"]), concat([good_row.trim(), [0xe9]]))
+  sheet = read(concat([header, damaged, "\n", good_row, good_row]))
+  expect sheet.skipped.map(row => row.line) == [2] and sheet.rows.map(row => row.line) == [3, 4]
+}
+
+test "a file needs a header with the main columns, once each" {
+  expect read("") fails BadHeader { reason: "it has no row of column names" }
+  expect read(good_row) fails BadHeader { reason: "the first row names no date column" }
+  expect read("unit,{header}") fails BadHeader { reason: "two columns give the apartment" }
+  expect read("\"{header}") fails BadHeader { .. }
+}
+
+test "whatever comes before it, a good row is read" (noise: List<u8>) {
+  sheet = read(concat([header, noise, "\n", good_row]))
+  expect sheet.rows.last()?.reference == "A1"
+}
