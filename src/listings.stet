@@ -1,0 +1,126 @@
+// Follows each agent's advert through the rows that mention it.
+import json { Json }
+import time
+import unicode
+import ./address { Address }
+import ./amounts { Area, Price }
+import ./days { Day, Span }
+import ./rows { Row, Sheet, Skipped }
+
+// The user's choices are saved under this, so it doesn't depend on a listing's place in the file.
+pub data ListingId is Json { agent: Text, reference: Text }
+
+// What the agent asks from this day on. It's none if the listing was withdrawn.
+pub data Asking { day: Day, price: Price? }
+
+// The details are the latest that were stated.
+pub data Listing {
+  id: ListingId,
+  // The agent and the reference, as they were first written.
+  name: Text,
+  written_address: Text = "",
+  address: Address = Address { street: "" },
+  area: Area? = none,
+  bedrooms: Size? = none,
+  description: Text = "",
+  // In order of date. Each differs from the one before, and the first is a price.
+  askings: List<Asking> = [],
+}
+
+pub data Market { listings: List<Listing> = [], skipped: List<Skipped> = [] }
+
+data Unusable { reason: Text }
+
+pub fn Listing.current_price(self) -> Price? { (try @askings.last()).price }
+
+fn Listing.last_price(self) -> Price? {
+  (try @askings.last_where(asking => asking.price is not none)).price
+}
+
+pub fn Listing.spans(self, today: Day) -> List<Span> {
+  var found = List<Span>()
+  for at, asking in @askings {
+    until = @askings.get(at + 1)?.day else today
+    if asking.price is not none { found.push(Span { from: asking.day, until }) }
+  }
+
+  found
+}
+
+// A row with another number is about another home, and mustn't inherit this one's history.
+fn keep_number(kind: Str, earlier: Text?, later: Text?) -> Text? {
+  if earlier is some(before) and later is some(now) and before != now {
+    fail Unusable { reason: "this reference is for {kind} {before}, and not {now}" }
+  }
+
+  later else earlier
+}
+
+// Changes nothing if it fails.
+fn Listing.update_address(edit self, row: Row) {
+  written = if row.address.is_empty() { @written_address } else { row.address }
+  if written == @written_address and row.apartment.is_empty() and not written.is_empty() { return }
+
+  tidied = address.tidy(written, row.apartment) catch two {
+    fail Unusable { reason: "it gives two apartment numbers, {two.first} and {two.second}" }
+  }
+
+  if tidied.street.is_empty() { fail Unusable { reason: "a listing needs a street address" } }
+  apartment = keep_number("apartment", @address.apartment, tidied.apartment)
+  house = keep_number("house number", @address.house, tidied.house)
+  @address = Address { ..tidied, house, apartment }
+  @written_address = written
+}
+
+// Changes nothing if it fails.
+fn Listing.update(edit self, row: Row) {
+  if row.is_withdrawal and @askings.is_empty() {
+    fail Unusable { reason: "it withdraws a listing that no earlier row has" }
+  }
+
+  price: Price? = if row.is_withdrawal {
+    none
+  } else {
+    some(row.price else @last_price() else fail Unusable { reason: "a listing needs a price" })
+  }
+
+  @update_address(row)
+  if price != @current_price() { @askings.push(Asking { day: row.day, price }) }
+  if row.area is not none { @area = row.area }
+  if row.bedrooms is not none { @bedrooms = row.bedrooms }
+  if not row.description.is_empty() { @description = row.description }
+}
+
+fn id_of(row: Row) -> ListingId {
+  ListingId {
+    agent: unicode.words(unicode.lower(row.agent)).join(" "),
+    reference: unicode.lower(row.reference),
+  }
+}
+
+fn add_row(edit known: Map<ListingId, Listing>, row: Row, today: Day) {
+  if row.day > today {
+    fail Unusable { reason: "its date, {time.Date.from_day_number(row.day)}, hasn't come yet" }
+  }
+
+  id = id_of(row)
+  if edit known.get(id) is some(listing) { return listing.update(row) }
+  var listing = Listing { id, name: "{row.agent} {row.reference}" }
+  listing.update(row)
+  known[id] = listing
+}
+
+// Rows count in order of date, and in the file's order within a day.
+pub fn follow(take sheet: Sheet, today: Day) -> Market {
+  var dated = take sheet.rows, skipped = take sheet.skipped
+  dated.sort_by_int(row => row.day)
+  var known = Map<ListingId, Listing>()
+  for row in dated {
+    add_row(edit known, row, today) catch unusable {
+      skipped.push(Skipped { line: row.line, reason: unusable.reason })
+    }
+  }
+
+  skipped.sort_by_int(row => row.line)
+  Market { listings: known.values(), skipped }
+}

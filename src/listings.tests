@@ -1,0 +1,47 @@
+import ./samples { day, market_of, today }
+
+const first_row = "2026-01-01,Acme,A1,,300,12 Maple St,4,72,2,Sunny"
+
+test "later rows need only say what changed, and may come in any order" {
+  market = market_of([
+    "2026-03-01,Acme,A1,withdrawn,123",
+    first_row,
+    "2026-02-01,ACME,a1,,280",
+    "2026-02-02,Acme,A1,,280,,,74",
+    "2026-12-01,Acme,A1,listed",
+  ])
+  [listing] = market.listings else panic("there should be one listing")
+  expect market.skipped.is_empty() and listing.name == "Acme A1"
+  expect listing.address.apartment == "4" and listing.area?.written == "74"
+  expect listing.bedrooms == 2 and listing.description == "Sunny"
+  expect listing.askings == [
+    Asking { day: day("2026-01-01"), price: 300 },
+    Asking { day: day("2026-02-01"), price: 280 },
+    Asking { day: day("2026-03-01"), price: none },
+    Asking { day: day("2026-12-01"), price: 280 },
+  ]
+  expect days.count(listing.spans(today)) == 31 + 28 + 30
+}
+
+test "two agents may use the same reference" {
+  expect market_of([first_row, "2026-01-01,Birch,A1,,5,3 Elm Rd"]).listings.size == 2
+}
+
+test "an apartment number isn't forgotten when a later row leaves it out" {
+  market = market_of([first_row, "2026-01-02,Acme,A1,,,Maple Street"])
+  expect market.listings[0].address == Address { house: "12", street: "maple st", apartment: "4" }
+}
+
+test "a row that can't be used changes nothing, and is reported" {
+  (row, reason) = each(
+    ("2026-01-02,Acme,A1,,250,,5", "this reference is for apartment 4, and not 5"),
+    ("2026-01-02,Acme,A1,,250,14 Maple St", "this reference is for house number 12, and not 14"),
+    ("2026-01-02,Acme,A2,,250,1 Elm Rd #2,3", "it gives two apartment numbers, 3 and 2"),
+    ("2026-01-02,Acme,A2,,,1 Elm Rd", "a listing needs a price"),
+    ("2026-01-02,Acme,A2,,250", "a listing needs a street address"),
+    ("2025-01-02,Acme,A1,withdrawn", "it withdraws a listing that no earlier row has"),
+    ("2027-01-01,Acme,A1,,250", "its date, 2027-01-01, hasn't come yet"),
+  )
+  expect market_of([first_row, row])
+    == Market { listings: market_of([first_row]).listings, skipped: [Skipped { line: 3, reason }] }
+}
