@@ -1,0 +1,64 @@
+import ./samples { market_of }
+
+const sunny = "Sunny corner flat with oak floors and a balcony over the park"
+const reworded = "Oak floors throughout. Park views from the balcony. Must be seen"
+const unrelated = "Garden level with a private patio and new boiler"
+
+// Each advert is its address, apartment, area, bedrooms and description.
+fn links_among(adverts: [Text]) -> List<Link> {
+  var lines = List<Text>()
+  for at, advert in adverts { lines.push("2026-01-01,Agent {at},1,,100,{advert}") }
+  market = market_of(lines.map(line => line[..]))
+  expect market.skipped.is_empty()
+  links(market.listings)
+}
+
+fn are_alike(first: Str, second: Str) -> Bool {
+  expect links_among([first, second]) == links_among([second, first])
+  not links_among([first, second]).is_empty()
+}
+
+test "the same apartment is a repeat, however it's described" {
+  expect are_alike("12 Maple St,4,72,2,{sunny}", "12 Maple Street #4,,,,{unrelated}")
+  expect are_alike("12 Maple St,4", "12 Maple St,4")
+}
+
+test "the same apartment at another size needs a like description" {
+  expect are_alike("12 Maple St,4,72,2,{sunny}", "12 Maple St,4,85,3,{reworded}")
+  expect not are_alike("12 Maple St,4,72,2,{sunny}", "12 Maple St,4,85,3,{unrelated}")
+}
+
+test "in one building, the size and the description have to agree" {
+  first = "12 Maple St,4,100,2,{sunny}"
+  expect are_alike(first, "12 Maple St,,{each("95.1", "105", "1076 sq ft")},2,{reworded}")
+  expect not are_alike(first, "12 Maple St,,{each("94.9,2", "105.5,2", "100,3")},{sunny}")
+  expect not are_alike(first, "12 Maple St,,100,2,{unrelated}")
+}
+
+test "a missing description or area asks more of the other" {
+  first = "12 Maple St,,100,2,{sunny}"
+  expect are_alike(first, "12 Maple St,,100") and are_alike(first, "12 Maple St,,,,{sunny}")
+  expect not are_alike(first, "12 Maple St")
+  expect not are_alike(first, "12 Maple St,,,,Oak floors and a balcony. Private patio. New boiler")
+}
+
+test "with no house number, the description has to be nearly the same" {
+  first = "12 Maple St,4,72,2,{sunny}"
+  expect are_alike(first, "Maple Street,,72,2,JUST IN! {sunny}")
+  expect not are_alike(first, "Maple Street,,{each("72,2,{reworded}", "72", ",2,{sunny}")}")
+}
+
+test "another apartment, house, street or town is never a repeat" {
+  other = each("12 Maple St Ely,5", "14 Maple St Ely,4", "12 Maple Ave Ely,4", "12 Maple St Bath,4")
+  expect not are_alike("12 Maple St Ely,4,72,2,{sunny}", "{other},72,2,{sunny}")
+}
+
+test "the surest repeat comes first" {
+  found = links_among([
+    "12 Maple St,3,72,2,{reworded}",
+    "12 Maple St,4,72,2,{sunny}",
+    "12 Maple St,,72,2,{sunny}",
+    "12 Maple St,4",
+  ])
+  expect found.map(link => (link.first, link.second)) == [(1, 3), (1, 2), (0, 2)]
+}
