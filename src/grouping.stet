@@ -1,0 +1,81 @@
+// Gathers listings into homes. It follows the proposed links as far as the rules allow.
+import json { Json }
+import ./likeness { Link }
+import ./listings { Listing, ListingId }
+
+// The user has said that these two are different homes.
+pub data Separation is Json { first: ListingId, second: ListingId }
+
+pub spec fn apartments_differ(one: Listing, other: Listing) -> Bool {
+  one.address.apartment is some(mine) and other.address.apartment is some(theirs) and mine != theirs
+}
+
+pub spec fn were_separated(one: Listing, other: Listing, separations: [Separation]) -> Bool {
+  separations.has(Separation { first: one.id, second: other.id })
+    or separations.has(Separation { first: other.id, second: one.id })
+}
+
+spec fn may_share_home(one: Listing, other: Listing, separations: [Separation]) -> Bool {
+  not apartments_differ(one, other) and not were_separated(one, other, separations)
+}
+
+pub spec fn is_one_home(all: [Listing], home: [Size], separations: [Separation]) -> Bool {
+  every member in home { member < all.size } and every one in home {
+    every other in home {
+      one == other or may_share_home(all[one], all[other], separations)
+    }
+  }
+}
+
+spec fn times_placed(homes: [List<Size>], listing: Int) -> Int {
+  homes.sum(home => home.count(member => member == listing))
+}
+
+// Looks at every pair, and not just the linked one, so that a third listing can't act as a bridge.
+fn can_join(all: [Listing], ours: [Size], theirs: [Size], separations: [Separation]) -> Bool {
+  claim if result {
+    every one in ours {
+      every other in theirs { may_share_home(all[one], all[other], separations) }
+    }
+  }
+
+  ours.all(one => theirs.all(other => {
+    not likeness.contradict(all[one].address, all[other].address)
+      and not separations.has(Separation { first: all[one].id, second: all[other].id })
+      and not separations.has(Separation { first: all[other].id, second: all[one].id })
+  }))
+}
+
+// Returns the positions of each home's listings. Where two links can't both be followed, the
+// earlier one wins.
+pub fn gather(all: [Listing], links: [Link], separations: [Separation]) -> List<List<Size>> {
+  // No two listings of a home have different apartment numbers, or were separated by the user.
+  claim every home in result { is_one_home(all, home, separations) }
+
+  // Each listing is in exactly one home.
+  claim every at in 0..all.size { times_placed(result, at) == 1 }
+
+  var homes = List.filled_by(all.size, at => List.filled(1, Size(at)))
+  var home_of = List.filled_by(all.size, at => Size(at))
+
+  // Homes only grow, so two that couldn't be joined needn't be compared again.
+  var refused = Set<(Size, Size)>()
+  for link in links {
+    invariant every home in homes { is_one_home(all, home, separations) }
+    invariant every at in 0..all.size { times_placed(homes, at) == 1 }
+
+    kept = min(home_of[link.first], home_of[link.second])
+    emptied = max(home_of[link.first], home_of[link.second])
+    if kept == emptied or refused.has((kept, emptied)) { continue }
+    if not can_join(all, homes[kept], homes[emptied], separations) {
+      refused.add((kept, emptied))
+      continue
+    }
+
+    moved = replace(edit homes[emptied], [])
+    for member in moved { home_of[member] = kept }
+    homes[kept].extend(moved)
+  }
+
+  homes.filter(home => not home.is_empty())
+}
