@@ -37,6 +37,15 @@ fn Listing.last_price(self) -> Price? {
   (try @askings.last_where(asking => asking.price is not none)).price
 }
 
+// The address as it was written, with the apartment number if that was given elsewhere.
+pub fn Listing.full_address(self) -> Text {
+  number = @address.apartment else return @written_address
+  as_written = address.tidy(@written_address) catch _ { panic("it was tidied when it was read") }
+  if as_written.apartment == number { return @written_address }
+  (street, rest) = @written_address.cut(',')
+  "{street} #{number.upper_ascii()}{if rest is some(town) { ",{town}" } else { "" }}"
+}
+
 pub fn Listing.spans(self, today: Day) -> List<Span> {
   var found = List<Span>()
   for at, asking in @askings {

@@ -1,6 +1,7 @@
 // Helpers that tests share.
 import time
 import ./days { Day }
+import ./homes { Home }
 import ./listings { Market }
 import ./rows
 
@@ -24,3 +25,5 @@ pub fn file_of(lines: [Str]) -> Text {
 }
 
 pub fn market_of(lines: [Str]) -> Market { listings.follow(rows.read(file_of(lines)), today) }
+
+pub fn homes_of(lines: [Str]) -> List<Home> { homes.of(market_of(lines).listings, [], today) }
