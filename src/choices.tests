@@ -1,0 +1,59 @@
+import ./samples { day, homes_of, market_of, today }
+
+const listed: [Str] = ["2026-01-01,Acme,A1,,250,12 Maple St,4", "2026-02-01,Acme,A1,,300"]
+
+// The home is dismissed on 1 March at 300, and then these rows arrive.
+fn is_hidden_after(later: [Str]) -> Bool {
+  choices = Choices { dismissals: [Dismissal.of(homes_of(listed)[0], day("2026-03-01"))] }
+  [home] = homes_of(listed + later) else panic("there should be one home")
+  not choices.hiding(home).is_empty()
+}
+
+test "a dismissed home stays hidden, though it was once cheaper" { expect is_hidden_after([]) }
+
+test "a new agent at the same price doesn't bring it back" {
+  expect is_hidden_after([
+    "2026-04-01,Acme,A1,withdrawn",
+    "2026-05-01,Birch,B1,,300,12 Maple St #4",
+  ])
+}
+
+test "a rise that's taken back doesn't bring it back" {
+  expect is_hidden_after(["2026-04-01,Acme,A1,,350", "2026-05-01,Acme,A1,,300"])
+}
+
+test "a drop brings it back, from any agent, even if the row is late" {
+  date = each("2026-02-20", "2026-03-01", "2026-04-01")
+  expect not is_hidden_after(["{date},{each("Acme,A1", "Birch,B1")},,299.99,12 Maple St #4"])
+}
+
+test "it stays back if the price goes up again" {
+  expect not is_hidden_after(["2026-03-01,Acme,A1,,280", "2026-03-02,Acme,A1,,300"])
+}
+
+test "a listing that's separated from a dismissed home isn't hidden" {
+  all = market_of(listed + ["2026-02-02,Birch,B1,,400,12 Maple St #4"]).listings
+  choices = Choices { dismissals: [Dismissal.of(homes.of(all, [], today)[0], today)] }
+  apart = homes.of(all, [Separation { first: all[0].id, second: all[1].id }], today)
+  expect apart.map(home => (home.lead().name, choices.hiding(home).size))
+    == [("Birch B1", 0), ("Acme A1", 1)]
+}
+
+test "a change can be undone" {
+  home = homes_of(listed)[0]
+  separation = Separation {
+    first: home.lead().id,
+    second: ListingId { agent: "b", reference: "1" },
+  }
+
+  change = each(Change.dismiss([Dismissal.of(home, today)]), Change.separate(separation))
+  var choices = Choices {}
+  choices.apply(change)
+  expect choices != Choices {} and change.inverse().inverse() == change
+  choices.apply(change.inverse())
+  expect choices == Choices {}
+}
+
+test "choices read back as they were saved" (choices: Choices) {
+  expect Choices.from_json(choices.to_json()) == choices
+}
