@@ -236,3 +236,9 @@ pub fn Address.may_share_town(self, other: Address) -> Bool {
   theirs = other.town.first() else return true
   other.town.has(mine) or @town.has(theirs)
 }
+
+// Whether the address has every word of a place's name, however either is abbreviated.
+pub fn mentions(written: Str, place: Str) -> Bool {
+  found = words(written)
+  words(place).all(wanted => found.any(word => short_form(word) == short_form(wanted)))
+}

@@ -120,11 +120,12 @@ fn add_row(edit known: Map<ListingId, Listing>, row: Row, today: Day) {
 }
 
 // Rows count in order of date, and in the file's order within a day.
-pub fn follow(take sheet: Sheet, today: Day) -> Market {
-  var dated = take sheet.rows, skipped = take sheet.skipped
-  dated.sort_by_int(row => row.day)
+pub fn follow(sheet: Sheet, today: Day) -> Market {
+  var order = List.filled_by(sheet.rows.size, at => Size(at)), skipped = copy sheet.skipped
+  order.sort_by_int(at => sheet.rows[at].day)
   var known = Map<ListingId, Listing>()
-  for row in dated {
+  for at in order {
+    row = sheet.rows[at]
     add_row(edit known, row, today) catch unusable {
       skipped.push(Skipped { line: row.line, reason: unusable.reason })
     }

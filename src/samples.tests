@@ -1,8 +1,11 @@
 // Helpers that tests share.
 import time
+import ./board { Board }
+import ./choices { Choices }
 import ./days { Day }
 import ./homes { Home }
 import ./listings { Market }
+import ./needs { Needs }
 import ./rows
 
 pub const header = "date,agent,reference,status,price,address,apartment,area,bedrooms,description"
@@ -27,3 +30,7 @@ pub fn file_of(lines: [Str]) -> Text {
 pub fn market_of(lines: [Str]) -> Market { listings.follow(rows.read(file_of(lines)), today) }
 
 pub fn homes_of(lines: [Str]) -> List<Home> { homes.of(market_of(lines).listings, [], today) }
+
+pub fn board_of(lines: [Str], wanted: Needs = Needs {}) -> Board {
+  Board(Frozen.of(rows.read(file_of(lines))), wanted, Choices {}, today)
+}

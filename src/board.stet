@@ -1,0 +1,70 @@
+// Sorts the homes onto shelves, and keeps that in step with the file, the date and the choices.
+import ./choices { Choices }
+import ./days { Day }
+import ./homes { Home }
+import ./listings { ListingId, Market }
+import ./needs { Needs }
+import ./rows { Sheet }
+
+pub type Shelf = shortlist | dismissed | unsuitable
+
+// The screen copies its state at every key, so the large parts are frozen.
+pub type Board {
+  pub readonly needs: Needs,
+  pub readonly today: Day,
+  pub readonly choices: Choices,
+  sheet: Frozen<Sheet>,
+  pub readonly market: Frozen<Market>,
+  pub readonly homes: Frozen<List<Home>>,
+  // For each shelf, the positions of its homes.
+  shelves: Frozen<List<List<Size>>>,
+}
+
+fn shelf_for(home: Home, wanted: Needs, chosen: Choices) -> Shelf {
+  if not chosen.hiding(home).is_empty() { return :dismissed }
+  if wanted.are_met_by(home) { :shortlist } else { :unsuitable }
+}
+
+fn shelve(all: [Home], wanted: Needs, chosen: Choices) -> Frozen<List<List<Size>>> {
+  var shelves = List.filled(Shelf.all.size, List<Size>())
+  for at, home in all { shelves[Int(shelf_for(home, wanted, chosen))].push(at) }
+  Frozen.of(shelves)
+}
+
+pub fn Board.new(
+  take sheet: Frozen<Sheet>,
+  take wanted: Needs,
+  take chosen: Choices,
+  today: Day,
+) -> Board {
+  market = Frozen.of(listings.follow(sheet.value, today))
+  all = Frozen.of(homes.of(market.listings, chosen.separations, today))
+  shelves = shelve(all.value, wanted, chosen)
+  Board { needs: wanted, today, choices: chosen, sheet, market, homes: all, shelves }
+}
+
+pub fn Board.set_sheet(edit self, take sheet: Sheet) {
+  self = Board(Frozen.of(sheet), @needs, @choices, @today)
+}
+
+pub fn Board.set_today(edit self, today: Day) { self = Board(@sheet, @needs, @choices, today) }
+
+pub fn Board.set_choices(edit self, take chosen: Choices) {
+  if chosen.separations != @choices.separations {
+    @homes = Frozen.of(homes.of(@market.listings, chosen.separations, @today))
+  }
+
+  @shelves = shelve(@homes.value, @needs, chosen)
+  @choices = chosen
+}
+
+pub fn Board.count(self, shelf: Shelf) -> Size { @shelves.value[Int(shelf)].size }
+
+pub fn Board.home_at(self, shelf: Shelf, row: Size) -> read Home? {
+  @homes.value[try @shelves.value[Int(shelf)].get(row)]
+}
+
+// Finds the row of the home that has this listing, if it's on that shelf.
+pub fn Board.row_of(self, shelf: Shelf, id: ListingId) -> Size? {
+  @shelves.value[Int(shelf)].find_where(at => @homes.value[at].has(id))
+}
