@@ -13,8 +13,8 @@ import ./app { App }
 import ./board { Board }
 import ./choices { Choices }
 import ./days { Day }
+import ./follower { Follower }
 import ./needs { Needs }
-import ./rows
 import ./view
 
 // Follows a CSV file of listings, and shows each home's true days on the market and price changes.
@@ -37,7 +37,14 @@ Options is cli.Cli {
 // How long the program has to finish after a signal such as SIGTERM.
 const time_to_stop = 5s
 
-type Failure { message: LogLine }
+const poll_interval = 1s
+
+type Failure { reason: Text }
+
+// Where the program's facts come from.
+type Sources { listings: Path, local: Zone }
+
+type State { app: App, follower: Follower }
 
 fn needs_in(options: Options) -> Needs {
   var wanted = Needs { min_bedrooms: options.min_bedrooms, places: options.place }
@@ -56,14 +63,29 @@ fn needs_in(options: Options) -> Needs {
 
 fn today_in(local: Zone) -> Day { local.to_local(Clock.now()).date.day_number() }
 
+// If the file can't be read, the homes that it last held stay on the screen.
+fn refresh(edit state: State, sources: Sources) {
+  today = today_in(sources.local)
+  if today != state.app.board.today { state.app.change_board(board => board.set_today(today)) }
+
+  state.app.trouble.clear()
+  changed = state.follower.poll(sources.listings) catch e {
+    state.app.trouble = "Can't read the listings, so these may be out of date: {e.reason}"
+    none
+  }
+
+  if changed is some(sheet) { state.app.change_board(board => board.set_sheet(sheet)) }
+}
+
 // Takes over the terminal, runs the view until it ends, and then puts the terminal back.
-fn run_on_screen(edit state: App) -> ui.Ending {
+fn run_on_screen(edit state: State, sources: Sources) -> ui.Ending {
   (ending, received) = terminal.full_screen(time_to_stop, screen => with ScreenIo = screen.io() {
     ui.run(edit state, (edit draft, edit provider) => with ui.View = edit provider {
-      view.show(edit draft)
+      if ui.every("poll", poll_interval) { refresh(edit draft, sources) }
+      view.show(edit draft.app)
     })
   }) catch e {
-    fail Failure { message: "can't use the terminal: {e}" }
+    fail Failure { reason: "can't use the terminal: {e}" }
   }
 
   // If a signal stopped the program, it exits by that signal once main has returned.
@@ -72,17 +94,26 @@ fn run_on_screen(edit state: App) -> ui.Ending {
 }
 
 fn run(options: Options, wanted: Needs) -> ui.Ending {
-  local = zone.local(system.time_zone()) catch e { fail Failure { message: "{e}" } }
-  contents = io.read(options.file.path()) catch e { fail Failure { message: "{e}" } }
-  sheet = rows.read(contents) catch e { fail Failure { message: "{e.reason}" } }
-  var state = App { board: Board(Frozen.of(sheet), wanted, Choices {}, today_in(local)) }
-  run_on_screen(edit state)
+  local = zone.local(system.time_zone()) catch e { fail Failure { reason: "{e}" } }
+  sources = Sources { listings: options.file.path(), local }
+  var listings = Follower.new()
+  first = listings.poll(sources.listings) catch e {
+    fail Failure { reason: "can't read the listings: {e.reason}" }
+  }
+
+  sheet = first else panic("the first poll reads the file")
+  board = Board(Frozen.of(sheet), wanted, Choices {}, today_in(local))
+  var state = State { app: App { board }, follower: listings }
+  run_on_screen(edit state, sources)
 }
 
 fn main() -> u8 {
   options = cli.read<Options>("listing-watch") catch e { return cli.report(e) }
   wanted = needs_in(options) catch e { return cli.report(e) }
-  ending = run(options, wanted) catch e { return io.report(1, "listing-watch: {e.message}") }
+  ending = run(options, wanted) catch e {
+    return io.report(1, "listing-watch: {system.unquoted_line(e.reason)}")
+  }
+
   match ending {
     :quit => 0
     :interrupted => 130  // as a shell reports Ctrl-C

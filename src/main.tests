@@ -1,6 +1,9 @@
 // These tests run the real main on a simulated machine, where waiting takes no time.
+import time
 import extra/tui
-import server/scenarios { HostProcess, becomes_true, run_command, start_command }
+import server/scenarios {
+  HostProcess, becomes_true, consistently, remove_file, run_command, start_command, write_file,
+}
 import ./samples { file_of }
 
 const first_rows: [Str] = [
@@ -61,5 +64,52 @@ test "it says why it can't start" with scenarios {
   on_machine(() => {
     result = run_command(arguments)
     expect result.exit_code == exit_code and result.stderr.contains(reason)
+  })
+}
+
+test "rows that are added to the file appear by themselves" with scenarios {
+  on_machine(() => {
+    process = watch()
+    write_file("homes.csv", file_of(first_rows + ["2020-02-01,Birch,B1,,280"]))
+    press(process, "", "Price cut")
+  })
+}
+
+test "a price that's half written isn't shown as a cut" with scenarios {
+  on_machine(() => {
+    start =
+      "date,agent,reference,address,price\n2020-01-01,Acme,A1,3 Elm Rd,99999\n2020-01-02,Acme,A1,,"
+    write_file("homes.csv", start + "99999\n")
+    process = watch()
+    for digits in ["1", "12", "123", "1234"] {
+      write_file("homes.csv", start + digits)
+      expect consistently(700ms, () => not screen(process).contains("Price cut"))
+    }
+
+    // A file that's edited by hand may never get its last line ending.
+    write_file("homes.csv", start + "123456")
+    press(process, "", "123,456")
+  })
+}
+
+test "the homes stay on the screen while the file can't be read" with scenarios {
+  on_machine(() => {
+    process = watch()
+    if each(true, false) { remove_file("homes.csv") } else { write_file("homes.csv", "") }
+    press(process, "", "Can't read the listings")
+    press(process, "", "3 Elm Rd")
+    write_file("homes.csv", file_of(first_rows[..2]))
+    press(process, "", "Shortlist (1)")
+    expect not screen(process).contains("Can't read")
+  })
+}
+
+test "the days on the market go up at midnight" with scenarios {
+  on_machine(() => {
+    write_file("homes.csv", file_of(["{time.date(Clock.now())},Acme,A1,,300,12 Maple St"]))
+    process = watch()
+    press(process, "", " 0 days on the market")
+    scenarios.move_clock(24h)
+    press(process, "", " 1 day on the market")
   })
 }

@@ -8,6 +8,7 @@ import ./homes { Home }
 import ./wording { muted }
 
 const preview_events = 4
+const alarm = Style { color: :red, bold: true }
 
 table Field | column: ui.TableColumn {
   news      | ui.TableColumn { title: "News", width: :fixed(9) }
@@ -36,6 +37,7 @@ pub fn show(edit state: App) {
     })
 
     overview(edit state)
+    if not state.trouble.is_empty() { ui.text(state.trouble, style: alarm) }
     if ui.is_pressed(:char('q'), help: "quit") { ui.quit() }
     ui.key_help()
   })

@@ -4,7 +4,7 @@ import ./board { Board }
 import ./choices { Choices }
 import ./needs { Needs }
 import ./rows
-import ./samples { board_of, day }
+import ./samples { board_of, day, file_of }
 
 const demo: [u8] = embed "../demo/listings.csv"
 const down = "\x1b[B"
@@ -71,4 +71,13 @@ test "a screen of any size can be drawn" (columns: u8, lines: u8) {
   var screen = demo_screen()
   screen.session.resize((Int(columns), Int(lines)))
   _ = screen.press(down)
+}
+
+test "the selection stays with its home when news reorders the list" {
+  lines: List<Str> = ["2026-01-01,Acme,A1,,300,12 Maple St", "2026-01-02,Acme,A2,,300,3 Elm Rd"]
+  var screen = Screen(board_of(lines))
+  _ = screen.press("")
+  sheet = rows.read(file_of(lines + ["2026-02-01,Acme,A1,,250"]))
+  screen.state.change_board(board => board.set_sheet(sheet))
+  expect screen.state.selected == 1 and ui.highlighted_text(screen.frame()).contains("3 Elm Rd")
 }
