@@ -1,5 +1,7 @@
 // The state of the screen, and what the user can do to it. There are no ports here.
+import ./amounts { money_text }
 import ./board { Board, Shelf }
+import ./choices { Change, Choices, Dismissal }
 import ./homes { Home }
 
 pub table Tab | title: Str           | shelf: Shelf? {
@@ -9,12 +11,21 @@ pub table Tab | title: Str           | shelf: Shelf? {
   skipped     | "Skipped rows"       | none
 }
 
+// A change that the user has asked for, and what to tell them once it's saved.
+pub data Request { change: Change, notice: Text }
+
+pub data Notice { text: Text, is_failure: Bool = false }
+
 pub data App {
   board: Board,
   tab: Tab = :shortlist,
   selected: Size = 0,
   // Why the screen may be out of date. It stays until the cause has gone.
   trouble: Text = "",
+  // What came of the user's last key.
+  notice: Notice? = none,
+  // Nothing changes on the screen until this has been saved.
+  request: Request? = none,
 }
 
 pub fn App.row_count(self, tab: Tab) -> Size {
@@ -34,4 +45,22 @@ pub fn App.change_board(edit self, change: fn(edit Board)) {
   if anchor is some(id) and @tab.shelf is some(shelf) {
     @selected = @board.row_of(shelf, id) else min(@selected, max(@board.count(shelf) - 1, 0))
   }
+}
+
+// Dismisses the selected home, or brings it back if it's dismissed already.
+pub fn App.toggle_dismissal(edit self) {
+  home = @home_at(@selected) else return
+  @request = if @tab is :dismissed {
+    Request { change: :restore(@board.choices.hiding(home)), notice: "Restored {home.title()}." }
+  } else {
+    Request {
+      change: :dismiss([Dismissal.of(home, @board.today)]),
+      notice: "Dismissed {home.title()} until it costs less than {money_text(home.price())}.",
+    }
+  }
+}
+
+pub fn App.confirm(edit self, request: Request, saved: Choices) {
+  @change_board(board => board.set_choices(saved))
+  @notice = Notice { text: request.notice }
 }

@@ -4,17 +4,18 @@
 import cli
 import io
 import screen_io { ScreenIo }
+import settings
 import system
 import terminal
 import zone { Zone }
 import extra/term_ui as ui
 import ./amounts
-import ./app { App }
+import ./app { App, Notice }
 import ./board { Board }
-import ./choices { Choices }
 import ./days { Day }
 import ./follower { Follower }
 import ./needs { Needs }
+import ./store
 import ./view
 
 // Follows a CSV file of listings, and shows each home's true days on the market and price changes.
@@ -24,6 +25,7 @@ data Options {
   min_area: Text?,      // the least floor area, such as 60 or "650 sq ft"
   min_bedrooms: Size?,  // the fewest bedrooms
   place: List<Text>,    // a street, town or postcode to look in
+  choices: cli.File?,   // where to keep dismissals and separations
 }
 
 Options is cli.Cli {
@@ -32,6 +34,7 @@ Options is cli.Cli {
   min_area as "--min-area AREA"
   min_bedrooms as "--min-bedrooms N"
   place as "--place NAME"
+  choices as "--choices FILE"
 }
 
 // How long the program has to finish after a signal such as SIGTERM.
@@ -42,7 +45,7 @@ const poll_interval = 1s
 type Failure { reason: Text }
 
 // Where the program's facts come from.
-type Sources { listings: Path, local: Zone }
+type Sources { listings: Path, choices: Path, local: Zone }
 
 type State { app: App, follower: Follower }
 
@@ -61,9 +64,19 @@ fn needs_in(options: Options) -> Needs {
   wanted
 }
 
+// By default the choices don't depend on the folder that the program is started in.
+fn choices_path(options: Options) -> Path {
+  if options.choices is some(file) { return file.path() }
+  folder = settings.path("XDG_STATE_HOME/listing-watch")
+    else settings.path("HOME/.local/state/listing-watch")
+    else fail settings.invalid("HOME", "it isn't set")
+  io.make_private_folders(folder)
+  "{folder}/choices.json"
+}
+
 fn today_in(local: Zone) -> Day { local.to_local(Clock.now()).date.day_number() }
 
-// If the file can't be read, the homes that it last held stay on the screen.
+// If a file can't be read, what it last held stays on the screen.
 fn refresh(edit state: State, sources: Sources) {
   today = today_in(sources.local)
   if today != state.app.board.today { state.app.change_board(board => board.set_today(today)) }
@@ -75,6 +88,23 @@ fn refresh(edit state: State, sources: Sources) {
   }
 
   if changed is some(sheet) { state.app.change_board(board => board.set_sheet(sheet)) }
+
+  saved = store.load(sources.choices) catch e {
+    state.app.trouble = "Can't read your choices: {e.reason}"
+    return
+  }
+
+  if saved != state.app.board.choices { state.app.change_board(board => board.set_choices(saved)) }
+}
+
+fn save_request(edit app: App, path: Path) {
+  request = app.request.take() else return
+  saved = store.save(path, request.change) catch e {
+    app.notice = Notice { text: "Couldn't save your choices: {e.reason}", is_failure: true }
+    return
+  }
+
+  app.confirm(request, saved)
 }
 
 // Takes over the terminal, runs the view until it ends, and then puts the terminal back.
@@ -83,6 +113,7 @@ fn run_on_screen(edit state: State, sources: Sources) -> ui.Ending {
     ui.run(edit state, (edit draft, edit provider) => with ui.View = edit provider {
       if ui.every("poll", poll_interval) { refresh(edit draft, sources) }
       view.show(edit draft.app)
+      save_request(edit draft.app, sources.choices)
     })
   }) catch e {
     fail Failure { reason: "can't use the terminal: {e}" }
@@ -95,14 +126,22 @@ fn run_on_screen(edit state: State, sources: Sources) -> ui.Ending {
 
 fn run(options: Options, wanted: Needs) -> ui.Ending {
   local = zone.local(system.time_zone()) catch e { fail Failure { reason: "{e}" } }
-  sources = Sources { listings: options.file.path(), local }
+  choices = choices_path(options) catch e {
+    fail Failure { reason: "there's nowhere to keep your choices, so give --choices: {e}" }
+  }
+
+  saved = store.load(choices) catch e {
+    fail Failure { reason: "can't read your choices: {e.reason}" }
+  }
+
+  sources = Sources { listings: options.file.path(), choices, local }
   var listings = Follower.new()
   first = listings.poll(sources.listings) catch e {
     fail Failure { reason: "can't read the listings: {e.reason}" }
   }
 
   sheet = first else panic("the first poll reads the file")
-  board = Board(Frozen.of(sheet), wanted, Choices {}, today_in(local))
+  board = Board(Frozen.of(sheet), wanted, saved, today_in(local))
   var state = State { app: App { board }, follower: listings }
   run_on_screen(edit state, sources)
 }

@@ -2,8 +2,10 @@
 import time
 import extra/tui
 import server/scenarios {
-  HostProcess, becomes_true, consistently, remove_file, run_command, start_command, write_file,
+  HostProcess, becomes_true, consistently, read_file, remove_file, run_command, start_command,
+  write_file,
 }
+import ./choices { Choices }
 import ./samples { file_of }
 
 const first_rows: [Str] = [
@@ -11,6 +13,8 @@ const first_rows: [Str] = [
   "2020-01-02,Birch,B1,,320,12 Maple Street #4",
   "2020-01-03,Acme,A2,,500,3 Elm Rd,,90,3",
 ]
+
+const choices_file = "/home/ann/.local/state/listing-watch/choices.json"
 
 fn on_machine(scene: fn()) {
   files = [("homes.csv", file_of(first_rows).bytes), ("notes.csv", "to,do\n".bytes)]
@@ -59,6 +63,7 @@ test "it says why it can't start" with scenarios {
     ("homes.csv --min-area 0", 2, "--min-area must be an area"),
     ("missing.csv", 1, "no such file"),
     ("notes.csv", 1, "the first row names no date column"),
+    ("homes.csv --choices notes.csv", 1, "can't read your choices: their file is damaged"),
     ("homes.csv", 1, "can't use the terminal"),
   )
   on_machine(() => {
@@ -111,5 +116,75 @@ test "the days on the market go up at midnight" with scenarios {
     press(process, "", " 0 days on the market")
     scenarios.move_clock(24h)
     press(process, "", " 1 day on the market")
+  })
+}
+
+test "a dismissal outlasts a power cut, and ends when the price drops" with scenarios {
+  on_machine(() => {
+    options = each("", "--choices ours.json")
+    press(watch(options), "d", "Dismissed 3 Elm Rd")
+    scenarios.power_loss()
+    process = watch(options)
+    press(process, "", "Dismissed (1)")
+    write_file("homes.csv", file_of(first_rows + ["{time.date(Clock.now())},Acme,A2,,499"]))
+    press(process, "", "Shortlist (2)")
+  })
+}
+
+test "a choice that can't be saved doesn't pass for one that was" with scenarios {
+  on_machine(() => {
+    process = watch()
+    scenarios.set_disk_fault(:full)
+    press(process, "d", "Couldn't save your choices")
+    expect consistently(10s, () => screen(process).contains("Couldn't save"))
+    press(process, "", "Dismissed (0)")
+    scenarios.set_disk_fault(:ok)
+    press(process, "d", "Dismissed (1)")
+  })
+}
+
+test "a damaged file of choices is left alone, and the last good ones still hold" with scenarios {
+  on_machine(() => {
+    process = watch()
+    press(process, "d", "Dismissed (1)")
+    write_file(choices_file, "oops")
+    press(process, "", "Can't read your choices")
+    press(process, "d", "Couldn't save your choices")
+    expect screen(process).contains("Dismissed (1)") and read_file(choices_file) == "oops"
+  })
+}
+
+fn has_confirmed(process: HostProcess) -> Bool {
+  process.terminal_output().contains("until it costs less")
+}
+
+test "two copies that save at once keep each other's choices" with scenarios {
+  on_machine(() => {
+    (first, second) = (watch("--place Elm"), watch("--place Maple"))
+    scenarios.set_disk_fault(:slow(50ms))
+    first.type_text("d")
+    second.type_text("d")
+    press(first, "", "Dismissed (2)")
+    press(second, "", "Dismissed (2)")
+    expect has_confirmed(first) and has_confirmed(second)
+  })
+}
+
+test "whatever fails, a choice that was confirmed is kept" with scenarios {
+  on_machine(() => {
+    (first, second) = (watch("--place Elm"), watch("--place Maple"))
+    simulate(() => {
+      first.type_text("d")
+      second.type_text("d")
+      scenarios.wait(3s)
+    })
+
+    scenarios.power_loss()
+    saved = read_file(choices_file).map(text => Choices.from_json(text)) else Choices {}
+    for (process, reference) in [(first, "a2"), (second, "a1")] {
+      if has_confirmed(process) {
+        expect saved.dismissals.any(dismissal => dismissal.listing.reference == reference)
+      }
+    }
   })
 }

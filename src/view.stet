@@ -8,6 +8,7 @@ import ./homes { Home }
 import ./wording { muted }
 
 const preview_events = 4
+const notice_time = 6s
 const alarm = Style { color: :red, bold: true }
 
 table Field | column: ui.TableColumn {
@@ -37,10 +38,21 @@ pub fn show(edit state: App) {
     })
 
     overview(edit state)
-    if not state.trouble.is_empty() { ui.text(state.trouble, style: alarm) }
+    messages(edit state)
     if ui.is_pressed(:char('q'), help: "quit") { ui.quit() }
     ui.key_help()
   })
+}
+
+fn messages(edit state: App) {
+  if not state.trouble.is_empty() { ui.text(state.trouble, style: alarm) }
+
+  // The row is kept when there's no notice, so that the screen doesn't jump.
+  notice = state.notice else return ui.label(" ")
+  ui.text(notice.text, style: if notice.is_failure { alarm } else { Style { color: :yellow } })
+
+  // The timer is named after the notice, so that a new one gets its full time.
+  if not notice.is_failure and ui.after(notice.text, notice_time) { state.notice = none }
 }
 
 fn overview(edit state: App) {
@@ -54,6 +66,8 @@ fn overview(edit state: App) {
   } else {
     home_table(edit state)
     if state.home_at(state.selected) is some(home) { preview(home) }
+    action = if state.tab is :dismissed { "restore" } else { "dismiss" }
+    if ui.is_pressed(:char('d'), help: action) { state.toggle_dismissal() }
   }
 }
 

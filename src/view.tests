@@ -20,9 +20,17 @@ fn demo_screen() -> Screen {
   Screen(Board(Frozen.of(rows.read(demo)), wanted, Choices {}, day("2027-01-07")))
 }
 
+// Every save succeeds here.
 fn Screen.frame(edit self) -> Frame {
   edit state = @state
-  @session.render((edit provider) => with ui.View = edit provider { show(edit state) })
+  @session.render((edit provider) => with ui.View = edit provider {
+    show(edit state)
+    if state.request.take() is some(request) {
+      var saved = copy state.board.choices
+      saved.apply(request.change)
+      state.confirm(request, saved)
+    }
+  })
 }
 
 // Types the keys, and returns the screen's lines with single spaces between their words.
@@ -80,4 +88,19 @@ test "the selection stays with its home when news reorders the list" {
   sheet = rows.read(file_of(lines + ["2026-02-01,Acme,A1,,250"]))
   screen.state.change_board(board => board.set_sheet(sheet))
   expect screen.state.selected == 1 and ui.highlighted_text(screen.frame()).contains("3 Elm Rd")
+}
+
+test "d dismisses a home, and restores it from the other list" {
+  var screen = demo_screen()
+  text = screen.press("d")
+  expect text.contains("Dismissed 26 Willow Avenue, Riverton until it costs less than 335,000.")
+  expect text.contains("Shortlist (6) Dismissed (1)") and not text.contains("ago 26 Willow")
+  screen.session.advance(notice_time)
+  expect not screen.press("").contains("26 Willow")
+  expect screen.press("\td").contains("Shortlist (7) Dismissed (0)")
+}
+
+test "d can be held down until the list is empty" {
+  var screen = demo_screen()
+  expect screen.press("\x1b[F" + "d".repeat(9)).contains("Shortlist (0) Dismissed (7)")
 }

@@ -1,0 +1,38 @@
+// Keeps the user's choices in a file, which other copies of the program may share.
+import io
+import ./choices { Change, Choices }
+
+pub data Unavailable { reason: Text }
+
+// How long to wait for another copy's save. The screen is frozen meanwhile.
+const save_wait = 2s
+
+// A damaged file is never taken for an empty one, since the next save would erase it.
+fn decode(saved: [u8]?) -> Choices {
+  Choices.from_json(saved else return Choices {}) catch e {
+    fail Unavailable { reason: "their file is damaged: {e}" }
+  }
+}
+
+pub fn load(path: Path) -> Choices {
+  saved = io.read(path) catch e {
+    if e.reason is :missing { return Choices {} }
+    fail Unavailable { reason: "{e.unquoted()}" }
+  }
+
+  decode(saved)
+}
+
+// Applies the change to what the file holds now, and returns the result.
+pub fn save(path: Path, change: Change) -> Choices {
+  var latest = Choices {}
+  io.update(path, wait: save_wait, saved => {
+    latest = decode(saved)
+    latest.apply(change)
+    latest.to_json().into_bytes()
+  }) catch io.Error(e) {
+    fail Unavailable { reason: "{e.unquoted()}" }
+  }
+
+  latest
+}
