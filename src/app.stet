@@ -3,6 +3,7 @@ import ./amounts { money_text }
 import ./board { Board, Shelf }
 import ./choices { Change, Choices, Dismissal }
 import ./homes { Home }
+import ./listings { ListingId }
 
 pub table Tab | title: Str           | shelf: Shelf? {
   shortlist   | "Shortlist"          | :shortlist
@@ -16,10 +17,14 @@ pub data Request { change: Change, notice: Text }
 
 pub data Notice { text: Text, is_failure: Bool = false }
 
+// The page of one home. It holds an id and not a position, since the file may change under it.
+pub data Page { cursor: ListingId }
+
 pub data App {
   board: Board,
   tab: Tab = :shortlist,
   selected: Size = 0,
+  page: Page? = none,
   // Why the screen may be out of date. It stays until the cause has gone.
   trouble: Text = "",
   // What came of the user's last key.
@@ -42,6 +47,7 @@ pub fn App.show_tab(edit self, tab: Tab) {
 pub fn App.change_board(edit self, change: fn(edit Board)) {
   anchor = @home_at(@selected).map(home => copy home.lead().id)
   change(edit @board)
+  if @page is some(page) and @board.home_with(page.cursor) is none { @page = none }
   if anchor is some(id) and @tab.shelf is some(shelf) {
     @selected = @board.row_of(shelf, id) else min(@selected, max(@board.count(shelf) - 1, 0))
   }
@@ -64,3 +70,10 @@ pub fn App.confirm(edit self, request: Request, saved: Choices) {
   @change_board(board => board.set_choices(saved))
   @notice = Notice { text: request.notice }
 }
+
+pub fn App.open_page(edit self) {
+  home = @home_at(@selected) else return
+  @page = Page { cursor: home.lead().id }
+}
+
+pub fn App.go_back(edit self) { @page = none }

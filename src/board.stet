@@ -68,3 +68,7 @@ pub fn Board.home_at(self, shelf: Shelf, row: Size) -> read Home? {
 pub fn Board.row_of(self, shelf: Shelf, id: ListingId) -> Size? {
   @shelves.value[Int(shelf)].find_where(at => @homes.value[at].has(id))
 }
+
+pub fn Board.home_with(self, id: ListingId) -> read Home? {
+  @homes.value.first_where(home => home.has(id))
+}

@@ -33,7 +33,7 @@ data Unusable { reason: Text }
 
 pub fn Listing.current_price(self) -> Price? { (try @askings.last()).price }
 
-fn Listing.last_price(self) -> Price? {
+pub fn Listing.last_price(self) -> Price? {
   (try @askings.last_where(asking => asking.price is not none)).price
 }
 

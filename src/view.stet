@@ -5,6 +5,7 @@ import ./amounts { money_text }
 import ./app { App, Tab }
 import ./days { Day }
 import ./homes { Home }
+import ./page
 import ./wording { muted }
 
 const preview_events = 4
@@ -37,7 +38,7 @@ pub fn show(edit state: App) {
       ui.label(state.board.needs.summary(), style: muted, align: :right, width: :fill)
     })
 
-    overview(edit state)
+    if state.page is some(opened) { page.show(edit state, opened) } else { overview(edit state) }
     messages(edit state)
     if ui.is_pressed(:char('q'), help: "quit") { ui.quit() }
     ui.key_help()
@@ -66,6 +67,7 @@ fn overview(edit state: App) {
   } else {
     home_table(edit state)
     if state.home_at(state.selected) is some(home) { preview(home) }
+    if ui.is_pressed(:enter, help: "open") { state.open_page() }
     action = if state.tab is :dismissed { "restore" } else { "dismiss" }
     if ui.is_pressed(:char('d'), help: action) { state.toggle_dismissal() }
   }

@@ -7,6 +7,8 @@ import ./rows
 import ./samples { board_of, day, file_of }
 
 const demo: [u8] = embed "../demo/listings.csv"
+const escape = "\x1b"
+const up = "\x1b[A"
 const down = "\x1b[B"
 
 type Screen { state: App, session: ui.Session }
@@ -79,6 +81,7 @@ test "a screen of any size can be drawn" (columns: u8, lines: u8) {
   var screen = demo_screen()
   screen.session.resize((Int(columns), Int(lines)))
   _ = screen.press(down)
+  _ = screen.press("\r")
 }
 
 test "the selection stays with its home when news reorders the list" {
@@ -103,4 +106,32 @@ test "d dismisses a home, and restores it from the other list" {
 test "d can be held down until the list is empty" {
   var screen = demo_screen()
   expect screen.press("\x1b[F" + "d".repeat(9)).contains("Shortlist (0) Dismissed (7)")
+}
+
+test "Enter opens a home's listings and its whole history, and Escape goes back" {
+  var screen = demo_screen()
+  text = screen.press("{down}\r")
+  expect text.contains("""
+    Acme Homes A-101 2026-08-03 2026-10-05 339,000 72 m2 2
+    Birch & Co 7731 2026-09-14 2026-10-26 345,000 775 sq ft 2
+    Dale Estates D22 2027-01-02 now 319,000 73 m2 2
+    """)
+  expect text.contains("BRAND NEW LISTING!") and text.contains("2026-08-03 Arrived 349,000")
+  expect screen.press(up).contains("Flat 4b, 12 Maple St., Riverton")
+  expect screen.press(escape).contains("Shortlist (7)") and screen.state.selected == 1
+}
+
+test "a long history can be scrolled" {
+  lines = List.filled_by(28, at => "2026-02-{(at + 1).zero_pad(2)},Acme,A1,,{300 - at},3 Elm Rd")
+  var screen = Screen(board_of(lines.map(line => line[..])))
+  expect not screen.press("\r").contains("Arrived")
+  expect screen.press("]".repeat(28)).contains("2026-02-01 Arrived")
+  expect screen.press("[".repeat(28)).contains("2026-02-28 Price cut")
+}
+
+test "a page closes if its listing leaves the file" {
+  var screen = demo_screen()
+  _ = screen.press("\r")
+  screen.state.change_board(board => board.set_sheet(rows.Sheet {}))
+  expect screen.press("").contains("No home fits yet.")
 }
