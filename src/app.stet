@@ -2,6 +2,7 @@
 import ./amounts { money_text }
 import ./board { Board, Shelf }
 import ./choices { Change, Choices, Dismissal }
+import ./grouping { Separation }
 import ./homes { Home }
 import ./listings { ListingId }
 
@@ -17,8 +18,12 @@ pub data Request { change: Change, notice: Text }
 
 pub data Notice { text: Text, is_failure: Bool = false }
 
-// The page of one home. It holds an id and not a position, since the file may change under it.
-pub data Page { cursor: ListingId }
+// The page of one home. It holds ids and not positions, since the file may change under it.
+pub data Page {
+  cursor: ListingId,
+  // The first of two listings to separate, while the user chooses the second.
+  marked: ListingId? = none,
+}
 
 pub data App {
   board: Board,
@@ -76,4 +81,34 @@ pub fn App.open_page(edit self) {
   @page = Page { cursor: home.lead().id }
 }
 
-pub fn App.go_back(edit self) { @page = none }
+// Drops the mark if there is one, and otherwise closes the page.
+pub fn App.go_back(edit self) {
+  page = @page else return
+  @page = if page.marked is none { none } else { Page { cursor: page.cursor } }
+}
+
+// Separates the listing under the cursor from the marked one, or else marks it. In a home of two
+// listings there's nothing to choose.
+pub fn App.separate(edit self) {
+  page = @page else return
+  home = @board.home_with(page.cursor) else panic("a page is closed when its listing goes")
+  others = home.listings.filter(listing => listing.id != page.cursor)
+  if others.is_empty() {
+    @notice = Notice { text: "This home has only one listing." }
+    return
+  }
+
+  partner = others.first_where(listing => others.size == 1 or listing.id == page.marked)
+  other = partner else {
+    @page = Page { ..page, marked: if page.marked == page.cursor { none } else { page.cursor } }
+    return
+  }
+
+  chosen = home.listings.first_where(listing => listing.id == page.cursor)
+    else panic("the home was found by this listing")
+  @page = Page { cursor: page.cursor }
+  @request = Request {
+    change: :separate(Separation { first: other.id, second: chosen.id }),
+    notice: "Separated {other.name} from {chosen.name}.",
+  }
+}

@@ -188,3 +188,16 @@ test "whatever fails, a choice that was confirmed is kept" with scenarios {
     }
   })
 }
+
+test "a separation holds after a restart, and when a listing like both arrives" with scenarios {
+  on_machine(() => {
+    before = watch()
+    press(before, "\x1b[B\rs", "Separated Birch B1 from Acme A1.")
+    before.signal(:kill)
+    write_file("homes.csv", file_of(first_rows + ["2020-03-01,Cole,C1,,310,12 Maple St,4,72,2"]))
+    after = watch()
+    press(after, "", "Shortlist (3)")
+    press(after, "\x1b[F\r", "Cole C1")
+    expect screen(after).contains("Acme A1") and not screen(after).contains("Birch B1")
+  })
+}

@@ -4,7 +4,7 @@ import extra/tui { Style }
 import ./amounts { money_text }
 import ./app { App, Page }
 import ./homes { Home }
-import ./listings { Listing }
+import ./listings { Listing, ListingId }
 import ./wording { muted }
 
 table Field | column: ui.TableColumn {
@@ -17,6 +17,7 @@ table Field | column: ui.TableColumn {
 }
 
 const listing_rows = 6
+const marking = Style { color: :yellow, bold: true }
 
 pub fn show(edit state: App, page: Page) {
   home = state.board.home_with(page.cursor) else panic("a page is closed when its listing goes")
@@ -25,26 +26,42 @@ pub fn show(edit state: App, page: Page) {
   ui.separator()
   ui.label(home.title(), style: Style { bold: true, color: :cyan })
   ui.label(wording.summary(home))
-  ui.label(" ")
-  moved_to = listing_table(home, cursor)
+  has_mark = page.marked is some(id) and home.has(id)
+  prompt = if has_mark {
+    "Choose the listing that's a different home, and press s again."
+  } else {
+    " "
+  }
+
+  ui.label(prompt, style: marking)
+  moved_to = listing_table(home, cursor, page.marked)
   description(home.listings[cursor])
   ui.label("History", style: Style { bold: true })
   ui.scroll_list("history", home.events.size, takes_focus: false, at => {
     ui.styled_text(wording.event_line(home.events, home.events.size - 1 - at), wraps: false)
   })
 
-  if moved_to != cursor { state.page = Page { cursor: home.listings[moved_to].id } }
+  if moved_to != cursor {
+    state.page = Page { ..page, cursor: home.listings[moved_to].id }
+  }
+
+  if ui.is_pressed(:char('s'), help: "separate") { state.separate() }
   if ui.is_pressed(:char('['), help: "newer") { ui.scroll_by("history", -1) }
   if ui.is_pressed(:char(']'), help: "older") { ui.scroll_by("history", 1) }
   if ui.is_pressed(:escape, help: "back") { state.go_back() }
 }
 
-fn listing_table(home: Home, cursor: Size) -> Size {
+fn listing_table(home: Home, cursor: Size, marked: ListingId?) -> Size {
   columns = Field.all.map(field => field.column)
   height: ui.Length = :fixed(min(home.listings.size, listing_rows) + 1)
   ui.table_list("listings", columns, home.listings.size, cursor, height: height, (row, column) => {
     (listing, field) = (home.listings[row], Field.all[column])
-    ui.label(cell(listing, field), align: field.column.align)
+    is_marked = listing.id == marked
+    ui.label(
+      "{if is_marked and field is :name { "* " } else { "" }}{cell(listing, field)}",
+      style: if is_marked { marking } else { Style {} },
+      align: field.column.align,
+    )
   })
 }
 

@@ -67,7 +67,7 @@ fn overview(edit state: App) {
   } else {
     home_table(edit state)
     if state.home_at(state.selected) is some(home) { preview(home) }
-    if ui.is_pressed(:enter, help: "open") { state.open_page() }
+    if ui.is_pressed(:enter, help: "open or separate") { state.open_page() }
     action = if state.tab is :dismissed { "restore" } else { "dismiss" }
     if ui.is_pressed(:char('d'), help: action) { state.toggle_dismissal() }
   }

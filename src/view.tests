@@ -135,3 +135,46 @@ test "a page closes if its listing leaves the file" {
   screen.state.change_board(board => board.set_sheet(rows.Sheet {}))
   expect screen.press("").contains("No home fits yet.")
 }
+
+test "s separates a home of two listings at once" {
+  var screen = demo_screen()
+  expect screen.press("\x1b[F{up}\rs").contains("Separated Dale Estates D9 from Acme Homes A-140.")
+  text = screen.press(escape)
+  expect text.contains("Arrived 52d ago 40 Station Sq, Riverton 312,000 52 1")
+  expect text.contains("Arrived 87d ago 40 Station Square, Riverton 299,000 87 1")
+}
+
+test "among more listings, s marks one and then separates it from another" {
+  var screen = demo_screen()
+  text = screen.press("{down}\rs")
+  expect text.contains("* Dale Estates D22") and text.contains("press s again")
+  expect screen.state.board.choices.separations.is_empty()
+  expect screen.press("{up}s").contains("Separated Dale Estates D22 from Birch & Co 7731.")
+  expect screen.press(escape).contains("Shortlist (8)")
+}
+
+test "a mark is dropped by Escape, or by s on the same listing" {
+  var screen = demo_screen()
+  _ = screen.press("{down}\rs")
+  text = screen.press(each(escape, "s"))
+  expect text.contains("Dale Estates D22") and not text.contains("* Dale")
+  expect screen.state.board.choices == Choices {}
+}
+
+test "a home's only listing can't be separated" {
+  var screen = demo_screen()
+  expect screen.press("\rs").contains("This home has only one listing.")
+}
+
+test "whatever is pressed or clicked, every listing stays in one home" (steps: List<u8>) {
+  var screen = demo_screen()
+  _ = screen.frame()
+  for step in steps {
+    events = screen.session.active_events()
+    screen.session.send_event(events[step % events.size])
+    _ = screen.frame()
+    board = screen.state.board
+    expect board.homes.value.sum(home => home.listings.size) == board.market.listings.size
+    expect Tab.all.sum(tab => screen.state.row_count(tab)) == board.homes.value.size
+  }
+}
