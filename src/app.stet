@@ -14,7 +14,7 @@ pub table Tab | title: Str           | shelf: Shelf? {
 }
 
 // A change that the user has asked for, and what to tell them once it's saved.
-pub data Request { change: Change, notice: Text }
+pub data Request { change: Change, notice: Text, is_undo: Bool = false }
 
 pub data Notice { text: Text, is_failure: Bool = false }
 
@@ -36,6 +36,8 @@ pub data App {
   notice: Notice? = none,
   // Nothing changes on the screen until this has been saved.
   request: Request? = none,
+  // The changes that were saved in this run and can be undone, oldest first.
+  done: List<Request> = [],
 }
 
 pub fn App.row_count(self, tab: Tab) -> Size {
@@ -74,6 +76,16 @@ pub fn App.toggle_dismissal(edit self) {
 pub fn App.confirm(edit self, request: Request, saved: Choices) {
   @change_board(board => board.set_choices(saved))
   @notice = Notice { text: request.notice }
+  if request.is_undo { _ = @done.pop() } else { @done.push(request) }
+}
+
+pub fn App.undo(edit self) {
+  last = @done.last() else return
+  @request = Request {
+    change: last.change.inverse(),
+    notice: "Undone: {last.notice}",
+    is_undo: true,
+  }
 }
 
 pub fn App.open_page(edit self) {

@@ -40,6 +40,7 @@ pub fn show(edit state: App) {
 
     if state.page is some(opened) { page.show(edit state, opened) } else { overview(edit state) }
     messages(edit state)
+    if not state.done.is_empty() and ui.is_pressed(:char('u'), help: "undo") { state.undo() }
     if ui.is_pressed(:char('q'), help: "quit") { ui.quit() }
     ui.key_help()
   })

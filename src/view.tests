@@ -178,3 +178,14 @@ test "whatever is pressed or clicked, every listing stays in one home" (steps: L
     expect Tab.all.sum(tab => screen.state.row_count(tab)) == board.homes.value.size
   }
 }
+
+test "u takes back one choice at a time" {
+  var screen = demo_screen()
+  _ = screen.press("\x1b[F\rs")
+  _ = screen.press(escape)
+  expect screen.press("d").contains("Shortlist (7) Dismissed (1)")
+  text = screen.press("u")
+  expect text.contains("Shortlist (8) Dismissed (0)") and text.contains("Undone: Dismissed")
+  expect screen.press("uu").contains("Shortlist (7) Dismissed (0)")
+  expect screen.state.board.choices == Choices {}
+}
