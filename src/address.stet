@@ -79,6 +79,7 @@ fn is_number(word: Str) -> Bool {
 pub fn words(text: Str) -> List<Text> {
   var found = List<Text>(), word = ""
   for char in text_search.fold(text).chars {
+    if char.is_digit() and is_apartment_marker(word) { found.push(replace(edit word, "")) }
     if unicode.is_letter(char) or unicode.is_digit(char) or (char is '-' | '/' and is_code(word)) {
       word.push_char(char)
     } else if char is not '\'' | '’' {
@@ -112,10 +113,12 @@ fn tidy_number(parts: [Text]) -> Text {
   number
 }
 
-// Tidies a cell that holds only an apartment number, such as "Apt. 4-B". It's none if that's blank.
+// Tidies a cell that holds only an apartment number, such as "Apt. 4-B". It's none for a blank or
+// "N/A".
 fn apartment_number(text: Str) -> Text? {
   parts = words(text).filter(word => not is_apartment_marker(word) and not is_number_marker(word))
-  if parts.is_empty() { none } else { tidy_number(parts) }
+  number = tidy_number(parts)
+  if number is "" | "na" | "none" { none } else { number }
 }
 
 fn Address.set_apartment(edit self, take number: Text) {
@@ -135,11 +138,15 @@ fn find_apartment(line: [Text]) -> (Size, Size, Text)? {
 
     number = line.get(at) else continue
 
-    // "Flat Rock Road" has no apartment, but "Unit PH" does.
-    is_last = at == line.size - 1
-    if not is_code(number) and (not is_last or is_street_kind(short_form(number))) { continue }
-    has_letter = at == line.size - 2 and is_single_letter(line[at + 1])
-    end = if has_letter { at + 2 } else { at + 1 }
+    // "Flat Rock Road" has no apartment, but "Unit PH" and "Unit PH 2" do.
+    end = if is_code(number) {
+      if line.get(at + 1) is some(next) and is_single_letter(next) { at + 2 } else { at + 1 }
+    } else if not is_street_kind(short_form(number)) and line[at + 1..].all(rest => is_code(rest)) {
+      line.size
+    } else {
+      continue
+    }
+
     return (start, end, tidy_number(line[at..end]))
   }
 
@@ -161,10 +168,15 @@ fn lines_without_apartment(text: Str, edit address: Address) -> List<List<Text>>
     if not line.is_empty() { lines.push(line.map(word => Text(short_form(word)))) }
   }
 
-  // The comma in "12, Maple Street" doesn't end anything.
+  // The comma in "12, Maple Street" doesn't end anything, but in "4, 12 Maple Street" it ends an
+  // apartment number.
   if lines.size >= 2 and lines[0].size == 1 and is_number(lines[0][0]) {
-    house = lines.remove(0)
-    lines[0].insert(0, house[0])
+    number = lines.remove(0)
+    if is_number(lines[0][0]) {
+      address.set_apartment(tidy_number(number))
+    } else {
+      lines[0].insert(0, number[0])
+    }
   }
 
   lines
@@ -190,9 +202,10 @@ fn street_line(lines: [List<Text>]) -> Size {
     else 0
 }
 
-// Reads an apartment number that has no "apt" before it, such as "4", "4 b" or "b2".
+// Reads an apartment number that has no "apt" before it, such as "4", "4 b", "b2" or "c".
 fn unmarked_apartment(after_street: [Text]) -> Text? {
   word = try after_street.first()
+  if is_single_letter(word) and not is_direction(word) { return word }
   if not is_short_number(word) and not (word[0].is_letter() and is_short_number(word[1..])) {
     return none
   }

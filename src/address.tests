@@ -18,6 +18,8 @@ test "an apartment number is found wherever it's written" {
     "12 Maple St, 4B",
     "12 Maple St, 4 B",
     "2nd floor, 12 Maple St #4B",
+    "12 Maple St Apt4B",
+    "4B, 12 Maple St",
     "4B/12 Maple St",
     "Flat 4B, Rose Court, 12 Maple St",
   )
@@ -28,6 +30,9 @@ test "an apartment may start with a letter" {
   expect tidy("12 Maple St, Unit C") == on_maple("c")
   expect tidy("12 Maple St, Unit PH") == on_maple("ph")
   expect tidy("12 Maple St, B2") == on_maple("b2")
+  expect tidy("12 Maple St, C") == on_maple("c")
+  expect tidy("12 Maple St, Unit PH 2") == on_maple("ph2")
+  expect tidy("12 Maple St Apt 4 C Riverton").apartment == "4c"
 }
 
 test "a street's name isn't taken for a number" {
@@ -58,7 +63,7 @@ test "an address can't have two apartment numbers" {
 
 test "an apartment's cell is tidied without making different numbers equal" {
   expect apartment_number(each("4B", "Apt. 4-b", "#04 B")) == "4b"
-  expect apartment_number(each("", " ", "-")) is none
+  expect apartment_number(each("", " ", "-", "N/A")) is none
   expect apartment_number("1-12") != apartment_number("11-2")
   expect apartment_number("10") == "10" and apartment_number("0") == "0"
 }
