@@ -153,6 +153,32 @@ fn find_apartment(line: [Text]) -> (Size, Size, Text)? {
   none
 }
 
+// Finds a number in prose such as "Apartment 4B is sunny". In "flat 5 minutes from the sea" the
+// number counts something, so the clause has to end after it, or go on with a word such as "is".
+pub fn apartment_described(description: Str) -> Text? {
+  prose = description.lower_ascii().replace("apt.", "apt ").replace("no.", "no ")
+
+  // A comma or a point ends a clause only before a space, since it may be inside a number.
+  for clause in prose.replace(", ", ";").replace(". ", ";").split_in(ascii_set(";:!?()\n")) {
+    line = words(clause)
+    (start, end, number) = find_apartment(line) else continue
+    is_named =
+      line.get(end).map(next => next is "is" | "has" | "offers" | "at" | "in" | "on" | "with")
+    if line[start] != "#" and is_short_code(number) and is_named != false { return number }
+  }
+
+  none
+}
+
+// "4", "b2" and "1204a" name apartments, but "2br" and "72m2" describe them.
+fn is_short_code(number: Str) -> Bool {
+  has_digit(number)
+    and number.size <= 5
+    and number.bytes.count(byte => byte.is_letter()) <= 1
+    and not number.ends_with("m2")
+    and not number.ends_with("m")
+}
+
 // Returns the address's parts between commas, after moving a marked apartment number into
 // `address`.
 fn lines_without_apartment(text: Str, edit address: Address) -> List<List<Text>> {

@@ -73,3 +73,22 @@ const pieces = ["12", "4/", "B", " ", ",", "#", "-", "Flat ", "No ", "St ", "N "
 test "any text can be tidied" (picks: List<u8>, noise: Text) {
   _ = tidy(picks.map(pick => pieces[pick % pieces.size]).join("") + noise) catch TwoApartments(_) {}
 }
+
+test "a description may name the apartment" {
+  prose = each("Apartment 4B is sunny", "Welcome to Apt. #4-B! Sunny", "Sunny (unit no. 4b)")
+  expect apartment_described(prose) == "4b"
+}
+
+test "a number that describes an apartment doesn't name it" {
+  prose = each(
+    "Sunny flat 5 minutes from the sea",
+    "Apartment, 2 bedrooms",
+    "Flat 2br with a view",
+    "Apartment 72m2, sunny",
+    "Apartment 72.5 m2",
+    "Flat 1,200 sq ft",
+    "Voted #1",
+    "A flat roof",
+  )
+  expect apartment_described(prose) is none
+}

@@ -43,3 +43,12 @@ test "two apartments stay apart, though a third listing looks like both" {
   expect found.map(home => (home.title(), home.listings.size))
     == [("12 Maple St #4", 1), ("12 Maple St Apt 3", 2)]
 }
+
+test "apartment numbers that are only in the descriptions keep homes apart" {
+  found = homes_of([
+    "2026-10-01,Acme,A1,,300,12 Maple St,,72,2,Flat 3 is sunny with oak floors",
+    "2026-10-02,Birch,B1,,300,12 Maple St,,72,2,Flat 4 is sunny with oak floors",
+    "2026-10-03,Birch,B1,,,,,,,Sunny with oak floors",
+  ])
+  expect found.map(home => home.title()) == ["12 Maple St #4", "12 Maple St #3"]
+}

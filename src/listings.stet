@@ -23,6 +23,8 @@ pub data Listing {
   area: Area? = none,
   bedrooms: Size? = none,
   description: Text = "",
+  // The last apartment number that a description gave.
+  described_apartment: Text? = none,
   // In order of date. Each differs from the one before, and the first is a price.
   askings: List<Asking> = [],
 }
@@ -97,7 +99,10 @@ fn Listing.update(edit self, row: Row) {
   if price != @current_price() { @askings.push(Asking { day: row.day, price }) }
   if row.area is not none { @area = row.area }
   if row.bedrooms is not none { @bedrooms = row.bedrooms }
-  if not row.description.is_empty() { @description = row.description }
+  if not row.description.is_empty() and row.description != @description {
+    @description = row.description
+    @described_apartment = address.apartment_described(row.description) else @described_apartment
+  }
 }
 
 fn id_of(row: Row) -> ListingId {
@@ -131,6 +136,12 @@ pub fn follow(sheet: Sheet, today: Day) -> Market {
     }
   }
 
+  // Prose is the least sure place to find a number, so it never contradicts another.
+  var listings = known.values()
+  for edit listing in listings {
+    if listing.address.apartment is none { listing.address.apartment = listing.described_apartment }
+  }
+
   skipped.sort_by_int(row => row.line)
-  Market { listings: known.values(), skipped }
+  Market { listings, skipped }
 }
