@@ -57,7 +57,9 @@ pub fn Home.has(self, id: ListingId) -> Bool { @listings.any(listing => listing.
 // The listing that sets the home's price: the cheapest that's running, or else the last to go.
 pub fn Home.lead(self) -> read Listing {
   cheapest = @listings.find_where(listing => listing.current_price() == @price())
-  last_to_go = @listings.find_max_by(listing => listing.askings[listing.askings.size - 1].day)
+  last_to_go = @listings.find_max_by(
+    listing => (listing.askings[listing.askings.size - 1].day, listing.last_price() == @price())
+  )
   @listings[cheapest else last_to_go else panic("a home has a listing")]
 }
 

@@ -26,6 +26,11 @@ test "a withdrawn home is led by the last listing to go" {
   expect homes_of(relisted[..4])[0].lead().name == "Birch B1"
 }
 
+test "of two listings that go on one day, the cheaper leads" {
+  lines = relisted[..2] + ["2026-10-22,Birch,B1,,290", "2026-11-11,Acme,A1,sold", relisted[3]]
+  expect homes_of(lines)[0].lead().name == "Birch B1"
+}
+
 test "a listing that's separated takes its own history with it" {
   all = market_of(relisted).listings
   found = of(all, [Separation { first: all[1].id, second: all[2].id }], today)
