@@ -1,6 +1,6 @@
 // Types into the built program, PROGRAM, on a terminal of its own, and checks what it draws.
 //
-// Keep this to starting, a key or two and quitting. Test whole screens with a ui.Session.
+// It follows a file of a large town's size. Whole screens are tested with a ui.Session.
 import exec
 import io
 import net
@@ -8,12 +8,39 @@ import settings
 import tasks
 import extra/tui
 
+const homes = 20_000
+
+// Every pair of these is a likely repeat, which is the most work that listings can make.
+const tower_listings = 1000
+
+// Each home is listed, cut, taken up by a second agent and withdrawn by both, in 91 days.
+fn large_file() -> Text {
+  var file = "date,agent,reference,status,price,address,area,description\n"
+  for home in 0..homes {
+    (house, street, flat) = (home / 4 % 50 + 1, "Elm{home / 200}", home % 4 + 1)
+    details = "72,Sunny corner flat with oak floors and a balcony over park {home}"
+    file.add("2020-01-01,Acme,{home},,300000,{house} {street} Street Apt {flat},{details}\n")
+    file.add("2020-02-01,Acme,{home},,290000,,,\n")
+    file.add("2020-02-15,Birch,{home},,295000,Flat {flat} {house} {street} St.,{details}\n")
+    file.add("2020-04-01,Acme,{home},withdrawn,,,,\n2020-04-01,Birch,{home},withdrawn,,,,\n")
+  }
+
+  for at in 0..tower_listings {
+    file.add("2020-05-01,Cole,{at},,500000,1 Tower Road,50,High floor with a view\n")
+  }
+
+  file
+}
+
 // Plays the program's output on `screen`, which is a terminal emulator, until that shows `text`.
 fn wait_for(terminal: net.Conn, edit screen: tui.Pane, text: Str) {
+  start = Clock.monotonic()
   while not screen.frame(0).text().contains(text) {
-    output = tasks.limit_waits(10s, () => terminal.next()) catch _ { none }
+    output = tasks.limit_waits(30s, () => terminal.next()) catch _ { none }
     _ = screen.push(output else panic("it didn't show {text}, but {screen.frame(0).text()}"))
   }
+
+  Console.print("{text}: {Clock.monotonic() - start}")
 }
 
 fn main() {
@@ -22,20 +49,33 @@ fn main() {
     input: :terminal,
     output: :terminal,
     rows: 24,
-    columns: 80,
+    columns: 100,
+    settings: [exec.EnvVar { name: "XDG_STATE_HOME", value: "state" }],
     input_permit: exec.any_input(),
   }
 
-  io.save("homes.csv", "date,agent,reference,price,address\n2020-01-01,Acme,A1,300,12 Maple St\n")
+  io.save("homes.csv", large_file())
   :started(child) = exec.start("{program} homes.csv", options) else panic("it didn't start")
   terminal = Exec.stream(child, :input) else panic("it has no terminal")
-  var screen = tui.Pane.new(80, 24, 0)
-  wait_for(terminal, edit screen, "12 Maple St")
-  terminal.add("\t".bytes)
-  wait_for(terminal, edit screen, "No home is dismissed")
+  var screen = tui.Pane.new(100, 24, 0)
+  wait_for(terminal, edit screen, "Shortlist (20001)")
+  terminal.add("\x1b[B".bytes)
+  wait_for(terminal, edit screen, "91 days on the market · 2 listings")
+  terminal.add("d".bytes)
+  wait_for(terminal, edit screen, "Dismissed (1)")
+
+  io.append_lines("homes.csv", "2020-06-01,Dale,1,,280000,1 Elm0 St #1,,\n")
+  wait_for(terminal, edit screen, "Dismissed (0)")
+  terminal.add("\x1b[H".bytes)
+  wait_for(terminal, edit screen, "2020-06-01  Back, cut")
+  terminal.add("\x1b[F\rs".bytes)
+  wait_for(terminal, edit screen, "Separated Birch 19999 from Acme 19999")
   terminal.add("q".bytes)
 
   // Read to the end, since it can't end while the terminal's buffer is full.
-  while tasks.limit_waits(10s, () => terminal.next()) is not none {}
+  while tasks.limit_waits(30s, () => terminal.next()) is not none {}
   if not exec.wait_for_end(child) is :exited(0) { panic("it didn't end cleanly") }
+  if not io.read_text("state/listing-watch/choices.json").contains("19999") {
+    panic("the separation wasn't saved")
+  }
 }
