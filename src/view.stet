@@ -9,6 +9,7 @@ import ./page
 import ./wording { muted }
 
 const preview_events = 4
+const preview_height = preview_events + 4
 const notice_time = 6s
 const alarm = Style { color: :red, bold: true }
 
@@ -66,8 +67,14 @@ fn overview(edit state: App) {
   } else if state.tab is :skipped {
     skipped_rows(state)
   } else {
-    home_table(edit state)
-    if state.home_at(state.selected) is some(home) { preview(home) }
+    ui.with_size((_, height) => {
+      home_table(edit state)
+
+      // On a short screen, the list matters more.
+      has_room = height >= 2 * preview_height
+      if has_room and state.home_at(state.selected) is some(home) { preview(home) }
+    })
+
     if ui.is_pressed(:enter, help: "open or separate") { state.open_page() }
     action = if state.tab is :dismissed { "restore" } else { "dismiss" }
     if ui.is_pressed(:char('d'), help: action) { state.toggle_dismissal() }
@@ -108,7 +115,7 @@ fn cell(home: Home, field: Field, today: Day) -> Run {
 
 // Its height is fixed, so that the table doesn't jump as the selection moves.
 fn preview(home: Home) {
-  ui.panel(home.title(), height: :fixed(preview_events + 4), padding: (1, 0), () => {
+  ui.panel(home.title(), height: :fixed(preview_height), padding: (1, 0), () => {
     ui.label(wording.summary(home))
     ui.label("{home.lead().name}  {wording.one_line(home.lead().description)}", style: muted)
     for at in reverse max(home.events.size - preview_events, 0)..home.events.size {

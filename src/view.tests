@@ -189,3 +189,16 @@ test "u takes back one choice at a time" {
   expect screen.press("uu").contains("Shortlist (7) Dismissed (0)")
   expect screen.state.board.choices == Choices {}
 }
+
+test "a short screen gives its rows to the list" {
+  var screen = demo_screen()
+  screen.session.resize((80, 14))
+  text = screen.press("")
+  expect text.contains("88 Harbor Road") and not text.contains("on the market")
+}
+
+test "a long description is wrapped on the home's page" {
+  var screen =
+    Screen(board_of(["2026-01-01,Acme,A1,,300,3 Elm Rd,,,,{"Lovely. ".repeat(30)}Cellar"]))
+  expect screen.press("\r").contains("Cellar")
+}
