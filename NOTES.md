@@ -15,3 +15,39 @@ SPEC.md is a brief, so these are decisions that the owner may want to change.
 4. A home is announced as new only once, and a price cut means that I can really have it for less.
 5. A home that I dismissed stays away until its price drops, and then it comes back.
 6. No listing goes missing: each is in exactly one home, and I'm told of a row that can't be used.
+
+## Other rules
+### Rows
+- Rows count in order of date, and in the file's order within a day. A row with a future date waits among the skipped rows until that day, by the local clock.
+- A status is blank, `listed` or `active`, or else `withdrawn`, `sold`, `let` or `rented`, which all withdraw just that agent's listing. The price in a withdrawal is ignored.
+- Agents, references and column names ignore case. `ref`, `id`, `apt`, `unit`, `flat` and `beds` are accepted as column names, and unknown columns are ignored. Semicolons or tabs may separate the cells.
+- A row is skipped if any of its cells can't be read, or if it gives a listing another apartment or house number than it had. Another home needs another reference.
+- Prices are all in one currency, and may have $, £ or €, commas between thousands and two decimal places. `350.000` is refused as ambiguous. An area with no unit is in square meters, and `studio` is 0 bedrooms.
+- A last line with no line ending is believed once the file has been still for a second, or at the start.
+- If the listings or the choices can't be read at the start, the program exits with 1. If that happens later, it warns and keeps what it had.
+
+### Repeats
+- Addresses are compared without case, accents, punctuation or the usual English abbreviations. A misspelled street is another street, and there's no key to join two listings by hand.
+- An apartment number comes from its column or the address, and failing those from a description such as "Flat 4B is sunny".
+- Different house numbers or towns keep listings apart too, even through a third.
+- Two listings are the same size if their areas are within 5% and their bedrooms don't differ. How much of their descriptions has to match:
+
+  | They share | Same size | An area is missing | Another size |
+  |-|-|-|-|
+  | house and apartment number | nothing | nothing | 25% |
+  | house number | 25%, or one has no description | 50% | never joined |
+  | only the street | 60% | never joined | never joined |
+
+- A listing that resembles two homes that have to stay apart goes to the one that it resembles more, or else to the earlier.
+
+### Histories
+- A home has been on the market for 0 days on the day that it's listed, and the day of a withdrawal doesn't count.
+- Only the price at the end of a day matters, so a home that changes agents within a day is never withdrawn.
+- When the cheapest agent withdraws and a dearer one goes on, that's a price rise.
+- Needs are judged by the home's latest price and by its cheapest listing's size. A size that nobody states doesn't rule it out. Withdrawn homes stay in the lists, and sink as newer news arrives.
+
+### Choices
+- A dismissal that a drop has ended stays ended, even if the price goes back up.
+- A dismissal belongs to the listing whose price was turned down. It doesn't follow a listing that's separated from that one.
+- A choice that can't be saved isn't made, and the screen says so. A damaged file of choices is never overwritten.
+- To take back a separation from an earlier run, delete it from the file of choices.
