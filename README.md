@@ -38,7 +38,7 @@ The columns `date`, `agent`, `reference`, `price` and `address` are required, in
 
 ## What's proved
 - Two listings with different apartment numbers are never in one home, even through a third. Finding the number in what an agent wrote is only tested.
-- Two listings that you separated are never in one home, and no choice removes a separation but undoing that one. Saving it, and the keys that make it, are only tested.
+- Two listings that you separated are never in one home, and no choice removes a separation but undoing that one. The keys that make it, saving it and regrouping afterward are only tested.
 - The grouping puts each listing in exactly one home. Which listings it joins is a guess, and only tested.
 - The count of days is exactly the number on which at least one advert ran. Working out from the rows when each ran is only tested.
 - A home's history has one arrival, at its start, and each price cut in it is to less than the price before. That the prices are the lowest asked, and that no change is left out, is only tested.

@@ -44,6 +44,7 @@ pub fn count(spans: [Span]) -> Int {
     }
   }
 
+  // No advert runs past the last day that was counted.
   proof quiet_days_add_nothing(spans, counted_until, last_day)
   total
 }
