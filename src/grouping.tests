@@ -1,4 +1,3 @@
-import arrays
 import ./address { Address }
 
 fn id(at: Int) -> ListingId { ListingId { agent: "acme", reference: "{at}" } }
@@ -48,10 +47,9 @@ test "a link is followed unless that would break a rule" (
   links: List<(Position, Position)>,
   apart: List<(Position, Position)>,
 ) {
-  var labels = [0, 1, 2, 3, 4, 5]
+  var labels: List<Int> = [0, 1, 2, 3, 4, 5]
   for (first, second) in links {
-    joined =
-      arrays.map(labels, label => if label == labels[second] { labels[first] } else { label })
+    joined = labels.map(label => if label == labels[second] { labels[first] } else { label })
     var is_allowed = not apart.any(((one, other)) => one != other and joined[one] == joined[other])
     for one in 0..6 {
       for other in 0..6 {

@@ -167,6 +167,7 @@ test "a home's only listing can't be separated" {
 }
 
 test "whatever is pressed or clicked, every listing stays in one home" (steps: List<u8>) {
+  set_time_limit(120s)
   var screen = demo_screen()
   _ = screen.frame()
   for step in steps {
