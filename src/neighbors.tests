@@ -1,0 +1,86 @@
+// From the file's rows to the homes that are shown, for listings in one block.
+import ./amounts { Money }
+import ./history { Kind }
+import ./homes
+import ./listings
+import ./rows
+import ./samples { day, header }
+
+const sunny = "Sunny with oak floors and a balcony"
+
+data Advert {
+  address: Text,
+  apartment: Text = "",
+  price: Money? = none,
+  area: Text = "72",
+  bedrooms: Text = "2",
+  description: Text = sunny,
+}
+
+// A line of the shortlist.
+data Line { news: Kind, price: Money, change: Money = 0, days: Int, ads: Int = 1 }
+
+const one_home: List<Line> = [
+  Line { news: :cut, price: 280_000, change: -20_000, days: 37, ads: 2 },
+]
+
+const two_homes: List<Line> = [
+  Line { news: :arrived, price: 280_000, days: 18 },
+  Line { news: :arrived, price: 300_000, days: 37 },
+]
+
+// Acme, Birch and Cole list these in turn. No row may be skipped.
+fn shown(adverts: [Advert]) -> List<Line> {
+  starts = ["2026-12-01,Acme,A1", "2026-12-20,Birch,B1", "2026-12-28,Cole,C1"]
+  prices: [Money] = [300_000, 280_000, 300_000]
+  var file = "{header}\n"
+  for at, advert in adverts {
+    file.add("{starts[at]},,{advert.price else prices[at]},\"{advert.address}\",")
+    file.add("\"{advert.apartment}\",{advert.area},{advert.bedrooms},\"{advert.description}\"\n")
+  }
+
+  today = day("2027-01-07")
+  market = listings.follow(rows.read(file), today)
+  expect market.skipped == []
+  homes.of(market.listings, [], today).map(home => Line {
+    news: home.news().kind,
+    price: home.price(),
+    change: home.change_since_arrival(),
+    days: home.days_on_market,
+    ads: home.listings.size,
+  })
+}
+
+fn shown_at(first: Str, second: Str) -> List<Line> {
+  shown([Advert { address: first }, Advert { address: second }])
+}
+
+fn described(address: Str, name: Str) -> Advert {
+  Advert { address, description: "{name} is sunny with oak floors and a balcony" }
+}
+
+test "a postcode doesn't keep a relisting from its flat" {
+  expect shown_at("Flat 4, 12 Maple Street, N1 2AB", "12 Maple Street, N1 2AB") == one_home
+}
+
+test "a postcode doesn't join homes that have nothing else in common" {
+  address = "12 Maple Street, N1 2AB"
+  studio = Advert { address, area: "", bedrooms: "", description: "Basement studio needing work" }
+  maisonette = Advert {
+    address,
+    price: 880_000,
+    area: "120",
+    bedrooms: "3",
+    description: "Top floor maisonette with roof terrace",
+  }
+
+  expect shown([studio, maisonette]) == [
+    Line { news: :arrived, price: 880_000, days: 18 },
+    Line { news: :arrived, price: 300_000, days: 37 },
+  ]
+}
+
+test "a postcode doesn't hide the numbers that descriptions give" {
+  address = "12 Maple Street, N1 2AB"
+  expect shown([described(address, "Flat 4"), described(address, "Flat 5")]) == two_homes
+}
