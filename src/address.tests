@@ -92,3 +92,28 @@ test "a number that describes an apartment doesn't name it" {
   )
   expect apartment_described(prose) is none
 }
+
+const address_pieces: [Str] = [
+  "12 Maple Street", "Broadway", "Rose House", "London", "2nd Floor", "Flat", "Penthouse", "#",
+  "4", "B", "B2", "PH", "2.01", "E14", ",",
+]
+
+// Every form of British postcode, and some whose second half could be taken for something else.
+const postcodes: [Str] = [
+  "N1 2AB", "E14 9GE", "W1A 0AX", "NW1 6XE", "SE10 8XJ", "EC1A 1BB", "n12ab", "E1 1ST", "B4  2BR",
+]
+
+fn apartment_or_clash(written: Str) -> Text? {
+  tidy(written).apartment catch two { "{two.first} and {two.second}" }
+}
+
+test "a postcode never changes which apartment an address names" (picks: List<u8>, at: u8) {
+  parts = picks.map(pick => address_pieces[pick % address_pieces.size])
+  (before, after) = (parts[..at % (parts.size + 1)], parts[at % (parts.size + 1)..])
+  expected = apartment_or_clash(parts.join(" "))
+  for postcode in postcodes {
+    expect apartment_or_clash("{before.join(" ")} {postcode} {after.join(" ")}") == expected
+    expect apartment_or_clash("{parts.join(" ")}, {postcode}") == expected
+    expect apartment_number("{parts.join(" ")} {postcode}") == apartment_number(parts.join(" "))
+  }
+}
