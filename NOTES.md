@@ -15,6 +15,7 @@ SPEC.md is a brief, so these are decisions that the owner may want to change.
 4. A home is announced as new only once, and a price cut means that I can really have it for less.
 5. A home that I dismissed stays away until its price drops, and then it comes back.
 6. No listing goes missing: each is in exactly one home, and I'm told of a row that can't be used.
+7. Adding a full postcode to an address never changes which apartment it names.
 
 ## Other rules
 ### Rows
@@ -29,6 +30,7 @@ SPEC.md is a brief, so these are decisions that the owner may want to change.
 ### Repeats
 - Addresses are compared without case, accents, punctuation or the usual English abbreviations. A misspelled street is another street, and there's no key to join two listings by hand.
 - An apartment number comes from its column or the address, and failing those from a description such as "Flat 4B is sunny".
+- An address with a full British postcode and no street, such as `Flat 4, N1 2AB`, is compared only with others like it at that postcode.
 - Different house numbers or towns keep listings apart too, even through a third.
 - Two listings are the same size if their areas are within 5% and their bedrooms don't differ. How much of their descriptions has to match:
 

@@ -2,6 +2,8 @@
 import text_search
 import unicode
 
+part terms
+
 pub data Address {
   house: Text? = none,
   street: Text,
@@ -68,11 +70,16 @@ fn has_digit(word: Str) -> Bool { word.bytes.any(byte => byte.is_digit()) }
 
 fn is_single_letter(word: Str) -> Bool { word.size == 1 and word[0].is_letter() }
 
-// "12" and "12b" are numbers, but "12th" is a street's name.
-fn is_number(word: Str) -> Bool {
-  (word.get(0) is some(first) and first.is_digit())
-    and not ["st", "nd", "rd", "th"].any(ending => word.ends_with(ending))
+fn is_floor(word: Str) -> Bool { word is "floor" | "flr" | "fl" | "level" | "storey" }
+
+fn starts_with_digit(word: Str) -> Bool { word.get(0) is some(first) and first.is_digit() }
+
+fn is_ordinal(word: Str) -> Bool {
+  starts_with_digit(word) and ["st", "nd", "rd", "th"].any(ending => word.ends_with(ending))
 }
+
+// "12" and "12b" are numbers, but "12th" is a street's name.
+fn is_number(word: Str) -> Bool { starts_with_digit(word) and not is_ordinal(word) }
 
 // Splits text into words in lower case and without accents. A # is a word of its own, and a hyphen
 // or a slash stays inside a number, as in "12-14" and "4/12".
@@ -116,7 +123,7 @@ fn tidy_number(parts: [Text]) -> Text {
 // Tidies a cell that holds only an apartment number, such as "Apt. 4-B". It's none for a blank or
 // "N/A".
 fn apartment_number(text: Str) -> Text? {
-  parts = words(text).filter(word => not is_apartment_marker(word) and not is_number_marker(word))
+  parts = terms(text).filter(word => not is_apartment_marker(word) and not is_number_marker(word))
   number = tidy_number(parts)
   if number is "" | "na" | "none" { none } else { number }
 }
@@ -160,7 +167,7 @@ pub fn apartment_described(description: Str) -> Text? {
 
   // A comma or a point ends a clause only before a space, since it may be inside a number.
   for clause in prose.replace(", ", ";").replace(". ", ";").split_in(ascii_set(";:!?()\n")) {
-    line = words(clause)
+    line = terms(clause)
     (start, end, number) = find_apartment(line) else continue
     is_named =
       line.get(end).map(next => next is "is" | "has" | "offers" | "at" | "in" | "on" | "with")
@@ -184,7 +191,7 @@ fn is_short_code(number: Str) -> Bool {
 fn lines_without_apartment(text: Str, edit address: Address) -> List<List<Text>> {
   var lines = List<List<Text>>()
   for part in text.split_in(ascii_set(",;\n")) {
-    var line = words(part)
+    var line = terms(part)
     while find_apartment(line) is some((start, end, number)) {
       address.set_apartment(number)
       line.remove_range(start, end)
@@ -240,32 +247,42 @@ fn unmarked_apartment(after_street: [Text]) -> Text? {
   tidy_number(after_street[..if has_letter { 2 } else { 1 }])
 }
 
-// `apartment` is a number that was given apart from the address, and may be blank.
-pub fn tidy(text: Str, apartment: Str = "") -> Address {
-  var address = Address { street: "", apartment: apartment_number(apartment) }
-  lines = lines_without_apartment(text, edit address)
-  if lines.is_empty() { return address }
-
+// Fills in the house, the street and the town, and an apartment number that's beside them.
+fn Address.read_street(edit self, lines: [List<Text>]) {
   street_at = street_line(lines)
   var line = copy lines[street_at]
   if line.size >= 2 and is_number(line[0]) {
     number = line.remove(0)
     (before_slash, after_slash) = number.cut('/')
-    if after_slash is not none { address.set_apartment(tidy_number([before_slash])) }
-    address.house = tidy_number([after_slash else before_slash])
+    if after_slash is not none { @set_apartment(tidy_number([before_slash])) }
+    @house = tidy_number([after_slash else before_slash])
   }
 
   var rest = line.split_off(street_end(line))
-  address.street = line.join(" ")
+  @street = line.join(" ")
   for later in lines[street_at + 1..] { rest.extend(later) }
 
-  if address.house is none and (rest.first() is some(word) and is_short_number(word)) {
-    address.house = tidy_number([rest.remove(0)])
+  if @house is none and (rest.first() is some(word) and is_short_number(word)) {
+    @house = tidy_number([rest.remove(0)])
   }
 
   // An unmarked number may be a postal district, so it never contradicts a marked one.
-  if address.apartment is none { address.apartment = unmarked_apartment(rest) }
-  address.town = rest.filter(word => not is_code(word) and word != "floor")
+  if @apartment is none { @apartment = unmarked_apartment(rest) }
+  @town = rest.filter(word => not is_code(word) and word != "floor")
+}
+
+// `apartment` is a number that was given apart from the address, and may be blank.
+pub fn tidy(text: Str, apartment: Str = "") -> Address {
+  var address = Address { street: "", apartment: apartment_number(apartment) }
+  lines = lines_without_apartment(text, edit address)
+  if not lines.is_empty() { address.read_street(lines) }
+
+  // In "Flat 4, N1 2AB" the postcode stands for the building.
+  if address.street.is_empty() and postcode_in(text) is some(postcode) {
+    address.house = address.house else postcode
+    address.street = postcode
+  }
+
   address
 }
 

@@ -117,3 +117,20 @@ test "a postcode never changes which apartment an address names" (picks: List<u8
     expect apartment_number("{parts.join(" ")} {postcode}") == apartment_number(parts.join(" "))
   }
 }
+
+test "a postcode isn't a number, a street or a town" {
+  expect tidy(each("12 Maple St, N1 2AB", "12 Maple St N1 2ND", "N12AB, 12 Maple St"))
+    == on_maple(none)
+  expect tidy("12 Broadway N1 2AB") == tidy("12 Broadway")
+  expect tidy("Rose Cottage, Maple Lane, N1 2AB") == tidy("Rose Cottage, Maple Lane")
+  expect apartment_described(each("Flat N1 2AB is sunny", "Flat N12AB is sunny")) is none
+}
+
+test "a floor or a street after an apartment's number doesn't make it a postcode" {
+  expect tidy(each("Flat B2 2nd floor, 12 Maple St", "Apt B2 5th Avenue")).apartment == "b2"
+}
+
+test "a postcode will do for an address with no street" {
+  expect tidy("Flat 4, N1 2AB") == Address { house: "n12ab", street: "n12ab", apartment: "4" }
+  expect tidy("12, N1 2AB") == Address { house: "12", street: "n12ab" }
+}
