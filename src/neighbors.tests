@@ -84,3 +84,29 @@ test "a postcode doesn't hide the numbers that descriptions give" {
   address = "12 Maple Street, N1 2AB"
   expect shown([described(address, "Flat 4"), described(address, "Flat 5")]) == two_homes
 }
+
+test "numbers that differ only after a point, a space or a hyphen are two homes" {
+  (first, second) = each(
+    ("12 Maple Street, Apt 2.01, London", "12 Maple Street, Apt 2.02, London"),
+    ("12 Maple Street, Apt B 12, Riverton", "12 Maple Street, Apt B 13, Riverton"),
+    ("12 Maple Street Apt PH-1 Riverton", "12 Maple Street Apt PH-2 Riverton"),
+    ("Flat 2.01, 12 Maple Street, London", "Flat 2.02, 12 Maple Street, London"),
+    ("Flat G.01, 12 Maple Street, London", "Flat G.02, 12 Maple Street, London"),
+  )
+  expect shown_at(first, second) == two_homes
+}
+
+test "a description's number counts whole" {
+  address = "12 Maple Street, London"
+  expect shown([described(address, "Flat 2.01"), described(address, "Flat 2.02")]) == two_homes
+}
+
+test "one number, however it's written, is one home" {
+  in_column = Advert { address: "12 Maple St, London", apartment: "2.01" }
+  expect shown([Advert { address: "Flat 2.01, 12 Maple Street, London" }, in_column]) == one_home
+  expect shown_at("12 Maple Street, Apt B 12, Riverton", "12 Maple St #B12, Riverton") == one_home
+}
+
+test "a house number isn't part of the apartment's" {
+  expect shown_at("Flat B 12 Maple Street, London", "12 Maple Street, Flat B, London") == one_home
+}
