@@ -134,3 +134,64 @@ test "a postcode will do for an address with no street" {
   expect tidy("Flat 4, N1 2AB") == Address { house: "n12ab", street: "n12ab", apartment: "4" }
   expect tidy("12, N1 2AB") == Address { house: "12", street: "n12ab" }
 }
+
+// An apartment number as its owner knows it, such as B12, 2.01 or PH1A.
+data Door { letters: Letters, floor: Storey?, number: DoorNumber, ending: Ending }
+type Storey = Int where 1 <= it <= 12
+type DoorNumber = Int where 1 <= it <= 99
+
+table Letters | text: Str {
+  plain       | ""
+  b           | "B"
+  g           | "G"
+  lg          | "LG"
+  ph          | "PH"
+}
+
+table Ending | text: Str {
+  plain      | ""
+  a          | "A"
+  c          | "C"
+}
+
+table Joint | text: Str {
+  tight     | ""
+  space     | " "
+  hyphen    | "-"
+  point     | "."
+}
+
+fn Door.written(self, joint: Joint) -> Text {
+  digits = if @floor is some(floor) { "{floor}.{@number.zero_pad(2)}" } else { "{@number}" }
+  [Text(@letters.text), digits, Text(@ending.text)].filter(part => part != "").join(joint.text)
+}
+
+fn Door.tidied(self) -> Text { @written(:tight).lower_ascii() }
+
+// Each has a * for the number, and is at 12 Maple Street.
+const marked_layouts: [Str] = [
+  "Flat *, 12 Maple Street, London",
+  "Flat * 12 Maple Street London",
+  "Flat *, 12, Maple Street, London",
+  "Flat * 12, Maple Street, London",
+  "Flat * Rose House, 12 Maple Street, London",
+  "Rose House, Flat * 12 Maple Street, London",
+  "12 Maple Street, Flat *, London",
+  "12 Maple Street Flat * London",
+  "12 Maple Street, London, Flat No. *",
+  "12 Maple Street Flat *, London N1 2AB",
+]
+
+fn in_london(apartment: Text?) -> Address { Address { ..on_maple(apartment), town: ["london"] } }
+
+test "a number counts whole, and is the same wherever it's written" (door: Door, joint: Joint) {
+  (written, number) = (door.written(joint), door.tidied())
+  for layout in marked_layouts {
+    expect tidy(layout.replace("*", written)) == in_london(number)
+  }
+
+  expect tidy("12 Maple St #{written}, London") == in_london(number)
+  expect tidy("12 Maple St, London", apartment: written) == in_london(number)
+  expect apartment_described("Flat {written} is sunny") == number
+  expect apartment_described("Welcome to apartment {written}.") == number
+}
