@@ -15,6 +15,8 @@ pub data Address {
 // One address was given two different apartment numbers.
 pub data TwoApartments { first: Text, second: Text }
 
+const joints = ascii_set(".-")
+
 // Words are shortened and not spelled out, since "St" may be a street or a saint.
 table short_form(word: Str) -> Str {
   "street" or "saint" or "str" => "st"
@@ -53,10 +55,17 @@ table short_form(word: Str) -> Str {
   else                         => word
 }
 
-fn is_street_kind(word: Str) -> Bool {
-  word is "st" | "ave" | "rd" | "ln" | "dr" | "blvd" | "ct" | "pl" | "sq" | "ter" | "cres" | "gdns"
-    | "hwy" | "pkwy" | "way" | "close" | "row" | "walk"
+// These end the names of streets, and never those of buildings.
+fn is_road_kind(word: Str) -> Bool {
+  word is "st" | "ave" | "rd" | "ln" | "dr" | "blvd" | "hwy" | "pkwy" | "way"
 }
+
+fn is_street_kind(word: Str) -> Bool {
+  is_road_kind(word)
+    or word is "ct" | "pl" | "sq" | "ter" | "cres" | "gdns" | "close" | "row" | "walk"
+}
+
+fn is_street_word(word: Str) -> Bool { is_street_kind(short_form(word)) }
 
 fn is_direction(word: Str) -> Bool { word is "n" | "s" | "e" | "w" | "ne" | "nw" | "se" | "sw" }
 
@@ -65,6 +74,8 @@ fn is_apartment_marker(word: Str) -> Bool {
 }
 
 fn is_number_marker(word: Str) -> Bool { word is "no" | "nr" | "number" | "#" }
+
+fn is_marker(word: Str) -> Bool { is_apartment_marker(word) or is_number_marker(word) }
 
 fn has_digit(word: Str) -> Bool { word.bytes.any(byte => byte.is_digit()) }
 
@@ -102,28 +113,61 @@ pub fn words(text: Str) -> List<Text> {
 // Whether a word could be an apartment's number, such as "4", "4b" or "c".
 fn is_code(word: Str) -> Bool { has_digit(word) or is_single_letter(word) }
 
-// Spells a number one way, so that "04-B" and "4 b" are both "4b". "1-12" and "11-2" still differ.
+// Whether a word could be an apartment's letters, such as "ph" or "lg".
+fn is_letter_pair(word: Str) -> Bool {
+  (word.size == 2 and word[0].is_letter() and word[1].is_letter())
+    and not (is_small_word(word) or is_street_word(word) or is_floor(word) or is_marker(word))
+}
+
+fn is_small_word(word: Str) -> Bool {
+  word is "an" | "as" | "at" | "be" | "by" | "ca" | "if" | "in" | "is" | "it" | "my" | "of" | "on"
+    | "or" | "so" | "to" | "up" | "we"
+}
+
+// Whether a term could start an apartment's number, once a marker has said that one follows.
+fn starts_apartment(term: Str) -> Bool {
+  is_letter_pair(term) or term.split_in(joints).any(piece => is_code(piece))
+}
+
+// Spells a number one way, so that "04-B" and "4 b" are both "4b", and "G.01" is "g1". "1-12" and
+// "11-2" still differ, and so do "2.01" and "2.1".
 fn tidy_number(parts: [Text]) -> Text {
   var number = ""
   for part in parts {
-    for piece in part.split_in(ascii_set("-/")) {
-      var rest = piece
-      while rest.size > 1 and rest[0] == '0' and rest[1].is_digit() { rest = rest[1..] }
-      if is_number(rest) and (number.bytes.last() is some(last) and last.is_digit()) {
-        number.push('-')
+    for section in part.split_in(ascii_set("-/")) {
+      for at, piece in section.split('.').list() {
+        follows_digits =
+          is_number(piece) and (number.bytes.last() is some(last) and last.is_digit())
+        if follows_digits and at > 0 {
+          number.add(".{piece}")
+        } else {
+          if follows_digits { number.push('-') }
+          number.add(without_leading_zeros(piece))
+        }
       }
-
-      number.add(rest)
     }
   }
 
   number
 }
 
+// Returns the letters before a number's digits, and the rest.
+fn cut_letters(number: Str) -> (Str, Str) {
+  at = number.bytes.find_where(byte => byte.is_digit()) else number.size
+  (number[..at], number[at..])
+}
+
+fn without_leading_zeros(piece: Str) -> Text {
+  (letters, digits) = cut_letters(piece)
+  var rest = digits
+  while rest.size > 1 and rest[0] == '0' and rest[1].is_digit() { rest = rest[1..] }
+  "{letters}{rest}"
+}
+
 // Tidies a cell that holds only an apartment number, such as "Apt. 4-B". It's none for a blank or
 // "N/A".
 fn apartment_number(text: Str) -> Text? {
-  parts = terms(text).filter(word => not is_apartment_marker(word) and not is_number_marker(word))
+  parts = terms(text).filter(word => not is_marker(word))
   number = tidy_number(parts)
   if number is "" | "na" | "none" { none } else { number }
 }
@@ -133,8 +177,27 @@ fn Address.set_apartment(edit self, take number: Text) {
   @apartment = number
 }
 
-// Finds words such as "apt 4 b". Returns where they start and end, and the number.
-fn find_apartment(line: [Text]) -> (Size, Size, Text)? {
+// Returns where the number that starts at `start` ends, as it may have spaces in it, like "b 12 a".
+// `is_house` says whether the digits at a position are the house number instead.
+fn number_end(line: [Text], start: Size, is_house: fn(Size) -> Bool) -> Size {
+  end = after_letter(line, start + 1)
+  digits = line.get(end) else return end
+  is_floor_number = line.get(end + 1) is some(next) and is_floor(next)
+  is_zip_code = digits.skip(0, ascii_set("0123456789")) > 4
+  if has_digit(line[end - 1]) or not is_number(digits) or is_zip_code or is_floor_number {
+    return end
+  }
+
+  if is_house(end) { end } else { after_letter(line, end + 1) }
+}
+
+fn after_letter(line: [Text], at: Size) -> Size {
+  if line.get(at) is some(word) and is_single_letter(word) { at + 1 } else { at }
+}
+
+// Finds words such as "apt 4 b". Returns where they start and end, and the number. `is_house` is
+// given where they start, and the position of some digits.
+fn find_apartment(line: [Text], is_house: fn(Size, Size) -> Bool) -> (Size, Size, Text)? {
   for start, word in line {
     if not is_apartment_marker(word) { continue }
     at = if line.get(start + 1) is some(next) and is_number_marker(next) {
@@ -145,11 +208,18 @@ fn find_apartment(line: [Text]) -> (Size, Size, Text)? {
 
     number = line.get(at) else continue
 
-    // "Flat Rock Road" has no apartment, but "Unit PH" and "Unit PH 2" do.
-    end = if is_code(number) {
-      if line.get(at + 1) is some(next) and is_single_letter(next) { at + 2 } else { at + 1 }
-    } else if not is_street_kind(short_form(number)) and line[at + 1..].all(rest => is_code(rest)) {
-      line.size
+    // "Flat Rock Road" has no apartment, but "Unit Rear" and "Unit Rear 2" do.
+    is_last_word =
+      not is_code(number) and not is_street_word(number) and line[at + 1..].all(is_code)
+    end = if is_last_word {
+      last = line.size - 1
+      if last > at + 1 and is_number(line[last]) and is_house(start, last) {
+        last
+      } else {
+        line.size
+      }
+    } else if starts_apartment(number) {
+      number_end(line, at, digits => is_house(start, digits))
     } else {
       continue
     }
@@ -168,31 +238,66 @@ pub fn apartment_described(description: Str) -> Text? {
   // A comma or a point ends a clause only before a space, since it may be inside a number.
   for clause in prose.replace(", ", ";").replace(". ", ";").split_in(ascii_set(";:!?()\n")) {
     line = terms(clause)
-    (start, end, number) = find_apartment(line) else continue
+    (start, end, number) = find_apartment(line, (_, _) => false) else continue
     is_named =
       line.get(end).map(next => next is "is" | "has" | "offers" | "at" | "in" | "on" | "with")
-    if line[start] != "#" and is_short_code(number) and is_named != false { return number }
+    if line[start] == "#" { continue }
+    is_phrase = line[start..end].any(word => not is_marker(word) and not starts_apartment(word))
+    if is_short_code(number) and not is_phrase and is_named != false { return number }
+
+    // A letter that ends a clause may be an abbreviation, as in "flat c. 1900".
+    if is_single_letter(number) and is_named == true { return number }
   }
 
   none
 }
 
-// "4", "b2" and "1204a" name apartments, but "2br" and "72m2" describe them.
+// "4", "ph2", "2.01" and "1204a" name apartments, but "2br", "72m2" and "3x4" describe them.
 fn is_short_code(number: Str) -> Bool {
-  has_digit(number)
-    and number.size <= 5
-    and number.bytes.count(byte => byte.is_letter()) <= 1
-    and not number.ends_with("m2")
-    and not number.ends_with("m")
+  (letters, rest) = cut_letters(number)
+  ending = rest.trim_chars(ascii_set("0123456789.-"))
+  is_measure = is_ordinal(rest)
+    or (rest.ends_with("m") or rest.ends_with("m2"))
+    or (ending == "x" and not rest.ends_with("x"))
+    or ending is "br" | "bd" | "ba" | "fl" | "ft" | "sf" | "km" | "mi" | "pw"
+  1 <= rest.bytes.count(byte => byte.is_digit()) <= 5
+    and (letters.size <= 3 and not is_small_word(letters))
+    and (ending.size <= 2 and not is_measure)
+}
+
+// Whether some number is followed by a street's name, which ends with such a word.
+fn has_numbered_street(line: [Text], is_kind: fn(Str) -> Bool) -> Bool {
+  at = line.find_where(word => is_short_number(word)) else return false
+  line.size > at + 2 and line[at + 2..].any(word => is_kind(short_form(word)))
+}
+
+// Whether some digits after an apartment's letter are the house number, as in "Flat B 12 Maple
+// Street" but not "12 Maple Street, Flat B 12". `beside` is what follows them up to a comma, and
+// `after` is all that follows.
+fn is_house_number(before: [Text], beside: [Text], after: [Text]) -> Bool {
+  next = after.first() else return false
+  if is_number(next) or has_numbered_street(after, is_street_kind) { return false }
+  if beside.size >= 2 and beside[1..].any(is_street_word) {
+    return not has_numbered_street(before, is_road_kind)
+  }
+
+  not before.any(is_short_number)
+    and not (before.size >= 2 and before[1..].any(word => is_road_kind(short_form(word))))
 }
 
 // Returns the address's parts between commas, after moving a marked apartment number into
 // `address`.
 fn lines_without_apartment(text: Str, edit address: Address) -> List<List<Text>> {
   var lines = List<List<Text>>()
-  for part in text.split_in(ascii_set(",;\n")) {
-    var line = terms(part)
-    while find_apartment(line) is some((start, end, number)) {
+  parts = text.split_in(ascii_set(",;\n")).map(part => terms(part))
+  for at, part in parts {
+    var line = copy part
+    loop {
+      (start, end, number) = find_apartment(line, (marker, digits) => {
+        (before, beside) = (lines.join([]) + line[..marker], line[digits + 1..])
+        is_house_number(before, beside, beside + parts[at + 1..].join([]))
+      }) else break
+
       address.set_apartment(number)
       line.remove_range(start, end)
     }
@@ -225,7 +330,7 @@ fn street_end(line: [Text]) -> Size {
 }
 
 // Longer numbers are postcodes.
-fn is_short_number(word: Str) -> Bool { is_number(word) and word.size <= 4 }
+fn is_short_number(word: Str) -> Bool { is_number(word) and word.cut('.').0.size <= 4 }
 
 // A building's name or a floor may come before the street.
 fn street_line(lines: [List<Text>]) -> Size {
@@ -235,16 +340,22 @@ fn street_line(lines: [List<Text>]) -> Size {
     else 0
 }
 
-// Reads an apartment number that has no "apt" before it, such as "4", "4 b", "b2" or "c".
+// Reads an apartment number that has no "apt" before it, such as "4", "4 b", "b2", "2.01" or "c".
 fn unmarked_apartment(after_street: [Text]) -> Text? {
   word = try after_street.first()
-  if is_single_letter(word) and not is_direction(word) { return word }
-  if not is_short_number(word) and not (word[0].is_letter() and is_short_number(word[1..])) {
-    return none
-  }
+  is_apartment = (is_single_letter(word) and not is_direction(word))
+    or is_short_number(if word[0].is_letter() { word[1..] } else { word })
+    or is_jointed_number(word)
+  if not is_apartment { return none }
+  tidy_number(after_street[..number_end(after_street, 0, _ => false)])
+}
 
-  has_letter = after_street.get(1) is some(next) and is_single_letter(next)
-  tidy_number(after_street[..if has_letter { 2 } else { 1 }])
+// "12-01" and "ph-1" are apartments, but "00-950" and "ch-8001" are postcodes.
+fn is_jointed_number(term: Text) -> Bool {
+  pieces = term.split_in(joints).list()
+  (pieces.size > 1 and pieces.all(piece => piece.size <= 3))
+    and term.bytes.count(byte => byte.is_digit()) <= 4
+    and is_short_code(tidy_number([term]))
 }
 
 // Fills in the house, the street and the town, and an apartment number that's beside them.

@@ -68,10 +68,12 @@ test "an apartment's cell is tidied without making different numbers equal" {
   expect apartment_number("10") == "10" and apartment_number("0") == "0"
 }
 
-const pieces = ["12", "4/", "B", " ", ",", "#", "-", "Flat ", "No ", "St ", "N ", "Elm ", "é", "0"]
+const scraps = [
+  "12", "4/", "B", " ", ",", "#", "-", "Flat ", "No ", "St ", "N ", "Elm ", "é", "0", ".", "N1 2AB",
+]
 
 test "any text can be tidied" (picks: List<u8>, noise: Text) {
-  _ = tidy(picks.map(pick => pieces[pick % pieces.size]).join("") + noise) catch TwoApartments(_) {}
+  _ = tidy(picks.map(pick => scraps[pick % scraps.size]).join("") + noise) catch TwoApartments(_) {}
 }
 
 test "a description may name the apartment" {
@@ -107,7 +109,9 @@ fn apartment_or_clash(written: Str) -> Text? {
   tidy(written).apartment catch two { "{two.first} and {two.second}" }
 }
 
-test "a postcode never changes which apartment an address names" (picks: List<u8>, at: u8) {
+type Picks = List<u8> where it.size <= 24
+
+test "a postcode never changes which apartment an address names" (picks: Picks, at: u8) {
   parts = picks.map(pick => address_pieces[pick % address_pieces.size])
   (before, after) = (parts[..at % (parts.size + 1)], parts[at % (parts.size + 1)..])
   expected = apartment_or_clash(parts.join(" "))
@@ -194,4 +198,75 @@ test "a number counts whole, and is the same wherever it's written" (door: Door,
   expect tidy("12 Maple St, London", apartment: written) == in_london(number)
   expect apartment_described("Flat {written} is sunny") == number
   expect apartment_described("Welcome to apartment {written}.") == number
+}
+
+test "different numbers are never tidied into one" {
+  numbers: [Str] = [
+    "2.01", "2.1", "2.10", "2-01", "201", "21", "20.1", "G.01", "G.10", "PH-1", "PH-A", "Rear-1",
+    "4 B 12",
+  ]
+  found = numbers.map(number => tidy("12 Maple St Apt {number} London"))
+  expect found == numbers.map(number => in_london(apartment_number(number)))
+  expect Set.of(found.filter_map(address => address.apartment)).size == numbers.size
+}
+
+test "a number with no marker counts whole too" {
+  written = each("2.01", "12.01", "G.01", "B 12", "B-12", "PH-1", "12-01")
+  expect tidy("12 Maple St, {written}, London") == in_london(apartment_number(written))
+}
+
+test "a postal district or a foreign postcode is read as it always was" {
+  expect tidy("12 Maple St, E14").apartment == "e14"
+  expect tidy("12 Maple St, {each("NW1", "SW1A", "00-950", "CH-8001", "62701")}").apartment is none
+}
+
+test "digits after an apartment's letter may be something else" {
+  written = each(
+    "Flat B 12 Broadway, London",
+    "Flat B 12, Broadway",
+    "Park Lane House, Flat B 12 Maple Close",
+    "12 Maple St Apt B 62701",
+    "12 Maple St, Flat B 2 floor",
+    "12 Maple St, Flat B 2nd floor",
+  )
+  expect tidy(written).apartment == "b" and tidy(written).house == "12"
+}
+
+test "digits after an apartment's letter are its own when the street is elsewhere" {
+  written = each(
+    "12 Broadway Apt B 13 New York",
+    "12 Maple St, Apt B 13, Bury St Edmunds",
+    "Kastanienallee 12, Apt B 13, Berlin",
+    "Flat B 13, 12 Broadway",
+    "Maple Street, Apt B 13, Riverton",
+  )
+  expect tidy(written).apartment == "b13"
+}
+
+test "a point after an abbreviation doesn't start a number" {
+  expect tidy("Apt.4, No.12 Maple St.") == on_maple("4")
+  expect tidy("350 W.42nd St") == tidy("350 West 42nd Street")
+}
+
+test "a description may name an apartment by its letters" {
+  expect apartment_described("Flat B is sunny") == "b"
+  expect apartment_described("Flat 4BC is sunny") == "4bc"
+  expect apartment_described("Flat M2 is sunny") == "m2"
+}
+
+test "a phrase, a price or a measure isn't an apartment's number" {
+  prose = each(
+    "Flat in N1",
+    "Sunny flat for 2",
+    "Victorian flat c. 1900",
+    "Apartment ca.72",
+    "Apartment 250.000",
+    "Flat 2.5 miles from the sea",
+    "Flat 2-bed with a view",
+    "Flat 2nd with a view",
+    "Flat w/ on-site parking",
+    "En suite 2.1 x 1.5",
+    "En suite WC with a shower",
+  )
+  expect apartment_described(prose) is none
 }

@@ -1,6 +1,31 @@
 // Splits text into the terms that an address or an apartment number is read from.
 part of address
 
+fn is_joint(piece: Str) -> Bool { piece is "." | "-" }
+
+// Like `words`, but a point or a hyphen with a word on each side is a piece of its own.
+fn pieces_of(text: Str) -> List<Text> {
+  var found = List<Text>(), word = "", joint = ""
+  for char in text_search.fold(text).chars {
+    if char.is_digit() and is_apartment_marker(word) { found.push(replace(edit word, "")) }
+    if unicode.is_letter(char) or unicode.is_digit(char) or (char == '/' and is_code(word)) {
+      if not joint.is_empty() { found.push(replace(edit joint, "")) }
+      word.push_char(char)
+    } else if char is not '\'' | '’' {
+      joint.clear()
+      if not word.is_empty() {
+        found.push(replace(edit word, ""))
+        if char == '.' { joint.push('.') } else if char is '-' | '‐' | '‑' | '–' { joint.push('-') }
+      }
+
+      if char == '#' { found.push("#") }
+    }
+  }
+
+  if not word.is_empty() { found.push(word) }
+  found
+}
+
 // "nw1" has the shape "aa9".
 fn shape(word: Str) -> Text {
   var found = ""
@@ -21,27 +46,62 @@ fn find_postcode(line: [Text]) -> (Size, Size)? {
   for at, word in line {
     if not has_digit(word) { continue }
     if is_postcode(word) { return (at, at + 1) }
-    inward = line.get(at + 1) else continue
+    end = if line.get(at + 1) is some(next) and is_joint(next) { at + 3 } else { at + 2 }
+    inward = line.get(end - 1) else continue
     if inward.size != 3 or not is_postcode("{word}{inward}") { continue }
 
     // "Flat B2 2nd floor" and "Apt B2 5th Avenue" only look as if they had one.
-    is_counted =
-      line.get(at + 2) is some(next) and (is_floor(next) or is_street_kind(short_form(next)))
-    if not (is_ordinal(inward) and is_counted) { return (at, at + 2) }
+    is_counted = line.get(end) is some(next) and (is_floor(next) or is_street_word(next))
+    if not (is_ordinal(inward) and is_counted) { return (at, end) }
   }
 
   none
 }
 
 fn postcode_in(text: Str) -> Text? {
-  line = words(text)
+  line = pieces_of(text)
   (start, end) = try find_postcode(line)
-  line[start..end].join("")
+  line[start..end].filter(piece => not is_joint(piece)).join("")
 }
 
-// Leaves out postcodes, so that nothing can take one for a number.
+// Whether a joint is inside a number, as in "2.01" and "PH-1" but not "No.4" or "W.42nd".
+fn continues_number(earlier: [Text], joint: Str, next: Str) -> Bool {
+  last = earlier[earlier.size - 1]
+  if is_marker(last) or is_floor(next) { return false }
+  if joint == "-" and is_code(last) { return true }
+  if not is_code(next) or is_ordinal(next) { return false }
+  if is_code(last) or is_letter_pair(last) { return has_digit(last) or has_digit(next) }
+  earlier.get(earlier.size - 2) is some(before) and is_marker(before)
+}
+
+// Keeps each number in one term. It leaves out postcodes, so that nothing can take one for a
+// number.
 fn terms(text: Str) -> List<Text> {
-  var line = words(text)
-  while find_postcode(line) is some((start, end)) { line.remove_range(start, end) }
-  line
+  var pieces = pieces_of(text), found = List<Text>()
+  while find_postcode(pieces) is some((start, end)) {
+    has_joint_before = pieces.get(start - 1) is some(before) and is_joint(before)
+    has_joint_after = pieces.get(end) is some(after) and is_joint(after)
+    pieces.remove_range(
+      if has_joint_before { start - 1 } else { start },
+      if has_joint_after { end + 1 } else { end },
+    )
+  }
+
+  var joint = ""
+  for piece in take pieces {
+    if is_joint(piece) {
+      joint = piece
+      continue
+    }
+
+    if not joint.is_empty() and continues_number(found, joint, piece) {
+      found[found.size - 1].add("{joint}{piece}")
+    } else {
+      found.push(piece)
+    }
+
+    joint.clear()
+  }
+
+  found
 }
