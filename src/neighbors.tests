@@ -110,3 +110,15 @@ test "one number, however it's written, is one home" {
 test "a house number isn't part of the apartment's" {
   expect shown_at("Flat B 12 Maple Street, London", "12 Maple Street, Flat B, London") == one_home
 }
+
+test "a penthouse, a studio or a condo has a number too" {
+  word = each("Penthouse", "Studio", "Condo", "Appt")
+  layout = each("*, 12 Maple Street, London", "12 Maple Street, *, London")
+  expect shown_at(layout.replace("*", "{word} 1"), layout.replace("*", "{word} 2")) == two_homes
+}
+
+test "Penthouse 1 is PH1, and not Flat 1" {
+  penthouse = "Penthouse 1, 12 Maple Street, London"
+  expect shown_at(penthouse, "Flat 1, 12 Maple Street, London") == two_homes
+  expect shown_at(penthouse, "12 Maple St, Unit PH-1, London") == one_home
+}
