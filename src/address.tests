@@ -270,3 +270,17 @@ test "a phrase, a price or a measure isn't an apartment's number" {
   )
   expect apartment_described(prose) is none
 }
+
+test "every word for an apartment marks its number" (door: Door, joint: Joint) {
+  (written, number) = (door.written(joint), door.tidied())
+  penthouse = if door.letters is :ph { number } else { "ph{number}" }
+  for word in ["Apartment", "Apt.", "Unit", "Suite", "Studio", "Condo", "Appt", "Penthouse"] {
+    expected = in_london(if word == "Penthouse" { penthouse } else { number })
+    for layout in marked_layouts {
+      expect tidy(layout.replace("Flat", word).replace("*", written)) == expected
+    }
+
+    expect tidy("12 Maple St, {word} #{written}, London") == expected
+    expect tidy("12 Maple St, London", apartment: "{word} {written}") == expected
+  }
+}
