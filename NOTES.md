@@ -31,6 +31,7 @@ SPEC.md is a brief, so these are decisions that the owner may want to change.
 - Addresses are compared without case, accents, punctuation or the usual English abbreviations. A misspelled street is another street, and there's no key to join two listings by hand.
 - An apartment number comes from its column or the address, and failing those from a description such as "Flat 4B is sunny".
 - A point between digits is part of a number, so 2.01, 2.1, 2-01 and 201 are four apartments. Beside a letter, a point, hyphen, space or leading zero makes no difference: G.01 is G1.
+- `Penthouse 1` with `1` in the apartment column gives two numbers, PH1 and 1, so that row is skipped.
 - An address with a full British postcode and no street, such as `Flat 4, N1 2AB`, is compared only with others like it at that postcode.
 - Different house numbers or towns keep listings apart too, even through a third.
 - Two listings are the same size if their areas are within 5% and their bedrooms don't differ. How much of their descriptions has to match:

@@ -73,6 +73,9 @@ fn is_apartment_marker(word: Str) -> Bool {
   word is "apartment" | "apt" | "flat" | "unit" | "suite" | "ste" | "#"
 }
 
+// These mark a number only straight before it, and never in a description.
+fn is_apartment_kind(word: Str) -> Bool { word is "studio" | "condo" | "appt" | "penthouse" }
+
 fn is_number_marker(word: Str) -> Bool { word is "no" | "nr" | "number" | "#" }
 
 fn is_marker(word: Str) -> Bool { is_apartment_marker(word) or is_number_marker(word) }
@@ -126,7 +129,7 @@ fn is_small_word(word: Str) -> Bool {
 
 // Whether a term could start an apartment's number, once a marker has said that one follows.
 fn starts_apartment(term: Str) -> Bool {
-  is_letter_pair(term) or term.split_in(joints).any(piece => is_code(piece))
+  term.split_in(joints).any(piece => is_code(piece) or is_letter_pair(piece))
 }
 
 // Spells a number one way, so that "04-B" and "4 b" are both "4b", and "G.01" is "g1". "1-12" and
@@ -167,7 +170,7 @@ fn without_leading_zeros(piece: Str) -> Text {
 // Tidies a cell that holds only an apartment number, such as "Apt. 4-B". It's none for a blank or
 // "N/A".
 fn apartment_number(text: Str) -> Text? {
-  parts = terms(text).filter(word => not is_marker(word))
+  parts = address_terms(text).filter(word => not is_marker(word))
   number = tidy_number(parts)
   if number is "" | "na" | "none" { none } else { number }
 }
@@ -195,22 +198,23 @@ fn after_letter(line: [Text], at: Size) -> Size {
   if line.get(at) is some(word) and is_single_letter(word) { at + 1 } else { at }
 }
 
+// Where the number would be after the marker at `at`, as in "apt 4" or "apt no 4".
+fn after_marker(line: [Text], at: Size) -> Size {
+  if line.get(at + 1) is some(next) and is_number_marker(next) { at + 2 } else { at + 1 }
+}
+
 // Finds words such as "apt 4 b". Returns where they start and end, and the number. `is_house` is
 // given where they start, and the position of some digits.
 fn find_apartment(line: [Text], is_house: fn(Size, Size) -> Bool) -> (Size, Size, Text)? {
   for start, word in line {
     if not is_apartment_marker(word) { continue }
-    at = if line.get(start + 1) is some(next) and is_number_marker(next) {
-      start + 2
-    } else {
-      start + 1
-    }
-
+    at = after_marker(line, start)
     number = line.get(at) else continue
 
     // "Flat Rock Road" has no apartment, but "Unit Rear" and "Unit Rear 2" do.
-    is_last_word =
-      not is_code(number) and not is_street_word(number) and line[at + 1..].all(is_code)
+    is_last_word = not number.split_in(joints).any(is_code)
+      and not is_street_word(number)
+      and line[at + 1..].all(is_code)
     end = if is_last_word {
       last = line.size - 1
       if last > at + 1 and is_number(line[last]) and is_house(start, last) {
@@ -289,7 +293,7 @@ fn is_house_number(before: [Text], beside: [Text], after: [Text]) -> Bool {
 // `address`.
 fn lines_without_apartment(text: Str, edit address: Address) -> List<List<Text>> {
   var lines = List<List<Text>>()
-  parts = text.split_in(ascii_set(",;\n")).map(part => terms(part))
+  parts = text.split_in(ascii_set(",;\n")).map(part => address_terms(part))
   for at, part in parts {
     var line = copy part
     loop {

@@ -284,3 +284,17 @@ test "every word for an apartment marks its number" (door: Door, joint: Joint) {
     expect tidy("12 Maple St, London", apartment: "{word} {written}") == expected
   }
 }
+
+test "a studio or a penthouse with no number marks nothing" {
+  word = each("Studio", "Penthouse", "Condo", "Appt")
+  expect tidy("{word}{each("", " Flat", " 2nd floor")}, 12 Maple St") == on_maple(none)
+  expect tidy("12 Maple St, {word} City 91604").apartment is none
+  expect tidy("12 {word} Dr") == Address { house: "12", street: "{word.lower_ascii()} dr" }
+  expect apartment_number(word) == word.lower_ascii()
+  expect apartment_described("{word} 4 is sunny") is none
+}
+
+test "a penthouse's number may be written in many ways" {
+  written = each("Penthouse1", "Penthouse-1", "Penthouse 01", "Penthouse PH1", "Apt Penthouse 1")
+  expect tidy("{written}, 12 Maple St") == on_maple("ph1") and apartment_number(written) == "ph1"
+}

@@ -7,7 +7,10 @@ fn is_joint(piece: Str) -> Bool { piece is "." | "-" }
 fn pieces_of(text: Str) -> List<Text> {
   var found = List<Text>(), word = "", joint = ""
   for char in text_search.fold(text).chars {
-    if char.is_digit() and is_apartment_marker(word) { found.push(replace(edit word, "")) }
+    if char.is_digit() and (is_apartment_marker(word) or is_apartment_kind(word)) {
+      found.push(replace(edit word, ""))
+    }
+
     if unicode.is_letter(char) or unicode.is_digit(char) or (char == '/' and is_code(word)) {
       if not joint.is_empty() { found.push(replace(edit joint, "")) }
       word.push_char(char)
@@ -67,11 +70,11 @@ fn postcode_in(text: Str) -> Text? {
 // Whether a joint is inside a number, as in "2.01" and "PH-1" but not "No.4" or "W.42nd".
 fn continues_number(earlier: [Text], joint: Str, next: Str) -> Bool {
   last = earlier[earlier.size - 1]
-  if is_marker(last) or is_floor(next) { return false }
+  if is_marker(last) or is_apartment_kind(last) or is_floor(next) { return false }
   if joint == "-" and is_code(last) { return true }
   if not is_code(next) or is_ordinal(next) { return false }
   if is_code(last) or is_letter_pair(last) { return has_digit(last) or has_digit(next) }
-  earlier.get(earlier.size - 2) is some(before) and is_marker(before)
+  earlier.get(earlier.size - 2) is some(before) and (is_marker(before) or is_apartment_kind(before))
 }
 
 // Keeps each number in one term. It leaves out postcodes, so that nothing can take one for a
@@ -104,4 +107,22 @@ fn terms(text: Str) -> List<Text> {
   }
 
   found
+}
+
+// The terms of an address or an apartment's cell. "Studio 4" becomes "Flat 4", and "Penthouse 4"
+// becomes "Flat PH-4".
+fn address_terms(text: Str) -> List<Text> {
+  var line = terms(text)
+  for at in reverse 0..line.size {
+    if not is_apartment_kind(line[at]) { continue }
+    number_at = after_marker(line, at)
+    number = line.get(number_at) else continue
+    if not starts_apartment(number) or is_ordinal(number) { continue }
+    if line[at] == "penthouse" and not number.starts_with("ph") { line[number_at] = "ph-{number}" }
+
+    is_marked = line.get(at - 1) is some(before) and is_apartment_marker(before)
+    if is_marked { _ = line.remove(at) } else { line[at] = "flat" }
+  }
+
+  line
 }
