@@ -122,3 +122,11 @@ test "Penthouse 1 is PH1, and not Flat 1" {
   expect shown_at(penthouse, "Flat 1, 12 Maple Street, London") == two_homes
   expect shown_at(penthouse, "12 Maple St, Unit PH-1, London") == one_home
 }
+
+test "a postal district doesn't hide that two descriptions give different numbers" {
+  address = "12 Maple Street, E14"
+  (fourth, fifth) = (described(address, "Flat 4"), described(address, "Flat 5"))
+  expect shown([fourth, fifth]) == two_homes
+  expect shown([fourth, fourth]) == one_home and shown([fourth, Advert { address }]) == one_home
+  expect shown([fourth, Advert { address }, fifth]).map(line => line.ads) == [1, 2]
+}
