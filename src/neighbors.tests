@@ -1,7 +1,7 @@
 // From the file's rows to the homes that are shown, for listings in one block.
 import ./amounts { Money }
 import ./history { Kind }
-import ./homes
+import ./homes { Home }
 import ./listings
 import ./rows
 import ./samples { day, header }
@@ -30,7 +30,7 @@ const two_homes: List<Line> = [
 ]
 
 // Acme, Birch and Cole list these in turn. No row may be skipped.
-fn shown(adverts: [Advert]) -> List<Line> {
+fn homes_for(adverts: [Advert]) -> List<Home> {
   starts = ["2026-12-01,Acme,A1", "2026-12-20,Birch,B1", "2026-12-28,Cole,C1"]
   prices: [Money] = [300_000, 280_000, 300_000]
   var file = "{header}\n"
@@ -42,7 +42,11 @@ fn shown(adverts: [Advert]) -> List<Line> {
   today = day("2027-01-07")
   market = listings.follow(rows.read(file), today)
   expect market.skipped == []
-  homes.of(market.listings, [], today).map(home => Line {
+  homes.of(market.listings, [], today)
+}
+
+fn shown(adverts: [Advert]) -> List<Line> {
+  homes_for(adverts).map(home => Line {
     news: home.news().kind,
     price: home.price(),
     change: home.change_since_arrival(),
@@ -129,4 +133,34 @@ test "a postal district doesn't hide that two descriptions give different number
   expect shown([fourth, fifth]) == two_homes
   expect shown([fourth, fourth]) == one_home and shown([fourth, Advert { address }]) == one_home
   expect shown([fourth, Advert { address }, fifth]).map(line => line.ads) == [1, 2]
+}
+
+type Place = nowhere | column | before_street | after_street | unmarked | description
+
+table Suffix | text: Str {
+  nothing    | ""
+  town       | ", London"
+  postcode   | ", N1 2AB"
+  district   | ", E14"
+}
+
+fn advert_for(flat: Int, place: Place, suffix: Suffix) -> Advert {
+  (street, end) = ("12 Maple Street", suffix.text)
+  match place {
+    :nowhere => Advert { address: "{street}{end}" }
+    :column => Advert { address: "{street}{end}", apartment: "{flat}" }
+    :before_street => Advert { address: "Flat {flat}, {street}{end}" }
+    :after_street => Advert { address: "{street}, Apt {flat}{end}" }
+    :unmarked => Advert { address: "{street}, {flat}{end}" }
+    :description => described("{street}{end}", "Flat {flat}")
+  }
+}
+
+test "different numbers never share a home, wherever each is written" {
+  flats = each([1, 2, 3], [1, 1, 2], [1, 2, 1], [2, 1, 1])
+  (places, suffix) = ([each(Place.all), each(Place.all), each(Place.all)], each(Suffix.all))
+  for home in homes_for(List.filled_by(3, at => advert_for(flats[at], places[at], suffix))) {
+    members = home.listings.map(listing => Int(listing.name[0] - 'A'))
+    expect Set.of(members.filter(at => places[at] != :nowhere).map(at => flats[at])).size <= 1
+  }
 }
