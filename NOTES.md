@@ -9,7 +9,7 @@ SPEC.md is a brief, so these are decisions that the owner may want to change.
 - **What is a drop, for a dismissed home?** A price below the one at which it was dismissed. A rise that's then taken back isn't one.
 
 ## Rules that must always hold
-1. Listings with different stated apartment numbers are never shown as one home, even through a third listing.
+1. Listings with different stated apartment numbers are never shown as one home, even through a third listing, wherever in the row each number is written.
 2. Two listings that I separated stay apart, whatever arrives later, and after a restart.
 3. A day on which several agents advertised a home counts once.
 4. A home is announced as new only once, and a price cut means that I can really have it for less.

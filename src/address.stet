@@ -1,6 +1,7 @@
 // Tidies an address, so that the ways in which agents write the same one compare equal.
 import text_search
 import unicode
+import ./apartment { Numbers }
 
 part terms
 
@@ -362,8 +363,8 @@ fn is_jointed_number(term: Text) -> Bool {
     and is_short_code(tidy_number([term]))
 }
 
-// Fills in the house, the street and the town, and an apartment number that's beside them.
-fn Address.read_street(edit self, lines: [List<Text>]) {
+// Fills in the house, the street and the town. Returns a bare number that follows the street.
+fn Address.read_street(edit self, lines: [List<Text>]) -> Text? {
   street_at = street_line(lines)
   var line = copy lines[street_at]
   if line.size >= 2 and is_number(line[0]) {
@@ -381,16 +382,15 @@ fn Address.read_street(edit self, lines: [List<Text>]) {
     @house = tidy_number([rest.remove(0)])
   }
 
-  // An unmarked number may be a postal district, so it never contradicts a marked one.
-  if @apartment is none { @apartment = unmarked_apartment(rest) }
   @town = rest.filter(word => not is_code(word) and word != "floor")
+  unmarked_apartment(rest)
 }
 
-// `apartment` is a number that was given apart from the address, and may be blank.
-pub fn tidy(text: Str, apartment: Str = "") -> Address {
-  var address = Address { street: "", apartment: apartment_number(apartment) }
+// `cell` is a number that was given apart from the address, and may be blank.
+pub fn read(text: Str, cell: Str) -> (Address, Numbers) {
+  var address = Address { street: "", apartment: apartment_number(cell) }
   lines = lines_without_apartment(text, edit address)
-  if not lines.is_empty() { address.read_street(lines) }
+  bare = if lines.is_empty() { none } else { address.read_street(lines) }
 
   // In "Flat 4, N1 2AB" the postcode stands for the building.
   if address.street.is_empty() and postcode_in(text) is some(postcode) {
@@ -398,8 +398,14 @@ pub fn tidy(text: Str, apartment: Str = "") -> Address {
     address.street = postcode
   }
 
-  address
+  // A bare number may be a postal district, so it never contradicts a marked one.
+  marked = address.apartment
+  numbers = Numbers { marked, after_street: if marked is none { bare } else { none } }
+  address.apartment = numbers.surest()
+  (address, numbers)
 }
+
+pub fn tidy(text: Str, apartment: Str = "") -> Address { read(text, apartment).0 }
 
 // Agents give more or less of the town, as in "Camden, London" and "London NW1".
 pub fn Address.may_share_town(self, other: Address) -> Bool {

@@ -6,8 +6,14 @@ import ./listings { Listing, ListingId }
 // The user has said that these two are different homes.
 pub data Separation is Json { first: ListingId, second: ListingId }
 
+spec fn differ(one: Text?, other: Text?) -> Bool {
+  one is some(mine) and other is some(theirs) and mine != theirs
+}
+
 pub spec fn apartments_differ(one: Listing, other: Listing) -> Bool {
-  one.address.apartment is some(mine) and other.address.apartment is some(theirs) and mine != theirs
+  is_unmarked = one.numbers.marked is none and other.numbers.marked is none
+  differ(one.address.apartment, other.address.apartment)
+    or (is_unmarked and differ(one.numbers.described, other.numbers.described))
 }
 
 pub spec fn were_separated(one: Listing, other: Listing, separations: [Separation]) -> Bool {
@@ -40,7 +46,7 @@ fn can_join(all: [Listing], ours: [Size], theirs: [Size], separations: [Separati
   }
 
   ours.all(one => theirs.all(other => {
-    not likeness.contradict(all[one].address, all[other].address)
+    not likeness.contradict(all[one], all[other])
       and not separations.has(Separation { first: all[one].id, second: all[other].id })
       and not separations.has(Separation { first: all[other].id, second: all[one].id })
   }))

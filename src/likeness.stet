@@ -1,5 +1,6 @@
 // Proposes which listings are repeats of one home. It only guesses: grouping has the last word.
 import ./address { Address }
+import ./apartment { both_stated_and_differ }
 import ./listings { Listing }
 
 // Two listings that look alike, by their positions.
@@ -31,15 +32,12 @@ const filler: Set<Text> = Set.of(
     .map(word => Text(word))
 )
 
-fn both_stated_and_differ<T: Equal>(first: T?, second: T?) -> Bool {
-  first is not none and second is not none and first != second
-}
-
-// Whether two addresses on one street say anything that can't be true of the same home.
-pub fn contradict(first: Address, second: Address) -> Bool {
-  both_stated_and_differ(first.apartment, second.apartment)
-    or both_stated_and_differ(first.house, second.house)
-    or not first.may_share_town(second)
+// Whether two listings on one street give addresses that can't be those of the same home.
+pub fn contradict(first: Listing, second: Listing) -> Bool {
+  both_stated_and_differ(first.address.apartment, second.address.apartment)
+    or both_stated_and_differ(first.address.house, second.address.house)
+    or not first.address.may_share_town(second.address)
+    or first.numbers.disagree(second.numbers)
 }
 
 fn place_shared(first: Address, second: Address) -> Place {
@@ -80,7 +78,7 @@ fn percent_shared(first: [Int], second: [Int]) -> Int? {
 
 // Ranks a likely repeat, with the surest lowest. It's none if the two don't look like one home.
 fn doubt(first: Listing, second: Listing, first_wording: [Int], second_wording: [Int]) -> Int? {
-  if contradict(first.address, second.address) { return none }
+  if contradict(first, second) { return none }
   place = place_shared(first.address, second.address)
   fit = fit_of(first, second)
   needed = try wording_needed(place, fit)

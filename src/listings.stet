@@ -4,6 +4,7 @@ import time
 import unicode
 import ./address { Address }
 import ./amounts { Area, Price }
+import ./apartment { Numbers }
 import ./days { Day, Span }
 import ./rows { Row, Sheet, Skipped }
 
@@ -23,8 +24,8 @@ pub data Listing {
   area: Area? = none,
   bedrooms: Size? = none,
   description: Text = "",
-  // The last apartment number that a description gave.
-  described_apartment: Text? = none,
+  // The address has the surest of these.
+  numbers: Numbers = Numbers {},
   // In order of date. Each differs from the one before, and the first is a price.
   askings: List<Asking> = [],
 }
@@ -67,19 +68,29 @@ fn keep_number(kind: Str, earlier: Text?, later: Text?) -> Text? {
   later else earlier
 }
 
+fn keep_apartment(earlier: Numbers, later: Numbers) -> Numbers {
+  _ = keep_number("apartment", earlier.marked else earlier.after_street, later.surest())
+  Numbers {
+    ..earlier,
+    marked: later.marked else earlier.marked,
+    after_street: later.after_street else earlier.after_street,
+  }
+}
+
 // Changes nothing if it fails.
 fn Listing.update_address(edit self, row: Row) {
   written = if row.address.is_empty() { @written_address } else { row.address }
   if written == @written_address and row.apartment.is_empty() and not written.is_empty() { return }
 
-  tidied = address.tidy(written, row.apartment) catch two {
+  (tidied, stated) = address.read(written, row.apartment) catch two {
     fail Unusable { reason: "it gives two apartment numbers, {two.first} and {two.second}" }
   }
 
   if tidied.street.is_empty() { fail Unusable { reason: "a listing needs a street address" } }
-  apartment = keep_number("apartment", @address.apartment, tidied.apartment)
+  numbers = keep_apartment(@numbers, stated)
   house = keep_number("house number", @address.house, tidied.house)
-  @address = Address { ..tidied, house, apartment }
+  @address = Address { ..tidied, house }
+  @numbers = numbers
   @written_address = written
 }
 
@@ -101,8 +112,10 @@ fn Listing.update(edit self, row: Row) {
   if row.bedrooms is not none { @bedrooms = row.bedrooms }
   if not row.description.is_empty() and row.description != @description {
     @description = row.description
-    @described_apartment = address.apartment_described(row.description) else @described_apartment
+    @numbers.described = address.apartment_described(row.description) else @numbers.described
   }
+
+  @address.apartment = @numbers.surest()
 }
 
 fn id_of(row: Row) -> ListingId {
@@ -136,12 +149,6 @@ pub fn follow(sheet: Sheet, today: Day) -> Market {
     }
   }
 
-  // Prose is the least sure place to find a number, so it never contradicts another.
-  var listings = known.values()
-  for edit listing in listings {
-    if listing.address.apartment is none { listing.address.apartment = listing.described_apartment }
-  }
-
   skipped.sort_by_int(row => row.line)
-  Market { listings, skipped }
+  Market { listings: known.values(), skipped }
 }
