@@ -164,3 +164,33 @@ test "different numbers never share a home, wherever each is written" {
     expect Set.of(members.filter(at => places[at] != :nowhere).map(at => flats[at])).size <= 1
   }
 }
+
+test "different numbers that open addresses are two homes" {
+  (first, second) = each(("4 Rose House", "5 Rose House"), ("B4", "B5"))
+  expect shown_at("{first}, 12 Maple Street, London", "{second}, 12 Maple Street, London")
+    == two_homes
+}
+
+test "a listing with no number doesn't join two in one building" {
+  adverts = ["4 Rose House, ", "5 Rose House, ", ""].map(opening => Advert {
+    address: "{opening}12 Maple Street, London",
+  })
+
+  expect shown(adverts) == [two_homes[0], Line { ..two_homes[1], ads: 2 }]
+}
+
+test "a number before a building's name is the flat's" {
+  expect shown_at("4 Rose House, 12 Maple Street, London", "Flat 4, 12 Maple St, London")
+    == one_home
+}
+
+test "a floor isn't an apartment, and a marked number outranks an opening one" {
+  flat = Advert { address: "Flat 4, 12 Maple Street, London" }
+  other = each(
+    Advert { address: "2nd Floor, 12 Maple Street, London" },
+    Advert { address: "2 Rose House, 12 Maple Street, London", apartment: "4" },
+    Advert { address: "Flat 4, 2 Rose House, 12 Maple Street, London" },
+    described("2 Rose House, 12 Maple Street, London", "Flat 4"),
+  )
+  expect shown([other, flat]) == one_home
+}
