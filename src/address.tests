@@ -298,3 +298,22 @@ test "a penthouse's number may be written in many ways" {
   written = each("Penthouse1", "Penthouse-1", "Penthouse 01", "Penthouse PH1", "Apt Penthouse 1")
   expect tidy("{written}, 12 Maple St") == on_maple("ph1") and apartment_number(written) == "ph1"
 }
+
+test "a number that opens an address is the apartment's" (door: Door, joint: Joint) {
+  (written, number) = (door.written(joint), door.tidied())
+  buildings = [
+    "Rose House", "Rose Court", "The Maltings", "St Mary's", "Park Lane House", "East Wing",
+  ]
+  for street in ["12 Maple Street", "12, Maple Street", "12 Broadway", "12 Mill Close"] {
+    expected = tidy("Flat {written}, {street}, London")
+    expect expected.apartment == number and tidy("{written}, {street}, London") == expected
+    for building in buildings {
+      expect tidy("{written} {building}, {street}, London") == expected
+      expect tidy("{written}, {building}, {street}, London") == expected
+      expect tidy("2nd Floor, {written} {building}, {street}, London, E14") == expected
+      expect tidy("{written} {building}, {street}, London", apartment: "100").apartment == "100"
+    }
+  }
+
+  expect tidy("{written} Rose House 12 Maple Street London") == in_london(number)
+}

@@ -135,7 +135,7 @@ test "a postal district doesn't hide that two descriptions give different number
   expect shown([fourth, Advert { address }, fifth]).map(line => line.ads) == [1, 2]
 }
 
-type Place = nowhere | column | before_street | after_street | unmarked | description
+type Place = nowhere | column | opening | before_street | after_street | unmarked | description
 
 table Suffix | text: Str {
   nothing    | ""
@@ -149,6 +149,7 @@ fn advert_for(flat: Int, place: Place, suffix: Suffix) -> Advert {
   match place {
     :nowhere => Advert { address: "{street}{end}" }
     :column => Advert { address: "{street}{end}", apartment: "{flat}" }
+    :opening => Advert { address: "{flat} Rose House, {street}{end}" }
     :before_street => Advert { address: "Flat {flat}, {street}{end}" }
     :after_street => Advert { address: "{street}, Apt {flat}{end}" }
     :unmarked => Advert { address: "{street}, {flat}{end}" }
