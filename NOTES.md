@@ -22,14 +22,16 @@ SPEC.md is a brief, so these are decisions that the owner may want to change.
 - Rows count in order of date, and in the file's order within a day. A row with a future date waits among the skipped rows until that day, by the local clock.
 - A status is blank, `listed` or `active`, or else `withdrawn`, `sold`, `let` or `rented`, which all withdraw just that agent's listing. The price in a withdrawal is ignored.
 - Agents, references and column names ignore case. `ref`, `id`, `apt`, `unit`, `flat` and `beds` are accepted as column names, and unknown columns are ignored. Semicolons or tabs may separate the cells.
-- A row is skipped if any of its cells can't be read, or if it gives a listing another apartment or house number than it had. Another home needs another reference.
+- A row is skipped if any of its cells can't be read, or if it gives a listing another apartment or house number than it had. Another home needs another reference. A row may add a marked number to an address that opens with another, and may leave it out again.
 - Prices are all in one currency, and may have $, £ or €, commas between thousands and two decimal places. `350.000` is refused as ambiguous. An area with no unit is in square meters, and `studio` is 0 bedrooms.
 - A last line with no line ending is believed once the file has been still for a second, or at the start.
 - If the listings or the choices can't be read at the start, the program exits with 1. If that happens later, it warns and keeps what it had.
 
 ### Repeats
 - Addresses are compared without case, accents, punctuation or the usual English abbreviations. A misspelled street is another street, and there's no key to join two listings by hand.
-- An apartment number comes from its column or the address, and failing those from a description such as "Flat 4B is sunny".
+- A number that's marked, in the column or by a word such as Flat in the address, settles the apartment. So does a lone `4` or `4B` before the house number and street, and a row that marks another beside that is skipped.
+- With no marked number, an opening one (`4 Rose House`, `B4`) comes first, then a bare one after the street, then a description's ("Flat 4B is sunny"). But a description's outranks an opening one, which may be the building's.
+- Two listings with no marked number stay apart if they differ in any one of those three places.
 - A point between digits is part of a number, so 2.01, 2.1, 2-01 and 201 are four apartments. Beside a letter, a point, hyphen, space or leading zero makes no difference: G.01 is G1.
 - `Penthouse 1` with `1` in the apartment column gives two numbers, PH1 and 1, so that row is skipped.
 - An address with a full British postcode and no street, such as `Flat 4, N1 2AB`, is compared only with others like it at that postcode.

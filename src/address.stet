@@ -3,7 +3,7 @@ import text_search
 import unicode
 import ./apartment { Numbers }
 
-part terms
+part terms, opening
 
 pub data Address {
   house: Text? = none,
@@ -280,14 +280,20 @@ fn has_numbered_street(line: [Text], is_kind: fn(Str) -> Bool) -> Bool {
 // Street" but not "12 Maple Street, Flat B 12". `beside` is what follows them up to a comma, and
 // `after` is all that follows.
 fn is_house_number(before: [Text], beside: [Text], after: [Text]) -> Bool {
-  next = after.first() else return false
+  next = after.get(after_letter(after, 0)) else return false
+  is_before_building = beside.last() is some(last) and is_building_kind(last)
   if is_number(next) or has_numbered_street(after, is_street_kind) { return false }
+  if is_before_building and after.any(is_short_number) { return false }
   if beside.size >= 2 and beside[1..].any(is_street_word) {
     return not has_numbered_street(before, is_road_kind)
   }
 
-  not before.any(is_short_number)
-    and not (before.size >= 2 and before[1..].any(word => is_road_kind(short_form(word))))
+  not before.any(is_short_number) and not has_road(before)
+}
+
+// The first word doesn't count, since "St" there is a saint.
+fn has_road(name: [Text]) -> Bool {
+  name.size >= 2 and name[1..].any(word => is_road_kind(short_form(word)))
 }
 
 // Returns the address's parts between commas, after moving a marked apartment number into
@@ -308,21 +314,28 @@ fn lines_without_apartment(text: Str, edit address: Address) -> List<List<Text>>
     }
 
     line.retain(word => not is_number_marker(word))
-    if not line.is_empty() { lines.push(line.map(word => Text(short_form(word)))) }
+    if not line.is_empty() { lines.push(line) }
   }
 
-  // The comma in "12, Maple Street" doesn't end anything, but in "4, 12 Maple Street" it ends an
-  // apartment number.
-  if lines.size >= 2 and lines[0].size == 1 and is_number(lines[0][0]) {
-    number = lines.remove(0)
-    if is_number(lines[0][0]) {
-      address.set_apartment(tidy_number(number))
-    } else {
-      lines[0].insert(0, number[0])
-    }
+  // The comma in "4, 12 Maple Street" marks an apartment number. One with a point is left to
+  // `take_opening`, so that it gives way to the column.
+  is_marked_by_comma = lines.size >= 2 and is_lone_number(lines[0]) and is_number(lines[1][0])
+  if is_marked_by_comma and not lines[0][0].has('.') {
+    address.set_apartment(tidy_number(lines.remove(0)))
   }
 
+  join_house_number(edit lines, 0)
   lines
+}
+
+fn is_lone_number(line: [Text]) -> Bool { line.size == 1 and is_number(line[0]) }
+
+// The comma in "12, Maple Street" doesn't end anything.
+fn join_house_number(edit lines: List<List<Text>>, at: Size) {
+  if lines.get(at + 1) is some(next) and is_lone_number(lines[at]) and not is_number(next[0]) {
+    street = lines.remove(at + 1)
+    lines[at].append(street)
+  }
 }
 
 // The street's name ends at a word such as "road", or else at a number, as in "Kastanienallee 12".
@@ -388,8 +401,11 @@ fn Address.read_street(edit self, lines: [List<Text>]) -> Text? {
 
 // `cell` is a number that was given apart from the address, and may be blank.
 pub fn read(text: Str, cell: Str) -> (Address, Numbers) {
-  var address = Address { street: "", apartment: apartment_number(cell) }
-  lines = lines_without_apartment(text, edit address)
+  in_column = apartment_number(cell)
+  var address = Address { street: "", apartment: in_column }
+  var lines = lines_without_apartment(text, edit address)
+  opening = take_opening(edit lines)
+  for edit line in lines { line = line.map(word => Text(short_form(word))) }
   bare = if lines.is_empty() { none } else { address.read_street(lines) }
 
   // In "Flat 4, N1 2AB" the postcode stands for the building.
@@ -400,7 +416,13 @@ pub fn read(text: Str, cell: Str) -> (Address, Numbers) {
 
   // A bare number may be a postal district, so it never contradicts a marked one.
   marked = address.apartment
-  numbers = Numbers { marked, after_street: if marked is none { bare } else { none } }
+  numbers = Numbers {
+    marked,
+    is_in_column: in_column is not none,
+    opening,
+    after_street: if marked is none { bare } else { none },
+  }
+
   address.apartment = numbers.surest()
   (address, numbers)
 }

@@ -238,9 +238,11 @@ test "digits after an apartment's letter are its own when the street is elsewher
     "12 Maple St, Apt B 13, Bury St Edmunds",
     "Kastanienallee 12, Apt B 13, Berlin",
     "Flat B 13, 12 Broadway",
+    "Flat B 13 Rose House, 12 Broadway",
     "Maple Street, Apt B 13, Riverton",
   )
   expect tidy(written).apartment == "b13"
+  expect tidy("Flat G 1 A, 12 Broadway, London").apartment == "g1a"
 }
 
 test "a point after an abbreviation doesn't start a number" {
@@ -316,4 +318,52 @@ test "a number that opens an address is the apartment's" (door: Door, joint: Joi
   }
 
   expect tidy("{written} Rose House 12 Maple Street London") == in_london(number)
+}
+
+test "an opening number needs no comma, and may be a letter" {
+  expect tidy("B4 12 Maple Street") == on_maple("b4") and tidy("B, 12 Maple St") == on_maple("b")
+  expect tidy("4M Rose House, 12 Maple St") == on_maple("4m")
+  expect tidy("4 Rose House, Maple Street 12") == on_maple("4")
+  expect tidy("B4, Kastanienallee 12").apartment == "b4"
+}
+
+test "a floor or a count of bedrooms that opens an address isn't an apartment" {
+  opening = each(
+    "2nd Floor",
+    "2nd-floor",
+    "Second Floor",
+    "2 Floor",
+    "Floor 2",
+    "Level 2",
+    "Fl 2",
+    "B1 Level",
+    "2 Bed Flat",
+    "2-bed flat",
+    "A lovely home",
+    "Rose House",
+  )
+  expect tidy("{opening}, 12 Maple St") == on_maple(none)
+}
+
+test "an opening number is the house's unless another house and street follow" {
+  written = each(
+    "12 Rose House, Maple Street",
+    "12 Rose House, Dublin 4",
+    "12 Maple Street, 4 Rose Court",
+    "12 Maple Close, 4 Rose Court",
+    "12 Broadway, 4 Rose House",
+    "12 Broadway, 2000 Sydney",
+    "12 Broadway, 2 Floor",
+    "12 Broadway, 4 B",
+    "12 8 Mile Road",
+    "12 W 400 South Street",
+  )
+  expect tidy(written).house == "12" and tidy(written).apartment != "12"
+}
+
+test "a marked number outranks an opening one, unless that's plain digits before a comma" {
+  opening = each("2 Rose House", "B4", "2.01", "4 B")
+  expect tidy("{opening}, 12 Maple St", apartment: "7") == on_maple("7")
+  expect tidy("{opening}, 12 Maple St, Flat 7") == on_maple("7")
+  expect tidy("2, 12 Maple St", apartment: "7") fails TwoApartments { first: "7", second: "2" }
 }

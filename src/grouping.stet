@@ -11,9 +11,15 @@ spec fn differ(one: Text?, other: Text?) -> Bool {
 }
 
 pub spec fn apartments_differ(one: Listing, other: Listing) -> Bool {
-  is_unmarked = one.numbers.marked is none and other.numbers.marked is none
+  (mine, theirs) = (one.numbers, other.numbers)
   differ(one.address.apartment, other.address.apartment)
-    or (is_unmarked and differ(one.numbers.described, other.numbers.described))
+    or if mine.marked is none and theirs.marked is none {
+      differ(mine.opening, theirs.opening)
+        or differ(mine.after_street, theirs.after_street)
+        or differ(mine.described, theirs.described)
+    } else {
+      false
+    }
 }
 
 pub spec fn were_separated(one: Listing, other: Listing, separations: [Separation]) -> Bool {

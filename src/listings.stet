@@ -69,16 +69,27 @@ fn keep_number(kind: Str, earlier: Text?, later: Text?) -> Text? {
 }
 
 fn keep_apartment(earlier: Numbers, later: Numbers) -> Numbers {
-  _ = keep_number("apartment", earlier.marked else earlier.after_street, later.surest())
+  // A row may repeat the building's number and add the flat's, or leave that to an earlier column.
+  is_building_number =
+    later.opening is not none and (later.opening == earlier.opening or earlier.is_in_column)
+  if is_building_number {
+    _ = keep_number("apartment", earlier.marked, later.marked)
+    _ = keep_number("apartment", earlier.after_street, later.after_street)
+  } else {
+    _ = keep_number("apartment", earlier.of_address(), later.of_address())
+  }
+
   Numbers {
-    ..earlier,
     marked: later.marked else earlier.marked,
+    is_in_column: later.is_in_column or earlier.is_in_column,
+    opening: later.opening else earlier.opening,
     after_street: later.after_street else earlier.after_street,
+    described: earlier.described,
   }
 }
 
 // Changes nothing if it fails.
-fn Listing.update_address(edit self, row: Row) {
+fn Listing.update_address(edit self, row: Row, described: Text?) {
   written = if row.address.is_empty() { @written_address } else { row.address }
   if written == @written_address and row.apartment.is_empty() and not written.is_empty() { return }
 
@@ -87,7 +98,7 @@ fn Listing.update_address(edit self, row: Row) {
   }
 
   if tidied.street.is_empty() { fail Unusable { reason: "a listing needs a street address" } }
-  numbers = keep_apartment(@numbers, stated)
+  numbers = keep_apartment(@numbers, Numbers { ..stated, described })
   house = keep_number("house number", @address.house, tidied.house)
   @address = Address { ..tidied, house }
   @numbers = numbers
@@ -106,15 +117,18 @@ fn Listing.update(edit self, row: Row) {
     some(row.price else @last_price() else fail Unusable { reason: "a listing needs a price" })
   }
 
-  @update_address(row)
+  is_redescribed = not row.description.is_empty() and row.description != @description
+  var described = copy @numbers.described
+  if is_redescribed {
+    described = address.apartment_described(row.description) else described
+  }
+
+  @update_address(row, described)
   if price != @current_price() { @askings.push(Asking { day: row.day, price }) }
   if row.area is not none { @area = row.area }
   if row.bedrooms is not none { @bedrooms = row.bedrooms }
-  if not row.description.is_empty() and row.description != @description {
-    @description = row.description
-    @numbers.described = address.apartment_described(row.description) else @numbers.described
-  }
-
+  if is_redescribed { @description = row.description }
+  @numbers.described = described
   @address.apartment = @numbers.surest()
 }
 

@@ -45,3 +45,30 @@ test "a row that can't be used changes nothing, and is reported" {
   expect market_of([first_row, row])
     == Market { listings: market_of([first_row]).listings, skipped: [Skipped { line: 3, reason }] }
 }
+
+// Each is an address, and may go on to the apartment, area, bedrooms and description.
+fn after_rows(first: Str, second: Str) -> Market {
+  market_of(["2026-01-01,Acme,A1,,300,{first}", "2026-01-02,Acme,A1,,280,{second}"])
+}
+
+test "a number that one row marks outranks the number that opens another's address" {
+  (first, second) = each(
+    ("2 Rose House; 12 Maple St", ",4"),
+    ("2 Rose House; 12 Maple St", "Flat 4; 2 Rose House; 12 Maple St"),
+    ("2 Rose House; 12 Maple St,4", "2 Rose House; 12 Maple Street"),
+    ("Flat 4; 2 Rose House; 12 Maple St", "2 Rose House; 12 Maple St"),
+    ("12 Maple St,4", "2 Rose House; 12 Maple St"),
+    ("2 Rose House; 12 Maple St,,,,Flat 4 is sunny", "Flat 4; 12 Maple St"),
+    ("Flat 4; 12 Maple St", "2 Rose House; 12 Maple St,,,,Flat 4 is sunny"),
+    ("12 Maple St; N1 2AB", ",4"),
+  )
+  market = after_rows(first, second)
+  expect market.skipped == [] and market.listings[0].address.apartment == "4"
+}
+
+test "a reference can't move to the flat next door" {
+  first = each("4 Rose House; 12 Maple St", "Flat 4; 12 Maple St")
+  second = each("5 Rose House; 12 Maple St", "Flat 5; 12 Maple St", "5 Rose House; 12 Maple St,5")
+  expect after_rows(first, second).skipped
+    == [Skipped { line: 3, reason: "this reference is for apartment 4, and not 5" }]
+}

@@ -195,3 +195,10 @@ test "a floor isn't an apartment, and a marked number outranks an opening one" {
   )
   expect shown([other, flat]) == one_home
 }
+
+test "a number that's outranked by an unmarked one still keeps flats apart" {
+  (fourth, fifth) = ("4 Rose House, 12 Maple Street", "5 Rose House, 12 Maple Street")
+  expect shown([described(fourth, "Flat 4"), described(fifth, "Flat 4")]) == two_homes
+  expect shown([described(fourth, "Flat 1"), described(fourth, "Flat 2")]) == two_homes
+  expect shown_at("{fourth}, 1", "{fourth}, 2") == two_homes
+}

@@ -1,0 +1,75 @@
+// Reads the number that opens an address, as in "B4, 12 Maple Street" and "4 Rose House, 12 Maple
+// Street".
+part of address
+
+fn is_building_kind(word: Str) -> Bool {
+  word is "house" | "building" | "buildings" | "tower" | "towers" | "mansions" | "lodge" | "block"
+    | "apartments"
+}
+
+// The number in "2 floor" or "2 bed flat" names neither an apartment nor a house.
+fn is_counted(word: Str) -> Bool {
+  is_floor(word) or word is "bed" | "beds" | "bedroom" | "bedrooms" | "br" | "room" | "rooms"
+}
+
+// Returns the number that a line starts with, and the name after it.
+fn cut_opening(line: [Text]) -> (Text, [Text])? {
+  if not starts_apartment(line[0]) { return none }
+  end = number_end(line, 0, _ => false)
+  (number, name) = (tidy_number(line[..end]), line[end..])
+  if name.first() is some(word) and is_counted(word) { return none }
+
+  // Here "4M" isn't a length.
+  is_lone_letter = is_single_letter(number) and name.is_empty()
+  if is_lone_letter or is_short_code(number.trim_suffix("m")) { (number, name) } else { none }
+}
+
+// Whether a later line has the house number and the street, so that `name` is a building's, and
+// isn't the street itself. It may be empty.
+fn is_street_after(name: [Text], line: [Text]) -> Bool {
+  last = line[line.size - 1]
+  if line.size < 2 or is_counted(line[1]) or is_floor(line[0]) { return false }
+  if line.all(is_code) or is_building_kind(last) { return false }
+  if name.last() is some(kind) and not is_building_kind(kind) {
+    is_road = is_road_kind(short_form(kind)) or has_road(name)
+    if is_road or (is_street_word(kind) and short_form(last) == "ct") { return false }
+
+    // In "12 Broadway, 2000 Sydney" the second number is a postcode.
+    return is_number(line[0]) and (line[0].size <= 3 or line.any(is_street_word))
+  }
+
+  if line.any(is_street_word) { return is_number(line[0]) or line.any(is_short_number) }
+  if name.is_empty() { line.any(is_short_number) } else { is_short_number(line[0]) }
+}
+
+// Returns the number that opens `first` if a street follows, and the lines that come after it.
+fn opening_before(first: [Text], later: [List<Text>]) -> (Text, List<List<Text>>)? {
+  (number, name) = try cut_opening(first)
+  var rest = copy later
+  for at in reverse 0..rest.size { join_house_number(edit rest, at) }
+  if rest.any(line => is_street_after(name, line)) { (number, rest) } else { none }
+}
+
+// Finds the house number in a line with no commas, such as "4 Rose House 12 Maple Street".
+fn inner_house_number(line: [Text]) -> Size? {
+  kind_at = try line.find_last_where(is_street_word)
+  at = try line[..max(kind_at - 1, 0)].find_last_where(is_short_number)
+  before = try line.get(at - 1)
+
+  // "123 8 Mile Road", "12 - 14 Maple Street" and "350 W 400 South Street" have no apartment.
+  is_unclear = (at == 1 and before.to_u64() is not none) or is_direction(short_form(before))
+  if is_unclear { none } else { at }
+}
+
+// Removes the number that opens an address, with its building's name. A floor may come first.
+fn take_opening(edit lines: List<List<Text>>) -> Text? {
+  at = try lines.find_where(line => not line.any(is_floor) or cut_opening(line) is not none)
+  (first, later) = (lines[at], lines[at + 1..])
+  (number, rest) = opening_before(first, later) else {
+    house_at = try inner_house_number(first)
+    try opening_before(first[..house_at], [copy first[house_at..]] + later)
+  }
+
+  lines = rest
+  number
+}
