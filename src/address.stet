@@ -241,20 +241,37 @@ pub fn apartment_described(description: Str) -> Text? {
   prose = description.lower_ascii().replace("apt.", "apt ").replace("no.", "no ")
 
   // A comma or a point ends a clause only before a space, since it may be inside a number.
-  for clause in prose.replace(", ", ";").replace(". ", ";").split_in(ascii_set(";:!?()\n")) {
+  separated = prose.replace(", ", ";").replace(". ", ";")
+  clauses = separated.split_in(ascii_set(";:!?()\n")).list()
+  for at, clause in clauses {
     line = terms(clause)
-    (start, end, number) = find_apartment(line, (_, _) => false) else continue
-    is_named =
-      line.get(end).map(next => next is "is" | "has" | "offers" | "at" | "in" | "on" | "with")
-    if line[start] == "#" { continue }
-    is_phrase = line[start..end].any(word => not is_marker(word) and not starts_apartment(word))
-    if is_short_code(number) and not is_phrase and is_named != false { return number }
+    (start, end, number) = find_apartment(line, (_, digits) => {
+      digits == line.size - 1
+        and (clauses.get(at + 1) is some(next) and is_street_name(terms(next)))
+    }) else continue
 
-    // A letter that ends a clause may be an abbreviation, as in "flat c. 1900".
-    if is_single_letter(number) and is_named == true { return number }
+    if names_apartment(line[start..end], number, line.get(end)) { return number }
   }
 
   none
+}
+
+fn is_street_name(line: [Text]) -> Bool { line.any(is_street_word) and not line.any(is_number) }
+
+// `next` is the word after `phrase`, if the clause goes on.
+fn names_apartment(phrase: [Text], number: Str, next: Str?) -> Bool {
+  if phrase[0] == "#" or not phrase.all(word => is_marker(word) or starts_apartment(word)) {
+    return false
+  }
+
+  word = next else return is_short_code(number)
+  if word is "at" | "in" | "on" | "with" {
+    return is_short_code(number) or is_single_letter(number)
+  }
+
+  // Only a verb shows that these aren't an abbreviation or a length.
+  is_letters = is_single_letter(number.trim_prefix("ph")) or number == "ph"
+  word is "is" | "has" | "offers" and (is_letters or is_short_code(number.trim_suffix("m")))
 }
 
 // "4", "ph2", "2.01" and "1204a" name apartments, but "2br", "72m2" and "3x4" describe them.

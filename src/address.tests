@@ -254,6 +254,9 @@ test "a description may name an apartment by its letters" {
   expect apartment_described("Flat B is sunny") == "b"
   expect apartment_described("Flat 4BC is sunny") == "4bc"
   expect apartment_described("Flat M2 is sunny") == "m2"
+  for written in ["4M", "PH", "PH-A", "12.AB"] {
+    expect apartment_described("Flat {written} is sunny") == apartment_number(written)
+  }
 }
 
 test "a phrase, a price or a measure isn't an apartment's number" {
@@ -266,6 +269,8 @@ test "a phrase, a price or a measure isn't an apartment's number" {
     "Flat 2.5 miles from the sea",
     "Flat 2-bed with a view",
     "Flat 2nd with a view",
+    "Flat 200m in from the sea",
+    "Flat B 12, Maple Street",
     "Flat w/ on-site parking",
     "En suite 2.1 x 1.5",
     "En suite WC with a shower",

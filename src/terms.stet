@@ -72,6 +72,7 @@ fn continues_number(earlier: [Text], joint: Str, next: Str) -> Bool {
   last = earlier[earlier.size - 1]
   if is_marker(last) or is_apartment_kind(last) or is_floor(next) { return false }
   if joint == "-" and is_code(last) { return true }
+  if is_number(last) and is_letter_pair(next) { return true }
   if not is_code(next) or is_ordinal(next) { return false }
   if is_code(last) or is_letter_pair(last) { return has_digit(last) or has_digit(next) }
   earlier.get(earlier.size - 2) is some(before) and (is_marker(before) or is_apartment_kind(before))
