@@ -309,9 +309,12 @@ test "a penthouse's number may be written in many ways" {
 test "a number that opens an address is the apartment's" (door: Door, joint: Joint) {
   (written, number) = (door.written(joint), door.tidied())
   buildings = [
-    "Rose House", "Rose Court", "The Maltings", "St Mary's", "Park Lane House", "East Wing",
+    "Rose House", "Rose Court", "The Maltings", "St Mary's", "Park Lane House", "Mill Lane Court",
+    "East Wing",
   ]
-  for street in ["12 Maple Street", "12, Maple Street", "12 Broadway", "12 Mill Close"] {
+  for street in [
+    "12 Maple Street", "12, Maple Street", "12 Broadway", "12 Mill Close", "12 Mill Court",
+  ] {
     expected = tidy("Flat {written}, {street}, London")
     expect expected.apartment == number and tidy("{written}, {street}, London") == expected
     for building in buildings {
@@ -359,6 +362,7 @@ test "an opening number is the house's unless another house and street follow" {
     "12 Broadway, 4 Rose House",
     "12 Broadway, 2000 Sydney",
     "12 Broadway, 2 Floor",
+    "12 Maple Close, 3 miles from Ely",
     "12 Broadway, 4 B",
     "12 8 Mile Road",
     "12 W 400 South Street",

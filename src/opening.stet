@@ -9,7 +9,9 @@ fn is_building_kind(word: Str) -> Bool {
 
 // The number in "2 floor" or "2 bed flat" names neither an apartment nor a house.
 fn is_counted(word: Str) -> Bool {
-  is_floor(word) or word is "bed" | "beds" | "bedroom" | "bedrooms" | "br" | "room" | "rooms"
+  is_floor(word)
+    or word is "bed" | "beds" | "bedroom" | "bedrooms" | "br" | "room" | "rooms" | "miles"
+      | "minutes"
 }
 
 // Returns the number that a line starts with, and the name after it.
@@ -31,8 +33,11 @@ fn is_street_after(name: [Text], line: [Text]) -> Bool {
   if line.size < 2 or is_counted(line[1]) or is_floor(line[0]) { return false }
   if line.all(is_code) or is_building_kind(last) { return false }
   if name.last() is some(kind) and not is_building_kind(kind) {
-    is_road = is_road_kind(short_form(kind)) or has_road(name)
-    if is_road or (is_street_word(kind) and short_form(last) == "ct") { return false }
+    // A court may be a building, so it's the one in "12 Maple Close, 4 Rose Court".
+    is_street = is_road_kind(short_form(kind))
+      or has_road(name)
+      or (is_street_word(kind) and short_form(last) == "ct")
+    if is_street and short_form(kind) != "ct" { return false }
 
     // In "12 Broadway, 2000 Sydney" the second number is a postcode.
     return is_number(line[0]) and (line[0].size <= 3 or line.any(is_street_word))
