@@ -318,12 +318,16 @@ fn has_road(name: [Text]) -> Bool {
 fn lines_without_apartment(text: Str, edit address: Address) -> List<List<Text>> {
   var lines = List<List<Text>>()
   parts = text.split_in(ascii_set(",;\n")).map(part => address_terms(part))
-  for at, part in parts {
-    var line = copy part
+  whole = parts.join([])
+  var part_end = 0
+  for part in take parts {
+    part_end += part.size
+    var line = part
     loop {
       (start, end, number) = find_apartment(line, (marker, digits) => {
-        (before, beside) = (lines.join([]) + line[..marker], line[digits + 1..])
-        is_house_number(before, beside, beside + parts[at + 1..].join([]))
+        // Only words before the marker have been removed, so positions count from the line's end.
+        offset = part_end - line.size
+        is_house_number(whole[..offset + marker], line[digits + 1..], whole[offset + digits + 1..])
       }) else break
 
       address.set_apartment(number)

@@ -47,7 +47,7 @@ fn is_postcode(word: Str) -> Bool {
 // Finds a full British postcode, and returns where it starts and ends.
 fn find_postcode(line: [Text]) -> (Size, Size)? {
   for at, word in line {
-    if not has_digit(word) { continue }
+    if not word[0].is_letter() or not has_digit(word) { continue }
     if is_postcode(word) { return (at, at + 1) }
     end = if line.get(at + 1) is some(next) and is_joint(next) { at + 3 } else { at + 2 }
     inward = line.get(end - 1) else continue
@@ -91,6 +91,7 @@ fn terms(text: Str) -> List<Text> {
     )
   }
 
+  if not pieces.any(is_joint) { return pieces }
   var joint = ""
   for piece in take pieces {
     if is_joint(piece) {
