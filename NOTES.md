@@ -1,12 +1,8 @@
 # Notes
 
 ## Open questions
-SPEC.md is a brief, so these are decisions that the owner may want to change.
-
-- **What is in the file of listings?** It's taken to be a CSV log that only grows. Each row says what one agent advertised on one date, and a withdrawal is a row too. A listing whose rows are deleted is forgotten, and isn't taken to be withdrawn.
-- **What is the price of a home that several agents advertise?** The lowest that any of them asks.
-- **Do the days between a withdrawal and a relisting count?** No, only the days on which the home was advertised.
-- **What is a drop, for a dismissed home?** A price below the one at which it was dismissed. A rise that's then taken back isn't one.
+- **Does "Flat 4 is…" in a description outrank the 2 in `2 Rose House, 12 Maple Street`?** It's taken to, since the row then marks a number with Flat.
+- **Should `Penthouse 1` with `1` in the apartment column be accepted?** It's taken to give two numbers, PH1 and 1, so the row is skipped.
 
 ## Rules that must always hold
 1. Listings with different stated apartment numbers are never shown as one home, even through a third listing, wherever in the row each number is written.
@@ -19,6 +15,7 @@ SPEC.md is a brief, so these are decisions that the owner may want to change.
 
 ## Other rules
 ### Rows
+- The file is a log that only grows. A listing whose rows are deleted is forgotten, and isn't taken to be withdrawn.
 - Rows count in order of date, and in the file's order within a day. A row with a future date waits among the skipped rows until that day, by the local clock.
 - A status is blank, `listed` or `active`, or else `withdrawn`, `sold`, `let` or `rented`, which all withdraw just that agent's listing. The price in a withdrawal is ignored.
 - Agents, references and column names ignore case. `ref`, `id`, `apt`, `unit`, `flat` and `beds` are accepted as column names, and unknown columns are ignored. Semicolons or tabs may separate the cells.
@@ -28,12 +25,11 @@ SPEC.md is a brief, so these are decisions that the owner may want to change.
 - If the listings or the choices can't be read at the start, the program exits with 1. If that happens later, it warns and keeps what it had.
 
 ### Repeats
-- Addresses are compared without case, accents, punctuation or the usual English abbreviations. A misspelled street is another street, and there's no key to join two listings by hand.
+- Addresses are compared without case, accents, punctuation outside a number, or the usual English abbreviations. A misspelled street is another street, and there's no key to join two listings by hand.
 - A number that's marked, in the column or by a word such as Flat in the address, settles the apartment. So does a lone `4` or `4B` before the house number and street, and a row that marks another beside that is skipped.
 - With no marked number, an opening one (`4 Rose House`, `B4`) comes first, then a bare one after the street, then a description's ("Flat 4B is sunny"). But a description's outranks an opening one, which may be the building's.
 - Two listings with no marked number stay apart if they differ in any one of those three places.
 - A point between digits is part of a number, so 2.01, 2.1, 2-01 and 201 are four apartments. Beside a letter, a point, hyphen, space or leading zero makes no difference: G.01 is G1.
-- `Penthouse 1` with `1` in the apartment column gives two numbers, PH1 and 1, so that row is skipped.
 - An address with a full British postcode and no street, such as `Flat 4, N1 2AB`, is compared only with others like it at that postcode.
 - Different house numbers or towns keep listings apart too, even through a third.
 - Two listings are the same size if their areas are within 5% and their bedrooms don't differ. How much of their descriptions has to match:
@@ -47,12 +43,13 @@ SPEC.md is a brief, so these are decisions that the owner may want to change.
 - A listing that resembles two homes that have to stay apart goes to the one that it resembles more, or else to the earlier.
 
 ### Histories
-- A home has been on the market for 0 days on the day that it's listed, and the day of a withdrawal doesn't count.
+- Days between a withdrawal and a relisting don't count. A home has been on the market for 0 days on the day that it's listed, and the day of a withdrawal doesn't count.
 - Only the price at the end of a day matters, so a home that changes agents within a day is never withdrawn.
 - When the cheapest agent withdraws and a dearer one goes on, that's a price rise.
 - Needs are judged by the home's latest price and by its cheapest listing's size. A size that nobody states doesn't rule it out. Withdrawn homes stay in the lists, and sink as newer news arrives.
 
 ### Choices
+- A drop is to below the price at which the home was dismissed. A rise that's then taken back isn't one, and nor is a drop that's taken back within its day.
 - A dismissal that a drop has ended stays ended, even if the price goes back up.
 - A dismissal belongs to the listing whose price was turned down. It doesn't follow a listing that's separated from that one.
 - A choice that can't be saved isn't made, and the screen says so. A damaged file of choices is never overwritten.

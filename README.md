@@ -36,8 +36,21 @@ Add a row whenever an agent lists a home, changes its price or withdraws it, and
 
 The columns `date`, `agent`, `reference`, `price` and `address` are required, in any order. An agent and a reference name one listing. Its first row needs a price and an address, and after that a blank cell means no change. An area is in `m2` or `sq ft`.
 
+## Apartment numbers
+A number counts whole, with its points, hyphens and letters: `4B`, `2.01`, `B 12`, `PH-1`. These ways of writing one are recognized. **For any other, the `apartment` column is the sure way.**
+
+| Where | Examples |
+|-|-|
+| In the address, after Flat, Apartment, Apt, Appt, Unit, Suite, Ste, Studio, Condo or # | `Flat 2.01, 12 Maple Street`, `12 Maple Street, Apt B 12`. In `Flat B 12 Maple Street`, 12 is the house |
+| In the address, after Penthouse | `Penthouse 1` is PH1, which isn't Flat 1 |
+| Opening the address, alone or before a building's name, if a house number and street follow | `B4, 12 Maple Street`, `4 Rose House, 12 Maple Street`, `4/12 Maple Street`. A floor isn't one, and plain digits alone need their comma |
+| Straight after the street | `12 Maple Street, 4B` |
+| In a description, after Flat, Apartment, Apt, Unit, Suite or Ste | `Flat 2.01 is sunny`, `Welcome to Apt 4B!`. The number has to end its clause, or come before is, has, offers, at, in, on or with. One with no digits needs such a word |
+
+The column may have the same words as an address, or just the number. A full British postcode, such as `N1 2AB`, is never an apartment number or part of one. But a bare `E14` straight after the street is taken for one, unless the column or the address gives another.
+
 ## What's proved
-- Two listings with different apartment numbers are never in one home, even through a third. Finding the number in what an agent wrote is only tested.
+- Two listings with different apartment numbers are never in one home, even through a third. If neither has a marked number, such as one in the column or after Flat in the address, that goes for each place where both give one: the address's opening, after the street, and the description. Finding the numbers in what an agent wrote, choosing among them and leaving out postcodes are only tested.
 - Two listings that you separated are never in one home, and no choice removes a separation but undoing that one. The keys that make it, saving it and regrouping afterward are only tested.
 - The grouping puts each listing in exactly one home. Which listings it joins is a guess, and only tested.
 - The count of days is exactly the number on which at least one advert ran. Working out from the rows when each ran is only tested.
