@@ -1,5 +1,6 @@
 // Gathers listings into homes. It follows the proposed links as far as the rules allow.
 import json { Json }
+import ./apartment { Numbers }
 import ./likeness { Link }
 import ./listings { Listing, ListingId }
 
@@ -10,9 +11,35 @@ spec fn differ(one: Text?, other: Text?) -> Bool {
   one is some(mine) and other is some(theirs) and mine != theirs
 }
 
+spec fn gives(numbers: Numbers, number: Text?) -> Bool {
+  number is not none
+    and (number == numbers.marked
+      or number == numbers.opening
+      or number == numbers.after_street
+      or number == numbers.described)
+}
+
+spec fn share_a_number(one: Numbers, other: Numbers) -> Bool {
+  gives(one, other.marked)
+    or gives(one, other.opening)
+    or gives(one, other.after_street)
+    or gives(one, other.described)
+}
+
+spec fn has_a_number(numbers: Numbers) -> Bool {
+  (numbers.marked else numbers.opening else numbers.after_street else numbers.described) is not none
+}
+
+// This holds however the numbers are ranked, so it doesn't share a mistake in `surest`.
+spec fn have_no_number_in_common(one: Numbers, other: Numbers) -> Bool {
+  has_a_number(one) and has_a_number(other) and not share_a_number(one, other)
+}
+
 pub spec fn apartments_differ(one: Listing, other: Listing) -> Bool {
   (mine, theirs) = (one.numbers, other.numbers)
-  differ(one.address.apartment, other.address.apartment)
+  differ(mine.marked, theirs.marked)
+    or differ(one.address.apartment, other.address.apartment)
+    or have_no_number_in_common(mine, theirs)
     or if mine.marked is none and theirs.marked is none {
       differ(mine.opening, theirs.opening)
         or differ(mine.after_street, theirs.after_street)

@@ -1,9 +1,11 @@
-import ./address { Address }
+import ./samples { market_of }
 
 fn id(at: Int) -> ListingId { ListingId { agent: "acme", reference: "{at}" } }
 
-fn listing_at(at: Int, apartment: Text?) -> Listing {
-  Listing { id: id(at), name: "", address: Address { street: "maple st", apartment } }
+// Each is an address, and may go on to the apartment.
+fn listings_at(places: [Text]) -> List<Listing> {
+  lines = List.filled_by(places.size, at => "2026-01-01,Acme,{at},,100,{places[at]}")
+  market_of(lines.map(line => line[..])).listings
 }
 
 // Returns the homes in a fixed order, so that they can be compared.
@@ -14,7 +16,7 @@ fn homes_of(all: [Listing], links: [(Size, Size)], apart: [(Size, Size)] = []) -
 }
 
 fn with_apartments(numbers: [Text?]) -> List<Listing> {
-  List.filled_by(numbers.size, at => listing_at(at, numbers[at]))
+  listings_at(numbers.map(number => "Maple St,{number else ""}"))
 }
 
 test "repeats are gathered through one another" {
@@ -28,9 +30,8 @@ test "a listing with no apartment number doesn't join two that differ" {
 }
 
 test "a listing with no house number or town doesn't join two that differ" {
-  (first, last) = each(("12 Elm Rd", "14 Elm Rd"), ("12 Elm Rd, Ely", "12 Elm Rd, Bath"))
-  var all = with_apartments([none, none, none])
-  for at, written in [first, "Elm Rd", last] { all[at].address = address.tidy(written) }
+  (first, last) = each(("12 Elm Rd", "14 Elm Rd"), ("12 Elm Rd; Ely", "12 Elm Rd; Bath"))
+  all = listings_at([first, "Elm Rd", last])
   expect homes_of(all, [(0, 1), (1, 2)]) == [[0, 1], [2]]
 }
 

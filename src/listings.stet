@@ -15,20 +15,21 @@ pub data ListingId is Json { agent: Text, reference: Text }
 pub data Asking { day: Day, price: Price? }
 
 // The details are the latest that were stated.
-pub data Listing {
-  id: ListingId,
+pub type Listing {
+  pub readonly id: ListingId,
   // The agent and the reference, as they were first written.
-  name: Text,
-  written_address: Text = "",
-  address: Address = Address { street: "" },
-  area: Area? = none,
-  bedrooms: Size? = none,
-  description: Text = "",
-  // The address has the surest of these.
-  numbers: Numbers = Numbers {},
+  pub readonly name: Text,
+  pub readonly written_address: Text = "",
+  pub readonly address: Address = Address { street: "" },
+  pub readonly area: Area? = none,
+  pub readonly bedrooms: Size? = none,
+  pub readonly description: Text = "",
+  pub readonly numbers: Numbers = Numbers {},
   // In order of date. Each differs from the one before, and the first is a price.
-  askings: List<Asking> = [],
+  pub readonly askings: List<Asking> = [],
 }
+  // Whatever rows arrive, the address has the surest of the listing's numbers.
+  claim @address.apartment == @numbers.surest()
 
 pub data Market { listings: List<Listing> = [], skipped: List<Skipped> = [] }
 
@@ -100,13 +101,27 @@ fn Listing.update_address(edit self, row: Row, described: Text?) {
   if tidied.street.is_empty() { fail Unusable { reason: "a listing needs a street address" } }
   numbers = keep_apartment(@numbers, Numbers { ..stated, described })
   house = keep_number("house number", @address.house, tidied.house)
-  @address = Address { ..tidied, house }
+  @address = Address { ..tidied, house, apartment: numbers.surest() }
   @numbers = numbers
   @written_address = written
 }
 
-// Changes nothing if it fails.
 fn Listing.update(edit self, row: Row) {
+  // A row that's skipped changes nothing.
+  claim if fails { identical(self, old self) }
+
+  // A marked number is never changed or forgotten.
+  claim old @numbers.marked is none or @numbers.marked == old @numbers.marked
+
+  // A number that's marked in a new address, or in the column, becomes the listing's.
+  claim if succeeds and (@written_address != old @written_address or not row.apartment.is_empty()) {
+    if address.read(@written_address, row.apartment) returns (_, stated) {
+      stated.marked is none or @numbers.marked == stated.marked
+    }
+  }
+
+  claim if succeeds and not row.address.is_empty() { @written_address == row.address }
+
   if row.is_withdrawal and @askings.is_empty() {
     fail Unusable { reason: "it withdraws a listing that no earlier row has" }
   }
