@@ -3,6 +3,8 @@
 ## Open questions
 - **Does "Flat 4 is…" in a description outrank the 2 in `2 Rose House, 12 Maple Street`?** It's taken to, since the row then marks a number with Flat.
 - **Should `Penthouse 1` with `1` in the apartment column be accepted?** It's taken to give two numbers, PH1 and 1, so the row is skipped.
+- **May a later row correct a number that was only described?** It's taken that the column or the address may, but that another description may not: a row that turns "Flat 4 is…" into "Flat 5 is…" is skipped, unless the listing has a marked number.
+- **Should a listing at `12 Maple Street, E14` be able to gain a number in a later row?** A bare E14 is taken for its apartment, so that row is skipped, even if the number is in the column.
 
 ## Rules that must always hold
 1. Listings with different stated apartment numbers are never shown as one home, even through a third listing, wherever in the row each number is written.

@@ -80,19 +80,32 @@ fn keep_apartment(earlier: Numbers, later: Numbers) -> Numbers {
     _ = keep_number("apartment", earlier.of_address(), later.of_address())
   }
 
+  // With no marked number to settle it, these would tell two listings apart.
+  if earlier.marked is none and later.marked is none {
+    _ = keep_number("apartment", earlier.opening, later.opening)
+    _ = keep_number("apartment", earlier.described, later.described)
+  }
+
   Numbers {
     marked: later.marked else earlier.marked,
     is_in_column: later.is_in_column or earlier.is_in_column,
     opening: later.opening else earlier.opening,
     after_street: later.after_street else earlier.after_street,
-    described: earlier.described,
+    described: later.described else earlier.described,
   }
 }
 
 // Changes nothing if it fails.
 fn Listing.update_address(edit self, row: Row, described: Text?) {
   written = if row.address.is_empty() { @written_address } else { row.address }
-  if written == @written_address and row.apartment.is_empty() and not written.is_empty() { return }
+  if written == @written_address and row.apartment.is_empty() and not written.is_empty() {
+    if described != @numbers.described {
+      @numbers = keep_apartment(@numbers, Numbers { described })
+      @address.apartment = @numbers.surest()
+    }
+
+    return
+  }
 
   (tidied, stated) = address.read(written, row.apartment) catch two {
     fail Unusable { reason: "it gives two apartment numbers, {two.first} and {two.second}" }
@@ -112,6 +125,12 @@ fn Listing.update(edit self, row: Row) {
 
   // A marked number is never changed or forgotten.
   claim old @numbers.marked is none or @numbers.marked == old @numbers.marked
+
+  // Nor is an opening or a described one, until a marked one settles the matter.
+  claim if @numbers.marked is none {
+    (old @numbers.opening is none or @numbers.opening == old @numbers.opening)
+      and (old @numbers.described is none or @numbers.described == old @numbers.described)
+  }
 
   // A number that's marked in a new address, or in the column, becomes the listing's.
   claim if succeeds and (@written_address != old @written_address or not row.apartment.is_empty()) {
@@ -143,8 +162,6 @@ fn Listing.update(edit self, row: Row) {
   if row.area is not none { @area = row.area }
   if row.bedrooms is not none { @bedrooms = row.bedrooms }
   if is_redescribed { @description = row.description }
-  @numbers.described = described
-  @address.apartment = @numbers.surest()
 }
 
 fn id_of(row: Row) -> ListingId {

@@ -72,3 +72,23 @@ test "a reference can't move to the flat next door" {
   expect after_rows(first, second).skipped
     == [Skipped { line: 3, reason: "this reference is for apartment 4, and not 5" }]
 }
+
+test "nor can it move by its description, or under cover of one" {
+  (first, second) = each(
+    ("12 Maple St,,,,Flat 4 is sunny", ",,,,Flat 5 is sunny"),
+    ("12 Maple St; E14,,,,Flat 4 is sunny", "12 Maple Street; E14,,,,Flat 5 is sunny"),
+    ("2 Rose House; 12 Maple St,,,,Flat 4 is sunny", ",,,,Flat 5 is sunny"),
+    ("4 Rose House; 12 Maple St,,,,Flat 1 is sunny", "5 Rose House; 12 Maple St"),
+  )
+  expect after_rows(first, second).skipped
+    == [Skipped { line: 3, reason: "this reference is for apartment 4, and not 5" }]
+}
+
+test "a marked number settles the apartment, whatever is described before or after" {
+  (first, second) = each(
+    ("12 Maple St,4,,,Flat 4 is sunny", ",,,,Flat 5 is for sale too"),
+    ("12 Maple St,,,,Flat 5 is for sale too", ",4,,,Flat 4 is sunny"),
+  )
+  market = after_rows(first, second)
+  expect market.skipped == [] and market.listings[0].address.apartment == "4"
+}

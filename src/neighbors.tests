@@ -202,3 +202,25 @@ test "a number that's outranked by an unmarked one still keeps flats apart" {
   expect shown([described(fourth, "Flat 1"), described(fourth, "Flat 2")]) == two_homes
   expect shown_at("{fourth}, 1", "{fourth}, 2") == two_homes
 }
+
+test "a number that comes in a later row, or is left out of one, still keeps flats apart" {
+  (suffix, neighbor) = (each(Suffix.all), each(Place.all[1..]))
+  (first, second) = (each(Place.all), each(Place.all))
+  var file = "date,agent,reference,price,area,address,apartment,description\n"
+  for (agent, flat, place) in [("Acme", 1, first), ("Birch", 2, neighbor), ("Acme", 1, second)] {
+    advert = advert_for(flat, place, suffix)
+    file.add("2026-12-01,{agent},1,300,72,\"{advert.address}\",")
+    file.add("{advert.apartment},{advert.description}\n")
+  }
+
+  today = day("2027-01-07")
+  market = listings.follow(rows.read(file), today)
+
+  // A bare E14 is taken for the apartment, so a reference can't go between that and a number.
+  is_bare = [first, second].map(place => suffix == :district and place is :nowhere | :description)
+  is_skipped = is_bare[0] != is_bare[1] and first != :column
+  expect market.skipped.map(row => row.line) == if is_skipped { [4] } else { [] }
+
+  has_number = first != :nowhere or (second != :nowhere and not is_skipped)
+  if has_number { expect homes.of(market.listings, [], today).size == 2 }
+}
