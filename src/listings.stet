@@ -25,15 +25,22 @@ pub type Listing {
   pub readonly bedrooms: Size? = none,
   pub readonly description: Text = "",
   pub readonly numbers: Numbers = Numbers {},
-  // In order of date. Each differs from the one before, and the first is a price.
+  // Each differs from the one before, and the first is a price.
   pub readonly askings: List<Asking> = [],
 }
   // Whatever rows arrive, the address has the surest of the listing's numbers.
   claim @address.apartment == @numbers.surest()
 
+  claim @askings.sorted((one, other) => one.day < other.day)
+
 pub data Market { listings: List<Listing> = [], skipped: List<Skipped> = [] }
 
 data Unusable { reason: Text }
+
+// The price that's asked at the end of a day. It's none if the listing isn't running then.
+pub spec fn asked_on(askings: [Asking], day: Int) -> Price? {
+  askings[try askings.find_last_where(asking => asking.day <= day)].price
+}
 
 pub fn Listing.current_price(self) -> Price? { (try @askings.last()).price }
 
@@ -120,6 +127,24 @@ fn Listing.update_address(edit self, row: Row, described: Text?) {
 }
 
 fn Listing.update(edit self, row: Row) {
+  proved require every asking in @askings { asking.day <= row.day }
+  claim every asking in @askings { asking.day <= row.day }
+  claim @id == old @id
+
+  // A row leaves earlier days alone. From its own day on, the listing asks what it says.
+  claim if succeeds {
+    every day: Day {
+      asked_on(@askings, day)
+        == if day < row.day {
+          asked_on(old @askings, day)
+        } else if row.is_withdrawal {
+          none
+        } else {
+          row.price else (old self).last_price()
+        }
+    }
+  }
+
   // A row that's skipped changes nothing.
   claim if fails { identical(self, old self) }
 
@@ -171,7 +196,23 @@ fn id_of(row: Row) -> ListingId {
   }
 }
 
+spec fn is_known_until(known: Map<ListingId, Listing>, day: Int) -> Bool {
+  every id, listing in known {
+    listing.id == id and every asking in listing.askings { asking.day <= day }
+  }
+}
+
 fn add_row(edit known: Map<ListingId, Listing>, row: Row, today: Day) {
+  proved require is_known_until(known, min(row.day, today))
+  claim is_known_until(known, min(row.day, today))
+
+  // A row changes only the listing that it names.
+  claim every id: ListingId {
+    (succeeds and id == id_of(row)) or identical(known.get(id), (old known).get(id))
+  }
+
+  claim if succeeds { known.has(id_of(row)) }
+
   if row.day > today {
     fail Unusable { reason: "its date, {time.Date.from_day_number(row.day)}, hasn't come yet" }
   }
@@ -185,10 +226,36 @@ fn add_row(edit known: Map<ListingId, Listing>, row: Row, today: Day) {
 
 // Rows count in order of date, and in the file's order within a day.
 pub fn follow(sheet: Sheet, today: Day) -> Market {
+  // No two listings have one id, so a choice names just one.
+  claim every at, listing in result.listings {
+    every earlier in 0..at { result.listings[earlier].id != listing.id }
+  }
+
+  // Nothing counts before its day has come.
+  claim every listing in result.listings {
+    every asking in listing.askings { asking.day <= today }
+  }
+
+  // Each row has its listing, or else is reported, as is each that couldn't be read.
+  claim every row in sheet.rows {
+    result.listings.any(listing => listing.id == id_of(row))
+      or result.skipped.any(report => report.line == row.line)
+  }
+
+  claim every report in sheet.skipped { result.skipped.has(report) }
+
   var order = List.filled_by(sheet.rows.size, at => Size(at)), skipped = copy sheet.skipped
   order.sort_by_int(at => sheet.rows[at].day)
   var known = Map<ListingId, Listing>()
-  for at in order {
+  for done, at in order {
+    invariant is_known_until(known, today)
+    invariant every later in order[done..] { is_known_until(known, sheet.rows[later].day) }
+    invariant every report in sheet.skipped { skipped.has(report) }
+    invariant every used in order[..done] {
+      known.has(id_of(sheet.rows[used]))
+        or skipped.any(report => report.line == sheet.rows[used].line)
+    }
+
     row = sheet.rows[at]
     add_row(edit known, row, today) catch unusable {
       skipped.push(Skipped { line: row.line, reason: unusable.reason })
