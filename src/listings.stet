@@ -196,6 +196,46 @@ fn id_of(row: Row) -> ListingId {
   }
 }
 
+// A row with a blank price leaves the listing running at an earlier one.
+spec fn agrees_with(row: Row, asked: Price?) -> Bool {
+  if row.is_withdrawal { return asked is none }
+  asked is not none and (row.price is none or asked == row.price)
+}
+
+// Whether this is the last of its listing's rows up to the end of that day.
+spec fn is_latest_on(all: [Row], at: Int, day: Int) -> Bool {
+  row = all.get(at) else return false
+  row.day <= day and every other_at, other in all {
+    if id_of(other) == id_of(row) and other.day <= day {
+      other.day < row.day or (other.day == row.day and other_at <= at)
+    }
+  }
+}
+
+// Whether the listing asks what this row says, for as long as it's the latest.
+spec fn obeys(askings: [Asking], all: [Row], at: Int) -> Bool {
+  opaque
+  every day: Day {
+    if is_latest_on(all, at, day) { agrees_with(all[at], asked_on(askings, day)) }
+  }
+}
+
+spec fn comes_from(listing: Listing, all: [Row]) -> Bool {
+  every asking in listing.askings {
+    any row in all {
+      id_of(row) == listing.id and row.day == asking.day and agrees_with(row, asking.price)
+    }
+  }
+}
+
+spec fn is_reported(row: Row, skipped: [Skipped]) -> Bool {
+  any report in skipped { report.line == row.line }
+}
+
+spec fn askings_of(known: Map<ListingId, Listing>, row: Row) -> [Asking] {
+  if known.get(id_of(row)) is some(listing) { listing.askings } else { [] }
+}
+
 spec fn is_known_until(known: Map<ListingId, Listing>, day: Int) -> Bool {
   every id, listing in known {
     listing.id == id and every asking in listing.askings { asking.day <= day }
@@ -206,12 +246,20 @@ fn add_row(edit known: Map<ListingId, Listing>, row: Row, today: Day) {
   proved require is_known_until(known, min(row.day, today))
   claim is_known_until(known, min(row.day, today))
 
-  // A row changes only the listing that it names.
+  // A row changes only the listing that it names, and only from its own day on.
   claim every id: ListingId {
     (succeeds and id == id_of(row)) or identical(known.get(id), (old known).get(id))
   }
 
-  claim if succeeds { known.has(id_of(row)) }
+  claim if succeeds {
+    known.has(id_of(row)) and every day: Day {
+      if day < row.day {
+        asked_on(askings_of(known, row), day) == asked_on(askings_of(old known, row), day)
+      } else {
+        agrees_with(row, asked_on(askings_of(known, row), day))
+      }
+    }
+  }
 
   if row.day > today {
     fail Unusable { reason: "its date, {time.Date.from_day_number(row.day)}, hasn't come yet" }
@@ -236,13 +284,18 @@ pub fn follow(sheet: Sheet, today: Day) -> Market {
     every asking in listing.askings { asking.day <= today }
   }
 
-  // Each row has its listing, or else is reported, as is each that couldn't be read.
-  claim every row in sheet.rows {
-    result.listings.any(listing => listing.id == id_of(row))
-      or result.skipped.any(report => report.line == row.line)
+  // Each row is reported, or else its listing asks what it says until a later row's day.
+  claim every at, row in sheet.rows {
+    is_reported(row, result.skipped) or any listing in result.listings {
+      listing.id == id_of(row) and obeys(listing.askings, sheet.rows, at)
+    }
   }
 
+  // Each row that couldn't be read is reported.
   claim every report in sheet.skipped { result.skipped.has(report) }
+
+  // Each change in what a listing asks comes from one of its own rows.
+  claim every listing in result.listings { comes_from(listing, sheet.rows) }
 
   var order = List.filled_by(sheet.rows.size, at => Size(at)), skipped = copy sheet.skipped
   order.sort_by_int(at => sheet.rows[at].day)
@@ -251,9 +304,11 @@ pub fn follow(sheet: Sheet, today: Day) -> Market {
     invariant is_known_until(known, today)
     invariant every later in order[done..] { is_known_until(known, sheet.rows[later].day) }
     invariant every report in sheet.skipped { skipped.has(report) }
+    invariant every _, listing in known { comes_from(listing, sheet.rows) }
     invariant every used in order[..done] {
-      known.has(id_of(sheet.rows[used]))
-        or skipped.any(report => report.line == sheet.rows[used].line)
+      is_reported(sheet.rows[used], skipped)
+        or (known.get(id_of(sheet.rows[used])) is some(listing)
+          and obeys(listing.askings, sheet.rows, used))
     }
 
     row = sheet.rows[at]
@@ -262,6 +317,7 @@ pub fn follow(sheet: Sheet, today: Day) -> Market {
     }
   }
 
+  prove every at in 0..sheet.rows.size { order.has(at) }
   skipped.sort_by_int(row => row.line)
   Market { listings: known.values(), skipped }
 }
