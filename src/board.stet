@@ -19,6 +19,10 @@ pub type Board {
   // For each shelf, the positions of its homes.
   shelves: Frozen<List<List<Size>>>,
 }
+  // The listings and the homes are never stale, whichever of their sources has changed.
+  claim identical(@market.value, listings.follow(@sheet.value, @today))
+  claim every listing in @market.listings { listing.has_no_date_after(@today) }
+  claim identical(@homes.value, homes.of(@market.listings, @choices.separations, @today))
 
 fn shelf_for(home: Home, wanted: Needs, chosen: Choices) -> Shelf {
   if not chosen.hiding(home).is_empty() { return :dismissed }

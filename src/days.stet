@@ -4,19 +4,19 @@ import time
 pub type Day = time.DayNumber
 
 // The ends of the calendar.
-const first_day: Day = -719_528
-const last_day: Day = 2_932_896
+pub const first_day: Day = -719_528
+pub const last_day: Day = 2_932_896
 
 // A time during which an advert ran. It includes `from` but not `until`, so an advert that went up
 // today has run for 0 days.
 pub data Span { from: Day, until: Day }
 
-spec fn is_advertised(spans: [Span], day: Int) -> Bool {
+pub spec fn is_advertised(spans: [Span], day: Int) -> Bool {
   any span in spans { span.from <= day < span.until }
 }
 
 // Goes through the calendar a day at a time, from its start up to `end`.
-spec fn advertised_days_before(spans: [Span], end: Int) -> Int {
+pub spec fn advertised_days_before(spans: [Span], end: Int) -> Int {
   decreases max(end - first_day, 0)
 
   if end <= first_day { return 0 }

@@ -1,10 +1,10 @@
 // A home, with all the listings that have advertised it and their one history.
 import ./amounts { Area, Money, Price }
-import ./days { Day }
+import ./days { Day, Span }
 import ./grouping { Separation }
 import ./history { Event }
 import ./likeness
-import ./listings { Listing, ListingId }
+import ./listings { Listing, ListingId, asked_on }
 
 pub data Home {
   // Both are oldest first, and neither is empty.
@@ -13,14 +13,46 @@ pub data Home {
   days_on_market: Int,
 }
 
+spec fn is_on_market(adverts: [Listing], day: Int) -> Bool {
+  any advert in adverts { asked_on(advert.askings, day) is not none }
+}
+
+spec fn market_days_before(adverts: [Listing], end: Int) -> Int {
+  range_list(days.first_day, end).count(day => is_on_market(adverts, day))
+}
+
+proof fn spans_count_market_days(spans: [Span], adverts: [Listing], today: Day, end: Day) {
+  require every day: Day {
+    days.is_advertised(spans, day) == (day < today and is_on_market(adverts, day))
+  }
+
+  claim days.advertised_days_before(spans, end) == market_days_before(adverts, min(end, today))
+  decreases end - days.first_day
+
+  if end > days.first_day { spans_count_market_days(spans, adverts, today, end - 1) }
+}
+
+fn count_days(adverts: [Listing], today: Day) -> Int {
+  proved require every advert in adverts { advert.has_no_date_after(today) }
+  claim result == market_days_before(adverts, today)
+
+  spans = adverts.flat_map(advert => advert.spans(today))
+  proof spans_count_market_days(spans, adverts, today, days.last_day)
+  days.count(spans)
+}
+
 fn Home.new(take adverts: List<Listing>, today: Day) -> Home {
+  proved require every advert in adverts { advert.has_no_date_after(today) }
+
   events = history.of(adverts)
-  days_on_market = days.count(adverts.flat_map(advert => advert.spans(today)))
+  days_on_market = count_days(adverts, today)
   Home { listings: adverts, events, days_on_market }
 }
 
 // Returns the homes that these listings advertise, with the latest news first.
 pub fn of(all: [Listing], separations: [Separation], today: Day) -> List<Home> {
+  proved require every listing in all { listing.has_no_date_after(today) }
+
   // Listings with different apartment numbers never share a home.
   claim every home in result {
     every one in home.listings {
@@ -35,6 +67,11 @@ pub fn of(all: [Listing], separations: [Separation], today: Day) -> List<Home> {
         one.id == other.id or not grouping.were_separated(one, other, separations)
       }
     }
+  }
+
+  // A day counts once if any of the home's listings was running at its end, however many were.
+  claim every home in result {
+    home.days_on_market == market_days_before(home.listings, today)
   }
 
   var found = List<Home>()

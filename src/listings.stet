@@ -42,6 +42,10 @@ pub spec fn asked_on(askings: [Asking], day: Int) -> Price? {
   askings[try askings.find_last_where(asking => asking.day <= day)].price
 }
 
+pub spec fn Listing.has_no_date_after(self, day: Int) -> Bool {
+  every asking in @askings { asking.day <= day }
+}
+
 pub fn Listing.current_price(self) -> Price? { (try @askings.last()).price }
 
 pub fn Listing.last_price(self) -> Price? {
@@ -58,8 +62,20 @@ pub fn Listing.full_address(self) -> Text {
 }
 
 pub fn Listing.spans(self, today: Day) -> List<Span> {
+  proved require @has_no_date_after(today)
+
+  // They cover just the days before today at whose end the listing had a price.
+  claim every day: Day {
+    days.is_advertised(result, day) == (day < today and asked_on(@askings, day) is not none)
+  }
+
   var found = List<Span>()
   for at, asking in @askings {
+    invariant every day: Day {
+      days.is_advertised(found, day)
+        == (day < (@askings.get(at)?.day else today) and asked_on(@askings, day) is not none)
+    }
+
     until = @askings.get(at + 1)?.day else today
     if asking.price is not none { found.push(Span { from: asking.day, until }) }
   }
@@ -127,8 +143,8 @@ fn Listing.update_address(edit self, row: Row, described: Text?) {
 }
 
 fn Listing.update(edit self, row: Row) {
-  proved require every asking in @askings { asking.day <= row.day }
-  claim every asking in @askings { asking.day <= row.day }
+  proved require @has_no_date_after(row.day)
+  claim @has_no_date_after(row.day)
   claim @id == old @id
 
   // A row leaves earlier days alone. From its own day on, the listing asks what it says.
@@ -237,9 +253,7 @@ spec fn askings_of(known: Map<ListingId, Listing>, row: Row) -> [Asking] {
 }
 
 spec fn is_known_until(known: Map<ListingId, Listing>, day: Int) -> Bool {
-  every id, listing in known {
-    listing.id == id and every asking in listing.askings { asking.day <= day }
-  }
+  every id, listing in known { listing.id == id and listing.has_no_date_after(day) }
 }
 
 fn add_row(edit known: Map<ListingId, Listing>, row: Row, today: Day) {
@@ -280,9 +294,7 @@ pub fn follow(sheet: Sheet, today: Day) -> Market {
   }
 
   // Nothing counts before its day has come.
-  claim every listing in result.listings {
-    every asking in listing.askings { asking.day <= today }
-  }
+  claim every listing in result.listings { listing.has_no_date_after(today) }
 
   // Each row is reported, or else its listing asks what it says until a later row's day.
   claim every at, row in sheet.rows {

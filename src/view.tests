@@ -203,3 +203,46 @@ test "a long description is wrapped on the home's page" {
     Screen(board_of(["2026-01-01,Acme,A1,,300,3 Elm Rd,,,,{"Lovely. ".repeat(30)}Cellar"]))
   expect screen.press("\r").contains("Cellar")
 }
+
+type Date = Int where 1 <= it <= 9
+type Agent = acme | birch | cole
+
+table Entry  | cells: Str {
+  priced     | ",300,12 Maple St,4"
+  cheaper    | ",280,12 Maple St,4"
+  unpriced   | "listed,,12 Maple St,4"
+  withdrawn  | "sold,,12 Maple St,4"
+  unreadable | "sold,POA,12 Maple St,4"
+  unusable   | "sold,,12 Maple St #5,4"
+}
+
+test "the days that are shown are those on which any agent had the home" (
+  entries: List<(Date, Agent, Entry)>,
+  today: Date,
+) {
+  var is_running = Map<Agent, Bool>(), expected = 0
+  for date in 1..=today {
+    for (_, agent, entry) in entries.filter(row => row.0 == date) {
+      match entry {
+        :priced | :cheaper => is_running[agent] = true
+        :unpriced | :withdrawn => if is_running.has(agent) {
+          is_running[agent] = entry == :unpriced
+        }
+        :unreadable | :unusable => {}
+      }
+    }
+
+    if date < today and is_running.values().has(true) { expected += 1 }
+  }
+
+  lines = entries.map(((date, agent, entry)) => "2026-01-0{date},{agent.name},1,{entry.cells}")
+  var screen = Screen(board_of(lines.map(line => line[..])))
+  screen.state.change_board(board => board.set_today(day("2026-01-0{today}")))
+  text = screen.press("")
+  if is_running.is_empty() {
+    expect text.contains("No home fits yet.")
+  } else {
+    expect text.contains(" {expected} {is_running.size}\n")
+    expect text.contains(" {expected.with_noun("day", "days")} on the market")
+  }
+}
