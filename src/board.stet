@@ -22,7 +22,28 @@ pub type Board {
   // The listings and the homes are never stale, whichever of their sources has changed.
   claim identical(@market.value, listings.follow(@sheet.value, @today))
   claim every listing in @market.listings { listing.has_no_date_after(@today) }
+  claim listings.have_distinct_ids(@market.listings)
   claim identical(@homes.value, homes.of(@market.listings, @choices.separations, @today))
+
+  // Each listing is in exactly one home, and each home on exactly one shelf.
+  claim every listing in @market.listings { homes.times_listed(@homes.value, listing.id) == 1 }
+  claim are_shelved(@homes.value, @shelves.value, @needs, @choices)
+
+spec fn belongs_on(shelf: Shelf, home: Home, wanted: Needs, chosen: Choices) -> Bool {
+  match shelf {
+    :dismissed => chosen.hides(home)
+    :shortlist => not chosen.hides(home) and wanted.are_met_by(home)
+    :unsuitable => not chosen.hides(home) and not wanted.are_met_by(home)
+  }
+}
+
+spec fn are_shelved(all: [Home], shelves: [List<Size>], wanted: Needs, chosen: Choices) -> Bool {
+  shelves.size == Shelf.all.size and every shelf: Shelf {
+    shelves[Int(shelf)].all(at => at < all.size) and every at, home in all {
+      shelves[Int(shelf)].count(held => held == at) == Int(belongs_on(shelf, home, wanted, chosen))
+    }
+  }
+}
 
 fn shelf_for(home: Home, wanted: Needs, chosen: Choices) -> Shelf {
   if not chosen.hiding(home).is_empty() { return :dismissed }
@@ -30,6 +51,8 @@ fn shelf_for(home: Home, wanted: Needs, chosen: Choices) -> Shelf {
 }
 
 fn shelve(all: [Home], wanted: Needs, chosen: Choices) -> Frozen<List<List<Size>>> {
+  claim are_shelved(all, result.value, wanted, chosen)
+
   var shelves = List.filled(Shelf.all.size, List<Size>())
   for at, home in all { shelves[Int(shelf_for(home, wanted, chosen))].push(at) }
   Frozen.of(shelves)
@@ -65,6 +88,9 @@ pub fn Board.set_choices(edit self, take chosen: Choices) {
 pub fn Board.count(self, shelf: Shelf) -> Size { @shelves.value[Int(shelf)].size }
 
 pub fn Board.home_at(self, shelf: Shelf, row: Size) -> read Home? {
+  claim (result is not none) == (row < @count(shelf))
+  claim if result is some(home) { belongs_on(shelf, home, @needs, @choices) }
+
   @homes.value[try @shelves.value[Int(shelf)].get(row)]
 }
 
@@ -75,4 +101,13 @@ pub fn Board.row_of(self, shelf: Shelf, id: ListingId) -> Size? {
 
 pub fn Board.home_with(self, id: ListingId) -> read Home? {
   @homes.value.first_where(home => home.has(id))
+}
+
+// The screen reads a shelf a row at a time, and so comes to every home that belongs there.
+pub proof fn every_home_has_a_row(board: Board, shelf: Shelf, at: Size) {
+  require at < board.homes.value.size
+  require belongs_on(shelf, board.homes.value[at], board.needs, board.choices)
+  claim any row in 0..board.count(shelf) {
+    board.home_at(shelf, row) is some(home) and identical(home, board.homes.value[at])
+  }
 }

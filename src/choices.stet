@@ -71,7 +71,15 @@ fn Dismissal.holds(self, events: [Event]) -> Bool {
   true
 }
 
+pub spec fn Choices.hides(self, home: Home) -> Bool {
+  any dismissal in @dismissals {
+    home.listings.any(listing => listing.id == dismissal.listing) and dismissal.holds(home.events)
+  }
+}
+
 // Returns the dismissals that keep this home off the shortlist.
 pub fn Choices.hiding(self, home: Home) -> List<Dismissal> {
+  claim result.is_empty() == not @hides(home)
+
   @dismissals.filter(dismissal => home.has(dismissal.listing) and dismissal.holds(home.events))
 }

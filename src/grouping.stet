@@ -66,7 +66,7 @@ pub spec fn is_one_home(all: [Listing], home: [Size], separations: [Separation])
   }
 }
 
-spec fn times_placed(homes: [List<Size>], listing: Int) -> Int {
+pub spec fn times_placed(homes: [List<Size>], listing: Int) -> Int {
   homes.sum(home => home.count(member => member == listing))
 }
 
@@ -91,7 +91,8 @@ pub fn gather(all: [Listing], links: [Link], separations: [Separation]) -> List<
   // No two listings of a home have different apartment numbers, or were separated by the user.
   claim every home in result { is_one_home(all, home, separations) }
 
-  // Each listing is in exactly one home.
+  // Each listing is in exactly one home, and no home is empty.
+  claim every home in result { not home.is_empty() }
   claim every at in 0..all.size { times_placed(result, at) == 1 }
 
   var homes = List.filled_by(all.size, at => List.filled(1, Size(at)))

@@ -43,15 +43,63 @@ fn count_days(adverts: [Listing], today: Day) -> Int {
 
 fn Home.new(take adverts: List<Listing>, today: Day) -> Home {
   proved require every advert in adverts { advert.has_no_date_after(today) }
+  claim identical(result.listings, old adverts)
+  claim result.days_on_market == market_days_before(result.listings, today)
 
   events = history.of(adverts)
   days_on_market = count_days(adverts, today)
   Home { listings: adverts, events, days_on_market }
 }
 
+pub spec fn times_listed(found: [Home], id: ListingId) -> Int {
+  found.sum(home => home.listings.count(member => member.id == id))
+}
+
+fn listings_at(all: [Listing], members: [Size]) -> List<Listing> {
+  proved require listings.have_distinct_ids(all) and every at in members { at < all.size }
+  claim result.size == members.size
+  claim every listing in result {
+    any at in members { identical(listing, all[at]) }
+  }
+
+  claim every at, listing in all {
+    result.count(member => member.id == listing.id) == members.count(member => member == at)
+  }
+
+  ordered = members.sorted()
+  found = ordered.map(at => all[at])
+  prove every at, listing in all {
+    found.count(member => member.id == listing.id) == ordered.count(member => member == at)
+  } by {
+    ids_count_as_positions(found, ordered, listing.id, at)
+  }
+
+  found
+}
+
+proof fn ids_count_as_positions(found: [Listing], positions: [Size], id: ListingId, at: Int) {
+  require found.size == positions.size
+  require every i in 0..found.size { (found[i].id == id) == (positions[i] == at) }
+  claim found.count(member => member.id == id) == positions.count(member => member == at)
+
+  last = found.size - 1
+  if last >= 0 {
+    ids_count_as_positions(found[..last], positions[..last], id, at)
+  }
+}
+
 // Returns the homes that these listings advertise, with the latest news first.
 pub fn of(all: [Listing], separations: [Separation], today: Day) -> List<Home> {
   proved require every listing in all { listing.has_no_date_after(today) }
+  proved require listings.have_distinct_ids(all)
+
+  // Each listing is in exactly one home, once, and homes have nothing else.
+  claim every listing in all { times_listed(result, listing.id) == 1 }
+  claim every home in result {
+    not home.listings.is_empty() and every member in home.listings {
+      any listing in all { identical(member, listing) }
+    }
+  }
 
   // Listings with different apartment numbers never share a home.
   claim every home in result {
@@ -75,8 +123,13 @@ pub fn of(all: [Listing], separations: [Separation], today: Day) -> List<Home> {
   }
 
   var found = List<Home>()
-  for members in grouping.gather(all, likeness.links(all), separations) {
-    found.push(Home(members.sorted().map(at => all[at]), today))
+  groups = grouping.gather(all, likeness.links(all), separations)
+  for done, members in groups {
+    invariant every at, listing in all {
+      times_listed(found, listing.id) == grouping.times_placed(groups[..done], at)
+    }
+
+    found.push(Home(listings_at(all, members), today))
   }
 
   found.sort_by_int(home => -home.news().day)

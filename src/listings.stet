@@ -286,12 +286,16 @@ fn add_row(edit known: Map<ListingId, Listing>, row: Row, today: Day) {
   known[id] = listing
 }
 
+pub spec fn have_distinct_ids(all: [Listing]) -> Bool {
+  every at, listing in all {
+    every earlier in 0..at { all[earlier].id != listing.id }
+  }
+}
+
 // Rows count in order of date, and in the file's order within a day.
 pub fn follow(sheet: Sheet, today: Day) -> Market {
   // No two listings have one id, so a choice names just one.
-  claim every at, listing in result.listings {
-    every earlier in 0..at { result.listings[earlier].id != listing.id }
-  }
+  claim have_distinct_ids(result.listings)
 
   // Nothing counts before its day has come.
   claim every listing in result.listings { listing.has_no_date_after(today) }
