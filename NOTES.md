@@ -47,6 +47,7 @@
 ### Histories
 - Days between a withdrawal and a relisting don't count. A home has been on the market for 0 days on the day that it's listed, and the day of a withdrawal doesn't count.
 - Only the price at the end of a day matters, so a home that changes agents within a day is never withdrawn.
+- A home that comes and goes within a day is shown to have done so, at the lowest of its agents' last prices that day. That price can end a dismissal.
 - When the cheapest agent withdraws and a dearer one goes on, that's a price rise.
 - Needs are judged by the home's latest price and by its cheapest listing's size. A size that nobody states doesn't rule it out. Withdrawn homes stay in the lists, and sink as newer news arrives.
 

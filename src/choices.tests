@@ -26,6 +26,15 @@ test "a drop that's taken back within its day doesn't bring it back" {
   expect is_hidden_after(["2026-04-01,Acme,A1,,280", "2026-04-01,Acme,A1,,300"])
 }
 
+test "nor does one on a day when the home is relisted and withdrawn again" {
+  expect is_hidden_after([
+    "2026-03-15,Acme,A1,withdrawn",
+    "2026-04-01,Acme,A1,,30",
+    "2026-04-01,Acme,A1,,300",
+    "2026-04-01,Acme,A1,withdrawn",
+  ])
+}
+
 test "a drop brings it back, from any agent, even if the row is late" {
   date = each("2026-02-20", "2026-03-01", "2026-04-01")
   expect not is_hidden_after(["{date},{each("Acme,A1", "Birch,B1")},,299.99,12 Maple St #4"])

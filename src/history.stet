@@ -8,31 +8,16 @@ pub type Kind = arrived | cut | rise | withdrawn | relisted
 // `price` is the home's price after the event. For a withdrawal it's the last one that was asked.
 pub data Event { day: Day, kind: Kind, price: Price }
 
-// Returns the home's lowest price at the end of each day on which one of its listings changed. So a
-// home that passes from one agent to another within a day never leaves the market.
-fn lowest_askings(adverts: [Listing]) -> List<Asking> {
-  var changes = List<(Size, Asking)>()
-  for at, advert in adverts {
-    for asking in advert.askings { changes.push((at, asking)) }
+// Returns the days on which any of these listings changed, in order.
+fn days_of_change(adverts: [Listing]) -> List<Day> {
+  var found = List<Day>()
+  for advert in adverts {
+    for asking in advert.askings { found.push(asking.day) }
   }
 
-  changes.sort_by_int(change => change.1.day)
-  var prices = List.filled<Price?>(adverts.size, none), lowest = List<Asking>()
-  for same_day in changes.chunks_by(change => change.1.day) {
-    day = same_day[0].1.day
-    for (at, asking) in same_day { prices[at] = asking.price }
-    price = prices.filter_map(asked => asked).min()
-
-    // A home that came and went within the day was still on the market.
-    was_off_market = lowest.last()?.price is none
-    if price is none and was_off_market {
-      lowest.push(Asking { day, price: same_day.filter_map(change => change.1.price).min() })
-    }
-
-    lowest.push(Asking { day, price })
-  }
-
-  lowest
+  found.sort()
+  found.dedup()
+  found
 }
 
 // It's none if nothing has changed.
@@ -49,6 +34,10 @@ fn event_after(last: Event?, asking: Asking) -> Event? {
   }
 }
 
+fn record(edit events: List<Event>, asking: Asking) {
+  if event_after(events.last(), asking) is some(event) { events.push(event) }
+}
+
 // Returns the history of the home that these listings advertise, oldest first.
 pub fn of(adverts: [Listing]) -> List<Event> {
   // A home arrives once, at the start of its history.
@@ -60,8 +49,18 @@ pub fn of(adverts: [Listing]) -> List<Event> {
   }
 
   var events = List<Event>()
-  for asking in lowest_askings(adverts) {
-    if event_after(events.last(), asking) is some(event) { events.push(event) }
+  for day in days_of_change(adverts) {
+    // Only the day's end counts, so a home that changes agents within it never leaves the market.
+    price = adverts.filter_map(advert => advert.price_on(day)).min()
+
+    // A home that came and went within the day was still on the market.
+    was_off_market = events.last()?.kind is none | some(:withdrawn)
+    if price is none and was_off_market {
+      brief = adverts.filter_map(advert => advert.brief_price_on(day)).min()
+      record(edit events, Asking { day, price: brief })
+    }
+
+    record(edit events, Asking { day, price })
   }
 
   events

@@ -35,6 +35,11 @@ test "a home that comes and goes within a day has a history" {
   expect story([(1, "A", 300), (1, "A", none)]) == [(1, :arrived, 300), (1, :withdrawn, 300)]
 }
 
+test "it then has the price that was last asked, and not one that was taken back" {
+  expect story([(1, "A", each(30, 400)), (1, "A", 300), (1, "A", none)])
+    == [(1, :arrived, 300), (1, :withdrawn, 300)]
+}
+
 type Date = Int where 1 <= it <= 6
 type Agent = first | second | third
 type Amount = Int where 1 <= it <= 4

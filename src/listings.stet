@@ -52,6 +52,23 @@ pub fn Listing.last_price(self) -> Price? {
   (try @askings.last_where(asking => asking.price is not none)).price
 }
 
+// The listing's changes up to the end of that day.
+fn Listing.askings_until(self, day: Day) -> [Asking] {
+  @askings[..@askings.partition_point(asking => asking.day <= day)]
+}
+
+pub fn Listing.price_on(self, day: Day) -> Price? {
+  claim result == asked_on(@askings, day)
+
+  (try @askings_until(day).last()).price
+}
+
+// The last price that was set during the day, if a withdrawal then ended it.
+pub fn Listing.brief_price_on(self, day: Day) -> Price? {
+  [.., set, last] = @askings_until(day) else return none
+  if set.day == day and last.price is none { set.price } else { none }
+}
+
 // The address as it was written, with the apartment number if that was given elsewhere.
 pub fn Listing.full_address(self) -> Text {
   number = @address.apartment else return @written_address
