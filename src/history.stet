@@ -1,15 +1,65 @@
 // What really happened to a home, whatever each of its agents announced.
 import ./amounts { Money, Price }
 import ./days { Day }
-import ./listings { Asking, Listing }
+import ./listings { Asking, Listing, asked_on }
 
 pub type Kind = arrived | cut | rise | withdrawn | relisted
 
 // `price` is the home's price after the event. For a withdrawal it's the last one that was asked.
 pub data Event { day: Day, kind: Kind, price: Price }
 
+// Whether this is the least that any agent asks at the end of the day, or none if none asks.
+pub spec fn is_lowest_on(adverts: [Listing], day: Int, price: Price?) -> Bool {
+  lowest = price else return every advert in adverts { asked_on(advert.askings, day) is none }
+  any advert in adverts { asked_on(advert.askings, day) == lowest } and every advert in adverts {
+    if asked_on(advert.askings, day) is some(asked) { lowest <= asked }
+  }
+}
+
+spec fn price_after(event: Event) -> Price? {
+  if event.kind is :withdrawn { none } else { event.price }
+}
+
+// The price that a history gives for the end of a day. It's none while the home is off the market.
+pub spec fn shown_on(events: [Event], day: Int) -> Price? {
+  price_after(events[try events.find_last_where(event => event.day <= day)])
+}
+
+// Whether an event has the right name for what has changed since the one before it.
+spec fn follows(before: Event, event: Event) -> Bool {
+  match event.kind {
+    :arrived => false
+    :cut => before.kind is not :withdrawn and event.price < before.price
+    :rise => before.kind is not :withdrawn and event.price > before.price
+    :withdrawn => before.kind is not :withdrawn and event.price == before.price
+    :relisted => before.kind is :withdrawn
+  }
+}
+
+// Whether the listings bear an event out.
+spec fn has_happened(event: Event, adverts: [Listing]) -> Bool {
+  match event.kind {
+    :cut | :rise => is_lowest_on(adverts, event.day, event.price)
+    :withdrawn => is_lowest_on(adverts, event.day, none)
+    :arrived | :relisted => {
+      was_brief = is_lowest_on(adverts, event.day, none)
+        and adverts.any(advert => advert.sets_and_withdraws(event.day, event.price))
+      is_lowest_on(adverts, event.day - 1, none)
+        and (is_lowest_on(adverts, event.day, event.price) or was_brief)
+    }
+  }
+}
+
 // Returns the days on which any of these listings changed, in order.
 fn days_of_change(adverts: [Listing]) -> List<Day> {
+  claim every at, day in result {
+    every earlier in 0..at { result[earlier] < day }
+  }
+
+  claim every advert in adverts {
+    every asking in advert.askings { result.has(asking.day) }
+  }
+
   var found = List<Day>()
   for advert in adverts {
     for asking in advert.askings { found.push(asking.day) }
@@ -38,6 +88,54 @@ fn record(edit events: List<Event>, asking: Asking) {
   if event_after(events.last(), asking) is some(event) { events.push(event) }
 }
 
+// Adds what happened on one day to a history that's complete up to the day before.
+fn record_day(edit events: List<Event>, adverts: [Listing], day: Day) {
+  proved require is_true_until(events, adverts, day - 1)
+  proved require is_lowest_on(adverts, day - 1, shown_on(events, day - 1))
+  claim is_true_until(events, adverts, day)
+  claim (old events).is_prefix_of(events)
+  claim is_lowest_on(adverts, day, shown_on(events, day))
+  claim every other: Int {
+    shown_on(events, other)
+      == if other < day { shown_on(old events, other) } else { shown_on(events, day) }
+  }
+
+  claim shows_any_advert(events, adverts, day)
+
+  // Only the day's end counts, so a home that changes agents within it never leaves the market.
+  price = lowest_on(adverts, day)
+
+  // A home that came and went within the day was still on the market.
+  was_off_market = events.last()?.kind is none | some(:withdrawn)
+  if price is none and was_off_market {
+    brief = adverts.filter_map(advert => advert.brief_price_on(day)).min()
+    record(edit events, Asking { day, price: brief })
+  }
+
+  record(edit events, Asking { day, price })
+}
+
+fn lowest_on(adverts: [Listing], day: Day) -> Price? {
+  claim is_lowest_on(adverts, day, result)
+
+  adverts.filter_map(advert => advert.price_on(day)).min()
+}
+
+spec fn is_true_until(events: [Event], adverts: [Listing], day: Int) -> Bool {
+  events.sorted((one, other) => one.day < other.day) and every at, event in events {
+    event.day <= day
+      and has_happened(event, adverts)
+      and if at == 0 { event.kind is :arrived } else { follows(events[at - 1], event) }
+  }
+}
+
+// If the home was off the market and an agent lists it on this day, the history says so.
+spec fn shows_any_advert(events: [Event], adverts: [Listing], day: Int) -> Bool {
+  is_news =
+    is_lowest_on(adverts, day - 1, none) and adverts.any(advert => advert.sets_price_on(day))
+  not is_news or events.any(event => event.day == day and event.kind is :arrived | :relisted)
+}
+
 // Returns the history of the home that these listings advertise, oldest first.
 pub fn of(adverts: [Listing]) -> List<Event> {
   // A home arrives once, at the start of its history.
@@ -48,19 +146,42 @@ pub fn of(adverts: [Listing]) -> List<Event> {
     if result[at].kind is :cut { result[at].price < result[at - 1].price }
   }
 
-  var events = List<Event>()
-  for day in days_of_change(adverts) {
-    // Only the day's end counts, so a home that changes agents within it never leaves the market.
-    price = adverts.filter_map(advert => advert.price_on(day)).min()
+  // Each event really happened, and has the right name. So an agent asks the price of each cut.
+  claim result.sorted((one, other) => one.day < other.day)
+  claim every event in result { has_happened(event, adverts) }
+  claim every at in 1..result.size { follows(result[at - 1], result[at]) }
 
-    // A home that came and went within the day was still on the market.
-    was_off_market = events.last()?.kind is none | some(:withdrawn)
-    if price is none and was_off_market {
-      brief = adverts.filter_map(advert => advert.brief_price_on(day)).min()
-      record(edit events, Asking { day, price: brief })
+  // No change is left out: for every day, the history gives the lowest price that an agent asks.
+  claim every day: Day { is_lowest_on(adverts, day, shown_on(result, day)) }
+
+  // Nor is an advert that's withdrawn on the day that it went up.
+  claim every day: Day { shows_any_advert(result, adverts, day) }
+
+  var events = List<Event>()
+  changes = days_of_change(adverts)
+  for at, day in changes {
+    invariant if at == 0 {
+      events.is_empty()
+    } else {
+      is_true_until(events, adverts, changes[at - 1])
     }
 
-    record(edit events, Asking { day, price })
+    invariant every past: Int {
+      if at == changes.size or past < changes[at] {
+        is_lowest_on(adverts, past, shown_on(events, past))
+      }
+    }
+
+    invariant every past in changes[..at] { shows_any_advert(events, adverts, past) }
+
+    record_day(edit events, adverts, day)
+    prove every quiet: Int {
+      if day <= quiet and (at + 1 == changes.size or quiet < changes[at + 1]) {
+        every advert in adverts {
+          asked_on(advert.askings, quiet) == asked_on(advert.askings, day)
+        }
+      }
+    }
   }
 
   events

@@ -6,12 +6,14 @@ import ./history { Event }
 import ./likeness
 import ./listings { Listing, ListingId, asked_on }
 
-pub data Home {
+pub type Home {
   // Both are oldest first, and neither is empty.
-  listings: List<Listing>,
-  events: List<Event>,
-  days_on_market: Int,
+  pub readonly listings: List<Listing>,
+  pub readonly events: List<Event>,
+  pub readonly days_on_market: Int,
 }
+  // A home's history is that of all its listings, and no others.
+  claim @events == history.of(@listings)
 
 spec fn is_on_market(adverts: [Listing], day: Int) -> Bool {
   any advert in adverts { asked_on(advert.askings, day) is not none }

@@ -25,13 +25,17 @@ pub type Listing {
   pub readonly bedrooms: Size? = none,
   pub readonly description: Text = "",
   pub readonly numbers: Numbers = Numbers {},
-  // Each differs from the one before, and the first is a price.
   pub readonly askings: List<Asking> = [],
 }
   // Whatever rows arrive, the address has the surest of the listing's numbers.
   claim @address.apartment == @numbers.surest()
 
   claim @askings.sorted((one, other) => one.day < other.day)
+
+  // Each asking differs from the one before, and the first is a price.
+  claim every at, asking in @askings {
+    asking.price != if at == 0 { none } else { @askings[at - 1].price }
+  }
 
 pub data Market { listings: List<Listing> = [], skipped: List<Skipped> = [] }
 
@@ -44,6 +48,16 @@ pub spec fn asked_on(askings: [Asking], day: Int) -> Price? {
 
 pub spec fn Listing.has_no_date_after(self, day: Int) -> Bool {
   every asking in @askings { asking.day <= day }
+}
+
+pub spec fn Listing.sets_price_on(self, day: Int) -> Bool {
+  any asking in @askings { asking.day == day and asking.price is not none }
+}
+
+pub spec fn Listing.sets_and_withdraws(self, day: Day, price: Price) -> Bool {
+  any at in 1..@askings.size {
+    @askings[at - 1] == Asking { day, price } and @askings[at] == Asking { day, price: none }
+  }
 }
 
 pub fn Listing.current_price(self) -> Price? { (try @askings.last()).price }
@@ -65,6 +79,9 @@ pub fn Listing.price_on(self, day: Day) -> Price? {
 
 // The last price that was set during the day, if a withdrawal then ended it.
 pub fn Listing.brief_price_on(self, day: Day) -> Price? {
+  claim if result is some(price) { @sets_and_withdraws(day, price) }
+  claim (result is not none) == (asked_on(@askings, day) is none and @sets_price_on(day))
+
   [.., set, last] = @askings_until(day) else return none
   if set.day == day and last.price is none { set.price } else { none }
 }
