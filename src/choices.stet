@@ -6,7 +6,7 @@ import ./days { Day }
 import ./grouping { Separation }
 import ./history { Event }
 import ./homes { Home }
-import ./listings { ListingId }
+import ./listings { ListingId, asked_on }
 
 // It names just the listing whose price was turned down. So it follows the home to later agents,
 // but doesn't follow a listing that's separated from it.
@@ -36,6 +36,16 @@ pub fn Choices.apply(edit self, change: Change) {
   claim every kept in old @separations { change == :rejoin(kept) or @separations.has(kept) }
   claim if change is :separate(separation) { @separations.has(separation) }
 
+  // Only separating makes a separation, and only dismissing and restoring change the dismissals.
+  claim every made in @separations { change == :separate(made) or (old @separations).has(made) }
+  claim every dismissal: Dismissal {
+    @dismissals.has(dismissal) == match change {
+      :dismiss(added) => (old @dismissals).has(dismissal) or added.has(dismissal)
+      :restore(ended) => (old @dismissals).has(dismissal) and not ended.has(dismissal)
+      :separate(_) | :rejoin(_) => (old @dismissals).has(dismissal)
+    }
+  }
+
   match change {
     :dismiss(dismissals) => for dismissal in dismissals { @dismissals.push_unique(dismissal) }
     :restore(dismissals) => @dismissals.retain(dismissal => not dismissals.has(dismissal))
@@ -49,6 +59,10 @@ pub fn Choices.to_json(self) -> Text { json.pretty(json.encode(self)) + "\n" }
 pub fn Choices.from_json(saved: [u8]) -> Choices { json.decode_saved<Choices>(saved) }
 
 pub fn Dismissal.of(home: Home, today: Day) -> Dismissal {
+  // Dismissing a home always hides it, whatever it used to cost.
+  claim if home.events.all(event => event.day <= today) { result.hides(home) }
+  claim result.price == home.price() and result.date.day_number() == today
+
   Dismissal { listing: home.lead().id, price: home.price(), date: time.Date.from_day_number(today) }
 }
 
@@ -58,10 +72,8 @@ fn Dismissal.holds(self, events: [Event]) -> Bool {
   // A home that costs less now is never hidden.
   claim if events.last() is some(latest) and latest.price < @price { not result }
 
-  // A home stays hidden unless it has cost less at some time since.
-  claim result or any at in 0..events.size {
-    events[at].price < @price and (at == events.size - 1 or events[at + 1].day > @date.day_number())
-  }
+  // A home stays hidden just as long as it hasn't cost less at any time since.
+  claim result == not any at in 0..events.size { @is_undercut_at(events, at) }
 
   for at, event in events {
     was_over_by_then = events.get(at + 1) is some(next) and next.day <= @date.day_number()
@@ -71,15 +83,78 @@ fn Dismissal.holds(self, events: [Event]) -> Bool {
   true
 }
 
-pub spec fn Choices.hides(self, home: Home) -> Bool {
-  any dismissal in @dismissals {
-    home.listings.any(listing => listing.id == dismissal.listing) and dismissal.holds(home.events)
+// Whether an agent asks less at the end of this day, and it's not before the dismissal's.
+spec fn Dismissal.is_undercut_on(self, home: Home, day: Int) -> Bool {
+  day >= @date.day_number() and any advert in home.listings {
+    asked_on(advert.askings, day) is some(asked) and asked < @price
   }
+}
+
+// Whether this event has a lower price, and wasn't overtaken by the end of the dismissal's day.
+spec fn Dismissal.is_undercut_at(self, events: [Event], at: Int) -> Bool {
+  (0 <= at < events.size and events[at].price < @price)
+    and (at == events.size - 1 or events[at + 1].day > @date.day_number())
+}
+
+// A home that's off the market counts at the price that it left with.
+spec fn Dismissal.has_seen_a_drop(self, home: Home) -> Bool {
+  any day: Day { @is_undercut_on(home, day) } or any at, event in home.events {
+    event.kind is :withdrawn and @is_undercut_at(home.events, at)
+  }
+}
+
+fn Dismissal.hides(self, home: Home) -> Bool {
+  // A drop by any of the home's agents ends it, even if the price goes back up. Nothing else does.
+  claim result == (home.listings.any(it => it.id == @listing) and not @has_seen_a_drop(home))
+
+  prove every day: Day {
+    if @is_undercut_on(home, day) {
+      any at in 0..home.events.size { @is_undercut_at(home.events, at) }
+    }
+  } by {
+    each_drop_is_an_event(self, home, day)
+  }
+
+  prove every at in 0..home.events.size {
+    if @is_undercut_at(home.events, at) { @has_seen_a_drop(home) }
+  } by {
+    each_lower_event_is_a_drop(self, home, at)
+  }
+
+  home.has(@listing) and @holds(home.events)
+}
+
+proof fn each_drop_is_an_event(dismissal: Dismissal, home: Home, day: Day) {
+  require dismissal.is_undercut_on(home, day)
+  claim any at in 0..home.events.size { dismissal.is_undercut_at(home.events, at) }
+
+  prove history.is_lowest_on(home.listings, day, history.shown_on(home.events, day))
+  prove home.events.find_last_where(event => event.day <= day) is some(at)
+    and dismissal.is_undercut_at(home.events, at)
+}
+
+proof fn each_lower_event_is_a_drop(dismissal: Dismissal, home: Home, at: Size) {
+  require dismissal.is_undercut_at(home.events, at)
+  claim dismissal.has_seen_a_drop(home)
+
+  event = home.events[at]
+  if event.kind is :withdrawn { return }
+  if home.events.get(at + 1) is some(next) and next.day == event.day {
+    prove next.kind is :withdrawn and dismissal.is_undercut_at(home.events, at + 1)
+  } else {
+    day = max(event.day, dismissal.date.day_number())
+    prove history.shown_on(home.events, day) == event.price
+    prove history.is_lowest_on(home.listings, day, event.price)
+  }
+}
+
+pub spec fn Choices.hides(self, home: Home) -> Bool {
+  any dismissal in @dismissals { dismissal.hides(home) }
 }
 
 // Returns the dismissals that keep this home off the shortlist.
 pub fn Choices.hiding(self, home: Home) -> List<Dismissal> {
   claim result.is_empty() == not @hides(home)
 
-  @dismissals.filter(dismissal => home.has(dismissal.listing) and dismissal.holds(home.events))
+  @dismissals.filter(dismissal => dismissal.hides(home))
 }

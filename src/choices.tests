@@ -70,3 +70,31 @@ test "a change can be undone" {
 test "choices read back as they were saved" (choices: Choices) {
   expect Choices.from_json(choices.to_json()) == choices
 }
+
+type Date = Int where 1 <= it <= 6
+type Agent = acme | birch
+type Amount = Int where 299 <= it <= 301
+
+test "a dismissal ends for good once a day ends at a lower price" (
+  steps: List<(Date, Agent, Amount)>,
+  dismissed_on: Date,
+) {
+  var lines = listed.map(line => Text(line)), choices = Choices {}
+  var asked = Map.of_pairs([(Agent.acme, 300)]), turned_down: Int? = none
+  for date in 1..=6 {
+    if date == dismissed_on {
+      home = homes_of(lines.map(line => line[..]))[0]
+      choices.apply(:dismiss([Dismissal.of(home, day("2026-03-0{date}"))]))
+      turned_down = asked.values().min()
+    }
+
+    for (_, agent, price) in steps.filter(step => step.0 == date) {
+      lines.push("2026-03-0{date},{agent.name},A1,,{price},12 Maple St,4")
+      asked[agent] = price
+    }
+
+    if turned_down is some(price) and asked.any((_, now) => now < price) { turned_down = none }
+    [home] = homes_of(lines.map(line => line[..])) else panic("there should be one home")
+    expect choices.hiding(home).is_empty() == (turned_down is none)
+  }
+}

@@ -13,7 +13,10 @@ pub type Home {
   pub readonly days_on_market: Int,
 }
   // A home's history is that of all its listings, and no others.
-  claim @events == history.of(@listings)
+  claim identical(@events, history.of(@listings))
+  claim every day: Day {
+    history.is_lowest_on(@listings, day, history.shown_on(@events, day))
+  }
 
 spec fn is_on_market(adverts: [Listing], day: Int) -> Bool {
   any advert in adverts { asked_on(advert.askings, day) is not none }
