@@ -74,6 +74,8 @@ pub fn App.toggle_dismissal(edit self) {
 }
 
 pub fn App.confirm(edit self, request: Request, saved: Choices) {
+  claim @board.choices == saved
+
   @change_board(board => board.set_choices(saved))
   @notice = Notice { text: request.notice }
   if request.is_undo { _ = @done.pop() } else { @done.push(request) }
@@ -102,6 +104,15 @@ pub fn App.go_back(edit self) {
 // Separates the listing under the cursor from the marked one, or else marks it. In a home of two
 // listings there's nothing to choose.
 pub fn App.separate(edit self) {
+  // It asks to separate the two listings that the user chose, whenever they've chosen two.
+  claim if old @page is some(page) and @board.home_with(page.cursor) is some(home) {
+    every other in home.listings {
+      if other.id != page.cursor and (other.id == page.marked or home.listings.size == 2) {
+        @request?.change == :separate(Separation { first: other.id, second: page.cursor })
+      }
+    }
+  }
+
   page = @page else return
   home = @board.home_with(page.cursor) else panic("a page is closed when its listing goes")
   others = home.listings.filter(listing => listing.id != page.cursor)

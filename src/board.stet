@@ -1,6 +1,7 @@
 // Sorts the homes onto shelves, and keeps that in step with the file, the date and the choices.
 import ./choices { Choices }
 import ./days { Day }
+import ./grouping
 import ./homes { Home }
 import ./listings { ListingId, Market }
 import ./needs { Needs }
@@ -28,6 +29,16 @@ pub type Board {
   // Each listing is in exactly one home, and each home on exactly one shelf.
   claim every listing in @market.listings { homes.times_listed(@homes.value, listing.id) == 1 }
   claim are_shelved(@homes.value, @shelves.value, @needs, @choices)
+
+  // No home has two listings with different apartment numbers, or two that the user separated.
+  claim every home in @homes.value {
+    every one in home.listings {
+      every other in home.listings {
+        not grouping.apartments_differ(one, other)
+          and (one.id == other.id or not grouping.were_separated(one, other, @choices.separations))
+      }
+    }
+  }
 
 spec fn belongs_on(shelf: Shelf, home: Home, wanted: Needs, chosen: Choices) -> Bool {
   match shelf {
@@ -64,6 +75,9 @@ pub fn Board.new(
   take chosen: Choices,
   today: Day,
 ) -> Board {
+  claim identical(result.sheet, old sheet) and identical(result.needs, old wanted)
+  claim result.choices == old chosen and result.today == today
+
   market = Frozen.of(listings.follow(sheet.value, today))
   all = Frozen.of(homes.of(market.listings, chosen.separations, today))
   shelves = shelve(all.value, wanted, chosen)
@@ -71,12 +85,20 @@ pub fn Board.new(
 }
 
 pub fn Board.set_sheet(edit self, take sheet: Sheet) {
+  claim identical(@sheet.value, old sheet) and @choices == old @choices
+
   self = Board(Frozen.of(sheet), @needs, @choices, @today)
 }
 
-pub fn Board.set_today(edit self, today: Day) { self = Board(@sheet, @needs, @choices, today) }
+pub fn Board.set_today(edit self, today: Day) {
+  claim @today == today and @choices == old @choices
+
+  self = Board(@sheet, @needs, @choices, today)
+}
 
 pub fn Board.set_choices(edit self, take chosen: Choices) {
+  claim @choices == old chosen
+
   if chosen.separations != @choices.separations {
     @homes = Frozen.of(homes.of(@market.listings, chosen.separations, @today))
   }

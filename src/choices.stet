@@ -54,7 +54,13 @@ pub fn Choices.apply(edit self, change: Change) {
   }
 }
 
-pub fn Choices.to_json(self) -> Text { json.pretty(json.encode(self)) + "\n" }
+pub fn Choices.to_json(self) -> Text {
+  // What's saved reads back the same.
+  claim Choices.from_json(result) == self
+  claim json.means_as_saved(result, self)
+
+  json.pretty(json.encode(self)) + "\n"
+}
 
 pub fn Choices.from_json(saved: [u8]) -> Choices { json.decode_saved<Choices>(saved) }
 

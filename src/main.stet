@@ -49,6 +49,9 @@ type Sources { listings: Path, choices: Path, local: Zone }
 
 type State { app: App, follower: Follower }
 
+// Nothing but `store.save` writes a file, so nothing else can lose a choice.
+claim never uses files except [files.read, io.make_private_folders, store.save]
+
 fn needs_in(options: Options) -> Needs {
   var wanted = Needs { min_bedrooms: options.min_bedrooms, places: options.place }
   if options.max_price is some(text) {
@@ -78,6 +81,10 @@ fn today_in(local: Zone) -> Day { local.to_local(Clock.now()).date.day_number() 
 
 // If a file can't be read, what it last held stays on the screen.
 fn refresh(edit state: State, sources: Sources) {
+  // Neither new rows nor a new day changes the choices. Only their own file does.
+  claim state.app.board.choices == (old state).app.board.choices
+    or any store.load(_) returned saved { state.app.board.choices == saved }
+
   today = today_in(sources.local)
   if today != state.app.board.today { state.app.change_board(board => board.set_today(today)) }
 
@@ -98,6 +105,14 @@ fn refresh(edit state: State, sources: Sources) {
 }
 
 fn save_request(edit app: App, path: Path) {
+  // A choice is confirmed only once it has been saved.
+  claim before App.confirm(_, request, _) { store.save(change: request.change) returned _ }
+
+  // A separation that's asked for is then in force, unless the screen says that saving it failed.
+  claim if (old app).request?.change is some(:separate(separation)) {
+    app.board.choices.separations.has(separation) or app.notice?.is_failure == true
+  }
+
   request = app.request.take() else return
   saved = store.save(path, request.change) catch e {
     app.notice = Notice { text: "Couldn't save your choices: {e.reason}", is_failure: true }
@@ -124,25 +139,34 @@ fn run_on_screen(edit state: State, sources: Sources) -> ui.Ending {
   ending
 }
 
-fn run(options: Options, wanted: Needs) -> ui.Ending {
-  local = zone.local(system.time_zone()) catch e { fail Failure { reason: "{e}" } }
-  choices = choices_path(options) catch e {
-    fail Failure { reason: "there's nowhere to keep your choices, so give --choices: {e}" }
+fn starting_state(sources: Sources, wanted: Needs) -> State {
+  // The screen starts with the choices that were saved.
+  claim if succeeds {
+    last store.load returned saved and result.app.board.choices == saved
   }
 
-  saved = store.load(choices) catch e {
+  saved = store.load(sources.choices) catch e {
     fail Failure { reason: "can't read your choices: {e.reason}" }
   }
 
-  sources = Sources { listings: options.file.path(), choices, local }
   var listings = Follower.new()
   first = listings.poll(sources.listings) catch e {
     fail Failure { reason: "can't read the listings: {e.reason}" }
   }
 
   sheet = first else panic("the first poll reads the file")
-  board = Board(Frozen.of(sheet), wanted, saved, today_in(local))
-  var state = State { app: App { board }, follower: listings }
+  board = Board(Frozen.of(sheet), wanted, saved, today_in(sources.local))
+  State { app: App { board }, follower: listings }
+}
+
+fn run(options: Options, wanted: Needs) -> ui.Ending {
+  local = zone.local(system.time_zone()) catch e { fail Failure { reason: "{e}" } }
+  choices = choices_path(options) catch e {
+    fail Failure { reason: "there's nowhere to keep your choices, so give --choices: {e}" }
+  }
+
+  sources = Sources { listings: options.file.path(), choices, local }
+  var state = starting_state(sources, wanted)
   run_on_screen(edit state, sources)
 }
 

@@ -1,5 +1,6 @@
 // Keeps the user's choices in a file, which other copies of the program may share.
 import io
+import json
 import ./choices { Change, Choices }
 
 pub data Unavailable { reason: Text }
@@ -15,6 +16,10 @@ fn decode(saved: [u8]?) -> Choices {
 }
 
 pub fn load(path: Path) -> Choices {
+  claim if succeeds {
+    every io.read(_, _) returned contents { result == Choices.from_json(contents) }
+  }
+
   saved = io.read(path) catch e {
     if e.reason is :missing { return Choices {} }
     fail Unavailable { reason: "{e.unquoted()}" }
@@ -25,8 +30,19 @@ pub fn load(path: Path) -> Choices {
 
 // Applies the change to what the file holds now, and returns the result.
 pub fn save(path: Path, change: Change) -> Choices {
+  claim if succeeds { io.update returned _ }
+  claim if succeeds and change is :separate(separation) { result.separations.has(separation) }
+
   var latest = Choices {}
   io.update(path, wait: save_wait, saved => {
+    // The file gets the choices that are returned, and loses no separation but one that's undone.
+    claim if succeeds { is_utf8(result) and json.means_as_saved(result, latest) }
+    claim if succeeds and saved is some(contents) {
+      every kept in Choices.from_json(contents).separations {
+        change == :rejoin(kept) or latest.separations.has(kept)
+      }
+    }
+
     latest = decode(saved)
     latest.apply(change)
     latest.to_json().into_bytes()
