@@ -201,3 +201,139 @@ test "a separation holds after a restart, and when a listing like both arrives" 
     expect screen(after).contains("Acme A1") and not screen(after).contains("Birch B1")
   })
 }
+
+const agents: [Str] = ["Acme", "Birch", "Cole", "Dale", "Eden"]
+
+// That many agents advertise one flat. Each newcomer's row is dated and written before the others,
+// so that no listing keeps its position.
+fn advertise_by(count: Size) {
+  lines =
+    List.filled_by(count, at => "2020-01-0{9 - at},{agents[at]},X,,{300 + at % 2},12 Maple St,4")
+  write_file("homes.csv", file_of(lines.map(line => line[..]).reversed()))
+}
+
+fn screen_after(process: HostProcess, keys: Str) -> Text {
+  process.type_text(keys)
+  scenarios.wait(200ms)
+  screen(process)
+}
+
+fn go_to_row(row: Int) -> Text { "\x1b[H" + "\x1b[B".repeat(row) }
+
+// Opens each home on the shortlist, and returns its agents in the order of their rows.
+fn homes_shown(process: HostProcess) -> List<List<Int>> {
+  text = screen_after(process, "")
+  count = [1, 2, 3, 4, 5].first_where(it => text.contains("Shortlist ({it})"))
+    else panic("the shortlist should have some homes")
+  List.filled_by(count, row => {
+    page = screen_after(process, "{go_to_row(row)}\r")
+    press(process, "\x1b", "Shortlist")
+    page.lines().filter_map(line => {
+      if line.contains(" now ") { agents.find_where(agent => line.contains(agent)) } else { none }
+    })
+  })
+}
+
+// `rows` are those of the two listings on the home's page.
+fn press_separate(process: HostProcess, home_row: Int, listing_count: Int, rows: (Int, Int)) {
+  process.type_text("{go_to_row(home_row)}\r")
+  if listing_count > 2 { press(process, "{go_to_row(rows.0)}s", "press s again") }
+  process.type_text("{go_to_row(rows.1)}s")
+}
+
+type Action =
+  | separate(home: u8, first: u8, second: u8)
+  | undo
+  | arrive
+  | next_day
+  | kill
+  | cut_power
+
+type Actions = List<Action> where it.size <= 8
+
+fn check_separations(actions: [Action]) {
+  var count = 3, apart = List<(Int, Int)>(), undoable = 0
+  advertise_by(count)
+  var process = watch(), shown = homes_shown(process)
+  for action in actions {
+    match action {
+      :separate(home, first, second) => {
+        members = shown[home % shown.size]
+        if members.size == 1 { continue }
+        marked = first % members.size
+        chosen = (marked + 1 + second % (members.size - 1)) % members.size
+        press_separate(process, home % shown.size, members.size, (marked, chosen))
+        (one, other) = (members[marked], members[chosen])
+        press(process, "", "Separated {agents[one]} X from {agents[other]} X.")
+        press(process, "\x1b", "Shortlist")
+        apart.push((one, other))
+        undoable += 1
+      }
+      :undo => {
+        process.type_text("u")
+        if undoable > 0 { (_, undoable) = (apart.pop(), undoable - 1) }
+      }
+      :arrive => {
+        count = min(count + 1, agents.size)
+        advertise_by(count)
+      }
+      :next_day => scenarios.move_clock(24h)
+      :kill | :cut_power => {
+        if action is :kill { process.signal(:kill) } else { scenarios.power_loss() }
+        (process, undoable) = (watch(), 0)
+      }
+    }
+
+    scenarios.wait(poll_interval)
+    before = replace(edit shown, homes_shown(process))
+    if action is :next_day | :kill | :cut_power { expect shown == before }
+    expect shown.join([]).sorted() == List.filled_by(count, at => Int(at))
+
+    // These listings are all alike, so only a separation keeps two homes from being one.
+    for ours in shown {
+      for theirs in shown {
+        are_separated = apart.any(((one, other)) => {
+          (ours.has(one) and theirs.has(other)) or (ours.has(other) and theirs.has(one))
+        })
+
+        expect are_separated == (ours != theirs)
+      }
+    }
+  }
+}
+
+test "separations hold through arrivals, undos and restarts" (actions: Actions) with scenarios {
+  set_time_limit(120s)
+  on_machine(() => check_separations([Action.separate(0, 0, 1)] + actions + [Action.cut_power]))
+}
+
+test "any two of a home's five listings can be separated for good" with scenarios {
+  set_time_limit(120s)
+  separation = Action.separate(0, u8(each(0..5)), u8(each(0..4)))
+  on_machine(() => check_separations([:arrive, :arrive, separation, :cut_power]))
+}
+
+test "whatever fails, two copies keep the separations that they confirmed" with scenarios {
+  on_machine(() => {
+    advertise_by(4)
+    copies = [(watch(), "Dale X from Cole", (3, 2)), (watch(), "Birch X from Acme", (1, 0))]
+    for at, (process, _, _) in copies {
+      press(process, "\r{go_to_row(2 * at)}s\x1b[B", "press s again")
+    }
+
+    simulate(() => {
+      for (process, _, _) in copies { process.type_text("s") }
+      scenarios.wait(3s)
+    })
+
+    confirmed = copies.filter_map(((process, notice, pair)) => {
+      if screen(process).contains("Separated {notice}") { pair } else { none }
+    })
+
+    scenarios.power_loss()
+    shown = homes_shown(watch())
+    for (one, other) in confirmed {
+      expect not shown.any(home => home.has(one) and home.has(other))
+    }
+  })
+}
