@@ -113,14 +113,6 @@ fn Dismissal.hides(self, home: Home) -> Bool {
   // A drop by any of the home's agents ends it, even if the price goes back up. Nothing else does.
   claim result == (home.listings.any(it => it.id == @listing) and not @has_seen_a_drop(home))
 
-  prove every day: Day {
-    if @is_undercut_on(home, day) {
-      any at in 0..home.events.size { @is_undercut_at(home.events, at) }
-    }
-  } by {
-    each_drop_is_an_event(self, home, day)
-  }
-
   prove every at in 0..home.events.size {
     if @is_undercut_at(home.events, at) { @has_seen_a_drop(home) }
   } by {
@@ -130,15 +122,6 @@ fn Dismissal.hides(self, home: Home) -> Bool {
   home.has(@listing) and @holds(home.events)
 }
 
-proof fn each_drop_is_an_event(dismissal: Dismissal, home: Home, day: Day) {
-  require dismissal.is_undercut_on(home, day)
-  claim any at in 0..home.events.size { dismissal.is_undercut_at(home.events, at) }
-
-  prove history.is_lowest_on(home.listings, day, history.shown_on(home.events, day))
-  prove home.events.find_last_where(event => event.day <= day) is some(at)
-    and dismissal.is_undercut_at(home.events, at)
-}
-
 proof fn each_lower_event_is_a_drop(dismissal: Dismissal, home: Home, at: Size) {
   require dismissal.is_undercut_at(home.events, at)
   claim dismissal.has_seen_a_drop(home)
@@ -146,11 +129,11 @@ proof fn each_lower_event_is_a_drop(dismissal: Dismissal, home: Home, at: Size) 
   event = home.events[at]
   if event.kind is :withdrawn { return }
   if home.events.get(at + 1) is some(next) and next.day == event.day {
+    // Only a home that comes and goes has two events on one day.
     prove next.kind is :withdrawn and dismissal.is_undercut_at(home.events, at + 1)
   } else {
     day = max(event.day, dismissal.date.day_number())
     prove history.shown_on(home.events, day) == event.price
-    prove history.is_lowest_on(home.listings, day, event.price)
   }
 }
 

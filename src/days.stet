@@ -31,6 +31,8 @@ pub fn count(spans: [Span]) -> Int {
   var total = 0, counted_until = first_day
   for at, span in ordered {
     invariant total == advertised_days_before(spans, counted_until)
+
+    // Every earlier span has been counted to its end.
     invariant every i in 0..at {
       ordered[i].until <= counted_until or ordered[i].until <= ordered[i].from
     }

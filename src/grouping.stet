@@ -102,6 +102,8 @@ pub fn gather(all: [Listing], links: [Link], separations: [Separation]) -> List<
   var refused = Set<(Size, Size)>()
   for link in links {
     invariant every home in homes { is_one_home(all, home, separations) }
+
+    // A join moves listings, and neither copies nor drops one.
     invariant every at in 0..all.size { times_placed(homes, at) == 1 }
 
     kept = min(home_of[link.first], home_of[link.second])

@@ -40,6 +40,12 @@ test "it then has the price that was last asked, and not one that was taken back
     == [(1, :arrived, 300), (1, :withdrawn, 300)]
 }
 
+test "of two agents who come and go within a day, the cheaper sets its price" {
+  (first, second) = each((280, 300), (300, 280))
+  expect story([(1, "A", first), (1, "A", none), (1, "B", second), (1, "B", none)])
+    == [(1, :arrived, 280), (1, :withdrawn, 280)]
+}
+
 type Date = Int where 1 <= it <= 6
 type Agent = first | second | third
 type Amount = Int where 1 <= it <= 4
