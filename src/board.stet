@@ -85,19 +85,19 @@ pub fn Board.new(
 }
 
 pub fn Board.set_sheet(edit self, take sheet: Sheet) {
-  claim identical(@sheet.value, old sheet) and @choices == old @choices
+  claim identical(@sheet.value, old sheet) and @today == old @today and @choices == old @choices
 
   self = Board(Frozen.of(sheet), @needs, @choices, @today)
 }
 
 pub fn Board.set_today(edit self, today: Day) {
-  claim @today == today and @choices == old @choices
+  claim identical(@sheet, old @sheet) and @today == today and @choices == old @choices
 
   self = Board(@sheet, @needs, @choices, today)
 }
 
 pub fn Board.set_choices(edit self, take chosen: Choices) {
-  claim @choices == old chosen
+  claim identical(@sheet, old @sheet) and @today == old @today and @choices == old chosen
 
   if chosen.separations != @choices.separations {
     @homes = Frozen.of(homes.of(@market.listings, chosen.separations, @today))

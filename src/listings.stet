@@ -176,6 +176,15 @@ fn Listing.update_address(edit self, row: Row, described: Text?) {
   @written_address = written
 }
 
+// A marked number is never changed or forgotten. Nor is an opening or a described one, until a
+// marked one settles the matter.
+spec fn keeps_numbers(earlier: Numbers, later: Numbers) -> Bool {
+  if earlier.marked is not none { return later.marked == earlier.marked }
+  if later.marked is not none { return true }
+  (earlier.opening is none or later.opening == earlier.opening)
+    and (earlier.described is none or later.described == earlier.described)
+}
+
 fn Listing.update(edit self, row: Row) {
   proved require @has_no_date_after(row.day)
   claim @has_no_date_after(row.day)
@@ -198,14 +207,7 @@ fn Listing.update(edit self, row: Row) {
   // A row that's skipped changes nothing.
   claim if fails { identical(self, old self) }
 
-  // A marked number is never changed or forgotten.
-  claim old @numbers.marked is none or @numbers.marked == old @numbers.marked
-
-  // Nor is an opening or a described one, until a marked one settles the matter.
-  claim if @numbers.marked is none {
-    (old @numbers.opening is none or @numbers.opening == old @numbers.opening)
-      and (old @numbers.described is none or @numbers.described == old @numbers.described)
-  }
+  claim keeps_numbers(old @numbers, @numbers)
 
   // A number that's marked in a new address, or in the column, becomes the listing's.
   claim if succeeds and (@written_address != old @written_address or not row.apartment.is_empty()) {
@@ -307,6 +309,10 @@ fn add_row(edit known: Map<ListingId, Listing>, row: Row, today: Day) {
         agrees_with(row, asked_on(askings_of(known, row), day))
       }
     }
+  }
+
+  claim every id, earlier in old known {
+    known.get(id) is some(later) and keeps_numbers(earlier.numbers, later.numbers)
   }
 
   if row.day > today {

@@ -16,8 +16,10 @@ fn decode(saved: [u8]?) -> Choices {
 }
 
 pub fn load(path: Path) -> Choices {
+  // Only a missing file is taken to hold no choices.
   claim if succeeds {
-    every io.read(_, _) returned contents { result == Choices.from_json(contents) }
+    any io.read(_, _) returned contents { result == Choices.from_json(contents) }
+      or io.read failed io.Error { reason: :missing, .. }
   }
 
   saved = io.read(path) catch e {
@@ -37,6 +39,7 @@ pub fn save(path: Path, change: Change) -> Choices {
   io.update(path, wait: save_wait, saved => {
     // The file gets the choices that are returned, and loses no separation but one that's undone.
     claim if succeeds { is_utf8(result) and json.means_as_saved(result, latest) }
+    claim if succeeds and change is :separate(made) { latest.separations.has(made) }
     claim if succeeds and saved is some(contents) {
       every kept in Choices.from_json(contents).separations {
         change == :rejoin(kept) or latest.separations.has(kept)
