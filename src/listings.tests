@@ -92,3 +92,9 @@ test "a marked number settles the apartment, whatever is described before or aft
   market = after_rows(first, second)
   expect market.skipped == [] and market.listings[0].address.apartment == "4"
 }
+
+test "correcting the area of a home that's sold doesn't relist it" {
+  market = market_of([first_row, "2026-01-05,Acme,A1,sold", "2026-01-06,Acme,A1,,,,,74"])
+  expect market.skipped == [] and market.listings[0].area?.written == "74"
+  expect market.listings[0].current_price() is none
+}
