@@ -185,18 +185,23 @@ spec fn keeps_numbers(earlier: Numbers, later: Numbers) -> Bool {
     and (earlier.described is none or later.described == earlier.described)
 }
 
+spec fn has_only_details(row: Row) -> Bool { row.status is none and row.price is none }
+
 fn Listing.update(edit self, row: Row) {
   proved require @has_no_date_after(row.day)
   claim @has_no_date_after(row.day)
   claim @id == old @id
 
-  // A row leaves earlier days alone. From its own day on, the listing asks what it says.
-  claim if succeeds {
+  // Correcting a detail can't relist a home, withdraw it or change its price.
+  claim if has_only_details(row) { @askings == old @askings }
+
+  // Any other row leaves earlier days alone. From its own day on, the listing asks what it says.
+  claim if succeeds and not has_only_details(row) {
     every day: Day {
       asked_on(@askings, day)
         == if day < row.day {
           asked_on(old @askings, day)
-        } else if row.is_withdrawal {
+        } else if row.status == :withdrawn {
           none
         } else {
           row.price else (old self).last_price()
@@ -218,11 +223,11 @@ fn Listing.update(edit self, row: Row) {
 
   claim if succeeds and not row.address.is_empty() { @written_address == row.address }
 
-  if row.is_withdrawal and @askings.is_empty() {
+  if row.status == :withdrawn and @askings.is_empty() {
     fail Unusable { reason: "it withdraws a listing that no earlier row has" }
   }
 
-  price: Price? = if row.is_withdrawal {
+  price: Price? = if row.status == :withdrawn {
     none
   } else {
     some(row.price else @last_price() else fail Unusable { reason: "a listing needs a price" })
@@ -248,17 +253,18 @@ fn id_of(row: Row) -> ListingId {
   }
 }
 
-// A row with a blank price leaves the listing running at an earlier one.
+// Whether the row says that this is asked. "Listed" with a blank price means an earlier one.
 spec fn agrees_with(row: Row, asked: Price?) -> Bool {
-  if row.is_withdrawal { return asked is none }
+  if has_only_details(row) { return false }
+  if row.status == :withdrawn { return asked is none }
   asked is not none and (row.price is none or asked == row.price)
 }
 
-// Whether this is the last of its listing's rows up to the end of that day.
+// Whether this is its listing's last row with a status or a price, up to the end of that day.
 spec fn is_latest_on(all: [Row], at: Int, day: Int) -> Bool {
   row = all.get(at) else return false
-  row.day <= day and every other_at, other in all {
-    if id_of(other) == id_of(row) and other.day <= day {
+  row.day <= day and not has_only_details(row) and every other_at, other in all {
+    if id_of(other) == id_of(row) and other.day <= day and not has_only_details(other) {
       other.day < row.day or (other.day == row.day and other_at <= at)
     }
   }
@@ -303,7 +309,7 @@ fn add_row(edit known: Map<ListingId, Listing>, row: Row, today: Day) {
 
   claim if succeeds {
     known.has(id_of(row)) and every day: Day {
-      if day < row.day {
+      if day < row.day or has_only_details(row) {
         asked_on(askings_of(known, row), day) == asked_on(askings_of(old known, row), day)
       } else {
         agrees_with(row, asked_on(askings_of(known, row), day))

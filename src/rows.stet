@@ -5,13 +5,15 @@ import unicode
 import ./amounts { Area, Price }
 import ./days { Day }
 
+pub type Status = listed | withdrawn
+
 // A cell that was left blank is empty or none.
 pub data Row {
   line: Int,
   day: Day,
   agent: Text,
   reference: Text,
-  is_withdrawal: Bool = false,
+  status: Status? = none,
   price: Price? = none,
   address: Text = "",
   apartment: Text = "",
@@ -83,9 +85,9 @@ fn parse_cell<T: Owned>(cell: Str, expected: Str, parse: fn(Str) -> T?) -> T? {
   some(parse(cell) else fail BadRow { reason: "\"{cell}\" isn't {expected}" })
 }
 
-table means_withdrawn(status: Str) -> Bool? {
-  "listed" or "active"                       => false
-  "withdrawn" or "sold" or "let" or "rented" => true
+table status_named(word: Str) -> Status? {
+  "listed" or "active"                       => :listed
+  "withdrawn" or "sold" or "let" or "rented" => :withdrawn
   else                                       => none
 }
 
@@ -101,18 +103,16 @@ fn Header.read_row(self, cells: [Text], line: Int) -> Row {
   written_date = @required_cell(cells, :date)
   date = time.Date.parse(written_date)
     else fail BadRow { reason: "\"{written_date}\" isn't a date such as 2026-12-31" }
-  is_withdrawal = parse_cell(
-    @cell(cells, :status),
-    "a status such as listed or withdrawn",
-    text => { means_withdrawn(text.lower_ascii()) },
-  )
+  status = parse_cell(@cell(cells, :status), "a status such as listed or withdrawn", text => {
+    status_named(text.lower_ascii())
+  })
 
   Row {
     line,
     day: date.day_number(),
     agent: @required_cell(cells, :agent),
     reference: @required_cell(cells, :reference),
-    is_withdrawal: is_withdrawal == true,
+    status,
     price: parse_cell(@cell(cells, :price), "a price", amounts.read_price),
     address: @cell(cells, :address),
     apartment: @cell(cells, :apartment),

@@ -9,7 +9,7 @@ test "every column is read" {
     day: 10,
     agent: "Acme",
     reference: "A1",
-    is_withdrawal: true,
+    status: :withdrawn,
     price: 300_000,
     address: "12 Maple St, Ely",
     apartment: "4B",
