@@ -229,6 +229,8 @@ fn Listing.update(edit self, row: Row) {
 
   price: Price? = if row.status == :withdrawn {
     none
+  } else if row.status is none and not @askings.is_empty() {
+    row.price else @current_price()
   } else {
     some(row.price else @last_price() else fail Unusable { reason: "a listing needs a price" })
   }
