@@ -224,3 +224,8 @@ test "a number that comes in a later row, or is left out of one, still keeps fla
   has_number = first != :nowhere or (second != :nowhere and not is_skipped)
   if has_number { expect homes.of(market.listings, [], today).size == 2 }
 }
+
+test "one address in two towns is two homes, though their names share a word" {
+  (first, second) = each(("San Jose", "San Diego"), ("North Shields", "South Shields"))
+  expect shown_at("Flat 4, 12 Main St, {first}", "Flat 4, 12 Main St, {second}") == two_homes
+}
