@@ -376,3 +376,31 @@ test "a marked number outranks an opening one, unless that's plain digits before
   expect tidy("{opening}, 12 Maple St, Flat 7") == on_maple("7")
   expect tidy("2, 12 Maple St", apartment: "7") fails TwoApartments { first: "7", second: "2" }
 }
+
+// Each list has ways of writing one town.
+const towns: List<List<Text>> = [
+  ["San Jose", "San Jose CA 95112", "San Jose California", "Willow Glen, San Jose"],
+  ["San Diego", "San Diego, CA"],
+  ["New York", "New York, N.Y.", "West Village, New York"],
+  ["New Haven", "Fair Haven, New Haven"],
+  ["Newark", "Newark, New Jersey"],
+  ["St Albans", "Saint Albans, Herts"],
+  ["St. Ives"],
+  ["Bury St Edmunds"],
+  ["North Shields", "N Shields"],
+  ["South Shields"],
+  ["Fort Worth"],
+  ["Fort Wayne"],
+  ["Great Shelford"],
+  ["Little Shelford"],
+  ["London", "North London", "North West London", "Camden, London", "London UK"],
+]
+
+test "two addresses may share a town just when they name the same one" {
+  (ours, theirs) = (each(0..towns.size), each(0..towns.size))
+  for one in towns[ours] {
+    for other in towns[theirs] {
+      expect tidy("1 Elm Rd, {one}").may_share_town(tidy("1 Elm Rd, {other}")) == (ours == theirs)
+    }
+  }
+}
