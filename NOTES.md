@@ -33,7 +33,7 @@
 - Two listings with no marked number stay apart if they differ in any one of those three places.
 - A point between digits is part of a number, so 2.01, 2.1, 2-01 and 201 are four apartments. Beside a letter, a point, hyphen, space or leading zero makes no difference: G.01 is G1.
 - An address with a full British postcode and no street, such as `Flat 4, N1 2AB`, is compared only with others like it at that postcode.
-- Different house numbers or towns keep listings apart too, even through a third.
+- Different house numbers or towns keep listings apart too, even through a third. A town is known by its first word, with any prefix such as San, New or North, so Palm Springs may be taken for Palm Beach, and York for New York.
 - Two listings are the same size if their areas are within 5% and their bedrooms don't differ. How much of their descriptions has to match:
 
   | They share | Same size | An area is missing | Another size |

@@ -3,7 +3,7 @@ import text_search
 import unicode
 import ./apartment { Numbers }
 
-part terms, opening
+part terms, opening, places
 
 pub data Address {
   house: Text? = none,
@@ -416,7 +416,7 @@ fn Address.read_street(edit self, lines: [List<Text>]) -> Text? {
     @house = tidy_number([rest.remove(0)])
   }
 
-  @town = rest.filter(word => not is_code(word) and word != "floor")
+  @town = rest.filter(word => is_direction(word) or (not is_code(word) and word != "floor"))
   unmarked_apartment(rest)
 }
 
@@ -449,16 +449,3 @@ pub fn read(text: Str, cell: Str) -> (Address, Numbers) {
 }
 
 pub fn tidy(text: Str, apartment: Str = "") -> Address { read(text, apartment).0 }
-
-// Agents give more or less of the town, as in "Camden, London" and "London NW1".
-pub fn Address.may_share_town(self, other: Address) -> Bool {
-  mine = @town.first() else return true
-  theirs = other.town.first() else return true
-  other.town.has(mine) or @town.has(theirs)
-}
-
-// Whether the address has every word of a place's name, however either is abbreviated.
-pub fn mentions(written: Str, place: Str) -> Bool {
-  found = words(written)
-  words(place).all(wanted => found.any(word => short_form(word) == short_form(wanted)))
-}
