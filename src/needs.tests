@@ -25,3 +25,16 @@ test "needs are summed up in a line" {
   expect Needs { max_price: 350_000, min_bedrooms: 2, places: ["Ely", "Bath"] }.summary()
     == "up to 350,000 · 2+ beds · in Ely or Bath"
 }
+
+fn is_in(place: Str, written: Str) -> Bool {
+  Needs { places: [place] }.are_met_by(homes_of(["2026-01-01,Acme,A1,,300,{written}"])[0])
+}
+
+test "a street in High Wycombe isn't High Street" {
+  expect not is_in("High Street", "5 Oak Street; High Wycombe")
+}
+
+test "a postcode is found with or without its space" {
+  expect is_in(each("N1 2AB", "n12ab", "N1"), "5 Oak Street; {each("N1 2AB", "N12AB")}")
+  expect not is_in("N12", "5 Oak Street; N12AB")
+}
