@@ -38,3 +38,19 @@ test "a postcode is found with or without its space" {
   expect is_in(each("N1 2AB", "n12ab", "N1"), "5 Oak Street; {each("N1 2AB", "N12AB")}")
   expect not is_in("N12", "5 Oak Street; N12AB")
 }
+
+test "a place picks out just the homes in that street or town" {
+  streets = ["High Street", "High Road", "New Road", "York Street"]
+  towns = ["High Wycombe", "New York", "St Albans"]
+  (street, town) = (each(streets), each(towns))
+  written = "5 {street}; {each("", "Flat 4; ", "Old Quarter; ")}{town}"
+  for wanted_town in towns {
+    expect is_in(wanted_town, written) == (wanted_town == town)
+    for wanted in streets {
+      expect is_in(wanted, written) == (wanted == street)
+      for both in ["{wanted}, {wanted_town}", "{wanted} {wanted_town}"] {
+        expect is_in(both, written) == (wanted == street and wanted_town == town)
+      }
+    }
+  }
+}
