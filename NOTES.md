@@ -50,6 +50,7 @@
 - A home that comes and goes within a day is shown to have done so, at the lowest of its agents' last prices that day. That price can end a dismissal.
 - When the cheapest agent withdraws and a dearer one goes on, that's a price rise.
 - Needs are judged by the home's latest price and by its cheapest listing's size. A size that nobody states doesn't rule it out. Withdrawn homes stay in the lists, and sink as newer news arrives.
+- A place's words have to be together in an address. A street and a town may be given as one place, such as `High Street, Ely`.
 
 ### Choices
 - A drop is to below the price at which the home was dismissed. A rise that's then taken back isn't one, and nor is a drop that's taken back within its day.

@@ -29,8 +29,45 @@ pub fn Address.may_share_town(self, other: Address) -> Bool {
   has_name(other.town, @town, mine) or has_name(@town, other.town, theirs)
 }
 
-// Whether the address has every word of a place's name, however either is abbreviated.
+// A full postcode is two words, even if it was written as one.
+fn place_words(text: Str) -> List<Text> {
+  var found = List<Text>()
+  for word in words(text) {
+    if is_postcode(word) {
+      found.push(word[..word.size - 3])
+      found.push(word.last_bytes(3))
+    } else {
+      found.push(short_form(word))
+    }
+  }
+
+  found
+}
+
+// Whether the address has each name in a place such as "High Street, Ely", however either is
+// abbreviated. A name ends at a comma, or with a word such as "street".
 pub fn mentions(written: Str, place: Str) -> Bool {
-  found = words(written)
-  words(place).all(wanted => found.any(word => short_form(word) == short_form(wanted)))
+  found = place_words(written)
+  place.split_in(ascii_set(",;")).all(part => {
+    wanted = place_words(part)
+    end = first_name_end(wanted)
+    has_run(found, wanted[..end]) and has_run(found, wanted[end..])
+  })
+}
+
+// The first word doesn't end a name, since "St" there is a saint.
+fn first_name_end(wanted: [Text]) -> Size {
+  for at in 1..wanted.size {
+    if is_street_kind(wanted[at]) { return at + 1 }
+  }
+
+  wanted.size
+}
+
+fn has_run(found: [Text], wanted: [Text]) -> Bool {
+  for end in wanted.size..=found.size {
+    if found[end - wanted.size..end] == wanted { return true }
+  }
+
+  false
 }
