@@ -43,3 +43,8 @@ test "choices move homes between shelves, and outlast a new file" {
   expect board.leads(:shortlist) == ["Acme A1"] and board.leads(:dismissed) == ["Acme A3"]
   expect board.leads(:unsuitable) == ["Acme A2", "Birch B1"]
 }
+
+test "a row that leaves out the town doesn't take the home off the shortlist" {
+  cut: [Str] = ["2026-10-01,Acme,A1,,300,12 Maple St; Ely", "2026-10-02,Acme,A1,,290,12 Maple St"]
+  expect board_of(cut, Needs { places: ["Ely"] }).leads(:shortlist) == ["Acme A1"]
+}

@@ -57,3 +57,12 @@ test "apartment numbers that are only in the descriptions keep homes apart" {
   ])
   expect found.map(home => home.title()) == ["12 Maple St #4", "12 Maple St #3"]
 }
+
+test "a row that leaves out the town doesn't join the home to one in another town" {
+  found = homes_of([
+    "2026-10-01,Acme,A1,,300,12 Maple St; Ely,4",
+    "2026-10-02,Acme,A1,,290,12 Maple St",
+    "2026-10-03,Birch,B1,,200,12 Maple St; Bath,4",
+  ])
+  expect found.size == 2
+}
