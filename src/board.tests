@@ -48,3 +48,28 @@ test "a row that leaves out the town doesn't take the home off the shortlist" {
   cut: [Str] = ["2026-10-01,Acme,A1,,300,12 Maple St; Ely", "2026-10-02,Acme,A1,,290,12 Maple St"]
   expect board_of(cut, Needs { places: ["Ely"] }).leads(:shortlist) == ["Acme A1"]
 }
+
+table Spelling | text: Str {
+  blank        | ""
+  street       | "Maple Street"
+  house        | "12 Maple St"
+  town         | "12 Maple St; London"
+  borough      | "12 Maple St; Camden; London"
+  postcode     | "12 Maple Street; N1 2AB"
+}
+
+test "a home is in every place that its rows have named, whatever later ones leave out" (
+  later: List<Spelling>,
+) {
+  var written: List<Text> = [
+    "2026-01-01,Acme,A1,,300,12 Maple St; London,4",
+    "2026-01-01,Birch,B1,,300,12 Maple St; Bath,4",
+    "2026-01-01,Cole,C1,,300,12 Maple St; Hackney; London,4",
+  ]
+  for spelling in later { written.push("2026-01-02,Acme,A1,,,{spelling.text}") }
+  for (place, spelling) in [("Camden", Spelling.borough), ("N1", Spelling.postcode)] {
+    board = board_of(written.map(line => line[..]), Needs { places: [place] })
+    expect board.market.skipped == [] and board.count(:shortlist) == Int(later.has(spelling))
+    expect board.homes.value.size == if later.has(:borough) { 3 } else { 2 }
+  }
+}
