@@ -22,6 +22,7 @@
 - A status is `listed` or `active`, or else `withdrawn`, `sold`, `let` or `rented`, which all withdraw just that agent's listing. The price in a withdrawal is ignored, if it can be read. A row with a blank status relists a withdrawn listing only if it gives a price.
 - Agents, references and column names ignore case. `ref`, `id`, `apt`, `unit`, `flat` and `beds` are accepted as column names, and unknown columns are ignored. Semicolons or tabs may separate the cells.
 - A row is skipped if any of its cells can't be read, or if it gives a listing another apartment or house number than it had. Another home needs another reference. A row may add a marked number to an address that opens with another, and may leave it out again.
+- A later row that leaves out the house number, the town or the postcode doesn't erase it.
 - Prices are all in one currency, and may have $, £ or €, commas between thousands and two decimal places. `350.000` is refused as ambiguous. An area with no unit is in square meters, and `studio` is 0 bedrooms.
 - A last line with no line ending is believed once the file has been still for a second, or at the start.
 - If the listings or the choices can't be read at the start, the program exits with 1. If that happens later, it warns and keeps what it had.

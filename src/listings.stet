@@ -20,6 +20,8 @@ pub type Listing {
   // The agent and the reference, as they were first written.
   pub readonly name: Text,
   pub readonly written_address: Text = "",
+  // Its earlier spellings in this town, which may have a district or a postcode that it now lacks.
+  earlier_addresses: List<Text> = [],
   pub readonly address: Address = Address { street: "" },
   pub readonly area: Area? = none,
   pub readonly bedrooms: Size? = none,
@@ -93,6 +95,11 @@ pub fn Listing.full_address(self) -> Text {
   if as_written.apartment == number { return @written_address }
   (street, rest) = @written_address.cut(',')
   "{street} #{number.upper_ascii()}{if rest is some(town) { ",{town}" } else { "" }}"
+}
+
+pub fn Listing.is_in(self, place: Str) -> Bool {
+  address.mentions(@written_address, place)
+    or @earlier_addresses.any(written => address.mentions(written, place))
 }
 
 pub fn Listing.spans(self, today: Day) -> List<Span> {
@@ -171,7 +178,15 @@ fn Listing.update_address(edit self, row: Row, described: Text?) {
   if tidied.street.is_empty() { fail Unusable { reason: "a listing needs a street address" } }
   numbers = keep_apartment(@numbers, Numbers { ..stated, described })
   house = keep_number("house number", @address.house, tidied.house)
-  @address = Address { ..tidied, house, apartment: numbers.surest() }
+  is_shortened = tidied.town.all(word => @address.town.has(word))
+  town = if is_shortened { @address.town } else { tidied.town }
+  if not @address.may_share_town(tidied) {
+    @earlier_addresses.clear()
+  } else if not @written_address.is_empty() {
+    @earlier_addresses.push_unique(@written_address)
+  }
+
+  @address = Address { ..tidied, house, town, apartment: numbers.surest() }
   @numbers = numbers
   @written_address = written
 }

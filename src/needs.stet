@@ -1,5 +1,4 @@
 // What the household is looking for.
-import ./address
 import ./amounts { Area, Price }
 import ./homes { Home }
 
@@ -22,9 +21,7 @@ pub fn Needs.are_met_by(self, home: Home) -> Bool {
     if area.square_meters < least.square_meters { return false }
   }
 
-  @places.is_empty() or home.listings.any(listing => {
-    @places.any(place => address.mentions(listing.written_address, place))
-  })
+  @places.is_empty() or home.listings.any(listing => @places.any(place => listing.is_in(place)))
 }
 
 pub fn Needs.summary(self) -> Text {
