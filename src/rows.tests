@@ -70,3 +70,9 @@ test "whatever comes before it, a good row is read" (noise: List<u8>) {
   sheet = read(concat([header, noise, "\n", good_row]))
   expect sheet.rows.last()?.reference == "A1"
 }
+
+test "rows between an open quote and a stray one aren't lost" {
+  (opens, closes) = (good_row.trim() + `"Nice`, good_row.trim() + `Ceilings of 9'6"`)
+  sheet = read("{header}{opens}\n{good_row}{closes}\n")
+  expect sheet.rows.map(row => row.line) == [3] and sheet.skipped.map(row => row.line) == [2, 4]
+}
