@@ -76,3 +76,32 @@ test "rows between an open quote and a stray one aren't lost" {
   sheet = read("{header}{opens}\n{good_row}{closes}\n")
   expect sheet.rows.map(row => row.line) == [3] and sheet.skipped.map(row => row.line) == [2, 4]
 }
+
+table Quoting  | cells: Str                   | is_readable: Bool {
+  plain        | `Elm Rd,,,,Nice`             | true
+  quoted       | `"Elm Rd, Ely",,,,"Nice"`    | true
+  empty        | `Elm Rd,"",,,Nice`           | true
+  long         | "Elm Rd,,,,\"Cut on\n1970-01-01, twice\n1970-01-02\"" | true
+  open_address | `"Elm Rd,,,,Nice`            | false
+  open_ending  | `Elm Rd,,,,"Nice`            | false
+  shut_address | `Elm Rd",,,,Nice`            | false
+  shut_ending  | `Elm Rd,,,,Ceilings of 9'6"` | false
+}
+
+test "each row is read or reported, however its neighbors are quoted" (written: List<Quoting>) {
+  var file = Text(header), readable = List<Int>(), damaged = List<Int>()
+  for quoting in written {
+    line = file.count("\n") + 1
+    if quoting.is_readable { readable.push(line) } else { damaged.push(line) }
+    file.add("1970-01-01,Acme,A1,,1,{quoting.cells}\n")
+  }
+
+  sheet = read(file)
+  expect sheet.rows.map(row => row.line) == readable
+  expect sheet.skipped.map(row => row.line) == damaged
+}
+
+test "a cell of several lines may come before the date" {
+  sheet = read("address,date,agent,ref,price\n\"3 Elm Rd\nEly\",1970-01-01,Acme,A1,9\n")
+  expect sheet.skipped == [] and sheet.rows.map(row => row.address) == ["3 Elm Rd\nEly"]
+}
