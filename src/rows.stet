@@ -122,39 +122,45 @@ fn Header.read_row(self, cells: [Text], line: Int) -> Row {
   }
 }
 
-// Passes on each row's line number and cells, or what's wrong with it. A quote that's never closed
-// costs only its own line.
-fn each_record<E>(contents: [u8], handle: fn(Int, [Text], csv.ErrorKind?) fails E) {
-  first_line = contents.cut('\n').0
-  var reader = csv.line_reader(csv.guess_separator(first_line.utf8_lossy())), rest = contents
-  (reader.reread_after_error, reader.max_row_bytes) = (true, contents.size)
-  loop {
-    step = if reader.reread_next() is some(again) {
-      again
-    } else if not rest.is_empty() {
-      end = if rest.find('\n') is some(at) { at + 1 } else { rest.size }
-      line = rest[..end]
-      rest = rest[end..]
-      reader.add_line(line)
-    } else if reader.is_mid_row() {
-      reader.end()
-    } else {
-      return
-    }
+// Whether a line has a row's cells and date, so that it can't be more of an earlier row's text.
+fn Header.looks_like_row(self, line: [u8], separator: csv.Separator) -> Bool {
+  cells = line.utf8_lossy().split(separator).map(cell => Text(cell))
+  cells.size >= @cell_count
+    and time.Date.parse(@cell(cells, :date)) is not none
+    and not cells[..@positions[Column.date]].any(cell => cell.has('"'))
+}
 
-    match step {
-      :row => handle(reader.line, reader.row, none)
-      :invalid(fault) => handle(reader.line, [], fault)
-      :need_input => {}
-    }
-  }
+// Reads on from `position`, and returns none at the end. A quote that's left open costs only its
+// own line, even if a later row has a stray one that would close it.
+fn next_step(
+  edit reader: csv.LineReader,
+  contents: [u8],
+  edit position: Size,
+  looks_like_row: fn([u8]) -> Bool,
+) -> csv.LineResult? {
+  if reader.reread_next() is some(again) { return again }
+  rest = contents[position..]
+  line = if rest.find('\n') is some(at) { rest[..at + 1] } else { rest }
+  if reader.is_mid_row() and (line.is_empty() or looks_like_row(line)) { return reader.end() }
+  if line.is_empty() { return none }
+  position += line.size
+  reader.add_line(line)
 }
 
 // A row that can't be read is set aside, so that one agent's mistake doesn't hide the other homes.
 pub fn read(contents: [u8]) -> Sheet {
+  separator = csv.guess_separator(contents.cut('\n').0.utf8_lossy())
+  var reader = csv.line_reader(separator), position: Size = 0
+  (reader.reread_after_error, reader.max_row_bytes) = (true, contents.size)
   var sheet = Sheet {}, header: Header? = none
-  each_record(contents, (line, cells, fault) => {
-    if fault is some(kind) {
+  loop {
+    step = next_step(edit reader, contents, edit position, text => {
+      header is some(columns) and columns.looks_like_row(text, separator)
+    }) else break
+
+    if step is :need_input { continue }
+    (line, cells) = (reader.line, reader.row[..])
+    if step is :invalid(kind) {
       if header is none {
         fail BadHeader { reason: "in the first row, {kind.message()}" }
       }
@@ -169,7 +175,7 @@ pub fn read(contents: [u8]) -> Sheet {
     } else {
       header = Header.read(cells)
     }
-  })
+  }
 
   if header is none { fail BadHeader { reason: "it has no row of column names" } }
   sheet
