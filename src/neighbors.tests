@@ -229,3 +229,14 @@ test "one address in two towns is two homes, though their names share a word" {
   (first, second) = each(("San Jose", "San Diego"), ("North Shields", "South Shields"))
   expect shown_at("Flat 4, 12 Main St, {first}", "Flat 4, 12 Main St, {second}") == two_homes
 }
+
+test "a marked number isn't cut short at a hyphen or a slash with spaces" {
+  joint = each(" - ", " / ")
+  layout = each("12 Maple Street, Apt *, London", "Flat *, 12 Maple Street, London")
+  expect shown_at(layout.replace("*", "4{joint}1"), layout.replace("*", "4{joint}2")) == two_homes
+}
+
+test "a marked number ends at a slash before the house number" {
+  expect shown_at("Unit 4/12 Maple Street", each("4/12 Maple St", "Unit 4, 12 Maple St"))
+    == one_home
+}
