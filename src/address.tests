@@ -404,3 +404,30 @@ test "two addresses may share a town just when they name the same one" {
     }
   }
 }
+
+test "digits after a slash or a hyphen are the apartment's, unless the street follows" (
+  floor: Storey,
+  door: DoorNumber,
+  ending: Ending,
+) {
+  for joint in ["-", "/", " - ", " / ", " -", "/ "] {
+    (written, number) = ("{floor}{joint}{door}{ending.text}", "{floor}-{door}{ending.text}")
+    expected = in_london(number.lower_ascii())
+    expect tidy("12 Maple Street, London", apartment: written) == expected
+    for layout in marked_layouts {
+      // With a space in it, the number needs a comma after it.
+      if joint.has(' ') and layout.contains("* ") { continue }
+      expect tidy(layout.replace("*", written)) == expected
+    }
+
+    if joint != "-" {
+      expect tidy("Unit {door}{ending.text}{joint}12 Maple Street, London")
+        == tidy("Unit {door}{ending.text}, 12 Maple Street, London")
+    }
+  }
+}
+
+test "a number with a slash stays whole before a comma or a building, or if the column says so" {
+  expect tidy("Flat 1/2{each(",", " Rose House,")} Maple Street").apartment == "1-2"
+  expect tidy("Flat 1/2 Maple Street", apartment: "1/2").apartment == "1-2"
+}
