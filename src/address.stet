@@ -313,6 +313,34 @@ fn has_road(name: [Text]) -> Bool {
   name.size >= 2 and name[1..].any(word => is_road_kind(short_form(word)))
 }
 
+// Removes a marked number from a line of an address. `known` is one that was given elsewhere, and
+// `is_house` is as for `find_apartment`.
+fn take_apartment(edit line: List<Text>, known: Text?, is_house: fn(Size, Size) -> Bool) -> Text? {
+  (start, end, number) = try find_apartment(line, is_house)
+  (first, rest) = (after_marker(line, start), line[end..])
+
+  // "Apt 4 - 1" goes on to the comma. A longer number there is a postcode.
+  if is_lone_number(rest) and rest[0].size <= 3 and not is_house(start, end) {
+    whole = tidy_number(line[first..])
+    line.truncate(start)
+    return whole
+  }
+
+  // "Unit 4/12 Maple Street" ends at the slash.
+  is_before_street = rest.last() is some(last) and not is_building_kind(last)
+  if is_before_street and number != known and line[end - 1].cut_last('/') is (unit, some(house)) {
+    if is_number(house) and is_house(start, end - 1) {
+      shorter = tidy_number(line[first..end - 1] + [Text(unit)])
+      line[end - 1] = Text(house)
+      line.remove_range(start, end - 1)
+      return shorter
+    }
+  }
+
+  line.remove_range(start, end)
+  number
+}
+
 // Returns the address's parts between commas, after moving a marked apartment number into
 // `address`.
 fn lines_without_apartment(text: Str, edit address: Address) -> List<List<Text>> {
@@ -324,14 +352,14 @@ fn lines_without_apartment(text: Str, edit address: Address) -> List<List<Text>>
     part_end += part.size
     var line = part
     loop {
-      (start, end, number) = find_apartment(line, (marker, digits) => {
-        // Only words before the marker have been removed, so positions count from the line's end.
-        offset = part_end - line.size
-        is_house_number(whole[..offset + marker], line[digits + 1..], whole[offset + digits + 1..])
+      // Only words before the marker have been removed, so positions count from the line's end.
+      offset = part_end - line.size
+      number = take_apartment(edit line, address.apartment, (marker, digits) => {
+        next = offset + digits + 1
+        is_house_number(whole[..offset + marker], whole[next..part_end], whole[next..])
       }) else break
 
       address.set_apartment(number)
-      line.remove_range(start, end)
     }
 
     line.retain(word => not is_number_marker(word))
