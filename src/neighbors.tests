@@ -240,3 +240,7 @@ test "a marked number ends at a slash before the house number" {
   expect shown_at("Unit 4/12 Maple Street", each("4/12 Maple St", "Unit 4, 12 Maple St"))
     == one_home
 }
+
+test "a count of bedrooms after the street doesn't name an apartment" {
+  expect shown_at("Flat 4, 12 Maple Street", "12 Maple Street, 2 bed flat") == one_home
+}
