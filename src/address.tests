@@ -431,3 +431,17 @@ test "a number with a slash stays whole before a comma or a building, or if the 
   expect tidy("Flat 1/2{each(",", " Rose House,")} Maple Street").apartment == "1-2"
   expect tidy("Flat 1/2 Maple Street", apartment: "1/2").apartment == "1-2"
 }
+
+test "a floor or a count is no apartment, before the street or after it" (count: Storey) {
+  for counted in [" Floor", " fl", " Bed Flat", "-bed flat", " bedrooms", " miles from Ely"] {
+    for layout in ["*, 12 Maple St", "12 Maple St, *", "12 Maple St - *, Ely", "12 Maple St (*)"] {
+      found = tidy(layout.replace("*", "{count}{counted}"))
+      expect found.house == "12" and found.apartment is none
+    }
+  }
+
+  // These count nothing.
+  for after in [", Floor 2", " Level 2", ", FL 33101"] {
+    expect tidy("12 Maple St, {count}{after}").apartment == "{count}"
+  }
+}
