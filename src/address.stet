@@ -413,8 +413,15 @@ fn unmarked_apartment(after_street: [Text]) -> Text? {
   is_apartment = (is_single_letter(word) and not is_direction(word))
     or is_short_number(if word[0].is_letter() { word[1..] } else { word })
     or is_jointed_number(word)
-  if not is_apartment { return none }
+  if not is_apartment or starts_with_count(after_street) { return none }
   tidy_number(after_street[..number_end(after_street, 0, _ => false)])
+}
+
+// "2 bed flat" and "2 floor" are counts, but in "4, floor 2" the floor has its own number.
+fn starts_with_count(line: [Text]) -> Bool {
+  [number, counted, ..] = line else return false
+  has_own_number = is_floor(counted) and (line.get(2) is some(next) and is_number(next))
+  number.to_float() is not none and is_counted(counted) and not has_own_number
 }
 
 // "12-01" and "ph-1" are apartments, but "00-950" and "ch-8001" are postcodes.
