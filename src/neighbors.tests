@@ -244,3 +244,9 @@ test "a marked number ends at a slash before the house number" {
 test "a count of bedrooms after the street doesn't name an apartment" {
   expect shown_at("Flat 4, 12 Maple Street", "12 Maple Street, 2 bed flat") == one_home
 }
+
+test "a described number isn't missed after Ste. or after a distance" {
+  name = each("Ste. *", "This flat 5 minutes from the sea is Flat * in a block that")
+  adverts = ["1", "2"].map(number => described("12 Maple Street", name.replace("*", number)))
+  expect shown(adverts) == two_homes
+}
