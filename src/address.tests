@@ -445,3 +445,11 @@ test "a floor or a count is no apartment, before the street or after it" (count:
     expect tidy("12 Maple St, {count}{after}").apartment == "{count}"
   }
 }
+
+test "each word marks a described number, whatever prose comes first" (door: Door) {
+  for before in ["", "In good taste. ", "Has a piano. ", "A flat 5 minutes from the sea is "] {
+    for word in ["Flat", "Apartment", "Apt", "Apt.", "Unit No.", "Flat Nr.", "Suite", "Ste."] {
+      expect apartment_described("{before}{word} {door.written(:tight)}. Sunny") == door.tidied()
+    }
+  }
+}
