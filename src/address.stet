@@ -238,19 +238,26 @@ fn find_apartment(line: [Text], is_house: fn(Size, Size) -> Bool) -> (Size, Size
 // Finds a number in prose such as "Apartment 4B is sunny". In "flat 5 minutes from the sea" the
 // number counts something, so the clause has to end after it, or go on with a word such as "is".
 pub fn apartment_described(description: Str) -> Text? {
-  prose = description.lower_ascii().replace("apt.", "apt ").replace("no.", "no ")
+  var prose = description.lower_ascii()
+  for short in ["apt.", "ste.", "no.", "nr."] {
+    if prose.contains(short) { prose = prose.replace(short, short.replace(".", " ")) }
+  }
 
   // A comma or a point ends a clause only before a space, since it may be inside a number.
   separated = prose.replace(", ", ";").replace(". ", ";")
   clauses = separated.split_in(ascii_set(";:!?()\n")).list()
   for at, clause in clauses {
-    line = terms(clause)
-    (start, end, number) = find_apartment(line, (_, digits) => {
-      digits == line.size - 1
-        and (clauses.get(at + 1) is some(next) and is_street_name(terms(next)))
-    }) else continue
+    whole = terms(clause)
+    var line = whole[..]
+    loop {
+      (start, end, number) = find_apartment(line, (_, digits) => {
+        digits == line.size - 1
+          and (clauses.get(at + 1) is some(next) and is_street_name(terms(next)))
+      }) else break
 
-    if names_apartment(line[start..end], number, line.get(end)) { return number }
+      if names_apartment(line[start..end], number, line.get(end)) { return number }
+      line = line[end..]
+    }
   }
 
   none
