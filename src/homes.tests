@@ -66,3 +66,13 @@ test "a row that leaves out the town doesn't join the home to one in another tow
   ])
   expect found.size == 2
 }
+
+test "a later row's column parts two flats that were joined by a postal district" {
+  found = homes_of([
+    "2026-10-01,Acme,A1,,300,12 Maple St; E14",
+    "2026-10-02,Birch,B1,,280,12 Maple St; E14",
+    "2026-10-03,Acme,A1,,,,4",
+    "2026-10-03,Birch,B1,,,,5",
+  ])
+  expect found.map(home => home.lead().address.apartment) == [some("5"), some("4")]
+}
