@@ -98,3 +98,12 @@ test "correcting the area of a home that's sold doesn't relist it" {
   expect market.skipped == [] and market.listings[0].area?.written == "74"
   expect market.listings[0].current_price() is none
 }
+
+test "a postal district is no cover for moving to another flat" {
+  forms = ["Flat *; 12 Maple St; E14", "* Rose House; 12 Maple St; E14", "12 Maple St; *; E14"]
+  (first, second) = (each(forms), each(forms))
+  expect after_rows(first.replace("*", "4"), second.replace("*", "5")).skipped
+    == [Skipped { line: 3, reason: "this reference is for apartment 4, and not 5" }]
+  expect after_rows("12 Maple St; 4; E14", ",5").skipped.size == 1
+  expect after_rows("12 Maple St; B2", "Flat B3; 12 Maple St").skipped.size == 1
+}

@@ -216,9 +216,10 @@ test "a number that comes in a later row, or is left out of one, still keeps fla
   today = day("2027-01-07")
   market = listings.follow(rows.read(file), today)
 
-  // A bare E14 is taken for the apartment, so a reference can't go between that and a number.
-  is_bare = [first, second].map(place => suffix == :district and place is :nowhere | :description)
-  is_skipped = is_bare[0] != is_bare[1] and first != :column
+  // A bare E14 is taken for the apartment, so a reference can't go between that and a bare number.
+  is_skipped = suffix == :district
+    and [first, second].has(:unmarked)
+    and [first, second].any(place => place is :nowhere | :description)
   expect market.skipped.map(row => row.line) == if is_skipped { [4] } else { [] }
 
   has_number = first != :nowhere or (second != :nowhere and not is_skipped)
