@@ -4,7 +4,6 @@
 - **Does "Flat 4 is…" in a description outrank the 2 in `2 Rose House, 12 Maple Street`?** It's taken to, since the row then marks a number with Flat.
 - **Should `Penthouse 1` with `1` in the apartment column be accepted?** It's taken to give two numbers, PH1 and 1, so the row is skipped.
 - **May a later row correct a number that was only described?** It's taken that the column or the address may, but that another description may not: a row that turns "Flat 4 is…" into "Flat 5 is…" is skipped, unless the listing has a marked number.
-- **Should a listing at `12 Maple Street, E14` be able to gain a number in a later row?** A bare E14 is taken for its apartment, so that row is skipped, even if the number is in the column.
 
 ## Rules that must always hold
 1. Listings with different stated apartment numbers are never shown as one home, even through a third listing, wherever in the row each number is written.
@@ -21,7 +20,7 @@
 - Rows count in order of date, and in the file's order within a day. A row with a future date waits among the skipped rows until that day, by the local clock.
 - A status is `listed` or `active`, or else `withdrawn`, `sold`, `let` or `rented`, which all withdraw just that agent's listing. The price in a withdrawal is ignored, if it can be read. A row with a blank status relists a withdrawn listing only if it gives a price.
 - Agents, references and column names ignore case. `ref`, `id`, `apt`, `unit`, `flat` and `beds` are accepted as column names, and unknown columns are ignored. Semicolons or tabs may separate the cells.
-- A row is skipped if any of its cells can't be read, or if it gives a listing another apartment or house number than it had. Another home needs another reference. A row may add a marked number to an address that opens with another, and may leave it out again.
+- A row is skipped if any of its cells can't be read, or if it gives a listing another apartment or house number than it had. Another home needs another reference. A row may add a marked number to an address that opens with another, or any number to one that keeps its bare `E14`, and may leave it out again.
 - A later row that leaves out the house number, the town or the postcode doesn't erase it.
 - Prices are all in one currency, and may have $, £ or €, commas between thousands and two decimal places. `350.000` is refused as ambiguous. An area with no unit is in square meters, and `studio` is 0 bedrooms.
 - A quoted cell may have several lines, but a line with a row's cells and date is always a row. The row whose quote it interrupts is skipped.

@@ -477,13 +477,15 @@ pub fn read(text: Str, cell: Str) -> (Address, Numbers) {
     address.street = postcode
   }
 
-  // A bare number may be a postal district, so it never contradicts a marked one.
+  // A bare number may be a postal district, so it never contradicts a marked one. One such as "E14"
+  // is kept beside it, so that a later row can be seen to repeat it.
   marked = address.apartment
+  is_district = bare is some(number) and shape(number) is "a9" | "a99" | "a9a"
   numbers = Numbers {
     marked,
     is_in_column: in_column is not none,
     opening,
-    after_street: if marked is none { bare } else { none },
+    after_street: if marked is none or is_district { bare } else { none },
   }
 
   address.apartment = numbers.surest()

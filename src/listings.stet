@@ -139,7 +139,15 @@ fn keep_apartment(earlier: Numbers, later: Numbers) -> Numbers {
     later.opening is not none and (later.opening == earlier.opening or earlier.is_in_column)
   if is_building_number {
     _ = keep_number("apartment", earlier.marked, later.marked)
-    _ = keep_number("apartment", earlier.after_street, later.after_street)
+    if earlier.marked is none and later.marked is none {
+      _ = keep_number("apartment", earlier.after_street, later.after_street)
+    }
+  } else if later.after_street == earlier.after_street {
+    // A bare number that both rows have, such as E14, tells them apart no more than the street
+    // does.
+    (ours, theirs) =
+      (Numbers { ..earlier, after_street: none }, Numbers { ..later, after_street: none })
+    _ = keep_number("apartment", ours.of_address(), theirs.of_address())
   } else {
     _ = keep_number("apartment", earlier.of_address(), later.of_address())
   }
