@@ -337,3 +337,17 @@ test "whatever fails, two copies keep the separations that they confirmed" with 
     }
   })
 }
+
+test "finished rows appear while the file is still being written" with scenarios {
+  on_machine(() => {
+    process = watch()
+    var file = file_of(first_rows)
+    for at in 0..10 {
+      file.add("\n2020-02-01,Cole,C{at},,300,{at + 1} Oak Ln,,,,")
+      write_file("homes.csv", file)
+      scenarios.wait(500ms)
+    }
+
+    expect screen(process).contains("1 Oak Ln")
+  })
+}
