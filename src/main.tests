@@ -351,3 +351,34 @@ test "finished rows appear while the file is still being written" with scenarios
     expect screen(process).contains("1 Oak Ln")
   })
 }
+
+type Piece = Size where 1 <= it <= 60
+type Pieces = List<Piece> where it.size <= 12
+
+test "however a file is cut into writes, just whole rows count" (pieces: Pieces) with scenarios {
+  var file = "date,agent,reference,address,price\n"
+  var written = file.size
+  for at in 0..30 { file.add("2020-01-01,Acme,{at},{at + 1} Oak Ln,300000\n") }
+  on_machine(() => {
+    write_file("homes.csv", file[..written])
+    process = watch()
+    scenarios.wait(poll_interval / 2)
+    for piece in pieces {
+      written += piece
+      write_file("homes.csv", file[..written])
+      scenarios.wait(poll_interval)
+      expect screen(process).contains("Shortlist ({file[..written].count("\n") - 1})")
+      expect screen(process).contains("Skipped rows (0)")
+    }
+  })
+}
+
+test "a last row with no ending stays while an earlier one is edited" with scenarios {
+  on_machine(() => {
+    file = file_of(first_rows)
+    write_file("homes.csv", file.trim())
+    process = watch()
+    write_file("homes.csv", file.trim().replace("72,2,", "72,2,{"Sunny. ".repeat(each(1, 20))}"))
+    expect consistently(3s, () => screen(process).contains("3 Elm Rd"))
+  })
+}
