@@ -24,7 +24,7 @@
 - A later row that leaves out the house number, the town or the postcode doesn't erase it.
 - Prices are all in one currency, and may have $, £ or €, commas between thousands and two decimal places. `350.000` is refused as ambiguous. An area with no unit is in square meters, and `studio` is 0 bedrooms.
 - A quoted cell may have several lines, but a line with a row's cells and date is always a row. The row whose quote it interrupts is skipped.
-- A last line with no line ending is believed once the file has been still for a second, or at the start.
+- A last line with no line ending is believed once the file has been still for a second, or at the start. New rows before it don't wait for that.
 - If the listings or the choices can't be read at the start, the program exits with 1. If that happens later, it warns and keeps what it had.
 
 ### Repeats
