@@ -62,3 +62,7 @@ test "the surest repeat comes first" {
   ])
   expect found.map(link => (link.first, link.second)) == [(1, 3), (1, 2), (0, 2)]
 }
+
+test "760 and 800 square feet are within 5%" {
+  expect are_alike("12 Maple St,,760 sq ft", "12 Maple St,,800 sq ft")
+}
