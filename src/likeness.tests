@@ -66,3 +66,11 @@ test "the surest repeat comes first" {
 test "760 and 800 square feet are within 5%" {
   expect are_alike("12 Maple St,,760 sq ft", "12 Maple St,,800 sq ft")
 }
+
+test "areas are the same size up to exactly 5%, in either unit" {
+  (size, unit) = (each(20..1000), each("m2", "sq ft"))
+  for (hundredths, is_same) in [(95 * size, true), (95 * size - 1, false)] {
+    smaller = "{hundredths / 100}.{(hundredths % 100).zero_pad(2)}"
+    expect are_alike("12 Maple St,,{size} {unit}", "12 Maple St,,{smaller} {unit}") == is_same
+  }
+}
