@@ -6,7 +6,8 @@ import ./listings { Listing }
 // Two listings that look alike, by their positions.
 pub data Link { first: Size, second: Size }
 
-const area_tolerance = 0.05
+// It's 5%, with room for a float's rounding.
+const area_tolerance = 0.05 + 1e-12
 
 // From the most telling to the least.
 type Place = same_apartment | same_building | same_street
