@@ -13,6 +13,9 @@ const homes = 20_000
 // Every pair of these is a likely repeat, which is the most work that listings can make.
 const tower_listings = 1000
 
+// These share a street, but each has to be compared only with those in its own house.
+const avenue_homes = 150_000
+
 // Each home is listed, cut, taken up by a second agent and withdrawn by both, in 91 days.
 fn large_file() -> Text {
   var file = "date,agent,reference,status,price,address,area,description\n"
@@ -30,6 +33,15 @@ fn large_file() -> Text {
   }
 
   file
+}
+
+fn avenue_rows() -> Text {
+  var rows = ""
+  for at in 0..avenue_homes {
+    rows.add("2020-07-01,Eden,{at},,400000,{at / 10 + 1} Long Avenue #{at % 10 + 1},60,\n")
+  }
+
+  rows
 }
 
 // Plays the program's output on `screen`, which is a terminal emulator, until that shows `text`.
@@ -70,6 +82,10 @@ fn main() {
   wait_for(terminal, edit screen, "2020-06-01  Back, cut")
   terminal.add("\x1b[F\rs".bytes)
   wait_for(terminal, edit screen, "Separated Birch 19999 from Acme 19999")
+
+  io.append_lines("homes.csv", avenue_rows())
+  terminal.add("\x1b".bytes)
+  wait_for(terminal, edit screen, "Shortlist (170002)")
   terminal.add("q".bytes)
 
   // Read to the end, since it can't end while the terminal's buffer is full.
