@@ -74,3 +74,23 @@ test "areas are the same size up to exactly 5%, in either unit" {
     expect are_alike("12 Maple St,,{size} {unit}", "12 Maple St,,{smaller} {unit}") == is_same
   }
 }
+
+type Choice = Size where it < 3
+
+test "listings are linked as if every pair were compared" (picks: List<(Choice, Bool, Choice)>) {
+  var lines = List<Text>(), ranked = List<(Int, Size, Size)>()
+  for at, (house, is_on_elm, flat) in picks {
+    written = "{["", "1 ", "2 "][house]}{if is_on_elm { "Elm Rd" } else { "Oak Ln" }}"
+    lines.push("2026-01-01,Acme,{at},,100,{written},{["", "1", "2"][flat]},72,2,Sunny")
+  }
+
+  all = market_of(lines.map(line => line[..])).listings
+  for second, listing in all {
+    for first, earlier in all[..second] {
+      if earlier.address.street != listing.address.street { continue }
+      if doubt(earlier, listing, [0], [0]) is some(rank) { ranked.push((rank, second, first)) }
+    }
+  }
+
+  expect links(all) == ranked.sorted().map(((_, second, first)) => Link { first, second })
+}
