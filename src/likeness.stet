@@ -96,19 +96,38 @@ fn doubt(first: Listing, second: Listing, first_wording: [Int], second_wording: 
   1000 * Int(place) + 200 * Int(fit) + (100 - (shared else 0))
 }
 
+// The positions of one street's listings, in order.
+type Street {
+  all: List<Size> = [],
+  by_house: Map<Text, List<Size>> = Map(),
+  with_no_house: List<Size> = [],
+}
+
+// Adds a listing, and returns the earlier ones that may be in its house.
+fn Street.add(edit self, at: Size, house: Text?) -> List<Size> {
+  @all.push(at)
+  number = house else {
+    @with_no_house.push(at)
+    return copy @all[..@all.size - 1]
+  }
+
+  edit in_house = @by_house.get_or_insert(number, [])
+  neighbors = (in_house + @with_no_house).sorted()
+  in_house.push(at)
+  neighbors
+}
+
 // Returns the likely repeats, surest first.
 pub fn links(all: [Listing]) -> List<Link> {
-  var streets = Map<Text, List<Size>>(), word_numbers = Map<Text, Int>()
+  var streets = Map<Text, Street>(), word_numbers = Map<Text, Int>()
   var wordings = List<List<Int>>(), found = List<(Int, Link)>()
   for second, listing in all {
     wordings.push(wording_of(listing.description, edit word_numbers))
-    edit neighbors = streets.get_or_insert(listing.address.street, [])
-    for first in neighbors {
+    edit street = streets.get_or_insert(listing.address.street, Street {})
+    for first in street.add(second, listing.address.house) {
       rank = doubt(all[first], listing, wordings[first], wordings[second]) else continue
       found.push((rank, Link { first, second }))
     }
-
-    neighbors.push(second)
   }
 
   found.sort_by_int(ranked => ranked.0)
