@@ -327,7 +327,8 @@ fn take_apartment(edit line: List<Text>, known: Text?, is_house: fn(Size, Size) 
   (first, rest) = (after_marker(line, start), line[end..])
 
   // "Apt 4 - 1" goes on to the comma. A longer number there is a postcode.
-  if is_lone_number(rest) and rest[0].size <= 3 and not is_house(start, end) {
+  goes_on = is_lone_number(rest) and rest[0].size <= 3 and is_short_code(rest[0])
+  if goes_on and not is_house(start, end) {
     whole = tidy_number(line[first..])
     line.truncate(start)
     return whole
@@ -420,14 +421,14 @@ fn unmarked_apartment(after_street: [Text]) -> Text? {
   is_apartment = (is_single_letter(word) and not is_direction(word))
     or is_short_number(if word[0].is_letter() { word[1..] } else { word })
     or is_jointed_number(word)
-  if not is_apartment or starts_with_count(after_street) { return none }
+  if not is_apartment { return none }
   tidy_number(after_street[..number_end(after_street, 0, _ => false)])
 }
 
-// "2 bed flat" and "2 floor" are counts, but in "4, floor 2" the floor has its own number.
+// "2 bed flat" and "2 floor" are counts, but in "4 floor 2" the floor has its own number.
 fn starts_with_count(line: [Text]) -> Bool {
   [number, counted, ..] = line else return false
-  has_own_number = is_floor(counted) and (line.get(2) is some(next) and is_number(next))
+  has_own_number = is_floor(counted) and (line.get(2) is some(next) and is_code(next))
   number.to_float() is not none and is_counted(counted) and not has_own_number
 }
 
@@ -450,15 +451,17 @@ fn Address.read_street(edit self, lines: [List<Text>]) -> Text? {
     @house = tidy_number([after_slash else before_slash])
   }
 
-  var rest = line.split_off(street_end(line))
+  beside = line.split_off(street_end(line))
   @street = line.join(" ")
-  for later in lines[street_at + 1..] { rest.extend(later) }
-
-  if @house is none and (rest.first() is some(word) and is_short_number(word)) {
-    @house = tidy_number([rest.remove(0)])
+  var parts = ([beside] + lines[street_at + 1..]).filter(part => not part.is_empty())
+  if @house is none and (parts.first() is some(part) and is_short_number(part[0])) {
+    @house = tidy_number([parts[0].remove(0)])
+    parts.retain(left => not left.is_empty())
   }
 
+  rest = parts.join([])
   @town = rest.filter(word => is_direction(word) or (not is_code(word) and word != "floor"))
+  if parts.first() is some(next) and starts_with_count(next) { return none }
   unmarked_apartment(rest)
 }
 

@@ -453,3 +453,9 @@ test "each word marks a described number, whatever prose comes first" (door: Doo
     }
   }
 }
+
+test "a number isn't changed by a measure after it, or by what's after its comma" {
+  written =
+    each("Apt 4 2BR", "Apt 4 72m", "4, Miles Platting", "4, Level G", "4 Level G", "4, Beds")
+  expect tidy("{each("12 Maple St", "12 Maple St,", "Maple St 12,")} {written}").apartment == "4"
+}
