@@ -139,7 +139,7 @@ fn keep_apartment(earlier: Numbers, later: Numbers) -> Numbers {
     later.opening is not none and (later.opening == earlier.opening or earlier.is_in_column)
   if is_building_number {
     _ = keep_number("apartment", earlier.marked, later.marked)
-    if earlier.marked is none and later.marked is none {
+    if later.marked is none {
       _ = keep_number("apartment", earlier.after_street, later.after_street)
     }
   } else if later.after_street == earlier.after_street {

@@ -107,3 +107,12 @@ test "a postal district is no cover for moving to another flat" {
   expect after_rows("12 Maple St; 4; E14", ",5").skipped.size == 1
   expect after_rows("12 Maple St; B2", "Flat B3; 12 Maple St").skipped.size == 1
 }
+
+test "a bare number still can't change once the column has confirmed it" {
+  market = market_of([
+    "2026-01-01,Acme,A1,,300,2 Rose House; 12 Maple St; 4",
+    "2026-01-02,Acme,A1,,,,4",
+    "2026-01-03,Acme,A1,,280,2 Rose House; 12 Maple St; 5",
+  ])
+  expect market.skipped.map(row => row.line) == [4]
+}
