@@ -427,8 +427,10 @@ test "digits after a slash or a hyphen are the apartment's, unless the street fo
   }
 }
 
-test "a number with a slash stays whole before a comma or a building, or if the column says so" {
+test "a number with a slash stays whole if no street follows at once, or if the column says so" {
   expect tidy("Flat 1/2{each(",", " Rose House,")} Maple Street").apartment == "1-2"
+  expect tidy("Mill Close, Flat 1/2 London").apartment == "1-2"
+  expect tidy("Flat 1/2 Kastanienallee 12").apartment == "1-2"
   expect tidy("Flat 1/2 Maple Street", apartment: "1/2").apartment == "1-2"
 }
 
