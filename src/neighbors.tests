@@ -251,3 +251,9 @@ test "a described number isn't missed after Ste. or after a distance" {
   adverts = ["1", "2"].map(number => described("12 Maple Street", name.replace("*", number)))
   expect shown(adverts) == two_homes
 }
+
+test "a long house number doesn't cut an apartment's short" {
+  street = each("12345 Maple Place", "12-14 Mill Close")
+  expect shown_at("{street} Apt B 12 Riverton", "{street} Apt B 13 Riverton") == two_homes
+  expect shown_at("{street}, Apt B 12, Riverton", "{street} #B12, Riverton") == one_home
+}
