@@ -461,3 +461,21 @@ test "a number isn't changed by a measure after it, or by what's after its comma
     each("Apt 4 2BR", "Apt 4 72m", "4, Miles Platting", "4, Level G", "4 Level G", "4, Beds")
   expect tidy("{each("12 Maple St", "12 Maple St,", "Maple St 12,")} {written}").apartment == "4"
 }
+
+test "the house's number makes no difference to the apartment's" (door: Door, joint: Joint) {
+  others: [Str] = [
+    "Flat * Rose Court, 12 Maple Street",
+    "* Rose House, 12 Maple Street",
+    "*, 12 Maple Street",
+    "* Rose House 12 Maple Street",
+  ]
+  for house in ["7", "120B", "12-14", "12345"] {
+    for kind in ["Street", "Place"] {
+      for layout in marked_layouts + others {
+        written = layout.replace("12", house).replace("Street", kind)
+        found = tidy(written.replace("*", door.written(joint)))
+        expect found.house == house.lower_ascii() and found.apartment == door.tidied()
+      }
+    }
+  }
+}
