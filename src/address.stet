@@ -296,7 +296,7 @@ fn is_short_code(number: Str) -> Bool {
 
 // Whether some number is followed by a street's name, which ends with such a word.
 fn has_numbered_street(line: [Text], is_kind: fn(Str) -> Bool) -> Bool {
-  at = line.find_where(word => is_short_number(word)) else return false
+  at = line.find_where(is_number) else return false
   line.size > at + 2 and line[at + 2..].any(word => is_kind(short_form(word)))
 }
 
@@ -312,7 +312,7 @@ fn is_house_number(before: [Text], beside: [Text], after: [Text]) -> Bool {
     return not has_numbered_street(before, is_road_kind)
   }
 
-  not before.any(is_short_number) and not has_road(before)
+  not before.any(is_number) and not has_road(before)
 }
 
 // The first word doesn't count, since "St" there is a saint.

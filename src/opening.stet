@@ -58,7 +58,7 @@ fn opening_before(first: [Text], later: [List<Text>]) -> (Text, List<List<Text>>
 // Finds the house number in a line with no commas, such as "4 Rose House 12 Maple Street".
 fn inner_house_number(line: [Text]) -> Size? {
   kind_at = try line.find_last_where(is_street_word)
-  at = try line[..max(kind_at - 1, 0)].find_last_where(is_short_number)
+  at = try line[..max(kind_at - 1, 0)].find_last_where(is_number)
   before = try line.get(at - 1)
 
   // "123 8 Mile Road", "12 - 14 Maple Street" and "350 W 400 South Street" have no apartment.
