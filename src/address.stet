@@ -335,9 +335,9 @@ fn take_apartment(edit line: List<Text>, known: Text?, is_house: fn(Size, Size) 
   }
 
   // "Unit 4/12 Maple Street" ends at the slash.
-  is_before_street = rest.size >= 2 and rest[1..].any(is_street_word)
-  if is_before_street and number != known and line[end - 1].cut_last('/') is (unit, some(house)) {
-    if is_number(house) and is_house(start, end - 1) {
+  if number != known and line[end - 1].cut_last('/') is (unit, some(house)) {
+    is_before_street = rest.size >= 2 and rest[1..].any(is_street_word)
+    if is_before_street and is_number(house) and is_house(start, end - 1) {
       shorter = tidy_number(line[first..end - 1] + [Text(unit)])
       line[end - 1] = Text(house)
       line.remove_range(start, end - 1)
