@@ -113,6 +113,12 @@ fn save_request(edit app: App, path: Path) {
     app.board.choices.separations.has(separation) or app.notice?.is_failure == true
   }
 
+  // So is a dismissal.
+  claim if (old app).request?.change is some(:dismiss(dismissals)) {
+    app.notice?.is_failure == true
+      or every dismissal in dismissals { app.board.choices.dismissals.has(dismissal) }
+  }
+
   request = app.request.take() else return
   saved = store.save(path, request.change) catch e {
     app.notice = Notice { text: "Couldn't save your choices: {e.reason}", is_failure: true }

@@ -34,6 +34,9 @@ pub fn load(path: Path) -> Choices {
 pub fn save(path: Path, change: Change) -> Choices {
   claim if succeeds { io.update returned _ }
   claim if succeeds and change is :separate(separation) { result.separations.has(separation) }
+  claim if succeeds and change is :dismiss(dismissals) {
+    every dismissal in dismissals { result.dismissals.has(dismissal) }
+  }
 
   var latest = Choices {}
   io.update(path, wait: save_wait, saved => {
@@ -43,6 +46,17 @@ pub fn save(path: Path, change: Change) -> Choices {
     claim if succeeds and saved is some(contents) {
       every kept in Choices.from_json(contents).separations {
         change == :rejoin(kept) or latest.separations.has(kept)
+      }
+    }
+
+    // Nor does it lose a dismissal but one that's restored.
+    claim if succeeds and change is :dismiss(added) {
+      every made in added { latest.dismissals.has(made) }
+    }
+
+    claim if succeeds and saved is some(contents) {
+      every kept in Choices.from_json(contents).dismissals {
+        latest.dismissals.has(kept) or (change is :restore(ended) and ended.has(kept))
       }
     }
 
