@@ -1,9 +1,15 @@
 # Notes
 
 ## Open questions
-- **Does "Flat 4 is…" in a description outrank the 2 in `2 Rose House, 12 Maple Street`?** It's taken to, since the row then marks a number with Flat.
+- **Does "Flat 4 is…" in a description outrank the 2 in `2 Rose House, 12 Maple Street`?** It's taken to, since the row then marks a number with Flat. So a later description can also turn apartment 2 there into 4.
 - **Should `Penthouse 1` with `1` in the apartment column be accepted?** It's taken to give two numbers, PH1 and 1, so the row is skipped.
 - **May a later row correct a number that was only described?** It's taken that the column or the address may, but that another description may not: a row that turns "Flat 4 is…" into "Flat 5 is…" is skipped, unless the listing has a marked number.
+- **Should a later row that names another street or town be skipped?** It's taken for a correction, since that's how a misspelled street is mended. So a reference that goes from `12 Maple St, Ely` to `12 Oak Rd, Bath` keeps its history, and may show a false cut.
+- **Once a row is skipped for naming another home, whose are that reference's later rows?** One with only a price counts for the first home, and may show a false cut. Skipping those too would lose real changes after a typing slip.
+- **Should a dismissal stay with an apartment when a new listing regroups its home?** It stays with the listing whose price was turned down. If that has no number, and goes over from Flat 3 to a newly listed Flat 4, then Flat 3 comes back with no drop, and Flat 4 is hidden unseen. The alternative is to save the apartment's number with a dismissal.
+- **Should more ways of writing a number be recognized?** These aren't, so neighbors that use them may be joined: `Room 4`, `Maisonette 4`, `Block A`, a bare number after a building's name, a floor or the town, a bare `PH1` or `E` after the street, and "Flat 4 - sunny" or "Unit 4 features…" in a description. Each could also be something else.
+- **Should different full postcodes keep listings apart?** They don't, so `12 Maple St, N1 2AB` may be joined to `12 Maple St, M4 5CD`. If they did, a mistyped postcode would make a relisting look new.
+- **Should a placeholder count as a blank?** Only `-`, `N/A` and `None` in the apartment column do. `TBC` there is an apartment's name, `N/A` as an address is a street, and a withdrawal priced `0` or `POA` is skipped.
 
 ## Rules that must always hold
 1. Listings with different stated apartment numbers are never shown as one home, even through a third listing, wherever in the row each number is written.
