@@ -1,12 +1,14 @@
 // Helpers that tests share.
 import time
-import ./board { Board }
+import ./amounts { money_text }
+import ./board { Board, Shelf }
 import ./choices { Choices }
 import ./days { Day }
 import ./homes { Home }
 import ./listings { Market }
 import ./needs { Needs }
-import ./rows
+import ./rows { Sheet }
+import ./wording
 
 pub const header = "date,agent,reference,status,price,address,apartment,area,bedrooms,description"
 
@@ -33,4 +35,41 @@ pub fn homes_of(lines: [Str]) -> List<Home> { homes.of(market_of(lines).listings
 
 pub fn board_of(lines: [Str], wanted: Needs = Needs {}) -> Board {
   Board(Frozen.of(rows.read(file_of(lines))), wanted, Choices {}, today)
+}
+
+pub const sunny = "Sunny with oak floors and a balcony"
+
+// A whole row, for a listing such as A1. Its date is a day of December 2026, or else in full.
+pub fn row(
+  date: Str,
+  reference: Str,
+  price: Str,
+  address: Str = "",
+  apartment: Str = "",
+  status: Str = "",
+  area: Str = "72",
+  bedrooms: Str = "2",
+  description: Str = sunny,
+) -> Text {
+  whole_date = if date.size <= 2 { "2026-12-{date.pad_start(2, '0')}" } else { Text(date) }
+  details = if address.is_empty() { ",," } else { "{area},{bedrooms},{description}" }
+  "{whole_date},{reference[..1]},{reference},{status},{price},\"{address}\",{apartment},{details}"
+}
+
+pub fn sheet_of(whole_rows: [Text]) -> Sheet { rows.read("{header}\n{whole_rows.join("\n")}\n") }
+
+pub fn board_in_january(whole_rows: [Text], chosen: Choices = Choices {}) -> Board {
+  Board(Frozen.of(sheet_of(whole_rows)), Needs {}, chosen, day("2027-01-07"))
+}
+
+// What the screen says of each home on a shelf.
+pub fn lines_on(shown: Board, shelf: Shelf = :shortlist) -> List<Text> {
+  List.filled_by(shown.count(shelf), at => {
+    home = shown.home_at(shelf, at) else panic("it's counted")
+    news = wording.headline(home.events, home.events.size - 1).text
+    moved = wording.change(home.change_since_arrival())
+    price = "{money_text(home.price())} {moved}"
+    ads = home.listings.size.with_noun("ad", "ads")
+    "{home.title()}: {news}, {price.trim()}, {home.days_on_market} days, {ads}"
+  })
 }
