@@ -36,3 +36,30 @@ test "a street's name may gain or lose words at its end" {
   later = row("2", "A1", "", each("12 Maple Grove Ely", "12 Maple, Ely"))
   expect skipped([row("1", "A1", "300000", "12 Maple Grove, Ely"), later]) == []
 }
+
+// Each has the streets that it could be in.
+table Spelling | address: Str          | streets: [Str] {
+  street       | "12 Maple St, Ely"    | ["Maple St"]
+  in_full      | "Maple Street, Bath"  | ["Maple St"]
+  road         | "12 Maple Rd, Ely"    | ["Maple Rd"]
+  grove        | "12 Maple Grove, Ely" | ["Maple Grove"]
+  no_comma     | "12 Maple Grove Ely"  | ["Maple Grove"]
+  shortened    | "12 Maple, Ely"       | ["Maple St", "Maple Rd", "Maple Grove"]
+  longer_word  | "12 Mapleton, Ely"    | ["Mapleton"]
+  oak          | "12 Oak Rd, Ely"      | ["Oak Rd"]
+  old_oak      | "12 Old Oak Rd, Ely"  | ["Old Oak Rd"]
+  postcode     | "12, N1 2AB"          | []
+  mistyped     | "12, N7 2AD"          | []
+}
+
+test "a listing takes just the rows that can all be in one street" (spellings: List<Spelling>) {
+  var rows = List<Text>(), refused = List<Int>(), possible = List<Str>()
+  for at, spelling in spellings {
+    rows.push(row("1", "A1", "{at + 1}", spelling.address))
+    if spelling.streets.is_empty() { continue }
+    left = spelling.streets.filter(street => possible.is_empty() or possible.has(street))
+    if left.is_empty() { refused.push(at + 2) } else { possible = left }
+  }
+
+  expect lines_skipped(rows) == refused
+}
