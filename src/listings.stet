@@ -23,6 +23,8 @@ pub type Listing {
   // Its earlier spellings in this town, which may have a district or a postcode that it now lacks.
   earlier_addresses: List<Text> = [],
   pub readonly address: Address = Address { street: "" },
+  // The most that its rows have said of the street's name.
+  fullest_street: Text = "",
   pub readonly area: Area? = none,
   pub readonly bedrooms: Size? = none,
   pub readonly description: Text = "",
@@ -133,6 +135,18 @@ fn keep_number(kind: Str, earlier: Text?, later: Text?) -> Text? {
   later else earlier
 }
 
+// Words that a row leaves out are kept, or "Maple St" could become "Maple Rd" by way of "Maple".
+fn keep_street(earlier: Str, later: Address) -> Text {
+  name = later.street_name()
+  if address.goes_on_from(name, earlier) { return name }
+  if not address.goes_on_from(earlier, name) {
+    fail Unusable { reason: "this reference is for street {earlier}, and not {name}" }
+  }
+
+  // "Maple Grove, Ely" shows that "Maple Grove Ely" ended with its town.
+  if address.goes_on_from("{name} {later.town.join(" ")}", earlier) { name } else { earlier }
+}
+
 fn keep_apartment(earlier: Numbers, later: Numbers) -> Numbers {
   // A row may repeat the building's number and add the flat's, or leave that to an earlier column.
   is_building_number =
@@ -184,6 +198,7 @@ fn Listing.update_address(edit self, row: Row, described: Text?) {
   }
 
   if tidied.street.is_empty() { fail Unusable { reason: "a listing needs a street address" } }
+  fullest_street = keep_street(@fullest_street, tidied)
   numbers = keep_apartment(@numbers, Numbers { ..stated, described })
   house = keep_number("house number", @address.house, tidied.house)
   is_shortened = tidied.town.all(word => @address.town.has(word))
@@ -195,6 +210,7 @@ fn Listing.update_address(edit self, row: Row, described: Text?) {
   }
 
   @address = Address { ..tidied, house, town, apartment: numbers.surest() }
+  @fullest_street = fullest_street
   @numbers = numbers
   @written_address = written
 }

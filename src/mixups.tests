@@ -37,6 +37,11 @@ test "a street's name may gain or lose words at its end" {
   expect skipped([row("1", "A1", "300000", "12 Maple Grove, Ely"), later]) == []
 }
 
+test "a town that was taken for the end of a street's name can still be corrected" {
+  addresses = ["12 Maple Grove Ely", "12 Maple Grove, Ely", "12 Maple Grove Cambridge"]
+  expect skipped(addresses.map(address => row("1", "A1", "300000", address))) == []
+}
+
 // Each has the streets that it could be in.
 table Spelling | address: Str          | streets: [Str] {
   street       | "12 Maple St, Ely"    | ["Maple St"]

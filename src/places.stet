@@ -1,5 +1,15 @@
-// Compares the names of towns and other places.
+// Compares the names of streets, towns and other places.
 part of address
+
+// It's empty if the address has only a postcode in the street's place.
+pub fn Address.street_name(self) -> Str {
+  if is_postcode(@street) { "" } else { @street }
+}
+
+// Whether a tidied name is `start`, or only has more words after it.
+pub fn goes_on_from(name: Str, start: Str) -> Bool {
+  start.is_empty() or (name.strip_prefix(start) is some(rest) and rest.get(0) is none | some(' '))
+}
 
 // Many towns' names start with these, so it takes the next word too to tell one.
 fn is_town_prefix(word: Str) -> Bool {
