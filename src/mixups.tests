@@ -68,3 +68,33 @@ test "a listing takes just the rows that can all be in one street" (spellings: L
 
   expect lines_skipped(rows) == refused
 }
+
+const flat_4 = "Flat 4, 12 Maple St, Ely"
+const flat_5 = "Flat 5, 12 Maple St, Ely"
+
+fn reused_for_flat_5() -> List<Text> {
+  [row("1", "A1", "300000", flat_4), row("10", "A1", "250000", flat_5), row("20", "A1", "240000")]
+}
+
+test "a skipped home's price doesn't go to the first one" {
+  rows = reused_for_flat_5()
+  expect shown(rows) == ["{flat_4}: Arrived, 300,000, 37 days, 1 ad"]
+  expect skipped(rows) == [
+    Skipped { line: 3, reason: "this reference is for apartment 4, and not 5" },
+    Skipped { line: 4, reason: "it has no address, and line 3 names another home" },
+  ]
+}
+
+test "prices count again once a row's address is accepted" {
+  rows =
+    reused_for_flat_5() + [row("28", "A1", "290000", flat_4), row("2027-01-02", "A1", "285000")]
+  expect shown(rows) == ["{flat_4}: Price cut, 285,000 -15,000, 37 days, 1 ad"]
+  expect lines_skipped(rows) == [3, 4]
+}
+
+test "a withdrawal with no address counts, and later prices still don't" {
+  rows =
+    reused_for_flat_5() + [row("28", "A1", "", status: "sold"), row("2027-01-02", "A1", "230000")]
+  expect shown(rows) == ["{flat_4}: Withdrawn, 300,000, 27 days, 1 ad"]
+  expect lines_skipped(rows) == [3, 4, 6]
+}
