@@ -1,4 +1,5 @@
 // From the file's rows to the shortlist, where one home's facts could end up on another.
+import ./amounts { money_text }
 import ./rows { Skipped }
 import ./samples { board_in_january, lines_on, row }
 
@@ -97,4 +98,81 @@ test "a withdrawal with no address counts, and later prices still don't" {
     reused_for_flat_5() + [row("28", "A1", "", status: "sold"), row("2027-01-02", "A1", "230000")]
   expect shown(rows) == ["{flat_4}: Withdrawn, 300,000, 27 days, 1 ad"]
   expect lines_skipped(rows) == [3, 4, 6]
+}
+
+// What a row under Flat 4's reference says. A * is its own price, which no other row has.
+table Entry    | cells: Str                      | names: Named {
+  own          | ",*,Flat 4; 12 Maple St,,,,"    | :flat_4
+  own_sold     | "sold,,Flat 4; 12 Maple St,,,," | :flat_4
+  price        | ",*,,,,,"                       | :nothing
+  relisted     | "listed,,,,,,"                  | :nothing
+  own_column   | ",*,,4,,,"                      | :nothing
+  sold         | "sold,,,,,,"                    | :nothing
+  bad_price    | ",POA,,,,,"                     | :unusable
+  own_bad_area | ",*,Flat 4; 12 Maple St,,big,," | :unusable
+  own_flat     | ",*,Flat 4,,,,"                 | :unusable
+  street       | ",*,Flat 4; 12 Oak Rd,,,,"      | :another
+  house        | ",*,Flat 4; 14 Maple St,,,,"    | :another
+  flat         | ",*,Flat 5; 12 Maple St,,,,"    | :another
+  flat_sold    | "sold,,Flat 5; 12 Maple St,,,," | :another
+  flat_alone   | ",*,Flat 5,,,,"                 | :another
+  stale_column | ",*,Flat 5; 12 Maple St,4,,,"   | :another
+  no_price     | ",POA,Flat 5; 12 Maple St,,,,"  | :another
+  bad_area     | ",*,12 Oak Rd,,big,,"           | :another
+}
+
+type Named = flat_4 | nothing | unusable | another
+type Date = Int where 2 <= it <= 5
+
+test "a price counts just when its reference last named this home" (entries: List<(Date, Entry)>) {
+  var rows: List<Text> = [row("1", "A1", "1", flat_4), row("1", "B1", "1", "3 Elm Rd")]
+  var dated = List<(Int, Int, Entry)>()
+  for (date, entry) in entries {
+    line = rows.size + 2
+    rows.push("2026-12-0{date},A,A1,{entry.cells.replace("*", "{line}")}")
+    rows.push(row("{date}", "B1", "{line}"))
+    dated.push((date, line, entry))
+  }
+
+  market = board_in_january(rows).market
+  var reused_at: Int? = none, refused = List<Int>(), prices: List<Int> = [1]
+  for (_, line, entry) in dated.sorted_by(it => it.0) {
+    if entry.names is :another {
+      reused_at = line
+    } else if entry.names is :flat_4 {
+      reused_at = none
+    }
+
+    if entry.names is :another | :unusable {
+      refused.push(line)
+    } else if reused_at is some(cause) and entry != :sold {
+      refused.push(line)
+      expect market.skipped.any(it => it.line == line and it.reason.contains("line {cause} "))
+    } else if entry.cells.has('*') {
+      prices.push(line)
+    }
+  }
+
+  expect market.skipped.map(report => report.line) == refused.sorted()
+  expect Set.of(
+    market.listings[0].askings.filter_map(it => it.price.map(price => money_text(price)))
+  ) == Set.of(prices.map(price => price.with_commas()))
+}
+
+test "however a row names another home, the next price doesn't count" {
+  (first, second) = each(
+    ("Flat 4; 12 Maple St,,,,", ",5,,,"),
+    ("12 Maple St,4,,,", ",5,,,"),
+    ("12 Maple St,,,,Flat 4 is sunny", ",,,,Flat 5 is sunny"),
+    ("12 Maple St,,,,Flat 4 is sunny", ",,big,,Flat 5 is sunny"),
+    ("12 Maple St,,,,", "Flat 5; 12 Oak Rd,6,,,"),
+    ("12 Maple St,,,,", "Flat 5; 14 Maple St,6,,,"),
+  )
+  rows = ["2026-12-01,A,A1,,300,{first}", "2026-12-02,A,A1,,250,{second}", row("3", "A1", "240")]
+  expect lines_skipped(rows) == [3, 4]
+}
+
+test "two numbers don't name another home, if the listing had none" {
+  rows = [row("1", "A1", "300", maple), row("2", "A1", "250", flat_4, "5"), row("3", "A1", "240")]
+  expect lines_skipped(rows) == [3]
 }
