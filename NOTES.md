@@ -4,7 +4,6 @@
 - **Does "Flat 4 is…" in a description outrank the 2 in `2 Rose House, 12 Maple Street`?** It's taken to, since the row then marks a number with Flat. So a later description can also turn apartment 2 there into 4.
 - **Should `Penthouse 1` with `1` in the apartment column be accepted?** It's taken to give two numbers, PH1 and 1, so the row is skipped.
 - **May a later row correct a number that was only described?** It's taken that the column or the address may, but that another description may not: a row that turns "Flat 4 is…" into "Flat 5 is…" is skipped, unless the listing has a marked number.
-- **Once a row is skipped for naming another home, whose are that reference's later rows?** One with only a price counts for the first home, and may show a false cut. Skipping those too would lose real changes after a typing slip.
 - **Should a dismissal stay with an apartment when a new listing regroups its home?** It stays with the listing whose price was turned down. If that has no number, and goes over from Flat 3 to a newly listed Flat 4, then Flat 3 comes back with no drop, and Flat 4 is hidden unseen. The alternative is to save the apartment's number with a dismissal.
 - **Should more ways of writing a number be recognized?** These aren't, so neighbors that use them may be joined: `Room 4`, `Maisonette 4`, `Block A`, a bare number after a building's name, a floor or the town, a bare `PH1` or `E` after the street, and "Flat 4 - sunny" or "Unit 4 features…" in a description. Each could also be something else.
 - **Should different full postcodes keep listings apart?** They don't, so `12 Maple St, N1 2AB` may be joined to `12 Maple St, M4 5CD`. If they did, a mistyped postcode would make a relisting look new.
@@ -18,6 +17,7 @@
 5. A home that I dismissed stays away until its price drops, and then it comes back.
 6. No listing goes missing: each is in exactly one home, and I'm told of a row that can't be used.
 7. Adding a full postcode to an address never changes which apartment it names.
+8. A price given for one home never shows as a cut in another.
 
 ## Other rules
 ### Rows
@@ -26,6 +26,8 @@
 - A status is `listed` or `active`, or else `withdrawn`, `sold`, `let` or `rented`, which all withdraw just that agent's listing. The price in a withdrawal is ignored, if it can be read. A row with a blank status relists a withdrawn listing only if it gives a price.
 - Agents, references and column names ignore case. `ref`, `id`, `apt`, `unit`, `flat` and `beds` are accepted as column names, and unknown columns are ignored. Semicolons or tabs may separate the cells.
 - A row is skipped if any of its cells can't be read, or if it gives a listing another street, house number or apartment than it had. Another home needs another reference. A row may add a marked number to an address that opens with another, or any number to one that keeps its bare `E14`, and may leave it out again.
+- Once a skipped row has named another street, house or apartment, that reference's later rows with no address are skipped, and their reason gives the latest such line. That lasts until one of its rows with an address is accepted. A withdrawal with no address still counts, and doesn't end it.
+- A row names another home even if its status, price, area or bedrooms can't be read, or if it gives two apartment numbers to a listing that has one. It doesn't if its date, agent or reference can't be read, or it has the wrong number of cells.
 - It's the same street if its tidied name only gains or loses words at the end. Lost words are remembered, so `Maple St` can't become `Maple Rd` by way of `Maple`.
 - A row that changes only the town or the postcode is a correction. But in `Flat 4, N1 2AB` the postcode stands for the house, so it can't change.
 - A later row that leaves out the house number, the town or the postcode doesn't erase it.

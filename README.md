@@ -36,7 +36,7 @@ Add a row whenever an agent lists a home, changes its price or withdraws it, and
 
 The columns `date`, `agent`, `reference`, `price` and `address` are required, in any order. An agent and a reference name one listing. Its first row needs a price and an address, and after that a blank cell means no change. An area is in `m2` or `sq ft`.
 
-A later row may correct a listing's town or postcode, but one that names another street, house or apartment is skipped. **To mend a misspelled street, edit its row.**
+A later row may correct a listing's town or postcode, but one that names another street, house or apartment is skipped. So are that reference's later rows with no address, apart from withdrawals, until a row gives the listing's own address again. **To mend a misspelled street, edit its row.**
 
 ## Apartment numbers
 A number counts whole, with its points, hyphens and letters: `4B`, `2.01`, `B 12`, `PH-1`. These ways of writing one are recognized. **For any other, the `apartment` column is the sure way.**

@@ -4,7 +4,7 @@ import time
 import unicode
 import ./address { Address }
 import ./amounts { Area, Price }
-import ./apartment { Numbers }
+import ./apartment { Numbers, both_stated_and_differ }
 import ./days { Day, Span }
 import ./rows { Row, Sheet, Skipped }
 
@@ -43,7 +43,7 @@ pub type Listing {
 
 pub data Market { listings: List<Listing> = [], skipped: List<Skipped> = [] }
 
-data Unusable { reason: Text }
+data Unusable { reason: Text, names_another_home: Bool = false }
 
 // The price that's asked at the end of a day. It's none if the listing isn't running then.
 pub spec fn asked_on(askings: [Asking], day: Int) -> Price? {
@@ -126,10 +126,17 @@ pub fn Listing.spans(self, today: Day) -> List<Span> {
   found
 }
 
+fn another_home(kind: Str, ours: Str, theirs: Str) -> Unusable {
+  Unusable {
+    reason: "this reference is for {kind} {ours}, and not {theirs}",
+    names_another_home: true,
+  }
+}
+
 // A row with another number is about another home, and mustn't inherit this one's history.
 fn keep_number(kind: Str, earlier: Text?, later: Text?) -> Text? {
   if earlier is some(before) and later is some(now) and before != now {
-    fail Unusable { reason: "this reference is for {kind} {before}, and not {now}" }
+    fail another_home(kind, before, now)
   }
 
   later else earlier
@@ -139,9 +146,7 @@ fn keep_number(kind: Str, earlier: Text?, later: Text?) -> Text? {
 fn keep_street(earlier: Str, later: Address) -> Text {
   name = later.street_name()
   if address.goes_on_from(name, earlier) { return name }
-  if not address.goes_on_from(earlier, name) {
-    fail Unusable { reason: "this reference is for street {earlier}, and not {name}" }
-  }
+  if not address.goes_on_from(earlier, name) { fail another_home("street", earlier, name) }
 
   // "Maple Grove, Ely" shows that "Maple Grove Ely" ended with its town.
   if address.goes_on_from("{name} {later.town.join(" ")}", earlier) { name } else { earlier }
@@ -181,8 +186,19 @@ fn keep_apartment(earlier: Numbers, later: Numbers) -> Numbers {
   }
 }
 
+fn Listing.is_in_another_house(self, written: Str) -> Bool {
+  tidied = address.tidy(written) catch _ { return false }
+  _ = keep_street(@fullest_street, tidied) catch _ { return true }
+  both_stated_and_differ(@address.house, tidied.house)
+}
+
 // Changes nothing if it fails.
-fn Listing.update_address(edit self, row: Row, described: Text?) {
+fn Listing.update_address(edit self, row: Row) {
+  var described = copy @numbers.described
+  if not row.description.is_empty() and row.description != @description {
+    described = address.apartment_described(row.description) else described
+  }
+
   written = if row.address.is_empty() { @written_address } else { row.address }
   if written == @written_address and row.apartment.is_empty() and not written.is_empty() {
     if described != @numbers.described {
@@ -194,13 +210,17 @@ fn Listing.update_address(edit self, row: Row, described: Text?) {
   }
 
   (tidied, stated) = address.read(written, row.apartment) catch two {
-    fail Unusable { reason: "it gives two apartment numbers, {two.first} and {two.second}" }
+    fail Unusable {
+      reason: "it gives two apartment numbers, {two.first} and {two.second}",
+      // They can't both be the listing's.
+      names_another_home: @address.apartment is not none or @is_in_another_house(written),
+    }
   }
 
-  if tidied.street.is_empty() { fail Unusable { reason: "a listing needs a street address" } }
   fullest_street = keep_street(@fullest_street, tidied)
   numbers = keep_apartment(@numbers, Numbers { ..stated, described })
   house = keep_number("house number", @address.house, tidied.house)
+  if tidied.street.is_empty() { fail Unusable { reason: "a listing needs a street address" } }
   is_shortened = tidied.town.all(word => @address.town.has(word))
   town = if is_shortened { @address.town } else { tidied.town }
   if not @address.may_share_town(tidied) {
@@ -274,23 +294,43 @@ fn Listing.update(edit self, row: Row) {
     some(row.price else @last_price() else fail Unusable { reason: "a listing needs a price" })
   }
 
-  is_redescribed = not row.description.is_empty() and row.description != @description
-  var described = copy @numbers.described
-  if is_redescribed {
-    described = address.apartment_described(row.description) else described
-  }
-
-  @update_address(row, described)
+  @update_address(row)
   if price != @current_price() { @askings.push(Asking { day: row.day, price }) }
   if row.area is not none { @area = row.area }
   if row.bedrooms is not none { @bedrooms = row.bedrooms }
-  if is_redescribed { @description = row.description }
+  if not row.description.is_empty() { @description = row.description }
 }
 
 fn id_of(row: Row) -> ListingId {
   ListingId {
     agent: unicode.words(unicode.lower(row.agent)).join(" "),
     reference: unicode.lower(row.reference),
+  }
+}
+
+// The references that have gone to another home, whose prices mustn't count for the first.
+type Reuses {
+  // For each, the line of the latest row that named the other home.
+  lines: Map<ListingId, Int> = Map(),
+  // The rows with an unreadable cell that are still to come, with the next one last.
+  unread: List<Row>,
+}
+
+fn Reuses.new(unread: [Row]) -> Reuses {
+  Reuses { unread: unread.sorted_by(row => row.day).reversed() }
+}
+
+// Notes the unread rows that come before this one. A home priced "POA" is still another home.
+fn Reuses.catch_up(edit self, known: Map<ListingId, Listing>, next: Row) {
+  while @unread.last() is some(row) and (row.day, row.line) < (next.day, next.line) {
+    if known.get(id_of(row)) is some(listing) {
+      var trial = copy listing
+      trial.update_address(row) catch unusable {
+        if unusable.names_another_home { @lines[listing.id] = row.line }
+      }
+    }
+
+    _ = @unread.pop()
   }
 }
 
@@ -339,7 +379,8 @@ spec fn is_known_until(known: Map<ListingId, Listing>, day: Int) -> Bool {
   every id, listing in known { listing.id == id and listing.has_no_date_after(day) }
 }
 
-fn add_row(edit known: Map<ListingId, Listing>, row: Row, today: Day) {
+// `reused_at` is the line that gave the row's reference to another home, if that still has it.
+fn add_row(edit known: Map<ListingId, Listing>, row: Row, reused_at: Int?, today: Day) {
   proved require is_known_until(known, min(row.day, today))
   claim is_known_until(known, min(row.day, today))
 
@@ -364,6 +405,10 @@ fn add_row(edit known: Map<ListingId, Listing>, row: Row, today: Day) {
 
   if row.day > today {
     fail Unusable { reason: "its date, {time.Date.from_day_number(row.day)}, hasn't come yet" }
+  }
+
+  if reused_at is some(line) and row.address.is_empty() and row.status != :withdrawn {
+    fail Unusable { reason: "it has no address, and line {line} names another home" }
   }
 
   id = id_of(row)
@@ -402,7 +447,7 @@ pub fn follow(sheet: Sheet, today: Day) -> Market {
 
   var order = List.filled_by(sheet.rows.size, at => Size(at)), skipped = copy sheet.skipped
   order.sort_by_int(at => sheet.rows[at].day)
-  var known = Map<ListingId, Listing>()
+  var known = Map<ListingId, Listing>(), reuses = Reuses(sheet.unread)
   for done, at in order {
     invariant is_known_until(known, today)
     invariant every later in order[done..] { is_known_until(known, sheet.rows[later].day) }
@@ -415,8 +460,16 @@ pub fn follow(sheet: Sheet, today: Day) -> Market {
     }
 
     row = sheet.rows[at]
-    add_row(edit known, row, today) catch unusable {
+    reuses.catch_up(known, row)
+    reused_at = if reuses.lines.is_empty() { none } else { reuses.lines.get(id_of(row)) }
+    add_row(edit known, row, reused_at, today) catch unusable {
+      if unusable.names_another_home { reuses.lines[id_of(row)] = row.line }
       skipped.push(Skipped { line: row.line, reason: unusable.reason })
+      continue
+    }
+
+    if reused_at is not none and not row.address.is_empty() {
+      _ = reuses.lines.swap_remove(id_of(row))
     }
   }
 

@@ -25,7 +25,12 @@ pub data Row {
 // A row that wasn't used, and why.
 pub data Skipped { line: Int, reason: Text }
 
-pub data Sheet { rows: List<Row> = [], skipped: List<Skipped> = [] }
+pub data Sheet {
+  rows: List<Row> = [],
+  skipped: List<Skipped> = [],
+  // The skipped rows that still say which listing and which home they're about.
+  unread: List<Row> = [],
+}
 
 // Without its header, none of the file can be read.
 pub data BadHeader { reason: Text }
@@ -95,7 +100,8 @@ fn read_bedrooms(text: Str) -> Size? {
   if text.lower_ascii() == "studio" { 0 } else { Size.of(try text.parse_digits(10)) }
 }
 
-fn Header.read_row(self, cells: [Text], line: Int) -> Row {
+// Reads the date and the cells that are plain text.
+fn Header.read_names(self, cells: [Text], line: Int) -> Row {
   if cells.size != @cell_count {
     fail BadRow { reason: "it has {cells.size.with_noun("cell", "cells")}, and not {@cell_count}" }
   }
@@ -103,23 +109,27 @@ fn Header.read_row(self, cells: [Text], line: Int) -> Row {
   written_date = @required_cell(cells, :date)
   date = time.Date.parse(written_date)
     else fail BadRow { reason: "\"{written_date}\" isn't a date such as 2026-12-31" }
-  status = parse_cell(@cell(cells, :status), "a status such as listed or withdrawn", text => {
-    status_named(text.lower_ascii())
-  })
-
   Row {
     line,
     day: date.day_number(),
     agent: @required_cell(cells, :agent),
     reference: @required_cell(cells, :reference),
-    status,
-    price: parse_cell(@cell(cells, :price), "a price", amounts.read_price),
     address: @cell(cells, :address),
     apartment: @cell(cells, :apartment),
-    area: parse_cell(@cell(cells, :area), "a floor area", amounts.read_area),
-    bedrooms: parse_cell(@cell(cells, :bedrooms), "a number of bedrooms", read_bedrooms),
     description: @cell(cells, :description),
   }
+}
+
+fn Header.read_row(self, cells: [Text], line: Int) -> Row {
+  var row = @read_names(cells, line)
+  row.status = parse_cell(@cell(cells, :status), "a status such as listed or withdrawn", text => {
+    status_named(text.lower_ascii())
+  })
+
+  row.price = parse_cell(@cell(cells, :price), "a price", amounts.read_price)
+  row.area = parse_cell(@cell(cells, :area), "a floor area", amounts.read_area)
+  row.bedrooms = parse_cell(@cell(cells, :bedrooms), "a number of bedrooms", read_bedrooms)
+  row
 }
 
 // Whether a line has a row's cells and date, so that it can't be more of an earlier row's text.
@@ -171,6 +181,7 @@ pub fn read(contents: [u8]) -> Sheet {
     } else if header is some(columns) {
       sheet.rows.push(columns.read_row(cells, line)) catch BadRow(bad) {
         sheet.skipped.push(Skipped { line, reason: bad.reason })
+        sheet.unread.push(columns.read_names(cells, line) catch _ { continue })
       }
     } else {
       header = Header.read(cells)
