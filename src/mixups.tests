@@ -176,3 +176,23 @@ test "two numbers don't name another home, if the listing had none" {
   rows = [row("1", "A1", "300", maple), row("2", "A1", "250", flat_4, "5"), row("3", "A1", "240")]
   expect lines_skipped(rows) == [3]
 }
+
+fn in_london(second_postcode: Str) -> List<Text> {
+  [
+    row("1", "A1", "300000", "12 High St, London N1 2AB"),
+    row("20", "B1", "280000", "12 High St, London {second_postcode}"),
+  ]
+}
+
+test "one address in two parts of a city is two homes, even through a third listing" {
+  rows = in_london("SE20 7HB")
+  south = "12 High St, London SE20 7HB: Arrived, 280,000, 18 days, 1 ad"
+  expect shown(rows) == [south, "12 High St, London N1 2AB: Arrived, 300,000, 37 days, 1 ad"]
+  expect shown(rows + [row("28", "C1", "300000", "12 High St, London")])
+    == [south, "12 High St, London N1 2AB: Arrived, 300,000, 37 days, 2 ads"]
+}
+
+test "the second half of a postcode parts nothing" {
+  expect shown(in_london("N1 2AD"))
+    == ["12 High St, London N1 2AB: Price cut, 280,000 -20,000, 37 days, 2 ads"]
+}
