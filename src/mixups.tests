@@ -196,3 +196,39 @@ test "the second half of a postcode parts nothing" {
   expect shown(in_london("N1 2AD"))
     == ["12 High St, London N1 2AB: Price cut, 280,000 -20,000, 37 days, 2 ads"]
 }
+
+table Postcode | text: Str        | first_half: Str? {
+  left_out     | ""               | none
+  partial      | "NW1"            | none
+  n1           | "N1 2AB"         | "N1"
+  n1_too       | ", n12ad"        | "N1"
+  n12          | "N122AB"         | "N12"
+  n1c          | "N1C-4AG"        | "N1C"
+  se20         | ", SE20 7HB, UK" | "SE20"
+}
+
+type Agent = a | b | c | d
+
+test "just the first halves of their latest postcodes part listings" (
+  entries: List<(Agent, Postcode)>,
+) {
+  var rows = List<Text>(), latest = Map<Text, Str>()
+  for (agent, postcode) in entries {
+    rows.push(row("1", agent.name, "300", "12 High St, London {postcode.text}"))
+    if postcode.first_half is some(half) { latest[agent.name] = half }
+  }
+
+  found = board_in_january(rows).homes.value
+  expect found.size == max(Set.of(latest.values()).size, min(rows.size, 1))
+  for home in found {
+    expect Set.of(home.listings.filter_map(listing => latest.get(listing.id.agent))).size <= 1
+  }
+}
+
+test "an apartment's number and what follows its comma aren't a postcode" {
+  rows = [
+    row("1", "A1", "300", "12 High St, Flat B2, 1st on the left"),
+    row("2", "B1", "300", "Flat B2, 12 High St, N1 2AB"),
+  ]
+  expect shown(rows).size == 1
+}
