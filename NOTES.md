@@ -6,7 +6,6 @@
 - **May a later row correct a number that was only described?** It's taken that the column or the address may, but that another description may not: a row that turns "Flat 4 is…" into "Flat 5 is…" is skipped, unless the listing has a marked number.
 - **Should a dismissal stay with an apartment when a new listing regroups its home?** It stays with the listing whose price was turned down. If that has no number, and goes over from Flat 3 to a newly listed Flat 4, then Flat 3 comes back with no drop, and Flat 4 is hidden unseen. The alternative is to save the apartment's number with a dismissal.
 - **Should more ways of writing a number be recognized?** These aren't, so neighbors that use them may be joined: `Room 4`, `Maisonette 4`, `Block A`, a bare number after a building's name, a floor or the town, a bare `PH1` or `E` after the street, and "Flat 4 - sunny" or "Unit 4 features…" in a description. Each could also be something else.
-- **Should different full postcodes keep listings apart?** They don't, so `12 Maple St, N1 2AB` may be joined to `12 Maple St, M4 5CD`. If they did, a mistyped postcode would make a relisting look new.
 - **Should a placeholder count as a blank?** Only `-`, `N/A` and `None` in the apartment column do. `TBC` there is an apartment's name, `N/A` as an address is a street, and a withdrawal priced `0` or `POA` is skipped.
 
 ## Rules that must always hold
@@ -18,6 +17,7 @@
 6. No listing goes missing: each is in exactly one home, and I'm told of a row that can't be used.
 7. Adding a full postcode to an address never changes which apartment it names.
 8. A price given for one home never shows as a cut in another.
+9. Listings whose full British postcodes differ in their first half are never joined, even through a third.
 
 ## Other rules
 ### Rows
@@ -44,6 +44,7 @@
 - A point between digits is part of a number, so 2.01, 2.1, 2-01 and 201 are four apartments. Beside a letter, a point, hyphen, space or leading zero makes no difference: G.01 is G1.
 - An address with a full British postcode and no street, such as `Flat 4, N1 2AB`, is compared only with others like it at that postcode.
 - Different house numbers or towns keep listings apart too, even through a third. A town is known by its first word, with any prefix such as San, New or North, so Palm Springs may be taken for Palm Beach, and York for New York.
+- A listing's latest full postcode is the one that counts, and only in its address. A difference in the second half alone parts nothing, and nor does a first half that stands alone, such as `NW1`.
 - Two listings are the same size if their areas are within 5% and their bedrooms don't differ. How much of their descriptions has to match:
 
   | They share | Same size | An area is missing | Another size |

@@ -17,6 +17,7 @@ pub data Address {
 pub data TwoApartments { first: Text, second: Text }
 
 const joints = ascii_set(".-")
+const separators = ascii_set(",;\n")
 
 // Words are shortened and not spelled out, since "St" may be a street or a saint.
 table short_form(word: Str) -> Str {
@@ -353,7 +354,7 @@ fn take_apartment(edit line: List<Text>, known: Text?, is_house: fn(Size, Size) 
 // `address`.
 fn lines_without_apartment(text: Str, edit address: Address) -> List<List<Text>> {
   var lines = List<List<Text>>()
-  parts = text.split_in(ascii_set(",;\n")).map(part => address_terms(part))
+  parts = text.split_in(separators).map(part => address_terms(part))
   whole = parts.join([])
   var part_end = 0
   for part in take parts {

@@ -30,11 +30,13 @@ pub type Board {
   claim every listing in @market.listings { homes.times_listed(@homes.value, listing.id) == 1 }
   claim are_shelved(@homes.value, @shelves.value, @needs, @choices)
 
-  // No home has two listings with different apartment numbers, or two that the user separated.
+  // No home has two listings with different apartment numbers or districts, or two that the user
+  // separated.
   claim every home in @homes.value {
     every one in home.listings {
       every other in home.listings {
         not grouping.apartments_differ(one, other)
+          and not grouping.districts_differ(one, other)
           and (one.id == other.id or not grouping.were_separated(one, other, @choices.separations))
       }
     }

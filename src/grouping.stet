@@ -49,13 +49,19 @@ pub spec fn apartments_differ(one: Listing, other: Listing) -> Bool {
     }
 }
 
+pub spec fn districts_differ(one: Listing, other: Listing) -> Bool {
+  differ(one.district, other.district)
+}
+
 pub spec fn were_separated(one: Listing, other: Listing, separations: [Separation]) -> Bool {
   separations.has(Separation { first: one.id, second: other.id })
     or separations.has(Separation { first: other.id, second: one.id })
 }
 
 spec fn may_share_home(one: Listing, other: Listing, separations: [Separation]) -> Bool {
-  not apartments_differ(one, other) and not were_separated(one, other, separations)
+  not apartments_differ(one, other)
+    and not districts_differ(one, other)
+    and not were_separated(one, other, separations)
 }
 
 pub spec fn is_one_home(all: [Listing], home: [Size], separations: [Separation]) -> Bool {
@@ -88,7 +94,7 @@ fn can_join(all: [Listing], ours: [Size], theirs: [Size], separations: [Separati
 // Returns the positions of each home's listings. Where two links can't both be followed, the
 // earlier one wins.
 pub fn gather(all: [Listing], links: [Link], separations: [Separation]) -> List<List<Size>> {
-  // No two listings of a home have different apartment numbers, or were separated by the user.
+  // No two listings of a home have different apartment numbers or districts, or were separated.
   claim every home in result { is_one_home(all, home, separations) }
 
   // Each listing is in exactly one home, and no home is empty.

@@ -113,6 +113,13 @@ pub fn of(all: [Listing], separations: [Separation], today: Day) -> List<Home> {
     }
   }
 
+  // Nor do two whose postcodes differ in their first half.
+  claim every home in result {
+    every one in home.listings {
+      every other in home.listings { not grouping.districts_differ(one, other) }
+    }
+  }
+
   // Nor do two that the user separated.
   claim every home in result {
     every one in home.listings {

@@ -37,6 +37,7 @@ const filler: Set<Text> = Set.of(
 pub fn contradict(first: Listing, second: Listing) -> Bool {
   both_stated_and_differ(first.address.apartment, second.address.apartment)
     or both_stated_and_differ(first.address.house, second.address.house)
+    or both_stated_and_differ(first.district, second.district)
     or not first.address.may_share_town(second.address)
     or first.numbers.disagree(second.numbers)
 }

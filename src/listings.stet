@@ -25,6 +25,8 @@ pub type Listing {
   pub readonly address: Address = Address { street: "" },
   // The most that its rows have said of the street's name.
   fullest_street: Text = "",
+  // The first half of its latest full postcode.
+  pub readonly district: Text? = none,
   pub readonly area: Area? = none,
   pub readonly bedrooms: Size? = none,
   pub readonly description: Text = "",
@@ -231,6 +233,7 @@ fn Listing.update_address(edit self, row: Row) {
 
   @address = Address { ..tidied, house, town, apartment: numbers.surest() }
   @fullest_street = fullest_street
+  @district = address.district_in(written) else @district
   @numbers = numbers
   @written_address = written
 }

@@ -67,6 +67,12 @@ fn postcode_in(text: Str) -> Text? {
   line[start..end].filter(piece => not is_joint(piece)).join("")
 }
 
+// The first half of an address's last full postcode. A postcode has no comma in it.
+pub fn district_in(text: Str) -> Text? {
+  postcode = try text.split_in(separators).filter_map(part => postcode_in(part)).pop()
+  postcode[..postcode.size - 3]
+}
+
 // Whether a joint is inside a number, as in "2.01" and "PH-1" but not "No.4" or "W.42nd".
 fn continues_number(earlier: [Text], joint: Str, next: Str) -> Bool {
   last = earlier[earlier.size - 1]
