@@ -4,7 +4,6 @@
 - **Does "Flat 4 is…" in a description outrank the 2 in `2 Rose House, 12 Maple Street`?** It's taken to, since the row then marks a number with Flat. So a later description can also turn apartment 2 there into 4.
 - **Should `Penthouse 1` with `1` in the apartment column be accepted?** It's taken to give two numbers, PH1 and 1, so the row is skipped.
 - **May a later row correct a number that was only described?** It's taken that the column or the address may, but that another description may not: a row that turns "Flat 4 is…" into "Flat 5 is…" is skipped, unless the listing has a marked number.
-- **Should a dismissal stay with an apartment when a new listing regroups its home?** It stays with the listing whose price was turned down. If that has no number, and goes over from Flat 3 to a newly listed Flat 4, then Flat 3 comes back with no drop, and Flat 4 is hidden unseen. The alternative is to save the apartment's number with a dismissal.
 - **Should more ways of writing a number be recognized?** These aren't, so neighbors that use them may be joined: `Room 4`, `Maisonette 4`, `Block A`, a bare number after a building's name, a floor or the town, a bare `PH1` or `E` after the street, and "Flat 4 - sunny" or "Unit 4 features…" in a description. Each could also be something else.
 - **Should a placeholder count as a blank?** Only `-`, `N/A` and `None` in the apartment column do. `TBC` there is an apartment's name, `N/A` as an address is a street, and a withdrawal priced `0` or `POA` is skipped.
 
@@ -13,7 +12,7 @@
 2. Two listings that I separated stay apart, whatever arrives later, and after a restart.
 3. A day on which several agents advertised a home counts once.
 4. A home is announced as new only once, and a price cut means that I can really have it for less.
-5. A home that I dismissed stays away until its price drops, and then it comes back.
+5. A home that I dismissed stays away until its price drops, and then it comes back. A dismissed apartment never hides its neighbor. Both hold after a restart.
 6. No listing goes missing: each is in exactly one home, and I'm told of a row that can't be used.
 7. Adding a full postcode to an address never changes which apartment it names.
 8. A price given for one home never shows as a cut in another.
@@ -66,6 +65,10 @@
 ### Choices
 - A drop is to below the price at which the home was dismissed. A rise that's then taken back isn't one, and nor is a drop that's taken back within its day.
 - A dismissal that a drop has ended stays ended, even if the price goes back up.
-- A dismissal belongs to the listing whose price was turned down. It doesn't follow a listing that's separated from that one.
+- If a home has an apartment number when it's dismissed, the dismissal stays with that apartment: with each home that has that number and one of the dismissed listings. It never hides another apartment or house number, or a home that had already been separated from it.
+- It follows a town or postcode that the apartment's own listings correct, unless some of them stay behind with its number. It doesn't follow a listing that goes over to another town's home.
+- If I separate its listings, it stays with the one whose price I turned down, but still never hides another number. Otherwise it hides that listing's unnumbered home only if no home is the apartment any more.
+- A drop is judged by the listings that the apartment has now. So one that proves to have been the neighbor's doesn't count. Nor does a lower price that was withdrawn before the dismissal, when the turned-down listing leaves.
+- A dismissal of a home with no number, or one that was saved without its number, belongs to the listing whose price was turned down. It doesn't follow a listing that's separated from that one.
 - A choice that can't be saved isn't made, and the screen says so. A damaged file of choices is never overwritten.
 - To take back a separation from an earlier run, delete it from the file of choices.

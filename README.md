@@ -60,7 +60,7 @@ These hold for every file, and after every new row, new day and choice. They don
 - **Nothing goes missing.** Each row that's read counts for its own listing, or else is reported and changes nothing. Each listing is in exactly one home, and each home is in exactly one of the three lists, once. Which rows are skipped, which spellings name one agent or reference, which listings are joined and whether a home meets your needs are only tested.
 - **Days.** A listing asks what its latest row with a status or a price says, from that row's date. A row with neither never relists it, withdraws it or changes its price. A home's days are exactly those before today at whose end at least one of its listings was running. Which earlier price a blank cell stands for is only tested.
 - **Histories.** For the end of every day, a home's history gives the lowest price that any of its agents asks, or shows it off the market if none does. It has one arrival, at its start. Each cut is to less than the price before, and to one that an agent asks. A home that comes and goes within a day is shown at a price that an agent withdrew it at. That this is the lowest of several is only tested.
-- **Dismissals.** Dismissing a home hides it. It stays hidden until one of its agents asks less at the end of that day or a later one, or it's off the market then at a lower last price. That dismissal then no longer hides it, even if the price rises again. A dismissal that's asked for is saved, unless the screen says that this failed, and a save loses none but one that's restored or undone. That `d` names the selected home is only tested.
+- **Dismissals.** Dismissing a home hides it, and saves its apartment number if it has one. Such a dismissal never hides a home with another number, and any other is for the home that has the listing whose price you turned down. The home that a dismissal is for stays hidden until one of its agents asks less at the end of that day or a later one, or it's off the market then at a lower last price (but not by an earlier withdrawal, if the turned-down listing has left it). That dismissal then no longer hides it, even if the price rises again. A dismissal that's asked for is saved, unless the screen says that this failed, and a save loses none but one that's restored or undone. That `d` names the selected home, and which home an apartment's dismissal stays with once rows or separations regroup its listings, are only tested.
 
 Reading and following the file, the command line and the screen are only tested.
 

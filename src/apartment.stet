@@ -1,6 +1,7 @@
 // The apartment numbers that a listing gives, by where they were written.
+import json { Json }
 
-pub data Numbers {
+pub data Numbers is Json {
   // In the column, or with a word such as "Flat" in the address. It settles the matter.
   marked: Text? = none,
   is_in_column: Bool = false,
@@ -18,6 +19,17 @@ pub fn Numbers.of_address(self) -> Text? {
 }
 
 pub fn Numbers.surest(self) -> Text? { @of_address() else @described }
+
+// A number that `later` leaves out is kept.
+pub fn Numbers.updated_by(self, later: Numbers) -> Numbers {
+  Numbers {
+    marked: later.marked else @marked,
+    is_in_column: later.is_in_column or @is_in_column,
+    opening: later.opening else @opening,
+    after_street: later.after_street else @after_street,
+    described: later.described else @described,
+  }
+}
 
 pub fn both_stated_and_differ<T: Equal>(first: T?, second: T?) -> Bool {
   first is not none and second is not none and first != second

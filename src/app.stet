@@ -64,10 +64,13 @@ pub fn App.change_board(edit self, change: fn(edit Board)) {
 pub fn App.toggle_dismissal(edit self) {
   home = @home_at(@selected) else return
   @request = if @tab is :dismissed {
-    Request { change: :restore(@board.choices.hiding(home)), notice: "Restored {home.title()}." }
+    Request {
+      change: :restore(@board.choices.hiding(home, @board.homes.value)),
+      notice: "Restored {home.title()}.",
+    }
   } else {
     Request {
-      change: :dismiss([Dismissal.of(home, @board.today)]),
+      change: :dismiss([Dismissal.of(home, @board.choices.separations, @board.today)]),
       notice: "Dismissed {home.title()} until it costs less than {money_text(home.price())}.",
     }
   }

@@ -42,24 +42,29 @@ pub type Board {
     }
   }
 
-spec fn belongs_on(shelf: Shelf, home: Home, wanted: Needs, chosen: Choices) -> Bool {
+spec fn belongs_on(shelf: Shelf, home: Home, all: [Home], wanted: Needs, chosen: Choices) -> Bool {
   match shelf {
-    :dismissed => chosen.hides(home)
-    :shortlist => not chosen.hides(home) and wanted.are_met_by(home)
-    :unsuitable => not chosen.hides(home) and not wanted.are_met_by(home)
+    :dismissed => chosen.hides(home, all)
+    :shortlist => not chosen.hides(home, all) and wanted.are_met_by(home)
+    :unsuitable => not chosen.hides(home, all) and not wanted.are_met_by(home)
   }
 }
 
 spec fn are_shelved(all: [Home], shelves: [List<Size>], wanted: Needs, chosen: Choices) -> Bool {
   shelves.size == Shelf.all.size and every shelf: Shelf {
     shelves[Int(shelf)].all(at => at < all.size) and every at, home in all {
-      shelves[Int(shelf)].count(held => held == at) == Int(belongs_on(shelf, home, wanted, chosen))
+      shelves[Int(shelf)].count(held => held == at)
+        == Int(belongs_on(shelf, home, all, wanted, chosen))
     }
   }
 }
 
-fn shelf_for(home: Home, wanted: Needs, chosen: Choices) -> Shelf {
-  if not chosen.hiding(home).is_empty() { return :dismissed }
+fn shelf_for(home: Home, all: [Home], wanted: Needs, chosen: Choices) -> Shelf {
+  claim every shelf: Shelf {
+    belongs_on(shelf, home, all, wanted, chosen) == (shelf == result)
+  }
+
+  if not chosen.hiding(home, all).is_empty() { return :dismissed }
   if wanted.are_met_by(home) { :shortlist } else { :unsuitable }
 }
 
@@ -67,7 +72,17 @@ fn shelve(all: [Home], wanted: Needs, chosen: Choices) -> Frozen<List<List<Size>
   claim are_shelved(all, result.value, wanted, chosen)
 
   var shelves = List.filled(Shelf.all.size, List<Size>())
-  for at, home in all { shelves[Int(shelf_for(home, wanted, chosen))].push(at) }
+  for done, home in all {
+    invariant every shelf: Shelf {
+      shelves[Int(shelf)].all(at => at < done) and every at in 0..all.size {
+        shelves[Int(shelf)].count(held => held == at)
+          == Int(at < done and belongs_on(shelf, all[at], all, wanted, chosen))
+      }
+    }
+
+    shelves[Int(shelf_for(home, all, wanted, chosen))].push(done)
+  }
+
   Frozen.of(shelves)
 }
 
@@ -113,7 +128,7 @@ pub fn Board.count(self, shelf: Shelf) -> Size { @shelves.value[Int(shelf)].size
 
 pub fn Board.home_at(self, shelf: Shelf, row: Size) -> read Home? {
   claim (result is not none) == (row < @count(shelf))
-  claim if result is some(home) { belongs_on(shelf, home, @needs, @choices) }
+  claim if result is some(home) { belongs_on(shelf, home, @homes.value, @needs, @choices) }
 
   @homes.value[try @shelves.value[Int(shelf)].get(row)]
 }
@@ -130,7 +145,7 @@ pub fn Board.home_with(self, id: ListingId) -> read Home? {
 // The screen reads a shelf a row at a time, and so comes to every home that belongs there.
 pub proof fn every_home_has_a_row(board: Board, shelf: Shelf, at: Size) {
   require at < board.homes.value.size
-  require belongs_on(shelf, board.homes.value[at], board.needs, board.choices)
+  require belongs_on(shelf, board.homes.value[at], board.homes.value, board.needs, board.choices)
   claim any row in 0..board.count(shelf) {
     board.home_at(shelf, row) is some(home) and identical(home, board.homes.value[at])
   }

@@ -35,7 +35,7 @@ test "choices move homes between shelves, and outlast a new file" {
   var board = board_of(lines, Needs { max_price: 350 })
   all = board.market.listings
   board.set_choices(Choices {
-    dismissals: [Dismissal.of(board.homes.value[0], today)],
+    dismissals: [Dismissal.of(board.homes.value[0], [], today)],
     separations: [Separation { first: all[0].id, second: all[1].id }],
   })
 

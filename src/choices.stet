@@ -4,13 +4,19 @@ import time
 import ./amounts { Price }
 import ./days { Day }
 import ./grouping { Separation }
-import ./history { Event }
+import ./history
 import ./homes { Home }
+import ./identity { Identity }
 import ./listings { ListingId, asked_on }
 
-// It names just the listing whose price was turned down. So it follows the home to later agents,
-// but doesn't follow a listing that's separated from it.
-pub data Dismissal { listing: ListingId, price: Price, date: time.Date }
+pub data Dismissal {
+  // The listing whose price was turned down.
+  listing: ListingId,
+  price: Price,
+  date: time.Date,
+  // What the dismissal stays with, if the home had a number. Otherwise it follows the listing.
+  apartment: Identity? = none,
+}
 
 pub data Choices { dismissals: List<Dismissal> = [], separations: List<Separation> = [] }
 
@@ -64,25 +70,43 @@ pub fn Choices.to_json(self) -> Text {
 
 pub fn Choices.from_json(saved: [u8]) -> Choices { json.decode_saved<Choices>(saved) }
 
-pub fn Dismissal.of(home: Home, today: Day) -> Dismissal {
-  // Dismissing a home always hides it, whatever it used to cost.
-  claim if home.events.all(event => event.day <= today) { result.hides(home) }
+pub fn Dismissal.of(home: Home, separations: [Separation], today: Day) -> Dismissal {
+  // Dismissing a home always hides it, whatever it used to cost and whatever other homes there are.
+  claim if home.events.all(event => event.day <= today) {
+    every all: List<Home> { result.hides(home, all, separations) }
+  }
+
+  // If it has an apartment number, that's saved.
+  claim every listing in home.listings {
+    listing.address.apartment is none
+      or result.apartment?.location.apartment == listing.address.apartment
+  }
+
   claim result.price == home.price() and result.date.day_number() == today
 
-  Dismissal { listing: home.lead().id, price: home.price(), date: time.Date.from_day_number(today) }
+  Dismissal {
+    listing: home.lead().id,
+    price: home.price(),
+    date: time.Date.from_day_number(today),
+    apartment: Identity.of(home, separations),
+  }
 }
 
 // A dismissal is over once the home has cost less than was turned down, even if the price then goes
 // back up.
-fn Dismissal.holds(self, events: [Event]) -> Bool {
-  // A home that costs less now is never hidden.
-  claim if events.last() is some(latest) and latest.price < @price { not result }
+fn Dismissal.holds(self, home: Home) -> Bool {
+  // A home that's on the market for less now is never hidden.
+  claim if home.events.last() is some(latest) and latest.price < @price {
+    not result or (latest.kind is :withdrawn and not home.has(@listing))
+  }
 
   // A home stays hidden just as long as it hasn't cost less at any time since.
-  claim result == not any at in 0..events.size { @is_undercut_at(events, at) }
+  claim result == not any at in 0..home.events.size { @is_undercut_at(home, at) }
 
+  (events, day) = (home.events[..], @date.day_number())
   for at, event in events {
-    was_over_by_then = events.get(at + 1) is some(next) and next.day <= @date.day_number()
+    was_over_by_then = (events.get(at + 1) is some(next) and next.day <= day)
+      or (event.kind is :withdrawn and event.day <= day and not home.has(@listing))
     if event.price < @price and not was_over_by_then { return false }
   }
 
@@ -96,54 +120,73 @@ spec fn Dismissal.is_undercut_on(self, home: Home, day: Int) -> Bool {
   }
 }
 
-// Whether this event has a lower price, and wasn't overtaken by the end of the dismissal's day.
-spec fn Dismissal.is_undercut_at(self, events: [Event], at: Int) -> Bool {
+// Whether this event has a lower price, and wasn't overtaken by the end of the dismissal's day. An
+// old withdrawal doesn't count if it only shows because the turned-down listing has left the home.
+spec fn Dismissal.is_undercut_at(self, home: Home, at: Int) -> Bool {
+  (events, day) = (home.events[..], @date.day_number())
   (0 <= at < events.size and events[at].price < @price)
-    and (at == events.size - 1 or events[at + 1].day > @date.day_number())
+    and (at == events.size - 1 or events[at + 1].day > day)
+    and (events[at].kind is not :withdrawn or events[at].day > day or home.has(@listing))
 }
 
 // A home that's off the market counts at the price that it left with.
 spec fn Dismissal.has_seen_a_drop(self, home: Home) -> Bool {
-  any day: Day { @is_undercut_on(home, day) } or any at, event in home.events {
-    event.kind is :withdrawn and @is_undercut_at(home.events, at)
-  }
+  any day: Day { @is_undercut_on(home, day) }
+    or any at, event in home.events { event.kind is :withdrawn and @is_undercut_at(home, at) }
 }
 
-fn Dismissal.hides(self, home: Home) -> Bool {
+// Whether this is the home that was dismissed. `all` are the homes that there are now.
+fn Dismissal.is_for(self, home: Home, all: [Home], separations: [Separation]) -> Bool {
+  claim if @apartment is none { result == home.listings.any(it => it.id == @listing) }
+
+  dismissed = @apartment else return home.has(@listing)
+  dismissed.fits(home, @listing, all, separations)
+}
+
+fn Dismissal.hides(self, home: Home, all: [Home], separations: [Separation]) -> Bool {
   // A drop by any of the home's agents ends it, even if the price goes back up. Nothing else does.
-  claim result == (home.listings.any(it => it.id == @listing) and not @has_seen_a_drop(home))
+  claim result == (@is_for(home, all, separations) and not @has_seen_a_drop(home))
 
   prove every at in 0..home.events.size {
-    if @is_undercut_at(home.events, at) { @has_seen_a_drop(home) }
+    if @is_undercut_at(home, at) { @has_seen_a_drop(home) }
   } by {
     each_lower_event_is_a_drop(self, home, at)
   }
 
-  home.has(@listing) and @holds(home.events)
+  @is_for(home, all, separations) and @holds(home)
 }
 
 proof fn each_lower_event_is_a_drop(dismissal: Dismissal, home: Home, at: Size) {
-  require dismissal.is_undercut_at(home.events, at)
+  require dismissal.is_undercut_at(home, at)
   claim dismissal.has_seen_a_drop(home)
 
   event = home.events[at]
   if event.kind is :withdrawn { return }
   if home.events.get(at + 1) is some(next) and next.day == event.day {
     // Only a home that comes and goes has two events on one day.
-    prove next.kind is :withdrawn and dismissal.is_undercut_at(home.events, at + 1)
+    prove next.kind is :withdrawn and dismissal.is_undercut_at(home, at + 1)
   } else {
     day = max(event.day, dismissal.date.day_number())
     prove history.shown_on(home.events, day) == event.price
   }
 }
 
-pub spec fn Choices.hides(self, home: Home) -> Bool {
-  any dismissal in @dismissals { dismissal.hides(home) }
+pub spec fn Choices.hides(self, home: Home, all: [Home]) -> Bool {
+  any dismissal in @dismissals { dismissal.hides(home, all, @separations) }
 }
 
 // Returns the dismissals that keep this home off the shortlist.
-pub fn Choices.hiding(self, home: Home) -> List<Dismissal> {
-  claim result.is_empty() == not @hides(home)
+pub fn Choices.hiding(self, home: Home, all: [Home]) -> List<Dismissal> {
+  claim result.is_empty() == not @hides(home, all)
 
-  @dismissals.filter(dismissal => dismissal.hides(home))
+  // A dismissed apartment never hides a neighbor with another number.
+  claim every dismissal in result {
+    if dismissal.apartment?.location.apartment is some(number) {
+      every listing in home.listings {
+        listing.address.apartment is none or listing.address.apartment == number
+      }
+    }
+  }
+
+  @dismissals.filter(dismissal => dismissal.hides(home, all, @separations))
 }

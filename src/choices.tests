@@ -4,9 +4,9 @@ const listed: [Str] = ["2026-01-01,Acme,A1,,250,12 Maple St,4", "2026-02-01,Acme
 
 // The home is dismissed on 1 March at 300, and then these rows arrive.
 fn is_hidden_after(later: [Str]) -> Bool {
-  choices = Choices { dismissals: [Dismissal.of(homes_of(listed)[0], day("2026-03-01"))] }
+  choices = Choices { dismissals: [Dismissal.of(homes_of(listed)[0], [], day("2026-03-01"))] }
   [home] = homes_of(listed + later) else panic("there should be one home")
-  not choices.hiding(home).is_empty()
+  not choices.hiding(home, [home]).is_empty()
 }
 
 test "a dismissed home stays hidden, though it was once cheaper" { expect is_hidden_after([]) }
@@ -46,9 +46,13 @@ test "it stays back if the price goes up again" {
 
 test "a listing that's separated from a dismissed home isn't hidden" {
   all = market_of(listed + ["2026-02-02,Birch,B1,,400,12 Maple St #4"]).listings
-  choices = Choices { dismissals: [Dismissal.of(homes.of(all, [], today)[0], today)] }
-  apart = homes.of(all, [Separation { first: all[0].id, second: all[1].id }], today)
-  expect apart.map(home => (home.lead().name, choices.hiding(home).size))
+  choices = Choices {
+    dismissals: [Dismissal.of(homes.of(all, [], today)[0], [], today)],
+    separations: [Separation { first: all[0].id, second: all[1].id }],
+  }
+
+  apart = homes.of(all, choices.separations, today)
+  expect apart.map(home => (home.lead().name, choices.hiding(home, apart).size))
     == [("Birch B1", 0), ("Acme A1", 1)]
 }
 
@@ -59,7 +63,7 @@ test "a change can be undone" {
     second: ListingId { agent: "b", reference: "1" },
   }
 
-  change = each(Change.dismiss([Dismissal.of(home, today)]), Change.separate(separation))
+  change = each(Change.dismiss([Dismissal.of(home, [], today)]), Change.separate(separation))
   var choices = Choices {}
   choices.apply(change)
   expect choices != Choices {} and change.inverse().inverse() == change
@@ -84,7 +88,7 @@ test "a dismissal ends for good once a day ends at a lower price" (
   for date in 1..=6 {
     if date == dismissed_on {
       home = homes_of(lines.map(line => line[..]))[0]
-      choices.apply(:dismiss([Dismissal.of(home, day("2026-03-0{date}"))]))
+      choices.apply(:dismiss([Dismissal.of(home, [], day("2026-03-0{date}"))]))
       turned_down = asked.values().min()
     }
 
@@ -95,6 +99,6 @@ test "a dismissal ends for good once a day ends at a lower price" (
 
     if turned_down is some(price) and asked.any((_, now) => now < price) { turned_down = none }
     [home] = homes_of(lines.map(line => line[..])) else panic("there should be one home")
-    expect choices.hiding(home).is_empty() == (turned_down is none)
+    expect choices.hiding(home, [home]).is_empty() == (turned_down is none)
   }
 }

@@ -1,5 +1,6 @@
 // A home, with all the listings that have advertised it and their one history.
 import ./amounts { Area, Money, Price }
+import ./apartment { both_stated_and_differ }
 import ./days { Day, Span }
 import ./grouping { Separation }
 import ./history { Event }
@@ -17,6 +18,16 @@ pub type Home {
   claim every day: Day {
     history.is_lowest_on(@listings, day, history.shown_on(@events, day))
   }
+
+  claim have_one_number(@listings)
+
+spec fn have_one_number(adverts: [Listing]) -> Bool {
+  every one in adverts {
+    every other in adverts {
+      not both_stated_and_differ(one.address.apartment, other.address.apartment)
+    }
+  }
+}
 
 spec fn is_on_market(adverts: [Listing], day: Int) -> Bool {
   any advert in adverts { asked_on(advert.askings, day) is not none }
@@ -48,6 +59,7 @@ fn count_days(adverts: [Listing], today: Day) -> Int {
 
 fn Home.new(take adverts: List<Listing>, today: Day) -> Home {
   proved require every advert in adverts { advert.has_no_date_after(today) }
+  proved require have_one_number(adverts)
   claim identical(result.listings, old adverts)
   claim result.days_on_market == market_days_before(result.listings, today)
 

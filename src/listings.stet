@@ -179,13 +179,7 @@ fn keep_apartment(earlier: Numbers, later: Numbers) -> Numbers {
     _ = keep_number("apartment", earlier.described, later.described)
   }
 
-  Numbers {
-    marked: later.marked else earlier.marked,
-    is_in_column: later.is_in_column or earlier.is_in_column,
-    opening: later.opening else earlier.opening,
-    after_street: later.after_street else earlier.after_street,
-    described: later.described else earlier.described,
-  }
+  earlier.updated_by(later)
 }
 
 fn Listing.is_in_another_house(self, written: Str) -> Bool {

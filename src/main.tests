@@ -382,3 +382,23 @@ test "a last row with no ending stays while an earlier one is edited" with scena
     expect consistently(3s, () => screen(process).contains("3 Elm Rd"))
   })
 }
+
+test "a dismissal stays with its apartment after a restart" with scenarios {
+  on_machine(() => {
+    lines: List<Str> = [
+      "2020-01-01,Acme,A1,,300,12 Maple St,3,72,2,Sunny with oak floors",
+      "2020-01-02,Birch,B1,,290,12 Maple St,,72,2,Sunny with oak floors and a balcony",
+    ]
+    write_file("homes.csv", file_of(lines))
+    before = watch()
+    press(before, "d", "Dismissed 12 Maple St #3 until it costs less than 290.")
+    neighbor = "2020-01-03,Cole,C1,,310,12 Maple St,4,72,2,Sunny with oak floors and a balcony"
+    write_file("homes.csv", file_of(lines + [neighbor]))
+    press(before, "", "Shortlist (1)")
+    scenarios.power_loss()
+    after = watch()
+    expect screen(after).contains("12 Maple St #4") and not screen(after).contains("#3")
+    press(after, "\t", "12 Maple St #3")
+    press(after, "d", "Shortlist (2)")
+  })
+}

@@ -33,11 +33,14 @@ fn has_name(other: [Text], town: [Text], at: Size) -> Bool {
 }
 
 // Agents give more or less of the town, as in "Camden, London" and "London NW1".
-pub fn Address.may_share_town(self, other: Address) -> Bool {
-  mine = @town.find_where(word => not is_town_prefix(word)) else return true
-  theirs = other.town.find_where(word => not is_town_prefix(word)) else return true
-  has_name(other.town, @town, mine) or has_name(@town, other.town, theirs)
+pub fn may_be_one_town(town: [Text], other: [Text]) -> Bool {
+  if town == other { return true }
+  mine = town.find_where(word => not is_town_prefix(word)) else return true
+  theirs = other.find_where(word => not is_town_prefix(word)) else return true
+  has_name(other, town, mine) or has_name(town, other, theirs)
 }
+
+pub fn Address.may_share_town(self, other: Address) -> Bool { may_be_one_town(@town, other.town) }
 
 // A full postcode is two words, even if it was written as one.
 fn place_words(text: Str) -> List<Text> {
