@@ -232,3 +232,23 @@ test "an apartment's number and what follows its comma aren't a postcode" {
   ]
   expect shown(rows).size == 1
 }
+
+test "a placeholder is no apartment, address or count of bedrooms" {
+  rows = [
+    row("1", "A1", "300000", maple, "TBC", bedrooms: "-"),
+    row("10", "A1", "290000", "n/a", "4"),
+  ]
+  expect skipped(rows) == []
+  expect shown(rows) == ["12 Maple St #4, Ely: Price cut, 290,000 -10,000, 37 days, 1 ad"]
+  expect skipped([row("1", "A1", "300000", "N/A")])
+    == [Skipped { line: 2, reason: "a listing needs a street address" }]
+}
+
+test "a sale counts whatever its price says, but a listing needs one that can be read" {
+  (first, price) = (row("1", "A1", "300000", maple), each("0", "POA"))
+  sold = [first, row("10", "A1", price, status: "sold")]
+  expect skipped(sold) == [] and shown(sold) == ["{maple}: Withdrawn, 300,000, 9 days, 1 ad"]
+  listed = [first, row("10", "A1", price, status: "listed")]
+  expect lines_skipped(listed) == [3]
+  expect shown(listed) == ["{maple}: Arrived, 300,000, 37 days, 1 ad"]
+}
