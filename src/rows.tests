@@ -105,3 +105,27 @@ test "a cell of several lines may come before the date" {
   sheet = read("address,date,agent,ref,price\n\"3 Elm Rd\nEly\",1970-01-01,Acme,A1,9\n")
   expect sheet.skipped == [] and sheet.rows.map(row => row.address) == ["3 Elm Rd\nEly"]
 }
+
+// A file of the good row, with these cells replaced.
+fn with_cells(changes: [(Column, Str)]) -> Sheet {
+  var cells = good_row.trim().split(',').list()
+  for (column, cell) in changes { cells[Int(column)] = cell }
+  read("{header}{cells.join(",")}\n")
+}
+
+test "a placeholder is a blank in just the columns that describe the home" {
+  (column, word) = (each(Column.all), each("-", "N/A", "None", "TBC", "TBA"))
+  cell = each(Text(word), word.lower_ascii(), " {word.upper_ascii()} ")
+  is_detail = column is :address | :apartment | :area | :bedrooms | :description
+  blank = with_cells([(column, "")])
+  expect (with_cells([(column, cell)]) == blank) == is_detail
+  expect with_cells([(column, "{cell} 4")]) != blank
+}
+
+test "no price keeps a withdrawal from counting" (price: Text) {
+  quoted = "\"{price.replace("\"", "\"\"").replace("\n", " ")}\""
+  for status in ["withdrawn", "Sold", "let", "rented"] {
+    sheet = with_cells([(:status, status), (:price, quoted)])
+    expect sheet.skipped == [] and sheet.rows.map(row => row.status) == [some(Status.withdrawn)]
+  }
+}
