@@ -5,7 +5,6 @@
 - **Should `Penthouse 1` with `1` in the apartment column be accepted?** It's taken to give two numbers, PH1 and 1, so the row is skipped.
 - **May a later row correct a number that was only described?** It's taken that the column or the address may, but that another description may not: a row that turns "Flat 4 is…" into "Flat 5 is…" is skipped, unless the listing has a marked number.
 - **Should more ways of writing a number be recognized?** These aren't, so neighbors that use them may be joined: `Room 4`, `Maisonette 4`, `Block A`, a bare number after a building's name, a floor or the town, a bare `PH1` or `E` after the street, and "Flat 4 - sunny" or "Unit 4 features…" in a description. Each could also be something else.
-- **Should a placeholder count as a blank?** Only `-`, `N/A` and `None` in the apartment column do. `TBC` there is an apartment's name, `N/A` as an address is a street, and a withdrawal priced `0` or `POA` is skipped.
 
 ## Rules that must always hold
 1. Listings with different stated apartment numbers are never shown as one home, even through a third listing, wherever in the row each number is written.
@@ -22,9 +21,9 @@
 ### Rows
 - The file is a log that only grows. A listing whose rows are deleted is forgotten, and isn't taken to be withdrawn.
 - Rows count in order of date, and in the file's order within a day. A row with a future date waits among the skipped rows until that day, by the local clock.
-- A status is `listed` or `active`, or else `withdrawn`, `sold`, `let` or `rented`, which all withdraw just that agent's listing. The price in a withdrawal is ignored, if it can be read. A row with a blank status relists a withdrawn listing only if it gives a price.
+- A status is `listed` or `active`, or else `withdrawn`, `sold`, `let` or `rented`, which all withdraw just that agent's listing. The price in a withdrawal is ignored, whatever it says. A row with a blank status relists a withdrawn listing only if it gives a price.
 - Agents, references and column names ignore case. `ref`, `id`, `apt`, `unit`, `flat` and `beds` are accepted as column names, and unknown columns are ignored. Semicolons or tabs may separate the cells.
-- A row is skipped if any of its cells can't be read, or if it gives a listing another street, house number or apartment than it had. Another home needs another reference. A row may add a marked number to an address that opens with another, or any number to one that keeps its bare `E14`, and may leave it out again.
+- A row is skipped if any cell but a withdrawal's price can't be read, or if it gives a listing another street, house number or apartment than it had. Another home needs another reference. A row may add a marked number to an address that opens with another, or any number to one that keeps its bare `E14`, and may leave it out again.
 - Once a skipped row has named another street, house or apartment, that reference's later rows with no address are skipped, and their reason gives the latest such line. That lasts until one of its rows with an address is accepted. A withdrawal with no address still counts, and doesn't end it.
 - A row names another home even if its status, price, area or bedrooms can't be read, or if it gives two apartment numbers to a listing that has one. It doesn't if its date, agent or reference can't be read, or it has the wrong number of cells.
 - It's the same street if its tidied name only gains or loses words at the end. Lost words are remembered, so `Maple St` can't become `Maple Rd` by way of `Maple`.

@@ -34,7 +34,7 @@ Add a row whenever an agent lists a home, changes its price or withdraws it, and
     2026-09-07,Acme,A-101,listed,339000,,,,,
     2026-10-05,Acme,A-101,withdrawn,,,,,,
 
-The columns `date`, `agent`, `reference`, `price` and `address` are required, in any order. An agent and a reference name one listing. Its first row needs a price and an address, and after that a blank cell means no change. An area is in `m2` or `sq ft`.
+The columns `date`, `agent`, `reference`, `price` and `address` are required, in any order. An agent and a reference name one listing. Its first row needs a price and an address, and after that a blank cell means no change. In the address, apartment, area, bedrooms and description, a whole cell of `-`, `N/A`, `None`, `TBC` or `TBA` is blank too, in capitals or not. An area is in `m2` or `sq ft`.
 
 A later row may correct a listing's town or postcode, but one that names another street, house or apartment is skipped. So are that reference's later rows with no address, apart from withdrawals, until a row gives the listing's own address again. **To mend a misspelled street, edit its row.**
 

@@ -78,6 +78,14 @@ fn Header.cell(self, cells: [Text], column: Column) -> Str {
   unicode.trim(cells[@positions.get(column) else return ""])
 }
 
+const placeholders = ["-", "n/a", "none", "tbc", "tba"]
+
+// A cell that describes the home, in which a placeholder is a blank.
+fn Header.detail(self, cells: [Text], column: Column) -> Str {
+  cell = @cell(cells, column)
+  if placeholders.any(word => cell.equals_no_case_ascii(word)) { "" } else { cell }
+}
+
 fn Header.required_cell(self, cells: [Text], column: Column) -> Str {
   cell = @cell(cells, column)
   if cell.is_empty() { fail BadRow { reason: "the {column.name} is blank" } }
@@ -114,9 +122,9 @@ fn Header.read_names(self, cells: [Text], line: Int) -> Row {
     day: date.day_number(),
     agent: @required_cell(cells, :agent),
     reference: @required_cell(cells, :reference),
-    address: @cell(cells, :address),
-    apartment: @cell(cells, :apartment),
-    description: @cell(cells, :description),
+    address: @detail(cells, :address),
+    apartment: @detail(cells, :apartment),
+    description: @detail(cells, :description),
   }
 }
 
@@ -126,9 +134,15 @@ fn Header.read_row(self, cells: [Text], line: Int) -> Row {
     status_named(text.lower_ascii())
   })
 
-  row.price = parse_cell(@cell(cells, :price), "a price", amounts.read_price)
-  row.area = parse_cell(@cell(cells, :area), "a floor area", amounts.read_area)
-  row.bedrooms = parse_cell(@cell(cells, :bedrooms), "a number of bedrooms", read_bedrooms)
+  price = @cell(cells, :price)
+  row.price = if row.status == :withdrawn {
+    amounts.read_price(price)
+  } else {
+    parse_cell(price, "a price", amounts.read_price)
+  }
+
+  row.area = parse_cell(@detail(cells, :area), "a floor area", amounts.read_area)
+  row.bedrooms = parse_cell(@detail(cells, :bedrooms), "a number of bedrooms", read_bedrooms)
   row
 }
 

@@ -207,13 +207,14 @@ test "a long description is wrapped on the home's page" {
 type Date = Int where 1 <= it <= 9
 type Agent = acme | birch | cole
 
-table Entry  | cells: Str {
-  priced     | ",300,12 Maple St,4"
-  cheaper    | ",280,12 Maple St,4"
-  unpriced   | "listed,,12 Maple St,4"
-  withdrawn  | "sold,,12 Maple St,4"
-  unreadable | "sold,POA,12 Maple St,4"
-  unusable   | "sold,,12 Maple St #5,4"
+table Entry   | cells: Str {
+  priced      | ",300,12 Maple St,4"
+  cheaper     | ",280,12 Maple St,4"
+  unpriced    | "listed,,12 Maple St,4"
+  withdrawn   | "sold,,12 Maple St,4"
+  undisclosed | "sold,POA,12 Maple St,4"
+  unreadable  | "sold,,12 Maple St,4,big"
+  unusable    | "sold,,12 Maple St #5,4"
 }
 
 test "the days that are shown are those on which any agent had the home" (
@@ -225,7 +226,7 @@ test "the days that are shown are those on which any agent had the home" (
     for (_, agent, entry) in entries.filter(row => row.0 == date) {
       match entry {
         :priced | :cheaper => is_running[agent] = true
-        :unpriced | :withdrawn => if is_running.has(agent) {
+        :unpriced | :withdrawn | :undisclosed => if is_running.has(agent) {
           is_running[agent] = entry == :unpriced
         }
         :unreadable | :unusable => {}
