@@ -252,3 +252,14 @@ test "a sale counts whatever its price says, but a listing needs one that can be
   expect lines_skipped(listed) == [3]
   expect shown(listed) == ["{maple}: Arrived, 300,000, 37 days, 1 ad"]
 }
+
+test "Penthouse 1 may have 1 in the column, but no other number" {
+  penthouse = "Penthouse 1, 12 Maple St, Ely"
+  relisted = row("20", "B1", "280000", "12 Maple St, Unit PH-1, Ely")
+  rows = [row("1", "A1", "300000", penthouse, "1"), relisted, row("21", "A1", "", apartment: "1")]
+  expect skipped(rows) == []
+  expect shown(rows).map(line => Text(line.cut(':').1 else ""))
+    == [" Price cut, 280,000 -20,000, 37 days, 2 ads"]
+  expect skipped([row("1", "A1", "300000", penthouse, "2"), relisted])
+    == [Skipped { line: 2, reason: "it gives two apartment numbers, 2 and ph1" }]
+}
