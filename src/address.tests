@@ -479,3 +479,23 @@ test "the house's number makes no difference to the apartment's" (door: Door, jo
     }
   }
 }
+
+test "the column may repeat the number after any word, but can't give another" (
+  door: Door,
+  joint: Joint,
+) {
+  (written, other) = (door.written(joint), Door { ..door, number: door.number % 99 + 1 })
+  for word in ["Flat", "Unit", "Studio", "Condo", "Penthouse", "PENTHOUSE"] {
+    for layout in marked_layouts {
+      address = layout.replace("Flat", word).replace("*", written)
+      expect tidy(address, apartment: door.written(:tight)) == tidy(address)
+      expect tidy(address, apartment: other.written(joint)) fails TwoApartments { .. }
+    }
+  }
+}
+
+test "the column's number is a penthouse's only after that word" {
+  expect tidy("Penthouse, 12 Maple St", apartment: "1") == on_maple("1")
+  expect tidy("Unit PH-1, 12 Maple St", apartment: "1") fails TwoApartments { .. }
+  expect tidy("Flat 1, 12 Maple St", apartment: "Penthouse 1") fails TwoApartments { .. }
+}
