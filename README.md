@@ -44,7 +44,7 @@ A number counts whole, with its points, hyphens and letters: `4B`, `2.01`, `B 12
 | Where | Examples |
 |-|-|
 | In the address, after Flat, Apartment, Apt, Appt, Unit, Suite, Ste, Studio, Condo or # | `Flat 2.01, 12 Maple Street`, `12 Maple Street, Apt B 12`. In `Flat B 12 Maple Street` and `Unit 4/12 Maple Street`, 12 is the house. `Apt 4 - 1` and `Unit Loft 2` have to end at a comma, or end the address |
-| In the address, after Penthouse | `Penthouse 1` is PH1, which isn't Flat 1 |
+| In the address, after Penthouse | `Penthouse 1` is PH1, which isn't Flat 1. The column may then say `1` or `PH1` |
 | Opening the address, alone or before a building's name, if a house number and street follow | `B4, 12 Maple Street`, `4 Rose House, 12 Maple Street`, `4/12 Maple Street`. A floor isn't one, and plain digits alone need their comma |
 | Straight after the street | `12 Maple Street, 4B` |
 | In a description, after Flat, Apartment, Apt, Unit, Suite or Ste | `Flat 2.01 is sunny`, `Welcome to Apt 4B!`. The number has to end its clause, or come before is, has, offers, at, in, on or with. One with no digits needs such a word |

@@ -466,9 +466,18 @@ fn Address.read_street(edit self, lines: [List<Text>]) -> Text? {
   unmarked_apartment(rest)
 }
 
+// Beside "Penthouse 1", a column's "1" is that same number, PH1.
+fn column_number(text: Str, cell: Str) -> Text? {
+  number = try apartment_number(cell)
+  if not text.lower_ascii().contains("penthouse") { return number }
+  var alone = Address { street: "" }
+  _ = lines_without_apartment(text, edit alone)
+  if alone.apartment == "ph{number}" { alone.apartment } else { number }
+}
+
 // `cell` is a number that was given apart from the address, and may be blank.
 pub fn read(text: Str, cell: Str) -> (Address, Numbers) {
-  in_column = apartment_number(cell)
+  in_column = column_number(text, cell)
   var address = Address { street: "", apartment: in_column }
   var lines = lines_without_apartment(text, edit address)
   opening = take_opening(edit lines)
