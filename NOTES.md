@@ -1,9 +1,7 @@
 # Notes
 
 ## Open questions
-- **Does "Flat 4 is…" in a description outrank the 2 in `2 Rose House, 12 Maple Street`?** It's taken to, since the row then marks a number with Flat. So a later description can also turn apartment 2 there into 4.
-- **May a later row correct a number that was only described?** It's taken that the column or the address may, but that another description may not: a row that turns "Flat 4 is…" into "Flat 5 is…" is skipped, unless the listing has a marked number.
-- **Should more ways of writing a number be recognized?** These aren't, so neighbors that use them may be joined: `Room 4`, `Maisonette 4`, `Block A`, a bare number after a building's name, a floor or the town, a bare `PH1` or `E` after the street, and "Flat 4 - sunny" or "Unit 4 features…" in a description. Each could also be something else.
+None.
 
 ## Rules that must always hold
 1. Listings with different stated apartment numbers are never shown as one home, even through a third listing, wherever in the row each number is written.
@@ -37,6 +35,7 @@
 - Addresses are compared without case, accents, punctuation outside a number, or the usual English abbreviations. A misspelled street is another street, and there's no key to join two listings by hand.
 - A number that's marked, in the column or by a word such as Flat in the address, settles the apartment. So does a lone `4` or `4B` before the house number and street, and a row that marks another beside that is skipped.
 - With no marked number, an opening one (`4 Rose House`, `B4`) comes first, then a bare one after the street, then a description's ("Flat 4B is sunny"). But a description's outranks an opening one, which may be the building's.
+- The column or the address may correct a described number, and another description may not, unless the listing has a marked number.
 - Two listings with no marked number stay apart if they differ in any one of those three places.
 - A point between digits is part of a number, so 2.01, 2.1, 2-01 and 201 are four apartments. Beside a letter, a point, hyphen, space or leading zero makes no difference: G.01 is G1.
 - An address with a full British postcode and no street, such as `Flat 4, N1 2AB`, is compared only with others like it at that postcode.
@@ -64,6 +63,7 @@
 - A drop is to below the price at which the home was dismissed. A rise that's then taken back isn't one, and nor is a drop that's taken back within its day.
 - A dismissal that a drop has ended stays ended, even if the price goes back up.
 - If a home has an apartment number when it's dismissed, the dismissal stays with that apartment: with each home that has that number and one of the dismissed listings. It never hides another apartment or house number, or a home that had already been separated from it.
+- So a home whose number is corrected comes back, even if that was only the `E14` of `12 Maple St, E14`.
 - It follows a town or postcode that the apartment's own listings correct, unless some of them stay behind with its number. It doesn't follow a listing that goes over to another town's home.
 - If I separate its listings, it stays with the one whose price I turned down, but still never hides another number. Otherwise it hides that listing's unnumbered home only if no home is the apartment any more.
 - A drop is judged by the listings that the apartment has now. So one that proves to have been the neighbor's doesn't count. Nor does a lower price that was withdrawn before the dismissal, when the turned-down listing leaves.

@@ -51,6 +51,8 @@ A number counts whole, with its points, hyphens and letters: `4B`, `2.01`, `B 12
 
 The column may have the same words as an address, or just the number. A full British postcode, such as `N1 2AB`, is never an apartment number or part of one. But a bare `E14` straight after the street is taken for one, unless the column or the address gives another.
 
+These are known to be missed, so neighbors that use them may be joined: `Room 4`, `Maisonette 4`, `Block A`, a bare `PH1` or `E` after the street, a bare number after a building's name, a floor or the town, and `Flat 4 - sunny` or `Unit 4 features…` in a description.
+
 ## What's proved
 These hold for every file, and after every new row, new day and choice. They don't rule out a crash, and they stop short of drawing the screen.
 
