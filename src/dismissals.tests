@@ -179,6 +179,24 @@ test "a home whose number is corrected is no longer the one that was dismissed" 
   expect hidden(rows + [row(today, "A1", "", apartment: "4")], dismiss(rows)) == []
 }
 
+test "it stays with the apartment's later listings when its first ones have all left" {
+  first: List<Text> = [row("1", "A1", "300000", maple, description: "Flat 3 is sunny")]
+  rows = first + [
+    row(today, "B1", "310000", flat_3),
+    row(today, "C1", "310000", "Flat 3, 14 Maple St, Ely"),
+    row(today, "D1", "310000", "Flat 3, 12 Oak Rd, Ely"),
+    row(today, "E1", "310000", "Flat 3, 12 Maple St, Bath"),
+  ]
+  expect hidden(rows, dismiss(first)) == ["A1 B1"]
+  expect hidden(rows + [row(today, "A1", "", apartment: "4")], dismiss(first)) == ["B1"]
+}
+
+test "but not with another home at its address, while it's still there" {
+  first: List<Text> = [row("1", "A1", "300000", flat_3)]
+  twin = row(today, "B1", "310000", flat_3, area: "95", description: "Garden level")
+  expect hidden(first + [twin], dismiss(first)) == ["A1"]
+}
+
 test "after a separation it stays with the price that was turned down, but hides no other number" {
   rows = with_unnumbered_lead()
   chosen = if each(true, false) {
