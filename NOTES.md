@@ -65,7 +65,8 @@ None.
 - If a home has an apartment number when it's dismissed, the dismissal stays with that apartment: with each home that has that number and one of the dismissed listings. It never hides another apartment or house number, or a home that had already been separated from it.
 - So a home whose number is corrected comes back, even if that was only the `E14` of `12 Maple St, E14`.
 - It follows a town or postcode that the apartment's own listings correct, unless some of them stay behind with its number. It doesn't follow a listing that goes over to another town's home.
-- If I separate its listings, it stays with the one whose price I turned down, but still never hides another number. Otherwise it hides that listing's unnumbered home only if no home is the apartment any more.
+- If I separate its listings, it stays with the one whose price I turned down, but still never hides another number.
+- If none of the dismissed listings is in a home with the number any more, it hides the turned-down listing's home if that has no number, or else whatever has that number at that address.
 - A drop is judged by the listings that the apartment has now. So one that proves to have been the neighbor's doesn't count. Nor does a lower price that was withdrawn before the dismissal, when the turned-down listing leaves.
 - A dismissal of a home with no number, or one that was saved without its number, belongs to the listing whose price was turned down. It doesn't follow a listing that's separated from that one.
 - A choice that can't be saved isn't made, and the screen says so. A damaged file of choices is never overwritten.

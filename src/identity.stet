@@ -6,11 +6,12 @@ import ./grouping { Separation }
 import ./homes { Home }
 import ./listings { Listing, ListingId }
 
-// All that some listings say of where their home is. They share a street.
+// All that some listings say of where their home is.
 pub data Location is Json {
   apartment: Text?,
   numbers: Numbers,
   house: Text?,
+  street: Text = "",
   town: List<Text>,
   district: Text?,
 }
@@ -24,7 +25,7 @@ pub data Identity is Json {
 }
 
 // How surely a home is the apartment, from the most to the least.
-type Match = in_place | corrected | unnumbered
+type Match = in_place | corrected | unnumbered | by_address
 
 fn Location.of(adverts: [Listing]) -> Location {
   claim every advert in adverts {
@@ -46,6 +47,7 @@ fn Location.of(adverts: [Listing]) -> Location {
     found.apartment = found.apartment else advert.address.apartment
     found.numbers = found.numbers.updated_by(advert.numbers)
     found.house = found.house else advert.address.house
+    found.street = advert.address.street
     found.district = found.district else advert.district
     if advert.address.town.size > found.town.size { found.town = advert.address.town }
   }
@@ -57,6 +59,10 @@ fn Location.has_other_number(self, other: Location) -> Bool {
   both_stated_and_differ(@apartment, other.apartment)
     or both_stated_and_differ(@house, other.house)
     or @numbers.disagree(other.numbers)
+}
+
+fn Location.has_house_of(self, listing: Listing) -> Bool {
+  @house is not none and listing.address.house == @house and listing.address.street == @street
 }
 
 fn Location.has_other_town(self, other: Location) -> Bool {
@@ -133,11 +139,13 @@ fn Identity.match_of(
     return if home.has(lead) and not @is_surely_not(home, separations) { :unnumbered } else { none }
   }
 
-  if not home.listings.any(listing => @listings.has(listing.id)) { return none }
+  has_own_listing = home.listings.any(listing => @listings.has(listing.id))
+  if not has_own_listing and not home.listings.any(it => @location.has_house_of(it)) { return none }
   if @is_surely_not(home, separations) or @was_split_off(home, lead, all, separations) {
     return none
   }
 
+  if not has_own_listing { return :by_address }
   if @location.has_other_town(Location.of(home.listings)) { :corrected } else { :in_place }
 }
 
@@ -158,9 +166,11 @@ pub fn Identity.fits(
     }
   }
 
-  // Nor one that has none of the listings that were dismissed.
+  // Nor one that has none of the listings that were dismissed, unless it's in the same house.
   claim if result {
-    home.has(lead) or any listing in home.listings { @listings.has(listing.id) }
+    home.has(lead) or any listing in home.listings {
+      @listings.has(listing.id) or @location.has_house_of(listing)
+    }
   }
 
   ours = @match_of(home, lead, all, separations) else return false
