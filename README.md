@@ -59,7 +59,7 @@ These hold for every file, and after every new row, new day and choice. They don
 - **Apartment numbers.** Two listings are never in one home, even through a third, if their marked numbers differ (those in the column, or after a word such as Flat in the address), or if both give numbers and have none in common. If neither has a marked number, that goes for each place where both give one: the address's opening, after the street, and the description. A later row never changes or erases a marked number, nor an opening or described one while there's no marked one. Finding the numbers in what an agent wrote, ranking the unmarked ones and leaving out postcodes are only tested.
 - **Postcodes.** Two listings are never in one home, even through a third, if their full British postcodes differ in the first half. Finding each listing's latest postcode, and that the second half parts nothing, are only tested.
 - **Separations.** Two listings that you separated are never in one home. A separation names the two that you chose, is confirmed only once it's saved, and is then in force. A save loses no separation but one that you undo, and what it writes reads back the same. The program starts with the choices that it read, and new rows and days leave them alone. The keys themselves, which choice `u` undoes, and that the disk keeps the file are only tested: on homes of up to five listings, with two copies at once, failing disks and power cuts.
-- **Nothing goes missing.** Each row that's read counts for its own listing, or else is reported and changes nothing. Each listing is in exactly one home, and each home is in exactly one of the three lists, once. Which rows are skipped, which spellings name one agent or reference, which listings are joined and whether a home meets your needs are only tested.
+- **Nothing goes missing.** Each row that's read counts for its own listing, or else is reported and changes no listing. Each listing is in exactly one home, and each home is in exactly one of the three lists, once. Which rows are skipped (so that one home's price never shows in another), which spellings name one agent or reference, which listings are joined and whether a home meets your needs are only tested.
 - **Days.** A listing asks what its latest row with a status or a price says, from that row's date. A row with neither never relists it, withdraws it or changes its price. A home's days are exactly those before today at whose end at least one of its listings was running. Which earlier price a blank cell stands for is only tested.
 - **Histories.** For the end of every day, a home's history gives the lowest price that any of its agents asks, or shows it off the market if none does. It has one arrival, at its start. Each cut is to less than the price before, and to one that an agent asks. A home that comes and goes within a day is shown at a price that an agent withdrew it at. That this is the lowest of several is only tested.
 - **Dismissals.** Dismissing a home hides it, and saves its apartment number if it has one. Such a dismissal never hides a home with another number, and any other is for the home that has the listing whose price you turned down. The home that a dismissal is for stays hidden until one of its agents asks less at the end of that day or a later one, or it's off the market then at a lower last price (but not by an earlier withdrawal, if the turned-down listing has left it). That dismissal then no longer hides it, even if the price rises again. A dismissal that's asked for is saved, unless the screen says that this failed, and a save loses none but one that's restored or undone. That `d` names the selected home, and which home an apartment's dismissal stays with once rows or separations regroup its listings, are only tested.
