@@ -1,7 +1,7 @@
 # Notes
 
 ## Open questions
-None.
+- Should a home that the log has as sold come back when its cheapest source drops it, and a dearer, stale one still carries it? Today it does, since the sources' lowest price has changed.
 
 ## Rules that must always hold
 1. Listings with different stated apartment numbers are never shown as one home, even through a third listing, wherever in the row each number is written.
@@ -13,10 +13,12 @@ None.
 7. Adding a full postcode to an address never changes which apartment it names.
 8. A price given for one home never shows as a cut in another.
 9. Listings whose full British postcodes differ in their first half are never joined, even through a third.
+10. An export that only repeats its source's last one changes no home's news, price or days.
+11. The same files give the same homes and histories, whatever order they arrived in, and after a restart.
 
 ## Other rules
 ### Rows
-- The file is a log that only grows. A listing whose rows are deleted is forgotten, and isn't taken to be withdrawn.
+- A log only grows. A listing whose rows are deleted is forgotten, and isn't taken to be withdrawn.
 - Rows count in order of date, and in the file's order within a day. A row with a future date waits among the skipped rows until that day, by the local clock.
 - A status is `listed` or `active`, or else `withdrawn`, `sold`, `let` or `rented`, which all withdraw just that agent's listing. The price in a withdrawal is ignored, whatever it says. A row with a blank status relists a withdrawn listing only if it gives a price.
 - Agents, references and column names ignore case. `ref`, `id`, `apt`, `unit`, `flat` and `beds` are accepted as column names, and unknown columns are ignored. Semicolons or tabs may separate the cells.
@@ -30,6 +32,21 @@ None.
 - A quoted cell may have several lines, but a line with a row's cells and date is always a row. The row whose quote it interrupts is skipped.
 - A last line with no line ending is believed once the file has been still for a second, or at the start. New rows before it don't wait for that.
 - If the listings or the choices can't be read at the start, the program exits with 1. If that happens later, it warns and keeps what it had.
+
+### Exports
+- A name with no source, a date that doesn't exist or `.CSV` in capitals is reported as misnamed. A folder inside the folder is ignored, unless it's called `log.csv`, which then can't be read. Nor can a link that leads out of the folder.
+- If an export has a listing twice, the later row that can be used gives its price or withdraws it. A new listing that's priced and then withdrawn in one export came and went that day.
+- A row is unchanged if its status, price and details all read the same as in one of that listing's rows in the source's last export. So a new price restates the details beside it.
+- An unchanged row that was skipped is skipped and reported again, whatever has been learned of the listing since.
+- A listing that's left as its source last had it keeps that price and that date of last appearing, and its next row is compared with the last that was used.
+- A withdrawing status counts even in an export whose withdrawals are held back. A row that names another home drops nothing there.
+- A withdrawing row is still skipped and reported if a detail can't be read, or if it names another home. It changes no detail of a listing that no export has carried.
+- An export's row that names another home also starts the skipping of the log's rows with no address, and one whose address is accepted ends it. An unchanged row does neither.
+- The sources' lowest price is compared from one day's end to the next. A source brings a listing back only if none carried it, so one that joins at the same price or more doesn't overrule the log.
+- An export has no dates to tell its rows by. So inside a quoted cell, a line is a row if it has just a row's cells, with a reference and either a price or a status, or with a reference that's one word with a digit.
+- The log's reports come before the misnamed files'. Those, and the exports of one date, are in order of name.
+- Until a changed export has been still for a second, it counts as it was before. One that's only renamed counts at once, as do all at the start.
+- Deleting `log.csv` forgets its rows. While it can't be read, changes to the exports wait too.
 
 ### Repeats
 - Addresses are compared without case, accents, punctuation outside a number, or the usual English abbreviations. A misspelled street is another street, and there's no key to join two listings by hand.
