@@ -461,7 +461,7 @@ pub fn follow(sheet: Sheet, today: Day) -> Market {
     reused_at = if reuses.lines.is_empty() { none } else { reuses.lines.get(id_of(row)) }
     add_row(edit known, row, reused_at, today) catch unusable {
       if unusable.names_another_home { reuses.lines[id_of(row)] = row.line }
-      skipped.push(Skipped { line: row.line, reason: unusable.reason })
+      skipped.push(Skipped { file: sheet.file, line: row.line, reason: unusable.reason })
       continue
     }
 
@@ -471,6 +471,6 @@ pub fn follow(sheet: Sheet, today: Day) -> Market {
   }
 
   prove every at in 0..sheet.rows.size { order.has(at) }
-  skipped.sort_by_int(row => row.line)
+  skipped.sort_by_int(report => report.line else panic("a row has a line"))
   Market { listings: known.values(), skipped }
 }

@@ -114,5 +114,5 @@ test "a bare number still can't change once the column has confirmed it" {
     "2026-01-02,Acme,A1,,,,4",
     "2026-01-03,Acme,A1,,280,2 Rose House; 12 Maple St; 5",
   ])
-  expect market.skipped.map(row => row.line) == [4]
+  expect market.skipped.filter_map(row => row.line) == [4]
 }

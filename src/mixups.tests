@@ -9,7 +9,7 @@ fn shown(rows: [Text]) -> List<Text> { lines_on(board_in_january(rows)) }
 
 fn skipped(rows: [Text]) -> List<Skipped> { board_in_january(rows).market.skipped }
 
-fn lines_skipped(rows: [Text]) -> List<Int> { skipped(rows).map(report => report.line) }
+fn lines_skipped(rows: [Text]) -> List<Int> { skipped(rows).filter_map(report => report.line) }
 
 fn sold_and_reused_for(address: Str) -> List<Text> {
   [
@@ -153,7 +153,7 @@ test "a price counts just when its reference last named this home" (entries: Lis
     }
   }
 
-  expect market.skipped.map(report => report.line) == refused.sorted()
+  expect market.skipped.filter_map(report => report.line) == refused.sorted()
   expect Set.of(
     market.listings[0].askings.filter_map(it => it.price.map(price => money_text(price)))
   ) == Set.of(prices.map(price => price.with_commas()))

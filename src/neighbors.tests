@@ -220,7 +220,7 @@ test "a number that comes in a later row, or is left out of one, still keeps fla
   is_skipped = suffix == :district
     and [first, second].has(:unmarked)
     and [first, second].any(place => place is :nowhere | :description)
-  expect market.skipped.map(row => row.line) == if is_skipped { [4] } else { [] }
+  expect market.skipped.filter_map(row => row.line) == if is_skipped { [4] } else { [] }
 
   has_number = first != :nowhere or (second != :nowhere and not is_skipped)
   if has_number { expect homes.of(market.listings, [], today).size == 2 }

@@ -1,4 +1,4 @@
-// Reads the CSV file of listings. Each row says what one agent advertised on one date.
+// Reads a CSV file of listings. Each row says what one agent advertised on one date.
 import csv
 import time
 import unicode
@@ -22,10 +22,15 @@ pub data Row {
   description: Text = "",
 }
 
-// A row that wasn't used, and why.
-pub data Skipped { line: Int, reason: Text }
+// A row that wasn't used, and why. With no line, it's the whole file.
+pub data Skipped { file: Text? = none, line: Int? = none, reason: Text }
+
+// What an export's name says of all its rows.
+pub data Origin { source: Text, day: Day }
 
 pub data Sheet {
+  // The file's name, if it's one of a folder's.
+  file: Text? = none,
   rows: List<Row> = [],
   skipped: List<Skipped> = [],
   // The skipped rows that still say which listing and which home they're about.
@@ -50,14 +55,16 @@ table Column  | is_required: Bool | other_names: [Str] {
   description | false             | []
 }
 
-type Header { positions: Map<Column, Size>, cell_count: Size }
+// `origin` is none in a log.
+type Header { positions: Map<Column, Size>, cell_count: Size, origin: Origin? }
 
-fn Header.read(cells: [Text]) -> Header {
+fn Header.read(cells: [Text], origin: Origin?) -> Header {
   var positions = Map<Column, Size>()
   for position, cell in cells {
     name = cell.trim().lower_ascii()
     column = Column.all.first_where(known => known.name == name or known.other_names.has(name))
       else continue
+    if origin is not none and column is :date { continue }
     if positions.has(column) {
       fail BadHeader { reason: "two columns give the {column.name}" }
     }
@@ -66,12 +73,13 @@ fn Header.read(cells: [Text]) -> Header {
   }
 
   for column in Column.all {
+    if origin is not none and column is :date | :agent { continue }
     if column.is_required and not positions.has(column) {
       fail BadHeader { reason: "the first row names no {column.name} column" }
     }
   }
 
-  Header { positions, cell_count: cells.size }
+  Header { positions, cell_count: cells.size, origin }
 }
 
 fn Header.cell(self, cells: [Text], column: Column) -> Str {
@@ -108,19 +116,29 @@ fn read_bedrooms(text: Str) -> Size? {
   if text.lower_ascii() == "studio" { 0 } else { Size.of(try text.parse_digits(10)) }
 }
 
+fn Header.read_day(self, cells: [Text]) -> Day {
+  if @origin is some(origin) { return origin.day }
+  written = @required_cell(cells, :date)
+  date = time.Date.parse(written)
+    else fail BadRow { reason: "\"{written}\" isn't a date such as 2026-12-31" }
+  date.day_number()
+}
+
+fn Header.read_agent(self, cells: [Text]) -> Text {
+  if @origin is some(origin) and @cell(cells, :agent).is_empty() { return origin.source }
+  @required_cell(cells, :agent)
+}
+
 // Reads the date and the cells that are plain text.
 fn Header.read_names(self, cells: [Text], line: Int) -> Row {
   if cells.size != @cell_count {
     fail BadRow { reason: "it has {cells.size.with_noun("cell", "cells")}, and not {@cell_count}" }
   }
 
-  written_date = @required_cell(cells, :date)
-  date = time.Date.parse(written_date)
-    else fail BadRow { reason: "\"{written_date}\" isn't a date such as 2026-12-31" }
   Row {
     line,
-    day: date.day_number(),
-    agent: @required_cell(cells, :agent),
+    day: @read_day(cells),
+    agent: @read_agent(cells),
     reference: @required_cell(cells, :reference),
     address: @detail(cells, :address),
     apartment: @detail(cells, :apartment),
@@ -143,12 +161,29 @@ fn Header.read_row(self, cells: [Text], line: Int) -> Row {
 
   row.area = parse_cell(@detail(cells, :area), "a floor area", amounts.read_area)
   row.bedrooms = parse_cell(@detail(cells, :bedrooms), "a number of bedrooms", read_bedrooms)
+  if @origin is not none and row.status != :withdrawn {
+    if row.price is none { fail BadRow { reason: "a listing needs a price" } }
+    if row.address.is_empty() { fail BadRow { reason: "a listing needs a street address" } }
+  }
+
   row
+}
+
+// With no date to go by, a row is told from prose by its reference, its price or its status.
+fn Header.looks_like_export_row(self, cells: [Text]) -> Bool {
+  if cells.size != @cell_count { return false }
+  last = max(@positions[Column.reference], @positions[Column.price])
+  reference = @cell(cells, :reference)
+  if reference.is_empty() or cells[..last].any(cell => cell.has('"')) { return false }
+  (not reference.has(' ') and reference.bytes.any(byte => byte.is_digit()))
+    or amounts.read_price(@cell(cells, :price)) is not none
+    or status_named(@cell(cells, :status).lower_ascii()) is not none
 }
 
 // Whether a line has a row's cells and date, so that it can't be more of an earlier row's text.
 fn Header.looks_like_row(self, line: [u8], separator: csv.Separator) -> Bool {
   cells = line.utf8_lossy().split(separator).map(cell => Text(cell))
+  if @origin is not none { return @looks_like_export_row(cells) }
   cells.size >= @cell_count
     and time.Date.parse(@cell(cells, :date)) is not none
     and not cells[..@positions[Column.date]].any(cell => cell.has('"'))
@@ -172,11 +207,12 @@ fn next_step(
 }
 
 // A row that can't be read is set aside, so that one agent's mistake doesn't hide the other homes.
-pub fn read(contents: [u8]) -> Sheet {
+// The file is a log, unless it has an `origin`.
+pub fn read(contents: [u8], file: Text? = none, origin: Origin? = none) -> Sheet {
   separator = csv.guess_separator(contents.cut('\n').0.utf8_lossy())
   var reader = csv.line_reader(separator), position: Size = 0
   (reader.reread_after_error, reader.max_row_bytes) = (true, contents.size)
-  var sheet = Sheet {}, header: Header? = none
+  var sheet = Sheet { file }, header: Header? = none
   loop {
     step = next_step(edit reader, contents, edit position, text => {
       header is some(columns) and columns.looks_like_row(text, separator)
@@ -189,16 +225,16 @@ pub fn read(contents: [u8]) -> Sheet {
         fail BadHeader { reason: "in the first row, {kind.message()}" }
       }
 
-      sheet.skipped.push(Skipped { line, reason: "{kind.message()}" })
+      sheet.skipped.push(Skipped { file, line, reason: "{kind.message()}" })
     } else if cells.all(cell => cell.is_blank()) {
       // Spreadsheets write an empty row as a line of commas.
     } else if header is some(columns) {
       sheet.rows.push(columns.read_row(cells, line)) catch BadRow(bad) {
-        sheet.skipped.push(Skipped { line, reason: bad.reason })
+        sheet.skipped.push(Skipped { file, line, reason: bad.reason })
         sheet.unread.push(columns.read_names(cells, line) catch _ { continue })
       }
     } else {
-      header = Header.read(cells)
+      header = Header.read(cells, origin)
     }
   }
 

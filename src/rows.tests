@@ -56,7 +56,8 @@ test "an open quote or a byte that isn't UTF-8 costs only its own line" {
   damaged =
     each(concat(["1970-01-01,Acme,A2,,1,Elm Rd,,,,\"Nice"]), concat([good_row.trim(), [0xe9]]))
   sheet = read(concat([header, damaged, "\n", good_row, good_row]))
-  expect sheet.skipped.map(row => row.line) == [2] and sheet.rows.map(row => row.line) == [3, 4]
+  expect sheet.skipped.filter_map(row => row.line) == [2]
+    and sheet.rows.map(row => row.line) == [3, 4]
 }
 
 test "a file needs a header with the main columns, once each" {
@@ -74,7 +75,8 @@ test "whatever comes before it, a good row is read" (noise: List<u8>) {
 test "rows between an open quote and a stray one aren't lost" {
   (opens, closes) = (good_row.trim() + `"Nice`, good_row.trim() + `Ceilings of 9'6"`)
   sheet = read("{header}{opens}\n{good_row}{closes}\n")
-  expect sheet.rows.map(row => row.line) == [3] and sheet.skipped.map(row => row.line) == [2, 4]
+  expect sheet.rows.map(row => row.line) == [3]
+    and sheet.skipped.filter_map(row => row.line) == [2, 4]
 }
 
 table Quoting  | cells: Str                   | is_readable: Bool {
@@ -98,7 +100,7 @@ test "each row is read or reported, however its neighbors are quoted" (written: 
 
   sheet = read(file)
   expect sheet.rows.map(row => row.line) == readable
-  expect sheet.skipped.map(row => row.line) == damaged
+  expect sheet.skipped.filter_map(row => row.line) == damaged
 }
 
 test "a cell of several lines may come before the date" {

@@ -126,7 +126,5 @@ fn preview(home: Home) {
 
 fn skipped_rows(state: App) {
   skipped = state.board.market.skipped
-  ui.scroll_list("skipped", skipped.size, at => {
-    ui.text("Line {skipped[at].line}: {skipped[at].reason}")
-  })
+  ui.scroll_list("skipped", skipped.size, at => ui.text(wording.report(skipped[at])))
 }

@@ -5,6 +5,7 @@ import ./amounts { Money, money_text }
 import ./days { Day }
 import ./history { Event, Kind }
 import ./homes { Home }
+import ./rows { Skipped }
 
 pub const muted = Style { dim: true }
 
@@ -65,6 +66,15 @@ pub fn summary(home: Home) -> Text {
   if home.area() is some(area) { parts.push("area {area.written}") }
   if home.bedrooms() is some(bedrooms) { parts.push(bedrooms.with_noun("bed", "beds")) }
   parts.join(" · ")
+}
+
+pub fn report(skipped: Skipped) -> Text {
+  match (skipped.file, skipped.line) {
+    (some(file), some(line)) => "{file}, line {line}: {skipped.reason}"
+    (some(file), none) => "{file}: {skipped.reason}"
+    (none, some(line)) => "Line {line}: {skipped.reason}"
+    (none, none) => skipped.reason
+  }
 }
 
 pub fn one_line(text: Str) -> Text { text.words().list().join(" ") }
