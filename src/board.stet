@@ -1,11 +1,11 @@
-// Sorts the homes onto shelves, and keeps that in step with the file, the date and the choices.
+// Sorts the homes onto shelves, and keeps that in step with the files, the date and the choices.
 import ./choices { Choices }
 import ./days { Day }
+import ./feed { Feed }
 import ./grouping
 import ./homes { Home }
 import ./listings { ListingId, Market }
 import ./needs { Needs }
-import ./rows { Sheet }
 
 pub type Shelf = shortlist | dismissed | unsuitable
 
@@ -14,14 +14,14 @@ pub type Board {
   pub readonly needs: Needs,
   pub readonly today: Day,
   pub readonly choices: Choices,
-  sheet: Frozen<Sheet>,
+  files: Feed,
   pub readonly market: Frozen<Market>,
   pub readonly homes: Frozen<List<Home>>,
   // For each shelf, the positions of its homes.
   shelves: Frozen<List<List<Size>>>,
 }
   // The listings and the homes are never stale, whichever of their sources has changed.
-  claim identical(@market.value, listings.follow(@sheet.value, @today))
+  claim identical(@market.value, listings.follow(@files, @today))
   claim every listing in @market.listings { listing.has_no_date_after(@today) }
   claim listings.have_distinct_ids(@market.listings)
   claim identical(@homes.value, homes.of(@market.listings, @choices.separations, @today))
@@ -86,35 +86,30 @@ fn shelve(all: [Home], wanted: Needs, chosen: Choices) -> Frozen<List<List<Size>
   Frozen.of(shelves)
 }
 
-pub fn Board.new(
-  take sheet: Frozen<Sheet>,
-  take wanted: Needs,
-  take chosen: Choices,
-  today: Day,
-) -> Board {
-  claim identical(result.sheet, old sheet) and identical(result.needs, old wanted)
+pub fn Board.new(take files: Feed, take wanted: Needs, take chosen: Choices, today: Day) -> Board {
+  claim identical(result.files, old files) and identical(result.needs, old wanted)
   claim result.choices == old chosen and result.today == today
 
-  market = Frozen.of(listings.follow(sheet.value, today))
+  market = Frozen.of(listings.follow(files, today))
   all = Frozen.of(homes.of(market.listings, chosen.separations, today))
   shelves = shelve(all.value, wanted, chosen)
-  Board { needs: wanted, today, choices: chosen, sheet, market, homes: all, shelves }
+  Board { needs: wanted, today, choices: chosen, files, market, homes: all, shelves }
 }
 
-pub fn Board.set_sheet(edit self, take sheet: Sheet) {
-  claim identical(@sheet.value, old sheet) and @today == old @today and @choices == old @choices
+pub fn Board.set_files(edit self, take files: Feed) {
+  claim identical(@files, old files) and @today == old @today and @choices == old @choices
 
-  self = Board(Frozen.of(sheet), @needs, @choices, @today)
+  self = Board(files, @needs, @choices, @today)
 }
 
 pub fn Board.set_today(edit self, today: Day) {
-  claim identical(@sheet, old @sheet) and @today == today and @choices == old @choices
+  claim identical(@files, old @files) and @today == today and @choices == old @choices
 
-  self = Board(@sheet, @needs, @choices, today)
+  self = Board(@files, @needs, @choices, today)
 }
 
 pub fn Board.set_choices(edit self, take chosen: Choices) {
-  claim identical(@sheet, old @sheet) and @today == old @today and @choices == old chosen
+  claim identical(@files, old @files) and @today == old @today and @choices == old chosen
 
   if chosen.separations != @choices.separations {
     @homes = Frozen.of(homes.of(@market.listings, chosen.separations, @today))

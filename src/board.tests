@@ -1,6 +1,7 @@
 import ./choices { Dismissal }
 import ./grouping { Separation }
 import ./samples { board_of, file_of, today }
+import ./rows
 
 const lines: [Str] = [
   "2026-12-01,Acme,A1,,300,12 Maple St,4",
@@ -25,7 +26,7 @@ test "the shortlist has the homes that fit, with the latest news first" {
 
 test "a cut brings a home into the budget, once its day has come" {
   var board = board_of(lines, Needs { max_price: 350 })
-  board.set_sheet(rows.read(file_of(lines + ["2027-01-01,Acme,A2,,350"])))
+  board.set_files(Feed.of_log(rows.read(file_of(lines + ["2027-01-01,Acme,A2,,350"]))))
   expect board.count(:shortlist) == 2 and board.market.skipped.size == 1
   board.set_today(today + 1)
   expect board.leads(:shortlist)[0] == "Acme A2" and board.market.skipped.is_empty()
@@ -39,7 +40,10 @@ test "choices move homes between shelves, and outlast a new file" {
     separations: [Separation { first: all[0].id, second: all[1].id }],
   })
 
-  if each(false, true) { board.set_sheet(rows.read(file_of(lines.reversed()))) }
+  if each(false, true) {
+    board.set_files(Feed.of_log(rows.read(file_of(lines.reversed()))))
+  }
+
   expect board.leads(:shortlist) == ["Acme A1"] and board.leads(:dismissed) == ["Acme A3"]
   expect board.leads(:unsuitable) == ["Acme A2", "Birch B1"]
 }

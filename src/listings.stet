@@ -6,7 +6,8 @@ import ./address { Address }
 import ./amounts { Area, Price }
 import ./apartment { Numbers, both_stated_and_differ }
 import ./days { Day, Span }
-import ./rows { Row, Sheet, Skipped }
+import ./feed { Feed }
+import ./rows { Row, Skipped }
 
 // The user's choices are saved under this, so it doesn't depend on a listing's place in the file.
 pub data ListingId is Json { agent: Text, reference: Text }
@@ -422,7 +423,7 @@ pub spec fn have_distinct_ids(all: [Listing]) -> Bool {
 }
 
 // Rows count in order of date, and in the file's order within a day.
-pub fn follow(sheet: Sheet, today: Day) -> Market {
+pub fn follow(files: Feed, today: Day) -> Market {
   // No two listings have one id, so a choice names just one.
   claim have_distinct_ids(result.listings)
 
@@ -430,18 +431,19 @@ pub fn follow(sheet: Sheet, today: Day) -> Market {
   claim every listing in result.listings { listing.has_no_date_after(today) }
 
   // Each row is reported, or else its listing asks what it says until a later row's day.
-  claim every at, row in sheet.rows {
+  claim every at, row in files.log.rows {
     is_reported(row, result.skipped) or any listing in result.listings {
-      listing.id == id_of(row) and obeys(listing.askings, sheet.rows, at)
+      listing.id == id_of(row) and obeys(listing.askings, files.log.rows, at)
     }
   }
 
   // Each row that couldn't be read is reported.
-  claim every report in sheet.skipped { result.skipped.has(report) }
+  claim every report in files.log.skipped { result.skipped.has(report) }
 
   // Each change in what a listing asks comes from one of its own rows.
-  claim every listing in result.listings { comes_from(listing, sheet.rows) }
+  claim every listing in result.listings { comes_from(listing, files.log.rows) }
 
+  sheet = files.log.value
   var order = List.filled_by(sheet.rows.size, at => Size(at)), skipped = copy sheet.skipped
   order.sort_by_int(at => sheet.rows[at].day)
   var known = Map<ListingId, Listing>(), reuses = Reuses(sheet.unread)
@@ -472,5 +474,9 @@ pub fn follow(sheet: Sheet, today: Day) -> Market {
 
   prove every at in 0..sheet.rows.size { order.has(at) }
   skipped.sort_by_int(report => report.line else panic("a row has a line"))
+  for file in files.misnamed.sorted() {
+    skipped.push(Skipped { file, reason: "its name isn't SOURCE-YYYY-MM-DD.csv or log.csv" })
+  }
+
   Market { listings: known.values(), skipped }
 }

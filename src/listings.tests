@@ -1,4 +1,5 @@
 import ./samples { day, market_of, today }
+import ./wording
 
 const first_row = "2026-01-01,Acme,A1,,300,12 Maple St,4,72,2,Sunny"
 
@@ -115,4 +116,15 @@ test "a bare number still can't change once the column has confirmed it" {
     "2026-01-03,Acme,A1,,280,2 Rose House; 12 Maple St; 5",
   ])
   expect market.skipped.filter_map(row => row.line) == [4]
+}
+
+test "a folder's log is reported by its name, and then the misnamed files" {
+  file = samples.file_of(["2026-01-01,Acme,A1,,300", "2026-01-01,Acme,A2,,POA"])
+  files = Feed { log: Frozen.of(rows.read(file, "log.csv")), misnamed: ["b.csv", "a.csv"] }
+  expect follow(files, today).skipped.map(report => wording.report(report)) == [
+    "log.csv, line 2: a listing needs a street address",
+    `log.csv, line 3: "POA" isn't a price`,
+    "a.csv: its name isn't SOURCE-YYYY-MM-DD.csv or log.csv",
+    "b.csv: its name isn't SOURCE-YYYY-MM-DD.csv or log.csv",
+  ]
 }

@@ -13,6 +13,7 @@ import ./amounts
 import ./app { App, Notice }
 import ./board { Board }
 import ./days { Day }
+import ./feed { Feed }
 import ./follower { Follower }
 import ./needs { Needs }
 import ./store
@@ -94,7 +95,9 @@ fn refresh(edit state: State, sources: Sources) {
     none
   }
 
-  if changed is some(sheet) { state.app.change_board(board => board.set_sheet(sheet)) }
+  if changed is some(sheet) {
+    state.app.change_board(board => board.set_files(Feed.of_log(sheet)))
+  }
 
   saved = store.load(sources.choices) catch e {
     state.app.trouble = "Can't read your choices: {e.reason}"
@@ -161,7 +164,7 @@ fn starting_state(sources: Sources, wanted: Needs) -> State {
   }
 
   sheet = first else panic("the first poll reads the file")
-  board = Board(Frozen.of(sheet), wanted, saved, today_in(sources.local))
+  board = Board(Feed.of_log(sheet), wanted, saved, today_in(sources.local))
   State { app: App { board }, follower: listings }
 }
 

@@ -1,5 +1,6 @@
 // From the file's rows to the homes that are shown, for listings in one block.
 import ./amounts { Money }
+import ./feed { Feed }
 import ./history { Kind }
 import ./homes { Home }
 import ./listings
@@ -40,7 +41,7 @@ fn homes_for(adverts: [Advert]) -> List<Home> {
   }
 
   today = day("2027-01-07")
-  market = listings.follow(rows.read(file), today)
+  market = listings.follow(Feed.of_log(rows.read(file)), today)
   expect market.skipped == []
   homes.of(market.listings, [], today)
 }
@@ -214,7 +215,7 @@ test "a number that comes in a later row, or is left out of one, still keeps fla
   }
 
   today = day("2027-01-07")
-  market = listings.follow(rows.read(file), today)
+  market = listings.follow(Feed.of_log(rows.read(file)), today)
 
   // A bare E14 is taken for the apartment, so a reference can't go between that and a bare number.
   is_skipped = suffix == :district

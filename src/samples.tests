@@ -4,6 +4,7 @@ import ./amounts { money_text }
 import ./board { Board, Shelf }
 import ./choices { Choices }
 import ./days { Day }
+import ./feed { Feed }
 import ./homes { Home }
 import ./listings { Market }
 import ./needs { Needs }
@@ -29,12 +30,14 @@ pub fn file_of(lines: [Str]) -> Text {
   file
 }
 
-pub fn market_of(lines: [Str]) -> Market { listings.follow(rows.read(file_of(lines)), today) }
+pub fn market_of(lines: [Str]) -> Market {
+  listings.follow(Feed.of_log(rows.read(file_of(lines))), today)
+}
 
 pub fn homes_of(lines: [Str]) -> List<Home> { homes.of(market_of(lines).listings, [], today) }
 
 pub fn board_of(lines: [Str], wanted: Needs = Needs {}) -> Board {
-  Board(Frozen.of(rows.read(file_of(lines))), wanted, Choices {}, today)
+  Board(Feed.of_log(rows.read(file_of(lines))), wanted, Choices {}, today)
 }
 
 pub const sunny = "Sunny with oak floors and a balcony"
@@ -59,7 +62,7 @@ pub fn row(
 pub fn sheet_of(whole_rows: [Text]) -> Sheet { rows.read("{header}\n{whole_rows.join("\n")}\n") }
 
 pub fn board_in_january(whole_rows: [Text], chosen: Choices = Choices {}) -> Board {
-  Board(Frozen.of(sheet_of(whole_rows)), Needs {}, chosen, day("2027-01-07"))
+  Board(Feed.of_log(sheet_of(whole_rows)), Needs {}, chosen, day("2027-01-07"))
 }
 
 // What the screen says of each home on a shelf.

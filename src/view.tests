@@ -2,6 +2,7 @@
 import extra/tui { Frame }
 import ./board { Board }
 import ./choices { Choices }
+import ./feed { Feed }
 import ./needs { Needs }
 import ./rows
 import ./samples { board_of, day, file_of }
@@ -19,7 +20,7 @@ fn Screen.new(take board: Board) -> Screen {
 
 fn demo_screen() -> Screen {
   wanted = Needs { max_price: 400_000, min_bedrooms: 2 }
-  Screen(Board(Frozen.of(rows.read(demo)), wanted, Choices {}, day("2027-01-07")))
+  Screen(Board(Feed.of_log(rows.read(demo)), wanted, Choices {}, day("2027-01-07")))
 }
 
 // Every save succeeds here.
@@ -89,7 +90,7 @@ test "the selection stays with its home when news reorders the list" {
   var screen = Screen(board_of(lines))
   _ = screen.press("")
   sheet = rows.read(file_of(lines + ["2026-02-01,Acme,A1,,250"]))
-  screen.state.change_board(board => board.set_sheet(sheet))
+  screen.state.change_board(board => board.set_files(Feed.of_log(sheet)))
   expect screen.state.selected == 1 and ui.highlighted_text(screen.frame()).contains("3 Elm Rd")
 }
 
@@ -132,7 +133,7 @@ test "a long history can be scrolled" {
 test "a page closes if its listing leaves the file" {
   var screen = demo_screen()
   _ = screen.press("\r")
-  screen.state.change_board(board => board.set_sheet(rows.Sheet {}))
+  screen.state.change_board(board => board.set_files(Feed.of_log(rows.Sheet {})))
   expect screen.press("").contains("No home fits yet.")
 }
 
