@@ -6,6 +6,16 @@ import ./rows { Origin, Row, Skipped }
 // and only says which home it's about.
 pub data Entry { row: Row, is_sound: Bool }
 
+// Whether two rows of one listing differ only in their dates and lines.
+pub fn Entry.says_same_as(self, other: Entry) -> Bool {
+  ours = @row
+  theirs = other.row
+  (ours.status == theirs.status and ours.price == theirs.price)
+    and (ours.address == theirs.address and ours.apartment == theirs.apartment)
+    and (ours.area == theirs.area and ours.bedrooms == theirs.bedrooms)
+    and ours.description == theirs.description
+}
+
 pub data Export {
   file: Text,
   origin: Origin,
@@ -16,6 +26,9 @@ pub data Export {
   is_complete: Bool = false,
 }
 
+// One that isn't counts as if it weren't there.
+pub fn Export.is_usable(self) -> Bool { @skipped.all(report => report.line is not none) }
+
 // Reads a name such as "home-finder-2026-12-31.csv".
 pub fn origin_of(file: Str) -> Origin? {
   stem = try file.strip_suffix(".csv")
@@ -24,7 +37,6 @@ pub fn origin_of(file: Str) -> Origin? {
   if source.is_empty() { none } else { Origin { source, day: date.day_number() } }
 }
 
-// It has no entries and isn't complete, so it counts as if it weren't there.
 pub fn unusable(file: Text, origin: Origin, reason: Str) -> Export {
   Export { file, origin, skipped: [Skipped { file, reason }] }
 }

@@ -6,8 +6,11 @@ import ./address { Address }
 import ./amounts { Area, Price }
 import ./apartment { Numbers, both_stated_and_differ }
 import ./days { Day, Span }
+import ./exports { Entry, Export }
 import ./feed { Feed }
 import ./rows { Row, Skipped }
+
+part sources
 
 // The user's choices are saved under this, so it doesn't depend on a listing's place in the file.
 pub data ListingId is Json { agent: Text, reference: Text }
@@ -33,6 +36,12 @@ pub type Listing {
   pub readonly description: Text = "",
   pub readonly numbers: Numbers = Numbers {},
   pub readonly askings: List<Asking> = [],
+  // What each source that carries it asks.
+  pub readonly offers: Map<Text, Offer> = Map(),
+  // The least of those when a day last ended. The log's word stands until this changes.
+  lowest_offer: Price? = none,
+  // Whether any export has ever carried it.
+  was_carried: Bool = false,
 }
   // Whatever rows arrive, the address has the surest of the listing's numbers.
   claim @address.apartment == @numbers.surest()
@@ -233,6 +242,26 @@ fn Listing.update_address(edit self, row: Row) {
   @written_address = written
 }
 
+// Changes nothing if it fails.
+fn Listing.update_details(edit self, row: Row) {
+  @update_address(row)
+  if row.area is not none { @area = row.area }
+  if row.bedrooms is not none { @bedrooms = row.bedrooms }
+  if not row.description.is_empty() { @description = row.description }
+}
+
+fn Listing.is_not_home_of(self, row: Row) -> Bool {
+  var trial = copy self
+  trial.update_address(row) catch unusable { return unusable.names_another_home }
+  false
+}
+
+fn Listing.ask(edit self, price: Price?, day: Day) {
+  proved require @has_no_date_after(day)
+
+  if price != @current_price() { @askings.push(Asking { day, price }) }
+}
+
 // A marked number is never changed or forgotten. Nor is an opening or a described one, until a
 // marked one settles the matter.
 spec fn keeps_numbers(earlier: Numbers, later: Numbers) -> Bool {
@@ -292,12 +321,11 @@ fn Listing.update(edit self, row: Row) {
     some(row.price else @last_price() else fail Unusable { reason: "a listing needs a price" })
   }
 
-  @update_address(row)
-  if price != @current_price() { @askings.push(Asking { day: row.day, price }) }
-  if row.area is not none { @area = row.area }
-  if row.bedrooms is not none { @bedrooms = row.bedrooms }
-  if not row.description.is_empty() { @description = row.description }
+  @update_details(row)
+  @ask(price, row.day)
 }
+
+fn name_of(row: Row) -> Text { "{row.agent} {row.reference}" }
 
 fn id_of(row: Row) -> ListingId {
   ListingId {
@@ -308,9 +336,9 @@ fn id_of(row: Row) -> ListingId {
 
 // The references that have gone to another home, whose prices mustn't count for the first.
 type Reuses {
-  // For each, the line of the latest row that named the other home.
-  lines: Map<ListingId, Int> = Map(),
-  // The rows with an unreadable cell that are still to come, with the next one last.
+  // For each, the latest row that named the other home, as in "line 3".
+  lines: Map<ListingId, Text> = Map(),
+  // The log's rows with an unreadable cell that are still to come, with the next one last.
   unread: List<Row>,
 }
 
@@ -318,16 +346,15 @@ fn Reuses.new(unread: [Row]) -> Reuses {
   Reuses { unread: unread.sorted_by(row => row.day).reversed() }
 }
 
-// Notes the unread rows that come before this one. A home priced "POA" is still another home.
-fn Reuses.catch_up(edit self, known: Map<ListingId, Listing>, next: Row) {
-  while @unread.last() is some(row) and (row.day, row.line) < (next.day, next.line) {
-    if known.get(id_of(row)) is some(listing) {
-      var trial = copy listing
-      trial.update_address(row) catch unusable {
-        if unusable.names_another_home { @lines[listing.id] = row.line }
-      }
-    }
+// `export` is the file that has the row, unless that's the log.
+fn Reuses.start(edit self, row: Row, export: Text? = none) {
+  @lines[id_of(row)] = "line {row.line}{if export is some(file) { " of {file}" } else { "" }}"
+}
 
+// Notes the unread rows that come before this line. A home priced "POA" is still another home.
+fn Reuses.catch_up(edit self, known: Map<ListingId, Listing>, day: Day, line: Int) {
+  while @unread.last() is some(row) and (row.day, row.line) < (day, line) {
+    if known.get(id_of(row)) is some(listing) and listing.is_not_home_of(row) { @start(row) }
     _ = @unread.pop()
   }
 }
@@ -377,8 +404,12 @@ spec fn is_known_until(known: Map<ListingId, Listing>, day: Int) -> Bool {
   every id, listing in known { listing.id == id and listing.has_no_date_after(day) }
 }
 
+fn too_early(day: Day) -> Text {
+  "its date, {time.Date.from_day_number(day)}, hasn't come yet"
+}
+
 // `reused_at` is the line that gave the row's reference to another home, if that still has it.
-fn add_row(edit known: Map<ListingId, Listing>, row: Row, reused_at: Int?, today: Day) {
+fn add_row(edit known: Map<ListingId, Listing>, row: Row, reused_at: Text?, today: Day) {
   proved require is_known_until(known, min(row.day, today))
   claim is_known_until(known, min(row.day, today))
 
@@ -401,17 +432,15 @@ fn add_row(edit known: Map<ListingId, Listing>, row: Row, reused_at: Int?, today
     known.get(id) is some(later) and keeps_numbers(earlier.numbers, later.numbers)
   }
 
-  if row.day > today {
-    fail Unusable { reason: "its date, {time.Date.from_day_number(row.day)}, hasn't come yet" }
-  }
+  if row.day > today { fail Unusable { reason: too_early(row.day) } }
 
   if reused_at is some(line) and row.address.is_empty() and row.status != :withdrawn {
-    fail Unusable { reason: "it has no address, and line {line} names another home" }
+    fail Unusable { reason: "it has no address, and {line} names another home" }
   }
 
   id = id_of(row)
   if edit known.get(id) is some(listing) { return listing.update(row) }
-  var listing = Listing { id, name: "{row.agent} {row.reference}" }
+  var listing = Listing { id, name: name_of(row) }
   listing.update(row)
   known[id] = listing
 }
@@ -422,7 +451,11 @@ pub spec fn have_distinct_ids(all: [Listing]) -> Bool {
   }
 }
 
-// Rows count in order of date, and in the file's order within a day.
+fn sort_by_line(edit reports: List<Skipped>) {
+  reports.sort_by_int(report => report.line else panic("a row has a line"))
+}
+
+// Rows count in order of date. Within a day the exports come first, by name, and then the log.
 pub fn follow(files: Feed, today: Day) -> Market {
   // No two listings have one id, so a choice names just one.
   claim have_distinct_ids(result.listings)
@@ -447,6 +480,7 @@ pub fn follow(files: Feed, today: Day) -> Market {
   var order = List.filled_by(sheet.rows.size, at => Size(at)), skipped = copy sheet.skipped
   order.sort_by_int(at => sheet.rows[at].day)
   var known = Map<ListingId, Listing>(), reuses = Reuses(sheet.unread)
+  var sources = Sources(files.exports)
   for done, at in order {
     invariant is_known_until(known, today)
     invariant every later in order[done..] { is_known_until(known, sheet.rows[later].day) }
@@ -459,10 +493,11 @@ pub fn follow(files: Feed, today: Day) -> Market {
     }
 
     row = sheet.rows[at]
-    reuses.catch_up(known, row)
+    sources.catch_up(edit known, edit reuses, min(row.day, today))
+    reuses.catch_up(known, row.day, row.line)
     reused_at = if reuses.lines.is_empty() { none } else { reuses.lines.get(id_of(row)) }
     add_row(edit known, row, reused_at, today) catch unusable {
-      if unusable.names_another_home { reuses.lines[id_of(row)] = row.line }
+      if unusable.names_another_home { reuses.start(row) }
       skipped.push(Skipped { file: sheet.file, line: row.line, reason: unusable.reason })
       continue
     }
@@ -473,10 +508,12 @@ pub fn follow(files: Feed, today: Day) -> Market {
   }
 
   prove every at in 0..sheet.rows.size { order.has(at) }
-  skipped.sort_by_int(report => report.line else panic("a row has a line"))
+  sources.catch_up(edit known, edit reuses, today)
+  sort_by_line(edit skipped)
   for file in files.misnamed.sorted() {
     skipped.push(Skipped { file, reason: "its name isn't SOURCE-YYYY-MM-DD.csv or log.csv" })
   }
 
+  skipped.append(sources.reports())
   Market { listings: known.values(), skipped }
 }

@@ -4,6 +4,7 @@ import ./amounts { money_text }
 import ./board { Board, Shelf }
 import ./choices { Choices }
 import ./days { Day }
+import ./exports
 import ./feed { Feed }
 import ./homes { Home }
 import ./listings { Market }
@@ -76,3 +77,58 @@ pub fn lines_on(shown: Board, shelf: Shelf = :shortlist) -> List<Text> {
     "{home.title()}: {news}, {price.trim()}, {home.days_on_market} days, {ads}"
   })
 }
+
+// Each file is a name and its text.
+pub fn feed_of(files: [(Text, Text)]) -> Feed {
+  var found = Feed.of_log(Sheet {})
+  for (name, text) in files {
+    if name == "log.csv" {
+      found.log = Frozen.of(rows.read(text, name))
+    } else if exports.origin_of(name) is some(origin) {
+      found.exports.push(Frozen.of(exports.read(name, origin, text)))
+    } else {
+      found.misnamed.push(name)
+    }
+  }
+
+  found
+}
+
+pub fn board_of_folder(files: [(Text, Text)], chosen: Choices = Choices {}) -> Board {
+  Board(feed_of(files), Needs {}, chosen, day("2027-01-07"))
+}
+
+table usual_address(reference: Str) -> Str {
+  "A1" => "12 Maple St, Ely"
+  "A2" => "5 Oak Rd, Ely"
+  "A9" => "9 Elm Rd, Ely"
+  else => ""
+}
+
+pub const export_header = "agent,reference,status,price,address,apartment,area,bedrooms,description"
+
+// A whole row of an export.
+pub fn ad(
+  reference: Str,
+  price: Str,
+  address: Str? = none,
+  status: Str = "",
+  agent: Str = "Acme",
+  area: Str = "72 m2",
+  description: Str = sunny,
+) -> Text {
+  written = address else usual_address(reference)
+  "{agent},{reference},{status},{price},\"{written}\",,{area},2,{description}"
+}
+
+// An export for a day of December 2026. It ends with A9, which never changes.
+pub fn export_by(source: Str, date: Int, ads: [Text]) -> (Text, Text) {
+  lines = [Text(export_header)] + ads + [ad("A9", "200000")]
+  ("{source}-2026-12-{date.zero_pad(2)}.csv", "{lines.join("\n")}\n")
+}
+
+pub fn portal(date: Int, ads: [Text]) -> (Text, Text) { export_by("portal", date, ads) }
+
+pub fn finder(date: Int, ads: [Text]) -> (Text, Text) { export_by("home-finder", date, ads) }
+
+pub fn log_of(lines: [Str]) -> (Text, Text) { ("log.csv", file_of(lines)) }

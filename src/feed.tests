@@ -1,0 +1,133 @@
+// From a folder's files to the shortlist.
+import ./samples { ad, board_of_folder, export_header, finder, lines_on, log_of, portal }
+import ./wording
+
+const maple = "12 Maple St, Ely"
+const oak = "5 Oak Rd, Ely"
+const a1 = ad("A1", "300000")
+const a2 = ad("A2", "250000")
+
+// The shortlist with the age of each home's news, but without A9 so long as that stays Arrived.
+fn shown(files: [(Text, Text)]) -> List<Text> {
+  board = board_of_folder(files)
+  var lines = lines_on(board)
+  for at in 0..lines.size {
+    lines[at].add(", {wording.age(board.homes.value[at].news().day, board.today)}")
+  }
+
+  lines.filter(line => not line.starts_with("9 Elm Rd, Ely: Arrived, 200,000, 37 days, 1 ad"))
+}
+
+fn reports(files: [(Text, Text)]) -> List<Text> {
+  board_of_folder(files).market.skipped.map(report => wording.report(report))
+}
+
+// How many events the home of A1 has had.
+fn event_count(files: [(Text, Text)]) -> Int {
+  board = board_of_folder(files)
+  (board.homes.value.first_where(home => home.title() == maple)
+    else panic("it's there")).events.size
+}
+
+test "exports show a cut, and a home that vanished and came back" {
+  birch = ad("B2", "240000", "5 Oak Road, Ely", agent: "Birch")
+  (first, last) = (portal(1, [a1, a2]), portal(20, [ad("A1", "280000"), birch]))
+  files = [last, first, portal(10, [ad("A1", "280000")])]
+  expect reports(files) == []
+    and shown(files) == [
+      "{oak}: Back, cut, 240,000 -10,000, 27 days, 2 ads, 18d ago",
+      "{maple}: Price cut, 280,000 -20,000, 37 days, 1 ad, 28d ago",
+    ]
+  expect shown([first, last]) == [
+    "{maple}: Price cut, 280,000 -20,000, 37 days, 1 ad, 18d ago",
+    "{oak}: Price cut, 240,000 -10,000, 37 days, 2 ads, 18d ago",
+  ]
+}
+
+test "a listing asks the lowest price among the sources that carry it" {
+  var files: List<(Text, Text)> = [
+    portal(1, [a1]),
+    finder(5, [a1]),
+    portal(10, [ad("A1", "280000")]),
+    finder(12, [a1]),
+    finder(15, [ad("A1", "290000")]),
+  ]
+  expect shown(files) == ["{maple}: Price cut, 280,000 -20,000, 37 days, 1 ad, 28d ago"]
+  expect event_count(files) == 2
+  files.push(portal(20, []))
+  expect shown(files) == ["{maple}: Price up, 290,000 -10,000, 37 days, 1 ad, 18d ago"]
+  files.push(finder(28, [ad("A1", "", status: "sold"), ad("A7", "", status: "sold")]))
+  expect shown(files) == ["{maple}: Withdrawn, 290,000 -10,000, 27 days, 1 ad, 10d ago"]
+  expect reports(files) == []
+}
+
+test "a listing that changes sources within a day has no news" {
+  own = "date,reference,price,address\nyesterday,A1,300000,\"{maple}\"\n"
+  files = [portal(1, [a1]), portal(10, []), each(finder(10, [a1]), ("Acme-2026-12-10.csv", own))]
+  expect shown(files) == ["{maple}: Arrived, 300,000, 37 days, 1 ad, 37d ago"]
+  expect event_count(files) == 1 and reports(files) == []
+}
+
+test "a sale in the log stands until the sources' price changes" {
+  log = log_of([
+    "2026-11-21,Acme,A1,,310000,12 Maple St; Ely",
+    "2026-12-10,Acme,A1,sold",
+    "2026-12-01,Acme,A2,,250000,5 Oak Rd; Ely",
+  ])
+  var files: List<(Text, Text)> = [log, portal(1, [a1]), portal(10, [a1]), portal(20, [a1])]
+  only_logged = "5 Oak Rd; Ely: Arrived, 250,000, 37 days, 1 ad, 37d ago"
+  expect shown(files)
+    == ["{maple}: Withdrawn, 300,000 -10,000, 19 days, 1 ad, 28d ago", only_logged]
+  files.push(portal(28, [ad("A1", "290000")]))
+  expect shown(files)
+    == ["{maple}: Back, cut, 290,000 -20,000, 29 days, 1 ad, 10d ago", only_logged]
+  expect reports(files) == []
+}
+
+test "a skipped row leaves its listing as it was" {
+  files = [portal(1, [a1, a2]), portal(10, [ad("A1", "POA")])]
+  expect shown(files) == [
+    "{oak}: Withdrawn, 250,000, 9 days, 1 ad, 28d ago",
+    "{maple}: Arrived, 300,000, 37 days, 1 ad, 37d ago",
+  ]
+  expect reports(files) == [`portal-2026-12-10.csv, line 2: "POA" isn't a price`]
+}
+
+test "a row that names another home counts as missing" {
+  files = [portal(1, [a1, a2]), portal(10, [ad("A1", each("220000", "POA"), "7 High St, Bath")])]
+  expect reports(files).size == 1
+    and shown(files) == [
+      "{maple}: Withdrawn, 300,000, 9 days, 1 ad, 28d ago",
+      "{oak}: Withdrawn, 250,000, 9 days, 1 ad, 28d ago",
+    ]
+}
+
+test "withdrawals that are held back wait for a sound export" {
+  cut = ad("A1", "280000")
+  var files: List<(Text, Text)> = [portal(1, [a1, a2]), portal(10, [cut, "Acme,A2"])]
+  was_cut = "{maple}: Price cut, 280,000 -20,000, 37 days, 1 ad, 28d ago"
+  expect shown(files) == [was_cut, "{oak}: Arrived, 250,000, 37 days, 1 ad, 37d ago"]
+  expect reports(files).size == 1
+  files.push(portal(20, [cut]))
+  expect shown(files) == ["{oak}: Withdrawn, 250,000, 19 days, 1 ad, 18d ago", was_cut]
+}
+
+test "exports that can't be used are reported, newest first, and change nothing" {
+  files: List<(Text, Text)> = [
+    portal(1, [a1]),
+    ("portal-2026-12-10.csv", "{export_header}\n"),
+    ("portal-2026-12-20.csv", "<html>Sign in</html>"),
+    ("portal-2027-01-08.csv", portal(1, [ad("A2", "POA")]).1),
+    ("portal.csv", ""),
+  ]
+  expect shown(files) == ["{maple}: Arrived, 300,000, 37 days, 1 ad, 37d ago"]
+  expect reports(files) == [
+    "portal.csv: its name isn't SOURCE-YYYY-MM-DD.csv or log.csv",
+    "portal-2027-01-08.csv: its date, 2027-01-08, hasn't come yet",
+    "portal-2026-12-20.csv: the first row names no reference column",
+    "portal-2026-12-10.csv: it has no rows",
+  ]
+  var board = board_of_folder(files)
+  board.set_today(board.today + 1)
+  expect lines_on(board)[0] == "{maple}: Withdrawn, 300,000, 38 days, 1 ad"
+}
