@@ -131,3 +131,71 @@ test "exports that can't be used are reported, newest first, and change nothing"
   board.set_today(board.today + 1)
   expect lines_on(board)[0] == "{maple}: Withdrawn, 300,000, 38 days, 1 ad"
 }
+
+fn area_after(files: [(Text, Text)]) -> Text? {
+  board_of_folder(files).market.listings[0].area?.written
+}
+
+test "an unchanged row doesn't undo a correction, but a changed one does" {
+  correction = each(log_of(["2026-12-05,Acme,A1,,,,,74"]), finder(5, [ad("A1", "1", area: "74")]))
+  between = portal(8, each([a1], [ad("A1", "POA")], [Text("Acme")]))
+  files = [portal(1, [a1]), correction, between]
+  expect area_after(files + [portal(10, [a2, ad("a1", "£300000", maple)])]) == "74"
+  expect area_after(files + [portal(10, [ad("A1", "290000", area: "TBC")])]) == "74"
+  expect area_after(files + [portal(10, [ad("A1", "290000")])]) == "72 m2"
+  expect area_after(files + [portal(9, []), portal(10, [a1])]) == "72 m2"
+}
+
+test "within a day, rows count by their export's name and their line, and then the log's" {
+  ads = ["1", "2", "3"].map(area => ad("A1", "300000", area: area))
+  files = [portal(1, ads[1..]), finder(1, ads[..1])]
+  expect area_after(files) == "3"
+  expect area_after(files + [log_of(["2026-12-01,Acme,A1,,,,,4"])]) == "4"
+}
+
+test "exports leave alone a listing that they've never carried" {
+  log = log_of(["2026-11-01,Acme,A2,,250000,5 Oak Rd; Ely,,90"])
+  board = board_of_folder([log, portal(1, [ad("A2", "", status: "sold")]), portal(2, [])])
+  expect board.market.listings[0] == board_of_folder([log]).market.listings[0]
+  expect board.market.skipped == []
+}
+
+test "the log's price for a home that an export named doesn't go to the first one" {
+  files = [
+    portal(1, [a1]),
+    finder(10, [ad("A1", each("220000", "POA"), "7 High St, Bath")]),
+    portal(11, [a1]),
+    log_of(["2026-12-12,Acme,A1,,210000"]),
+  ]
+  expect shown(files) == ["{maple}: Arrived, 300,000, 37 days, 1 ad, 37d ago"]
+  expect reports(files)[0].ends_with("line 2 of home-finder-2026-12-10.csv names another home")
+  expect shown(files + [portal(12, [ad("A1", "290000")])])
+    == ["{maple}: Price cut, 210,000 -90,000, 37 days, 1 ad, 26d ago"]
+}
+
+test "an export's new address ends the log's skipping only if it comes later" {
+  date = each(4, 5, 6)
+  log = log_of(["2026-12-05,Acme,A1,,POA,7 High St", "2026-12-12,Acme,A1,,210000"])
+  files = [log, portal(1, [a1]), portal(date, [ad("A1", "290000")])]
+  expect reports(files).size == if date > 5 { 1 } else { 2 }
+}
+
+test "a repeated row is skipped as before, whatever has been learned since" {
+  (first, second, number) = each(
+    ("Flat 4 is sunny", ad("A1", "250000", description: "Flat 5 is sunny"), "5"),
+    ("Sunny", ad("A1", "POA", "Flat 5, {maple}"), "4"),
+  )
+  files = [
+    portal(1, [ad("A1", "300000", description: first)]),
+    portal(10, [second]),
+    log_of(["2026-12-15,Acme,A1,,,12 Maple St; Ely,{number}"]),
+  ]
+  repeated = files[..] + [portal(20, [second])]
+  expect shown(repeated) == shown(files) and reports(repeated).size == 2
+}
+
+test "a listing that's priced and then sold in one export came and went" {
+  ads = [a1, ad("A1", "", status: "sold")]
+  expect shown([portal(1, ads), portal(2, ads)])
+    == ["{maple}: Withdrawn, 300,000, 0 days, 1 ad, 37d ago"]
+}

@@ -1,0 +1,126 @@
+// Generated folders, which are checked a day at a time against the rules' own words.
+import ./amounts { money_text }
+import ./history { Event }
+import ./samples { ad, board_of_folder, day, export_by, log_of }
+
+// What a source's export has for A1.
+table Says  | ads: List<Text> {
+  cheap     | [ad("A1", "280")]
+  dear      | [ad("A1", "300")]
+  enlarged  | [ad("A1", "300", area: "90")]
+  twice     | [ad("A1", "280"), ad("A1", "300")]
+  nothing   | []
+  sold      | [ad("A1", "1", status: "sold")]
+  no_price  | [ad("A1", "POA")]
+  elsewhere | [ad("A1", "100", "7 High St, Bath")]
+  bad_file  | []
+}
+
+table Notes | cells: Str {
+  price     | ",290,12 Maple St"
+  sold      | "sold"
+  area      | ",,12 Maple St,,73"
+}
+
+type Source = p | q | r
+type Date = Int where 2 <= it <= 9
+
+data Delivery { source: Source, date: Date, says: Says, has_torn_row: Bool }
+
+fn Delivery.file(self) -> (Text, Text) {
+  var ads = copy @says.ads
+  if @has_torn_row { ads.push("Acme") }
+  (name, text) = export_by(@source.name, @date, ads)
+  (name, if @says is :bad_file { "Sign in" } else { text })
+}
+
+// A later delivery is saved over an earlier one with its name.
+fn one_for_each_name(all: [Delivery]) -> List<Delivery> {
+  Map.of(all, it => ((it.source, it.date), it)).values()
+}
+
+// The log opens with A1, and a dearer listing that's the same home unless A1 is enlarged.
+fn folder_of(deliveries: [Delivery], notes: [(Date, Notes)]) -> List<(Text, Text)> {
+  var lines: List<Text> = [
+    "2026-12-01,Acme,A1,,310,12 Maple St,,72",
+    "2026-12-01,Birch,B1,,400,12 Maple St,,72",
+  ]
+  for (date, note) in notes { lines.push("2026-12-0{date},Acme,A1,{note.cells}") }
+  [log_of(lines.map(line => line[..]))] + deliveries.map(delivery => delivery.file())
+}
+
+test "each day, a listing asks what its sources or the log last said" (
+  drawn: List<Delivery>,
+  notes: List<(Date, Notes)>,
+) {
+  deliveries = one_for_each_name(drawn)
+  market = board_of_folder(folder_of(deliveries, notes)).market
+  listing = market.listings[0]
+  var carried = Map<Text, (Text, Int)>(), asked: Text? = "310", report_count = 0
+  for date in 2..=9 {
+    today = day("2026-12-0{date}")
+    lowest_before = carried.values().map(offer => offer.0).min()
+    for delivery in deliveries.filter(it => it.date == date) {
+      source = delivery.source.name
+      match delivery.says {
+        :cheap => carried[source] = ("280", today)
+        :dear | :enlarged | :twice => carried[source] = ("300", today)
+        :sold => _ = carried.swap_remove(source)
+        :nothing | :elsewhere => if not delivery.has_torn_row { _ = carried.swap_remove(source) }
+        :no_price | :bad_file => {}
+      }
+
+      report_count += Int(delivery.says is :no_price | :elsewhere)
+      report_count += Int(delivery.says is :bad_file or delivery.has_torn_row)
+    }
+
+    lowest = carried.values().map(offer => offer.0).min()
+    if lowest != lowest_before { asked = lowest }
+    for (_, note) in notes.filter(it => it.0 == date) {
+      match note {
+        :price => asked = "290"
+        :sold => asked = none
+        :area => {}
+      }
+    }
+
+    expect listing.price_on(today).map(price => money_text(price)) == asked
+  }
+
+  offers = listing.offers.map((source, it) => (source, (money_text(it.price), Int(it.seen))))
+  expect Map.of_pairs(offers) == carried
+  expect market.skipped.size == report_count
+}
+
+fn histories(files: [(Text, Text)]) -> List<(Text, List<Event>, Int)> {
+  board_of_folder(files).homes.value.map(home => (home.title(), home.events, home.days_on_market))
+}
+
+test "an export that repeats its source's last one changes no home" (
+  drawn: List<Delivery>,
+  notes: List<(Date, Notes)>,
+) {
+  deliveries = one_for_each_name(drawn)
+  expected = histories(folder_of(deliveries, notes))
+  for source in Source.all {
+    var last: Delivery? = none, padded = copy deliveries
+    for date in 2..=9 {
+      if deliveries.first_where(it => it.source == source and it.date == date) is some(real) {
+        if real.says is not :bad_file { last = real }
+      } else if last is some(repeated) {
+        padded.push(Delivery { ..repeated, date })
+      }
+    }
+
+    expect histories(folder_of(padded, notes)) == expected
+  }
+}
+
+test "the order in which files are found makes no difference" (
+  drawn: List<Delivery>,
+  notes: List<(Date, Notes)>,
+) {
+  files = folder_of(one_for_each_name(drawn), notes)
+  (ours, theirs) = (board_of_folder(files), board_of_folder(files.sorted()))
+  expect ours.market.value == theirs.market.value and ours.homes.value == theirs.homes.value
+}
