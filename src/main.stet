@@ -1,6 +1,6 @@
 // listing-watch FILE
 //
-// Shows the homes in a file of listings until the user quits.
+// Shows the homes in a file of listings, or a folder of exports, until the user quits.
 import cli
 import io
 import screen_io { ScreenIo }
@@ -14,12 +14,14 @@ import ./app { App, Notice }
 import ./board { Board }
 import ./days { Day }
 import ./feed { Feed }
+import ./folder { Folder }
 import ./follower { Follower }
 import ./needs { Needs }
 import ./store
 import ./view
 
-// Follows a CSV file of listings, and shows each home's true days on the market and price changes.
+// Follows a CSV file of listings, or a folder of exports named SOURCE-YYYY-MM-DD.csv, and shows
+// each home's true days on the market and price changes.
 data Options {
   file: cli.File,
   max_price: Text?,     // the most that you would pay
@@ -48,7 +50,9 @@ type Failure { reason: Text }
 // Where the program's facts come from.
 type Sources { listings: Path, choices: Path, local: Zone }
 
-type State { app: App, follower: Follower }
+type Followed = file(Follower) | folder(Folder)
+
+type State { app: App, followed: Followed }
 
 // Nothing but `store.save` writes a file, so nothing else can lose a choice.
 claim never uses files except [files.read, io.make_private_folders, store.save]
@@ -78,6 +82,25 @@ fn choices_path(options: Options) -> Path {
   "{folder}/choices.json"
 }
 
+fn start_following(path: Path) -> (Followed, Feed) {
+  stat = io.stat(path) catch problem { fail follower.Unreadable { reason: "{problem.unquoted()}" } }
+  var followed: Followed = if stat?.kind == :folder {
+    :folder(Folder.new())
+  } else {
+    :file(Follower.new())
+  }
+
+  files = followed.poll(path) else panic("the first poll reads the files")
+  (followed, files)
+}
+
+fn Followed.poll(edit self, path: Path) -> Feed? {
+  match edit self {
+    :file(log) => Feed.of_log(try log.poll(path))
+    :folder(files) => files.poll(path)
+  }
+}
+
 fn today_in(local: Zone) -> Day { local.to_local(Clock.now()).date.day_number() }
 
 // If a file can't be read, what it last held stays on the screen.
@@ -90,14 +113,12 @@ fn refresh(edit state: State, sources: Sources) {
   if today != state.app.board.today { state.app.change_board(board => board.set_today(today)) }
 
   state.app.trouble.clear()
-  changed = state.follower.poll(sources.listings) catch e {
+  changed = state.followed.poll(sources.listings) catch e {
     state.app.trouble = "Can't read the listings, so these may be out of date: {e.reason}"
     none
   }
 
-  if changed is some(sheet) {
-    state.app.change_board(board => board.set_files(Feed.of_log(sheet)))
-  }
+  if changed is some(files) { state.app.change_board(board => board.set_files(files)) }
 
   saved = store.load(sources.choices) catch e {
     state.app.trouble = "Can't read your choices: {e.reason}"
@@ -158,14 +179,12 @@ fn starting_state(sources: Sources, wanted: Needs) -> State {
     fail Failure { reason: "can't read your choices: {e.reason}" }
   }
 
-  var listings = Follower.new()
-  first = listings.poll(sources.listings) catch e {
+  (followed, files) = start_following(sources.listings) catch e {
     fail Failure { reason: "can't read the listings: {e.reason}" }
   }
 
-  sheet = first else panic("the first poll reads the file")
-  board = Board(Feed.of_log(sheet), wanted, saved, today_in(sources.local))
-  State { app: App { board }, follower: listings }
+  board = Board(files, wanted, saved, today_in(sources.local))
+  State { app: App { board }, followed }
 }
 
 fn run(options: Options, wanted: Needs) -> ui.Ending {

@@ -1,4 +1,5 @@
 // These tests run the real main on a simulated machine, where waiting takes no time.
+import io
 import time
 import extra/tui
 import server/scenarios {
@@ -6,7 +7,8 @@ import server/scenarios {
   write_file,
 }
 import ./choices { Choices }
-import ./samples { file_of }
+import ./samples { ad, file_of, portal }
+import ./wording
 
 const first_rows: [Str] = [
   "2020-01-01,Acme,A1,,300,12 Maple St,4,72,2",
@@ -400,5 +402,176 @@ test "a dismissal stays with its apartment after a restart" with scenarios {
     expect screen(after).contains("12 Maple St #4") and not screen(after).contains("#3")
     press(after, "\t", "12 Maple St #3")
     press(after, "d", "Shortlist (2)")
+  })
+}
+
+const a1 = ad("A1", "300000")
+const a2 = ad("A2", "250000")
+
+fn deliver(file: (Text, Text)) { write_file("saved/{file.0}", file.1) }
+
+// The folder starts with these files, at noon on 2027-01-07.
+fn with_folder(files: [(Text, Text)], scene: fn()) {
+  on_machine(() => {
+    noon = time.parse("2027-01-07T12:00:00Z") else panic("that's a time")
+    scenarios.move_clock(noon - Clock.now())
+    io.make_folders("saved")
+    for file in files { deliver(file) }
+    scene()
+  })
+}
+
+fn watch_folder() -> HostProcess {
+  process = start_command("saved", has_terminal: true)
+  press(process, "", "Home Listing Watch")
+  process
+}
+
+fn shows(process: HostProcess, words: Str) -> Bool {
+  wording.one_line(screen(process)).contains(words)
+}
+
+fn await_words(process: HostProcess, words: Str) {
+  _ = becomes_true(4s, () => shows(process, words))
+  expect wording.one_line(screen(process)).contains(words)
+}
+
+test "the screen follows exports that are added in any order, renamed and deleted" with scenarios {
+  with_folder([], () => {
+    process = watch_folder()
+    expect shows(process, "Shortlist (0) Dismissed (0) Outside your needs (0) Skipped rows (0)")
+    cut = ad("A1", "280000")
+    deliver(portal(20, [cut, ad("B2", "240000", "5 Oak Road, Ely", agent: "Birch")]))
+    await_words(process, "Arrived 18d ago 12 Maple St")
+    deliver(portal(1, [a1, a2]))
+    await_words(process, "Price cut 18d ago 12 Maple St")
+    deliver(portal(10, [cut]))
+    await_words(process, "Price cut 28d ago 12 Maple St, Ely 280,000 -20,000 37 1")
+    expect shows(process, "Back, cut 18d ago 5 Oak Rd, Ely 240,000 -10,000 27 2")
+    io.rename("saved/portal-2026-12-10.csv", "saved/portal-2026-12-11.csv")
+    expect consistently(3s, () => shows(process, "Back, cut 18d ago"))
+    expect shows(process, "Price cut 27d ago 12 Maple St")
+    remove_file("saved/portal-2026-12-11.csv")
+    await_words(process, "Price cut 18d ago 12 Maple St, Ely 280,000 -20,000 37 1")
+    expect shows(process, "Price cut 18d ago 5 Oak Rd, Ely 240,000 -10,000 37 2")
+  })
+}
+
+test "bad files are reported by name, and what isn't a .csv file is ignored" with scenarios {
+  files: List<(Text, Text)> = [
+    portal(1, [a1]),
+    ("portal-2026-12-10.csv", "ref,price,address\n"),
+    ("portal-2026-12-20.csv", "<html>Sign in</html>"),
+    ("portal-2027-01-08.csv", portal(1, []).1),
+    ("portal.csv", ""),
+    ("notes.txt", ""),
+    ("portal-2026-12-21.csv/portal-2026-12-22.csv", portal(22, []).1),
+  ]
+  with_folder(files, () => {
+    process = watch_folder()
+    expect shows(process, "Arrived 37d ago 12 Maple St, Ely 300,000 37 1")
+    press(process, "\t\t\t", "portal.csv: ")
+    reports = screen(process).lines().filter(line => line.contains(".csv: ")).map(it => Text(it))
+    expect reports.map(line => Text(line.cut(':').0.trim()))
+      == files[1..5].map(it => it.0).reversed()
+    deliver(("portal-2026-12-02.CSV", ""))
+    await_words(process, "Skipped rows (5)")
+    scenarios.move_clock(24h)
+    await_words(process, "Skipped rows (4)")
+  })
+}
+
+test "a dismissal outlasts a gap in the exports and a restart, until a cut" with scenarios {
+  with_folder([portal(1, [a1])], () => {
+    before = watch_folder()
+    press(before, "d", "Dismissed 12 Maple St")
+    press(before, "\t", "Dismissed (1)")
+    deliver(portal(10, []))
+    await_words(before, "Withdrawn 28d ago 12 Maple St")
+    deliver(portal(20, [a1]))
+    relisted = "Relisted 18d ago 12 Maple St, Ely 300,000 27 1"
+    await_words(before, relisted)
+    before.signal(:kill)
+    after = watch_folder()
+    after.type_text("\t")
+    await_words(after, relisted)
+    deliver(("portal-2027-01-07.csv", portal(1, [ad("A1", "295000")]).1))
+    press(after, "\x1b[D", "Shortlist (2)")
+    expect shows(after, "Price cut today 12 Maple St, Ely 295,000 -5,000 27 1")
+  })
+}
+
+test "choices carry over from a file to a folder" with scenarios {
+  with_folder([portal(1, [ad("A2", "500", "3 Elm Rd")])], () => {
+    press(watch(), "d", "Dismissed 3 Elm Rd")
+    expect shows(watch_folder(), "Shortlist (1) Dismissed (1)")
+  })
+}
+
+test "an export that's still being written withdraws nothing" with scenarios {
+  with_folder([portal(1, [a1, a2])], () => {
+    process = watch_folder()
+    (name, text) = portal(each(1, 10), [ad("A1", "280000"), a2])
+    pause = each(300ms, 990ms)
+    for size in 0..text.size by 40 {
+      deliver((name, text[..size]))
+      scenarios.wait(pause)
+      expect shows(process, "Shortlist (3) Dismissed (0) Outside your needs (0) Skipped rows (0)")
+      expect not shows(process, "280,000")
+    }
+
+    deliver((name, text))
+    await_words(process, "280,000")
+    expect not process.terminal_output().contains("Withdrawn")
+  })
+}
+
+fn deny(paths: [Text]) {
+  scenarios.main_host().edit_disk(disk => { disk.denied = copy paths })
+}
+
+test "an export that can't be read is reported, and counts once it can be" with scenarios {
+  with_folder([portal(1, [a1]), portal(10, [])], () => {
+    deny(["saved/portal-2026-12-10.csv"])
+    process = watch_folder()
+    expect shows(process, "Arrived 37d ago 12 Maple St")
+    expect consistently(3s, () => shows(process, "Skipped rows (1)"))
+    press(process, "\t\t\t", "portal-2026-12-10.csv: it can't be read: access is denied")
+    deny([])
+    press(process, "\t", "Withdrawn")
+    expect shows(process, "Skipped rows (0)")
+  })
+}
+
+test "a folder or a log that can't be read fails as a file does" with scenarios {
+  with_folder([portal(1, [a1])], () => {
+    process = watch_folder()
+    deliver(portal(10, []))
+    is_log = each(true, false)
+    if is_log { deliver(("log.csv", "to,do\n")) } else { deny(["saved"]) }
+    await_words(process, "Can't read the listings")
+    expect shows(process, "12 Maple St")
+    result = run_command("saved")
+    reason = if is_log { "log.csv: the first row names no date" } else { "access is denied" }
+    expect result.exit_code == 1 and result.stderr.contains(reason)
+    if is_log { remove_file("saved/log.csv") } else { deny([]) }
+    await_words(process, "Withdrawn 28d ago")
+    expect not shows(process, "Can't read")
+  })
+}
+
+test "a log may come and go, and its half-written price isn't a cut" with scenarios {
+  with_folder([portal(1, [a1])], () => {
+    process = watch_folder()
+    start = "date,agent,reference,address,price\n2026-12-05,Acme,A1,,"
+    for digits in ["3", "31", "310", "3100"] {
+      deliver(("log.csv", start + digits))
+      expect consistently(700ms, () => not shows(process, "Price cut"))
+    }
+
+    deliver(("log.csv", start + "310000"))
+    await_words(process, "Price up 33d ago 12 Maple St")
+    remove_file("saved/log.csv")
+    await_words(process, "Arrived 37d ago 12 Maple St")
   })
 }
