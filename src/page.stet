@@ -36,6 +36,7 @@ pub fn show(edit state: App, page: Page) {
   ui.label(prompt, style: marking)
   moved_to = listing_table(home, cursor, page.marked)
   description(home.listings[cursor])
+  sources(home.listings[cursor])
   ui.label("History", style: Style { bold: true })
   ui.scroll_list("history", home.events.size, takes_focus: false, at => {
     ui.styled_text(wording.event_line(home.events, home.events.size - 1 - at), wraps: false)
@@ -75,6 +76,12 @@ fn cell(listing: Listing, field: Field) -> Text {
     :area => listing.area?.written else "?"
     :bedrooms => if listing.bedrooms is some(count) { "{count}" } else { "?" }
   }
+}
+
+fn sources(listing: Listing) {
+  if listing.offers.is_empty() { return }
+  seen = listing.offers.map((source, offer) => "{source} {wording.date(offer.seen)}").sorted()
+  ui.text("Last seen: {seen.join(" · ")}")
 }
 
 fn description(listing: Listing) {

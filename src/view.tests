@@ -5,7 +5,7 @@ import ./choices { Choices }
 import ./feed { Feed }
 import ./needs { Needs }
 import ./rows
-import ./samples { board_of, day, file_of }
+import ./samples { ad, board_of, board_of_folder, day, export_by, file_of, finder, portal }
 
 const demo: [u8] = embed "../demo/listings.csv"
 const escape = "\x1b"
@@ -247,4 +247,27 @@ test "the days that are shown are those on which any agent had the home" (
     expect text.contains(" {expected} {is_running.size}\n")
     expect text.contains(" {expected.with_noun("day", "days")} on the market")
   }
+}
+
+test "an open home shows the sources that carry the chosen listing, and when they last did" {
+  birch = ad("B1", "310000", "12 Maple St, Ely", agent: "Birch")
+  var screen = Screen(board_of_folder([
+    portal(1, [ad("A1", "300000")]),
+    export_by("gazette", 2, [ad("A1", "300000")]),
+    export_by("gazette", 3, [birch]),
+    finder(5, [ad("A1", "300000")]),
+    portal(10, [ad("A1", "280000")]),
+    finder(12, [ad("A1", "300000")]),
+    finder(15, [ad("A1", "290000")]),
+  ]))
+  expect screen.press("\r").contains("\nLast seen: home-finder 2026-12-15 · portal 2026-12-10\n")
+  expect screen.press(down).contains("\nLast seen: gazette 2026-12-03\n")
+}
+
+test "sources that don't fit on one line are wrapped" {
+  files = List.filled_by(9, at => export_by("home-finder-{at}", 1, [ad("A1", "300000")]))
+  var screen = Screen(board_of_folder(files))
+  text = wording.one_line(screen.press("\r"))
+  for at in 0..9 { expect text.contains("home-finder-{at} 2026-12-01") }
+  expect text.contains("2026-12-01 Arrived")
 }
