@@ -1,11 +1,13 @@
 // Types into the built program, PROGRAM, on a terminal of its own, and checks what it draws.
 //
-// It follows a file of a large town's size. Whole screens are tested with a ui.Session.
+// It follows a file of a large town's size, and a year of exports. Whole screens are tested with a
+// ui.Session.
 import exec
 import io
 import net
 import settings
 import tasks
+import time
 import extra/tui
 
 const homes = 20_000
@@ -44,6 +46,22 @@ fn avenue_rows() -> Text {
   rows
 }
 
+const export_rows = 1000
+
+// Each day ten homes arrive and ten vanish. A home stays for 100 days, and is cut after 50.
+fn save_export(day: Int) {
+  var file = "agent,reference,price,address,area,bedrooms,description\n"
+  for place in 0..export_rows {
+    home = 10 * day + place
+    price = if place < export_rows / 2 { 290_000 } else { 300_000 }
+    file.add("Acme,A{home},{price},\"{home % 50 + 1} Elm{home / 50} Street, Ely\",72 m2,2,")
+    file.add("Sunny corner flat with oak floors and a balcony over park {home}\n")
+  }
+
+  date = time.Date.from_day_number(18_262 + day)  // from 2020-01-01
+  io.save("homes/portal-{date}.csv", file, durable: false)
+}
+
 // Plays the program's output on `screen`, which is a terminal emulator, until that shows `text`.
 fn wait_for(terminal: net.Conn, edit screen: tui.Pane, text: Str) {
   start = Clock.monotonic()
@@ -55,7 +73,8 @@ fn wait_for(terminal: net.Conn, edit screen: tui.Pane, text: Str) {
   Console.print("{text}: {Clock.monotonic() - start}")
 }
 
-fn main() {
+// Runs the program on the file or folder "homes" for as long as `scene` takes, and then quits it.
+fn watch<E>(scene: fn(net.Conn, edit tui.Pane) fails E) {
   program = settings.program("PROGRAM") else panic("PROGRAM isn't set")
   options = exec.Start {
     input: :terminal,
@@ -66,32 +85,58 @@ fn main() {
     input_permit: exec.any_input(),
   }
 
-  io.save("homes.csv", large_file())
-  :started(child) = exec.start("{program} homes.csv", options) else panic("it didn't start")
+  :started(child) = exec.start("{program} homes", options) else panic("it didn't start")
   terminal = Exec.stream(child, :input) else panic("it has no terminal")
   var screen = tui.Pane.new(100, 24, 0)
+  scene(terminal, edit screen)
+  terminal.add("q".bytes)
+
+  // Read to the end, since it can't end while the terminal's buffer is full.
+  while tasks.limit_waits(30s, () => terminal.next()) is not none {}
+  if not exec.wait_for_end(child) is :exited(0) { panic("it didn't end cleanly") }
+}
+
+fn follow_large_file(terminal: net.Conn, edit screen: tui.Pane) {
   wait_for(terminal, edit screen, "Shortlist (20001)")
   terminal.add("\x1b[B".bytes)
   wait_for(terminal, edit screen, "91 days on the market · 2 listings")
   terminal.add("d".bytes)
   wait_for(terminal, edit screen, "Dismissed (1)")
 
-  io.append_lines("homes.csv", "2020-06-01,Dale,1,,280000,1 Elm0 St #1,,\n")
+  io.append_lines("homes", "2020-06-01,Dale,1,,280000,1 Elm0 St #1,,\n")
   wait_for(terminal, edit screen, "Dismissed (0)")
   terminal.add("\x1b[H".bytes)
   wait_for(terminal, edit screen, "2020-06-01  Back, cut")
   terminal.add("\x1b[F\rs".bytes)
   wait_for(terminal, edit screen, "Separated Birch 19999 from Acme 19999")
 
-  io.append_lines("homes.csv", avenue_rows())
+  io.append_lines("homes", avenue_rows())
   terminal.add("\x1b".bytes)
   wait_for(terminal, edit screen, "Shortlist (170002)")
-  terminal.add("q".bytes)
+}
 
-  // Read to the end, since it can't end while the terminal's buffer is full.
-  while tasks.limit_waits(30s, () => terminal.next()) is not none {}
-  if not exec.wait_for_end(child) is :exited(0) { panic("it didn't end cleanly") }
+fn follow_year_of_exports(terminal: net.Conn, edit screen: tui.Pane) {
+  wait_for(terminal, edit screen, "Shortlist (4640)")
+  save_export(365)
+  wait_for(terminal, edit screen, "Shortlist (4650)")
+
+  // The day's ten withdrawals come before its cuts.
+  terminal.add("\x1b[H{"\x1b[B".repeat(10)}\r".bytes)
+  wait_for(terminal, edit screen, "Last seen: portal 2020-12-31")
+  wait_for(terminal, edit screen, "2020-12-31  Price cut")
+  io.remove("homes/portal-2020-12-31.csv")
+  wait_for(terminal, edit screen, "Last seen: portal 2020-12-30")
+}
+
+fn main() {
+  io.save("homes", large_file())
+  watch(follow_large_file)
   if not io.read_text("state/listing-watch/choices.json").contains("19999") {
     panic("the separation wasn't saved")
   }
+
+  io.remove("homes")
+  io.make_folders("homes")
+  for day in 0..365 { save_export(day) }
+  watch(follow_year_of_exports)
 }
