@@ -16,15 +16,16 @@ pub fn Entry.says_same_as(self, other: Entry) -> Bool {
     and ours.description == theirs.description
 }
 
-pub data Export {
-  file: Text,
-  origin: Origin,
+pub type Export {
+  pub readonly file: Text,
+  pub readonly origin: Origin,
   // In the file's order.
-  entries: List<Entry> = [],
-  skipped: List<Skipped> = [],
+  pub readonly entries: List<Entry> = [],
+  pub readonly skipped: List<Skipped> = [],
   // Whether a listing that's in no entry is surely missing.
-  is_complete: Bool = false,
+  pub readonly is_complete: Bool = false,
 }
+  claim every entry in @entries { entry.row.day == @origin.day }
 
 // One that isn't counts as if it weren't there.
 pub fn Export.is_usable(self) -> Bool { @skipped.all(report => report.line is not none) }

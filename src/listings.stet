@@ -8,7 +8,7 @@ import ./apartment { Numbers, both_stated_and_differ }
 import ./days { Day, Span }
 import ./exports { Entry, Export }
 import ./feed { Feed }
-import ./rows { Row, Skipped }
+import ./rows { Row, Sheet, Skipped }
 
 part sources
 
@@ -45,6 +45,8 @@ pub type Listing {
 }
   // Whatever rows arrive, the address has the surest of the listing's numbers.
   claim @address.apartment == @numbers.surest()
+
+  claim @was_carried or (@offers.is_empty() and @lowest_offer is none)
 
   claim @askings.sorted((one, other) => one.day < other.day)
 
@@ -276,7 +278,7 @@ spec fn has_only_details(row: Row) -> Bool { row.status is none and row.price is
 fn Listing.update(edit self, row: Row) {
   proved require @has_no_date_after(row.day)
   claim @has_no_date_after(row.day)
-  claim @id == old @id
+  claim @id == old @id and has_same_sources(old self, self)
 
   // Correcting a detail can't relist a home, withdraw it or change its price.
   claim if has_only_details(row) { @askings == old @askings }
@@ -392,6 +394,10 @@ spec fn comes_from(listing: Listing, all: [Row]) -> Bool {
   }
 }
 
+spec fn is_logged(id: ListingId, log: [Row]) -> Bool {
+  any row in log { id_of(row) == id }
+}
+
 spec fn is_reported(row: Row, skipped: [Skipped]) -> Bool {
   any report in skipped { report.line == row.line }
 }
@@ -432,6 +438,9 @@ fn add_row(edit known: Map<ListingId, Listing>, row: Row, reused_at: Text?, toda
     known.get(id) is some(later) and keeps_numbers(earlier.numbers, later.numbers)
   }
 
+  // The log changes nothing that a source carries.
+  claim every id, later in known { has_same_sources((old known).get(id), later) }
+
   if row.day > today { fail Unusable { reason: too_early(row.day) } }
 
   if reused_at is some(line) and row.address.is_empty() and row.status != :withdrawn {
@@ -445,6 +454,80 @@ fn add_row(edit known: Map<ListingId, Listing>, row: Row, reused_at: Text?, toda
   known[id] = listing
 }
 
+spec fn is_explained(known: Map<ListingId, Listing>, log: [Row]) -> Bool {
+  opaque
+  every id, listing in known {
+    (is_logged(id, log) or listing.heeds_sources())
+      and (listing.was_carried or comes_from(listing, log))
+  }
+}
+
+spec fn is_counted(
+  log: [Row],
+  at: Int,
+  known: Map<ListingId, Listing>,
+  skipped: [Skipped],
+) -> Bool {
+  opaque
+  row = log.get(at) else return false
+  is_reported(row, skipped)
+    or (known.get(id_of(row)) is some(listing)
+      and (listing.was_carried or obeys(listing.askings, log, at)))
+}
+
+proof fn exports_leave_the_log_true(
+  earlier: Map<ListingId, Listing>,
+  later: Map<ListingId, Listing>,
+  log: [Row],
+  skipped: [Skipped],
+) {
+  require exports_may_change(earlier, later) and is_explained(earlier, log)
+  claim is_explained(later, log)
+  claim every at: Int {
+    if is_counted(log, at, earlier, skipped) { is_counted(log, at, later, skipped) }
+  }
+}
+
+// `at` is the position of the log's next row.
+fn add_or_report(
+  edit known: Map<ListingId, Listing>,
+  edit reuses: Reuses,
+  edit skipped: List<Skipped>,
+  log: Sheet,
+  at: Size,
+  today: Day,
+) {
+  proved require at < log.rows.size and is_known_until(known, min(log.rows[at].day, today))
+  proved require is_explained(known, log.rows)
+  claim is_known_until(known, min(log.rows[at].day, today)) and is_explained(known, log.rows)
+  claim every report in old skipped { skipped.has(report) }
+  claim every id: ListingId {
+    is_carried(known, id) == is_carried(old known, id)
+      and is_settled(known, id) == is_settled(old known, id)
+  }
+
+  // This row counts, and so do those that came before it.
+  claim is_counted(log.rows, at, known, skipped)
+  claim every used, other in log.rows {
+    if other.day < log.rows[at].day or (other.day == log.rows[at].day and used < at) {
+      is_counted(log.rows, used, known, skipped)
+        or not is_counted(log.rows, used, old known, old skipped)
+    }
+  }
+
+  row = log.rows[at]
+  reuses.catch_up(known, row.day, row.line)
+  reused_at = if reuses.lines.is_empty() { none } else { reuses.lines.get(id_of(row)) }
+  add_row(edit known, row, reused_at, today) catch unusable {
+    if unusable.names_another_home { reuses.start(row) }
+    return skipped.push(Skipped { file: log.file, line: row.line, reason: unusable.reason })
+  }
+
+  if reused_at is not none and not row.address.is_empty() {
+    _ = reuses.lines.swap_remove(id_of(row))
+  }
+}
+
 pub spec fn have_distinct_ids(all: [Listing]) -> Bool {
   every at, listing in all {
     every earlier in 0..at { all[earlier].id != listing.id }
@@ -455,6 +538,15 @@ fn sort_by_line(edit reports: List<Skipped>) {
   reports.sort_by_int(report => report.line else panic("a row has a line"))
 }
 
+fn all_reports(of_log: [Skipped], misnamed: [Text], of_exports: [Skipped]) -> List<Skipped> {
+  claim every report in of_log { result.has(report) }
+
+  var reports = copy of_log
+  sort_by_line(edit reports)
+  reason = "its name isn't SOURCE-YYYY-MM-DD.csv or log.csv"
+  reports + misnamed.sorted().map(file => Skipped { file, reason }) + of_exports
+}
+
 // Rows count in order of date. Within a day the exports come first, by name, and then the log.
 pub fn follow(files: Feed, today: Day) -> Market {
   // No two listings have one id, so a choice names just one.
@@ -463,18 +555,32 @@ pub fn follow(files: Feed, today: Day) -> Market {
   // Nothing counts before its day has come.
   claim every listing in result.listings { listing.has_no_date_after(today) }
 
-  // Each row is reported, or else its listing asks what it says until a later row's day.
+  // Each of the log's rows is reported, or else has its listing. If no export has carried that, it
+  // asks what the row says until a later row's day.
   claim every at, row in files.log.rows {
     is_reported(row, result.skipped) or any listing in result.listings {
-      listing.id == id_of(row) and obeys(listing.askings, files.log.rows, at)
+      listing.id == id_of(row)
+        and (listing.was_carried or obeys(listing.askings, files.log.rows, at))
     }
   }
 
   // Each row that couldn't be read is reported.
   claim every report in files.log.skipped { result.skipped.has(report) }
 
-  // Each change in what a listing asks comes from one of its own rows.
-  claim every listing in result.listings { comes_from(listing, files.log.rows) }
+  // Each change in what such a listing asks comes from one of its own rows.
+  claim every listing in result.listings {
+    listing.was_carried or comes_from(listing, files.log.rows)
+  }
+
+  claim every listing in result.listings {
+    not listing.was_carried or any export in files.exports { advertises(export.value, listing.id) }
+  }
+
+  // A listing that the log doesn't mention asks the least of its sources, or nothing if it has
+  // none.
+  claim every listing in result.listings {
+    is_logged(listing.id, files.log.rows) or is_least(listing.current_price(), listing.offers)
+  }
 
   sheet = files.log.value
   var order = List.filled_by(sheet.rows.size, at => Size(at)), skipped = copy sheet.skipped
@@ -485,35 +591,33 @@ pub fn follow(files: Feed, today: Day) -> Market {
     invariant is_known_until(known, today)
     invariant every later in order[done..] { is_known_until(known, sheet.rows[later].day) }
     invariant every report in sheet.skipped { skipped.has(report) }
-    invariant every _, listing in known { comes_from(listing, sheet.rows) }
-    invariant every used in order[..done] {
-      is_reported(sheet.rows[used], skipped)
-        or (known.get(id_of(sheet.rows[used])) is some(listing)
-          and obeys(listing.askings, sheet.rows, used))
+    invariant sources.may_add_to(known)
+    invariant every export in sources.pending {
+      any given in files.exports { identical(export, given) }
     }
 
-    row = sheet.rows[at]
-    sources.catch_up(edit known, edit reuses, min(row.day, today))
-    reuses.catch_up(known, row.day, row.line)
-    reused_at = if reuses.lines.is_empty() { none } else { reuses.lines.get(id_of(row)) }
-    add_row(edit known, row, reused_at, today) catch unusable {
-      if unusable.names_another_home { reuses.start(row) }
-      skipped.push(Skipped { file: sheet.file, line: row.line, reason: unusable.reason })
-      continue
+    invariant every id: ListingId {
+      if is_carried(known, id) {
+        any export in files.exports { advertises(export.value, id) }
+      }
     }
 
-    if reused_at is not none and not row.address.is_empty() {
-      _ = reuses.lines.swap_remove(id_of(row))
-    }
+    invariant is_explained(known, sheet.rows)
+    invariant every used in order[..done] { is_counted(sheet.rows, used, known, skipped) }
+
+    spec earlier = known
+    sources.catch_up(edit known, edit reuses, min(sheet.rows[at].day, today))
+    proof exports_leave_the_log_true(earlier, known, sheet.rows, skipped)
+    add_or_report(edit known, edit reuses, edit skipped, sheet, at, today)
   }
 
   prove every at in 0..sheet.rows.size { order.has(at) }
+  spec logged = known
   sources.catch_up(edit known, edit reuses, today)
-  sort_by_line(edit skipped)
-  for file in files.misnamed.sorted() {
-    skipped.push(Skipped { file, reason: "its name isn't SOURCE-YYYY-MM-DD.csv or log.csv" })
+  proof exports_leave_the_log_true(logged, known, sheet.rows, skipped)
+  prove every at in 0..sheet.rows.size { is_counted(sheet.rows, at, known, skipped) }
+  Market {
+    listings: known.values(),
+    skipped: all_reports(skipped, files.misnamed, sources.reports()),
   }
-
-  skipped.append(sources.reports())
-  Market { listings: known.values(), skipped }
 }

@@ -37,6 +37,10 @@ pub data Sheet {
   unread: List<Row> = [],
 }
 
+spec fn Sheet.is_all_of(self, day: Day) -> Bool {
+  every row in @rows { row.day == day } and every row in @unread { row.day == day }
+}
+
 // Without its header, none of the file can be read.
 pub data BadHeader { reason: Text }
 
@@ -209,11 +213,17 @@ fn next_step(
 // A row that can't be read is set aside, so that one agent's mistake doesn't hide the other homes.
 // The file is a log, unless it has an `origin`.
 pub fn read(contents: [u8], file: Text? = none, origin: Origin? = none) -> Sheet {
+  // An export's rows have its date, whatever their cells say.
+  claim if succeeds and origin is some(named) { result.is_all_of(named.day) }
+
   separator = csv.guess_separator(contents.cut('\n').0.utf8_lossy())
   var reader = csv.line_reader(separator), position: Size = 0
   (reader.reread_after_error, reader.max_row_bytes) = (true, contents.size)
   var sheet = Sheet { file }, header: Header? = none
   loop {
+    invariant if header is some(columns) { columns.origin == origin }
+    invariant if origin is some(named) { sheet.is_all_of(named.day) }
+
     step = next_step(edit reader, contents, edit position, text => {
       header is some(columns) and columns.looks_like_row(text, separator)
     }) else break

@@ -4,8 +4,85 @@ part of listings
 // A source carries a listing at this price. `seen` is the date of the export that said so.
 pub data Offer { price: Price, seen: Day }
 
+spec fn is_least(price: Price?, offers: Map<Text, Offer>) -> Bool {
+  least = price else return offers.is_empty()
+  any _, offer in offers { offer.price == least }
+    and every _, offer in offers { least <= offer.price }
+}
+
+spec fn Listing.is_settled(self) -> Bool { is_least(@lowest_offer, @offers) }
+
+spec fn Listing.heeds_sources(self) -> Bool { @current_price() == @lowest_offer }
+
+spec fn has_same_sources(earlier: Listing?, later: Listing) -> Bool {
+  was = earlier else return not later.was_carried
+  later.was_carried == was.was_carried
+    and later.lowest_offer == was.lowest_offer
+    and identical(later.offers, was.offers)
+}
+
+spec fn is_carried(known: Map<ListingId, Listing>, id: ListingId) -> Bool {
+  known.get(id) is some(listing) and listing.was_carried
+}
+
+spec fn is_settled(known: Map<ListingId, Listing>, id: ListingId) -> Bool {
+  if known.get(id) is some(listing) { listing.is_settled() } else { true }
+}
+
+spec fn advertises(export: Export, id: ListingId) -> Bool {
+  any entry in export.entries { id_of(entry.row) == id and entry.row.status != :withdrawn }
+}
+
+// Exports lose no listing and no apartment number, and leave alone one that they've never carried.
+// Only the log makes a listing ask anything but its sources' price.
+spec fn exports_may_change(
+  earlier: Map<ListingId, Listing>,
+  later: Map<ListingId, Listing>,
+) -> Bool {
+  every id, was in earlier {
+    later.get(id) is some(now)
+      and keeps_numbers(was.numbers, now.numbers)
+      and (now.was_carried or identical(now, was))
+      and (now.heeds_sources() or not was.heeds_sources())
+  } and every id, now in later { earlier.has(id) or (now.was_carried and now.heeds_sources()) }
+}
+
+spec fn keeps_prices(earlier: Map<ListingId, Listing>, later: Map<ListingId, Listing>) -> Bool {
+  every id, was in earlier {
+    later.get(id) is some(now)
+      and now.askings == was.askings
+      and now.lowest_offer == was.lowest_offer
+  }
+}
+
+// What a listing asks stands, whoever said it, just until its sources' lowest price changes.
+spec fn follows_changes(earlier: Map<ListingId, Listing>, later: Map<ListingId, Listing>) -> Bool {
+  every id, was in earlier {
+    later.get(id) is some(now)
+      and if now.lowest_offer == was.lowest_offer {
+        now.askings == was.askings
+      } else {
+        now.heeds_sources()
+      }
+  }
+}
+
 // Only the day's end counts, so a listing that changes sources within it doesn't overrule the log.
 fn Listing.end_day(edit self, day: Day) {
+  proved require @has_no_date_after(day)
+  claim @has_no_date_after(day) and @is_settled()
+  claim @id == old @id and @numbers == old @numbers and @was_carried == old @was_carried
+  claim if (old self).is_settled() { identical(self, old self) } else { @heeds_sources() }
+  claim (old self).is_settled() == (@lowest_offer == old @lowest_offer)
+
+  // A change leaves earlier days alone, and counts from its own.
+  claim if @lowest_offer != old @lowest_offer {
+    every other: Day {
+      asked_on(@askings, other)
+        == if other < day { asked_on(old @askings, other) } else { @lowest_offer }
+    }
+  }
+
   lowest = @offers.values().map(offer => offer.price).min()
   if lowest == @lowest_offer { return }
   @lowest_offer = lowest
@@ -14,6 +91,13 @@ fn Listing.end_day(edit self, day: Day) {
 
 // Takes the details from a row that's new or has changed. Changes nothing if it fails.
 fn restate(edit known: Map<ListingId, Listing>, row: Row) {
+  proved require is_known_until(known, row.day)
+  claim is_known_until(known, row.day)
+  claim exports_may_change(old known, known) and keeps_prices(old known, known)
+  claim every id: ListingId {
+    (succeeds and id == id_of(row)) or identical(known.get(id), (old known).get(id))
+  }
+
   id = id_of(row)
   if edit known.get(id) is some(listing) {
     listing.update_details(row)
@@ -43,6 +127,16 @@ fn judge(
   entry: Entry,
   file: Text,
 ) -> Verdict {
+  proved require is_known_until(known, entry.row.day)
+  claim is_known_until(known, entry.row.day)
+  claim exports_may_change(old known, known) and keeps_prices(old known, known)
+  claim every id: ListingId {
+    identical(known.get(id), (old known).get(id))
+      or (result is :used
+        and id == id_of(entry.row)
+        and (entry.row.status != :withdrawn or is_carried(old known, id)))
+  }
+
   row = entry.row
   id = id_of(row)
   if not entry.is_sound {
@@ -85,6 +179,15 @@ fn add_export(
   edit touched: Set<ListingId>,
   export: Export,
 ) -> List<Skipped> {
+  proved require is_known_until(known, export.origin.day)
+  proved require every id: ListingId { touched.has(id) or is_settled(known, id) }
+  claim is_known_until(known, export.origin.day)
+  claim every id: ListingId { touched.has(id) or is_settled(known, id) }
+  claim exports_may_change(old known, known) and keeps_prices(old known, known)
+  claim every id: ListingId {
+    if is_carried(known, id) { is_carried(old known, id) or advertises(export, id) }
+  }
+
   (source, day) = (export.origin.source, export.origin.day)
   before = replace(edit stock, Map())
   var refused = List<Skipped>()
@@ -127,6 +230,25 @@ fn earlier_verdict(stock: Stock, id: ListingId, entry: Entry) -> Verdict? {
   (try (try stock.get(id)).last_where(it => it.entry.says_same_as(entry))).verdict
 }
 
+fn end_day(edit known: Map<ListingId, Listing>, touched: Set<ListingId>, day: Day) {
+  proved require is_known_until(known, day)
+  proved require every id: ListingId { touched.has(id) or is_settled(known, id) }
+  claim is_known_until(known, day) and every id: ListingId { is_settled(known, id) }
+  claim exports_may_change(old known, known) and follows_changes(old known, known)
+  claim every id: ListingId { is_carried(known, id) == is_carried(old known, id) }
+
+  for id in touched {
+    invariant every other: ListingId { _rest.has(other) or is_settled(known, other) }
+    invariant every other: ListingId {
+      if _rest.has(other) { identical(known.get(other), (old known).get(other)) }
+    }
+
+    invariant exports_may_change(old known, known) and follows_changes(old known, known)
+
+    if edit known.get(id) is some(listing) { listing.end_day(day) }
+  }
+}
+
 type Sources {
   // The exports that are still to come, with the next one last.
   pending: List<Frozen<Export>>,
@@ -134,8 +256,19 @@ type Sources {
   // Each has its export's date.
   skipped: List<(Day, Skipped)> = [],
 }
+  claim @pending.sorted((one, other) => one.origin.day > other.origin.day)
+
+// Whether the listings are ready for the exports that are still to come.
+spec fn Sources.may_add_to(self, known: Map<ListingId, Listing>) -> Bool {
+  every export in @pending { is_known_until(known, export.origin.day) }
+    and every id: ListingId { is_settled(known, id) }
+}
 
 fn Sources.new(all: [Frozen<Export>]) -> Sources {
+  claim every export in result.pending {
+    any given in all { identical(export, given) }
+  }
+
   var pending = all.sorted_by(export => export.file).reversed()
   pending.sort_by_int(export => -export.origin.day)
   Sources { pending }
@@ -143,8 +276,21 @@ fn Sources.new(all: [Frozen<Export>]) -> Sources {
 
 // Adds the exports of the next day that has any.
 fn Sources.add_day(edit self, edit known: Map<ListingId, Listing>, edit reuses: Reuses, day: Day) {
+  proved require is_known_until(known, day) and every id: ListingId { is_settled(known, id) }
+  claim is_known_until(known, day) and every id: ListingId { is_settled(known, id) }
+  claim exports_may_change(old known, known) and follows_changes(old known, known)
+  claim @pending.is_prefix_of(old @pending)
+  claim every id: ListingId {
+    if is_carried(known, id) {
+      is_carried(old known, id) or any export in old @pending { advertises(export.value, id) }
+    }
+  }
+
   var touched = Set<ListingId>()
   while @pending.last() is some(next) and next.origin.day == day {
+    invariant every id: ListingId { touched.has(id) or is_settled(known, id) }
+    invariant exports_may_change(old known, known) and keeps_prices(old known, known)
+
     export = @pending.pop() else panic("it has a last")
     var reports = copy export.skipped
     if export.is_usable() {
@@ -156,9 +302,7 @@ fn Sources.add_day(edit self, edit known: Map<ListingId, Listing>, edit reuses: 
     for report in take reports { @skipped.push((day, report)) }
   }
 
-  for id in touched {
-    if edit known.get(id) is some(listing) { listing.end_day(day) }
-  }
+  end_day(edit known, touched, day)
 }
 
 // Adds the exports of each day up to this one.
@@ -168,6 +312,17 @@ fn Sources.catch_up(
   edit reuses: Reuses,
   until: Day,
 ) {
+  proved require @may_add_to(known) and is_known_until(known, until)
+  claim @may_add_to(known) and is_known_until(known, until)
+  claim every export in @pending { export.origin.day > until }
+  claim exports_may_change(old known, known)
+  claim @pending.is_prefix_of(old @pending)
+  claim every id: ListingId {
+    if is_carried(known, id) {
+      is_carried(old known, id) or any export in old @pending { advertises(export.value, id) }
+    }
+  }
+
   while @pending.last()?.origin.day is some(day) and day <= until {
     reuses.catch_up(known, day, line: 0)
     @add_day(edit known, edit reuses, day)
