@@ -160,6 +160,7 @@ pub fn of(adverts: [Listing]) -> List<Event> {
   var events = List<Event>()
   changes = days_of_change(adverts)
   for at, day in changes {
+    // The history is true up to the last day that was recorded.
     invariant if at == 0 {
       events.is_empty()
     } else {

@@ -288,6 +288,7 @@ fn Sources.add_day(edit self, edit known: Map<ListingId, Listing>, edit reuses: 
 
   var touched = Set<ListingId>()
   while @pending.last() is some(next) and next.origin.day == day {
+    // Only the touched listings need looking at when the day ends.
     invariant every id: ListingId { touched.has(id) or is_settled(known, id) }
     invariant exports_may_change(old known, known) and keeps_prices(old known, known)
 
