@@ -38,7 +38,7 @@
 - If an export has a listing twice, the later row that can be used gives its price or withdraws it. A new listing that's priced and then withdrawn in one export came and went that day.
 - A row is unchanged if its status, price and details all read the same as in one of that listing's rows in the source's last export. So a new price restates the details beside it.
 - An unchanged row that was skipped is skipped and reported again, whatever has been learned of the listing since.
-- A listing that's left as its source last had it keeps that price and that date of last appearing, and its next row is compared with the last that was used.
+- A listing that's left as its source last had it keeps that price and that date of last appearing, and its next row is compared with the last that was used, unless one has named another home since.
 - A withdrawing status counts even in an export whose withdrawals are held back. A row that names another home drops nothing there.
 - A withdrawing row is still skipped and reported if a detail can't be read, or if it names another home. It changes no detail of a listing that no export has carried.
 - An export's row that names another home also starts the skipping of the log's rows with no address, and one whose address is accepted ends it. An unchanged row does neither.

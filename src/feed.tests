@@ -199,3 +199,13 @@ test "a listing that's priced and then sold in one export came and went" {
   expect shown([portal(1, ads), portal(2, ads)])
     == ["{maple}: Withdrawn, 300,000, 0 days, 1 ad, 37d ago"]
 }
+
+test "a listing's own address is news after another home's, even if it was never dropped" {
+  files = [
+    portal(1, [a1]),
+    portal(10, [ad("A1", "220000", "7 High St, Bath"), "Acme"]),
+    portal(11, [a1]),
+    log_of(["2026-12-12,Acme,A1,,290000"]),
+  ]
+  expect shown(files) == ["{maple}: Price cut, 290,000 -10,000, 37 days, 1 ad, 26d ago"]
+}

@@ -217,7 +217,8 @@ fn add_export(
     if export.is_complete and now.all(it => it.verdict.counts_as_missing()) {
       set_offer(edit known, id, source, none)
       touched.add(id)
-    } else {
+    } else if not now.any(it => it.verdict.counts_as_missing()) {
+      // The source has said nothing new, so its next row is compared with the last that was used.
       stock.get_or_insert(id, []).append(earlier.filter(it => it.verdict is :used))
     }
   }
