@@ -1,5 +1,5 @@
 # Home Listing Watch
-A shortlist of homes in your terminal that keeps itself up to date. It follows a CSV file of listings, recognizes a home that's relisted or advertised by several agents, and shows its true days on the market and its real price changes.
+A shortlist of homes in your terminal that keeps itself up to date. It follows a CSV file of listings or a folder of dated exports, recognizes a home that's relisted or advertised by several agents, and shows its true days on the market and its real price changes.
 
     stet build
     tmp/main demo/listings.csv --max-price 400,000 --min-bedrooms 2 --choices tmp/demo.json
@@ -38,6 +38,27 @@ The columns `date`, `agent`, `reference`, `price` and `address` are required, in
 
 A later row may correct a listing's town or postcode, but one that names another street, house or apartment is skipped. So are that reference's later rows with no address, apart from withdrawals, until a row gives the listing's own address again. **To mend a misspelled street, edit its row.**
 
+## A folder of exports
+Give a folder in place of the file, and save each export in it under its own name. The screen follows within a few seconds when a file is added, changed, renamed or deleted. Your saved choices carry over.
+
+| File | What it is |
+|-|-|
+| `SOURCE-YYYY-MM-DD.csv`, such as `home-finder-2026-12-10.csv` | An export: everything that source advertised that day. SOURCE counts as written, so `Portal` and `portal` are two |
+| `log.csv` | An optional file of your own, as above |
+| Any other `.csv` file | Reported among the skipped rows. Everything else is ignored |
+
+An export has the file's columns, but `date` is ignored, and a missing or blank `agent` is the source. Each row needs a price and an address, unless it withdraws. A row that's unchanged since its source's last export doesn't restate its details, so it won't undo a correction.
+
+An agent and a reference name one listing across all sources and the log. A source carries it until an export of that source lacks it or withdraws it. At each day's end it asks the lowest price among the sources that carry it, and is withdrawn if none does any more. An open home shows those sources for the chosen listing, and when it was last seen in each.
+
+The log comes after its day's exports. Its price or withdrawal stands until the sources' lowest price changes, the last of them drops the listing, or one brings it back. So a stale export doesn't relist a home that you noted as sold.
+
+**An export that's cut off at the end of a row, or made by a narrower search, can't be told from withdrawals.** Delete or replace it, and they go away. Give each search its own SOURCE. Other faults are among the skipped rows:
+
+- An export that can't be read, lacks a required column or has no rows counts as if it weren't there. So does one dated in the future, until its day.
+- A skipped row leaves its listing as that source last had it, but counts as missing if it names another home.
+- If a row's cells or reference can't be read, its export drops no listing for being missing.
+
 ## Apartment numbers
 A number counts whole, with its points, hyphens and letters: `4B`, `2.01`, `B 12`, `PH-1`. These ways of writing one are recognized. **For any other, the `apartment` column is the sure way.**
 
@@ -54,16 +75,17 @@ The column may have the same words as an address, or just the number. A full Bri
 These are known to be missed, so neighbors that use them may be joined: `Room 4`, `Maisonette 4`, `Block A`, a bare `PH1` or `E` after the street, a bare number after a building's name, a floor or the town, and `Flat 4 - sunny` or `Unit 4 features…` in a description.
 
 ## What's proved
-These hold for every file, and after every new row, new day and choice. They don't rule out a crash, and they stop short of drawing the screen.
+These hold for every file and folder, and after every new row, new day and choice. They don't rule out a crash, and they stop short of drawing the screen.
 
 - **Apartment numbers.** Two listings are never in one home, even through a third, if their marked numbers differ (those in the column, or after a word such as Flat in the address), or if both give numbers and have none in common. If neither has a marked number, that goes for each place where both give one: the address's opening, after the street, and the description. A later row never changes or erases a marked number, nor an opening or described one while there's no marked one. Finding the numbers in what an agent wrote, ranking the unmarked ones and leaving out postcodes are only tested.
 - **Postcodes.** Two listings are never in one home, even through a third, if their full British postcodes differ in the first half. Finding each listing's latest postcode, and that the second half parts nothing, are only tested.
 - **Separations.** Two listings that you separated are never in one home. A separation names the two that you chose, is confirmed only once it's saved, and is then in force. A save loses no separation but one that you undo, and what it writes reads back the same. The program starts with the choices that it read, and new rows and days leave them alone. The keys themselves, which choice `u` undoes, and that the disk keeps the file are only tested: on homes of up to five listings, with two copies at once, failing disks and power cuts.
-- **Nothing goes missing.** Each row that's read counts for its own listing, or else is reported and changes no listing. Each listing is in exactly one home, and each home is in exactly one of the three lists, once. Which rows are skipped (so that one home's price never shows in another), which spellings name one agent or reference, which listings are joined and whether a home meets your needs are only tested.
-- **Days.** A listing asks what its latest row with a status or a price says, from that row's date. A row with neither never relists it, withdraws it or changes its price. A home's days are exactly those before today at whose end at least one of its listings was running. Which earlier price a blank cell stands for is only tested.
+- **Nothing goes missing.** Each row that's read from a single file or `log.csv` counts for its own listing, or else is reported and changes no listing. For an export's rows, that's only tested. Each listing is in exactly one home, and each home is in exactly one of the three lists, once. Which rows are skipped (so that one home's price never shows in another), which spellings name one agent or reference, which listings are joined and whether a home meets your needs are only tested.
+- **Exports.** A listing that the log doesn't mention asks the lowest price among the sources that carry it, and is withdrawn if none does. A day's exports change what a known listing asks only if that lowest price has changed, come or gone, and it then asks that. So the log's word stands until then. Exports leave alone a listing that none has advertised. Which sources carry a listing and at what price, that a repeated export changes nothing, and that the files' order makes no difference are only tested, on generated folders.
+- **Days.** A listing that no export has advertised asks what its latest row with a status or a price says, from that row's date. A row with neither never relists it, withdraws it or changes its price. A home's days are exactly those before today at whose end at least one of its listings was running. Which earlier price a blank cell stands for is only tested.
 - **Histories.** For the end of every day, a home's history gives the lowest price that any of its agents asks, or shows it off the market if none does. It has one arrival, at its start. Each cut is to less than the price before, and to one that an agent asks. A home that comes and goes within a day is shown at a price that an agent withdrew it at. That this is the lowest of several is only tested.
 - **Dismissals.** Dismissing a home hides it, and saves its apartment number if it has one. Such a dismissal never hides a home with another number, and any other is for the home that has the listing whose price you turned down. The home that a dismissal is for stays hidden until one of its agents asks less at the end of that day or a later one, or it's off the market then at a lower last price (but not by an earlier withdrawal, if the turned-down listing has left it). That dismissal then no longer hides it, even if the price rises again. A dismissal that's asked for is saved, unless the screen says that this failed, and a save loses none but one that's restored or undone. That `d` names the selected home, and which home an apartment's dismissal stays with once rows or separations regroup its listings, are only tested.
 
-Reading and following the file, the command line and the screen are only tested.
+Reading and following the files, the command line and the screen are only tested.
 
-A file of 100,000 rows takes about half a second to read, at the start and at each change, and the keys wait meanwhile. A million rows with long descriptions take 7 seconds and 1 GB. Listings at one house number are all compared, as is one with no house number with its whole street, so 5,000 alike at one address take over a second and 500 MB.
+A file of 100,000 rows takes about half a second to read, at the start and at each change, and the keys wait meanwhile. A year of daily exports of 1,000 rows opens in about a second and takes 250 MB, or 4 seconds and 1 GB if every row is a new home. After that only changed files are read, but the keys wait while the histories are worked out again. A file of a million rows with long descriptions take 7 seconds and 1 GB. Listings at one house number are all compared, as is one with no house number with its whole street, so 5,000 alike at one address take over a second and 500 MB.
