@@ -1,7 +1,7 @@
 # Notes
 
 ## Open questions
-- Should a home that the log has as sold come back when its cheapest source drops it, and a dearer, stale one still carries it? Today it does, since the sources' lowest price has changed.
+- Should a home that the log has as sold come back when its cheapest source drops it, and later carries it again at the old price? Today it does, since the sources' lowest price has fallen.
 
 ## Rules that must always hold
 1. Listings with different stated apartment numbers are never shown as one home, even through a third listing, wherever in the row each number is written.
@@ -15,6 +15,8 @@
 9. Listings whose full British postcodes differ in their first half are never joined, even through a third.
 10. An export that only repeats its source's last one changes no home's news, price or days.
 11. The same files give the same homes and histories, whatever order they arrived in, and after a restart.
+12. A figure for the days that an ad has run never lowers a home's days, and never changes its news, price or history, or which list it's in.
+13. Merely dropping a listing from an export never relists it.
 
 ## Other rules
 ### Rows
@@ -22,7 +24,7 @@
 - Rows count in order of date, and in the file's order within a day. A row with a future date waits among the skipped rows until that day, by the local clock.
 - A status is `listed` or `active`, or else `withdrawn`, `sold`, `let` or `rented`, which all withdraw just that agent's listing. The price in a withdrawal is ignored, whatever it says. A row with a blank status relists a withdrawn listing only if it gives a price.
 - Agents, references and column names ignore case. `ref`, `id`, `apt`, `unit`, `flat` and `beds` are accepted as column names, and unknown columns are ignored. Semicolons or tabs may separate the cells.
-- A row is skipped if any cell but a withdrawal's price can't be read, or if it gives a listing another street, house number or apartment than it had. Another home needs another reference. A row may add a marked number to an address that opens with another, or any number to one that keeps its bare `E14`, and may leave it out again.
+- A row is skipped if any cell but its days or a withdrawal's price can't be read, or if it gives a listing another street, house number or apartment than it had. Another home needs another reference. A row may add a marked number to an address that opens with another, or any number to one that keeps its bare `E14`, and may leave it out again.
 - Once a skipped row has named another street, house or apartment, that reference's later rows with no address are skipped, and their reason gives the latest such line. That lasts until one of its rows with an address is accepted. A withdrawal with no address still counts, and doesn't end it.
 - A row names another home even if its status, price, area or bedrooms can't be read, or if it gives two apartment numbers to a listing that has one. It doesn't if its date, agent or reference can't be read, or it has the wrong number of cells.
 - It's the same street if its tidied name only gains or loses words at the end. Lost words are remembered, so `Maple St` can't become `Maple Rd` by way of `Maple`.
@@ -36,17 +38,26 @@
 ### Exports
 - A name with no source, a date that doesn't exist or `.CSV` in capitals is reported as misnamed. A folder inside the folder is ignored, unless it's called `log.csv`, which then can't be read. Nor can a link that leads out of the folder.
 - If an export has a listing twice, the later row that can be used gives its price or withdraws it. A new listing that's priced and then withdrawn in one export came and went that day.
-- A row is unchanged if its status, price and details all read the same as in one of that listing's rows in the source's last export. So a new price restates the details beside it.
-- An unchanged row that was skipped is skipped and reported again, whatever has been learned of the listing since.
+- A row is unchanged if its status, price and details all read the same as in one of that listing's rows in the source's last export. So a new price restates the details beside it, and a new figure for its days doesn't.
+- An unchanged row that was skipped is skipped and reported again, whatever has been learned of the listing since, and whatever figure it now gives.
 - A listing that's left as its source last had it keeps that price and that date of last appearing, and its next row is compared with the last that was used, unless one has named another home since.
 - A withdrawing status counts even in an export whose withdrawals are held back. A row that names another home drops nothing there.
 - A withdrawing row is still skipped and reported if a detail can't be read, or if it names another home. It changes no detail of a listing that no export has carried.
 - An export's row that names another home also starts the skipping of the log's rows with no address, and one whose address is accepted ends it. An unchanged row does neither.
 - The sources' lowest price is compared from one day's end to the next. A source brings a listing back only if none carried it, so one that joins at the same price or more doesn't overrule the log.
+- On a day when any source drops a listing, a rise in that lowest price doesn't end a withdrawal in the log. The next change is measured from the risen price, so a cut from it relists the home, even above the price at which it was sold.
+- A source drops a listing if it carried it at the end of the day before and doesn't at the end of this one, whether its export lacks it, withdraws it or names another home.
 - An export has no dates to tell its rows by. So inside a quoted cell, a line is a row if it has just a row's cells, with a reference and either a price or a status, or with a reference that's one word with a digit.
 - The log's reports come before the misnamed files'. Those, and the exports of one date, are in order of name.
 - Until a changed export has been still for a second, it counts as it was before. One that's only renamed counts at once, as do all at the start.
 - Deleting `log.csv` forgets its rows. While it can't be read, changes to the exports wait too.
+
+### Days before the first row
+- The first figure in a listing's rows settles when its ad went up, even if it's 0 or too small to change anything. Within a day the exports come first, by name, and then the log. Skipped rows and withdrawals give none.
+- "day" or "days" may be in capitals, and needs no space before it. A figure may have leading zeros, but no comma.
+- A file may have several columns of days. A row's figure is in the first of them that has one.
+- A listing's first row is its first that's used. The days before it count even if the home's other listings were withdrawn then.
+- An ad goes up no earlier than 0000-01-01, where the calendar starts.
 
 ### Repeats
 - Addresses are compared without case, accents, punctuation outside a number, or the usual English abbreviations. A misspelled street is another street, and there's no key to join two listings by hand.
