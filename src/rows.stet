@@ -7,6 +7,9 @@ import ./days { Day }
 
 pub type Status = listed | withdrawn
 
+// A figure for how many days an ad had run by its row's date.
+pub type DaysRun = Int where 0 <= it <= 3650
+
 // A cell that was left blank is empty or none.
 pub data Row {
   line: Int,
@@ -20,6 +23,7 @@ pub data Row {
   area: Area? = none,
   bedrooms: Size? = none,
   description: Text = "",
+  days_run: DaysRun? = none,
 }
 
 // A row that wasn't used, and why. With no line, it's the whole file.
@@ -59,13 +63,20 @@ table Column  | is_required: Bool | other_names: [Str] {
   description | false             | []
 }
 
-// `origin` is none in a log.
-type Header { positions: Map<Column, Size>, cell_count: Size, origin: Origin? }
+type Header {
+  positions: Map<Column, Size>,
+  // Unlike a Column, the days may be given twice, since a figure mustn't make a file unusable.
+  days_positions: List<Size>,
+  cell_count: Size,
+  // It's none in a log.
+  origin: Origin?,
+}
 
 fn Header.read(cells: [Text], origin: Origin?) -> Header {
-  var positions = Map<Column, Size>()
+  var positions = Map<Column, Size>(), days_positions = List<Size>()
   for position, cell in cells {
     name = cell.trim().lower_ascii()
+    if name is "days" | "days on market" { days_positions.push(position) }
     column = Column.all.first_where(known => known.name == name or known.other_names.has(name))
       else continue
     if origin is not none and column is :date { continue }
@@ -83,7 +94,7 @@ fn Header.read(cells: [Text], origin: Origin?) -> Header {
     }
   }
 
-  Header { positions, cell_count: cells.size, origin }
+  Header { positions, days_positions, cell_count: cells.size, origin }
 }
 
 fn Header.cell(self, cells: [Text], column: Column) -> Str {
@@ -118,6 +129,12 @@ table status_named(word: Str) -> Status? {
 
 fn read_bedrooms(text: Str) -> Size? {
   if text.lower_ascii() == "studio" { 0 } else { Size.of(try text.parse_digits(10)) }
+}
+
+fn read_days_run(cell: Str) -> DaysRun? {
+  (digits, unit) = unicode.split_prefix_where(unicode.trim(cell), char => char.is_digit())
+  if unicode.trim(unit).lower_ascii() is not "" | "day" | "days" { return none }
+  DaysRun.of(try digits.parse_digits(10))
 }
 
 fn Header.read_day(self, cells: [Text]) -> Day {
@@ -165,6 +182,7 @@ fn Header.read_row(self, cells: [Text], line: Int) -> Row {
 
   row.area = parse_cell(@detail(cells, :area), "a floor area", amounts.read_area)
   row.bedrooms = parse_cell(@detail(cells, :bedrooms), "a number of bedrooms", read_bedrooms)
+  for at in @days_positions { row.days_run = row.days_run else read_days_run(cells[at]) }
   if @origin is not none and row.status != :withdrawn {
     if row.price is none { fail BadRow { reason: "a listing needs a price" } }
     if row.address.is_empty() { fail BadRow { reason: "a listing needs a street address" } }

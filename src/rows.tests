@@ -131,3 +131,53 @@ test "no price keeps a withdrawal from counting" (price: Text) {
     expect sheet.skipped == [] and sheet.rows.map(row => row.status) == [some(Status.withdrawn)]
   }
 }
+
+// The good row's figure, when it has these further columns. It's never skipped for them.
+fn figure_in(columns: Str, cells: Str) -> DaysRun? {
+  sheet = read("{header.trim()},{columns}\n{good_row.trim()},{cells}\n")
+  [row] = sheet.rows else panic("the row should be read")
+  row.days_run
+}
+
+test "a figure is a whole number of days, up to 3650" {
+  (cell, figure) = each(
+    ("0", 0),
+    ("1 day", 1),
+    ("120 days", 120),
+    (" 007DAYS ", 7),
+    ("12\u{a0}Days", 12),
+    ("3650", 3650),
+  )
+  expect figure_in(each("days", " Days on Market"), cell) == figure
+}
+
+test "anything else under days is a blank" {
+  cell = each(
+    "",
+    "N/A",
+    "-3",
+    "+3",
+    "-0",
+    "2.5",
+    "3 weeks",
+    "3651",
+    `"1,200"`,
+    "1 200",
+    "days",
+    "3 days ago",
+    "٣",
+    "9".repeat(30),
+  )
+  expect figure_in("days", cell) is none
+}
+
+test "of two columns of days, the first that has a figure counts" {
+  expect figure_in("days,days on market", each("5,9", "5,", ",5", "Sat and Sun,5")) == 5
+}
+
+test "nothing under days changes the rest of its row" (cell: Text) {
+  quoted = "\"{cell.replace("\"", "\"\"").replace("\n", " ")}\""
+  var sheet = read("days,{header}{quoted},{good_row}")
+  for edit row in sheet.rows { row.days_run = none }
+  expect sheet == read(header + good_row)
+}
