@@ -30,7 +30,9 @@ spec fn have_one_number(adverts: [Listing]) -> Bool {
 }
 
 spec fn is_on_market(adverts: [Listing], day: Int) -> Bool {
-  any advert in adverts { asked_on(advert.askings, day) is not none }
+  any advert in adverts {
+    asked_on(advert.askings, day) is not none or advert.ran_unseen_on(day)
+  }
 }
 
 spec fn market_days_before(adverts: [Listing], end: Int) -> Int {

@@ -36,6 +36,8 @@ pub type Listing {
   pub readonly description: Text = "",
   pub readonly numbers: Numbers = Numbers {},
   pub readonly askings: List<Asking> = [],
+  // When its ad went up, by the first of its rows that gave a figure.
+  pub readonly went_up: Day? = none,
   // What each source that carries it asks.
   pub readonly offers: Map<Text, Offer> = Map(),
   // The least of those when a day last ended. The log's word stands until this changes.
@@ -118,12 +120,24 @@ pub fn Listing.is_in(self, place: Str) -> Bool {
     or @earlier_addresses.any(written => address.mentions(written, place))
 }
 
+// The day of its first row, unless its ad went up before that.
+pub fn Listing.start(self) -> Day {
+  first_seen = @askings[0].day
+  min(@went_up else first_seen, first_seen)
+}
+
+// Whether its ad was up on that day, but its first row was still to come.
+pub spec fn Listing.ran_unseen_on(self, day: Int) -> Bool {
+  @went_up is some(from) and @askings.first() is some(first) and from <= day < first.day
+}
+
 pub fn Listing.spans(self, today: Day) -> List<Span> {
   proved require @has_no_date_after(today)
 
-  // They cover just the days before today at whose end the listing had a price.
+  // They cover just the days before today at whose end the listing had a price, or ran unseen.
   claim every day: Day {
-    days.is_advertised(result, day) == (day < today and asked_on(@askings, day) is not none)
+    days.is_advertised(result, day)
+      == (day < today and (asked_on(@askings, day) is not none or @ran_unseen_on(day)))
   }
 
   var found = List<Span>()
@@ -135,6 +149,10 @@ pub fn Listing.spans(self, today: Day) -> List<Span> {
 
     until = @askings.get(at + 1)?.day else today
     if asking.price is not none { found.push(Span { from: asking.day, until }) }
+  }
+
+  if @askings.first() is some(first) and @start() < first.day {
+    found.push(Span { from: @start(), until: first.day })
   }
 
   found
@@ -264,6 +282,15 @@ fn Listing.ask(edit self, price: Price?, day: Day) {
   if price != @current_price() { @askings.push(Asking { day, price }) }
 }
 
+// Only the first figure counts, since portals reset them.
+fn Listing.note_figure(edit self, row: Row) {
+  if @went_up is not none or row.status == :withdrawn { return }
+  figure = row.days_run else return
+
+  // The calendar has no earlier days to count.
+  @went_up = max(row.day - figure, days.first_day)
+}
+
 // A marked number is never changed or forgotten. Nor is an opening or a described one, until a
 // marked one settles the matter.
 spec fn keeps_numbers(earlier: Numbers, later: Numbers) -> Bool {
@@ -325,6 +352,7 @@ fn Listing.update(edit self, row: Row) {
 
   @update_details(row)
   @ask(price, row.day)
+  @note_figure(row)
 }
 
 fn name_of(row: Row) -> Text { "{row.agent} {row.reference}" }

@@ -70,7 +70,7 @@ fn cell(listing: Listing, field: Field) -> Text {
   latest = listing.askings[listing.askings.size - 1]
   match field {
     :name => listing.name
-    :from => wording.date(listing.askings[0].day)
+    :from => wording.date(listing.start())
     :until => if latest.price is none { wording.date(latest.day) } else { "now" }
     :price => money_text(listing.last_price() else panic("a listing starts with a price"))
     :area => listing.area?.written else "?"

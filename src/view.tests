@@ -271,3 +271,12 @@ test "sources that don't fit on one line are wrapped" {
   for at in 0..9 { expect text.contains("home-finder-{at} 2026-12-01") }
   expect text.contains("2026-12-01 Arrived")
 }
+
+test "an open home shows when its ad went up, and its arrival on the day of its first row" {
+  log = "date,agent,ref,price,address,days\n2026-12-01,Acme,A1,300000,12 Maple St,120\n"
+  var screen = Screen(board_of_folder([("log.csv", log)]))
+  expect screen.press("").contains("Arrived 37d ago 12 Maple St 300,000 157 1")
+  text = screen.press("\r")
+  expect text.contains("157 days on the market") and text.contains("Acme A1 2026-08-03 now")
+  expect text.contains("History\n2026-12-01 Arrived 300,000\n\n")
+}
