@@ -6,7 +6,7 @@ import ./rows { Origin, Row, Skipped }
 // and only says which home it's about.
 pub data Entry { row: Row, is_sound: Bool }
 
-// Whether two rows of one listing differ only in their dates and lines.
+// Whether two rows of one listing differ only in their dates, lines and figures for days.
 pub fn Entry.says_same_as(self, other: Entry) -> Bool {
   ours = @row
   theirs = other.row

@@ -4,7 +4,7 @@ import ./choices { Choices }
 import ./feed { Feed }
 import ./needs { Needs }
 import ./rows
-import ./samples { day, lines_on }
+import ./samples { ad, board_of_folder, day, finder, lines_on, log_of, portal, with_days }
 import ./wording
 
 const maple = "12 Maple St, Ely"
@@ -76,4 +76,83 @@ test "earlier days that two agents share count once, and may fill a gap in the h
 test "a figure reaches back only to the calendar's start" {
   lines: List<Text> = ["0000-01-11,Acme,A1,3650,,1,\"{maple}\",,", "0000-01-12,Acme,A1,,sold,,,,"]
   expect shown(file(lines)) == "Withdrawn, 1, 11 days, 1 ad, 740342d ago, from 0000-01-01"
+}
+
+const a1 = ad("A1", "300000")
+
+// The portal's export, with A1 and this cell under days.
+fn gives(date: Int, figure: Text, price: Str = "300000") -> (Text, Text) {
+  with_days(portal(date, [ad("A1", price)]), [figure])
+}
+
+test "an export's first figure counts, and its later ones don't" {
+  board = board_of_folder([gives(1, "120")])
+  expect shown(board) == "Arrived, 300,000, 157 days, 1 ad, 37d ago, from 2026-08-03"
+  expect board.homes.value.map(home => (home.events.size, home.days_on_market))
+    == [(1, 157), (1, 37)]
+  files = [gives(1, "120"), gives(10, "0", "280000"), gives(20, "500", "280000")]
+  expect shown(board_of_folder(files))
+    == "Price cut, 280,000 -20,000, 157 days, 1 ad, 28d ago, from 2026-08-03"
+}
+
+test "a later export may give the first figure, which settles it even if it adds nothing" {
+  expect shown(board_of_folder([portal(1, [a1]), gives(10, "30")]))
+    == "Arrived, 300,000, 58 days, 1 ad, 37d ago, from 2026-11-10"
+  files = [portal(1, [a1]), gives(10, each("0", "5", "9")), gives(20, each("", "100"))]
+  expect shown(board_of_folder(files))
+    == "Arrived, 300,000, 37 days, 1 ad, 37d ago, from 2026-12-01"
+}
+
+test "a figure doesn't fill a gap in its own listing" {
+  files = [gives(1, each("20", "")), portal(10, []), gives(20, "39")]
+  expect shown(board_of_folder(files))
+    == "Relisted, 300,000, 47 days, 1 ad, 18d ago, from 2026-11-11"
+}
+
+test "a cell that isn't a figure adds no days, and isn't reported" {
+  board = board_of_folder([gives(1, each("", "N/A", "-3", "2.5", "3 weeks", "3651"))])
+  expect shown(board) == "Arrived, 300,000, 37 days, 1 ad, 37d ago, from 2026-12-01"
+}
+
+test "a figure may add a day, or ten years" {
+  (figure, total) = each(("1 day", 38), ("3650", 3687))
+  expect shown(board_of_folder([gives(1, figure)])).starts_with("Arrived, 300,000, {total} days")
+}
+
+test "a new figure alone doesn't undo a correction" {
+  log = log_of(["2026-12-05,Acme,A1,,,,,74"])
+  board = board_of_folder([gives(1, each("120", "")), log, gives(10, "129")])
+  expect shown(board) == "Arrived, 300,000, 157 days, 1 ad, 37d ago, from 2026-08-03"
+  expect board.homes.value[0].area()?.written == "74"
+}
+
+test "an export's skipped row or withdrawal gives no figure, however often that changes" {
+  (row, report_count) = each(
+    (ad("A1", "POA"), 2),
+    (ad("A1", "1", "7 High St, Bath"), 2),
+    (ad("A1", "", status: "sold"), 0),
+  )
+  others = [with_days(finder(5, [row]), ["60"]), with_days(finder(6, [row]), ["61"])]
+  expect shown(board_of_folder(others + [portal(1, [a1]), gives(10, "30")]), report_count)
+    == "Arrived, 300,000, 58 days, 1 ad, 37d ago, from 2026-11-10"
+}
+
+test "within a day, the first figure is by the export's name and its line, and then the log's" {
+  log = with_days(log_of(["2026-12-01,Acme,A1"]), ["4"])
+  twice = with_days(finder(1, [a1, a1]), ["1", "2"])
+  expect shown(board_of_folder([log, gives(1, "3"), twice])).contains(" 38 days")
+  expect shown(board_of_folder([log, gives(1, "3")])).contains(" 40 days")
+  expect shown(board_of_folder([log, gives(1, "")])).contains(" 41 days")
+}
+
+test "a repeated export doesn't give the figure of a row that was skipped before its twin was used" {
+  flat_5 = ad("A1", "300000", description: "Flat 5 is sunny")
+  ads = [flat_5, ad("A1", "300000", "Flat 5, {maple}"), flat_5]
+  files = [
+    portal(1, [ad("A1", "300000", description: "Flat 4 is sunny")]),
+    with_days(portal(10, ads), ["100"]),
+  ]
+  repeated = files[..] + [with_days(portal(20, ads), ["100"])]
+  expect board_of_folder(files).market.skipped.size == 1
+  expect lines_on(board_of_folder(repeated)) == lines_on(board_of_folder(files))
 }

@@ -131,4 +131,12 @@ pub fn portal(date: Int, ads: [Text]) -> (Text, Text) { export_by("portal", date
 
 pub fn finder(date: Int, ads: [Text]) -> (Text, Text) { export_by("home-finder", date, ads) }
 
+// Adds a column of days to a file, with these cells for its first rows.
+pub fn with_days(file: (Text, Text), figures: [Text]) -> (Text, Text) {
+  cells = [Text("days")] + figures
+  var text = ""
+  for at, line in file.1.lines() { text.add("{line},{cells.get(at) else ""}\n") }
+  (file.0, text)
+}
+
 pub fn log_of(lines: [Str]) -> (Text, Text) { ("log.csv", file_of(lines)) }

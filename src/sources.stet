@@ -166,6 +166,10 @@ fn set_offer(edit known: Map<ListingId, Listing>, id: ListingId, source: Text, o
   }
 }
 
+fn note_figure(edit known: Map<ListingId, Listing>, id: ListingId, row: Row) {
+  if edit known.get(id) is some(listing) and listing.was_carried { listing.note_figure(row) }
+}
+
 data Judged { entry: Entry, verdict: Verdict }
 
 // The rows that a source last had for each listing.
@@ -201,6 +205,7 @@ fn add_export(
       :used => {
         set_offer(edit known, id, source, entry.row.price.map(price => Offer { price, seen: day }))
         touched.add(id)
+        if has_new_figure(before, id, entry) { note_figure(edit known, id, entry.row) }
       }
       :refused(unusable) => {
         refused.push(Skipped { file: export.file, line: entry.row.line, reason: unusable.reason })
@@ -229,6 +234,13 @@ fn add_export(
 // It's none if the row is new or has changed.
 fn earlier_verdict(stock: Stock, id: ListingId, entry: Entry) -> Verdict? {
   (try (try stock.get(id)).last_where(it => it.entry.says_same_as(entry))).verdict
+}
+
+// A repeated row gives no figure, even if it was skipped before and now shares a twin's verdict.
+fn has_new_figure(stock: Stock, id: ListingId, entry: Entry) -> Bool {
+  figure = entry.row.days_run else return false
+  earlier = stock.get(id) else return true
+  not earlier.any(it => it.entry.row.days_run == figure and it.entry.says_same_as(entry))
 }
 
 fn end_day(edit known: Map<ListingId, Listing>, touched: Set<ListingId>, day: Day) {
