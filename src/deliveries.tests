@@ -1,7 +1,9 @@
 // Generated folders, which are checked a day at a time against the rules' own words.
 import ./amounts { money_text }
+import ./board { Shelf }
+import ./choices { Choices }
 import ./history { Event }
-import ./samples { ad, board_of_folder, day, export_by, log_of }
+import ./samples { ad, board_of_folder, day, export_by, log_of, with_days }
 
 // What a source's export has for A1.
 table Says  | ads: List<Text> {
@@ -24,14 +26,16 @@ table Notes | cells: Str {
 
 type Source = p | q | r
 type Date = Int where 2 <= it <= 9
+type Figure = Int where 0 <= it <= 20
 
-data Delivery { source: Source, date: Date, says: Says, has_torn_row: Bool }
+data Delivery { source: Source, date: Date, says: Says, has_torn_row: Bool, figure: Figure? }
 
 fn Delivery.file(self) -> (Text, Text) {
   var ads = copy @says.ads
   if @has_torn_row { ads.push("Acme") }
-  (name, text) = export_by(@source.name, @date, ads)
-  (name, if @says is :bad_file { "Sign in" } else { text })
+  var file = export_by(@source.name, @date, ads)
+  if @figure is some(figure) { file = with_days(file, ads.map(_ => "{figure}")) }
+  (file.0, if @says is :bad_file { "Sign in" } else { file.1 })
 }
 
 // A later delivery is saved over an earlier one with its name.
@@ -123,4 +127,38 @@ test "the order in which files are found makes no difference" (
   files = folder_of(one_for_each_name(drawn), notes)
   (ours, theirs) = (board_of_folder(files), board_of_folder(files.sorted()))
   expect ours.market.value == theirs.market.value and ours.homes.value == theirs.homes.value
+}
+
+test "figures add just the days before the first row, and change nothing else" (
+  drawn: List<Delivery>,
+  notes: List<(Date, Notes)>,
+  dismissed_on: Date?,
+) {
+  deliveries = one_for_each_name(drawn)
+  blanked = folder_of(deliveries.map(it => Delivery { ..it, figure: none }), notes)
+  var chosen = Choices {}
+  if dismissed_on is some(date) {
+    var then = board_of_folder(blanked)
+    then.set_today(day("2026-12-0{date}"))
+    home = then.home_with(then.market.listings[0].id) else panic("A1 has a home")
+    chosen.apply(:dismiss([choices.Dismissal.of(home, [], then.today)]))
+  }
+
+  plain = board_of_folder(blanked, chosen)
+  figured = board_of_folder(folder_of(deliveries, notes), chosen)
+  usable = deliveries.filter(it => it.says is :cheap | :dear | :enlarged | :twice)
+  starts =
+    usable.sorted_by(it => (it.date, it.source.name)).filter_map(it => it.date - try it.figure)
+  added = max(1 - (starts.first() else 1), 0)
+  expect figured.market.skipped.size == plain.market.skipped.size
+  for shelf in Shelf.all {
+    expect figured.count(shelf) == plain.count(shelf)
+    for row in 0..plain.count(shelf) {
+      was = plain.home_at(shelf, row) else panic("it's counted")
+      now = figured.home_at(shelf, row) else panic("it's counted")
+      expect now.title() == was.title() and now.events == was.events
+      expect now.days_on_market
+        == was.days_on_market + if was.has(plain.market.listings[0].id) { added } else { 0 }
+    }
+  }
 }
