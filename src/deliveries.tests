@@ -8,9 +8,12 @@ import ./samples { ad, board_of_folder, day, export_by, log_of, with_days }
 // What a source's export has for A1.
 table Says  | ads: List<Text> {
   cheap     | [ad("A1", "280")]
+  middling  | [ad("A1", "295")]
   dear      | [ad("A1", "300")]
   enlarged  | [ad("A1", "300", area: "90")]
   twice     | [ad("A1", "280"), ad("A1", "300")]
+  fleeting  | [ad("A1", "280"), ad("A1", "1", status: "sold")]
+  renewed   | [ad("A1", "1", status: "sold"), ad("A1", "300")]
   nothing   | []
   sold      | [ad("A1", "1", status: "sold")]
   no_price  | [ad("A1", "POA")]
@@ -61,15 +64,18 @@ test "each day, a listing asks what its sources or the log last said" (
   market = board_of_folder(folder_of(deliveries, notes)).market
   listing = market.listings[0]
   var carried = Map<Text, (Text, Int)>(), asked: Text? = "310", report_count = 0
+  var is_noted_as_sold = false
   for date in 2..=9 {
     today = day("2026-12-0{date}")
+    carriers_before = carried.keys()
     lowest_before = carried.values().map(offer => offer.0).min()
     for delivery in deliveries.filter(it => it.date == date) {
       source = delivery.source.name
       match delivery.says {
         :cheap => carried[source] = ("280", today)
-        :dear | :enlarged | :twice => carried[source] = ("300", today)
-        :sold => _ = carried.swap_remove(source)
+        :middling => carried[source] = ("295", today)
+        :dear | :enlarged | :twice | :renewed => carried[source] = ("300", today)
+        :sold | :fleeting => _ = carried.swap_remove(source)
         :nothing | :elsewhere => if not delivery.has_torn_row { _ = carried.swap_remove(source) }
         :no_price | :bad_file => {}
       }
@@ -79,11 +85,14 @@ test "each day, a listing asks what its sources or the log last said" (
     }
 
     lowest = carried.values().map(offer => offer.0).min()
-    if lowest != lowest_before { asked = lowest }
+    was_dropped = carriers_before.any(source => not carried.has(source))
+    has_risen = lowest_before is some(was) and lowest is some(now) and was < now
+    stays_sold = is_noted_as_sold and was_dropped and has_risen
+    if lowest != lowest_before and not stays_sold { (asked, is_noted_as_sold) = (lowest, false) }
     for (_, note) in notes.filter(it => it.0 == date) {
       match note {
-        :price => asked = "290"
-        :sold => asked = none
+        :price => (asked, is_noted_as_sold) = ("290", false)
+        :sold => (asked, is_noted_as_sold) = (none, true)
         :area => {}
       }
     }
@@ -146,7 +155,8 @@ test "figures add just the days before the first row, and change nothing else" (
 
   plain = board_of_folder(blanked, chosen)
   figured = board_of_folder(folder_of(deliveries, notes), chosen)
-  usable = deliveries.filter(it => it.says is :cheap | :dear | :enlarged | :twice)
+  usable =
+    deliveries.filter(it => it.says is not :nothing | :sold | :no_price | :elsewhere | :bad_file)
   starts =
     usable.sorted_by(it => (it.date, it.source.name)).filter_map(it => it.date - try it.figure)
   added = max(1 - (starts.first() else 1), 0)
@@ -161,4 +171,20 @@ test "figures add just the days before the first row, and change nothing else" (
         == was.days_on_market + if was.has(plain.market.listings[0].id) { added } else { 0 }
     }
   }
+}
+
+test "a day on which sources only drop a listing, or repeat themselves, never relists it" (
+  drawn: List<Delivery>,
+  droppers: List<Source>,
+) {
+  var deliveries = one_for_each_name(drawn).filter(it => it.date < 9)
+  for source in Source.all {
+    usable = deliveries.filter(it => it.source == source and it.says is not :bad_file)
+    last = usable.max_by(it => it.date) else continue
+    says: Says = if droppers.has(source) { :nothing } else { last.says }
+    deliveries.push(Delivery { ..last, date: 9, says })
+  }
+
+  listing = board_of_folder(folder_of(deliveries, [(8, :sold)])).market.listings[0]
+  expect listing.current_price() is none
 }

@@ -209,3 +209,54 @@ test "a listing's own address is news after another home's, even if it was never
   ]
   expect shown(files) == ["{maple}: Price cut, 290,000 -10,000, 37 days, 1 ad, 26d ago"]
 }
+
+// A1 was noted as sold while two sources carried it.
+fn after_sale(later: [(Text, Text)]) -> List<(Text, Text)> {
+  files: List<(Text, Text)> = [
+    portal(1, [ad("A1", "280000")]),
+    finder(5, [a1]),
+    log_of(["2026-12-15,Acme,A1,sold"]),
+  ]
+  files + later
+}
+
+const still_sold = "{maple}: Withdrawn, 280,000, 14 days, 1 ad, 23d ago"
+
+test "a sold home doesn't come back when its cheapest source drops it, but does with a cut" {
+  files = after_sale([portal(20, []), finder(22, [a1])])
+  expect shown(files) == [still_sold] and reports(files) == []
+  expect shown(files + [finder(28, [ad("A1", "270000")])])
+    == ["{maple}: Back, cut, 270,000 -10,000, 24 days, 1 ad, 10d ago"]
+}
+
+test "a source also drops a sold home by withdrawing it, or by naming another" {
+  row = each(ad("A1", "", status: "sold"), ad("A1", "1", "7 High St, Bath"))
+  expect shown(after_sale([portal(20, [row])])) == [still_sold]
+}
+
+test "a rise leaves a home sold whichever source drops it that day, and whichever joins" {
+  expect shown(after_sale([portal(20, [ad("A1", "290000")]), finder(20, [])])) == [still_sold]
+  joined = samples.export_by(each("gazette", "times"), 20, [ad("A1", "290000")])
+  expect shown(after_sale([portal(20, []), finder(20, []), joined])) == [still_sold]
+}
+
+test "a fall ends a sale even on the day of a drop, and so does any change on a later day" {
+  expect shown(after_sale([portal(20, []), finder(20, [ad("A1", "270000")])]))
+    == ["{maple}: Back, cut, 270,000 -10,000, 32 days, 1 ad, 18d ago"]
+  (price, moved) = each(("290000", "290,000 +10,000"), ("310000", "310,000 +30,000"))
+  expect shown(after_sale([portal(20, []), finder(28, [ad("A1", price)])]))
+    == ["{maple}: Relisted, {moved}, 24 days, 1 ad, 10d ago"]
+}
+
+test "a source that didn't carry a listing, or still does, hasn't dropped it" {
+  sold = ad("A1", "", status: "sold")
+  other = each(samples.export_by("times", 20, each([sold], [a1, sold])), finder(20, [sold, a1]))
+  expect shown(after_sale([portal(20, [ad("A1", "290000")]), other]))
+    == ["{maple}: Relisted, 290,000 +10,000, 32 days, 1 ad, 18d ago"]
+}
+
+test "a drop that raises the sources' price still overrules a price in the log" {
+  log = log_of(["2026-12-14,Acme,A1,sold", "2026-12-15,Acme,A1,,270000"])
+  expect shown([portal(1, [ad("A1", "280000")]), finder(5, [a1]), log, portal(20, [])])
+    == ["{maple}: Price up, 300,000 +20,000, 36 days, 1 ad, 18d ago"]
+}

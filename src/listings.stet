@@ -40,7 +40,7 @@ pub type Listing {
   pub readonly went_up: Day? = none,
   // What each source that carries it asks.
   pub readonly offers: Map<Text, Offer> = Map(),
-  // The least of those when a day last ended. The log's word stands until this changes.
+  // The least of those when a day last ended. The log's word stands at least until this changes.
   lowest_offer: Price? = none,
   // Whether any export has ever carried it.
   was_carried: Bool = false,

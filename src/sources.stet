@@ -55,11 +55,21 @@ spec fn keeps_prices(earlier: Map<ListingId, Listing>, later: Map<ListingId, Lis
   }
 }
 
-// What a listing asks stands, whoever said it, just until its sources' lowest price changes.
+// Whether a withdrawn listing's lowest offer has risen, and one of these sources has dropped it.
+spec fn stays_withdrawn(was: Listing, now: Listing, carriers: [Text]) -> Bool {
+  was.current_price() is none
+    and was.lowest_offer is some(before)
+    and now.lowest_offer is some(after)
+    and before < after
+    and any source in carriers { not now.offers.has(source) }
+}
+
+// What a listing asks stands, whoever said it, just until its sources' lowest price changes. But a
+// withdrawal outlasts a rise that comes with a drop.
 spec fn follows_changes(earlier: Map<ListingId, Listing>, later: Map<ListingId, Listing>) -> Bool {
   every id, was in earlier {
     later.get(id) is some(now)
-      and if now.lowest_offer == was.lowest_offer {
+      and if now.lowest_offer == was.lowest_offer or stays_withdrawn(was, now, was.offers.keys()) {
         now.askings == was.askings
       } else {
         now.heeds_sources()
@@ -68,15 +78,24 @@ spec fn follows_changes(earlier: Map<ListingId, Listing>, later: Map<ListingId, 
 }
 
 // Only the day's end counts, so a listing that changes sources within it doesn't overrule the log.
-fn Listing.end_day(edit self, day: Day) {
+// `carriers` are the sources that carried it when the day began.
+fn Listing.end_day(edit self, day: Day, carriers: [Text]) {
   proved require @has_no_date_after(day)
   claim @has_no_date_after(day) and @is_settled()
   claim @id == old @id and @numbers == old @numbers and @was_carried == old @was_carried
-  claim if (old self).is_settled() { identical(self, old self) } else { @heeds_sources() }
+  claim identical(@offers, old @offers)
+  claim if (old self).is_settled() {
+    identical(self, old self)
+  } else if stays_withdrawn(old self, self, carriers) {
+    @askings == old @askings
+  } else {
+    @heeds_sources()
+  }
+
   claim (old self).is_settled() == (@lowest_offer == old @lowest_offer)
 
   // A change leaves earlier days alone, and counts from its own.
-  claim if @lowest_offer != old @lowest_offer {
+  claim if @lowest_offer != old @lowest_offer and not stays_withdrawn(old self, self, carriers) {
     every other: Day {
       asked_on(@askings, other)
         == if other < day { asked_on(old @askings, other) } else { @lowest_offer }
@@ -85,7 +104,12 @@ fn Listing.end_day(edit self, day: Day) {
 
   lowest = @offers.values().map(offer => offer.price).min()
   if lowest == @lowest_offer { return }
+  has_risen = lowest is some(now) and @lowest_offer is some(was) and now > was
+  was_dropped = carriers.any(source => not @offers.has(source))
   @lowest_offer = lowest
+
+  // That only dearer sources are left doesn't show that a sold home is for sale again.
+  if @current_price() is none and has_risen and was_dropped { return }
   @ask(lowest, day)
 }
 
@@ -155,10 +179,20 @@ fn judge(
   :used
 }
 
+// The listings whose offers may have changed today, each with the sources that carried it before.
+type Touched = Map<ListingId, List<Text>>
+
 // With no offer, the source drops the listing.
-fn set_offer(edit known: Map<ListingId, Listing>, id: ListingId, source: Text, offer: Offer?) {
+fn set_offer(
+  edit known: Map<ListingId, Listing>,
+  edit touched: Touched,
+  id: ListingId,
+  source: Text,
+  offer: Offer?,
+) {
   edit listing = known.get(id) else return
   if not listing.was_carried { return }
+  _ = touched.get_or_insert_by(id, () => listing.offers.keys())
   if offer is some(made) {
     listing.offers[source] = made
   } else {
@@ -175,12 +209,12 @@ data Judged { entry: Entry, verdict: Verdict }
 // The rows that a source last had for each listing.
 type Stock = Map<ListingId, List<Judged>>
 
-// Returns the rows that it refuses. `touched` gets the listings whose offers may have changed.
+// Returns the rows that it refuses.
 fn add_export(
   edit known: Map<ListingId, Listing>,
   edit reuses: Reuses,
   edit stock: Stock,
-  edit touched: Set<ListingId>,
+  edit touched: Touched,
   export: Export,
 ) -> List<Skipped> {
   proved require is_known_until(known, export.origin.day)
@@ -203,8 +237,8 @@ fn add_export(
       earlier_verdict(before, id, entry) else judge(edit known, edit reuses, entry, export.file)
     match verdict {
       :used => {
-        set_offer(edit known, id, source, entry.row.price.map(price => Offer { price, seen: day }))
-        touched.add(id)
+        offer = entry.row.price.map(price => Offer { price, seen: day })
+        set_offer(edit known, edit touched, id, source, offer)
         if has_new_figure(before, id, entry) { note_figure(edit known, id, entry.row) }
       }
       :refused(unusable) => {
@@ -220,8 +254,7 @@ fn add_export(
     now: [Judged] = if stock.get(id) is some(found) { found } else { [] }
     if now.any(it => it.verdict is :used) { continue }
     if export.is_complete and now.all(it => it.verdict.counts_as_missing()) {
-      set_offer(edit known, id, source, none)
-      touched.add(id)
+      set_offer(edit known, edit touched, id, source, none)
     } else if not now.any(it => it.verdict.counts_as_missing()) {
       // The source has said nothing new, so its next row is compared with the last that was used.
       stock.get_or_insert(id, []).append(earlier.filter(it => it.verdict is :used))
@@ -243,14 +276,14 @@ fn has_new_figure(stock: Stock, id: ListingId, entry: Entry) -> Bool {
   not earlier.any(it => it.entry.row.days_run == figure and it.entry.says_same_as(entry))
 }
 
-fn end_day(edit known: Map<ListingId, Listing>, touched: Set<ListingId>, day: Day) {
+fn end_day(edit known: Map<ListingId, Listing>, touched: Touched, day: Day) {
   proved require is_known_until(known, day)
   proved require every id: ListingId { touched.has(id) or is_settled(known, id) }
   claim is_known_until(known, day) and every id: ListingId { is_settled(known, id) }
   claim exports_may_change(old known, known) and follows_changes(old known, known)
   claim every id: ListingId { is_carried(known, id) == is_carried(old known, id) }
 
-  for id in touched {
+  for id, carriers in touched {
     invariant every other: ListingId { _rest.has(other) or is_settled(known, other) }
     invariant every other: ListingId {
       if _rest.has(other) { identical(known.get(other), (old known).get(other)) }
@@ -258,7 +291,7 @@ fn end_day(edit known: Map<ListingId, Listing>, touched: Set<ListingId>, day: Da
 
     invariant exports_may_change(old known, known) and follows_changes(old known, known)
 
-    if edit known.get(id) is some(listing) { listing.end_day(day) }
+    if edit known.get(id) is some(listing) { listing.end_day(day, carriers) }
   }
 }
 
@@ -299,7 +332,7 @@ fn Sources.add_day(edit self, edit known: Map<ListingId, Listing>, edit reuses: 
     }
   }
 
-  var touched = Set<ListingId>()
+  var touched: Touched = Map()
   while @pending.last() is some(next) and next.origin.day == day {
     // Only the touched listings need looking at when the day ends.
     invariant every id: ListingId { touched.has(id) or is_settled(known, id) }
