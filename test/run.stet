@@ -49,13 +49,15 @@ fn avenue_rows() -> Text {
 const export_rows = 1000
 
 // Each day ten homes arrive and ten vanish. A home stays for 100 days, and is cut after 50.
+// Those in the first export have been up for as many days as it says.
 fn save_export(day: Int) {
-  var file = "agent,reference,price,address,area,bedrooms,description\n"
+  var file = "agent,reference,price,address,area,bedrooms,description,days\n"
   for place in 0..export_rows {
     home = 10 * day + place
     price = if place < export_rows / 2 { 290_000 } else { 300_000 }
     file.add("Acme,A{home},{price},\"{home % 50 + 1} Elm{home / 50} Street, Ely\",72 m2,2,")
-    file.add("Sunny corner flat with oak floors and a balcony over park {home}\n")
+    file.add("Sunny corner flat with oak floors and a balcony over park {home},")
+    file.add("{(export_rows - 1 - place) / 10}\n")
   }
 
   date = time.Date.from_day_number(18_262 + day)  // from 2020-01-01
@@ -126,6 +128,13 @@ fn follow_year_of_exports(terminal: net.Conn, edit screen: tui.Pane) {
   wait_for(terminal, edit screen, "2020-12-31  Price cut")
   io.remove("homes/portal-2020-12-31.csv")
   wait_for(terminal, edit screen, "Last seen: portal 2020-12-30")
+
+  // The oldest news is of a home that was only in the first export.
+  terminal.add("\x1b".bytes)
+  wait_for(terminal, edit screen, "Shortlist (4640)")
+  terminal.add("\x1b[F\r".bytes)
+  wait_for(terminal, edit screen, "2019-09-24 2020-01-02")
+  wait_for(terminal, edit screen, "100 days on the market")
 }
 
 fn main() {
