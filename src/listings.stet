@@ -300,6 +300,10 @@ spec fn keeps_numbers(earlier: Numbers, later: Numbers) -> Bool {
     and (earlier.described is none or later.described == earlier.described)
 }
 
+spec fn keeps_figure(earlier: Listing, later: Listing) -> Bool {
+  earlier.went_up is none or later.went_up == earlier.went_up
+}
+
 spec fn has_only_details(row: Row) -> Bool { row.status is none and row.price is none }
 
 fn Listing.update(edit self, row: Row) {
@@ -326,6 +330,16 @@ fn Listing.update(edit self, row: Row) {
 
   // A row that's skipped changes nothing.
   claim if fails { identical(self, old self) }
+
+  // The first figure that isn't a withdrawal's settles when the ad went up.
+  claim if succeeds
+      and old @went_up is none
+      and row.status != :withdrawn
+      and row.days_run is some(figure) {
+    @went_up is some(day) and row.day - day == min(figure, row.day - days.first_day)
+  } else {
+    @went_up == old @went_up
+  }
 
   claim keeps_numbers(old @numbers, @numbers)
 
@@ -463,7 +477,9 @@ fn add_row(edit known: Map<ListingId, Listing>, row: Row, reused_at: Text?, toda
   }
 
   claim every id, earlier in old known {
-    known.get(id) is some(later) and keeps_numbers(earlier.numbers, later.numbers)
+    known.get(id) is some(later)
+      and keeps_numbers(earlier.numbers, later.numbers)
+      and keeps_figure(earlier, later)
   }
 
   // The log changes nothing that a source carries.

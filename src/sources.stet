@@ -33,8 +33,8 @@ spec fn advertises(export: Export, id: ListingId) -> Bool {
   any entry in export.entries { id_of(entry.row) == id and entry.row.status != :withdrawn }
 }
 
-// Exports lose no listing and no apartment number, and leave alone one that they've never carried.
-// Only the log makes a listing ask anything but its sources' price.
+// Exports lose no listing, apartment number or figure, and leave alone a listing that they've never
+// carried. Only the log makes a listing ask anything but its sources' price.
 spec fn exports_may_change(
   earlier: Map<ListingId, Listing>,
   later: Map<ListingId, Listing>,
@@ -42,6 +42,7 @@ spec fn exports_may_change(
   every id, was in earlier {
     later.get(id) is some(now)
       and keeps_numbers(was.numbers, now.numbers)
+      and keeps_figure(was, now)
       and (now.was_carried or identical(now, was))
       and (now.heeds_sources() or not was.heeds_sources())
   } and every id, now in later { earlier.has(id) or (now.was_carried and now.heeds_sources()) }
@@ -52,6 +53,16 @@ spec fn keeps_prices(earlier: Map<ListingId, Listing>, later: Map<ListingId, Lis
     later.get(id) is some(now)
       and now.askings == was.askings
       and now.lowest_offer == was.lowest_offer
+  }
+}
+
+spec fn keeps_offers(earlier: Map<ListingId, Listing>, later: Map<ListingId, Listing>) -> Bool {
+  every id, now in later {
+    if earlier.get(id) is some(was) {
+      identical(now.offers, was.offers)
+    } else {
+      now.offers.is_empty()
+    }
   }
 }
 
@@ -66,15 +77,34 @@ spec fn stays_withdrawn(was: Listing, now: Listing, carriers: [Text]) -> Bool {
 
 // What a listing asks stands, whoever said it, just until its sources' lowest price changes. But a
 // withdrawal outlasts a rise that comes with a drop.
+spec fn follows_change(was: Listing, now: Listing, carriers: [Text]) -> Bool {
+  if now.lowest_offer == was.lowest_offer or stays_withdrawn(was, now, carriers) {
+    now.askings == was.askings
+  } else {
+    now.heeds_sources()
+  }
+}
+
 spec fn follows_changes(earlier: Map<ListingId, Listing>, later: Map<ListingId, Listing>) -> Bool {
   every id, was in earlier {
-    later.get(id) is some(now)
-      and if now.lowest_offer == was.lowest_offer or stays_withdrawn(was, now, was.offers.keys()) {
-        now.askings == was.askings
-      } else {
-        now.heeds_sources()
-      }
+    later.get(id) is some(now) and follows_change(was, now, was.offers.keys())
   }
+}
+
+// After a day that follows_changes, as each does, a withdrawn listing with no new offer is still
+// so.
+pub proof fn dropping_never_relists(
+  earlier: Map<ListingId, Listing>,
+  later: Map<ListingId, Listing>,
+  id: ListingId,
+) {
+  require earlier.has(id) and later.has(id) and follows_changes(earlier, later)
+  require is_settled(earlier, id) and is_settled(later, id)
+  require every source, offer in later[id].offers {
+    earlier[id].offers.get(source)?.price == offer.price
+  }
+
+  claim if earlier[id].current_price() is none { later[id].current_price() is none }
 }
 
 // Only the day's end counts, so a listing that changes sources within it doesn't overrule the log.
@@ -122,6 +152,8 @@ fn restate(edit known: Map<ListingId, Listing>, row: Row) {
     (succeeds and id == id_of(row)) or identical(known.get(id), (old known).get(id))
   }
 
+  claim keeps_offers(old known, known)
+
   id = id_of(row)
   if edit known.get(id) is some(listing) {
     listing.update_details(row)
@@ -161,6 +193,8 @@ fn judge(
         and (entry.row.status != :withdrawn or is_carried(old known, id)))
   }
 
+  claim keeps_offers(old known, known)
+
   row = entry.row
   id = id_of(row)
   if not entry.is_sound {
@@ -182,6 +216,15 @@ fn judge(
 // The listings whose offers may have changed today, each with the sources that carried it before.
 type Touched = Map<ListingId, List<Text>>
 
+spec fn carriers_at_start(
+  known: Map<ListingId, Listing>,
+  touched: Touched,
+  id: ListingId,
+) -> [Text] {
+  if touched.get(id) is some(carriers) { return carriers }
+  if known.get(id) is some(listing) { listing.offers.keys() } else { [] }
+}
+
 // With no offer, the source drops the listing.
 fn set_offer(
   edit known: Map<ListingId, Listing>,
@@ -190,6 +233,11 @@ fn set_offer(
   source: Text,
   offer: Offer?,
 ) {
+  claim exports_may_change(old known, known) and keeps_prices(old known, known)
+  claim every other: ListingId {
+    carriers_at_start(known, touched, other) == carriers_at_start(old known, old touched, other)
+  }
+
   edit listing = known.get(id) else return
   if not listing.was_carried { return }
   _ = touched.get_or_insert_by(id, () => listing.offers.keys())
@@ -201,6 +249,9 @@ fn set_offer(
 }
 
 fn note_figure(edit known: Map<ListingId, Listing>, id: ListingId, row: Row) {
+  claim exports_may_change(old known, known)
+  claim keeps_prices(old known, known) and keeps_offers(old known, known)
+
   if edit known.get(id) is some(listing) and listing.was_carried { listing.note_figure(row) }
 }
 
@@ -226,10 +277,21 @@ fn add_export(
     if is_carried(known, id) { is_carried(old known, id) or advertises(export, id) }
   }
 
+  claim every id: ListingId {
+    carriers_at_start(known, touched, id) == carriers_at_start(old known, old touched, id)
+  }
+
   (source, day) = (export.origin.source, export.origin.day)
   before = replace(edit stock, Map())
   var refused = List<Skipped>()
   for entry in export.entries {
+    invariant is_known_until(known, day)
+    invariant every other: ListingId { touched.has(other) or is_settled(known, other) }
+    invariant exports_may_change(old known, known) and keeps_prices(old known, known)
+    invariant every other: ListingId {
+      carriers_at_start(known, touched, other) == carriers_at_start(old known, old touched, other)
+    }
+
     id = id_of(entry.row)
 
     // An unchanged row isn't judged again, or a repeat could start or stop carrying its listing.
@@ -251,6 +313,13 @@ fn add_export(
   }
 
   for id, earlier in before {
+    invariant is_known_until(known, day)
+    invariant every other: ListingId { touched.has(other) or is_settled(known, other) }
+    invariant exports_may_change(old known, known) and keeps_prices(old known, known)
+    invariant every other: ListingId {
+      carriers_at_start(known, touched, other) == carriers_at_start(old known, old touched, other)
+    }
+
     now: [Judged] = if stock.get(id) is some(found) { found } else { [] }
     if now.any(it => it.verdict is :used) { continue }
     if export.is_complete and now.all(it => it.verdict.counts_as_missing()) {
@@ -280,7 +349,12 @@ fn end_day(edit known: Map<ListingId, Listing>, touched: Touched, day: Day) {
   proved require is_known_until(known, day)
   proved require every id: ListingId { touched.has(id) or is_settled(known, id) }
   claim is_known_until(known, day) and every id: ListingId { is_settled(known, id) }
-  claim exports_may_change(old known, known) and follows_changes(old known, known)
+  claim exports_may_change(old known, known)
+  claim every id, was in old known {
+    known.get(id) is some(now)
+      and follows_change(was, now, carriers_at_start(old known, touched, id))
+  }
+
   claim every id: ListingId { is_carried(known, id) == is_carried(old known, id) }
 
   for id, carriers in touched {
@@ -289,7 +363,11 @@ fn end_day(edit known: Map<ListingId, Listing>, touched: Touched, day: Day) {
       if _rest.has(other) { identical(known.get(other), (old known).get(other)) }
     }
 
-    invariant exports_may_change(old known, known) and follows_changes(old known, known)
+    invariant exports_may_change(old known, known)
+    invariant every other, was in old known {
+      known.get(other) is some(now)
+        and follows_change(was, now, carriers_at_start(old known, touched, other))
+    }
 
     if edit known.get(id) is some(listing) { listing.end_day(day, carriers) }
   }
@@ -337,6 +415,9 @@ fn Sources.add_day(edit self, edit known: Map<ListingId, Listing>, edit reuses: 
     // Only the touched listings need looking at when the day ends.
     invariant every id: ListingId { touched.has(id) or is_settled(known, id) }
     invariant exports_may_change(old known, known) and keeps_prices(old known, known)
+    invariant every id, was in old known {
+      carriers_at_start(known, touched, id) == was.offers.keys()
+    }
 
     export = @pending.pop() else panic("it has a last")
     var reports = copy export.skipped
