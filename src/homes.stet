@@ -44,13 +44,6 @@ spec fn priced_days_before(adverts: [Listing], end: Int) -> Int {
   range_list(days.first_day, end).count(day => not history.is_lowest_on(adverts, day, none))
 }
 
-proof fn figures_only_add_days(adverts: [Listing], end: Day) {
-  claim market_days_before(adverts, end) >= priced_days_before(adverts, end)
-  decreases end - days.first_day
-
-  if end > days.first_day { figures_only_add_days(adverts, end - 1) }
-}
-
 proof fn spans_count_market_days(spans: [Span], adverts: [Listing], today: Day, end: Day) {
   require every day: Day {
     days.is_advertised(spans, day) == (day < today and is_on_market(adverts, day))
@@ -78,9 +71,7 @@ fn Home.new(take adverts: List<Listing>, today: Day) -> Home {
   claim result.days_on_market == market_days_before(result.listings, today)
 
   // No figure lowers a home's days.
-  claim result.days_on_market >= priced_days_before(result.listings, today) by {
-    figures_only_add_days(result.listings, today)
-  }
+  claim result.days_on_market >= priced_days_before(result.listings, today)
 
   events = history.of(adverts)
   days_on_market = count_days(adverts, today)
