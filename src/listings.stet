@@ -476,6 +476,12 @@ fn add_row(edit known: Map<ListingId, Listing>, row: Row, reused_at: Text?, toda
     }
   }
 
+  // Any new asking is the row's own.
+  claim every asking in askings_of(known, row) {
+    askings_of(old known, row).has(asking)
+      or (asking.day == row.day and agrees_with(row, asking.price))
+  }
+
   claim every id, earlier in old known {
     known.get(id) is some(later)
       and keeps_numbers(earlier.numbers, later.numbers)
