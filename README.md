@@ -38,6 +38,11 @@ The columns `date`, `agent`, `reference`, `price` and `address` are required, in
 
 A later row may correct a listing's town or postcode, but one that names another street, house or apartment is skipped. So are that reference's later rows with no address, apart from withdrawals, until a row gives the listing's own address again. **To mend a misspelled street, edit its row.**
 
+## Days before you first saw an ad
+The file, or an export, may have a column named `days` or `days on market`: how many days the ad had run by that row's date. A figure is a whole number from 0 to 3650, in plain digits, which `day` or `days` may follow. **Anything else, such as `3 weeks`, `2.5` or `1,200`, counts as blank, and isn't reported.**
+
+The first of a listing's rows that gives a figure settles when its ad went up. Later figures are ignored, since portals reset them, and so are those in skipped rows and withdrawals. If the ad went up before the listing's first row, the days in between count toward its home's *Days*, and an open home shows the earlier date under *From*. The home still arrives on the date of its first row, and its news, price, history and list don't change.
+
 ## A folder of exports
 Give a folder in place of the file, and save each export in it under its own name. The screen follows within a few seconds when a file is added, changed, renamed or deleted. Your saved choices carry over.
 
@@ -47,11 +52,11 @@ Give a folder in place of the file, and save each export in it under its own nam
 | `log.csv` | An optional file of your own, as above |
 | Any other `.csv` file | Reported among the skipped rows. Everything else is ignored |
 
-An export has the file's columns, but `date` is ignored, and a missing or blank `agent` is the source. Each row needs a price and an address, unless it withdraws. A row that's unchanged since its source's last export doesn't restate its details, so it won't undo a correction.
+An export has the file's columns, but `date` is ignored, and a missing or blank `agent` is the source. Each row needs a price and an address, unless it withdraws. A row that's unchanged since its source's last export doesn't restate its details, so it won't undo a correction. Nor does one that differs only in its days, though it may give the first figure.
 
 An agent and a reference name one listing across all sources and the log. A source carries it until an export of that source lacks it or withdraws it. At each day's end it asks the lowest price among the sources that carry it, and is withdrawn if none does any more. An open home shows those sources for the chosen listing, and when it was last seen in each.
 
-The log comes after its day's exports. Its price or withdrawal stands until the sources' lowest price changes, the last of them drops the listing, or one brings it back. So a stale export doesn't relist a home that you noted as sold.
+The log comes after its day's exports. Its price or withdrawal stands until the sources' lowest price changes, the last of them drops the listing, or one brings it back. But on a day when a source drops the listing, a rise in that price doesn't end a withdrawal. So a stale export doesn't relist a home that you noted as sold.
 
 **An export that's cut off at the end of a row, or made by a narrower search, can't be told from withdrawals.** Delete or replace it, and they go away. Give each search its own SOURCE. Other faults are among the skipped rows:
 
@@ -81,8 +86,8 @@ These hold for every file and folder, and after every new row, new day and choic
 - **Postcodes.** Two listings are never in one home, even through a third, if their full British postcodes differ in the first half. Finding each listing's latest postcode, and that the second half parts nothing, are only tested.
 - **Separations.** Two listings that you separated are never in one home. A separation names the two that you chose, is confirmed only once it's saved, and is then in force. A save loses no separation but one that you undo, and what it writes reads back the same. The program starts with the choices that it read, and new rows and days leave them alone. The keys themselves, which choice `u` undoes, and that the disk keeps the file are only tested: on homes of up to five listings, with two copies at once, failing disks and power cuts.
 - **Nothing goes missing.** Each row that's read from a single file or `log.csv` counts for its own listing, or else is reported and changes no listing. For an export's rows, that's only tested. Each listing is in exactly one home, and each home is in exactly one of the three lists, once. Which rows are skipped (so that one home's price never shows in another), which spellings name one agent or reference, which listings are joined and whether a home meets your needs are only tested.
-- **Exports.** A listing that the log doesn't mention asks the lowest price among the sources that carry it, and is withdrawn if none does. A day's exports change what a known listing asks only if that lowest price has changed, come or gone, and it then asks that. So the log's word stands until then. Exports leave alone a listing that none has advertised. Which sources carry a listing and at what price, that a repeated export changes nothing, and that the files' order makes no difference are only tested, on generated folders.
-- **Days.** A listing that no export has advertised asks what its latest row with a status or a price says, from that row's date. A row with neither never relists it, withdraws it or changes its price. A home's days are exactly those before today at whose end at least one of its listings was running. Which earlier price a blank cell stands for is only tested.
+- **Exports.** A listing that the log doesn't mention asks the lowest price among the sources that carry it, and is withdrawn if none does. A day's exports change what a known listing asks only if that lowest price has changed, come or gone, so the log's word stands until then. It then asks that price, except that a withdrawn listing stays withdrawn if the price rose on a day when a source dropped it. A day's exports that bring a listing no new source and no new price never relist it. Exports leave alone a listing that none has advertised. Which sources carry a listing and at what price, that a repeated export changes nothing, and that the files' order makes no difference are only tested, on generated folders.
+- **Days.** A listing that no export has advertised asks what its latest row with a status or a price says, from that row's date. A row with neither never relists it, withdraws it or changes its price. A home's days are exactly those before today at whose end at least one of its listings was running, or had its ad up before its first row. So they're never fewer than the days on which it had a price. Once a figure has settled when an ad went up, no later row changes that. Until then, a log's row with a figure settles it, unless it's skipped or withdraws. Reading a figure, which of an export's rows gives it, that figures change nothing but Days and From, and which earlier price a blank cell stands for are only tested.
 - **Histories.** For the end of every day, a home's history gives the lowest price that any of its agents asks, or shows it off the market if none does. It has one arrival, at its start. Each cut is to less than the price before, and to one that an agent asks. A home that comes and goes within a day is shown at a price that an agent withdrew it at. That this is the lowest of several is only tested.
 - **Dismissals.** Dismissing a home hides it, and saves its apartment number if it has one. Such a dismissal never hides a home with another number, and any other is for the home that has the listing whose price you turned down. The home that a dismissal is for stays hidden until one of its agents asks less at the end of that day or a later one, or it's off the market then at a lower last price (but not by an earlier withdrawal, if the turned-down listing has left it). That dismissal then no longer hides it, even if the price rises again. A dismissal that's asked for is saved, unless the screen says that this failed, and a save loses none but one that's restored or undone. That `d` names the selected home, and which home an apartment's dismissal stays with once rows or separations regroup its listings, are only tested.
 

@@ -91,8 +91,8 @@ spec fn follows_changes(earlier: Map<ListingId, Listing>, later: Map<ListingId, 
   }
 }
 
-// After a day that follows_changes, as each does, a withdrawn listing with no new offer is still
-// so.
+// A withdrawn listing stays withdrawn through a day whose exports bring no new source or price.
+// Sources.add_day claims the first two requirements of every day.
 pub proof fn dropping_never_relists(
   earlier: Map<ListingId, Listing>,
   later: Map<ListingId, Listing>,
