@@ -80,17 +80,54 @@ The column may have the same words as an address, or just the number. A full Bri
 These are known to be missed, so neighbors that use them may be joined: `Room 4`, `Maisonette 4`, `Block A`, a bare `PH1` or `E` after the street, a bare number after a building's name, a floor or the town, and `Flat 4 - sunny` or `Unit 4 features…` in a description.
 
 ## What's proved
-These hold for every file and folder, and after every new row, new day and choice. They don't rule out a crash, and they stop short of drawing the screen.
+These rules are proved for all rows, dates and choices, once they've been read. **Reading is only tested:** following the files, making out their cells, finding the apartment number, postcode or town in what an agent wrote, and deciding which spellings mean the same. So are the command line, the keys and the screen. The proofs don't rule out a crash. REVIEWS.md has the known faults.
 
-- **Apartment numbers.** Two listings are never in one home, even through a third, if their marked numbers differ (those in the column, or after a word such as Flat in the address), or if both give numbers and have none in common. If neither has a marked number, that goes for each place where both give one: the address's opening, after the street, and the description. A later row never changes or erases a marked number, nor an opening or described one while there's no marked one. Finding the numbers in what an agent wrote, ranking the unmarked ones and leaving out postcodes are only tested.
-- **Postcodes.** Two listings are never in one home, even through a third, if their full British postcodes differ in the first half. Finding each listing's latest postcode, and that the second half parts nothing, are only tested.
-- **Separations.** Two listings that you separated are never in one home. A separation names the two that you chose, is confirmed only once it's saved, and is then in force. A save loses no separation but one that you undo, and what it writes reads back the same. The program starts with the choices that it read, and new rows and days leave them alone. The keys themselves, which choice `u` undoes, and that the disk keeps the file are only tested: on homes of up to five listings, with two copies at once, failing disks and power cuts.
-- **Nothing goes missing.** Each row that's read from a single file or `log.csv` counts for its own listing, or else is reported and changes no listing. For an export's rows, that's only tested. Each listing is in exactly one home, and each home is in exactly one of the three lists, once. Which rows are skipped (so that one home's price never shows in another), which spellings name one agent or reference, which listings are joined and whether a home meets your needs are only tested.
-- **Exports.** A listing that the log doesn't mention asks the lowest price among the sources that carry it, and is withdrawn if none does. A day's exports change what a known listing asks only if that lowest price has changed, come or gone, so the log's word stands until then. It then asks that price, except that a withdrawn listing stays withdrawn if the price rose on a day when a source dropped it. A day's exports that bring a listing no new source and no new price never relist it. Exports leave alone a listing that none has advertised. Which sources carry a listing and at what price, that a repeated export changes nothing, and that the files' order makes no difference are only tested, on generated folders.
-- **Days.** A listing that no export has advertised asks what its latest row with a status or a price says, from that row's date. A row with neither never relists it, withdraws it or changes its price. A home's days are exactly those before today at whose end at least one of its listings was running, or had its ad up before its first row. So they're never fewer than the days on which it had a price. Once a figure has settled when an ad went up, no later row changes that. Until then, a log's row with a figure settles it, unless it's skipped or withdraws. Reading a figure, which of an export's rows gives it, that figures change nothing but Days and From, and which earlier price a blank cell stands for are only tested.
-- **Histories.** For the end of every day, a home's history gives the lowest price that any of its agents asks, or shows it off the market if none does. It has one arrival, at its start. Each cut is to less than the price before, and to one that an agent asks. A home that comes and goes within a day is shown at a price that an agent withdrew it at. That this is the lowest of several is only tested.
-- **Dismissals.** Dismissing a home hides it, and saves its apartment number if it has one. Such a dismissal never hides a home with another number, and any other is for the home that has the listing whose price you turned down. The home that a dismissal is for stays hidden until one of its agents asks less at the end of that day or a later one, or it's off the market then at a lower last price (but not by an earlier withdrawal, if the turned-down listing has left it). That dismissal then no longer hides it, even if the price rises again. A dismissal that's asked for is saved, unless the screen says that this failed, and a save loses none but one that's restored or undone. That `d` names the selected home, and which home an apartment's dismissal stays with once rows or separations regroup its listings, are only tested.
+**Apartment numbers.** A number is *marked* if it's in the column, or after a word such as Flat in the address. Two listings are never in one home, even through a third, if:
+- their marked numbers differ,
+- both give numbers, and they have none in common, or
+- neither has a marked number, and they give different numbers in the same place: opening the address, after the street, or in the description.
 
-Reading and following the files, the command line and the screen are only tested.
+A later row never changes or erases a marked number. Until there is one, that also goes for a number that opens the address or is in the description. Which unmarked number is taken for the apartment's is only tested.
 
+**Postcodes.** Two listings are never in one home, even through a third, if their full British postcodes differ in the first half. That the latest postcode counts, and that the second half parts nothing, are only tested.
+
+**Nothing goes missing.**
+- Each listing is in exactly one home, and each home is in exactly one of the three lists, once.
+- Each row of a single file or `log.csv` counts for its own listing, or else is reported and changes no listing. That's only tested for an export's rows, and for the log's rows about a listing that an export has advertised, such as your note that it's sold.
+- Only tested: which rows are skipped (so that one home's price never shows in another), which listings are joined, and whether a home meets your needs.
+
+**Prices.**
+- A listing that no export has advertised asks what its latest row with a status or a price says, from that row's date.
+- A log's row with neither never relists a listing, withdraws it or changes its price.
+- A listing that the log doesn't mention asks the lowest price among the sources that carry it, and is withdrawn if none does.
+- Exports change what a listing asks only on a day when that lowest price changes, appears or goes away. The listing then follows it, with one exception: a withdrawn listing stays withdrawn if the price rose on a day when a source dropped it.
+- A day's exports never relist a listing unless they bring it a new source or a new price.
+- Only tested: which sources carry a listing and at what price, which earlier price a blank cell stands for, that a repeated export changes nothing, and that the files' order makes no difference.
+
+**Days.**
+- A home's days are exactly the days before today that ended with at least one of its ads up. That includes those that a figure adds before a listing's first row, so a figure never lowers them.
+- Once a figure has settled when an ad went up, no later row changes that. Until then, a log's row that counts and has a figure settles it, unless it withdraws.
+- Only tested: which of an export's rows gives the figure, and that figures change nothing but Days and From.
+
+**Histories.**
+- For the end of every day, a home's history gives the lowest price that any of its agents asks, or shows it off the market if none does.
+- A home arrives once, at the start of its history.
+- Each cut is to less than the price before, and to a price that an agent asks.
+- A home that comes and goes within a day is shown at a price that an agent withdrew it at. That this is the lowest of several is only tested.
+
+**Separations.** Two listings that you separated are never in one home. A separation names the two that you chose.
+
+**Dismissals.**
+- Dismissing a home hides it. If it has an apartment number, the dismissal never hides a home with another number. If it has none, the dismissal hides just the home that has one of its listings, picked when you dismissed it.
+- A dismissal ends for good once one of the home's agents asks less at the end of a day, on or after the day that you dismissed it.
+- It also ends if the home is off the market at a lower last price on such a day. A withdrawal on or before the day that you dismissed it counts only while the picked listing is still in the home. No other change of price ends it.
+- Only tested: that the picked listing is the one whose price you turned down, and which home an apartment's dismissal stays with once rows or separations regroup its listings.
+
+**Saving.**
+- A separation or a dismissal is saved and in force, or else you get a notice that saving failed. It's never confirmed before it's saved.
+- A save loses no choice but one that you undo or restore, and what it writes reads back the same.
+- The program starts with the choices that it read, and new rows and days leave them alone.
+- Only tested: which choice `u` undoes, and that the disk keeps the file, with two copies at once, failing disks and power cuts.
+
+## Speed
 A file of 100,000 rows takes about half a second to read, at the start and at each change, and the keys wait meanwhile. A year of daily exports of 1,000 rows opens in about a second and takes 250 MB, or 4 seconds and 1 GB if every row is a new home. After that only changed files are read, but the keys wait while the histories are worked out again. A file of a million rows with long descriptions take 7 seconds and 1 GB. Listings at one house number are all compared, as is one with no house number with its whole street, so 5,000 alike at one address take over a second and 500 MB.
