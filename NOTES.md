@@ -1,7 +1,7 @@
 # Notes
 
 ## Open questions
-- Should a home that the log has as sold come back when its cheapest source drops it, and later carries it again at the old price? Today it does, since the sources' lowest price has fallen.
+None.
 
 ## Rules that must always hold
 1. Listings with different stated apartment numbers are never shown as one home, even through a third listing, wherever in the row each number is written.
@@ -46,6 +46,7 @@
 - An export's row that names another home also starts the skipping of the log's rows with no address, and one whose address is accepted ends it. An unchanged row does neither.
 - The sources' lowest price is compared from one day's end to the next. A source brings a listing back only if none carried it, so one that joins at the same price or more doesn't overrule the log.
 - On a day when any source drops a listing, a rise in that lowest price doesn't end a withdrawal in the log. The next change is measured from the risen price, so a cut from it relists the home, even above the price at which it was sold.
+- A home that the log has as sold is relisted when its cheapest source drops it and then carries it again, even at the old price.
 - A source drops a listing if it carried it at the end of the day before and doesn't at the end of this one, whether its export lacks it, withdraws it or names another home.
 - An export has no dates to tell its rows by. So inside a quoted cell, a line is a row if it has just a row's cells, with a reference and either a price or a status, or with a reference that's one word with a digit.
 - The log's reports come before the misnamed files'. Those, and the exports of one date, are in order of name.
