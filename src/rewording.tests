@@ -1,0 +1,92 @@
+// What becomes of a home when its agents change their descriptions.
+import ./choices { Choices, Dismissal }
+import ./cottage {
+  acme, birch, board_of_feed, board_of_rows, brick, listed, maple, news_on, one_home, reworded,
+  shown, today, two_homes,
+}
+import ./samples { ad, day, export_header, feed_of, row }
+
+const open_house = "Open house this Saturday, no chain"
+
+test "a relisting keeps its history when it's reworded" {
+  rows = [
+    listed("2026-08-01", "A1", "300000"),
+    row("2026-11-01", "A1", "", status: "withdrawn"),
+    listed("10", "B1", "280000"),
+    reworded("20", "B1", open_house),
+  ]
+  expect shown(rows) == ["Back, cut, 280,000 -20,000, 121 days, 2 ads"]
+  expect board_of_rows(rows).homes.value[0].news().day == day(today) - 29
+}
+
+fn export_on(date: Str, ads: [Text]) -> (Text, Text) {
+  ("portal-{date}.csv", "{export_header}\n{ads.join("\n")}\n")
+}
+
+fn by_birch(price: Str, description: Str) -> Text {
+  ad("B1", price, maple, agent: "Birch", description: "\"{description}\"")
+}
+
+test "it keeps it in a folder of exports too" {
+  files = feed_of([
+    export_on("2026-08-01", [ad("A1", "300000", description: brick)]),
+    export_on("2026-11-01", [ad("A1", "", status: "withdrawn", description: brick)]),
+    export_on("2026-12-10", [by_birch("280000", brick)]),
+    export_on("2026-12-20", [by_birch("280000", open_house)]),
+  ])
+  expect news_on(board_of_feed(files)) == ["Back, cut, 280,000 -20,000, 121 days, 2 ads"]
+}
+
+test "a dismissed home stays away when it's reworded, until its price drops" {
+  var rows: List<Text> = [acme(), listed("10", "B1", "300000")]
+  dismissal = Dismissal.of(board_of_rows(rows).homes.value[0], [], day(today))
+  chosen = Choices.from_json(Choices { dismissals: [dismissal] }.to_json())
+  rows.push(reworded(today, "B1", open_house))
+  expect shown(rows, chosen) == [] and board_of_rows(rows, chosen).count(:dismissed) == 1
+  rows.push(row(today, "B1", "290000"))
+  expect shown(rows, chosen) == ["Price cut, 290,000 -10,000, 38 days, 2 ads"]
+}
+
+test "gaining a description doesn't part two listings, even on the day that they were joined" {
+  (blank, date) = (each("", "A house"), each("10", "20"))
+  expect shown([acme(), birch(description: blank), reworded(date, "B1", open_house)]) == one_home
+  expect shown([acme(description: blank), birch(), reworded(date, "A1", open_house)]) == one_home
+}
+
+test "a listing is recognized by words that the other had dropped before it came" {
+  expect shown([acme(), reworded("5", "A1", open_house), birch()]) == one_home
+}
+
+test "having had no description doesn't join a listing to one that comes later" {
+  rows = [acme(description: ""), reworded(each("5", "10"), "A1", brick)]
+  expect shown(rows + [birch(description: open_house)]) == two_homes
+}
+
+test "nor to one that it only resembles since it was described" {
+  stub = each(
+    birch(area: "", description: ""),
+    birch(area: "95", description: ""),
+    birch("Maple St, Ely", description: ""),
+    birch("12 Maple St, Bath", description: ""),
+  )
+  expect shown([acme(), stub, listed("20", "B1", "", description: open_house)]) == two_homes
+}
+
+test "an export's rows count together, whichever comes first" {
+  ads = [ad("A1", "300000", description: brick), by_birch("250000", open_house)]
+  files = feed_of([
+    export_on("2026-12-01", [ad("A1", "300000", description: "")]),
+    export_on("2026-12-10", if each(true, false) { ads.reversed() } else { copy ads }),
+  ])
+  expect news_on(board_of_feed(files)) == two_homes
+}
+
+test "a described apartment number, or a corrected address or size, still parts them" {
+  later = each(
+    reworded("20", "B1", "Flat 5 is sunny"),
+    listed("20", "B1", "", "12 Maple St, Bath"),
+    listed("20", "B1", "", area: "95"),
+  )
+  first = birch(description: each(brick, ""))
+  expect shown([acme("Flat 4, {maple}"), first, later]) == two_homes
+}
