@@ -4,7 +4,7 @@ import ./cottage {
   acme, birch, board_of_feed, board_of_rows, brick, listed, maple, news_on, one_home, reworded,
   shown, today, two_homes,
 }
-import ./samples { ad, day, export_header, feed_of, row }
+import ./samples { ad, board_in_january, day, export_header, feed_of, row }
 
 const open_house = "Open house this Saturday, no chain"
 
@@ -89,4 +89,100 @@ test "a described apartment number, or a corrected address or size, still parts 
   )
   first = birch(description: each(brick, ""))
   expect shown([acme("Flat 4, {maple}"), first, later]) == two_homes
+}
+
+table Words  | text: Str {
+  blank      | ""
+  filler     | "A house"
+  brick      | brick
+  shorter    | "Brick cottage"
+  garden     | "Garden level with a private patio and new boiler"
+  open_house | open_house
+}
+
+type Agent = a | b | c | d
+type Flat = Int where 3 <= it <= 4
+data Details { has_house: Bool, flat: Flat?, area: Floor, words: Words }
+
+table Floor | text: Str {
+  usual     | "72"
+  missing   | ""
+  larger    | "95"
+}
+
+type Step = state(Agent, Details) | reword(Agent, Words)
+type Steps = List<Step> where it.size <= 16
+
+fn Details.row_for(self, agent: Agent, date: Str) -> Text {
+  address = if @has_house { maple } else { "Maple St, Ely" }
+  flat = @flat.map(number => "{number}") else ""
+  listed(date, agent.name, "300", address, flat, @area.text, @words.text)
+}
+
+// The agents of each home.
+fn agents_in(rows: [Text]) -> List<List<Text>> {
+  board_in_january(rows).homes.value.map(home => home.listings.map(it => it.id.agent))
+}
+
+fn share_a_word(one: Words, other: Words) -> Bool {
+  if one is :blank | :filler { return false }
+  one == other
+    or [one, other].all(it => it is :brick | :shorter)
+    or [one, other].all(it => it is :brick | :garden)
+}
+
+test "new words never split a home, unless they're like a neighbor's" (
+  steps: Steps,
+  is_one_day: Bool,
+) {
+  var rows = List<Text>(), said = List<(Text, Words)>()
+  for at, step in steps {
+    date = if is_one_day { "1" } else { "{at + 1}" }
+    match step {
+      :state(agent, details) => {
+        rows.push(details.row_for(agent, date))
+        said.push((agent.name, details.words))
+      }
+      :reword(agent, words) => {
+        before = agents_in(rows)
+        ours = before.first_where(home => home.has(agent.name)) else continue
+        rows.push(reworded(date, agent.name, words.text))
+        said.push((agent.name, words))
+        has_numbers = steps.any(it => it is :state(_, details) and details.flat is not none)
+        if has_numbers and said.any(it => not ours.has(it.0) and share_a_word(words, it.1)) {
+          continue
+        }
+
+        after = agents_in(rows)
+        for home in before { expect after.any(now => home.all(member => now.has(member))) }
+      }
+    }
+  }
+}
+
+type Said = List<Words> where 1 <= it.size <= 4
+
+test "two listings are one home just when some pair of their descriptions would be" (
+  ours: Said,
+  theirs: Said,
+  details: Details,
+) {
+  first = Details { has_house: true, flat: 3, area: :usual, words: :blank }
+  var rows = List<Text>(), is_repeat = false
+  for words in ours { rows.push(Details { ..first, words }.row_for(:a, "1")) }
+  for words in theirs { rows.push(Details { ..details, words }.row_for(:b, "2")) }
+  for one in ours {
+    for at, other in theirs {
+      // Having no description counts only if that's how things stood when B came.
+      if one is :blank | :filler and not ours.all(it => it is :blank | :filler) { continue }
+      if other is :blank | :filler and at > 0 { continue }
+      pair = [
+        Details { ..first, words: one }.row_for(:a, "1"),
+        Details { ..details, words: other }.row_for(:b, "2"),
+      ]
+      is_repeat = is_repeat or agents_in(pair).size == 1
+    }
+  }
+
+  expect (agents_in(rows).size == 1) == is_repeat
 }
