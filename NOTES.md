@@ -17,6 +17,7 @@ None.
 11. The same files give the same homes and histories, whatever order they arrived in, and after a restart.
 12. A figure for the days that an ad has run never lowers a home's days, and never changes its news, price or history, or which list it's in.
 13. Merely dropping a listing from an export never relists it.
+14. Rewording an ad never splits its home, unless the new words give an apartment number or better match a neighbor's.
 
 ## Other rules
 ### Rows
@@ -78,6 +79,8 @@ None.
   | house number | 25%, or one has no description | 50% | never joined |
   | only the street | 60% | never joined | never joined |
 
+- Every description that either listing has had is compared, and the pair that matches best counts. One with only words such as "a", "flat" or "house" is no description.
+- Two listings that were alike while one had no description stay so when it gains one, for as long as their addresses and sizes would do without one. That's judged just before the row that describes it. A log's rows count one at a time, and an export's all at once.
 - A listing that resembles two homes that have to stay apart goes to the one that it resembles more, or else to the earlier.
 
 ### Histories

@@ -10,8 +10,10 @@ pub const maple = "12 Maple St, Ely"
 pub const brick = "Brick cottage with a walled garden and wood stove"
 
 pub const one_home: List<Text> = ["Price cut, 250,000 -50,000, 38 days, 2 ads"]
+
 pub const two_homes: List<Text> = [
-  "Arrived, 250,000, 29 days, 1 ad", "Arrived, 300,000, 38 days, 1 ad",
+  "Arrived, 250,000, 29 days, 1 ad",
+  "Arrived, 300,000, 38 days, 1 ad",
 ]
 
 pub fn listed(
@@ -66,5 +68,7 @@ pub fn shown(rows: [Text], chosen: Choices = Choices {}) -> List<Text> {
 
 // The references of each home, as in "a1 b1".
 pub fn references_on(found: Board) -> List<Text> {
-  found.homes.value.map(home => home.listings.map(it => it.id.reference).sorted().join(" ")).sorted()
+  found.homes.value
+    .map(home => home.listings.map(it => it.id.reference).sorted().join(" "))
+    .sorted()
 }

@@ -1,7 +1,8 @@
 // Proposes which listings are repeats of one home. It only guesses: grouping has the last word.
 import ./address { Address }
 import ./apartment { both_stated_and_differ }
-import ./listings { Listing }
+import ./listings { Extent, Listing, Turn }
+import ./phrasing { Phrasing, Vocabulary }
 
 // Two listings that look alike, by their positions.
 pub data Link { first: Size, second: Size }
@@ -24,15 +25,6 @@ table wording_needed(place: Place, fit: Fit) -> Int? {
   _               | _                      => none
 }
 
-// Words that any two adverts might share.
-const filler: Set<Text> = Set.of(
-  """
-    a an and apartment are as at bed bedroom bedrooms by flat for from has home house in is it near
-    of on property the this to with
-    """.words()
-    .map(word => Text(word))
-)
-
 // Whether two listings on one street give addresses that can't be those of the same home.
 pub fn contradict(first: Listing, second: Listing) -> Bool {
   both_stated_and_differ(first.address.apartment, second.address.apartment)
@@ -47,52 +39,50 @@ fn place_shared(first: Address, second: Address) -> Place {
   if first.apartment is none or second.apartment is none { :same_building } else { :same_apartment }
 }
 
-fn fit_of(first: Listing, second: Listing) -> Fit {
+fn fit_of(first: Extent, second: Extent) -> Fit {
   if both_stated_and_differ(first.bedrooms, second.bedrooms) { return :different_size }
-  one = first.area?.square_meters else return :unknown
-  other = second.area?.square_meters else return :unknown
+  one = first.square_meters else return :unknown
+  other = second.square_meters else return :unknown
   if (one - other).abs() <= area_tolerance * max(one, other) { :same_size } else { :different_size }
 }
 
-// Returns a description's distinct words as sorted numbers, which are quick to compare.
-fn wording_of(description: Str, edit numbers: Map<Text, Int>) -> List<Int> {
-  var wording = List<Int>()
-  for word in address.words(description) {
-    if not filler.has(word) { wording.push(numbers.get_or_insert(word, numbers.size)) }
-  }
-
-  wording.sort()
-  wording.dedup()
-  wording
+// With no description to go by, the building and the size are enough.
+fn is_enough_undescribed(place: Place, fit: Fit) -> Bool {
+  wording_needed(place, fit) == 0 or (place == :same_building and fit == :same_size)
 }
 
-// It's none if either listing has no description.
-fn percent_shared(first: [Int], second: [Int]) -> Int? {
-  if first.is_empty() or second.is_empty() { return none }
-  var shared = 0, at = 0
-  for word in first {
-    while at < second.size and second[at] < word { at += 1 }
-    if at < second.size and second[at] == word { shared += 1 }
-  }
+// A listing, with what's worked out once for all its comparisons.
+type Candidate { listing: read Listing, phrasing: Phrasing, blank_until: Turn? }
 
-  200 * shared / (first.size + second.size)
+// Whether the two were alike until the one that had no description gained one.
+fn were_alike_undescribed(first: Candidate, second: Candidate) -> Bool {
+  ours = first.blank_until else second.blank_until else return false
+  turn = if second.blank_until is some(theirs) and theirs > ours { theirs } else { ours }
+  if first.listing.since >= turn or second.listing.since >= turn { return false }
+  (one, other) = (first.listing.look_before(turn), second.listing.look_before(turn))
+  one.address.street == other.address.street
+    and one.address.may_share_town(other.address)
+    and not both_stated_and_differ(one.district, other.district)
+    and is_enough_undescribed(
+      place_shared(one.address, other.address),
+      fit_of(one.extent, other.extent),
+    )
+}
+
+// What two listings' addresses and sizes say. It's none if no description could join them.
+fn footing(first: Listing, second: Listing) -> (Place, Fit)? {
+  if contradict(first, second) { return none }
+  place = place_shared(first.address, second.address)
+  fit = fit_of(first.extent(), second.extent())
+  if wording_needed(place, fit) is none { none } else { (place, fit) }
 }
 
 // Ranks a likely repeat, with the surest lowest. It's none if the two don't look like one home.
-fn doubt(first: Listing, second: Listing, first_wording: [Int], second_wording: [Int]) -> Int? {
-  if contradict(first, second) { return none }
-  place = place_shared(first.address, second.address)
-  fit = fit_of(first, second)
+fn doubt(first: Candidate, second: Candidate, place: Place, fit: Fit, shared: Int?) -> Int? {
   needed = try wording_needed(place, fit)
-  shared = percent_shared(first_wording, second_wording)
-
-  // With no description to go by, the building and the size are enough.
-  is_alike = if shared is some(percent) {
-    percent >= needed
-  } else {
-    needed == 0 or (place == :same_building and fit == :same_size)
-  }
-
+  is_alike = (shared is some(percent) and percent >= needed)
+    or (is_enough_undescribed(place, fit)
+      and (shared is none or were_alike_undescribed(first, second)))
   if not is_alike { return none }
   1000 * Int(place) + 200 * Int(fit) + (100 - (shared else 0))
 }
@@ -120,13 +110,20 @@ fn Street.add(edit self, at: Size, house: Text?) -> List<Size> {
 
 // Returns the likely repeats, surest first.
 pub fn links(all: [Listing]) -> List<Link> {
-  var streets = Map<Text, Street>(), word_numbers = Map<Text, Int>()
-  var wordings = List<List<Int>>(), found = List<(Int, Link)>()
+  var streets = Map<Text, Street>(), vocabulary = Vocabulary.new()
+  var candidates = List<Candidate>(), found = List<(Int, Link)>()
   for second, listing in all {
-    wordings.push(wording_of(listing.description, edit word_numbers))
+    ours = vocabulary.read(listing.descriptions())
+    candidates.push(Candidate { listing, phrasing: ours, blank_until: listing.blank_until() })
     edit street = streets.get_or_insert(listing.address.street, Street {})
-    for first in street.add(second, listing.address.house) {
-      rank = doubt(all[first], listing, wordings[first], wordings[second]) else continue
+    neighbors = street.add(second, listing.address.house)
+      .filter_map(first => (first, try footing(all[first], listing)))
+    shares = vocabulary.percents_shared(
+      candidates[second].phrasing,
+      neighbors.map(it => candidates[it.0].phrasing),
+    )
+    for at, (first, (place, fit)) in neighbors {
+      rank = doubt(candidates[first], candidates[second], place, fit, shares[at]) else continue
       found.push((rank, Link { first, second }))
     }
   }

@@ -75,6 +75,11 @@ test "areas are the same size up to exactly 5%, in either unit" {
   }
 }
 
+fn candidate(listing: Listing) -> Candidate {
+  var vocabulary = Vocabulary.new()
+  Candidate { listing, phrasing: vocabulary.read([listing.description]), blank_until: none }
+}
+
 type Choice = Size where it < 3
 
 test "listings are linked as if every pair were compared" (picks: List<(Choice, Bool, Choice)>) {
@@ -88,7 +93,9 @@ test "listings are linked as if every pair were compared" (picks: List<(Choice, 
   for second, listing in all {
     for first, earlier in all[..second] {
       if earlier.address.street != listing.address.street { continue }
-      if doubt(earlier, listing, [0], [0]) is some(rank) { ranked.push((rank, second, first)) }
+      (place, fit) = footing(earlier, listing) else continue
+      rank = doubt(candidate(earlier), candidate(listing), place, fit, shared: 100) else continue
+      ranked.push((rank, second, first))
     }
   }
 

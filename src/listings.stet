@@ -8,9 +8,10 @@ import ./apartment { Numbers, both_stated_and_differ }
 import ./days { Day, Span }
 import ./exports { Entry, Export }
 import ./feed { Feed }
+import ./phrasing
 import ./rows { Row, Sheet, Skipped }
 
-part sources
+part past, sources
 
 // The user's choices are saved under this, so it doesn't depend on a listing's place in the file.
 pub data ListingId is Json { agent: Text, reference: Text }
@@ -23,6 +24,8 @@ pub type Listing {
   pub readonly id: ListingId,
   // The agent and the reference, as they were first written.
   pub readonly name: Text,
+  // When its first row counted.
+  pub readonly since: Turn,
   pub readonly written_address: Text = "",
   // Its earlier spellings in this town, which may have a district or a postcode that it now lacks.
   earlier_addresses: List<Text> = [],
@@ -34,6 +37,8 @@ pub type Listing {
   pub readonly area: Area? = none,
   pub readonly bedrooms: Size? = none,
   pub readonly description: Text = "",
+  // The details that it used to have, oldest first.
+  past: List<Past> = [],
   pub readonly numbers: Numbers = Numbers {},
   pub readonly askings: List<Asking> = [],
   // When its ad went up, by the first of its rows that gave a figure.
@@ -263,8 +268,10 @@ fn Listing.update_address(edit self, row: Row) {
 }
 
 // Changes nothing if it fails.
-fn Listing.update_details(edit self, row: Row) {
+fn Listing.update_details(edit self, row: Row, turn: Turn) {
+  ended = @past_ended_by(row, turn)
   @update_address(row)
+  if take ended is some(earlier) { @past.push(earlier) }
   if row.area is not none { @area = row.area }
   if row.bedrooms is not none { @bedrooms = row.bedrooms }
   if not row.description.is_empty() { @description = row.description }
@@ -306,7 +313,7 @@ spec fn keeps_figure(earlier: Listing, later: Listing) -> Bool {
 
 spec fn has_only_details(row: Row) -> Bool { row.status is none and row.price is none }
 
-fn Listing.update(edit self, row: Row) {
+fn Listing.update(edit self, row: Row, turn: Turn) {
   proved require @has_no_date_after(row.day)
   claim @has_no_date_after(row.day)
   claim @id == old @id and has_same_sources(old self, self)
@@ -364,7 +371,7 @@ fn Listing.update(edit self, row: Row) {
     some(row.price else @last_price() else fail Unusable { reason: "a listing needs a price" })
   }
 
-  @update_details(row)
+  @update_details(row, turn)
   @ask(price, row.day)
   @note_figure(row)
 }
@@ -497,10 +504,10 @@ fn add_row(edit known: Map<ListingId, Listing>, row: Row, reused_at: Text?, toda
     fail Unusable { reason: "it has no address, and {line} names another home" }
   }
 
-  id = id_of(row)
-  if edit known.get(id) is some(listing) { return listing.update(row) }
-  var listing = Listing { id, name: name_of(row) }
-  listing.update(row)
+  (id, turn) = (id_of(row), Turn { day: row.day, line: row.line })
+  if edit known.get(id) is some(listing) { return listing.update(row, turn) }
+  var listing = Listing { id, name: name_of(row), since: turn }
+  listing.update(row, turn)
   known[id] = listing
 }
 

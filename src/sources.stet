@@ -144,7 +144,7 @@ fn Listing.end_day(edit self, day: Day, carriers: [Text]) {
 }
 
 // Takes the details from a row that's new or has changed. Changes nothing if it fails.
-fn restate(edit known: Map<ListingId, Listing>, row: Row) {
+fn restate(edit known: Map<ListingId, Listing>, row: Row, turn: Turn) {
   proved require is_known_until(known, row.day)
   claim is_known_until(known, row.day)
   claim exports_may_change(old known, known) and keeps_prices(old known, known)
@@ -156,13 +156,20 @@ fn restate(edit known: Map<ListingId, Listing>, row: Row) {
 
   id = id_of(row)
   if edit known.get(id) is some(listing) {
-    listing.update_details(row)
+    listing.update_details(row, turn)
     listing.was_carried = true
     return
   }
 
-  var listing = Listing { id, name: name_of(row), lowest_offer: row.price, was_carried: true }
-  listing.update(row)
+  var listing = Listing {
+    id,
+    name: name_of(row),
+    since: turn,
+    lowest_offer: row.price,
+    was_carried: true,
+  }
+
+  listing.update(row, turn)
   known[id] = listing
 }
 
@@ -204,7 +211,7 @@ fn judge(
   }
 
   if row.status == :withdrawn and known.get(id)?.was_carried != true { return :used }
-  restate(edit known, row) catch unusable {
+  restate(edit known, row, Turn { day: row.day, export: file }) catch unusable {
     if unusable.names_another_home { reuses.start(row, file) }
     return :refused(unusable)
   }

@@ -5,6 +5,7 @@
 import exec
 import io
 import net
+import random
 import settings
 import tasks
 import time
@@ -62,6 +63,20 @@ fn save_export(day: Int) {
 
   date = time.Date.from_day_number(18_262 + day)  // from 2020-01-01
   io.save("homes/portal-{date}.csv", file, durable: false)
+}
+
+// Fifty ads at each address, in pairs. Each is reworded weekly, and a pair's words only agree in
+// the first week.
+fn save_reworded_export(day: Int) {
+  var file = "agent,reference,price,address,area,description\n"
+  for ad in 0..export_rows {
+    seed = if day < 7 { ad / 2 } else { day / 7 * export_rows + ad }
+    var rng = random.new(u64(seed))
+    words = List.filled_by(40, _ => "word{rng.below(5000)}")
+    file.add("Acme,A{ad},300000,{ad / 50 + 1} Elm Street,72,{words.join(" ")}\n")
+  }
+
+  io.save("homes/portal-{time.Date.from_day_number(18_262 + day)}.csv", file, durable: false)
 }
 
 // Plays the program's output on `screen`, which is a terminal emulator, until that shows `text`.
@@ -148,4 +163,7 @@ fn main() {
   io.make_folders("homes")
   for day in 0..365 { save_export(day) }
   watch(follow_year_of_exports)
+
+  for day in 0..365 { save_reworded_export(day) }
+  watch((terminal, edit screen) => wait_for(terminal, edit screen, "Shortlist (500)"))
 }
