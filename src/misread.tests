@@ -1,4 +1,5 @@
 // Which part of an address is taken for its street and its house number.
+import ./address
 import ./cottage { acme, birch, listed, one_home, shown, two_homes }
 
 test "another number in the address doesn't join two streets or houses" {
@@ -41,4 +42,87 @@ test "a number before the street still tells homes apart" {
     "B*, Highway 12, Ely",
   )
   expect shown([acme(layout.replace("*", "2")), birch(layout.replace("*", "3"))]) == two_homes
+}
+
+// Each is a way to write a street, with a * for any house number.
+table Street | written: Str       | name: Str {
+  lane       | "* Mill Lane"      | "mill ln"
+  close      | "* Maple Close"    | "maple close"
+  grove      | "* Maple Grove"    | "maple grove"
+  broadway   | "* Broadway"       | "broadway"
+  riverside  | "* Riverside"      | "riverside"
+  saint      | "* St John's Road" | "st johns rd"
+  blocks     | "* Block Lane"     | "block ln"
+  levels     | "* Level Crossing" | "level crossing"
+  ordinal    | "* West 42nd St"   | "w 42nd st"
+  highway    | "* Highway 12"     | "hwy 12"
+  state      | "* US Highway 9 W" | "us hwy 9 w"
+  route      | "* Route 66"       | "route 66"
+  county     | "* County Road 12" | "county rd 12"
+  long_route | "* County Rd 1200" | "county rd 1200"
+  lettered   | "* Avenue J"       | "ave j"
+  west       | "* W Avenue J"     | "w ave j"
+  french     | "* Rue Haute"      | "rue haute"
+  german     | "Bahnhofstraße *"  | "bahnhofstrasse"
+}
+
+const asides: [Str] = [
+  "Floor 2",
+  "2nd Floor",
+  "2 Floor",
+  "Level 3",
+  "Ground Floor",
+  "Block 2",
+  "Block B",
+  "Building 7",
+  "2 bed flat",
+  "3-bed house",
+  "2 bedrooms",
+  "2br flat",
+  "Two bedroom apartment",
+  "2 bed end terrace",
+  "Block 2 Floor 3",
+]
+
+// Each has a * for the street, and a + for the floor, block or count.
+const layouts: [Str] = ["*", "+, *", "+ - *", "*, +", "* (+)"]
+
+const towns: [Str] = [
+  "Ely",
+  "Dublin 4",
+  "Dublin 6W",
+  "Sydney NSW 2000",
+  "Sydney, NSW, 2000",
+  "Sydney 2000, Australia",
+  "St Kilda VIC 3182",
+  "8001 Zurich",
+  "9000 St. Gallen",
+  "93200 Saint-Denis",
+]
+
+fn check_street(street: Street, house: Str, aside: Str, layout: Str, town: Str) {
+  // With no comma after it, "flat" would mark what follows as the apartment.
+  if layout == "+ - *" and (aside.ends_with("flat") or aside.ends_with("apartment")) { return }
+  line = layout.replace("*", street.written.replace("*", house)).replace("+", aside)
+  found = address.tidy("Flat 4, {line}, {town}")
+  expect (found.house else "", found.street, found.apartment) == (house, street.name, "4")
+}
+
+test "the street and the house are read the same beside any floor, block or count" {
+  (street, house) = (each(Street.all), each("", "40", "1200"))
+  for aside in asides {
+    for layout in layouts { check_street(street, house, aside, layout, "Ely") }
+  }
+}
+
+test "and before any town with its postal number" {
+  (street, house, town) = (each(Street.all), each("", "40"), each(towns))
+  for layout in layouts { check_street(street, house, "Floor 2", layout, town) }
+}
+
+test "no number in a street's name or a town's is taken for an apartment" {
+  (street, town) = (each(Street.all), each(towns))
+  expect address.tidy("{street.written.replace("*", "")}, {town}").apartment is none
+  expect address.tidy("Bahnhofstrasse 12, {town}").apartment is none
+  expect address.tidy("{street.written.replace("*", "40")}, Ely").apartment is none
 }
