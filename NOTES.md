@@ -68,6 +68,8 @@ None.
 - The column or the address may correct a described number, and another description may not, unless the listing has a marked number.
 - Two listings with no marked number stay apart if they differ in any one of those three places.
 - A point between digits is part of a number, so 2.01, 2.1, 2-01 and 201 are four apartments. Beside a letter, a point, hyphen, space or leading zero makes no difference: G.01 is G1.
+- A floor, a block or a count of bedrooms is left out in reading the street, the house and the town, so it parts no listings. An address with nothing else has no street.
+- After a street with no house number before it, four digits that open a town's name are no apartment. A part such as `Plot 2` or `House 2` there is the house number.
 - An address with a full British postcode and no street, such as `Flat 4, N1 2AB`, is compared only with others like it at that postcode.
 - Different house numbers or towns keep listings apart too, even through a third. A town is known by its first word, with any prefix such as San, New or North, so Palm Springs may be taken for Palm Beach, and York for New York.
 - A listing's latest full postcode is the one that counts, and only in its address. A difference in the second half alone parts nothing, and nor does a first half that stands alone, such as `NW1`.

@@ -64,6 +64,11 @@ The log comes after its day's exports. Its price or withdrawal stands until the 
 - A skipped row leaves its listing as that source last had it, but counts as missing if it names another home.
 - If a row's cells or reference can't be read, its export drops no listing for being missing.
 
+## Streets
+A floor, a block or a count of bedrooms (`Floor 2`, `Block 2`, `2 bed flat`) is never the street or the house number. **So the same apartment number in two blocks at one address may be joined.** `Highway 12`, `County Road 12`, `Route 66` and `Avenue J` are whole names. But after a name of its own, as in `Maple Road 4B`, `North Avenue 4` or `Texas Highway 12`, the number is an apartment's or a house's.
+
+A part between commas is a town with its postal number, such as `Dublin 4` or `9000 St. Gallen`, if it has no word such as Street and either follows a street or ends the address. So is one such as `Sydney NSW 2000`, unless it comes first. **Where the street still can't be told, it's the first part with a number.** So `Riverside, Dublin 4, Ireland` and `Flat 4, Dublin 4` are taken for house 4 in a street named Dublin. The other way round, `Rose Court, Am Markt 12` ends with a town, until Berlin is added.
+
 ## Apartment numbers
 A number counts whole, with its points, hyphens and letters: `4B`, `2.01`, `B 12`, `PH-1`. These ways of writing one are recognized. **For any other, the `apartment` column is the sure way.**
 

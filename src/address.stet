@@ -3,7 +3,7 @@ import text_search
 import unicode
 import ./apartment { Numbers }
 
-part terms, opening, places
+part terms, opening, asides, streets, places
 
 pub data Address {
   house: Text? = none,
@@ -337,7 +337,8 @@ fn take_apartment(edit line: List<Text>, known: Text?, is_house: fn(Size, Size) 
 
   // "Unit 4/12 Maple Street" ends at the slash.
   if number != known and line[end - 1].cut_last('/') is (unit, some(house)) {
-    is_before_street = rest.size >= 2 and rest[1..].any(is_street_word)
+    is_before_street =
+      (rest.size >= 2 and rest[1..].any(is_street_word)) or route_end(rest) is not none
     if is_before_street and is_number(house) and is_house(start, end - 1) {
       shorter = tidy_number(line[first..end - 1] + [Text(unit)])
       line[end - 1] = Text(house)
@@ -396,26 +397,6 @@ fn join_house_number(edit lines: List<List<Text>>, at: Size) {
   }
 }
 
-// The street's name ends at a word such as "road", or else at a number, as in "Kastanienallee 12".
-fn street_end(line: [Text]) -> Size {
-  if line.find_last_where(word => is_street_kind(word)) is some(at) and at > 0 {
-    return if line.get(at + 1) is some(next) and is_direction(next) { at + 2 } else { at + 1 }
-  }
-
-  line.find_where(word => is_number(word)) else line.size
-}
-
-// Longer numbers are postcodes.
-fn is_short_number(word: Str) -> Bool { is_number(word) and word.cut('.').0.size <= 4 }
-
-// A building's name or a floor may come before the street.
-fn street_line(lines: [List<Text>]) -> Size {
-  lines.find_where(line => is_number(line[0]) and line.any(word => is_street_kind(word)))
-    else lines.find_where(line => line.any(word => is_short_number(word)))
-    else lines.find_where(line => line.any(word => is_street_kind(word)))
-    else 0
-}
-
 // Reads an apartment number that has no "apt" before it, such as "4", "4 b", "b2", "2.01" or "c".
 fn unmarked_apartment(after_street: [Text]) -> Text? {
   word = try after_street.first()
@@ -441,31 +422,6 @@ fn is_jointed_number(term: Text) -> Bool {
     and is_short_code(tidy_number([term]))
 }
 
-// Fills in the house, the street and the town. Returns a bare number that follows the street.
-fn Address.read_street(edit self, lines: [List<Text>]) -> Text? {
-  street_at = street_line(lines)
-  var line = copy lines[street_at]
-  if line.size >= 2 and is_number(line[0]) {
-    number = line.remove(0)
-    (before_slash, after_slash) = number.cut('/')
-    if after_slash is not none { @set_apartment(tidy_number([before_slash])) }
-    @house = tidy_number([after_slash else before_slash])
-  }
-
-  beside = line.split_off(street_end(line))
-  @street = line.join(" ")
-  var parts = ([beside] + lines[street_at + 1..]).filter(part => not part.is_empty())
-  if @house is none and (parts.first() is some(part) and is_short_number(part[0])) {
-    @house = tidy_number([parts[0].remove(0)])
-    parts.retain(left => not left.is_empty())
-  }
-
-  rest = parts.join([])
-  @town = rest.filter(word => is_direction(word) or (not is_code(word) and word != "floor"))
-  if parts.first() is some(next) and starts_with_count(next) { return none }
-  unmarked_apartment(rest)
-}
-
 // Beside "Penthouse 1", a column's "1" is that same number, PH1.
 fn column_number(text: Str, cell: Str) -> Text? {
   number = try apartment_number(cell)
@@ -482,7 +438,7 @@ pub fn read(text: Str, cell: Str) -> (Address, Numbers) {
   var lines = lines_without_apartment(text, edit address)
   opening = take_opening(edit lines)
   for edit line in lines { line = line.map(word => Text(short_form(word))) }
-  bare = if lines.is_empty() { none } else { address.read_street(lines) }
+  bare = address.read_street(lines)
 
   // In "Flat 4, N1 2AB" the postcode stands for the building.
   if address.street.is_empty() and postcode_in(text) is some(postcode) {

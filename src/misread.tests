@@ -126,3 +126,39 @@ test "no number in a street's name or a town's is taken for an apartment" {
   expect address.tidy("Bahnhofstrasse 12, {town}").apartment is none
   expect address.tidy("{street.written.replace("*", "40")}, Ely").apartment is none
 }
+
+test "praise beside a count or a floor isn't the street" {
+  praise = each(
+    "Spacious 2 bed flat",
+    "2 bed garden flat",
+    "2 bed 2 bath flat",
+    "2 double bedroom house",
+    "Lovely top floor flat",
+    "Lower Ground Floor",
+  )
+  street = each("Mill Lane", "Maple Grove", "12 Broadway", "Kastanienallee 12")
+  expect address.tidy("{praise}, {street}, Ely") == address.tidy("{street}, Ely")
+}
+
+test "a block or a count after the street doesn't hide the town" {
+  start = "Mill Lane, {each("Block 2", "Level 2", "2 bed flat")}"
+  expect shown([acme("{start}, Ely"), birch("{start}, Leeds")]) == two_homes
+}
+
+test "a number that may be a house's or an apartment's is kept" {
+  (written, apartment, house, street) = each(
+    ("4 Rose House, 1200 Riverside, Ely", "4", "1200", "riverside"),
+    ("4 The Grove, 1200 Maple St", "4", "1200", "maple st"),
+    ("Block 2, 4 Rose House, 12 Broadway", "4", "12", "broadway"),
+    ("Block 2, 12, Maple Grove, Ely", "", "12", "maple grove"),
+    ("Mill Lane, Plot 2, Ely", "", "2", "mill ln"),
+    ("1010 Wien, Marktgasse 7", "", "7", "marktgasse"),
+    ("12 Rue Haute, 78180 Mont-Saint-Aignan", "", "12", "rue haute"),
+    ("100 Highway 12, 4B, Ely", "4b", "100", "hwy 12"),
+    ("Unit 4/100 Highway 12, Ely", "4", "100", "hwy 12"),
+    ("12 North Avenue 4", "4", "12", "n ave"),
+    ("12 Maple Avenue J", "j", "12", "maple ave"),
+  )
+  found = address.tidy(written)
+  expect (found.apartment else "", found.house else "", found.street) == (apartment, house, street)
+}

@@ -16,7 +16,7 @@ fn is_counted(word: Str) -> Bool {
 
 // Returns the number that a line starts with, and the name after it.
 fn cut_opening(line: [Text]) -> (Text, [Text])? {
-  if not starts_apartment(line[0]) { return none }
+  if not starts_apartment(line[0]) or count_end(line, 0) is not none { return none }
   end = number_end(line, 0, _ => false)
   (number, name) = (tidy_number(line[..end]), line[end..])
   if name.first() is some(word) and is_counted(word) { return none }
@@ -36,6 +36,7 @@ fn is_street_after(name: [Text], line: [Text]) -> Bool {
     // A court may be a building, so it's the one in "12 Maple Close, 4 Rose Court".
     is_street = is_road_kind(short_form(kind))
       or has_road(name)
+      or route_end(name) is not none
       or (is_street_word(kind) and short_form(last) == "ct")
     if is_street and short_form(kind) != "ct" { return false }
 
@@ -52,7 +53,18 @@ fn opening_before(first: [Text], later: [List<Text>]) -> (Text, List<List<Text>>
   (number, name) = try cut_opening(first)
   var rest = copy later
   for at in reverse 0..rest.size { join_house_number(edit rest, at) }
-  if rest.any(line => is_street_after(name, line)) { (number, rest) } else { none }
+  if not rest.any(line => is_street_after(name, line)) { return none }
+
+  // In "12 Rue Haute, 9000 St Gallen" the number is the house's, as only a town follows.
+  if is_number(first[0]) and not name.is_empty() {
+    lines = [copy first] + rest
+    all = stretches_of(lines)
+    has_street =
+      possible_streets(all).any(at => all[at].line > 0 and is_street_after(name, all[at].words))
+    if not has_street { return none }
+  }
+
+  (number, rest)
 }
 
 // Finds the house number in a line with no commas, such as "4 Rose House 12 Maple Street".
@@ -66,9 +78,13 @@ fn inner_house_number(line: [Text]) -> Size? {
   if is_unclear { none } else { at }
 }
 
-// Removes the number that opens an address, with its building's name. A floor may come first.
+// Removes the number that opens an address, with its building's name. A floor, a block or a
+// count may come first.
 fn take_opening(edit lines: List<List<Text>>) -> Text? {
-  at = try lines.find_where(line => not line.any(is_floor) or cut_opening(line) is not none)
+  at = try lines.find_where(line => {
+    cut_opening(line) is not none or not (line.any(is_floor) or stretches_of([line]).is_empty())
+  })
+
   (first, later) = (lines[at], lines[at + 1..])
   (number, rest) = opening_before(first, later) else {
     house_at = try inner_house_number(first)
