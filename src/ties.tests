@@ -1,6 +1,6 @@
 // Where a listing goes when it resembles two homes that have to stay apart.
 import ./choices { Choices }
-import ./cottage { acme, birch, board_of_rows, listed, references_on, shown }
+import ./cottage { acme, birch, board_of_rows, brick, listed, maple, references_on, shown }
 import ./grouping { Separation }
 import ./listings { ListingId }
 import ./samples { row }
@@ -30,4 +30,45 @@ test "a relisting doesn't get around a separation" {
 test "with nothing else to go by, it goes to the earlier" {
   expect references_on(board_of_rows(relisted_as("C1", "72"), a1_apart_from_b1()))
     == ["a1 c1", "b1"]
+}
+
+// Tenths of a square meter, all within 5% of each other.
+type Tenths = Int where 700 <= it <= 706
+data Neighbor { tenths: Tenths, is_own_agents: Bool, is_worded_alike: Bool }
+
+fn area_text(tenths: Tenths) -> Text { "{tenths / 10}.{tenths % 10}" }
+
+test "it goes by the wording, then the area, then the agent, and then to the earlier" (
+  neighbors: [Neighbor; 3],
+  tenths: Tenths,
+  position: u8,
+) {
+  references = List.filled_by(3, at => "{if neighbors[at].is_own_agents { "b" } else { "a" }}{at}")
+  var rows = List.filled_by(3, at => {
+    description = if neighbors[at].is_worded_alike { brick } else { "Brick cottage" }
+    listed(
+      "1",
+      references[at],
+      "300",
+      maple,
+      "{at + 1}",
+      area_text(neighbors[at].tenths),
+      description,
+    )
+  })
+
+  rows.insert(position % 4, listed("1", "b9", "250", area: area_text(tenths)))
+  best = neighbors.find_min_by(
+    it => (not it.is_worded_alike, (it.tenths - tenths).abs(), not it.is_own_agents)
+  ) else panic("there are three")
+  expect references_on(board_of_rows(rows)).has("{references[best]} b9")
+}
+
+test "an area that's missing is never the nearer" {
+  rows = [
+    listed("1", "A1", "300", maple, "4", area: ""),
+    listed("2", "B1", "300", maple, "4", area: "90"),
+    row("3", "C1", "250", maple, "4", bedrooms: "3", description: brick),
+  ]
+  expect references_on(board_of_rows(rows, a1_apart_from_b1())) == ["a1", "b1 c1"]
 }
