@@ -83,7 +83,7 @@ None.
 
 - Every description that either listing has had is compared, and the pair that matches best counts. One with only words such as "a", "flat" or "house" is no description.
 - Two listings that were alike while one had no description stay so when it gains one, for as long as their addresses and sizes would do without one. That's judged just before the row that describes it. A log's rows count one at a time, and an export's all at once.
-- A listing that resembles two homes that have to stay apart goes to the one that it resembles more, or else to the earlier.
+- A listing that resembles two homes that have to stay apart goes to the one that it resembles more, by the table's row, then its column, and then the descriptions. In a tie it goes to the listing that's nearer in area, where a missing area is the farthest, then to one of its own agent's, and then to the earlier.
 
 ### Histories
 - Days between a withdrawal and a relisting don't count. A home has been on the market for 0 days on the day that it's listed, and the day of a withdrawal doesn't count.

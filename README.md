@@ -26,6 +26,8 @@ Say what your household needs with `--max-price`, `--min-area`, `--min-bedrooms`
 | u | Undo the last dismissal, restoration or separation of this run |
 | q | Quit |
 
+A separation is between two listings, so **a relisting under a new reference may still need separating again.** If it's equally like both, it goes to the one that's nearer in area, then to its own agent's, and then to the earlier.
+
 ## The file
 Add a row whenever an agent lists a home, changes its price or withdraws it, and keep the old rows. The screen follows within a second or two.
 

@@ -87,6 +87,19 @@ fn doubt(first: Candidate, second: Candidate, place: Place, fit: Fit, shared: In
   1000 * Int(place) + 200 * Int(fit) + (100 - (shared else 0))
 }
 
+// Orders links that are equally sure: the nearer in area first, and then one agent's own. It's
+// below 2^32.
+fn tie_break(first: Listing, second: Listing) -> Int {
+  gap = if first.area is some(one) and second.area is some(other) {
+    (one.square_meters - other.square_meters).abs()
+  } else {
+    F64.infinity()
+  }
+
+  // Rounding to an F32 makes 72.1 as near to 72 as to 72.2, and its bits are in its own order.
+  2 * Int(F32(gap).bits()) + Int(first.id.agent != second.id.agent)
+}
+
 // The positions of one street's listings, in order.
 type Street {
   all: List<Size> = [],
@@ -108,7 +121,7 @@ fn Street.add(edit self, at: Size, house: Text?) -> List<Size> {
   neighbors
 }
 
-// Returns the likely repeats, surest first.
+// Returns the likely repeats, surest first. Those that still tie are in the listings' order.
 pub fn links(all: [Listing]) -> List<Link> {
   var streets = Map<Text, Street>(), vocabulary = Vocabulary.new()
   var candidates = List<Candidate>(), found = List<(Int, Link)>()
@@ -124,7 +137,7 @@ pub fn links(all: [Listing]) -> List<Link> {
     )
     for at, (first, (place, fit)) in neighbors {
       rank = doubt(candidates[first], candidates[second], place, fit, shares[at]) else continue
-      found.push((rank, Link { first, second }))
+      found.push(((rank << 32) + tie_break(all[first], listing), Link { first, second }))
     }
   }
 
