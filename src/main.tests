@@ -7,7 +7,7 @@ import server/scenarios {
   write_file,
 }
 import ./choices { Choices }
-import ./samples { ad, file_of, portal }
+import ./samples { ad, file_of, header, portal, row }
 import ./wording
 
 const first_rows: [Str] = [
@@ -573,5 +573,54 @@ test "a log may come and go, and its half-written price isn't a cut" with scenar
     await_words(process, "Price up 33d ago 12 Maple St")
     remove_file("saved/log.csv")
     await_words(process, "Arrived 37d ago 12 Maple St")
+  })
+}
+
+const glasgow = "Flat 2/1 Rose Court, Flat 2/1, Glasgow"
+
+// Acme's A9 comes before these rows. It's noon on 2027-01-08.
+fn with_elm_road(later: [Text], scene: fn(HostProcess)) {
+  on_machine(() => {
+    noon = time.parse("2027-01-08T12:00:00Z") else panic("that's a time")
+    scenarios.move_clock(noon - Clock.now())
+    write_elm_road(later)
+    scene(watch())
+  })
+}
+
+fn write_elm_road(later: [Text]) {
+  lines = [Text(header), row("1", "A9", "200000", "9 Elm Rd, Ely")] + later
+  write_file("homes.csv", "{lines.join("\n")}\n")
+}
+
+test "the column settles a number that the address gives in two ways" with scenarios {
+  (address, number) = each((glasgow, "2/1"), ("Unit 4/12 Maple Street #4/12, Ely", "4/12"))
+  with_elm_road([row("1", "A1", "300000", address, number)], process => {
+    await_words(process, "9 Elm Rd, Ely 200,000 38 1")
+    await_words(process, "300,000 38 1")
+    expect shows(process, "Arrived 38d ago {address[..20]}") and shows(process, "Skipped rows (0)")
+    press(process, "\r", "History")
+    press(process, "\x1b", "Shortlist (2)")
+    press(process, "\x1b[B\r", "History")
+    expect shows(process, address)
+    process.type_text("q")
+    expect process.wait_for_exit(1s) == 0
+  })
+}
+
+test "such a row doesn't hide later cuts, if it's added while the program runs" with scenarios {
+  with_elm_road([], process => {
+    added = row("1", "A1", "300000", glasgow, "2/1")
+    write_elm_road([added])
+    await_words(process, "Shortlist (2)")
+    write_elm_road([added, row("2027-01-08", "A9", "190000")])
+    await_words(process, "Price cut today 9 Elm Rd, Ely 190,000 -10,000")
+  })
+}
+
+test "with the column blank, that row is reported" with scenarios {
+  with_elm_road([row("1", "A1", "300000", glasgow)], process => {
+    await_words(process, "Shortlist (1) Dismissed (0) Outside your needs (0) Skipped rows (1)")
+    expect shows(process, "9 Elm Rd")
   })
 }
