@@ -5,7 +5,9 @@ import ./choices { Choices }
 import ./feed { Feed }
 import ./needs { Needs }
 import ./rows
-import ./samples { ad, board_of, board_of_folder, day, export_by, file_of, finder, portal }
+import ./samples {
+  ad, board_in_january, board_of, board_of_folder, day, export_by, file_of, finder, portal, row,
+}
 
 const demo: [u8] = embed "../demo/listings.csv"
 const escape = "\x1b"
@@ -279,4 +281,94 @@ test "an open home shows when its ad went up, and its arrival on the day of its 
   text = screen.press("\r")
   expect text.contains("157 days on the market") and text.contains("Acme A1 2026-08-03 now")
   expect text.contains("History\n2026-12-01 Arrived 300,000\n\n")
+}
+
+table Mark  | text: Str {
+  flat      | "Flat "
+  hash      | "#"
+  penthouse | "Penthouse "
+  block     | "Block "
+  bare      | ""
+}
+
+table Number | text: Str {
+  slash      | "2/1"
+  plain      | "2"
+  letter     | "B 1"
+  letters    | "2 NE"
+  postal     | "9000"
+  count      | "2 bed"
+  postcode   | "N1 2AB"
+}
+
+table Name | text: Str {
+  nothing  | ""
+  building | " Rose Court"
+  street   | " Maple Street"
+  town     | " St Gallen"
+  route    | " Highway 12"
+}
+
+// An address whose parts all have one number, or else one of noise.
+type Scribble = numbered(Number, Parts) | noise(Text)
+type Parts = List<(Mark, Name)> where it.size <= 4
+type Scribbles = List<Scribble> where it.size <= 3
+
+// A row's last cells, with the column and then without it.
+fn Scribble.cells(self) -> List<Text> {
+  (address, column) = match self {
+    :numbered(number, parts) => {
+      (
+        parts.map(((mark, name)) => "{mark.text}{number.text}{name.text}").join(", "),
+        Text(number.text),
+      )
+    }
+    :noise(text) => (wording.one_line(text).replace("\"", ""), Text("2"))
+  }
+
+  [column, ""].map(cell => "\"{address}\",{cell},,,\"{address}\"")
+}
+
+// Checks that each row is used or reported, and not both.
+fn board_with(scribbles: [Scribble], is_one_listing: Bool) -> Board {
+  cells = scribbles.flat_map(it => it.cells())
+  var lines: List<Text> = [row("1", "A9", "200000", "9 Elm Rd, Ely")]
+  for at, details in cells {
+    lines.push("2026-12-02,B,{if is_one_listing { 0 } else { at }},,{at + 1},{details}")
+  }
+
+  found = board_in_january(lines)
+  market = found.market
+  for at in 0..cells.size {
+    is_used = market.listings.any(
+      it => it.askings.any(asking => asking.price.map(price => money_text(price)) == "{at + 1}")
+    )
+    expect is_used != market.skipped.any(it => it.line == at + 3)
+  }
+
+  found
+}
+
+test "whatever rows say, each is used or reported, and every home can be shown" (
+  scribbles: Scribbles,
+  is_one_listing: Bool,
+) {
+  var screen = Screen(board_with(scribbles, is_one_listing))
+  expect screen.press("").contains("9 Elm Rd, Ely 200,000")
+  for _ in 0..screen.state.board.count(:shortlist) {
+    expect screen.press("\r").contains("History")
+    screen.state.go_back()
+    _ = screen.press(down)
+  }
+}
+
+test "that goes for every way to give one number twice in an address" {
+  number = each(Number.all)
+  first = (each(Mark.all), each(Name.all))
+  for mark in Mark.all {
+    for name in Name.all {
+      found = board_with([:numbered(number, [first, (mark, name)])], is_one_listing: false)
+      expect samples.lines_on(found).has("9 Elm Rd, Ely: Arrived, 200,000, 37 days, 1 ad")
+    }
+  }
 }
