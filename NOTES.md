@@ -9,7 +9,7 @@ None.
 3. A day on which several agents advertised a home counts once.
 4. A home is announced as new only once, and a price cut means that I can really have it for less.
 5. A home that I dismissed stays away until its price drops, and then it comes back. A dismissed apartment never hides its neighbor. Both hold after a restart.
-6. No listing goes missing: each is in exactly one home, and I'm told of a row that can't be used.
+6. No listing goes missing: each is in exactly one home. Whatever a row says, it's either used or reported, and my other homes still show.
 7. Adding a full postcode to an address never changes which apartment it names.
 8. A price given for one home never shows as a cut in another.
 9. Listings whose full British postcodes differ in their first half are never joined, even through a third.
@@ -64,6 +64,7 @@ None.
 ### Repeats
 - Addresses are compared without case, accents, punctuation outside a number, or the usual English abbreviations. A misspelled street is another street, and there's no key to join two listings by hand.
 - A number that's marked, in the column or by a word such as Flat in the address, settles the apartment. So does a lone `4` or `4B` before the house number and street, and a row that marks another beside that is skipped.
+- The column settles whether a slash is inside a number. So `Flat 2/1 Rose Court, Flat 2/1` is accepted with `2/1` there, and gives two numbers without it.
 - With no marked number, an opening one (`4 Rose House`, `B4`) comes first, then a bare one after the street, then a description's ("Flat 4B is sunny"). But a description's outranks an opening one, which may be the building's.
 - The column or the address may correct a described number, and another description may not, unless the listing has a marked number.
 - Two listings with no marked number stay apart if they differ in any one of those three places.

@@ -114,7 +114,9 @@ pub fn Listing.brief_price_on(self, day: Day) -> Price? {
 // The address as it was written, with the apartment number if that was given elsewhere.
 pub fn Listing.full_address(self) -> Text {
   number = @address.apartment else return @written_address
-  as_written = address.tidy(@written_address) catch _ { panic("it was tidied when it was read") }
+
+  // If it took the column to settle which number the address gives, that's in the address already.
+  as_written = address.tidy(@written_address) catch _ { return @written_address }
   if as_written.apartment == number { return @written_address }
   (street, rest) = @written_address.cut(',')
   "{street} #{number.upper_ascii()}{if rest is some(town) { ",{town}" } else { "" }}"
