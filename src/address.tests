@@ -499,3 +499,76 @@ test "the column's number is a penthouse's only after that word" {
   expect tidy("Unit PH-1, 12 Maple St", apartment: "1") fails TwoApartments { .. }
   expect tidy("Flat 1, 12 Maple St", apartment: "Penthouse 1") fails TwoApartments { .. }
 }
+
+type Letter = u8 where 'A' <= it <= 'Z'
+type Side = front | rear | north | south | east | west
+type Wing = letters(Letter, Letter) | side(Side)
+
+fn Wing.text(self) -> Text {
+  match self {
+    :letters(first, second) => "{Char(first)}{Char(second)}"
+    :side(side) => side.name
+  }
+}
+
+// Each has a * for the number, which ends at a comma or ends the address.
+const closed_layouts: [Str] = [
+  "Flat *, 12 Maple Street, London",
+  "Apt No. *, Rose House, 12 Maple Street, London",
+  "12 Maple Street, #*, London",
+  "12 Maple Street Studio *; London N1 2AB",
+  "12 Maple Street, London, Unit *",
+  "12 Maple Street, London, Unit * N1 2AB",
+]
+
+fn check_wing(before: Str, tidied: Str, wing: Wing) {
+  (written, number) = ("{before} {wing.text()}", "{tidied}{wing.text().lower_ascii()}")
+  expect tidy("12 Maple St, London", apartment: written) == in_london(number)
+  for layout in closed_layouts {
+    address = layout.replace("*", written)
+    expect tidy(address) == in_london(number) and tidy(address, written) == in_london(number)
+  }
+}
+
+test "two letters or a side end a marked number, whatever comes before them" (
+  door: Door,
+  joint: Joint,
+  wing: Wing,
+) {
+  check_wing(door.written(joint), door.tidied(), wing)
+}
+
+test "any two letters do" {
+  first = u8(each(Int('A')..=Int('Z')))
+  for second in Int('A')..=Int('Z') { check_wing("4", "4", :letters(first, u8(second))) }
+}
+
+test "they end a number that has to go on to its comma too" {
+  (before, tidied) = each(("4 - 1", "4-1"), ("Loft 2", "loft2"), ("B", "b"), ("2/1", "2-1"))
+  check_wing(before, tidied, each(Wing.letters('N', 'E'), Wing.side(:rear)))
+  expect tidy("Apt 4 N.E., 12 Maple St") == on_maple("4ne")
+}
+
+test "in a description they count before a verb, and nowhere else" (door: Door, joint: Joint) {
+  for wing in ["NE", "AB", "Front", "Rear", "North", "South", "East", "West"] {
+    written = "Apt {door.written(joint)} {wing}"
+    for verb in ["is", "has", "offers"] {
+      expect apartment_described("{written} {verb} light") == door.tidied() + wing.lower_ascii()
+    }
+
+    for rest in ["", " facing", " with a view"] {
+      expect apartment_described(written + rest) is none
+    }
+  }
+}
+
+test "a town, a measure or a small word isn't such an ending" {
+  expect tidy(
+    "12 Maple St Apt 4 {each("NY 10001", "North Shields", "Albany NY", "2 BR")}"
+  ).apartment == "4"
+  expect tidy("12 Maple St, Apt 4, NY").apartment == "4"
+  expect tidy("12 Maple St, Flat Rock MI").apartment is none
+  expect apartment_described("Flat 4 at offers over 200,000") == "4"
+  expect apartment_described(each("Apartment 2 BR has a view", "Selling flat 4 as is")) is none
+  expect apartment_number(each("No", "Apt No")) is none
+}
