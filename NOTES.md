@@ -68,7 +68,7 @@ None.
 - With no marked number, an opening one (`4 Rose House`, `B4`) comes first, then a bare one after the street, then a description's ("Flat 4B is sunny"). But a description's outranks an opening one, which may be the building's.
 - The column or the address may correct a described number, and another description may not, unless the listing has a marked number.
 - Two listings with no marked number stay apart if they differ in any one of those three places.
-- A point between digits is part of a number, so 2.01, 2.1, 2-01 and 201 are four apartments. Beside a letter, a point, hyphen, space or leading zero makes no difference: G.01 is G1.
+- A point between digits is part of a number, so 2.01, 2.1, 2-01 and 201 are four apartments. Beside a letter, a point, hyphen, space or leading zero makes no difference: G.01 is G1. A word in a number isn't shortened, so 4 North isn't 4N.
 - A floor, a block or a count of bedrooms is left out in reading the street, the house and the town, so it parts no listings. An address with nothing else has no street.
 - After a street with no house number before it, four digits that open a town's name are no apartment. A part such as `Plot 2` or `House 2` there is the house number.
 - An address with a full British postcode and no street, such as `Flat 4, N1 2AB`, is compared only with others like it at that postcode.

@@ -72,7 +72,7 @@ A floor, a block or a count of bedrooms (`Floor 2`, `Block 2`, `2 bed flat`) is 
 A part between commas is a town with its postal number, such as `Dublin 4` or `9000 St. Gallen`, if it has no word such as Street and either follows a street or ends the address. So is one such as `Sydney NSW 2000`, unless it comes first. **Where the street still can't be told, it's the first part with a number.** So `Riverside, Dublin 4, Ireland` and `Flat 4, Dublin 4` are taken for house 4 in a street named Dublin. The other way round, `Rose Court, Am Markt 12` ends with a town, until Berlin is added.
 
 ## Apartment numbers
-A number counts whole, with its points, hyphens and letters: `4B`, `2.01`, `B 12`, `PH-1`. These ways of writing one are recognized. **For any other, the `apartment` column is the sure way.**
+A number counts whole, with its points, hyphens and letters: `4B`, `2.01`, `B 12`, `PH-1`, `4 NE`. These ways of writing one are recognized. **For any other, the `apartment` column is the sure way.**
 
 | Where | Examples |
 |-|-|
@@ -82,9 +82,11 @@ A number counts whole, with its points, hyphens and letters: `4B`, `2.01`, `B 12
 | Straight after the street | `12 Maple Street, 4B` |
 | In a description, after Flat, Apartment, Apt, Unit, Suite or Ste | `Flat 2.01 is sunny`, `Welcome to Apt 4B!`. The number has to end its clause, or come before is, has, offers, at, in, on or with. One with no digits needs such a word |
 
+Two letters, or Front, Rear, North, South, East or West, are part of a marked number if a comma or the address's end follows: `Apt 4 NE, 12 Maple Street` is 4NE, and so is the column's `4 NE`. **So a state's letters need a comma before them,** or `12 Maple Street Apt 4 NY` is 4NY, and is skipped if the column says `4`. In a description, is, has or offers must follow, and a unit such as `BR` or `FL`, or as, at, in, is, it or on, doesn't count.
+
 The column may have the same words as an address, or just the number. A full British postcode, such as `N1 2AB`, is never an apartment number or part of one. But a bare `E14` straight after the street is taken for one, unless the column or the address gives another.
 
-These are known to be missed, so neighbors that use them may be joined: `Room 4`, `Maisonette 4`, `Block A`, a bare `PH1` or `E` after the street, a bare number after a building's name, a floor or the town, and `Flat 4 - sunny` or `Unit 4 features…` in a description.
+These are known to be missed, so neighbors that use them may be joined: `Room 4`, `Maisonette 4`, `Block A`, the `NE` of `Apt 4 NE 12 Maple Street` or of a bare `4 NE`, a bare `PH1` or `E` after the street, a bare number after a building's name, a floor or the town, and `Flat 4 - sunny` or `Unit 4 features…` in a description.
 
 ## What's proved
 These rules are proved for all rows, dates and choices, once they've been read. **Reading is only tested:** following the files, making out their cells, finding the apartment number, postcode or town in what an agent wrote, and deciding which spellings mean the same. So are the command line, the keys and the screen. The proofs don't rule out a crash. REVIEWS.md has the known faults.

@@ -129,6 +129,21 @@ fn is_small_word(word: Str) -> Bool {
     | "or" | "so" | "to" | "up" | "we"
 }
 
+// Whether the word at `at` may end a marked number, as in "4 NE", "4 N.E." and "2 Rear". What
+// follows it decides whether it does.
+fn is_ending(line: [Text], at: Int) -> Bool {
+  (before, word) = (line.get(at - 1) else return false, line.get(at) else return false)
+  if not starts_apartment(before) or is_marker(before) { return false }
+  (word.size == 2 and word[0].is_letter() and word[1].is_letter())
+    or (is_single_letter(before) and is_single_letter(word))
+    or word is "front" | "rear" | "north" | "south" | "east" | "west"
+}
+
+// Where a line stops if such an ending is left off.
+fn before_ending(line: [Text]) -> Size {
+  if is_ending(line, line.size - 1) { line.size - 1 } else { line.size }
+}
+
 // Whether a term could start an apartment's number, once a marker has said that one follows.
 fn starts_apartment(term: Str) -> Bool {
   term.split_in(joints).any(piece => is_code(piece) or is_letter_pair(piece))
@@ -172,8 +187,9 @@ fn without_leading_zeros(piece: Str) -> Text {
 // Tidies a cell that holds only an apartment number, such as "Apt. 4-B". It's none for a blank or
 // "N/A".
 fn apartment_number(text: Str) -> Text? {
-  parts = address_terms(text).filter(word => not is_marker(word))
-  number = tidy_number(parts)
+  line = address_terms(text)
+  end = before_ending(line)
+  number = tidy_number(line[..end].filter(word => not is_marker(word)) + line[end..])
   if number is "" | "na" | "none" { none } else { number }
 }
 
@@ -187,7 +203,7 @@ fn Address.set_apartment(edit self, take number: Text) {
 fn number_end(line: [Text], start: Size, is_house: fn(Size) -> Bool) -> Size {
   end = after_letter(line, start + 1)
   digits = line.get(end) else return end
-  is_floor_number = line.get(end + 1) is some(next) and is_floor(next)
+  is_floor_number = end + 1 < before_ending(line) and is_floor(line[end + 1])
   is_zip_code = digits.skip(0, ascii_set("0123456789")) > 4
   if has_digit(line[end - 1]) or not is_number(digits) or is_zip_code or is_floor_number {
     return end
@@ -213,10 +229,11 @@ fn find_apartment(line: [Text], is_house: fn(Size, Size) -> Bool) -> (Size, Size
     at = after_marker(line, start)
     number = line.get(at) else continue
 
-    // "Flat Rock Road" has no apartment, but "Unit Rear" and "Unit Rear 2" do.
+    // "Flat Rock Road" has no apartment, but "Unit Rear", "Unit Rear 2" and "Unit Loft 2 NE" do.
+    codes_end = if starts_apartment(number) { line.size } else { max(before_ending(line), at + 1) }
     is_last_word = not number.split_in(joints).any(is_code)
       and not is_street_word(number)
-      and line[at + 1..].all(is_code)
+      and line[at + 1..codes_end].all(is_code)
     end = if is_last_word {
       last = line.size - 1
       if last > at + 1 and is_number(line[last]) and is_house(start, last) {
@@ -256,12 +273,25 @@ pub fn apartment_described(description: Str) -> Text? {
           and (clauses.get(at + 1) is some(next) and is_street_name(terms(next)))
       }) else break
 
-      if names_apartment(line[start..end], number, line.get(end)) { return number }
+      phrase = line[start..end]
+      if is_described_ending(line, end) and names_apartment(phrase, number, line.get(end + 1)) {
+        return "{number}{line[end]}"
+      }
+
+      if names_apartment(phrase, number, line.get(end)) { return number }
       line = line[end..]
     }
   }
 
   none
+}
+
+fn is_verb(word: Str) -> Bool { word is "is" | "has" | "offers" }
+
+// "Apt 4 NE is" has an ending, but "flat 4 as is" and "apartment 2 br has" don't.
+fn is_described_ending(line: [Text], at: Size) -> Bool {
+  (is_ending(line, at) and (line.get(at + 1) is some(next) and is_verb(next)))
+    and not (is_unit(line[at]) or line[at] is "as" | "at" | "in" | "is" | "it" | "on")
 }
 
 fn is_street_name(line: [Text]) -> Bool { line.any(is_street_word) and not line.any(is_number) }
@@ -279,7 +309,11 @@ fn names_apartment(phrase: [Text], number: Str, next: Str?) -> Bool {
 
   // Only a verb shows that these aren't an abbreviation or a length.
   is_letters = is_single_letter(number.trim_prefix("ph")) or number == "ph"
-  word is "is" | "has" | "offers" and (is_letters or is_short_code(number.trim_suffix("m")))
+  is_verb(word) and (is_letters or is_short_code(number.trim_suffix("m")))
+}
+
+fn is_unit(word: Str) -> Bool {
+  word is "br" | "bd" | "ba" | "fl" | "ft" | "sf" | "km" | "mi" | "pw"
 }
 
 // "4", "ph2", "2.01" and "1204a" name apartments, but "2br", "72m2" and "3x4" describe them.
@@ -289,7 +323,7 @@ fn is_short_code(number: Str) -> Bool {
   is_measure = is_ordinal(rest)
     or (rest.ends_with("m") or rest.ends_with("m2"))
     or (ending == "x" and not rest.ends_with("x"))
-    or ending is "br" | "bd" | "ba" | "fl" | "ft" | "sf" | "km" | "mi" | "pw"
+    or is_unit(ending)
   1 <= rest.bytes.count(byte => byte.is_digit()) <= 5
     and (letters.size <= 3 and not is_small_word(letters))
     and (ending.size <= 2 and not is_measure)
@@ -327,9 +361,12 @@ fn take_apartment(edit line: List<Text>, known: Text?, is_house: fn(Size, Size) 
   (start, end, number) = try find_apartment(line, is_house)
   (first, rest) = (after_marker(line, start), line[end..])
 
-  // "Apt 4 - 1" goes on to the comma. A longer number there is a postcode.
-  goes_on = is_lone_number(rest) and rest[0].size <= 3 and is_short_code(rest[0])
-  if goes_on and not is_house(start, end) {
+  // "Apt 4 NE" and "Apt 4 - 1" go on to the comma. A longer number there is a postcode, and the 2
+  // of "Apt 4 2 BR" is a count.
+  has_ending = before_ending(line) == end and not rest.is_empty()
+  goes_on = is_lone_number(line[end..max(before_ending(line), end)])
+    and (rest[0].size <= 3 and is_short_code(rest[0]) and not starts_with_count(rest))
+  if has_ending or (goes_on and not is_house(start, end)) {
     whole = tidy_number(line[first..])
     line.truncate(start)
     return whole
@@ -366,7 +403,9 @@ fn lines_without_apartment(text: Str, edit address: Address) -> List<List<Text>>
       offset = part_end - line.size
       number = take_apartment(edit line, address.apartment, (marker, digits) => {
         next = offset + digits + 1
-        is_house_number(whole[..offset + marker], whole[next..part_end], whole[next..])
+        has_ending = next == part_end - 1 and is_ending(whole, next)
+        not has_ending
+          and is_house_number(whole[..offset + marker], whole[next..part_end], whole[next..])
       }) else break
 
       address.set_apartment(number)

@@ -544,8 +544,10 @@ test "any two letters do" {
 }
 
 test "they end a number that has to go on to its comma too" {
-  (before, tidied) = each(("4 - 1", "4-1"), ("Loft 2", "loft2"), ("B", "b"), ("2/1", "2-1"))
+  (before, tidied) = each(("4 - 1", "4-1"), ("B", "b"), ("2/1", "2-1"))
   check_wing(before, tidied, each(Wing.letters('N', 'E'), Wing.side(:rear)))
+  expect tidy("Unit Loft 2 NE, 12 Maple St") == on_maple("loft2ne")
+  expect tidy("Apt B 12 NE, 12 Broadway").apartment == "b12ne"
   expect tidy("Apt 4 N.E., 12 Maple St") == on_maple("4ne")
 }
 
