@@ -1,7 +1,7 @@
 # Notes
 
 ## Open questions
-None.
+- Should a reworded ad stay with its home when its new words are like a neighbor's, but still more like its own home's? Today it moves if the neighbor is surer by address or size, since those rank before words.
 
 ## Rules that must always hold
 1. Listings with different stated apartment numbers are never shown as one home, even through a third listing, wherever in the row each number is written.
@@ -73,7 +73,7 @@ None.
 - After a street with no house number before it, four digits that open a town's name are no apartment. A part such as `Plot 2` or `House 2` there is the house number.
 - An address with a full British postcode and no street, such as `Flat 4, N1 2AB`, is compared only with others like it at that postcode.
 - Different house numbers or towns keep listings apart too, even through a third. A town is known by its first word, with any prefix such as San, New or North, so Palm Springs may be taken for Palm Beach, and York for New York.
-- A listing's latest full postcode is the one that counts, and only in its address. A difference in the second half alone parts nothing, and nor does a first half that stands alone, such as `NW1`.
+- A listing's latest full postcode is the one that counts, and only in its address. A difference in the second half alone parts nothing, and nor does a first half that stands alone, such as `NW1`, or a postal number, such as the 4 of `Dublin 4`.
 - Two listings are the same size if their areas are within 5% and their bedrooms don't differ. How much of their descriptions has to match:
 
   | They share | Same size | An area is missing | Another size |

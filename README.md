@@ -12,7 +12,7 @@ A shortlist of homes in your terminal that keeps itself up to date. It follows a
  Withdrawn  24d ago 17 Saint John's Road, Eastport    274,000           21   1
 ```
 
-The latest news comes first. *Price* is the lowest that any agent asks, *Change* is since the home first arrived, and *Ads* counts its listings.
+The latest news comes first. *Price* is the lowest that any agent asks, *Change* is since the home first arrived, and *Ads* counts its listings. Every description that an ad has had is compared, so rewording it doesn't split its home, unless the new words give an apartment number or are like a neighbor's.
 
 Say what your household needs with `--max-price`, `--min-area`, `--min-bedrooms` and `--place`, which may be repeated. Dismissals and separations are saved at once, in `~/.local/state/listing-watch/choices.json` (or under `$XDG_STATE_HOME`) unless `--choices` names another file.
 
@@ -89,7 +89,7 @@ The column may have the same words as an address, or just the number. A full Bri
 These are known to be missed, so neighbors that use them may be joined: `Room 4`, `Maisonette 4`, `Block A`, the `NE` of `Apt 4 NE 12 Maple Street` or of a bare `4 NE`, a bare `PH1` or `E` after the street, a bare number after a building's name, a floor or the town, and `Flat 4 - sunny` or `Unit 4 features…` in a description.
 
 ## What's proved
-These rules are proved for all rows, dates and choices, once they've been read. **Reading is only tested:** following the files, making out their cells, finding the apartment number, postcode or town in what an agent wrote, and deciding which spellings mean the same. So are the command line, the keys and the screen. The proofs don't rule out a crash. REVIEWS.md has the known faults.
+These rules are proved for all rows, dates and choices, once they've been read. **Reading is only tested:** following the files, making out their cells, finding the street, apartment number, postcode or town in what an agent wrote, and deciding which spellings mean the same. So are the command line, the keys and the screen. The proofs don't rule out a crash: that no row causes one is only tested. REVIEWS.md has the known faults.
 
 **Apartment numbers.** A number is *marked* if it's in the column, or after a word such as Flat in the address. Two listings are never in one home, even through a third, if:
 - their marked numbers differ,
@@ -103,7 +103,7 @@ A later row never changes or erases a marked number. Until there is one, that al
 **Nothing goes missing.**
 - Each listing is in exactly one home, and each home is in exactly one of the three lists, once.
 - Each row of a single file or `log.csv` counts for its own listing, or else is reported and changes no listing. That's only tested for an export's rows, and for the log's rows about a listing that an export has advertised, such as your note that it's sold.
-- Only tested: which rows are skipped (so that one home's price never shows in another), which listings are joined, and whether a home meets your needs.
+- Only tested: which rows are skipped (so that one home's price never shows in another), which listings are joined, that rewording keeps them so, which home wins a tie, and whether a home meets your needs.
 
 **Prices.**
 - A listing that no export has advertised asks what its latest row with a status or a price says, from that row's date.
@@ -139,4 +139,4 @@ A later row never changes or erases a marked number. Until there is one, that al
 - Only tested: which choice `u` undoes, and that the disk keeps the file, with two copies at once, failing disks and power cuts.
 
 ## Speed
-A file of 100,000 rows takes about half a second to read, at the start and at each change, and the keys wait meanwhile. A year of daily exports of 1,000 rows opens in about a second and takes 250 MB, or 4 seconds and 1 GB if every row is a new home. After that only changed files are read, but the keys wait while the histories are worked out again. A file of a million rows with long descriptions take 7 seconds and 1 GB. Listings at one house number are all compared, as is one with no house number with its whole street, so 5,000 alike at one address take over a second and 500 MB.
+A file of 100,000 rows takes about half a second to read, at the start and at each change, and the keys wait meanwhile. A year of daily exports of 1,000 rows opens in about a second and takes 250 MB, or 4 seconds and 1 GB if every row is a new home. Rewording every ad weekly adds little, unless all 1,000 are alike at one address, which takes 6 seconds. After that only changed files are read, but the keys wait while the histories are worked out again. A file of a million rows with long descriptions take 7 seconds and 1 GB. Listings at one house number are all compared, as is one with no house number with its whole street, so 5,000 alike at one address take about 2 seconds and 600 MB.

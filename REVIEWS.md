@@ -10,7 +10,7 @@ I ran the built program in a terminal, on about 100 small files and folders:
 - **Addresses and descriptions,** where all four bugs are.
 
 ### Bugs
-Each shows a false price cut, with nothing reported. Bugs 1, 3 and 4 use this file, with the addresses or descriptions that they give:
+Bug 1 has since been fixed. Each shows a false price cut, with nothing reported. Bugs 1, 3 and 4 use this file, with the addresses or descriptions that they give:
 
     date,agent,reference,price,address,area,bedrooms,description
     2026-12-01,Acme,A1,300000,"FIRST",72,2,
@@ -64,7 +64,7 @@ This is the same code, so the bugs above still stand. I ran the built program in
 - **With no bug found:** bursts of keys, tiny and resized screens, control characters, extreme prices and dates, midnight, byte order marks and line endings, odd file names, a folder or link replaced while in use, and choices that are linked, empty or can't be saved.
 
 ### Bugs
-Bugs 2, 4, 5 and 6 use this file, with the addresses that they give. "Joined" means one home, Price cut, 250,000, -50,000, 2 ads, with nothing reported.
+Bugs 1, 2 and 3 have since been fixed, and so has the relisting that got around a separation, below. Bugs 2, 4, 5 and 6 use this file, with the addresses that they give. "Joined" means one home, Price cut, 250,000, -50,000, 2 ads, with nothing reported.
 
     date,agent,reference,status,price,address,apartment,area,bedrooms,description
     2026-12-01,Acme,A1,,300000,"FIRST",,72,2,
