@@ -1,8 +1,5 @@
 # Notes
 
-## Open questions
-- Should a reworded ad stay with its home when its new words are like a neighbor's, but still more like its own home's? Today it moves if the neighbor is surer by address or size, since those rank before words.
-
 ## Rules that must always hold
 1. Listings with different stated apartment numbers are never shown as one home, even through a third listing, wherever in the row each number is written.
 2. Two listings that I separated stay apart, whatever arrives later, and after a restart.
@@ -17,7 +14,7 @@
 11. The same files give the same homes and histories, whatever order they arrived in, and after a restart.
 12. A figure for the days that an ad has run never lowers a home's days, and never changes its news, price or history, or which list it's in.
 13. Merely dropping a listing from an export never relists it.
-14. Rewording an ad never splits its home, unless the new words give an apartment number or better match a neighbor's.
+14. Rewording an ad never splits its home, unless the new words give an apartment number or resemble a neighbor's. Address and size rank before words, so the ad may then move to a neighbor that's surer by those, even if its words still match its own home better.
 
 ## Other rules
 ### Rows
