@@ -26,7 +26,7 @@ test "the shortlist has the homes that fit, with the latest news first" {
 
 test "a cut brings a home into the budget, once its day has come" {
   var board = board_of(lines, Needs { max_price: 350 })
-  board.set_files(Feed.of_log(rows.read(file_of(lines + ["2027-01-01,Acme,A2,,350"]))))
+  board.set_files(Feed.of_log(rows.read(file_of(lines + ["2027-01-09,Acme,A2,,350"]))))
   expect board.count(:shortlist) == 2 and board.market.skipped.size == 1
   board.set_today(today + 1)
   expect board.leads(:shortlist)[0] == "Acme A2" and board.market.skipped.is_empty()

@@ -3,9 +3,8 @@ import ./board { Board }
 import ./choices { Choices }
 import ./feed { Feed }
 import ./needs { Needs }
-import ./samples { day, lines_on, row, sheet_of }
+import ./samples { lines_on, row, sheet_of, today }
 
-pub const today = "2027-01-08"
 pub const maple = "12 Maple St, Ely"
 pub const brick = "Brick cottage with a walled garden and wood stove"
 
@@ -48,7 +47,7 @@ pub fn reworded(date: Str, reference: Str, description: Str) -> Text {
 
 // No row may be skipped.
 pub fn board_of_feed(take files: Feed, chosen: Choices = Choices {}) -> Board {
-  found = Board(files, Needs {}, chosen, day(today))
+  found = Board(files, Needs {}, chosen, today)
   expect found.market.skipped == []
   found
 }

@@ -4,9 +4,8 @@ import ./board { Shelf }
 import ./choices { Choices }
 import ./grouping { Separation }
 import ./listings { ListingId }
-import ./samples { board_in_january, lines_on, row, sunny }
+import ./samples { board_in_january, lines_on, row, sunny, today_written }
 
-const today = "2027-01-07"
 const maple = "12 Maple St, Ely"
 const flat_3 = "Flat 3, 12 Maple St, Ely"
 const flat_4 = "Flat 4, 12 Maple St, Ely"
@@ -29,16 +28,16 @@ fn with_unnumbered_lead() -> List<Text> {
 test "a dismissal doesn't move next door with its cheapest listing" {
   var rows = with_unnumbered_lead()
   chosen = dismiss(rows)
-  neighbor = "{flat_4}: Arrived, 290,000, 28 days, 2 ads"
-  for later in [row(today, "C1", "310000", flat_4), row(today, "A1", "295000")] {
+  neighbor = "{flat_4}: Arrived, 290,000, 29 days, 2 ads"
+  for later in [row(today_written, "C1", "310000", flat_4), row(today_written, "A1", "295000")] {
     rows.push(later)
     block = board_in_january(rows, chosen)
     expect lines_on(block) == [neighbor]
     expect lines_on(block, :dismissed).map(line => Text(line.cut(':').0)) == [flat_3]
   }
 
-  expect lines_on(board_in_january(rows + [row(today, "A1", "285000")], chosen))
-    == ["{flat_3}: Price cut, 285,000 -15,000, 37 days, 1 ad", neighbor]
+  expect lines_on(board_in_january(rows + [row(today_written, "A1", "285000")], chosen))
+    == ["{flat_3}: Price cut, 285,000 -15,000, 38 days, 1 ad", neighbor]
 }
 
 // The references of each home on a shelf, as in "A1 B1".
@@ -97,7 +96,7 @@ test "a dismissed apartment stays away until its own price drops, and hides no o
     price = "{advert.price}"
     rows.push(
       row(
-        today,
+        today_written,
         advert.agent.name,
         price,
         maple,
@@ -125,10 +124,10 @@ test "a price that was withdrawn before the dismissal is no drop, once the cheap
     row("10", "B1", "290000", maple),
   ]
   chosen = dismiss(rows)
-  regrouped = rows + [row(today, "C1", "310000", flat_4)]
+  regrouped = rows + [row(today_written, "C1", "310000", flat_4)]
   expect hidden(regrouped, chosen) == ["A1"]
-  expect hidden(regrouped + [row(today, "A1", "290000")], chosen) == ["A1"]
-  expect hidden(regrouped + [row(today, "A1", "", status: "listed")], chosen) == []
+  expect hidden(regrouped + [row(today_written, "A1", "290000")], chosen) == ["A1"]
+  expect hidden(regrouped + [row(today_written, "A1", "", status: "listed")], chosen) == []
 }
 
 test "a dismissal doesn't go to the same number in another house, town or district" {
@@ -143,12 +142,12 @@ test "a dismissal doesn't go to the same number in another house, town or distri
     row("10", "B1", "290000", vague, vague_flat),
   ]
   chosen = dismiss(rows)
-  regrouped = rows + [row(today, "C1", "310000", theirs, "3")]
+  regrouped = rows + [row(today_written, "C1", "310000", theirs, "3")]
   expect on_shelf(:shortlist, regrouped, chosen) == ["B1 C1"]
   expect hidden(regrouped, chosen) == ["A1"]
 
   // B1 may also say so itself.
-  expect hidden(regrouped + [row(today, "B1", "", theirs, "3")], chosen) == ["A1"]
+  expect hidden(regrouped + [row(today_written, "B1", "", theirs, "3")], chosen) == ["A1"]
 }
 
 test "nor to a flat that only its description tells apart" {
@@ -157,7 +156,7 @@ test "nor to a flat that only its description tells apart" {
     row("1", "A1", "300000", address, description: "Flat 3 is sunny with oak floors"),
     row("10", "B1", "290000", address),
   ]
-  regrouped = rows + [row(today, "C1", "310000", address, description: "Flat 4 is {sunny}")]
+  regrouped = rows + [row(today_written, "C1", "310000", address, description: "Flat 4 is {sunny}")]
   expect hidden(regrouped, dismiss(rows)) == ["A1"]
 }
 
@@ -166,34 +165,34 @@ test "a dismissal stays when the apartment's town or postcode is corrected" {
     row("1", "A1", "300000", "{flat_3} CB7 4AA"),
     row("10", "B1", "290000", maple),
   ]
-  corrected = rows + [row(today, "A1", "", "Flat 3, 12 Maple St, Bath BA1 1AA")]
+  corrected = rows + [row(today_written, "A1", "", "Flat 3, 12 Maple St, Bath BA1 1AA")]
   expect hidden(corrected, dismiss(rows)) == ["A1"]
   expect hidden(
-    corrected + [row(today, "C1", "300000", "Flat 3, 12 Maple St, Bath")],
+    corrected + [row(today_written, "C1", "300000", "Flat 3, 12 Maple St, Bath")],
     dismiss(rows),
   ) == ["A1 C1"]
 }
 
 test "a home whose number is corrected is no longer the one that was dismissed" {
   rows: List<Text> = [row("1", "A1", "300000", maple, description: "Flat 3 is sunny")]
-  expect hidden(rows + [row(today, "A1", "", apartment: "4")], dismiss(rows)) == []
+  expect hidden(rows + [row(today_written, "A1", "", apartment: "4")], dismiss(rows)) == []
 }
 
 test "it stays with the apartment's later listings when its first ones have all left" {
   first: List<Text> = [row("1", "A1", "300000", maple, description: "Flat 3 is sunny")]
   rows = first + [
-    row(today, "B1", "310000", flat_3),
-    row(today, "C1", "310000", "Flat 3, 14 Maple St, Ely"),
-    row(today, "D1", "310000", "Flat 3, 12 Oak Rd, Ely"),
-    row(today, "E1", "310000", "Flat 3, 12 Maple St, Bath"),
+    row(today_written, "B1", "310000", flat_3),
+    row(today_written, "C1", "310000", "Flat 3, 14 Maple St, Ely"),
+    row(today_written, "D1", "310000", "Flat 3, 12 Oak Rd, Ely"),
+    row(today_written, "E1", "310000", "Flat 3, 12 Maple St, Bath"),
   ]
   expect hidden(rows, dismiss(first)) == ["A1 B1"]
-  expect hidden(rows + [row(today, "A1", "", apartment: "4")], dismiss(first)) == ["B1"]
+  expect hidden(rows + [row(today_written, "A1", "", apartment: "4")], dismiss(first)) == ["B1"]
 }
 
 test "but not with another home at its address, while it's still there" {
   first: List<Text> = [row("1", "A1", "300000", flat_3)]
-  twin = row(today, "B1", "310000", flat_3, area: "95", description: "Garden level")
+  twin = row(today_written, "B1", "310000", flat_3, area: "95", description: "Garden level")
   expect hidden(first + [twin], dismiss(first)) == ["A1"]
 }
 
@@ -206,7 +205,7 @@ test "after a separation it stays with the price that was turned down, but hides
   }
 
   expect hidden(rows, chosen) == ["B1"]
-  expect hidden(rows + [row(today, "C1", "310000", flat_4)], chosen) == []
+  expect hidden(rows + [row(today_written, "C1", "310000", flat_4)], chosen) == []
 }
 
 test "whichever two listings are separated, it stays with the price that was turned down" {
@@ -227,14 +226,14 @@ test "whichever two listings are separated, it stays with the price that was tur
 test "a separation that isn't from the cheapest listing doesn't let the dismissal leave with it" {
   rows = with_unnumbered_lead() + [row("11", "D1", "300000", maple, description: "Sunny")]
   chosen = separated(dismiss(rows), "A1", "D1")
-  expect hidden(rows + [row(today, "C1", "310000", flat_4)], chosen) == ["A1"]
+  expect hidden(rows + [row(today_written, "C1", "310000", flat_4)], chosen) == ["A1"]
 }
 
 test "nor does one that's made next door" {
   rows = with_unnumbered_lead()
   regrouped = rows + [
-    row(today, "C1", "310000", flat_4),
-    row(today, "D1", "310000", maple, description: "Sunny oak"),
+    row(today_written, "C1", "310000", flat_4),
+    row(today_written, "D1", "310000", maple, description: "Sunny oak"),
   ]
   expect hidden(regrouped, separated(dismiss(rows), "B1", "D1")) == ["A1 D1"]
 }
@@ -244,7 +243,7 @@ test "a dismissal doesn't go to a home that had been separated from it" {
   rows = with_unnumbered_lead() + [other]
   chosen = dismiss(rows, separated(Choices {}, "A1", "C1"))
   expect hidden(rows, chosen) == ["A1 B1"]
-  expect hidden(rows + [row(today, "C1", "310000", maple)], chosen) == ["A1"]
+  expect hidden(rows + [row(today_written, "C1", "310000", maple)], chosen) == ["A1"]
 }
 
 test "a dismissal of a home with no number, or one from before numbers were saved, follows its listing" {
@@ -252,5 +251,6 @@ test "a dismissal of a home with no number, or one from before numbers were save
   saved =
     `{"dismissals":[{"listing":{"agent":"b","reference":"b1"},"price":290000,"date":"2027-01-07"}]}`
   chosen = if each(true, false) { dismiss(unnumbered) } else { Choices.from_json(saved) }
-  expect hidden(with_unnumbered_lead() + [row(today, "C1", "310000", flat_4)], chosen) == ["B1 C1"]
+  expect hidden(with_unnumbered_lead() + [row(today_written, "C1", "310000", flat_4)], chosen)
+    == ["B1 C1"]
 }

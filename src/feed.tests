@@ -15,7 +15,7 @@ fn shown(files: [(Text, Text)]) -> List<Text> {
     lines[at].add(", {wording.age(board.homes.value[at].news().day, board.today)}")
   }
 
-  lines.filter(line => not line.starts_with("9 Elm Rd, Ely: Arrived, 200,000, 37 days, 1 ad"))
+  lines.filter(line => not line.starts_with("9 Elm Rd, Ely: Arrived, 200,000, 38 days, 1 ad"))
 }
 
 fn reports(files: [(Text, Text)]) -> List<Text> {
@@ -35,12 +35,12 @@ test "exports show a cut, and a home that vanished and came back" {
   files = [last, first, portal(10, [ad("A1", "280000")])]
   expect reports(files) == []
     and shown(files) == [
-      "{oak}: Back, cut, 240,000 -10,000, 27 days, 2 ads, 18d ago",
-      "{maple}: Price cut, 280,000 -20,000, 37 days, 1 ad, 28d ago",
+      "{oak}: Back, cut, 240,000 -10,000, 28 days, 2 ads, 19d ago",
+      "{maple}: Price cut, 280,000 -20,000, 38 days, 1 ad, 29d ago",
     ]
   expect shown([first, last]) == [
-    "{maple}: Price cut, 280,000 -20,000, 37 days, 1 ad, 18d ago",
-    "{oak}: Price cut, 240,000 -10,000, 37 days, 2 ads, 18d ago",
+    "{maple}: Price cut, 280,000 -20,000, 38 days, 1 ad, 19d ago",
+    "{oak}: Price cut, 240,000 -10,000, 38 days, 2 ads, 19d ago",
   ]
 }
 
@@ -52,19 +52,19 @@ test "a listing asks the lowest price among the sources that carry it" {
     finder(12, [a1]),
     finder(15, [ad("A1", "290000")]),
   ]
-  expect shown(files) == ["{maple}: Price cut, 280,000 -20,000, 37 days, 1 ad, 28d ago"]
+  expect shown(files) == ["{maple}: Price cut, 280,000 -20,000, 38 days, 1 ad, 29d ago"]
   expect event_count(files) == 2
   files.push(portal(20, []))
-  expect shown(files) == ["{maple}: Price up, 290,000 -10,000, 37 days, 1 ad, 18d ago"]
+  expect shown(files) == ["{maple}: Price up, 290,000 -10,000, 38 days, 1 ad, 19d ago"]
   files.push(finder(28, [ad("A1", "", status: "sold"), ad("A7", "", status: "sold")]))
-  expect shown(files) == ["{maple}: Withdrawn, 290,000 -10,000, 27 days, 1 ad, 10d ago"]
+  expect shown(files) == ["{maple}: Withdrawn, 290,000 -10,000, 27 days, 1 ad, 11d ago"]
   expect reports(files) == []
 }
 
 test "a listing that changes sources within a day has no news" {
   own = "date,reference,price,address\nyesterday,A1,300000,\"{maple}\"\n"
   files = [portal(1, [a1]), portal(10, []), each(finder(10, [a1]), ("Acme-2026-12-10.csv", own))]
-  expect shown(files) == ["{maple}: Arrived, 300,000, 37 days, 1 ad, 37d ago"]
+  expect shown(files) == ["{maple}: Arrived, 300,000, 38 days, 1 ad, 38d ago"]
   expect event_count(files) == 1 and reports(files) == []
 }
 
@@ -75,20 +75,20 @@ test "a sale in the log stands until the sources' price changes" {
     "2026-12-01,Acme,A2,,250000,5 Oak Rd; Ely",
   ])
   var files: List<(Text, Text)> = [log, portal(1, [a1]), portal(10, [a1]), portal(20, [a1])]
-  only_logged = "5 Oak Rd; Ely: Arrived, 250,000, 37 days, 1 ad, 37d ago"
+  only_logged = "5 Oak Rd; Ely: Arrived, 250,000, 38 days, 1 ad, 38d ago"
   expect shown(files)
-    == ["{maple}: Withdrawn, 300,000 -10,000, 19 days, 1 ad, 28d ago", only_logged]
+    == ["{maple}: Withdrawn, 300,000 -10,000, 19 days, 1 ad, 29d ago", only_logged]
   files.push(portal(28, [ad("A1", "290000")]))
   expect shown(files)
-    == ["{maple}: Back, cut, 290,000 -20,000, 29 days, 1 ad, 10d ago", only_logged]
+    == ["{maple}: Back, cut, 290,000 -20,000, 30 days, 1 ad, 11d ago", only_logged]
   expect reports(files) == []
 }
 
 test "a skipped row leaves its listing as it was" {
   files = [portal(1, [a1, a2]), portal(10, [ad("A1", "POA")])]
   expect shown(files) == [
-    "{oak}: Withdrawn, 250,000, 9 days, 1 ad, 28d ago",
-    "{maple}: Arrived, 300,000, 37 days, 1 ad, 37d ago",
+    "{oak}: Withdrawn, 250,000, 9 days, 1 ad, 29d ago",
+    "{maple}: Arrived, 300,000, 38 days, 1 ad, 38d ago",
   ]
   expect reports(files) == [`portal-2026-12-10.csv, line 2: "POA" isn't a price`]
 }
@@ -97,19 +97,19 @@ test "a row that names another home counts as missing" {
   files = [portal(1, [a1, a2]), portal(10, [ad("A1", each("220000", "POA"), "7 High St, Bath")])]
   expect reports(files).size == 1
     and shown(files) == [
-      "{maple}: Withdrawn, 300,000, 9 days, 1 ad, 28d ago",
-      "{oak}: Withdrawn, 250,000, 9 days, 1 ad, 28d ago",
+      "{maple}: Withdrawn, 300,000, 9 days, 1 ad, 29d ago",
+      "{oak}: Withdrawn, 250,000, 9 days, 1 ad, 29d ago",
     ]
 }
 
 test "withdrawals that are held back wait for a sound export" {
   cut = ad("A1", "280000")
   var files: List<(Text, Text)> = [portal(1, [a1, a2]), portal(10, [cut, "Acme,A2"])]
-  was_cut = "{maple}: Price cut, 280,000 -20,000, 37 days, 1 ad, 28d ago"
-  expect shown(files) == [was_cut, "{oak}: Arrived, 250,000, 37 days, 1 ad, 37d ago"]
+  was_cut = "{maple}: Price cut, 280,000 -20,000, 38 days, 1 ad, 29d ago"
+  expect shown(files) == [was_cut, "{oak}: Arrived, 250,000, 38 days, 1 ad, 38d ago"]
   expect reports(files).size == 1
   files.push(portal(20, [cut]))
-  expect shown(files) == ["{oak}: Withdrawn, 250,000, 19 days, 1 ad, 18d ago", was_cut]
+  expect shown(files) == ["{oak}: Withdrawn, 250,000, 19 days, 1 ad, 19d ago", was_cut]
 }
 
 test "exports that can't be used are reported, newest first, and change nothing" {
@@ -117,19 +117,19 @@ test "exports that can't be used are reported, newest first, and change nothing"
     portal(1, [a1]),
     ("portal-2026-12-10.csv", "{export_header}\n"),
     ("portal-2026-12-20.csv", "<html>Sign in</html>"),
-    ("portal-2027-01-08.csv", portal(1, [ad("A2", "POA")]).1),
+    ("portal-2027-01-09.csv", portal(1, [ad("A2", "POA")]).1),
     ("portal.csv", ""),
   ]
-  expect shown(files) == ["{maple}: Arrived, 300,000, 37 days, 1 ad, 37d ago"]
+  expect shown(files) == ["{maple}: Arrived, 300,000, 38 days, 1 ad, 38d ago"]
   expect reports(files) == [
     "portal.csv: its name isn't SOURCE-YYYY-MM-DD.csv or log.csv",
-    "portal-2027-01-08.csv: its date, 2027-01-08, hasn't come yet",
+    "portal-2027-01-09.csv: its date, 2027-01-09, hasn't come yet",
     "portal-2026-12-20.csv: the first row names no reference column",
     "portal-2026-12-10.csv: it has no rows",
   ]
   var board = board_of_folder(files)
   board.set_today(board.today + 1)
-  expect lines_on(board)[0] == "{maple}: Withdrawn, 300,000, 38 days, 1 ad"
+  expect lines_on(board)[0] == "{maple}: Withdrawn, 300,000, 39 days, 1 ad"
 }
 
 fn area_after(files: [(Text, Text)]) -> Text? {
@@ -167,10 +167,10 @@ test "the log's price for a home that an export named doesn't go to the first on
     portal(11, [a1]),
     log_of(["2026-12-12,Acme,A1,,210000"]),
   ]
-  expect shown(files) == ["{maple}: Arrived, 300,000, 37 days, 1 ad, 37d ago"]
+  expect shown(files) == ["{maple}: Arrived, 300,000, 38 days, 1 ad, 38d ago"]
   expect reports(files)[0].ends_with("line 2 of home-finder-2026-12-10.csv names another home")
   expect shown(files + [portal(12, [ad("A1", "290000")])])
-    == ["{maple}: Price cut, 210,000 -90,000, 37 days, 1 ad, 26d ago"]
+    == ["{maple}: Price cut, 210,000 -90,000, 38 days, 1 ad, 27d ago"]
 }
 
 test "an export's new address ends the log's skipping only if it comes later" {
@@ -197,7 +197,7 @@ test "a repeated row is skipped as before, whatever has been learned since" {
 test "a listing that's priced and then sold in one export came and went" {
   ads = [a1, ad("A1", "", status: "sold")]
   expect shown([portal(1, ads), portal(2, ads)])
-    == ["{maple}: Withdrawn, 300,000, 0 days, 1 ad, 37d ago"]
+    == ["{maple}: Withdrawn, 300,000, 0 days, 1 ad, 38d ago"]
 }
 
 test "a listing's own address is news after another home's, even if it was never dropped" {
@@ -207,7 +207,7 @@ test "a listing's own address is news after another home's, even if it was never
     portal(11, [a1]),
     log_of(["2026-12-12,Acme,A1,,290000"]),
   ]
-  expect shown(files) == ["{maple}: Price cut, 290,000 -10,000, 37 days, 1 ad, 26d ago"]
+  expect shown(files) == ["{maple}: Price cut, 290,000 -10,000, 38 days, 1 ad, 27d ago"]
 }
 
 // A1 was noted as sold while two sources carried it.
@@ -220,13 +220,13 @@ fn after_sale(later: [(Text, Text)]) -> List<(Text, Text)> {
   files + later
 }
 
-const still_sold = "{maple}: Withdrawn, 280,000, 14 days, 1 ad, 23d ago"
+const still_sold = "{maple}: Withdrawn, 280,000, 14 days, 1 ad, 24d ago"
 
 test "a sold home doesn't come back when its cheapest source drops it, but does with a cut" {
   files = after_sale([portal(20, []), finder(22, [a1])])
   expect shown(files) == [still_sold] and reports(files) == []
   expect shown(files + [finder(28, [ad("A1", "270000")])])
-    == ["{maple}: Back, cut, 270,000 -10,000, 24 days, 1 ad, 10d ago"]
+    == ["{maple}: Back, cut, 270,000 -10,000, 25 days, 1 ad, 11d ago"]
 }
 
 test "a source also drops a sold home by withdrawing it, or by naming another" {
@@ -242,21 +242,21 @@ test "a rise leaves a home sold whichever source drops it that day, and whicheve
 
 test "a fall ends a sale even on the day of a drop, and so does any change on a later day" {
   expect shown(after_sale([portal(20, []), finder(20, [ad("A1", "270000")])]))
-    == ["{maple}: Back, cut, 270,000 -10,000, 32 days, 1 ad, 18d ago"]
+    == ["{maple}: Back, cut, 270,000 -10,000, 33 days, 1 ad, 19d ago"]
   (price, moved) = each(("290000", "290,000 +10,000"), ("310000", "310,000 +30,000"))
   expect shown(after_sale([portal(20, []), finder(28, [ad("A1", price)])]))
-    == ["{maple}: Relisted, {moved}, 24 days, 1 ad, 10d ago"]
+    == ["{maple}: Relisted, {moved}, 25 days, 1 ad, 11d ago"]
 }
 
 test "a source that didn't carry a listing, or still does, hasn't dropped it" {
   sold = ad("A1", "", status: "sold")
   other = each(samples.export_by("times", 20, each([sold], [a1, sold])), finder(20, [sold, a1]))
   expect shown(after_sale([portal(20, [ad("A1", "290000")]), other]))
-    == ["{maple}: Relisted, 290,000 +10,000, 32 days, 1 ad, 18d ago"]
+    == ["{maple}: Relisted, 290,000 +10,000, 33 days, 1 ad, 19d ago"]
 }
 
 test "a drop that raises the sources' price still overrules a price in the log" {
   log = log_of(["2026-12-14,Acme,A1,sold", "2026-12-15,Acme,A1,,270000"])
   expect shown([portal(1, [ad("A1", "280000")]), finder(5, [a1]), log, portal(20, [])])
-    == ["{maple}: Price up, 300,000 +20,000, 36 days, 1 ad, 18d ago"]
+    == ["{maple}: Price up, 300,000 +20,000, 37 days, 1 ad, 19d ago"]
 }

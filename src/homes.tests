@@ -10,7 +10,7 @@ const relisted: [Str] = [
 
 test "three agents' listings make one home, with its true days and price change" {
   [home] = homes_of(relisted) else panic("there should be one home")
-  expect home.days_on_market == 41 + 10
+  expect home.days_on_market == 41 + 18
   expect home.news().kind == :relisted and home.price() == 280
   expect home.change_since_arrival() == -20
   expect home.title() == "12 Maple Street #4B" and home.lead().name == "Cole C1"
@@ -18,7 +18,7 @@ test "three agents' listings make one home, with its true days and price change"
 }
 
 test "the days keep running only while the home is advertised" {
-  expect of(market_of(relisted).listings, [], today + 5)[0].days_on_market == 56
+  expect of(market_of(relisted).listings, [], today + 5)[0].days_on_market == 64
   expect of(market_of(relisted[..4]).listings, [], today + 5)[0].days_on_market == 41
 }
 
@@ -36,7 +36,7 @@ test "a listing that's separated takes its own history with it" {
   found = of(all, [Separation { first: all[1].id, second: all[2].id }], today)
   expect found.map(home => home.listings.map(listing => listing.name))
     == [["Cole C1"], ["Acme A1", "Birch B1"]]
-  expect found[0].news().kind == :arrived and found[0].days_on_market == 10
+  expect found[0].news().kind == :arrived and found[0].days_on_market == 18
 }
 
 test "two apartments stay apart, though a third listing looks like both" {

@@ -21,7 +21,7 @@ test "later rows need only say what changed, and may come in any order" {
     Asking { day: day("2026-03-01"), price: none },
     Asking { day: day("2026-12-01"), price: 280 },
   ]
-  expect days.count(listing.spans(today)) == 31 + 28 + 30
+  expect days.count(listing.spans(today)) == 31 + 28 + 38
 }
 
 test "two agents may use the same reference" {
@@ -41,7 +41,7 @@ test "a row that can't be used changes nothing, and is reported" {
     ("2026-01-02,Acme,A2,,,1 Elm Rd", "a listing needs a price"),
     ("2026-01-02,Acme,A2,,250", "a listing needs a street address"),
     ("2025-01-02,Acme,A1,withdrawn", "it withdraws a listing that no earlier row has"),
-    ("2027-01-01,Acme,A1,,250", "its date, 2027-01-01, hasn't come yet"),
+    ("2027-01-09,Acme,A1,,250", "its date, 2027-01-09, hasn't come yet"),
   )
   expect market_of([first_row, row])
     == Market { listings: market_of([first_row]).listings, skipped: [Skipped { line: 3, reason }] }

@@ -7,7 +7,7 @@ import server/scenarios {
   write_file,
 }
 import ./choices { Choices }
-import ./samples { ad, file_of, header, portal, row }
+import ./samples { ad, file_of, header, portal, row, today_written }
 import ./wording
 
 const first_rows: [Str] = [
@@ -410,10 +410,10 @@ const a2 = ad("A2", "250000")
 
 fn deliver(file: (Text, Text)) { write_file("saved/{file.0}", file.1) }
 
-// The folder starts with these files, at noon on 2027-01-07.
+// The folder starts with these files, at noon on 2027-01-08.
 fn with_folder(files: [(Text, Text)], scene: fn()) {
   on_machine(() => {
-    noon = time.parse("2027-01-07T12:00:00Z") else panic("that's a time")
+    noon = time.parse("{today_written}T12:00:00Z") else panic("that's a time")
     scenarios.move_clock(noon - Clock.now())
     io.make_folders("saved")
     for file in files { deliver(file) }
@@ -442,18 +442,18 @@ test "the screen follows exports that are added in any order, renamed and delete
     expect shows(process, "Shortlist (0) Dismissed (0) Outside your needs (0) Skipped rows (0)")
     cut = ad("A1", "280000")
     deliver(portal(20, [cut, ad("B2", "240000", "5 Oak Road, Ely", agent: "Birch")]))
-    await_words(process, "Arrived 18d ago 12 Maple St")
+    await_words(process, "Arrived 19d ago 12 Maple St")
     deliver(portal(1, [a1, a2]))
-    await_words(process, "Price cut 18d ago 12 Maple St")
+    await_words(process, "Price cut 19d ago 12 Maple St")
     deliver(portal(10, [cut]))
-    await_words(process, "Price cut 28d ago 12 Maple St, Ely 280,000 -20,000 37 1")
-    expect shows(process, "Back, cut 18d ago 5 Oak Rd, Ely 240,000 -10,000 27 2")
+    await_words(process, "Price cut 29d ago 12 Maple St, Ely 280,000 -20,000 38 1")
+    expect shows(process, "Back, cut 19d ago 5 Oak Rd, Ely 240,000 -10,000 28 2")
     io.rename("saved/portal-2026-12-10.csv", "saved/portal-2026-12-11.csv")
-    expect consistently(3s, () => shows(process, "Back, cut 18d ago"))
-    expect shows(process, "Price cut 27d ago 12 Maple St")
+    expect consistently(3s, () => shows(process, "Back, cut 19d ago"))
+    expect shows(process, "Price cut 28d ago 12 Maple St")
     remove_file("saved/portal-2026-12-11.csv")
-    await_words(process, "Price cut 18d ago 12 Maple St, Ely 280,000 -20,000 37 1")
-    expect shows(process, "Price cut 18d ago 5 Oak Rd, Ely 240,000 -10,000 37 2")
+    await_words(process, "Price cut 19d ago 12 Maple St, Ely 280,000 -20,000 38 1")
+    expect shows(process, "Price cut 19d ago 5 Oak Rd, Ely 240,000 -10,000 38 2")
   })
 }
 
@@ -462,14 +462,14 @@ test "bad files are reported by name, and what isn't a .csv file is ignored" wit
     portal(1, [a1]),
     ("portal-2026-12-10.csv", "ref,price,address\n"),
     ("portal-2026-12-20.csv", "<html>Sign in</html>"),
-    ("portal-2027-01-08.csv", portal(1, []).1),
+    ("portal-2027-01-09.csv", portal(1, []).1),
     ("portal.csv", ""),
     ("notes.txt", ""),
     ("portal-2026-12-21.csv/portal-2026-12-22.csv", portal(22, []).1),
   ]
   with_folder(files, () => {
     process = watch_folder()
-    expect shows(process, "Arrived 37d ago 12 Maple St, Ely 300,000 37 1")
+    expect shows(process, "Arrived 38d ago 12 Maple St, Ely 300,000 38 1")
     press(process, "\t\t\t", "portal.csv: ")
     reports = screen(process).lines().filter(line => line.contains(".csv: ")).map(it => Text(it))
     expect reports.map(line => Text(line.cut(':').0.trim()))
@@ -487,17 +487,17 @@ test "a dismissal outlasts a gap in the exports and a restart, until a cut" with
     press(before, "d", "Dismissed 12 Maple St")
     press(before, "\t", "Dismissed (1)")
     deliver(portal(10, []))
-    await_words(before, "Withdrawn 28d ago 12 Maple St")
+    await_words(before, "Withdrawn 29d ago 12 Maple St")
     deliver(portal(20, [a1]))
-    relisted = "Relisted 18d ago 12 Maple St, Ely 300,000 27 1"
+    relisted = "Relisted 19d ago 12 Maple St, Ely 300,000 28 1"
     await_words(before, relisted)
     before.signal(:kill)
     after = watch_folder()
     after.type_text("\t")
     await_words(after, relisted)
-    deliver(("portal-2027-01-07.csv", portal(1, [ad("A1", "295000")]).1))
+    deliver(("portal-{today_written}.csv", portal(1, [ad("A1", "295000")]).1))
     press(after, "\x1b[D", "Shortlist (2)")
-    expect shows(after, "Price cut today 12 Maple St, Ely 295,000 -5,000 27 1")
+    expect shows(after, "Price cut today 12 Maple St, Ely 295,000 -5,000 28 1")
   })
 }
 
@@ -534,7 +534,7 @@ test "an export that can't be read is reported, and counts once it can be" with 
   with_folder([portal(1, [a1]), portal(10, [])], () => {
     deny(["saved/portal-2026-12-10.csv"])
     process = watch_folder()
-    expect shows(process, "Arrived 37d ago 12 Maple St")
+    expect shows(process, "Arrived 38d ago 12 Maple St")
     expect consistently(3s, () => shows(process, "Skipped rows (1)"))
     press(process, "\t\t\t", "portal-2026-12-10.csv: it can't be read: access is denied")
     deny([])
@@ -555,7 +555,7 @@ test "a folder or a log that can't be read fails as a file does" with scenarios 
     reason = if is_log { "log.csv: the first row names no date" } else { "access is denied" }
     expect result.exit_code == 1 and result.stderr.contains(reason)
     if is_log { remove_file("saved/log.csv") } else { deny([]) }
-    await_words(process, "Withdrawn 28d ago")
+    await_words(process, "Withdrawn 29d ago")
     expect not shows(process, "Can't read")
   })
 }
@@ -570,9 +570,9 @@ test "a log may come and go, and its half-written price isn't a cut" with scenar
     }
 
     deliver(("log.csv", start + "310000"))
-    await_words(process, "Price up 33d ago 12 Maple St")
+    await_words(process, "Price up 34d ago 12 Maple St")
     remove_file("saved/log.csv")
-    await_words(process, "Arrived 37d ago 12 Maple St")
+    await_words(process, "Arrived 38d ago 12 Maple St")
   })
 }
 
@@ -581,7 +581,7 @@ const glasgow = "Flat 2/1 Rose Court, Flat 2/1, Glasgow"
 // Acme's A9 comes before these rows. It's noon on 2027-01-08.
 fn with_elm_road(later: [Text], scene: fn(HostProcess)) {
   on_machine(() => {
-    noon = time.parse("2027-01-08T12:00:00Z") else panic("that's a time")
+    noon = time.parse("{today_written}T12:00:00Z") else panic("that's a time")
     scenarios.move_clock(noon - Clock.now())
     write_elm_road(later)
     scene(watch())
@@ -613,7 +613,7 @@ test "such a row doesn't hide later cuts, if it's added while the program runs" 
     added = row("1", "A1", "300000", glasgow, "2/1")
     write_elm_road([added])
     await_words(process, "Shortlist (2)")
-    write_elm_road([added, row("2027-01-08", "A9", "190000")])
+    write_elm_road([added, row(today_written, "A9", "190000")])
     await_words(process, "Price cut today 9 Elm Rd, Ely 190,000 -10,000")
   })
 }

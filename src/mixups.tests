@@ -29,7 +29,7 @@ test "a reference that's reused in another street brings no cut" {
 test "another town or postcode is a correction" {
   address = each("12 Maple Street, Cambridge", "12 Maple St, Ely CB7 4AA")
   rows = sold_and_reused_for(address)
-  expect shown(rows) == ["{address}: Back, cut, 250,000 -50,000, 27 days, 1 ad"]
+  expect shown(rows) == ["{address}: Back, cut, 250,000 -50,000, 28 days, 1 ad"]
   expect skipped(rows) == []
 }
 
@@ -79,7 +79,7 @@ fn reused_for_flat_5() -> List<Text> {
 
 test "a skipped home's price doesn't go to the first one" {
   rows = reused_for_flat_5()
-  expect shown(rows) == ["{flat_4}: Arrived, 300,000, 37 days, 1 ad"]
+  expect shown(rows) == ["{flat_4}: Arrived, 300,000, 38 days, 1 ad"]
   expect skipped(rows) == [
     Skipped { line: 3, reason: "this reference is for apartment 4, and not 5" },
     Skipped { line: 4, reason: "it has no address, and line 3 names another home" },
@@ -89,7 +89,7 @@ test "a skipped home's price doesn't go to the first one" {
 test "prices count again once a row's address is accepted" {
   rows =
     reused_for_flat_5() + [row("28", "A1", "290000", flat_4), row("2027-01-02", "A1", "285000")]
-  expect shown(rows) == ["{flat_4}: Price cut, 285,000 -15,000, 37 days, 1 ad"]
+  expect shown(rows) == ["{flat_4}: Price cut, 285,000 -15,000, 38 days, 1 ad"]
   expect lines_skipped(rows) == [3, 4]
 }
 
@@ -186,15 +186,15 @@ fn in_london(second_postcode: Str) -> List<Text> {
 
 test "one address in two parts of a city is two homes, even through a third listing" {
   rows = in_london("SE20 7HB")
-  south = "12 High St, London SE20 7HB: Arrived, 280,000, 18 days, 1 ad"
-  expect shown(rows) == [south, "12 High St, London N1 2AB: Arrived, 300,000, 37 days, 1 ad"]
+  south = "12 High St, London SE20 7HB: Arrived, 280,000, 19 days, 1 ad"
+  expect shown(rows) == [south, "12 High St, London N1 2AB: Arrived, 300,000, 38 days, 1 ad"]
   expect shown(rows + [row("28", "C1", "300000", "12 High St, London")])
-    == [south, "12 High St, London N1 2AB: Arrived, 300,000, 37 days, 2 ads"]
+    == [south, "12 High St, London N1 2AB: Arrived, 300,000, 38 days, 2 ads"]
 }
 
 test "the second half of a postcode parts nothing" {
   expect shown(in_london("N1 2AD"))
-    == ["12 High St, London N1 2AB: Price cut, 280,000 -20,000, 37 days, 2 ads"]
+    == ["12 High St, London N1 2AB: Price cut, 280,000 -20,000, 38 days, 2 ads"]
 }
 
 table Postcode | text: Str        | first_half: Str? {
@@ -239,7 +239,7 @@ test "a placeholder is no apartment, address or count of bedrooms" {
     row("10", "A1", "290000", "n/a", "4"),
   ]
   expect skipped(rows) == []
-  expect shown(rows) == ["12 Maple St #4, Ely: Price cut, 290,000 -10,000, 37 days, 1 ad"]
+  expect shown(rows) == ["12 Maple St #4, Ely: Price cut, 290,000 -10,000, 38 days, 1 ad"]
   expect skipped([row("1", "A1", "300000", "N/A")])
     == [Skipped { line: 2, reason: "a listing needs a street address" }]
 }
@@ -250,7 +250,7 @@ test "a sale counts whatever its price says, but a listing needs one that can be
   expect skipped(sold) == [] and shown(sold) == ["{maple}: Withdrawn, 300,000, 9 days, 1 ad"]
   listed = [first, row("10", "A1", price, status: "listed")]
   expect lines_skipped(listed) == [3]
-  expect shown(listed) == ["{maple}: Arrived, 300,000, 37 days, 1 ad"]
+  expect shown(listed) == ["{maple}: Arrived, 300,000, 38 days, 1 ad"]
 }
 
 test "Penthouse 1 may have 1 in the column, but no other number" {
@@ -259,7 +259,7 @@ test "Penthouse 1 may have 1 in the column, but no other number" {
   rows = [row("1", "A1", "300000", penthouse, "1"), relisted, row("21", "A1", "", apartment: "1")]
   expect skipped(rows) == []
   expect shown(rows).map(line => Text(line.cut(':').1 else ""))
-    == [" Price cut, 280,000 -20,000, 37 days, 2 ads"]
+    == [" Price cut, 280,000 -20,000, 38 days, 2 ads"]
   expect skipped([row("1", "A1", "300000", penthouse, "2"), relisted])
     == [Skipped { line: 2, reason: "it gives two apartment numbers, 2 and ph1" }]
 }

@@ -5,7 +5,7 @@ import ./history { Kind }
 import ./homes { Home }
 import ./listings
 import ./rows
-import ./samples { day, header }
+import ./samples { header, today }
 
 const sunny = "Sunny with oak floors and a balcony"
 
@@ -22,12 +22,12 @@ data Advert {
 data Line { news: Kind, price: Money, change: Money = 0, days: Int, ads: Int = 1 }
 
 const one_home: List<Line> = [
-  Line { news: :cut, price: 280_000, change: -20_000, days: 37, ads: 2 },
+  Line { news: :cut, price: 280_000, change: -20_000, days: 38, ads: 2 },
 ]
 
 const two_homes: List<Line> = [
-  Line { news: :arrived, price: 280_000, days: 18 },
-  Line { news: :arrived, price: 300_000, days: 37 },
+  Line { news: :arrived, price: 280_000, days: 19 },
+  Line { news: :arrived, price: 300_000, days: 38 },
 ]
 
 // Acme, Birch and Cole list these in turn. No row may be skipped.
@@ -40,7 +40,6 @@ fn homes_for(adverts: [Advert]) -> List<Home> {
     file.add("\"{advert.apartment}\",{advert.area},{advert.bedrooms},\"{advert.description}\"\n")
   }
 
-  today = day("2027-01-07")
   market = listings.follow(Feed.of_log(rows.read(file)), today)
   expect market.skipped == []
   homes.of(market.listings, [], today)
@@ -80,8 +79,8 @@ test "a postcode doesn't join homes that have nothing else in common" {
   }
 
   expect shown([studio, maisonette]) == [
-    Line { news: :arrived, price: 880_000, days: 18 },
-    Line { news: :arrived, price: 300_000, days: 37 },
+    Line { news: :arrived, price: 880_000, days: 19 },
+    Line { news: :arrived, price: 300_000, days: 38 },
   ]
 }
 
@@ -214,7 +213,6 @@ test "a number that comes in a later row, or is left out of one, still keeps fla
     file.add("{advert.apartment},{advert.description}\n")
   }
 
-  today = day("2027-01-07")
   market = listings.follow(Feed.of_log(rows.read(file)), today)
 
   // A bare E14 is taken for the apartment, so a reference can't go between that and a bare number.

@@ -2,9 +2,9 @@
 import ./choices { Choices, Dismissal }
 import ./cottage {
   acme, birch, board_of_feed, board_of_rows, brick, listed, maple, news_on, one_home, reworded,
-  shown, today, two_homes,
+  shown, two_homes,
 }
-import ./samples { ad, board_in_january, day, export_header, feed_of, row }
+import ./samples { ad, board_in_january, export_header, feed_of, row, today, today_written }
 
 const open_house = "Open house this Saturday, no chain"
 
@@ -16,7 +16,7 @@ test "a relisting keeps its history when it's reworded" {
     reworded("20", "B1", open_house),
   ]
   expect shown(rows) == ["Back, cut, 280,000 -20,000, 121 days, 2 ads"]
-  expect board_of_rows(rows).homes.value[0].news().day == day(today) - 29
+  expect board_of_rows(rows).homes.value[0].news().day == today - 29
 }
 
 fn export_on(date: Str, ads: [Text]) -> (Text, Text) {
@@ -39,11 +39,11 @@ test "it keeps it in a folder of exports too" {
 
 test "a dismissed home stays away when it's reworded, until its price drops" {
   var rows: List<Text> = [acme(), listed("10", "B1", "300000")]
-  dismissal = Dismissal.of(board_of_rows(rows).homes.value[0], [], day(today))
+  dismissal = Dismissal.of(board_of_rows(rows).homes.value[0], [], today)
   chosen = Choices.from_json(Choices { dismissals: [dismissal] }.to_json())
-  rows.push(reworded(today, "B1", open_house))
+  rows.push(reworded(today_written, "B1", open_house))
   expect shown(rows, chosen) == [] and board_of_rows(rows, chosen).count(:dismissed) == 1
-  rows.push(row(today, "B1", "290000"))
+  rows.push(row(today_written, "B1", "290000"))
   expect shown(rows, chosen) == ["Price cut, 290,000 -10,000, 38 days, 2 ads"]
 }
 

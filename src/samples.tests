@@ -14,8 +14,9 @@ import ./wording
 
 pub const header = "date,agent,reference,status,price,address,apartment,area,bedrooms,description"
 
-// The date that tests run on, unless they say otherwise.
-pub const today: Day = day("2026-12-31")
+// The date that tests run on, which is 38 days after the 1st of December.
+pub const today_written = "2027-01-08"
+pub const today: Day = day(today_written)
 
 pub fn day(date: Str) -> Day {
   (time.Date.parse(date) else panic("that isn't a date")).day_number()
@@ -63,7 +64,7 @@ pub fn row(
 pub fn sheet_of(whole_rows: [Text]) -> Sheet { rows.read("{header}\n{whole_rows.join("\n")}\n") }
 
 pub fn board_in_january(whole_rows: [Text], chosen: Choices = Choices {}) -> Board {
-  Board(Feed.of_log(sheet_of(whole_rows)), Needs {}, chosen, day("2027-01-07"))
+  Board(Feed.of_log(sheet_of(whole_rows)), Needs {}, chosen, today)
 }
 
 // What the screen says of each home on a shelf.
@@ -95,7 +96,7 @@ pub fn feed_of(files: [(Text, Text)]) -> Feed {
 }
 
 pub fn board_of_folder(files: [(Text, Text)], chosen: Choices = Choices {}) -> Board {
-  Board(feed_of(files), Needs {}, chosen, day("2027-01-07"))
+  Board(feed_of(files), Needs {}, chosen, today)
 }
 
 table usual_address(reference: Str) -> Str {

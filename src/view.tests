@@ -7,6 +7,7 @@ import ./needs { Needs }
 import ./rows
 import ./samples {
   ad, board_in_january, board_of, board_of_folder, day, export_by, file_of, finder, portal, row,
+  today,
 }
 
 const demo: [u8] = embed "../demo/listings.csv"
@@ -22,7 +23,7 @@ fn Screen.new(take board: Board) -> Screen {
 
 fn demo_screen() -> Screen {
   wanted = Needs { max_price: 400_000, min_bedrooms: 2 }
-  Screen(Board(Feed.of_log(rows.read(demo)), wanted, Choices {}, day("2027-01-07")))
+  Screen(Board(Feed.of_log(rows.read(demo)), wanted, Choices {}, today))
 }
 
 // Every save succeeds here.
@@ -49,20 +50,20 @@ test "the shortlist shows each home once, with its real news, price change and d
   var screen = demo_screen()
   expect screen.press("").contains("""
     News When Address Price Change Days Ads
-    Arrived 2d ago 26 Willow Avenue, Riverton 335,000 2 1
-    Back, cut 5d ago 12 Maple Street #4B, Riverton 319,000 -30,000 89 3
-    Price cut 17d ago 3 Orchard Lane, Riverton 385,000 -30,000 140 1
-    Withdrawn 24d ago 17 Saint John's Road, Eastport 274,000 21 1
-    Arrived 59d ago 12 Maple St #3B, Riverton 329,000 59 1
-    Arrived 87d ago 40 Station Square, Riverton 299,000 87 2
-    Arrived 101d ago 88 Harbor Road #2, Eastport 289,000 101 2
+    Arrived 3d ago 26 Willow Avenue, Riverton 335,000 3 1
+    Back, cut 6d ago 12 Maple Street #4B, Riverton 319,000 -30,000 90 3
+    Price cut 18d ago 3 Orchard Lane, Riverton 385,000 -30,000 141 1
+    Withdrawn 25d ago 17 Saint John's Road, Eastport 274,000 21 1
+    Arrived 60d ago 12 Maple St #3B, Riverton 329,000 60 1
+    Arrived 88d ago 40 Station Square, Riverton 299,000 88 2
+    Arrived 102d ago 88 Harbor Road #2, Eastport 289,000 102 2
     """)
 }
 
 test "the selected home's latest events are shown below" {
   var screen = demo_screen()
   text = screen.press(down)
-  expect text.contains("89 days on the market · 3 listings · area 73 m2 · 2 beds")
+  expect text.contains("90 days on the market · 3 listings · area 73 m2 · 2 beds")
   expect text.contains("2027-01-02 Back, cut 319,000 -26,000")
   expect text.contains("2026-10-26 Withdrawn 345,000")
 }
@@ -143,8 +144,8 @@ test "s separates a home of two listings at once" {
   var screen = demo_screen()
   expect screen.press("\x1b[F{up}\rs").contains("Separated Dale Estates D9 from Acme Homes A-140.")
   text = screen.press(escape)
-  expect text.contains("Arrived 52d ago 40 Station Sq, Riverton 312,000 52 1")
-  expect text.contains("Arrived 87d ago 40 Station Square, Riverton 299,000 87 1")
+  expect text.contains("Arrived 53d ago 40 Station Sq, Riverton 312,000 53 1")
+  expect text.contains("Arrived 88d ago 40 Station Square, Riverton 299,000 88 1")
 }
 
 test "among more listings, s marks one and then separates it from another" {
@@ -222,10 +223,10 @@ table Entry   | cells: Str {
 
 test "the days that are shown are those on which any agent had the home" (
   entries: List<(Date, Agent, Entry)>,
-  today: Date,
+  last_date: Date,
 ) {
   var is_running = Map<Agent, Bool>(), expected = 0
-  for date in 1..=today {
+  for date in 1..=last_date {
     for (_, agent, entry) in entries.filter(row => row.0 == date) {
       match entry {
         :priced | :cheaper => is_running[agent] = true
@@ -236,12 +237,12 @@ test "the days that are shown are those on which any agent had the home" (
       }
     }
 
-    if date < today and is_running.values().has(true) { expected += 1 }
+    if date < last_date and is_running.values().has(true) { expected += 1 }
   }
 
   lines = entries.map(((date, agent, entry)) => "2026-01-0{date},{agent.name},1,{entry.cells}")
   var screen = Screen(board_of(lines.map(line => line[..])))
-  screen.state.change_board(board => board.set_today(day("2026-01-0{today}")))
+  screen.state.change_board(board => board.set_today(day("2026-01-0{last_date}")))
   text = screen.press("")
   if is_running.is_empty() {
     expect text.contains("No home fits yet.")
@@ -277,9 +278,9 @@ test "sources that don't fit on one line are wrapped" {
 test "an open home shows when its ad went up, and its arrival on the day of its first row" {
   log = "date,agent,ref,price,address,days\n2026-12-01,Acme,A1,300000,12 Maple St,120\n"
   var screen = Screen(board_of_folder([("log.csv", log)]))
-  expect screen.press("").contains("Arrived 37d ago 12 Maple St 300,000 157 1")
+  expect screen.press("").contains("Arrived 38d ago 12 Maple St 300,000 158 1")
   text = screen.press("\r")
-  expect text.contains("157 days on the market") and text.contains("Acme A1 2026-08-03 now")
+  expect text.contains("158 days on the market") and text.contains("Acme A1 2026-08-03 now")
   expect text.contains("History\n2026-12-01 Arrived 300,000\n\n")
 }
 
@@ -368,7 +369,7 @@ test "that goes for every way to give one number twice in an address" {
   for mark in Mark.all {
     for name in Name.all {
       found = board_with([:numbered(number, [first, (mark, name)])], is_one_listing: false)
-      expect samples.lines_on(found).has("9 Elm Rd, Ely: Arrived, 200,000, 37 days, 1 ad")
+      expect samples.lines_on(found).has("9 Elm Rd, Ely: Arrived, 200,000, 38 days, 1 ad")
     }
   }
 }
