@@ -1,9 +1,9 @@
 import ./samples { day, homes_of, market_of, today }
 
-const listed: [Str] = ["2026-01-01,Acme,A1,,250,12 Maple St,4", "2026-02-01,Acme,A1,,300"]
+const listed: List<Text> = ["2026-01-01,Acme,A1,,250,12 Maple St,4", "2026-02-01,Acme,A1,,300"]
 
 // The home is dismissed on 1 March at 300, and then these rows arrive.
-fn is_hidden_after(later: [Str]) -> Bool {
+fn is_hidden_after(later: [Text]) -> Bool {
   choices = Choices { dismissals: [Dismissal.of(homes_of(listed)[0], [], day("2026-03-01"))] }
   [home] = homes_of(listed + later) else panic("there should be one home")
   not choices.hiding(home, [home]).is_empty()
@@ -83,11 +83,11 @@ test "a dismissal ends for good once a day ends at a lower price" (
   steps: List<(Date, Agent, Amount)>,
   dismissed_on: Date,
 ) {
-  var lines = listed.map(line => Text(line)), choices = Choices {}
+  var lines = copy listed, choices = Choices {}
   var asked = Map.of_pairs([(Agent.acme, 300)]), turned_down: Int? = none
   for date in 1..=6 {
     if date == dismissed_on {
-      home = homes_of(lines.map(line => line[..]))[0]
+      home = homes_of(lines)[0]
       choices.apply(:dismiss([Dismissal.of(home, [], day("2026-03-0{date}"))]))
       turned_down = asked.values().min()
     }
@@ -98,7 +98,7 @@ test "a dismissal ends for good once a day ends at a lower price" (
     }
 
     if turned_down is some(price) and asked.any((_, now) => now < price) { turned_down = none }
-    [home] = homes_of(lines.map(line => line[..])) else panic("there should be one home")
+    [home] = homes_of(lines) else panic("there should be one home")
     expect choices.hiding(home, [home]).is_empty() == (turned_down is none)
   }
 }

@@ -53,7 +53,7 @@ fn folder_of(deliveries: [Delivery], notes: [(Date, Notes)]) -> List<(Text, Text
     "2026-12-01,Birch,B1,,400,12 Maple St,,72",
   ]
   for (date, note) in notes { lines.push("2026-12-0{date},Acme,A1,{note.cells}") }
-  [log_of(lines.map(line => line[..]))] + deliveries.map(delivery => delivery.file())
+  [log_of(lines)] + deliveries.map(delivery => delivery.file())
 }
 
 test "each day, a listing asks what its sources or the log last said" (

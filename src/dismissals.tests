@@ -1,19 +1,17 @@
 // What a dismissal hides, as later rows and separations regroup a block's listings.
 import ./app { App }
-import ./board { Shelf }
 import ./choices { Choices }
 import ./grouping { Separation }
 import ./listings { ListingId }
-import ./samples { board_in_january, lines_on, row, sunny, today_written }
+import ./samples {
+  board_of, flat_3, flat_4, lines_on, maple, references_on, row, sunny, today_written,
+}
 
-const maple = "12 Maple St, Ely"
-const flat_3 = "Flat 3, 12 Maple St, Ely"
-const flat_4 = "Flat 4, 12 Maple St, Ely"
 const plainer = "Sunny with oak floors"
 
 // Dismisses the last home on the shortlist, and returns what the next run would read.
 fn dismiss(rows: [Text], take chosen: Choices = Choices {}) -> Choices {
-  var screen = App { board: board_in_january(rows, chosen) }
+  var screen = App { board: board_of(rows, chosen) }
   screen.selected = screen.board.count(:shortlist) - 1
   screen.toggle_dismissal()
   chosen.apply((screen.request else panic("a home was selected")).change)
@@ -31,28 +29,18 @@ test "a dismissal doesn't move next door with its cheapest listing" {
   neighbor = "{flat_4}: Arrived, 290,000, 29 days, 2 ads"
   for later in [row(today_written, "C1", "310000", flat_4), row(today_written, "A1", "295000")] {
     rows.push(later)
-    block = board_in_january(rows, chosen)
+    block = board_of(rows, chosen)
     expect lines_on(block) == [neighbor]
     expect lines_on(block, :dismissed).map(line => Text(line.cut(':').0)) == [flat_3]
   }
 
-  expect lines_on(board_in_january(rows + [row(today_written, "A1", "285000")], chosen))
+  expect lines_on(board_of(rows + [row(today_written, "A1", "285000")], chosen))
     == ["{flat_3}: Price cut, 285,000 -15,000, 38 days, 1 ad", neighbor]
 }
 
-// The references of each home on a shelf, as in "A1 B1".
-fn on_shelf(shelf: Shelf, rows: [Text], chosen: Choices) -> List<Text> {
-  block = board_in_january(rows, chosen)
-  expect block.market.skipped == []
-  found = List.filled_by(block.count(shelf), at => {
-    home = block.home_at(shelf, at) else panic("it's counted")
-    home.listings.map(listing => listing.id.reference.upper_ascii()).sorted().join(" ")
-  })
-
-  found.sorted()
+fn hidden(rows: [Text], chosen: Choices) -> List<Text> {
+  references_on(board_of(rows, chosen), :dismissed)
 }
-
-fn hidden(rows: [Text], chosen: Choices) -> List<Text> { on_shelf(:dismissed, rows, chosen) }
 
 fn id(reference: Str) -> ListingId {
   ListingId { agent: reference[..1].lower_ascii(), reference: reference.lower_ascii() }
@@ -89,7 +77,7 @@ test "a dismissed apartment stays away until its own price drops, and hides no o
     })
   }
 
-  [before] = copy board_in_january(rows).homes.value else panic("there should be one home")
+  [before] = copy board_of(rows).homes.value else panic("there should be one home")
   chosen = dismiss(rows)
   for advert in later {
     (flat, look) = (advert.flat.map(number => "{number}") else "", advert.look)
@@ -105,7 +93,7 @@ test "a dismissed apartment stays away until its own price drops, and hides no o
         description: look.description,
       )
     )
-    block = board_in_january(rows, chosen)
+    block = board_of(rows, chosen)
     for home in block.homes.value {
       is_flat_3 = home.listings.any(listing => listing.address.apartment == "3")
         and home.listings.any(listing => before.has(listing.id))
@@ -143,7 +131,7 @@ test "a dismissal doesn't go to the same number in another house, town or distri
   ]
   chosen = dismiss(rows)
   regrouped = rows + [row(today_written, "C1", "310000", theirs, "3")]
-  expect on_shelf(:shortlist, regrouped, chosen) == ["B1 C1"]
+  expect references_on(board_of(regrouped, chosen)) == ["B1 C1"]
   expect hidden(regrouped, chosen) == ["A1"]
 
   // B1 may also say so itself.

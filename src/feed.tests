@@ -1,21 +1,16 @@
 // From a folder's files to the shortlist.
-import ./samples { ad, board_of_folder, export_header, finder, lines_on, log_of, portal }
+import ./samples {
+  a1, a2, ad, aged_lines_on, board_of_folder, export_by, export_header, finder, lines_on, log_of,
+  maple, portal,
+}
 import ./wording
 
-const maple = "12 Maple St, Ely"
 const oak = "5 Oak Rd, Ely"
-const a1 = ad("A1", "300000")
-const a2 = ad("A2", "250000")
 
-// The shortlist with the age of each home's news, but without A9 so long as that stays Arrived.
-fn shown(files: [(Text, Text)]) -> List<Text> {
-  board = board_of_folder(files)
-  var lines = lines_on(board)
-  for at in 0..lines.size {
-    lines[at].add(", {wording.age(board.homes.value[at].news().day, board.today)}")
-  }
-
-  lines.filter(line => not line.starts_with("9 Elm Rd, Ely: Arrived, 200,000, 38 days, 1 ad"))
+// The shortlist, without A9 so long as that stays Arrived.
+fn lines_but_a9(files: [(Text, Text)]) -> List<Text> {
+  aged_lines_on(board_of_folder(files))
+    .filter(line => not line.starts_with("9 Elm Rd, Ely: Arrived, 200,000, 38 days, 1 ad"))
 }
 
 fn reports(files: [(Text, Text)]) -> List<Text> {
@@ -34,11 +29,11 @@ test "exports show a cut, and a home that vanished and came back" {
   (first, last) = (portal(1, [a1, a2]), portal(20, [ad("A1", "280000"), birch]))
   files = [last, first, portal(10, [ad("A1", "280000")])]
   expect reports(files) == []
-    and shown(files) == [
+    and lines_but_a9(files) == [
       "{oak}: Back, cut, 240,000 -10,000, 28 days, 2 ads, 19d ago",
       "{maple}: Price cut, 280,000 -20,000, 38 days, 1 ad, 29d ago",
     ]
-  expect shown([first, last]) == [
+  expect lines_but_a9([first, last]) == [
     "{maple}: Price cut, 280,000 -20,000, 38 days, 1 ad, 19d ago",
     "{oak}: Price cut, 240,000 -10,000, 38 days, 2 ads, 19d ago",
   ]
@@ -52,19 +47,19 @@ test "a listing asks the lowest price among the sources that carry it" {
     finder(12, [a1]),
     finder(15, [ad("A1", "290000")]),
   ]
-  expect shown(files) == ["{maple}: Price cut, 280,000 -20,000, 38 days, 1 ad, 29d ago"]
+  expect lines_but_a9(files) == ["{maple}: Price cut, 280,000 -20,000, 38 days, 1 ad, 29d ago"]
   expect event_count(files) == 2
   files.push(portal(20, []))
-  expect shown(files) == ["{maple}: Price up, 290,000 -10,000, 38 days, 1 ad, 19d ago"]
+  expect lines_but_a9(files) == ["{maple}: Price up, 290,000 -10,000, 38 days, 1 ad, 19d ago"]
   files.push(finder(28, [ad("A1", "", status: "sold"), ad("A7", "", status: "sold")]))
-  expect shown(files) == ["{maple}: Withdrawn, 290,000 -10,000, 27 days, 1 ad, 11d ago"]
+  expect lines_but_a9(files) == ["{maple}: Withdrawn, 290,000 -10,000, 27 days, 1 ad, 11d ago"]
   expect reports(files) == []
 }
 
 test "a listing that changes sources within a day has no news" {
   own = "date,reference,price,address\nyesterday,A1,300000,\"{maple}\"\n"
   files = [portal(1, [a1]), portal(10, []), each(finder(10, [a1]), ("Acme-2026-12-10.csv", own))]
-  expect shown(files) == ["{maple}: Arrived, 300,000, 38 days, 1 ad, 38d ago"]
+  expect lines_but_a9(files) == ["{maple}: Arrived, 300,000, 38 days, 1 ad, 38d ago"]
   expect event_count(files) == 1 and reports(files) == []
 }
 
@@ -76,17 +71,17 @@ test "a sale in the log stands until the sources' price changes" {
   ])
   var files: List<(Text, Text)> = [log, portal(1, [a1]), portal(10, [a1]), portal(20, [a1])]
   only_logged = "5 Oak Rd; Ely: Arrived, 250,000, 38 days, 1 ad, 38d ago"
-  expect shown(files)
+  expect lines_but_a9(files)
     == ["{maple}: Withdrawn, 300,000 -10,000, 19 days, 1 ad, 29d ago", only_logged]
   files.push(portal(28, [ad("A1", "290000")]))
-  expect shown(files)
+  expect lines_but_a9(files)
     == ["{maple}: Back, cut, 290,000 -20,000, 30 days, 1 ad, 11d ago", only_logged]
   expect reports(files) == []
 }
 
 test "a skipped row leaves its listing as it was" {
   files = [portal(1, [a1, a2]), portal(10, [ad("A1", "POA")])]
-  expect shown(files) == [
+  expect lines_but_a9(files) == [
     "{oak}: Withdrawn, 250,000, 9 days, 1 ad, 29d ago",
     "{maple}: Arrived, 300,000, 38 days, 1 ad, 38d ago",
   ]
@@ -96,7 +91,7 @@ test "a skipped row leaves its listing as it was" {
 test "a row that names another home counts as missing" {
   files = [portal(1, [a1, a2]), portal(10, [ad("A1", each("220000", "POA"), "7 High St, Bath")])]
   expect reports(files).size == 1
-    and shown(files) == [
+    and lines_but_a9(files) == [
       "{maple}: Withdrawn, 300,000, 9 days, 1 ad, 29d ago",
       "{oak}: Withdrawn, 250,000, 9 days, 1 ad, 29d ago",
     ]
@@ -106,10 +101,10 @@ test "withdrawals that are held back wait for a sound export" {
   cut = ad("A1", "280000")
   var files: List<(Text, Text)> = [portal(1, [a1, a2]), portal(10, [cut, "Acme,A2"])]
   was_cut = "{maple}: Price cut, 280,000 -20,000, 38 days, 1 ad, 29d ago"
-  expect shown(files) == [was_cut, "{oak}: Arrived, 250,000, 38 days, 1 ad, 38d ago"]
+  expect lines_but_a9(files) == [was_cut, "{oak}: Arrived, 250,000, 38 days, 1 ad, 38d ago"]
   expect reports(files).size == 1
   files.push(portal(20, [cut]))
-  expect shown(files) == ["{oak}: Withdrawn, 250,000, 19 days, 1 ad, 19d ago", was_cut]
+  expect lines_but_a9(files) == ["{oak}: Withdrawn, 250,000, 19 days, 1 ad, 19d ago", was_cut]
 }
 
 test "exports that can't be used are reported, newest first, and change nothing" {
@@ -120,7 +115,7 @@ test "exports that can't be used are reported, newest first, and change nothing"
     ("portal-2027-01-09.csv", portal(1, [ad("A2", "POA")]).1),
     ("portal.csv", ""),
   ]
-  expect shown(files) == ["{maple}: Arrived, 300,000, 38 days, 1 ad, 38d ago"]
+  expect lines_but_a9(files) == ["{maple}: Arrived, 300,000, 38 days, 1 ad, 38d ago"]
   expect reports(files) == [
     "portal.csv: its name isn't SOURCE-YYYY-MM-DD.csv or log.csv",
     "portal-2027-01-09.csv: its date, 2027-01-09, hasn't come yet",
@@ -167,9 +162,9 @@ test "the log's price for a home that an export named doesn't go to the first on
     portal(11, [a1]),
     log_of(["2026-12-12,Acme,A1,,210000"]),
   ]
-  expect shown(files) == ["{maple}: Arrived, 300,000, 38 days, 1 ad, 38d ago"]
+  expect lines_but_a9(files) == ["{maple}: Arrived, 300,000, 38 days, 1 ad, 38d ago"]
   expect reports(files)[0].ends_with("line 2 of home-finder-2026-12-10.csv names another home")
-  expect shown(files + [portal(12, [ad("A1", "290000")])])
+  expect lines_but_a9(files + [portal(12, [ad("A1", "290000")])])
     == ["{maple}: Price cut, 210,000 -90,000, 38 days, 1 ad, 27d ago"]
 }
 
@@ -191,12 +186,12 @@ test "a repeated row is skipped as before, whatever has been learned since" {
     log_of(["2026-12-15,Acme,A1,,,12 Maple St; Ely,{number}"]),
   ]
   repeated = files[..] + [portal(20, [second])]
-  expect shown(repeated) == shown(files) and reports(repeated).size == 2
+  expect lines_but_a9(repeated) == lines_but_a9(files) and reports(repeated).size == 2
 }
 
 test "a listing that's priced and then sold in one export came and went" {
   ads = [a1, ad("A1", "", status: "sold")]
-  expect shown([portal(1, ads), portal(2, ads)])
+  expect lines_but_a9([portal(1, ads), portal(2, ads)])
     == ["{maple}: Withdrawn, 300,000, 0 days, 1 ad, 38d ago"]
 }
 
@@ -207,7 +202,7 @@ test "a listing's own address is news after another home's, even if it was never
     portal(11, [a1]),
     log_of(["2026-12-12,Acme,A1,,290000"]),
   ]
-  expect shown(files) == ["{maple}: Price cut, 290,000 -10,000, 38 days, 1 ad, 27d ago"]
+  expect lines_but_a9(files) == ["{maple}: Price cut, 290,000 -10,000, 38 days, 1 ad, 27d ago"]
 }
 
 // A1 was noted as sold while two sources carried it.
@@ -224,39 +219,40 @@ const still_sold = "{maple}: Withdrawn, 280,000, 14 days, 1 ad, 24d ago"
 
 test "a sold home doesn't come back when its cheapest source drops it, but does with a cut" {
   files = after_sale([portal(20, []), finder(22, [a1])])
-  expect shown(files) == [still_sold] and reports(files) == []
-  expect shown(files + [finder(28, [ad("A1", "270000")])])
+  expect lines_but_a9(files) == [still_sold] and reports(files) == []
+  expect lines_but_a9(files + [finder(28, [ad("A1", "270000")])])
     == ["{maple}: Back, cut, 270,000 -10,000, 25 days, 1 ad, 11d ago"]
 }
 
 test "a source also drops a sold home by withdrawing it, or by naming another" {
   row = each(ad("A1", "", status: "sold"), ad("A1", "1", "7 High St, Bath"))
-  expect shown(after_sale([portal(20, [row])])) == [still_sold]
+  expect lines_but_a9(after_sale([portal(20, [row])])) == [still_sold]
 }
 
 test "a rise leaves a home sold whichever source drops it that day, and whichever joins" {
-  expect shown(after_sale([portal(20, [ad("A1", "290000")]), finder(20, [])])) == [still_sold]
-  joined = samples.export_by(each("gazette", "times"), 20, [ad("A1", "290000")])
-  expect shown(after_sale([portal(20, []), finder(20, []), joined])) == [still_sold]
+  expect lines_but_a9(after_sale([portal(20, [ad("A1", "290000")]), finder(20, [])]))
+    == [still_sold]
+  joined = export_by(each("gazette", "times"), 20, [ad("A1", "290000")])
+  expect lines_but_a9(after_sale([portal(20, []), finder(20, []), joined])) == [still_sold]
 }
 
 test "a fall ends a sale even on the day of a drop, and so does any change on a later day" {
-  expect shown(after_sale([portal(20, []), finder(20, [ad("A1", "270000")])]))
+  expect lines_but_a9(after_sale([portal(20, []), finder(20, [ad("A1", "270000")])]))
     == ["{maple}: Back, cut, 270,000 -10,000, 33 days, 1 ad, 19d ago"]
   (price, moved) = each(("290000", "290,000 +10,000"), ("310000", "310,000 +30,000"))
-  expect shown(after_sale([portal(20, []), finder(28, [ad("A1", price)])]))
+  expect lines_but_a9(after_sale([portal(20, []), finder(28, [ad("A1", price)])]))
     == ["{maple}: Relisted, {moved}, 25 days, 1 ad, 11d ago"]
 }
 
 test "a source that didn't carry a listing, or still does, hasn't dropped it" {
   sold = ad("A1", "", status: "sold")
-  other = each(samples.export_by("times", 20, each([sold], [a1, sold])), finder(20, [sold, a1]))
-  expect shown(after_sale([portal(20, [ad("A1", "290000")]), other]))
+  other = each(export_by("times", 20, each([sold], [a1, sold])), finder(20, [sold, a1]))
+  expect lines_but_a9(after_sale([portal(20, [ad("A1", "290000")]), other]))
     == ["{maple}: Relisted, 290,000 +10,000, 33 days, 1 ad, 19d ago"]
 }
 
 test "a drop that raises the sources' price still overrules a price in the log" {
   log = log_of(["2026-12-14,Acme,A1,sold", "2026-12-15,Acme,A1,,270000"])
-  expect shown([portal(1, [ad("A1", "280000")]), finder(5, [a1]), log, portal(20, [])])
+  expect lines_but_a9([portal(1, [ad("A1", "280000")]), finder(5, [a1]), log, portal(20, [])])
     == ["{maple}: Price up, 300,000 +20,000, 37 days, 1 ad, 19d ago"]
 }

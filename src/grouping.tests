@@ -5,7 +5,7 @@ fn id(at: Int) -> ListingId { ListingId { agent: "acme", reference: "{at}" } }
 // Each is an address, and may go on to the apartment.
 fn listings_at(places: [Text]) -> List<Listing> {
   lines = List.filled_by(places.size, at => "2026-01-01,Acme,{at},,100,{places[at]}")
-  market_of(lines.map(line => line[..])).listings
+  market_of(lines).listings
 }
 
 // Returns the homes in a fixed order, so that they can be compared.

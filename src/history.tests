@@ -7,7 +7,7 @@ fn story(steps: [(Int, Str, Int?)]) -> List<(Int, Kind, Money)> {
     "2026-01-{date.zero_pad(2)},{agent},1,{cells},12 Maple St"
   })
 
-  events = of(market_of(lines.map(line => line[..])).listings)
+  events = of(market_of(lines).listings)
   events.map(event => (event.day - day("2026-01-01") + 1, event.kind, Money(event.price)))
 }
 

@@ -1,6 +1,6 @@
 import ./samples { homes_of, market_of, today }
 
-const relisted: [Str] = [
+const relisted: List<Text> = [
   "2026-10-01,Acme,A1,,300,12 Maple St,,72,2,Sunny with oak floors",
   "2026-10-21,Birch,B1,,310,12 Maple Street,4b,73,,Oak floors and sunny",
   "2026-11-01,Acme,A1,withdrawn",

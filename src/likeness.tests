@@ -8,7 +8,7 @@ const unrelated = "Garden level with a private patio and new boiler"
 fn links_among(adverts: [Text]) -> List<Link> {
   var lines = List<Text>()
   for at, advert in adverts { lines.push("2026-01-01,Agent {at},1,,100,{advert}") }
-  market = market_of(lines.map(line => line[..]))
+  market = market_of(lines)
   expect market.skipped.is_empty()
   links(market.listings)
 }
@@ -89,7 +89,7 @@ test "listings are linked as if every pair were compared" (picks: List<(Choice, 
     lines.push("2026-01-01,Acme,{at},,100,{written},{["", "1", "2"][flat]},72,2,Sunny")
   }
 
-  all = market_of(lines.map(line => line[..])).listings
+  all = market_of(lines).listings
   for second, listing in all {
     for first, earlier in all[..second] {
       if earlier.address.street != listing.address.street { continue }

@@ -1,4 +1,4 @@
-import ./samples { day, market_of, today }
+import ./samples { day, file_of, market_of, today }
 import ./wording
 
 const first_row = "2026-01-01,Acme,A1,,300,12 Maple St,4,72,2,Sunny"
@@ -119,7 +119,7 @@ test "a bare number still can't change once the column has confirmed it" {
 }
 
 test "a folder's log is reported by its name, and then the misnamed files" {
-  file = samples.file_of(["2026-01-01,Acme,A1,,300", "2026-01-01,Acme,A2,,POA"])
+  file = file_of(["2026-01-01,Acme,A1,,300", "2026-01-01,Acme,A2,,POA"])
   files = Feed { log: Frozen.of(rows.read(file, "log.csv")), misnamed: ["b.csv", "a.csv"] }
   expect follow(files, today).skipped.map(report => wording.report(report)) == [
     "log.csv, line 2: a listing needs a street address",

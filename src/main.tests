@@ -7,10 +7,10 @@ import server/scenarios {
   write_file,
 }
 import ./choices { Choices }
-import ./samples { ad, file_of, header, portal, row, today_written }
+import ./samples { a1, a2, ad, file_of, header, portal, row, today_written }
 import ./wording
 
-const first_rows: [Str] = [
+const first_rows: List<Text> = [
   "2020-01-01,Acme,A1,,300,12 Maple St,4,72,2",
   "2020-01-02,Birch,B1,,320,12 Maple Street #4",
   "2020-01-03,Acme,A2,,500,3 Elm Rd,,90,3",
@@ -211,7 +211,7 @@ const agents: [Str] = ["Acme", "Birch", "Cole", "Dale", "Eden"]
 fn advertise_by(count: Size) {
   lines =
     List.filled_by(count, at => "2020-01-0{9 - at},{agents[at]},X,,{300 + at % 2},12 Maple St,4")
-  write_file("homes.csv", file_of(lines.map(line => line[..]).reversed()))
+  write_file("homes.csv", file_of(lines.reversed()))
 }
 
 fn screen_after(process: HostProcess, keys: Str) -> Text {
@@ -387,7 +387,7 @@ test "a last row with no ending stays while an earlier one is edited" with scena
 
 test "a dismissal stays with its apartment after a restart" with scenarios {
   on_machine(() => {
-    lines: List<Str> = [
+    lines: List<Text> = [
       "2020-01-01,Acme,A1,,300,12 Maple St,3,72,2,Sunny with oak floors",
       "2020-01-02,Birch,B1,,290,12 Maple St,,72,2,Sunny with oak floors and a balcony",
     ]
@@ -404,9 +404,6 @@ test "a dismissal stays with its apartment after a restart" with scenarios {
     press(after, "d", "Shortlist (2)")
   })
 }
-
-const a1 = ad("A1", "300000")
-const a2 = ad("A2", "250000")
 
 fn deliver(file: (Text, Text)) { write_file("saved/{file.0}", file.1) }
 

@@ -1,6 +1,6 @@
 // Which part of an address is taken for its street and its house number.
 import ./address
-import ./cottage { acme, birch, listed, one_home, shown, two_homes }
+import ./samples { acme, birch, listed, news_of, one_home, two_homes }
 
 test "another number in the address doesn't join two streets or houses" {
   (first, second) = each(
@@ -14,7 +14,7 @@ test "another number in the address doesn't join two streets or houses" {
     ("100 County Road 12, Apt 4, Ely", "100 County Road 14, Apt 4, Ely"),
     ("100 W Avenue J, Apt 4, Ely", "100 W Avenue K, Apt 4, Ely"),
   )
-  expect shown([acme(first), birch(second)]) == two_homes
+  expect news_of([acme(first), birch(second)]) == two_homes
 }
 
 test "nor does it keep a relisting from its home" {
@@ -26,12 +26,12 @@ test "nor does it keep a relisting from its home" {
     ("12 Maple Road 4B, Ely", "Flat 4B, 12 Maple Rd, Ely"),
     ("Rose Court, Kastanienallee 12, Berlin", "Kastanienallee 12, Berlin"),
   )
-  expect shown([acme(first), birch(second)]) == one_home
+  expect news_of([acme(first), birch(second)]) == one_home
 }
 
 test "a later row may add a floor" {
   rows = [acme("12 Maple Grove, Ely"), listed("10", "A1", "250000", "Floor 2, 12 Maple Grove, Ely")]
-  expect shown(rows) == ["Price cut, 250,000 -50,000, 38 days, 1 ad"]
+  expect news_of(rows) == ["Price cut, 250,000 -50,000, 38 days, 1 ad"]
 }
 
 test "a number before the street still tells homes apart" {
@@ -41,7 +41,7 @@ test "a number before the street still tells homes apart" {
     "B*, Mill Lane, Dublin 4",
     "B*, Highway 12, Ely",
   )
-  expect shown([acme(layout.replace("*", "2")), birch(layout.replace("*", "3"))]) == two_homes
+  expect news_of([acme(layout.replace("*", "2")), birch(layout.replace("*", "3"))]) == two_homes
 }
 
 // Each is a way to write a street, with a * for any house number.
@@ -142,7 +142,7 @@ test "praise beside a count or a floor isn't the street" {
 
 test "a block or a count after the street doesn't hide the town" {
   start = "Mill Lane, {each("Block 2", "Level 2", "2 bed flat")}"
-  expect shown([acme("{start}, Ely"), birch("{start}, Leeds")]) == two_homes
+  expect news_of([acme("{start}, Ely"), birch("{start}, Leeds")]) == two_homes
 }
 
 test "a number that may be a house's or an apartment's is kept" {

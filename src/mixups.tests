@@ -1,13 +1,9 @@
 // From the file's rows to the shortlist, where one home's facts could end up on another.
 import ./amounts { money_text }
 import ./rows { Skipped }
-import ./samples { board_in_january, lines_on, row }
+import ./samples { board_of, flat_4, lines_of, maple, row }
 
-const maple = "12 Maple St, Ely"
-
-fn shown(rows: [Text]) -> List<Text> { lines_on(board_in_january(rows)) }
-
-fn skipped(rows: [Text]) -> List<Skipped> { board_in_january(rows).market.skipped }
+fn skipped(rows: [Text]) -> List<Skipped> { board_of(rows).market.skipped }
 
 fn lines_skipped(rows: [Text]) -> List<Int> { skipped(rows).filter_map(report => report.line) }
 
@@ -21,7 +17,7 @@ fn sold_and_reused_for(address: Str) -> List<Text> {
 
 test "a reference that's reused in another street brings no cut" {
   rows = sold_and_reused_for(each("12 Oak Rd, Bath", "Oak Rd, Ely"))
-  expect shown(rows) == ["12 Maple St, Ely: Withdrawn, 300,000, 9 days, 1 ad"]
+  expect lines_of(rows) == ["12 Maple St, Ely: Withdrawn, 300,000, 9 days, 1 ad"]
   expect skipped(rows)
     == [Skipped { line: 4, reason: "this reference is for street maple st, and not oak rd" }]
 }
@@ -29,7 +25,7 @@ test "a reference that's reused in another street brings no cut" {
 test "another town or postcode is a correction" {
   address = each("12 Maple Street, Cambridge", "12 Maple St, Ely CB7 4AA")
   rows = sold_and_reused_for(address)
-  expect shown(rows) == ["{address}: Back, cut, 250,000 -50,000, 28 days, 1 ad"]
+  expect lines_of(rows) == ["{address}: Back, cut, 250,000 -50,000, 28 days, 1 ad"]
   expect skipped(rows) == []
 }
 
@@ -70,7 +66,6 @@ test "a listing takes just the rows that can all be in one street" (spellings: L
   expect lines_skipped(rows) == refused
 }
 
-const flat_4 = "Flat 4, 12 Maple St, Ely"
 const flat_5 = "Flat 5, 12 Maple St, Ely"
 
 fn reused_for_flat_5() -> List<Text> {
@@ -79,7 +74,7 @@ fn reused_for_flat_5() -> List<Text> {
 
 test "a skipped home's price doesn't go to the first one" {
   rows = reused_for_flat_5()
-  expect shown(rows) == ["{flat_4}: Arrived, 300,000, 38 days, 1 ad"]
+  expect lines_of(rows) == ["{flat_4}: Arrived, 300,000, 38 days, 1 ad"]
   expect skipped(rows) == [
     Skipped { line: 3, reason: "this reference is for apartment 4, and not 5" },
     Skipped { line: 4, reason: "it has no address, and line 3 names another home" },
@@ -89,14 +84,14 @@ test "a skipped home's price doesn't go to the first one" {
 test "prices count again once a row's address is accepted" {
   rows =
     reused_for_flat_5() + [row("28", "A1", "290000", flat_4), row("2027-01-02", "A1", "285000")]
-  expect shown(rows) == ["{flat_4}: Price cut, 285,000 -15,000, 38 days, 1 ad"]
+  expect lines_of(rows) == ["{flat_4}: Price cut, 285,000 -15,000, 38 days, 1 ad"]
   expect lines_skipped(rows) == [3, 4]
 }
 
 test "a withdrawal with no address counts, and later prices still don't" {
   rows =
     reused_for_flat_5() + [row("28", "A1", "", status: "sold"), row("2027-01-02", "A1", "230000")]
-  expect shown(rows) == ["{flat_4}: Withdrawn, 300,000, 27 days, 1 ad"]
+  expect lines_of(rows) == ["{flat_4}: Withdrawn, 300,000, 27 days, 1 ad"]
   expect lines_skipped(rows) == [3, 4, 6]
 }
 
@@ -134,7 +129,7 @@ test "a price counts just when its reference last named this home" (entries: Lis
     dated.push((date, line, entry))
   }
 
-  market = board_in_january(rows).market
+  market = board_of(rows).market
   var reused_at: Int? = none, refused = List<Int>(), prices: List<Int> = [1]
   for (_, line, entry) in dated.sorted_by(it => it.0) {
     if entry.names is :another {
@@ -187,13 +182,13 @@ fn in_london(second_postcode: Str) -> List<Text> {
 test "one address in two parts of a city is two homes, even through a third listing" {
   rows = in_london("SE20 7HB")
   south = "12 High St, London SE20 7HB: Arrived, 280,000, 19 days, 1 ad"
-  expect shown(rows) == [south, "12 High St, London N1 2AB: Arrived, 300,000, 38 days, 1 ad"]
-  expect shown(rows + [row("28", "C1", "300000", "12 High St, London")])
+  expect lines_of(rows) == [south, "12 High St, London N1 2AB: Arrived, 300,000, 38 days, 1 ad"]
+  expect lines_of(rows + [row("28", "C1", "300000", "12 High St, London")])
     == [south, "12 High St, London N1 2AB: Arrived, 300,000, 38 days, 2 ads"]
 }
 
 test "the second half of a postcode parts nothing" {
-  expect shown(in_london("N1 2AD"))
+  expect lines_of(in_london("N1 2AD"))
     == ["12 High St, London N1 2AB: Price cut, 280,000 -20,000, 38 days, 2 ads"]
 }
 
@@ -218,7 +213,7 @@ test "just the first halves of their latest postcodes part listings" (
     if postcode.first_half is some(half) { latest[agent.name] = half }
   }
 
-  found = board_in_january(rows).homes.value
+  found = board_of(rows).homes.value
   expect found.size == max(Set.of(latest.values()).size, min(rows.size, 1))
   for home in found {
     expect Set.of(home.listings.filter_map(listing => latest.get(listing.id.agent))).size <= 1
@@ -230,7 +225,7 @@ test "an apartment's number and what follows its comma aren't a postcode" {
     row("1", "A1", "300", "12 High St, Flat B2, 1st on the left"),
     row("2", "B1", "300", "Flat B2, 12 High St, N1 2AB"),
   ]
-  expect shown(rows).size == 1
+  expect lines_of(rows).size == 1
 }
 
 test "a placeholder is no apartment, address or count of bedrooms" {
@@ -239,7 +234,7 @@ test "a placeholder is no apartment, address or count of bedrooms" {
     row("10", "A1", "290000", "n/a", "4"),
   ]
   expect skipped(rows) == []
-  expect shown(rows) == ["12 Maple St #4, Ely: Price cut, 290,000 -10,000, 38 days, 1 ad"]
+  expect lines_of(rows) == ["12 Maple St #4, Ely: Price cut, 290,000 -10,000, 38 days, 1 ad"]
   expect skipped([row("1", "A1", "300000", "N/A")])
     == [Skipped { line: 2, reason: "a listing needs a street address" }]
 }
@@ -247,10 +242,10 @@ test "a placeholder is no apartment, address or count of bedrooms" {
 test "a sale counts whatever its price says, but a listing needs one that can be read" {
   (first, price) = (row("1", "A1", "300000", maple), each("0", "POA"))
   sold = [first, row("10", "A1", price, status: "sold")]
-  expect skipped(sold) == [] and shown(sold) == ["{maple}: Withdrawn, 300,000, 9 days, 1 ad"]
+  expect skipped(sold) == [] and lines_of(sold) == ["{maple}: Withdrawn, 300,000, 9 days, 1 ad"]
   listed = [first, row("10", "A1", price, status: "listed")]
   expect lines_skipped(listed) == [3]
-  expect shown(listed) == ["{maple}: Arrived, 300,000, 38 days, 1 ad"]
+  expect lines_of(listed) == ["{maple}: Arrived, 300,000, 38 days, 1 ad"]
 }
 
 test "Penthouse 1 may have 1 in the column, but no other number" {
@@ -258,7 +253,7 @@ test "Penthouse 1 may have 1 in the column, but no other number" {
   relisted = row("20", "B1", "280000", "12 Maple St, Unit PH-1, Ely")
   rows = [row("1", "A1", "300000", penthouse, "1"), relisted, row("21", "A1", "", apartment: "1")]
   expect skipped(rows) == []
-  expect shown(rows).map(line => Text(line.cut(':').1 else ""))
+  expect lines_of(rows).map(line => Text(line.cut(':').1 else ""))
     == [" Price cut, 280,000 -20,000, 38 days, 2 ads"]
   expect skipped([row("1", "A1", "300000", penthouse, "2"), relisted])
     == [Skipped { line: 2, reason: "it gives two apartment numbers, 2 and ph1" }]

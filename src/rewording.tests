@@ -1,10 +1,9 @@
 // What becomes of a home when its agents change their descriptions.
 import ./choices { Choices, Dismissal }
-import ./cottage {
-  acme, birch, board_of_feed, board_of_rows, brick, listed, maple, news_on, one_home, reworded,
-  shown, two_homes,
+import ./samples {
+  acme, ad, birch, board_of, board_of_folder, brick, export_header, listed, maple, news_of, news_on,
+  one_home, reworded, row, today, today_written, two_homes,
 }
-import ./samples { ad, board_in_january, export_header, feed_of, row, today, today_written }
 
 const open_house = "Open house this Saturday, no chain"
 
@@ -15,8 +14,8 @@ test "a relisting keeps its history when it's reworded" {
     listed("10", "B1", "280000"),
     reworded("20", "B1", open_house),
   ]
-  expect shown(rows) == ["Back, cut, 280,000 -20,000, 121 days, 2 ads"]
-  expect board_of_rows(rows).homes.value[0].news().day == today - 29
+  expect news_of(rows) == ["Back, cut, 280,000 -20,000, 121 days, 2 ads"]
+  expect board_of(rows).homes.value[0].news().day == today - 29
 }
 
 fn export_on(date: Str, ads: [Text]) -> (Text, Text) {
@@ -28,38 +27,38 @@ fn by_birch(price: Str, description: Str) -> Text {
 }
 
 test "it keeps it in a folder of exports too" {
-  files = feed_of([
+  found = board_of_folder([
     export_on("2026-08-01", [ad("A1", "300000", description: brick)]),
     export_on("2026-11-01", [ad("A1", "", status: "withdrawn", description: brick)]),
     export_on("2026-12-10", [by_birch("280000", brick)]),
     export_on("2026-12-20", [by_birch("280000", open_house)]),
   ])
-  expect news_on(board_of_feed(files)) == ["Back, cut, 280,000 -20,000, 121 days, 2 ads"]
+  expect news_on(found) == ["Back, cut, 280,000 -20,000, 121 days, 2 ads"]
 }
 
 test "a dismissed home stays away when it's reworded, until its price drops" {
   var rows: List<Text> = [acme(), listed("10", "B1", "300000")]
-  dismissal = Dismissal.of(board_of_rows(rows).homes.value[0], [], today)
+  dismissal = Dismissal.of(board_of(rows).homes.value[0], [], today)
   chosen = Choices.from_json(Choices { dismissals: [dismissal] }.to_json())
   rows.push(reworded(today_written, "B1", open_house))
-  expect shown(rows, chosen) == [] and board_of_rows(rows, chosen).count(:dismissed) == 1
+  expect news_of(rows, chosen) == [] and board_of(rows, chosen).count(:dismissed) == 1
   rows.push(row(today_written, "B1", "290000"))
-  expect shown(rows, chosen) == ["Price cut, 290,000 -10,000, 38 days, 2 ads"]
+  expect news_of(rows, chosen) == ["Price cut, 290,000 -10,000, 38 days, 2 ads"]
 }
 
 test "gaining a description doesn't part two listings, even on the day that they were joined" {
   (blank, date) = (each("", "A house"), each("10", "20"))
-  expect shown([acme(), birch(description: blank), reworded(date, "B1", open_house)]) == one_home
-  expect shown([acme(description: blank), birch(), reworded(date, "A1", open_house)]) == one_home
+  expect news_of([acme(), birch(description: blank), reworded(date, "B1", open_house)]) == one_home
+  expect news_of([acme(description: blank), birch(), reworded(date, "A1", open_house)]) == one_home
 }
 
 test "a listing is recognized by words that the other had dropped before it came" {
-  expect shown([acme(), reworded("5", "A1", open_house), birch()]) == one_home
+  expect news_of([acme(), reworded("5", "A1", open_house), birch()]) == one_home
 }
 
 test "having had no description doesn't join a listing to one that comes later" {
   rows = [acme(description: ""), reworded(each("5", "10"), "A1", brick)]
-  expect shown(rows + [birch(description: open_house)]) == two_homes
+  expect news_of(rows + [birch(description: open_house)]) == two_homes
 }
 
 test "nor to one that it only resembles since it was described" {
@@ -69,16 +68,16 @@ test "nor to one that it only resembles since it was described" {
     birch("Maple St, Ely", description: ""),
     birch("12 Maple St, Bath", description: ""),
   )
-  expect shown([acme(), stub, listed("20", "B1", "", description: open_house)]) == two_homes
+  expect news_of([acme(), stub, listed("20", "B1", "", description: open_house)]) == two_homes
 }
 
 test "an export's rows count together, whichever comes first" {
   ads = [ad("A1", "300000", description: brick), by_birch("250000", open_house)]
-  files = feed_of([
+  found = board_of_folder([
     export_on("2026-12-01", [ad("A1", "300000", description: "")]),
     export_on("2026-12-10", if each(true, false) { ads.reversed() } else { copy ads }),
   ])
-  expect news_on(board_of_feed(files)) == two_homes
+  expect news_on(found) == two_homes
 }
 
 test "a described apartment number, or a corrected address or size, still parts them" {
@@ -88,7 +87,7 @@ test "a described apartment number, or a corrected address or size, still parts 
     listed("20", "B1", "", area: "95"),
   )
   first = birch(description: each(brick, ""))
-  expect shown([acme("Flat 4, {maple}"), first, later]) == two_homes
+  expect news_of([acme("Flat 4, {maple}"), first, later]) == two_homes
 }
 
 table Words  | text: Str {
@@ -121,7 +120,7 @@ fn Details.row_for(self, agent: Agent, date: Str) -> Text {
 
 // The agents of each home.
 fn agents_in(rows: [Text]) -> List<List<Text>> {
-  board_in_january(rows).homes.value.map(home => home.listings.map(it => it.id.agent))
+  board_of(rows).homes.value.map(home => home.listings.map(it => it.id.agent))
 }
 
 fn share_a_word(one: Words, other: Words) -> Bool {

@@ -1,9 +1,8 @@
 // Where a listing goes when it resembles two homes that have to stay apart.
 import ./choices { Choices }
-import ./cottage { acme, birch, board_of_rows, brick, listed, maple, references_on, shown }
 import ./grouping { Separation }
 import ./listings { ListingId }
-import ./samples { row }
+import ./samples { acme, birch, board_of, brick, listed, maple, news_of, references_on, row }
 
 // As the next run would read them.
 fn a1_apart_from_b1() -> Choices {
@@ -23,13 +22,12 @@ fn relisted_as(reference: Str, area: Str) -> List<Text> {
 
 test "a relisting doesn't get around a separation" {
   (reference, area) = each(("B2", "69"), ("C1", "69"), ("B2", "72"))
-  expect shown(relisted_as(reference, area), a1_apart_from_b1())
+  expect news_of(relisted_as(reference, area), a1_apart_from_b1())
     == ["Relisted, 250,000, 21 days, 2 ads", "Arrived, 300,000, 38 days, 1 ad"]
 }
 
 test "with nothing else to go by, it goes to the earlier" {
-  expect references_on(board_of_rows(relisted_as("C1", "72"), a1_apart_from_b1()))
-    == ["a1 c1", "b1"]
+  expect references_on(board_of(relisted_as("C1", "72"), a1_apart_from_b1())) == ["A1 C1", "B1"]
 }
 
 // Tenths of a square meter, all within 5% of each other.
@@ -43,7 +41,7 @@ test "it goes by the wording, then the area, then the agent, and then to the ear
   tenths: Tenths,
   position: u8,
 ) {
-  references = List.filled_by(3, at => "{if neighbors[at].is_own_agents { "b" } else { "a" }}{at}")
+  references = List.filled_by(3, at => "{if neighbors[at].is_own_agents { "B" } else { "A" }}{at}")
   var rows = List.filled_by(3, at => {
     description = if neighbors[at].is_worded_alike { brick } else { "Brick cottage" }
     listed(
@@ -57,11 +55,11 @@ test "it goes by the wording, then the area, then the agent, and then to the ear
     )
   })
 
-  rows.insert(position % 4, listed("1", "b9", "250", area: area_text(tenths)))
+  rows.insert(position % 4, listed("1", "B9", "250", area: area_text(tenths)))
   best = neighbors.find_min_by(
     it => (not it.is_worded_alike, (it.tenths - tenths).abs(), not it.is_own_agents)
   ) else panic("there are three")
-  expect references_on(board_of_rows(rows)).has("{references[best]} b9")
+  expect references_on(board_of(rows)).has("{references[best]} B9")
 }
 
 test "an area that's missing is never the nearer" {
@@ -70,5 +68,5 @@ test "an area that's missing is never the nearer" {
     listed("2", "B1", "300", maple, "4", area: "90"),
     row("3", "C1", "250", maple, "4", bedrooms: "3", description: brick),
   ]
-  expect references_on(board_of_rows(rows, a1_apart_from_b1())) == ["a1", "b1 c1"]
+  expect references_on(board_of(rows, a1_apart_from_b1())) == ["A1", "B1 C1"]
 }

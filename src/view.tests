@@ -6,8 +6,7 @@ import ./feed { Feed }
 import ./needs { Needs }
 import ./rows
 import ./samples {
-  ad, board_in_january, board_of, board_of_folder, day, export_by, file_of, finder, portal, row,
-  today,
+  ad, board_of, board_of_folder, day, export_by, feed_of, finder, lines_on, portal, row, today,
 }
 
 const demo: [u8] = embed "../demo/listings.csv"
@@ -89,11 +88,11 @@ test "a screen of any size can be drawn" (columns: u8, lines: u8) {
 }
 
 test "the selection stays with its home when news reorders the list" {
-  lines: List<Str> = ["2026-01-01,Acme,A1,,300,12 Maple St", "2026-01-02,Acme,A2,,300,3 Elm Rd"]
+  lines: List<Text> = ["2026-01-01,Acme,A1,,300,12 Maple St", "2026-01-02,Acme,A2,,300,3 Elm Rd"]
   var screen = Screen(board_of(lines))
   _ = screen.press("")
-  sheet = rows.read(file_of(lines + ["2026-02-01,Acme,A1,,250"]))
-  screen.state.change_board(board => board.set_files(Feed.of_log(sheet)))
+  files = feed_of(lines + ["2026-02-01,Acme,A1,,250"])
+  screen.state.change_board(board => board.set_files(files))
   expect screen.state.selected == 1 and ui.highlighted_text(screen.frame()).contains("3 Elm Rd")
 }
 
@@ -127,7 +126,7 @@ test "Enter opens a home's listings and its whole history, and Escape goes back"
 
 test "a long history can be scrolled" {
   lines = List.filled_by(28, at => "2026-02-{(at + 1).zero_pad(2)},Acme,A1,,{300 - at},3 Elm Rd")
-  var screen = Screen(board_of(lines.map(line => line[..])))
+  var screen = Screen(board_of(lines))
   expect not screen.press("\r").contains("Arrived")
   expect screen.press("]".repeat(28)).contains("2026-02-01 Arrived")
   expect screen.press("[".repeat(28)).contains("2026-02-28 Price cut")
@@ -241,7 +240,7 @@ test "the days that are shown are those on which any agent had the home" (
   }
 
   lines = entries.map(((date, agent, entry)) => "2026-01-0{date},{agent.name},1,{entry.cells}")
-  var screen = Screen(board_of(lines.map(line => line[..])))
+  var screen = Screen(board_of(lines))
   screen.state.change_board(board => board.set_today(day("2026-01-0{last_date}")))
   text = screen.press("")
   if is_running.is_empty() {
@@ -338,7 +337,7 @@ fn board_with(scribbles: [Scribble], is_one_listing: Bool) -> Board {
     lines.push("2026-12-02,B,{if is_one_listing { 0 } else { at }},,{at + 1},{details}")
   }
 
-  found = board_in_january(lines)
+  found = board_of(lines)
   market = found.market
   for at in 0..cells.size {
     is_used = market.listings.any(
@@ -369,7 +368,7 @@ test "that goes for every way to give one number twice in an address" {
   for mark in Mark.all {
     for name in Name.all {
       found = board_with([:numbered(number, [first, (mark, name)])], is_one_listing: false)
-      expect samples.lines_on(found).has("9 Elm Rd, Ely: Arrived, 200,000, 38 days, 1 ad")
+      expect lines_on(found).has("9 Elm Rd, Ely: Arrived, 200,000, 38 days, 1 ad")
     }
   }
 }
