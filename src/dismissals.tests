@@ -1,10 +1,9 @@
 // What a dismissal hides, as later rows and separations regroup a block's listings.
 import ./app { App }
 import ./choices { Choices }
-import ./grouping { Separation }
-import ./listings { ListingId }
 import ./samples {
-  board_of, flat_3, flat_4, lines_on, maple, references_on, row, sunny, today_written,
+  after_restart, board_of, flat_3, flat_4, lines_on, maple, references_on, row, separated, sunny,
+  today_written,
 }
 
 const plainer = "Sunny with oak floors"
@@ -15,7 +14,7 @@ fn dismiss(rows: [Text], take chosen: Choices = Choices {}) -> Choices {
   screen.selected = screen.board.count(:shortlist) - 1
   screen.toggle_dismissal()
   chosen.apply((screen.request else panic("a home was selected")).change)
-  Choices.from_json(chosen.to_json())
+  after_restart(chosen)
 }
 
 // B1 is the cheaper, and goes to any flat that's described just as it is.
@@ -40,15 +39,6 @@ test "a dismissal doesn't move next door with its cheapest listing" {
 
 fn hidden(rows: [Text], chosen: Choices) -> List<Text> {
   references_on(board_of(rows, chosen), :dismissed)
-}
-
-fn id(reference: Str) -> ListingId {
-  ListingId { agent: reference[..1].lower_ascii(), reference: reference.lower_ascii() }
-}
-
-fn separated(take chosen: Choices, first: Str, second: Str) -> Choices {
-  chosen.apply(:separate(Separation { first: id(first), second: id(second) }))
-  chosen
 }
 
 table Look | area: Str | description: Str {

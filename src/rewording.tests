@@ -1,8 +1,8 @@
 // What becomes of a home when its agents change their descriptions.
 import ./choices { Choices, Dismissal }
 import ./samples {
-  acme, ad, birch, board_of, board_of_folder, brick, export_header, listed, maple, news_of, news_on,
-  one_home, reworded, row, today, today_written, two_homes,
+  acme, ad, after_restart, birch, board_of, board_of_folder, brick, export_header, listed, maple,
+  news_of, news_on, one_home, reworded, row, today, today_written, two_homes,
 }
 
 const open_house = "Open house this Saturday, no chain"
@@ -39,7 +39,7 @@ test "it keeps it in a folder of exports too" {
 test "a dismissed home stays away when it's reworded, until its price drops" {
   var rows: List<Text> = [acme(), listed("10", "B1", "300000")]
   dismissal = Dismissal.of(board_of(rows).homes.value[0], [], today)
-  chosen = Choices.from_json(Choices { dismissals: [dismissal] }.to_json())
+  chosen = after_restart(Choices { dismissals: [dismissal] })
   rows.push(reworded(today_written, "B1", open_house))
   expect news_of(rows, chosen) == [] and board_of(rows, chosen).count(:dismissed) == 1
   rows.push(row(today_written, "B1", "290000"))

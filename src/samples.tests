@@ -6,8 +6,9 @@ import ./choices { Choices }
 import ./days { Day }
 import ./exports
 import ./feed { Feed }
+import ./grouping { Separation }
 import ./homes { Home }
-import ./listings { Market }
+import ./listings { ListingId, Market }
 import ./needs { Needs }
 import ./rows { Sheet }
 import ./wording
@@ -141,6 +142,18 @@ pub fn with_days(file: (Text, Text), figures: [Text]) -> (Text, Text) {
 }
 
 pub fn log_of(lines: [Text]) -> (Text, Text) { ("log.csv", file_of(lines)) }
+
+// The listing that `row` writes for this reference.
+fn id_of(reference: Str) -> ListingId {
+  ListingId { agent: reference[..1].lower_ascii(), reference: reference.lower_ascii() }
+}
+
+pub fn separated(take chosen: Choices, first: Str, second: Str) -> Choices {
+  chosen.apply(:separate(Separation { first: id_of(first), second: id_of(second) }))
+  chosen
+}
+
+pub fn after_restart(chosen: Choices) -> Choices { Choices.from_json(chosen.to_json()) }
 
 pub fn feed_of(lines: [Text]) -> Feed { Feed.of_log(rows.read(file_of(lines))) }
 

@@ -1,15 +1,11 @@
 // Where a listing goes when it resembles two homes that have to stay apart.
 import ./choices { Choices }
-import ./grouping { Separation }
-import ./listings { ListingId }
-import ./samples { acme, birch, board_of, brick, listed, maple, news_of, references_on, row }
-
-// As the next run would read them.
-fn a1_apart_from_b1() -> Choices {
-  first = ListingId { agent: "a", reference: "a1" }
-  second = ListingId { agent: "b", reference: "b1" }
-  Choices.from_json(Choices { separations: [Separation { first, second }] }.to_json())
+import ./samples {
+  acme, after_restart, birch, board_of, brick, listed, maple, news_of, references_on, row,
+  separated,
 }
+
+fn a1_apart_from_b1() -> Choices { after_restart(separated(Choices {}, "A1", "B1")) }
 
 fn relisted_as(reference: Str, area: Str) -> List<Text> {
   [
