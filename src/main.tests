@@ -7,7 +7,7 @@ import server/scenarios {
   write_file,
 }
 import ./choices { Choices }
-import ./samples { a1, a2, ad, file_of, header, portal, row, today_written }
+import ./samples { a1, a2, ad, file_of, portal, row, today_written }
 import ./wording
 
 const first_rows: List<Text> = [
@@ -18,9 +18,14 @@ const first_rows: List<Text> = [
 
 const choices_file = "/home/ann/.local/state/listing-watch/choices.json"
 
+// The machine starts at noon today.
 fn on_machine(scene: fn()) {
   files = [("homes.csv", file_of(first_rows).bytes), ("notes.csv", "to,do\n".bytes)]
-  scenarios.run(main, autostart: false, settings: ["HOME=/home/ann"], files: files, scene)
+  scenarios.run(main, autostart: false, settings: ["HOME=/home/ann"], files: files, () => {
+    noon = time.parse("{today_written}T12:00:00Z") else panic("that's a time")
+    scenarios.move_clock(noon - Clock.now())
+    scene()
+  })
 }
 
 fn screen(process: HostProcess) -> Text {
@@ -36,8 +41,8 @@ fn press(process: HostProcess, keys: Str, expected: Str) {
   expect screen(process).contains(expected)
 }
 
-fn watch(options: Str = "") -> HostProcess {
-  process = start_command("homes.csv {options}", has_terminal: true)
+fn watch(options: Str = "", path: Str = "homes.csv") -> HostProcess {
+  process = start_command("{path} {options}", has_terminal: true)
   press(process, "", "Home Listing Watch")
   process
 }
@@ -113,7 +118,7 @@ test "the homes stay on the screen while the file can't be read" with scenarios 
 
 test "the days on the market go up at midnight" with scenarios {
   on_machine(() => {
-    write_file("homes.csv", file_of(["{time.date(Clock.now())},Acme,A1,,300,12 Maple St"]))
+    write_file("homes.csv", file_of(["{today_written},Acme,A1,,300,12 Maple St"]))
     process = watch()
     press(process, "", " 0 days on the market")
     scenarios.move_clock(24h)
@@ -128,7 +133,7 @@ test "a dismissal outlasts a power cut, and ends when the price drops" with scen
     scenarios.power_loss()
     process = watch(options)
     press(process, "", "Dismissed (1)")
-    write_file("homes.csv", file_of(first_rows + ["{time.date(Clock.now())},Acme,A2,,499"]))
+    write_file("homes.csv", file_of(first_rows + ["{today_written},Acme,A2,,499"]))
     press(process, "", "Shortlist (2)")
   })
 }
@@ -407,22 +412,16 @@ test "a dismissal stays with its apartment after a restart" with scenarios {
 
 fn deliver(file: (Text, Text)) { write_file("saved/{file.0}", file.1) }
 
-// The folder starts with these files, at noon on 2027-01-08.
+// The folder "saved" starts with these files.
 fn with_folder(files: [(Text, Text)], scene: fn()) {
   on_machine(() => {
-    noon = time.parse("{today_written}T12:00:00Z") else panic("that's a time")
-    scenarios.move_clock(noon - Clock.now())
     io.make_folders("saved")
     for file in files { deliver(file) }
     scene()
   })
 }
 
-fn watch_folder() -> HostProcess {
-  process = start_command("saved", has_terminal: true)
-  press(process, "", "Home Listing Watch")
-  process
-}
+fn watch_folder() -> HostProcess { watch(path: "saved") }
 
 fn shows(process: HostProcess, words: Str) -> Bool {
   wording.one_line(screen(process)).contains(words)
@@ -575,24 +574,16 @@ test "a log may come and go, and its half-written price isn't a cut" with scenar
 
 const glasgow = "Flat 2/1 Rose Court, Flat 2/1, Glasgow"
 
-// Acme's A9 comes before these rows. It's noon on 2027-01-08.
-fn with_elm_road(later: [Text], scene: fn(HostProcess)) {
-  on_machine(() => {
-    noon = time.parse("{today_written}T12:00:00Z") else panic("that's a time")
-    scenarios.move_clock(noon - Clock.now())
-    write_elm_road(later)
-    scene(watch())
-  })
-}
-
+// Acme's A9 comes before these rows.
 fn write_elm_road(later: [Text]) {
-  lines = [Text(header), row("1", "A9", "200000", "9 Elm Rd, Ely")] + later
-  write_file("homes.csv", "{lines.join("\n")}\n")
+  write_file("homes.csv", file_of([row("1", "A9", "200000", "9 Elm Rd, Ely")] + later))
 }
 
 test "the column settles a number that the address gives in two ways" with scenarios {
   (address, number) = each((glasgow, "2/1"), ("Unit 4/12 Maple Street #4/12, Ely", "4/12"))
-  with_elm_road([row("1", "A1", "300000", address, number)], process => {
+  on_machine(() => {
+    write_elm_road([row("1", "A1", "300000", address, number)])
+    process = watch()
     await_words(process, "9 Elm Rd, Ely 200,000 38 1")
     await_words(process, "300,000 38 1")
     expect shows(process, "Arrived 38d ago {address[..20]}") and shows(process, "Skipped rows (0)")
@@ -606,7 +597,9 @@ test "the column settles a number that the address gives in two ways" with scena
 }
 
 test "such a row doesn't hide later cuts, if it's added while the program runs" with scenarios {
-  with_elm_road([], process => {
+  on_machine(() => {
+    write_elm_road([])
+    process = watch()
     added = row("1", "A1", "300000", glasgow, "2/1")
     write_elm_road([added])
     await_words(process, "Shortlist (2)")
@@ -616,7 +609,9 @@ test "such a row doesn't hide later cuts, if it's added while the program runs" 
 }
 
 test "with the column blank, that row is reported" with scenarios {
-  with_elm_road([row("1", "A1", "300000", glasgow)], process => {
+  on_machine(() => {
+    write_elm_road([row("1", "A1", "300000", glasgow)])
+    process = watch()
     await_words(process, "Shortlist (1) Dismissed (0) Outside your needs (0) Skipped rows (1)")
     expect shows(process, "9 Elm Rd")
   })
