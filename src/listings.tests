@@ -1,4 +1,4 @@
-import ./samples { day, file_of, market_of, today }
+import ./samples { day, file_of, lines_of, maple, market_of, row, today }
 import ./wording
 
 const first_row = "2026-01-01,Acme,A1,,300,12 Maple St,4,72,2,Sunny"
@@ -34,7 +34,7 @@ test "an apartment number isn't forgotten when a later row leaves it out" {
 }
 
 test "a row that can't be used changes nothing, and is reported" {
-  (row, reason) = each(
+  (line, reason) = each(
     ("2026-01-02,Acme,A1,,250,,5", "this reference is for apartment 4, and not 5"),
     ("2026-01-02,Acme,A1,,250,14 Maple St", "this reference is for house number 12, and not 14"),
     ("2026-01-02,Acme,A2,,250,1 Elm Rd #2,3", "it gives two apartment numbers, 3 and 2"),
@@ -43,7 +43,7 @@ test "a row that can't be used changes nothing, and is reported" {
     ("2025-01-02,Acme,A1,withdrawn", "it withdraws a listing that no earlier row has"),
     ("2027-01-09,Acme,A1,,250", "its date, 2027-01-09, hasn't come yet"),
   )
-  expect market_of([first_row, row])
+  expect market_of([first_row, line])
     == Market { listings: market_of([first_row]).listings, skipped: [Skipped { line: 3, reason }] }
 }
 
@@ -115,7 +115,7 @@ test "a bare number still can't change once the column has confirmed it" {
     "2026-01-02,Acme,A1,,,,4",
     "2026-01-03,Acme,A1,,280,2 Rose House; 12 Maple St; 5",
   ])
-  expect market.skipped.filter_map(row => row.line) == [4]
+  expect market.skipped.filter_map(report => report.line) == [4]
 }
 
 test "a folder's log is reported by its name, and then the misnamed files" {
@@ -127,4 +127,25 @@ test "a folder's log is reported by its name, and then the misnamed files" {
     "a.csv: its name isn't SOURCE-YYYY-MM-DD.csv or log.csv",
     "b.csv: its name isn't SOURCE-YYYY-MM-DD.csv or log.csv",
   ]
+}
+
+test "a placeholder is no apartment, address or count of bedrooms" {
+  lines = [
+    row("1", "A1", "300000", maple, "TBC", bedrooms: "-"),
+    row("10", "A1", "290000", "n/a", "4"),
+  ]
+  expect market_of(lines).skipped == []
+  expect lines_of(lines) == ["12 Maple St #4, Ely: Price cut, 290,000 -10,000, 38 days, 1 ad"]
+  expect market_of([row("1", "A1", "300000", "N/A")]).skipped
+    == [Skipped { line: 2, reason: "a listing needs a street address" }]
+}
+
+test "a sale counts whatever its price says, but a listing needs one that can be read" {
+  (first, price) = (row("1", "A1", "300000", maple), each("0", "POA"))
+  sold = [first, row("10", "A1", price, status: "sold")]
+  expect market_of(sold).skipped == []
+    and lines_of(sold) == ["{maple}: Withdrawn, 300,000, 9 days, 1 ad"]
+  listed = [first, row("10", "A1", price, status: "listed")]
+  expect market_of(listed).skipped.filter_map(report => report.line) == [3]
+  expect lines_of(listed) == ["{maple}: Arrived, 300,000, 38 days, 1 ad"]
 }

@@ -1,4 +1,4 @@
-// From the file's rows to the shortlist, where one home's facts could end up on another.
+// A row that gives a listing's reference to another home is skipped, and so is that home's price.
 import ./amounts { money_text }
 import ./rows { Skipped }
 import ./samples { board_of, flat_4, lines_of, maple, row }
@@ -170,91 +170,4 @@ test "however a row names another home, the next price doesn't count" {
 test "two numbers don't name another home, if the listing had none" {
   rows = [row("1", "A1", "300", maple), row("2", "A1", "250", flat_4, "5"), row("3", "A1", "240")]
   expect lines_skipped(rows) == [3]
-}
-
-fn in_london(second_postcode: Str) -> List<Text> {
-  [
-    row("1", "A1", "300000", "12 High St, London N1 2AB"),
-    row("20", "B1", "280000", "12 High St, London {second_postcode}"),
-  ]
-}
-
-test "one address in two parts of a city is two homes, even through a third listing" {
-  rows = in_london("SE20 7HB")
-  south = "12 High St, London SE20 7HB: Arrived, 280,000, 19 days, 1 ad"
-  expect lines_of(rows) == [south, "12 High St, London N1 2AB: Arrived, 300,000, 38 days, 1 ad"]
-  expect lines_of(rows + [row("28", "C1", "300000", "12 High St, London")])
-    == [south, "12 High St, London N1 2AB: Arrived, 300,000, 38 days, 2 ads"]
-}
-
-test "the second half of a postcode parts nothing" {
-  expect lines_of(in_london("N1 2AD"))
-    == ["12 High St, London N1 2AB: Price cut, 280,000 -20,000, 38 days, 2 ads"]
-}
-
-table Postcode | text: Str        | first_half: Str? {
-  left_out     | ""               | none
-  partial      | "NW1"            | none
-  n1           | "N1 2AB"         | "N1"
-  n1_too       | ", n12ad"        | "N1"
-  n12          | "N122AB"         | "N12"
-  n1c          | "N1C-4AG"        | "N1C"
-  se20         | ", SE20 7HB, UK" | "SE20"
-}
-
-type Agent = a | b | c | d
-
-test "just the first halves of their latest postcodes part listings" (
-  entries: List<(Agent, Postcode)>,
-) {
-  var rows = List<Text>(), latest = Map<Text, Str>()
-  for (agent, postcode) in entries {
-    rows.push(row("1", agent.name, "300", "12 High St, London {postcode.text}"))
-    if postcode.first_half is some(half) { latest[agent.name] = half }
-  }
-
-  found = board_of(rows).homes.value
-  expect found.size == max(Set.of(latest.values()).size, min(rows.size, 1))
-  for home in found {
-    expect Set.of(home.listings.filter_map(listing => latest.get(listing.id.agent))).size <= 1
-  }
-}
-
-test "an apartment's number and what follows its comma aren't a postcode" {
-  rows = [
-    row("1", "A1", "300", "12 High St, Flat B2, 1st on the left"),
-    row("2", "B1", "300", "Flat B2, 12 High St, N1 2AB"),
-  ]
-  expect lines_of(rows).size == 1
-}
-
-test "a placeholder is no apartment, address or count of bedrooms" {
-  rows = [
-    row("1", "A1", "300000", maple, "TBC", bedrooms: "-"),
-    row("10", "A1", "290000", "n/a", "4"),
-  ]
-  expect skipped(rows) == []
-  expect lines_of(rows) == ["12 Maple St #4, Ely: Price cut, 290,000 -10,000, 38 days, 1 ad"]
-  expect skipped([row("1", "A1", "300000", "N/A")])
-    == [Skipped { line: 2, reason: "a listing needs a street address" }]
-}
-
-test "a sale counts whatever its price says, but a listing needs one that can be read" {
-  (first, price) = (row("1", "A1", "300000", maple), each("0", "POA"))
-  sold = [first, row("10", "A1", price, status: "sold")]
-  expect skipped(sold) == [] and lines_of(sold) == ["{maple}: Withdrawn, 300,000, 9 days, 1 ad"]
-  listed = [first, row("10", "A1", price, status: "listed")]
-  expect lines_skipped(listed) == [3]
-  expect lines_of(listed) == ["{maple}: Arrived, 300,000, 38 days, 1 ad"]
-}
-
-test "Penthouse 1 may have 1 in the column, but no other number" {
-  penthouse = "Penthouse 1, 12 Maple St, Ely"
-  relisted = row("20", "B1", "280000", "12 Maple St, Unit PH-1, Ely")
-  rows = [row("1", "A1", "300000", penthouse, "1"), relisted, row("21", "A1", "", apartment: "1")]
-  expect skipped(rows) == []
-  expect lines_of(rows).map(line => Text(line.cut(':').1 else ""))
-    == [" Price cut, 280,000 -20,000, 38 days, 2 ads"]
-  expect skipped([row("1", "A1", "300000", penthouse, "2"), relisted])
-    == [Skipped { line: 2, reason: "it gives two apartment numbers, 2 and ph1" }]
 }

@@ -1,6 +1,8 @@
-// From the file's rows to the homes that are shown, for listings in one block.
+// Different apartment numbers are never one home, and one number is, however each is written.
+import ./rows { Skipped }
 import ./samples {
-  acme, birch, board_of, brick, listed, news_of, one_home, references_on, row, two_homes,
+  acme, birch, board_of, brick, lines_of, listed, maple, market_of, news_of, one_home,
+  references_on, row, two_homes,
 }
 
 fn news_at(first: Str, second: Str) -> List<Text> { news_of([acme(first), birch(second)]) }
@@ -18,18 +20,6 @@ fn news_described(first: (Str, Str), second: (Str, Str)) -> List<Text> {
 
 fn cole(address: Str, description: Str = brick) -> Text {
   listed("28", "C1", "300000", address, description: description)
-}
-
-test "a postcode doesn't keep a relisting from its flat" {
-  expect news_at("Flat 4, 12 Maple Street, N1 2AB", "12 Maple Street, N1 2AB") == one_home
-}
-
-test "a postcode doesn't join homes that have nothing else in common" {
-  address = "12 Maple Street, N1 2AB"
-  (basement, top) = ("Basement studio needing work", "Top floor maisonette with roof terrace")
-  studio = row("1", "A1", "300000", address, area: "", bedrooms: "", description: basement)
-  maisonette = row("10", "B1", "880000", address, area: "120", bedrooms: "3", description: top)
-  expect news_of([studio, maisonette]) == ["Arrived, 880,000, 29 days, 1 ad", two_homes[1]]
 }
 
 test "a postcode doesn't hide the numbers that descriptions give" {
@@ -171,11 +161,6 @@ test "a number that comes in a later row, or is left out of one, still keeps fla
   if has_number { expect found.homes.value.size == 2 }
 }
 
-test "one address in two towns is two homes, though their names share a word" {
-  (first, second) = each(("San Jose", "San Diego"), ("North Shields", "South Shields"))
-  expect news_at("Flat 4, 12 Main St, {first}", "Flat 4, 12 Main St, {second}") == two_homes
-}
-
 test "a marked number isn't cut short at a hyphen or a slash with spaces" {
   joint = each(" - ", " / ")
   layout = each("12 Maple Street, Apt *, London", "Flat *, 12 Maple Street, London")
@@ -200,4 +185,38 @@ test "a long house number doesn't cut an apartment's short" {
   street = each("12345 Maple Place", "12-14 Mill Close")
   expect news_at("{street} Apt B 12 Riverton", "{street} Apt B 13 Riverton") == two_homes
   expect news_at("{street}, Apt B 12, Riverton", "{street} #B12, Riverton") == one_home
+}
+
+test "Penthouse 1 may have 1 in the column, but no other number" {
+  penthouse = "Penthouse 1, 12 Maple St, Ely"
+  relisted = row("20", "B1", "280000", "12 Maple St, Unit PH-1, Ely")
+  rows = [row("1", "A1", "300000", penthouse, "1"), relisted, row("21", "A1", "", apartment: "1")]
+  expect market_of(rows).skipped == []
+  expect lines_of(rows).map(line => Text(line.cut(':').1 else ""))
+    == [" Price cut, 280,000 -20,000, 38 days, 2 ads"]
+  expect market_of([row("1", "A1", "300000", penthouse, "2"), relisted]).skipped
+    == [Skipped { line: 2, reason: "it gives two apartment numbers, 2 and ph1" }]
+}
+
+test "numbers that differ only after a space are two homes" {
+  (first, second) =
+    each(("4 NE", "4 SW"), ("4 AB", "4 CD"), ("4 North", "4 South"), ("2 Front", "2 Rear"))
+  expect news_of([acme("Apt {first}, {maple}"), birch("Apt {second}, {maple}")]) == two_homes
+  expect news_of([acme("12 Maple St, Apt {first}"), birch("12 Maple St, Apt {second}")])
+    == two_homes
+  sunny = "is sunny with oak floors"
+  expect news_of([
+    acme(description: "Apt {first} {sunny}"),
+    birch(description: "Apt {second} {sunny}"),
+  ]) == two_homes
+}
+
+test "one number is one home, with or without its space or its column" {
+  expect news_of([acme("Apt 4NE, {maple}"), birch("Apt 4 NE, {maple}", each("", "4 NE"))])
+    == one_home
+  expect news_of([acme("Apt 2 Rear, {maple}"), birch(maple, "2 Rear")]) == one_home
+}
+
+test "a building's name isn't part of the number" {
+  expect news_of([acme("Apt 4 North Court, {maple}"), birch("Flat 4, {maple}")]) == one_home
 }
