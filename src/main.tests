@@ -7,7 +7,9 @@ import server/scenarios {
   write_file,
 }
 import ./choices { Choices }
-import ./samples { a1, a2, ad, file_of, portal, row, today_written }
+import ./samples {
+  a1, a2, acme, ad, birch, export_by, file_of, listed, maple, portal, row, today_written,
+}
 import ./wording
 
 const first_rows: List<Text> = [
@@ -41,6 +43,15 @@ fn press(process: HostProcess, keys: Str, expected: Str) {
   expect screen(process).contains(expected)
 }
 
+fn shows(process: HostProcess, words: Str) -> Bool {
+  wording.one_line(screen(process)).contains(words)
+}
+
+fn await_words(process: HostProcess, words: Str) {
+  _ = becomes_true(4s, () => shows(process, words))
+  expect wording.one_line(screen(process)).contains(words)
+}
+
 fn watch(options: Str = "", path: Str = "homes.csv") -> HostProcess {
   process = start_command("{path} {options}", has_terminal: true)
   press(process, "", "Home Listing Watch")
@@ -53,6 +64,35 @@ test "the household's needs come from the command line" with scenarios {
     press(process, "", "Shortlist (1)")
     process.type_text("q")
     expect process.wait_for_exit(1s) == 0
+  })
+}
+
+test "a home's size is its cheapest listing's, until that's withdrawn" with scenarios {
+  on_machine(() => {
+    lines: List<Text> = [acme(), birch(area: "69")]
+    write_file("homes.csv", file_of(lines))
+    process = watch("--min-area 70")
+    expect shows(process, "Shortlist (0) Dismissed (0) Outside your needs (1) Skipped rows (0)")
+    write_file("homes.csv", file_of(lines + [row("20", "B1", "", status: "withdrawn")]))
+    await_words(process, "Price up 19d ago {maple} 300,000 38 2")
+  })
+}
+
+test "a home whose town is corrected is only in the new one" with scenarios {
+  on_machine(() => {
+    write_file("homes.csv", file_of([acme(), listed("10", "A1", "", "12 Maple St, Bath")]))
+    expect shows(watch("--place Ely"), "Shortlist (0)")
+    expect shows(watch("--place Bath"), "Arrived 38d ago 12 Maple St, Bath 300,000 38 1")
+  })
+}
+
+test "a file may have tabs between its cells, and other names for its columns" with scenarios {
+  on_machine(() => {
+    columns = "Date\tAgent\tID\tStatus\tPrice\tAddress\tFlat\tBeds\n"
+    write_file("homes.csv", "{columns}2026-12-01\tAcme\tA1\tActive\t300,000\t{maple}\t4\tstudio\n")
+    process = watch()
+    expect shows(process, "Arrived 38d ago 12 Maple St #4, Ely 300,000 38 1")
+    expect shows(process, "· 0 beds") and shows(process, "Skipped rows (0)")
   })
 }
 
@@ -206,6 +246,35 @@ test "a separation holds after a restart, and when a listing like both arrives" 
     press(after, "", "Shortlist (3)")
     press(after, "\x1b[F\r", "Cole C1")
     expect screen(after).contains("Acme A1") and not screen(after).contains("Birch B1")
+  })
+}
+
+test "a separation that's deleted from the file of choices ends at once" with scenarios {
+  on_machine(() => {
+    write_file("homes.csv", file_of([acme(), birch()]))
+    before = watch()
+    press(before, "\rs", "Separated")
+    before.signal(:kill)
+    after = watch()
+    expect shows(after, "Shortlist (2)")
+    write_file(choices_file, Choices {}.to_json())
+    expect becomes_true(3s, () => shows(after, "Shortlist (1)"))
+    expect shows(after, "Price cut 29d ago {maple} 250,000 -50,000 38 2")
+  })
+}
+
+test "a restoration can be undone, but nothing can after a restart" with scenarios {
+  on_machine(() => {
+    write_file("homes.csv", file_of([acme()]))
+    before = watch()
+    press(before, "d", "Dismissed (1)")
+    press(before, "\td", "Shortlist (1)")
+    press(before, "u", "Undone: Restored {maple}.")
+    expect shows(before, "Shortlist (0) Dismissed (1)")
+    before.signal(:kill)
+    (after, saved) = (watch(), read_file(choices_file))
+    expect shows(after, "Shortlist (0) Dismissed (1)")
+    expect screen(after) == screen_after(after, "u") and read_file(choices_file) == saved
   })
 }
 
@@ -423,15 +492,6 @@ fn with_folder(files: [(Text, Text)], scene: fn()) {
 
 fn watch_folder() -> HostProcess { watch(path: "saved") }
 
-fn shows(process: HostProcess, words: Str) -> Bool {
-  wording.one_line(screen(process)).contains(words)
-}
-
-fn await_words(process: HostProcess, words: Str) {
-  _ = becomes_true(4s, () => shows(process, words))
-  expect wording.one_line(screen(process)).contains(words)
-}
-
 test "the screen follows exports that are added in any order, renamed and deleted" with scenarios {
   with_folder([], () => {
     process = watch_folder()
@@ -569,6 +629,25 @@ test "a log may come and go, and its half-written price isn't a cut" with scenar
     await_words(process, "Price up 34d ago 12 Maple St")
     remove_file("saved/log.csv")
     await_words(process, "Arrived 38d ago 12 Maple St")
+  })
+}
+
+test "sources whose names differ only in case are two, until a file is renamed" with scenarios {
+  with_folder([export_by("Portal", 1, [a1]), portal(5, [a1]), portal(10, [])], () => {
+    process = watch_folder()
+    elm_road = "Arrived 38d ago 9 Elm Rd, Ely 200,000 38 1"
+    expect shows(process, "Arrived 38d ago {maple} 300,000 38 1") and shows(process, elm_road)
+    io.rename("saved/Portal-2026-12-01.csv", "saved/portal-2026-12-01.csv")
+    await_words(process, "Withdrawn 29d ago {maple} 300,000 9 1")
+    expect shows(process, elm_road) and shows(process, "Skipped rows (0)")
+  })
+}
+
+test "a folder named log.csv keeps the program from starting" with scenarios {
+  with_folder([portal(1, [a1])], () => {
+    io.make_folders("saved/log.csv")
+    result = run_command("saved")
+    expect result.exit_code == 1 and result.stderr.contains("can't read the listings")
   })
 }
 

@@ -1,8 +1,9 @@
 // What becomes of a home when its agents change their descriptions.
 import ./choices { Choices, Dismissal }
 import ./samples {
-  acme, ad, after_restart, birch, board_of, board_of_folder, brick, export_header, listed, maple,
-  news_of, news_on, one_home, reworded, row, today, today_written, two_homes,
+  acme, ad, after_restart, birch, board_of, board_of_folder, brick, export_header, flat_3, flat_4,
+  lines_of, listed, maple, news_of, news_on, one_home, references_on, reworded, row, today,
+  today_written, two_homes,
 }
 
 const open_house = "Open house this Saturday, no chain"
@@ -88,6 +89,24 @@ test "a described apartment number, or a corrected address or size, still parts 
   )
   first = birch(description: each(brick, ""))
   expect news_of([acme("Flat 4, {maple}"), first, later]) == two_homes
+}
+
+test "a reworded ad moves to a neighbor that it now resembles, if that's surer by size" {
+  patio = "Garden level with a private patio and new boiler"
+  rows: List<Text> = [
+    listed("1", "A1", "300000", flat_3, area: ""),
+    listed("1", "C1", "310000", flat_4, description: patio),
+    birch(),
+  ]
+  expect references_on(board_of(rows)) == ["A1 B1", "C1"]
+  expect lines_of(rows)[0] == "{flat_3}: Price cut, 250,000 -50,000, 38 days, 2 ads"
+
+  later = reworded("20", "B1", "Brick cottage with a walled garden, wood stove and private patio")
+  expect references_on(board_of(rows + [later])) == ["A1", "B1 C1"]
+  expect lines_of(rows + [later]) == [
+    "{flat_4}: Price cut, 250,000 -60,000, 38 days, 2 ads",
+    "{flat_3}: Arrived, 300,000, 38 days, 1 ad",
+  ]
 }
 
 table Words  | text: Str {
