@@ -2,18 +2,6 @@
 // Street".
 part of address
 
-fn is_building_kind(word: Str) -> Bool {
-  word is "house" | "building" | "buildings" | "tower" | "towers" | "mansions" | "lodge" | "block"
-    | "apartments"
-}
-
-// The number in "2 floor" or "2 bed flat" names neither an apartment nor a house.
-fn is_counted(word: Str) -> Bool {
-  is_floor(word)
-    or word is "bed" | "beds" | "bedroom" | "bedrooms" | "br" | "room" | "rooms" | "miles"
-      | "minutes"
-}
-
 // Returns the number that a line starts with, and the name after it.
 fn cut_opening(line: [Text]) -> (Text, [Text])? {
   if not starts_apartment(line[0]) or count_end(line, 0) is not none { return none }

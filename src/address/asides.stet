@@ -1,6 +1,8 @@
 // Finds the floors, blocks and counts of bedrooms in an address, which are never its street.
 part of address
 
+fn is_floor(word: Str) -> Bool { word is "floor" | "flr" | "fl" | "level" | "storey" }
+
 fn is_block(word: Str) -> Bool { word is "block" | "blk" | "building" | "bldg" }
 
 fn is_bedroom(word: Str) -> Bool {
@@ -56,6 +58,20 @@ fn floor_or_block_end(line: [Text], at: Size) -> Size? {
   is_alone = at == 0 and rest.all(it => it is "flat" | "apartment")
   has_kind = is_counted(next) or is_block(next) or next is "bath" | "baths"
   if is_alone and has_kind and (is_code(word) or is_floor_name(word)) { line.size } else { none }
+}
+
+// The number in "2 floor" or "2 bed flat" names neither an apartment nor a house.
+fn is_counted(word: Str) -> Bool {
+  is_floor(word)
+    or word is "bed" | "beds" | "bedroom" | "bedrooms" | "br" | "room" | "rooms" | "miles"
+      | "minutes"
+}
+
+// "2 bed flat" and "2 floor" are counts, but in "4 floor 2" the floor has its own number.
+fn starts_with_count(line: [Text]) -> Bool {
+  [number, counted, ..] = line else return false
+  has_own_number = is_floor(counted) and (line.get(2) is some(next) and is_code(next))
+  number.to_float() is not none and is_counted(counted) and not has_own_number
 }
 
 // Some words of an address's line, which begin at `start`.

@@ -1,6 +1,27 @@
 // Splits text into the terms that an address or an apartment number is read from.
 part of address
 
+const joints = ascii_set(".-")
+const separators = ascii_set(",;\n")
+
+// Splits text into words in lower case and without accents. A # is a word of its own, and a hyphen
+// or a slash stays inside a number, as in "12-14" and "4/12".
+pub fn words(text: Str) -> List<Text> {
+  var found = List<Text>(), word = ""
+  for char in text_search.fold(text).chars {
+    if char.is_digit() and is_apartment_marker(word) { found.push(replace(edit word, "")) }
+    if unicode.is_letter(char) or unicode.is_digit(char) or (char is '-' | '/' and is_code(word)) {
+      word.push_char(char)
+    } else if char is not '\'' | '’' {
+      if not word.is_empty() { found.push(replace(edit word, "")) }
+      if char == '#' { found.push("#") }
+    }
+  }
+
+  if not word.is_empty() { found.push(word) }
+  found
+}
+
 fn is_joint(piece: Str) -> Bool { piece is "." | "-" }
 
 // Like `words`, but a point or a hyphen with a word on each side is a piece of its own.

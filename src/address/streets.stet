@@ -1,8 +1,6 @@
 // Tells an address's street and house number from its other words and numbers.
 part of address
 
-fn is_route_kind(word: Str) -> Bool { is_road_kind(word) or word is "route" | "rte" | "interstate" }
-
 // Where a name such as "Highway 12", "County Road 12" or "W Avenue J" ends. But in "Maple Road 4B"
 // and "North Avenue 4" the name has ended before the number.
 fn route_end(line: [Text]) -> Size? {
@@ -29,17 +27,9 @@ fn street_end(line: [Text]) -> Size {
   if line.get(end) is some(next) and is_direction(next) { end + 1 } else { end }
 }
 
-// Longer numbers are postcodes.
-fn is_short_number(word: Str) -> Bool { is_number(word) and word.cut('.').0.size <= 4 }
-
-// One of just four digits may be a house number too.
-fn may_be_postal(word: Str) -> Bool { word.skip(0, ascii_set("0123456789")) >= 4 }
-
-// These show that some words are a street's, but not where its name ends.
-fn hints_at_street(word: Str) -> Bool {
-  word is "broadway" | "grove" | "mews" | "circle" | "parade" | "quay" | "route" | "rue" | "via"
-      | "calle"
-    or ["strasse", "gasse", "allee", "weg", "platz", "straat"].any(end => word.ends_with(end))
+// The first word doesn't count, since "St" there is a saint.
+fn has_road(name: [Text]) -> Bool {
+  name.size >= 2 and name[1..].any(word => is_road_kind(short_form(word)))
 }
 
 // "St" is a saint if it starts the name, as in "9000 St Gallen".
@@ -131,6 +121,24 @@ fn take_house(edit parts: List<List<Text>>, beside: [Text]) -> Text? {
   })
 
   tidy_number(parts.remove(at)[1..])
+}
+
+// The comma in "12, Maple Street" doesn't end anything.
+fn join_house_number(edit lines: List<List<Text>>, at: Size) {
+  if lines.get(at + 1) is some(next) and is_lone_number(lines[at]) and not is_number(next[0]) {
+    street = lines.remove(at + 1)
+    lines[at].append(street)
+  }
+}
+
+// Reads an apartment number that has no "apt" before it, such as "4", "4 b", "b2", "2.01" or "c".
+fn unmarked_apartment(after_street: [Text]) -> Text? {
+  word = try after_street.first()
+  is_apartment = (is_single_letter(word) and not is_direction(word))
+    or is_short_number(if word[0].is_letter() { word[1..] } else { word })
+    or is_jointed_number(word)
+  if not is_apartment { return none }
+  tidy_number(after_street[..number_end(after_street, 0, _ => false)])
 }
 
 // Fills in the house, the street and the town. Returns a bare number that follows the street.

@@ -1,0 +1,61 @@
+// Reads an apartment number in the prose of a description.
+part of address
+
+// Finds a number in prose such as "Apartment 4B is sunny". In "flat 5 minutes from the sea" the
+// number counts something, so the clause has to end after it, or go on with a word such as "is".
+pub fn apartment_described(description: Str) -> Text? {
+  var prose = description.lower_ascii()
+  for short in ["apt.", "ste.", "no.", "nr."] {
+    if prose.contains(short) { prose = prose.replace(short, short.replace(".", " ")) }
+  }
+
+  // A comma or a point ends a clause only before a space, since it may be inside a number.
+  separated = prose.replace(", ", ";").replace(". ", ";")
+  clauses = separated.split_in(ascii_set(";:!?()\n")).list()
+  for at, clause in clauses {
+    whole = terms(clause)
+    var line = whole[..]
+    loop {
+      (start, end, number) = find_apartment(line, (_, digits) => {
+        digits == line.size - 1
+          and (clauses.get(at + 1) is some(next) and is_street_name(terms(next)))
+      }) else break
+
+      phrase = line[start..end]
+      if is_described_ending(line, end) and names_apartment(phrase, number, line.get(end + 1)) {
+        return "{number}{line[end]}"
+      }
+
+      if names_apartment(phrase, number, line.get(end)) { return number }
+      line = line[end..]
+    }
+  }
+
+  none
+}
+
+fn is_verb(word: Str) -> Bool { word is "is" | "has" | "offers" }
+
+// "Apt 4 NE is" has an ending, but "flat 4 as is" and "apartment 2 br has" don't.
+fn is_described_ending(line: [Text], at: Size) -> Bool {
+  (is_ending(line, at) and (line.get(at + 1) is some(next) and is_verb(next)))
+    and not (is_unit(line[at]) or line[at] is "as" | "at" | "in" | "is" | "it" | "on")
+}
+
+fn is_street_name(line: [Text]) -> Bool { line.any(is_street_word) and not line.any(is_number) }
+
+// `next` is the word after `phrase`, if the clause goes on.
+fn names_apartment(phrase: [Text], number: Str, next: Str?) -> Bool {
+  if phrase[0] == "#" or not phrase.all(word => is_marker(word) or starts_apartment(word)) {
+    return false
+  }
+
+  word = next else return is_short_code(number)
+  if word is "at" | "in" | "on" | "with" {
+    return is_short_code(number) or is_single_letter(number)
+  }
+
+  // Only a verb shows that these aren't an abbreviation or a length.
+  is_letters = is_single_letter(number.trim_prefix("ph")) or number == "ph"
+  is_verb(word) and (is_letters or is_short_code(number.trim_suffix("m")))
+}
