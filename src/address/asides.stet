@@ -1,12 +1,60 @@
-// Finds the floors, blocks and counts of bedrooms in an address, which are never its street.
+// Finds an address's asides: its floors, blocks and counts, which are never its street.
 part of address
 
-fn is_floor(word: Str) -> Bool { word is "floor" | "flr" | "fl" | "level" | "storey" }
+type AsideKind = floor | block | bedrooms | other_count
 
-fn is_block(word: Str) -> Bool { word is "block" | "blk" | "building" | "bldg" }
+// Where on a line some words may be an aside.
+type Reach = anywhere | opening | alone | nowhere
 
-fn is_bedroom(word: Str) -> Bool {
-  word is "bed" | "beds" | "bedroom" | "bedrooms" | "bedroomed" | "br" | "bd" | "bdrm"
+// Every word that makes an aside. Many mean something else too, so they aren't all trusted alike.
+// - `leads` is for "Floor 2". Later in a line, "Tower" ends a building's name.
+// - `trails` is for "2nd Floor". Most need a line alone, since they may start a street's name,
+//   as in "12 Level Crossing". A count of bedrooms is found anywhere, by `bedrooms_end`.
+// - `owns_number` says that the 2 of "2 bed" is no apartment. The 4 of "4 Bath House" or
+//   "4 Building A" is one, and "Bd" may be a boulevard.
+// - `in_town` lets it stay in a town's name: Bath, Tower Hamlets, Miles Platting, or Miami, FL.
+// Some differences have no such reason: "flr", "storey", "room" and "minutes" stay in a town, and
+// "bedroomed" and "bdrm" do less than "bed". Evening them out would regroup some listings.
+table AsideWord | kind: AsideKind | leads: Reach | trails: Reach | owns_number: Bool
+    | in_town: Bool {
+  floor     | :floor       | :anywhere | :anywhere | true  | false
+  flr       | :floor       | :anywhere | :anywhere | true  | true
+  level     | :floor       | :anywhere | :alone    | true  | false
+  fl        | :floor       | :anywhere | :alone    | true  | true
+  storey    | :floor       | :anywhere | :alone    | true  | true
+  block     | :block       | :anywhere | :alone    | false | false
+  blk       | :block       | :anywhere | :alone    | false | false
+  building  | :block       | :anywhere | :alone    | false | false
+  bldg      | :block       | :anywhere | :alone    | false | false
+  tower     | :block       | :opening  | :nowhere  | false | true
+  bed       | :bedrooms    | :nowhere  | :alone    | true  | false
+  beds      | :bedrooms    | :nowhere  | :alone    | true  | false
+  bedroom   | :bedrooms    | :nowhere  | :alone    | true  | false
+  bedrooms  | :bedrooms    | :nowhere  | :alone    | true  | false
+  br        | :bedrooms    | :nowhere  | :alone    | true  | false
+  bedroomed | :bedrooms    | :nowhere  | :nowhere  | false | false
+  bd        | :bedrooms    | :nowhere  | :nowhere  | false | false
+  bdrm      | :bedrooms    | :nowhere  | :nowhere  | false | false
+  bath      | :other_count | :nowhere  | :alone    | false | true
+  baths     | :other_count | :nowhere  | :alone    | false | true
+  room      | :other_count | :nowhere  | :alone    | true  | true
+  rooms     | :other_count | :nowhere  | :alone    | true  | true
+  miles     | :other_count | :nowhere  | :alone    | true  | true
+  minutes   | :other_count | :nowhere  | :alone    | true  | true
+}
+
+fn is_floor(word: Str) -> Bool { AsideWord.from_name(word)?.kind == :floor }
+
+fn is_bedroom(word: Str) -> Bool { AsideWord.from_name(word)?.kind == :bedrooms }
+
+// Whether the two words at `at` are within this reach.
+fn Reach.covers(self, line: [Text], at: Size) -> Bool {
+  match self {
+    :anywhere => true
+    :opening => at == 0
+    :alone => at == 0 and line[2..].all(word => word is "flat" | "apartment")
+    :nowhere => false
+  }
 }
 
 fn is_count(word: Str) -> Bool {
@@ -28,8 +76,8 @@ fn after_dwelling(line: [Text], at: Size) -> Size {
   if line.get(end) is some("in" | "at" | "on") { end + 1 } else { end }
 }
 
-// Where a count of bedrooms ends, if one starts at `at`.
-fn count_end(line: [Text], at: Size) -> Size? {
+// Where a count such as "2 bed", "2br" or "two double bedrooms" ends, if one starts at `at`.
+fn bedrooms_end(line: [Text], at: Size) -> Size? {
   word = line[at]
   if not is_count(word) { return none }
   if is_bedroom(word.trim_chars(ascii_set("0123456789-"))) { return after_dwelling(line, at + 1) }
@@ -37,41 +85,46 @@ fn count_end(line: [Text], at: Size) -> Size? {
   if is_bedroom(try line.get(counted)) { after_dwelling(line, counted + 1) } else { none }
 }
 
-// Where a floor or a block ends, if one starts at `at`.
-fn floor_or_block_end(line: [Text], at: Size) -> Size? {
-  [word, next, ..] = line[at..] else return none
-  if is_floor(word) or is_block(word) or (word == "tower" and at == 0) {
-    is_zip_code = word == "fl" and may_be_postal(next)
-    return if is_code(next) and not is_ordinal(next) and not is_zip_code { at + 2 } else { none }
+// Where a word with its label ends, such as "Block B" or "top floor", if one starts at `at`.
+fn labeled_end(line: [Text], at: Size) -> Size? {
+  [first, second, ..] = line[at..] else return none
+  if AsideWord.from_name(first) is some(leading) and leading.leads.covers(line, at) {
+    is_zip_code = leading is :fl and may_be_postal(second)
+    is_label = is_code(second) and not is_ordinal(second) and not is_zip_code
+    return if is_label { at + 2 } else { none }
   }
 
-  if word is "lower" | "upper" and next == "ground" { return floor_or_block_end(line, at + 1) }
-  rest = line[at + 2..]
-  if next is "floor" | "flr" {
-    // In "Kastanienallee 12 Floor 2" the floor has its own number.
-    has_own_number = at > 0 and (rest.first() is some(own) and is_code(own))
-    is_named = is_floor_name(word) or (is_code(word) and not has_own_number)
-    return if is_named { after_dwelling(line, at + 2) } else { none }
-  }
+  if first is "lower" | "upper" and second == "ground" { return labeled_end(line, at + 1) }
+  trailing = try AsideWord.from_name(second)
+  if not trailing.trails.covers(line, at) { return none }
 
-  // These words may also start a street's name, as in "12 Level Crossing".
-  is_alone = at == 0 and rest.all(it => it is "flat" | "apartment")
-  has_kind = is_counted(next) or is_block(next) or next is "bath" | "baths"
-  if is_alone and has_kind and (is_code(word) or is_floor_name(word)) { line.size } else { none }
+  // In "Kastanienallee 12 Floor 2" the 12 is the house's.
+  is_label =
+    is_floor_name(first) or (is_code(first) and not (at > 0 and is_labeled_floor(line, at + 1)))
+  if is_label { after_dwelling(line, at + 2) } else { none }
 }
 
-// The number in "2 floor" or "2 bed flat" names neither an apartment nor a house.
-fn is_counted(word: Str) -> Bool {
-  is_floor(word)
-    or word is "bed" | "beds" | "bedroom" | "bedrooms" | "br" | "room" | "rooms" | "miles"
-      | "minutes"
+// Whether the word at `at` is a floor with its label after it, so that a number before it isn't
+// its.
+fn is_labeled_floor(line: [Text], at: Size) -> Bool {
+  is_floor(line[at]) and (line.get(at + 1) is some(label) and is_code(label))
 }
 
-// "2 bed flat" and "2 floor" are counts, but in "4 floor 2" the floor has its own number.
+fn owns_number_before(word: Str) -> Bool { AsideWord.from_name(word)?.owns_number == true }
+
+// "2 bed flat" and "2 floor" are counts, but "4 floor 2" isn't.
 fn starts_with_count(line: [Text]) -> Bool {
-  [number, counted, ..] = line else return false
-  has_own_number = is_floor(counted) and (line.get(2) is some(next) and is_code(next))
-  number.to_float() is not none and is_counted(counted) and not has_own_number
+  [number, word, ..] = line else return false
+  number.to_float() is not none and owns_number_before(word) and not is_labeled_floor(line, 1)
+}
+
+// One that describes the home, such as "2 bed" or "top floor flat", may have praise beside it.
+type Aside { end: Size, describes_home: Bool }
+
+fn aside_at(line: [Text], at: Size) -> Aside? {
+  if bedrooms_end(line, at) is some(end) { return Aside { end, describes_home: true } }
+  end = try labeled_end(line, at)
+  Aside { end, describes_home: is_dwelling(line[end - 1]) }
 }
 
 // Some words of an address's line, which begin at `start`.
@@ -79,7 +132,7 @@ type Stretch { line: Size, start: Size, words: [Text] }
 
 // Whether some words beside "2 bed" or "top floor flat" only praise the home, as "Spacious" and
 // "Victorian terrace" do. `later` are the lines after theirs.
-fn is_prose(stretch: Stretch, later: [List<Text>]) -> Bool {
+fn is_praise(stretch: Stretch, later: [List<Text>]) -> Bool {
   said = stretch.words
   if has_road(said) or (stretch.start == 0 and is_number(said[0])) { return false }
   later.any(line => is_street_word(line[line.size - 1]) or line.any(hints_at_street))
@@ -92,8 +145,7 @@ fn stretches_of(lines: [List<Text>]) -> List<Stretch> {
   for position, line in lines {
     var start: Size = 0, at: Size = 0, describes_home = false
     while at < line.size {
-      counted = count_end(line, at)
-      end = counted else floor_or_block_end(line, at) else {
+      aside = aside_at(line, at) else {
         at += 1
         continue
       }
@@ -102,8 +154,8 @@ fn stretches_of(lines: [List<Text>]) -> List<Stretch> {
         found.push(Stretch { line: position, start, words: line[start..at] })
       }
 
-      describes_home = describes_home or counted is not none or is_dwelling(line[end - 1])
-      (start, at) = (end, end)
+      describes_home = describes_home or aside.describes_home
+      (start, at) = (aside.end, aside.end)
     }
 
     if start < at {
@@ -111,18 +163,20 @@ fn stretches_of(lines: [List<Text>]) -> List<Stretch> {
     }
 
     if describes_home {
-      found.retain(it => it.line < position or not is_prose(it, lines[position + 1..]))
+      found.retain(it => it.line < position or not is_praise(it, lines[position + 1..]))
     }
   }
 
   found
 }
 
-// A town is known by its first word, so that mustn't be the "block" of "Block 2, Ely".
+// A town is known by its first word, so that mustn't be the "block" of "Block 2, Ely", or the "end"
+// of "2 bed end terrace, Ely".
 fn town_in(after_street: [Text]) -> List<Text> {
+  // "Beds" is also short for Bedfordshire, and "Church End, Beds" has to keep its "End".
   has_count = after_street.any(word => is_bedroom(word) and word != "beds")
   after_street.filter(word => {
-    is_aside = word is "floor" | "level" or is_block(word) or is_bedroom(word)
-    is_direction(word) or not (is_code(word) or is_aside or (has_count and is_dwelling(word)))
+    is_aside = AsideWord.from_name(word)?.in_town == false or (has_count and is_dwelling(word))
+    is_direction(word) or not (is_code(word) or is_aside)
   })
 }

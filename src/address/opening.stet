@@ -4,10 +4,10 @@ part of address
 
 // Returns the number that a line starts with, and the name after it.
 fn cut_opening(line: [Text]) -> (Text, [Text])? {
-  if not starts_apartment(line[0]) or count_end(line, 0) is not none { return none }
+  if not starts_apartment(line[0]) or bedrooms_end(line, 0) is not none { return none }
   end = number_end(line, 0, _ => false)
   (number, name) = (tidy_number(line[..end]), line[end..])
-  if name.first() is some(word) and is_counted(word) { return none }
+  if name.first() is some(word) and owns_number_before(word) { return none }
 
   // Here "4M" isn't a length.
   is_lone_letter = is_single_letter(number) and name.is_empty()
@@ -18,7 +18,7 @@ fn cut_opening(line: [Text]) -> (Text, [Text])? {
 // isn't the street itself. It may be empty.
 fn is_street_after(name: [Text], line: [Text]) -> Bool {
   last = line[line.size - 1]
-  if line.size < 2 or is_counted(line[1]) or is_floor(line[0]) { return false }
+  if line.size < 2 or owns_number_before(line[1]) or is_floor(line[0]) { return false }
   if line.all(is_code) or is_building_kind(last) { return false }
   if name.last() is some(kind) and not is_building_kind(kind) {
     // A court may be a building, so it's the one in "12 Maple Close, 4 Rose Court".

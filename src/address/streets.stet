@@ -105,7 +105,7 @@ fn Address.set_house(edit self, number: Str) {
 fn take_house(edit parts: List<List<Text>>, beside: [Text]) -> Text? {
   first = try parts.first()
   is_house = if beside.is_empty() {
-    is_lone_number(first) and not may_be_postal(first[0]) and count_end(first, 0) is none
+    is_lone_number(first) and not may_be_postal(first[0]) and bedrooms_end(first, 0) is none
   } else {
     not opens_with_postal_number(beside)
   }
