@@ -4,15 +4,27 @@ part of address
 const joints = ascii_set(".-")
 const separators = ascii_set(",;\n")
 
-// Splits text into words in lower case and without accents. A # is a word of its own, and a hyphen
-// or a slash stays inside a number, as in "12-14" and "4/12".
-pub fn words(text: Str) -> List<Text> {
-  var found = List<Text>(), word = ""
+// Words are for comparing, and pieces for reading numbers.
+type Split =
+  | into_words   // "12-14" is one word, and any other point or hyphen is dropped.
+  | into_pieces  // A point or a hyphen between words is a piece, and "Studio4" is two.
+
+// Splits text in lower case and without accents. A # stands alone, "Apt4" comes apart, and a slash
+// stays inside a number, as in "4/12".
+inline fn split_text(text: Str, split: Split) -> List<Text> {
+  is_for_numbers = split is :into_pieces
+  var found = List<Text>(), word = "", joint: Str? = none
   for char in text_search.fold(text).chars {
-    if char.is_digit() and is_apartment_marker(word) { found.push(replace(edit word, "")) }
-    if unicode.is_letter(char) or unicode.is_digit(char) or (char is '-' | '/' and is_code(word)) {
+    ends_marker = char.is_digit()
+      and (is_apartment_marker(word) or (is_for_numbers and is_apartment_kind(word)))
+    if ends_marker { found.push(replace(edit word, "")) }
+
+    may_be_in_code = char == '/' or (char == '-' and not is_for_numbers)
+    if unicode.is_letter(char) or unicode.is_digit(char) or (may_be_in_code and is_code(word)) {
+      if joint.take() is some(before) { found.push(before) }
       word.push_char(char)
     } else if char is not '\'' | '’' {
+      joint = if is_for_numbers and not word.is_empty() { joint_of(char) } else { none }
       if not word.is_empty() { found.push(replace(edit word, "")) }
       if char == '#' { found.push("#") }
     }
@@ -22,33 +34,17 @@ pub fn words(text: Str) -> List<Text> {
   found
 }
 
-fn is_joint(piece: Str) -> Bool { piece is "." | "-" }
+pub fn words(text: Str) -> List<Text> { split_text(text, :into_words) }
 
-// Like `words`, but a point or a hyphen with a word on each side is a piece of its own.
-fn pieces_of(text: Str) -> List<Text> {
-  var found = List<Text>(), word = "", joint = ""
-  for char in text_search.fold(text).chars {
-    if char.is_digit() and (is_apartment_marker(word) or is_apartment_kind(word)) {
-      found.push(replace(edit word, ""))
-    }
+fn pieces_of(text: Str) -> List<Text> { split_text(text, :into_pieces) }
 
-    if unicode.is_letter(char) or unicode.is_digit(char) or (char == '/' and is_code(word)) {
-      if not joint.is_empty() { found.push(replace(edit joint, "")) }
-      word.push_char(char)
-    } else if char is not '\'' | '’' {
-      joint.clear()
-      if not word.is_empty() {
-        found.push(replace(edit word, ""))
-        if char == '.' { joint.push('.') } else if char is '-' | '‐' | '‑' | '–' { joint.push('-') }
-      }
-
-      if char == '#' { found.push("#") }
-    }
-  }
-
-  if not word.is_empty() { found.push(word) }
-  found
+table joint_of(char: Char) -> Str? {
+  '.'                      => "."
+  '-' or '‐' or '‑' or '–' => "-"
+  else                     => none
 }
+
+fn is_joint(piece: Str) -> Bool { piece is "." | "-" }
 
 // "nw1" has the shape "aa9".
 fn shape(word: Str) -> Text {
