@@ -134,9 +134,9 @@ type Stretch { line: Size, start: Size, words: [Text] }
 // "Victorian terrace" do. `later` are the lines after theirs.
 fn is_praise(stretch: Stretch, later: [List<Text>]) -> Bool {
   said = stretch.words
-  if has_road(said) or (stretch.start == 0 and is_number(said[0])) { return false }
-  later.any(line => is_street_word(line[line.size - 1]) or line.any(hints_at_street))
-    or (later.size >= 2 and not names_street(said) and not said.any(is_number))
+  if has_road_suffix(said) or (stretch.start == 0 and is_number(said[0])) { return false }
+  later.any(line => is_street_suffix(line[line.size - 1]) or line.any(is_street_hint))
+    or (later.size >= 2 and not has_suffix_or_hint(said) and not said.any(is_number))
 }
 
 // What's left of the lines without their floors, blocks and counts.

@@ -18,7 +18,7 @@ pub fn apartment_described(description: Str) -> Text? {
     loop {
       (start, end, number) = find_apartment(line, (_, digits) => {
         digits == line.size - 1
-          and (clauses.get(at + 1) is some(next) and is_street_name(terms(next)))
+          and (clauses.get(at + 1) is some(next) and is_unnumbered_street(terms(next)))
       }) else break
 
       phrase = line[start..end]
@@ -42,7 +42,9 @@ fn is_described_ending(line: [Text], at: Size) -> Bool {
     and not (is_unit(line[at]) or line[at] is "as" | "at" | "in" | "is" | "it" | "on")
 }
 
-fn is_street_name(line: [Text]) -> Bool { line.any(is_street_word) and not line.any(is_number) }
+fn is_unnumbered_street(line: [Text]) -> Bool {
+  line.any(is_street_suffix) and not line.any(is_number)
+}
 
 // `next` is the word after `phrase`, if the clause goes on.
 fn names_apartment(phrase: [Text], number: Str, next: Str?) -> Bool {

@@ -17,7 +17,7 @@ fn find_apartment(line: [Text], is_house: fn(Size, Size) -> Bool) -> (Size, Size
     // "Flat Rock Road" has no apartment, but "Unit Rear", "Unit Rear 2" and "Unit Loft 2 NE" do.
     codes_end = if starts_apartment(number) { line.size } else { max(before_ending(line), at + 1) }
     is_last_word = not number.split_in(joints).any(is_code)
-      and not is_street_word(number)
+      and not is_street_suffix(number)
       and line[at + 1..codes_end].all(is_code)
     end = if is_last_word {
       last = line.size - 1
@@ -39,9 +39,9 @@ fn find_apartment(line: [Text], is_house: fn(Size, Size) -> Bool) -> (Size, Size
 }
 
 // Whether some number is followed by a street's name, which ends with such a word.
-fn has_numbered_street(line: [Text], is_kind: fn(Str) -> Bool) -> Bool {
+fn has_numbered_street(line: [Text], is_suffix: fn(Str) -> Bool) -> Bool {
   at = line.find_where(is_number) else return false
-  line.size > at + 2 and line[at + 2..].any(word => is_kind(short_form(word)))
+  line.size > at + 2 and line[at + 2..].any(is_suffix)
 }
 
 // Whether some digits after an apartment's letter are the house number, as in "Flat B 12 Maple
@@ -50,13 +50,13 @@ fn has_numbered_street(line: [Text], is_kind: fn(Str) -> Bool) -> Bool {
 fn is_house_number(before: [Text], beside: [Text], after: [Text]) -> Bool {
   next = after.get(after_letter(after, 0)) else return false
   is_before_building = beside.last() is some(last) and is_building_kind(last)
-  if is_number(next) or has_numbered_street(after, is_street_kind) { return false }
+  if is_number(next) or has_numbered_street(after, is_street_suffix) { return false }
   if is_before_building and after.any(is_short_number) { return false }
-  if beside.size >= 2 and beside[1..].any(is_street_word) {
-    return not has_numbered_street(before, is_road_kind)
+  if beside.size >= 2 and beside[1..].any(is_street_suffix) {
+    return not has_numbered_street(before, is_road_suffix)
   }
 
-  not before.any(is_number) and not has_road(before)
+  not before.any(is_number) and not has_road_suffix(before)
 }
 
 // Removes a marked number from a line of an address. `known` is one that was given elsewhere, and
@@ -79,7 +79,7 @@ fn take_apartment(edit line: List<Text>, known: Text?, is_house: fn(Size, Size) 
   // "Unit 4/12 Maple Street" ends at the slash.
   if number != known and line[end - 1].cut_last('/') is (unit, some(house)) {
     is_before_street =
-      (rest.size >= 2 and rest[1..].any(is_street_word)) or route_end(rest) is not none
+      (rest.size >= 2 and rest[1..].any(is_street_suffix)) or route_end(rest) is not none
     if is_before_street and is_number(house) and is_house(start, end - 1) {
       shorter = tidy_number(line[first..end - 1] + [Text(unit)])
       line[end - 1] = Text(house)

@@ -28,7 +28,7 @@ fn is_code(word: Str) -> Bool { has_digit(word) or is_single_letter(word) }
 // Whether a word could be an apartment's letters, such as "ph" or "lg".
 fn is_letter_pair(word: Str) -> Bool {
   (word.size == 2 and word[0].is_letter() and word[1].is_letter())
-    and not (is_small_word(word) or is_street_word(word) or is_floor(word) or is_marker(word))
+    and not (is_small_word(word) or is_street_suffix(word) or is_floor(word) or is_marker(word))
 }
 
 // Whether a term could start an apartment's number, once a marker has said that one follows.

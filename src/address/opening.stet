@@ -22,17 +22,17 @@ fn is_street_after(name: [Text], line: [Text]) -> Bool {
   if line.all(is_code) or is_building_kind(last) { return false }
   if name.last() is some(kind) and not is_building_kind(kind) {
     // A court may be a building, so it's the one in "12 Maple Close, 4 Rose Court".
-    is_street = is_road_kind(short_form(kind))
-      or has_road(name)
+    is_street = is_road_suffix(kind)
+      or has_road_suffix(name)
       or route_end(name) is not none
-      or (is_street_word(kind) and short_form(last) == "ct")
+      or (is_street_suffix(kind) and short_form(last) == "ct")
     if is_street and short_form(kind) != "ct" { return false }
 
     // In "12 Broadway, 2000 Sydney" the second number is a postcode.
-    return is_number(line[0]) and (line[0].size <= 3 or line.any(is_street_word))
+    return is_number(line[0]) and (line[0].size <= 3 or line.any(is_street_suffix))
   }
 
-  if line.any(is_street_word) { return is_number(line[0]) or line.any(is_short_number) }
+  if line.any(is_street_suffix) { return is_number(line[0]) or line.any(is_short_number) }
   if name.is_empty() { line.any(is_short_number) } else { is_short_number(line[0]) }
 }
 
@@ -57,8 +57,8 @@ fn opening_before(first: [Text], later: [List<Text>]) -> (Text, List<List<Text>>
 
 // Finds the house number in a line with no commas, such as "4 Rose House 12 Maple Street".
 fn inner_house_number(line: [Text]) -> Size? {
-  kind_at = try line.find_last_where(is_street_word)
-  at = try line[..max(kind_at - 1, 0)].find_last_where(is_number)
+  suffix_at = try line.find_last_where(is_street_suffix)
+  at = try line[..max(suffix_at - 1, 0)].find_last_where(is_number)
   before = try line.get(at - 1)
 
   // "123 8 Mile Road", "12 - 14 Maple Street" and "350 W 400 South Street" have no apartment.

@@ -71,7 +71,7 @@ pub fn mentions(written: Str, place: Str) -> Bool {
 // The first word doesn't end a name, since "St" there is a saint.
 fn first_name_end(wanted: [Text]) -> Size {
   for at in 1..wanted.size {
-    if is_street_kind(wanted[at]) { return at + 1 }
+    if is_street_suffix(wanted[at]) { return at + 1 }
   }
 
   wanted.size

@@ -5,7 +5,7 @@ part of address
 // and "North Avenue 4" the name has ended before the number.
 fn route_end(line: [Text]) -> Size? {
   if line is ["us" | "cr" | "sr" | "fm", number, ..] and is_number(number) { return 2 }
-  at = try line.find_where(word => is_route_kind(short_form(word)))
+  at = try line.find_where(is_route_word)
   (kind, label) = (short_form(line[at]), try line.get(at + 1))
   if not is_code(label) or is_ordinal(label) { return none }
   is_route = at == 0 or match (short_form(line[at - 1]), kind) {
@@ -21,34 +21,37 @@ fn route_end(line: [Text]) -> Size? {
 
 // The street's name ends at a word such as "road", or else at a number, as in "Kastanienallee 12".
 fn street_end(line: [Text]) -> Size {
-  after_kind = if line.find_last_where(is_street_kind) is some(at) and at > 0 { at + 1 } else { 0 }
-  end = max(after_kind, route_end(line) else 0)
+  after_suffix = if line.find_last_where(is_street_suffix) is some(at) and at > 0 {
+    at + 1
+  } else {
+    0
+  }
+
+  end = max(after_suffix, route_end(line) else 0)
   if end == 0 { return line.find_where(is_number) else line.size }
   if line.get(end) is some(next) and is_direction(next) { end + 1 } else { end }
 }
 
 // The first word doesn't count, since "St" there is a saint.
-fn has_road(name: [Text]) -> Bool {
-  name.size >= 2 and name[1..].any(word => is_road_kind(short_form(word)))
-}
+fn has_road_suffix(name: [Text]) -> Bool { name.size >= 2 and name[1..].any(is_road_suffix) }
 
 // "St" is a saint if it starts the name, as in "9000 St Gallen".
-fn names_street(line: [Text]) -> Bool {
+fn has_suffix_or_hint(line: [Text]) -> Bool {
   name = if is_number(line[0]) { line[1..] } else { line }
   starts_with_saint = name.first() is some(first) and short_form(first) == "st"
-  name[Int(starts_with_saint)..].any(word => is_street_word(word) or hints_at_street(word))
+  name[Int(starts_with_saint)..].any(word => is_street_suffix(word) or is_street_hint(word))
 }
 
 // A house number shows it too. But a court may be a building, and so is "Park Lane House".
 fn is_surely_street(line: [Text]) -> Bool {
   last = line[line.size - 1]
-  (names_street(line) or line.any(is_short_number))
+  (has_suffix_or_hint(line) or line.any(is_short_number))
     and not (short_form(last) == "ct" or is_building_kind(last))
 }
 
 // As in "9000 St Gallen", which by itself can't be told from "1200 Riverside".
 fn opens_with_postal_number(line: [Text]) -> Bool {
-  line.size >= 2 and may_be_postal(line[0]) and not names_street(line)
+  line.size >= 2 and may_be_postal(line[0]) and not has_suffix_or_hint(line)
 }
 
 // Whether the stretch at `at` is a town, so that any number in it is a postal one.
@@ -56,20 +59,20 @@ fn is_town(all: [Stretch], at: Size) -> Bool {
   line = all[at].words
   if at == 0 {
     return opens_with_postal_number(line)
-      and all[1..].any(it => names_street(it.words) and it.words[1..].any(is_short_number))
+      and all[1..].any(it => has_suffix_or_hint(it.words) and it.words[1..].any(is_short_number))
   }
 
   street = all[..at].first_where(it => is_surely_street(it.words))
   is_town_expected = street is not none or at == all.size - 1
   if not is_number(line[0]) {
     has_postal_number = line.any(may_be_postal)
-    if names_street(line) { return has_postal_number and street is not none }
+    if has_suffix_or_hint(line) { return has_postal_number and street is not none }
     return has_postal_number or is_town_expected
   }
 
   // After a whole address, even "1200 Woluwe-Saint-Lambert" is a town.
   follows_address =
-    street is some(found) and names_street(found.words) and found.words.any(is_number)
+    street is some(found) and has_suffix_or_hint(found.words) and found.words.any(is_number)
   if follows_address and line is [number, .., saint, name] {
     if may_be_postal(number) and short_form(saint) == "st" and not is_direction(name) {
       return true
@@ -88,9 +91,9 @@ fn possible_streets(all: [Stretch]) -> List<Size> {
 // Returns the position of the street. A building's name may come before it.
 fn find_street(all: [Stretch]) -> Size? {
   possible = possible_streets(all)
-  possible.first_where(at => is_number(all[at].words[0]) and all[at].words.any(is_street_kind))
+  possible.first_where(at => is_number(all[at].words[0]) and all[at].words.any(is_street_suffix))
     else possible.first_where(at => all[at].words.any(is_short_number))
-    else possible.first_where(at => all[at].words.any(is_street_kind))
+    else possible.first_where(at => all[at].words.any(is_street_suffix))
     else possible.first()
     else all.find_where(it => not is_lone_number(it.words))
 }

@@ -71,7 +71,7 @@ fn find_postcode(line: [Text]) -> (Size, Size)? {
     if inward.size != 3 or not is_postcode("{word}{inward}") { continue }
 
     // "Flat B2 2nd floor" and "Apt B2 5th Avenue" only look as if they had one.
-    is_floor_or_street = line.get(end) is some(next) and (is_floor(next) or is_street_word(next))
+    is_floor_or_street = line.get(end) is some(next) and (is_floor(next) or is_street_suffix(next))
     if not (is_ordinal(inward) and is_floor_or_street) { return (at, end) }
   }
 

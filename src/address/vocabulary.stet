@@ -39,22 +39,26 @@ table short_form(word: Str) -> Str {
   else                         => word
 }
 
-// These end the names of streets, and never those of buildings.
-fn is_road_kind(word: Str) -> Bool {
-  word is "st" | "ave" | "rd" | "ln" | "dr" | "blvd" | "hwy" | "pkwy" | "way"
+// The last word of a street's name. A road's never ends a building's too, as "Court" may.
+type Suffix = road | other
+
+table suffix_of(shortened: Str) -> Suffix? {
+  "st" or "ave" or "rd" or "ln" or "dr" or "blvd" or "hwy" or "pkwy" or "way" => :road
+  "ct" or "pl" or "sq" or "ter" or "cres" or "gdns" or "close" or "row" or "walk" => :other
+  else => none
 }
 
-fn is_street_kind(word: Str) -> Bool {
-  is_road_kind(word)
-    or word is "ct" | "pl" | "sq" | "ter" | "cres" | "gdns" | "close" | "row" | "walk"
+fn is_road_suffix(word: Str) -> Bool { suffix_of(short_form(word)) == :road }
+
+fn is_street_suffix(word: Str) -> Bool { suffix_of(short_form(word)) is not none }
+
+// A road's own number may follow these, as in "Highway 12".
+fn is_route_word(word: Str) -> Bool {
+  is_road_suffix(word) or word is "route" | "rte" | "interstate"
 }
 
-fn is_street_word(word: Str) -> Bool { is_street_kind(short_form(word)) }
-
-fn is_route_kind(word: Str) -> Bool { is_road_kind(word) or word is "route" | "rte" | "interstate" }
-
-// These show that some words are a street's, but not where its name ends.
-fn hints_at_street(word: Str) -> Bool {
+// These show that some words are a street's. Unlike a suffix, they don't say where its name ends.
+fn is_street_hint(word: Str) -> Bool {
   word is "broadway" | "grove" | "mews" | "circle" | "parade" | "quay" | "route" | "rue" | "via"
       | "calle"
     or ["strasse", "gasse", "allee", "weg", "platz", "straat"].any(end => word.ends_with(end))
