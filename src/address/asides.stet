@@ -1,7 +1,7 @@
 // Finds an address's asides: its floors, blocks and counts, which are never its street.
 part of address
 
-type AsideKind = floor | block | bedrooms | other_count
+type Kind = floor | block | bedrooms | other_count
 
 // Where on a line some words may be an aside.
 type Reach = anywhere | opening | alone | nowhere
@@ -15,32 +15,31 @@ type Reach = anywhere | opening | alone | nowhere
 // - `in_town` lets it stay in a town's name: Bath, Tower Hamlets, Miles Platting, or Miami, FL.
 // Some differences have no such reason: "flr", "storey", "room" and "minutes" stay in a town, and
 // "bedroomed" and "bdrm" do less than "bed". Evening them out would regroup some listings.
-table AsideWord | kind: AsideKind | leads: Reach | trails: Reach | owns_number: Bool
-    | in_town: Bool {
-  floor     | :floor       | :anywhere | :anywhere | true  | false
-  flr       | :floor       | :anywhere | :anywhere | true  | true
-  level     | :floor       | :anywhere | :alone    | true  | false
-  fl        | :floor       | :anywhere | :alone    | true  | true
-  storey    | :floor       | :anywhere | :alone    | true  | true
-  block     | :block       | :anywhere | :alone    | false | false
-  blk       | :block       | :anywhere | :alone    | false | false
-  building  | :block       | :anywhere | :alone    | false | false
-  bldg      | :block       | :anywhere | :alone    | false | false
-  tower     | :block       | :opening  | :nowhere  | false | true
-  bed       | :bedrooms    | :nowhere  | :alone    | true  | false
-  beds      | :bedrooms    | :nowhere  | :alone    | true  | false
-  bedroom   | :bedrooms    | :nowhere  | :alone    | true  | false
-  bedrooms  | :bedrooms    | :nowhere  | :alone    | true  | false
-  br        | :bedrooms    | :nowhere  | :alone    | true  | false
-  bedroomed | :bedrooms    | :nowhere  | :nowhere  | false | false
-  bd        | :bedrooms    | :nowhere  | :nowhere  | false | false
-  bdrm      | :bedrooms    | :nowhere  | :nowhere  | false | false
-  bath      | :other_count | :nowhere  | :alone    | false | true
-  baths     | :other_count | :nowhere  | :alone    | false | true
-  room      | :other_count | :nowhere  | :alone    | true  | true
-  rooms     | :other_count | :nowhere  | :alone    | true  | true
-  miles     | :other_count | :nowhere  | :alone    | true  | true
-  minutes   | :other_count | :nowhere  | :alone    | true  | true
+table AsideWord | kind: Kind   | leads: Reach | trails: Reach | owns_number: Bool | in_town: Bool {
+  floor         | :floor       | :anywhere    | :anywhere     | true              | false
+  flr           | :floor       | :anywhere    | :anywhere     | true              | true
+  level         | :floor       | :anywhere    | :alone        | true              | false
+  fl            | :floor       | :anywhere    | :alone        | true              | true
+  storey        | :floor       | :anywhere    | :alone        | true              | true
+  block         | :block       | :anywhere    | :alone        | false             | false
+  blk           | :block       | :anywhere    | :alone        | false             | false
+  building      | :block       | :anywhere    | :alone        | false             | false
+  bldg          | :block       | :anywhere    | :alone        | false             | false
+  tower         | :block       | :opening     | :nowhere      | false             | true
+  bed           | :bedrooms    | :nowhere     | :alone        | true              | false
+  beds          | :bedrooms    | :nowhere     | :alone        | true              | false
+  bedroom       | :bedrooms    | :nowhere     | :alone        | true              | false
+  bedrooms      | :bedrooms    | :nowhere     | :alone        | true              | false
+  br            | :bedrooms    | :nowhere     | :alone        | true              | false
+  bedroomed     | :bedrooms    | :nowhere     | :nowhere      | false             | false
+  bd            | :bedrooms    | :nowhere     | :nowhere      | false             | false
+  bdrm          | :bedrooms    | :nowhere     | :nowhere      | false             | false
+  bath          | :other_count | :nowhere     | :alone        | false             | true
+  baths         | :other_count | :nowhere     | :alone        | false             | true
+  room          | :other_count | :nowhere     | :alone        | true              | true
+  rooms         | :other_count | :nowhere     | :alone        | true              | true
+  miles         | :other_count | :nowhere     | :alone        | true              | true
+  minutes       | :other_count | :nowhere     | :alone        | true              | true
 }
 
 fn is_floor(word: Str) -> Bool { AsideWord.from_name(word)?.kind == :floor }

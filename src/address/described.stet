@@ -1,8 +1,7 @@
 // Reads an apartment number in the prose of a description.
 part of address
 
-// Finds a number in prose such as "Apartment 4B is sunny". In "flat 5 minutes from the sea" the
-// number counts something, so the clause has to end after it, or go on with a word such as "is".
+// Finds a number in prose such as "Apartment 4B is sunny".
 pub fn apartment_described(description: Str) -> Text? {
   var prose = description.lower_ascii()
   for short in ["apt.", "ste.", "no.", "nr."] {
@@ -13,25 +12,28 @@ pub fn apartment_described(description: Str) -> Text? {
   separated = prose.replace(", ", ";").replace(". ", ";")
   clauses = separated.split_in(ascii_set(";:!?()\n")).list()
   for at, clause in clauses {
-    whole = terms(clause)
-    var line = whole[..]
-    loop {
-      (start, end, number) = find_apartment(line, (_, digits) => {
-        digits == line.size - 1
-          and (clauses.get(at + 1) is some(next) and is_unnumbered_street(terms(next)))
-      }) else break
-
-      phrase = line[start..end]
-      if is_described_ending(line, end) and names_apartment(phrase, number, line.get(end + 1)) {
-        return "{number}{line[end]}"
-      }
-
-      if names_apartment(phrase, number, line.get(end)) { return number }
-      line = line[end..]
-    }
+    if number_in_clause(terms(clause), clauses.get(at + 1)) is some(number) { return number }
   }
 
   none
+}
+
+fn number_in_clause(clause: [Text], next_clause: Str?) -> Text? {
+  var line = clause
+  loop {
+    // In "Flat B 12, Maple Street" the 12 is the house.
+    Marked { marker, start, end } = try find_marked(line, (_, digits) => {
+      digits == line.size - 1 and (next_clause is some(next) and is_unnumbered_street(terms(next)))
+    })
+
+    (phrase, number) = (line[marker..end], tidy_number(line[start..end]))
+    if is_described_ending(line, end) and names_apartment(phrase, number, line.get(end + 1)) {
+      return "{number}{line[end]}"
+    }
+
+    if names_apartment(phrase, number, line.get(end)) { return number }
+    line = line[end..]
+  }
 }
 
 fn is_verb(word: Str) -> Bool { word is "is" | "has" | "offers" }
@@ -46,7 +48,8 @@ fn is_unnumbered_street(line: [Text]) -> Bool {
   line.any(is_street_suffix) and not line.any(is_number)
 }
 
-// `next` is the word after `phrase`, if the clause goes on.
+// In "flat 5 minutes from the sea" the number counts something. So the clause has to end after
+// `phrase`, or else `next` has to be a word such as "is".
 fn names_apartment(phrase: [Text], number: Str, next: Str?) -> Bool {
   if phrase[0] == "#" or not phrase.all(word => is_marker(word) or starts_apartment(word)) {
     return false

@@ -6,36 +6,45 @@ fn after_marker(line: [Text], at: Size) -> Size {
   if line.get(at + 1) is some(next) and is_number_marker(next) { at + 2 } else { at + 1 }
 }
 
-// Finds words such as "apt 4 b". Returns where they start and end, and the number. `is_house` is
-// given where they start, and the position of some digits.
-fn find_apartment(line: [Text], is_house: fn(Size, Size) -> Bool) -> (Size, Size, Text)? {
-  for start, word in line {
-    if not is_apartment_marker(word) { continue }
-    at = after_marker(line, start)
-    number = line.get(at) else continue
+// Where words such as "apt no 4 b" are in a line. The number itself is from `start` up to `end`.
+type Marked { marker: Size, start: Size, end: Size }
 
-    // "Flat Rock Road" has no apartment, but "Unit Rear", "Unit Rear 2" and "Unit Loft 2 NE" do.
-    codes_end = if starts_apartment(number) { line.size } else { max(before_ending(line), at + 1) }
-    is_last_word = not number.split_in(joints).any(is_code)
-      and not is_street_suffix(number)
-      and line[at + 1..codes_end].all(is_code)
-    end = if is_last_word {
-      last = line.size - 1
-      if last > at + 1 and is_number(line[last]) and is_house(start, last) {
-        last
-      } else {
-        line.size
-      }
-    } else if starts_apartment(number) {
-      number_end(line, at, digits => is_house(start, digits))
+// Finds the first marked number. `is_house` is given the positions of a marker and of some digits
+// after it, and says whether those are the house number instead.
+fn find_marked(line: [Text], is_house: fn(Size, Size) -> Bool) -> Marked? {
+  for marker, word in line {
+    if not is_apartment_marker(word) { continue }
+    start = after_marker(line, marker)
+    if start == line.size { continue }
+    end = if is_worded_number(line, start) {
+      worded_number_end(line, start, digits => is_house(marker, digits))
+    } else if starts_apartment(line[start]) {
+      number_end(line, start, digits => is_house(marker, digits))
     } else {
       continue
     }
 
-    return (start, end, tidy_number(line[at..end]))
+    return Marked { marker, start, end }
   }
 
   none
+}
+
+// A number may start with a word if only codes follow it, or codes and an ending. So "Flat Rock
+// Road" has no apartment, but "Unit Rear", "Unit Rear 2" and "Unit Loft 2 NE" do.
+fn is_worded_number(line: [Text], start: Size) -> Bool {
+  word = line[start]
+  if word.split_in(joints).any(is_code) or is_street_suffix(word) { return false }
+
+  // Letters such as "PH" start a number anyway, so their ending is left to the usual rules.
+  codes_end = if starts_apartment(word) { line.size } else { max(before_ending(line), start + 1) }
+  line[start + 1..codes_end].all(is_code)
+}
+
+// It has the rest of its line, but for the house of "Unit Rear 2 12, Maple Street".
+fn worded_number_end(line: [Text], start: Size, is_house: fn(Size) -> Bool) -> Size {
+  last = line.size - 1
+  if last > start + 1 and is_number(line[last]) and is_house(last) { last } else { line.size }
 }
 
 // Whether some number is followed by a street's name, which ends with such a word.
@@ -59,36 +68,45 @@ fn is_house_number(before: [Text], beside: [Text], after: [Text]) -> Bool {
   not before.any(is_number) and not has_road_suffix(before)
 }
 
-// Removes a marked number from a line of an address. `known` is one that was given elsewhere, and
-// `is_house` is as for `find_apartment`.
-fn take_apartment(edit line: List<Text>, known: Text?, is_house: fn(Size, Size) -> Bool) -> Text? {
-  (start, end, number) = try find_apartment(line, is_house)
-  (first, rest) = (after_marker(line, start), line[end..])
+// Whether a number that reaches `end` has the rest of its line too, as "Apt 4 NE" and "Apt 4 - 1"
+// do.
+fn runs_to_comma(line: [Text], end: Size, is_house: fn(Size) -> Bool) -> Bool {
+  next = line.get(end) else return false
+  ending_at = before_ending(line)
+  if ending_at == end { return true }
 
-  // "Apt 4 NE" and "Apt 4 - 1" go on to the comma. A longer number there is a postcode, and the 2
-  // of "Apt 4 2 BR" is a count.
-  has_ending = before_ending(line) == end and not rest.is_empty()
-  goes_on = is_lone_number(line[end..max(before_ending(line), end)])
-    and (rest[0].size <= 3 and is_short_code(rest[0]) and not starts_with_count(rest))
-  if has_ending or (goes_on and not is_house(start, end)) {
-    whole = tidy_number(line[first..])
-    line.truncate(start)
-    return whole
+  // A longer number is a postcode, and the 2 of "Apt 4 2 BR" is a count.
+  is_second_half = is_number(next) and next.size <= 3 and is_short_code(next)
+  ending_at == end + 1
+    and is_second_half
+    and not starts_with_count(line[end..])
+    and not is_house(end)
+}
+
+// Cuts the term at `at` into an apartment and a house, if it's as in "Unit 4/12 Maple Street".
+fn cut_off_house(line: [Text], at: Size, is_house: fn(Size) -> Bool) -> (Text, Text)? {
+  (number, some(house)) = line[at].cut_last('/') else return none
+  rest = line[at + 1..]
+  is_before_street =
+    (rest.size >= 2 and rest[1..].any(is_street_suffix)) or route_end(rest) is not none
+  if is_before_street and is_number(house) and is_house(at) { (number, house) } else { none }
+}
+
+// Removes the first marked number from a line of an address. `known` is one that was given
+// elsewhere, which may show that a slash is inside the number. `is_house` is as for `find_marked`.
+fn take_marked(edit line: List<Text>, known: Text?, is_house: fn(Size, Size) -> Bool) -> Text? {
+  Marked { marker, start, end } = try find_marked(line, is_house)
+  var number = tidy_number(line[start..end])
+  if runs_to_comma(line, end, digits => is_house(marker, digits)) {
+    number = tidy_number(line[start..])
+    line.truncate(end)
+  } else if number != known
+      and cut_off_house(line, end - 1, digits => is_house(marker, digits)) is some((own, house)) {
+    number = tidy_number(line[start..end - 1] + [own])
+    line.insert(end, house)
   }
 
-  // "Unit 4/12 Maple Street" ends at the slash.
-  if number != known and line[end - 1].cut_last('/') is (unit, some(house)) {
-    is_before_street =
-      (rest.size >= 2 and rest[1..].any(is_street_suffix)) or route_end(rest) is not none
-    if is_before_street and is_number(house) and is_house(start, end - 1) {
-      shorter = tidy_number(line[first..end - 1] + [Text(unit)])
-      line[end - 1] = Text(house)
-      line.remove_range(start, end - 1)
-      return shorter
-    }
-  }
-
-  line.remove_range(start, end)
+  line.remove_range(marker, end)
   number
 }
 
@@ -105,7 +123,7 @@ fn lines_without_apartment(text: Str, edit address: Address) -> List<List<Text>>
     loop {
       // Only words before the marker have been removed, so positions count from the line's end.
       offset = part_end - line.size
-      number = take_apartment(edit line, address.apartment, (marker, digits) => {
+      number = take_marked(edit line, address.apartment, (marker, digits) => {
         next = offset + digits + 1
         has_ending = next == part_end - 1 and is_ending(whole, next)
         not has_ending
