@@ -11,7 +11,7 @@ import ./feed { Feed }
 import ./phrasing
 import ./rows { Row, Sheet, Skipped }
 
-part listings/corrections, listings/updates, listings/past
+part listings/corrections, listings/updates, listings/past, listings/turns
 part listings/reuses, listings/log, listings/sources, listings/market
 
 // The user's choices are saved under this, so it doesn't depend on a listing's place in the file.

@@ -95,7 +95,7 @@ fn add_row(edit known: Map<ListingId, Listing>, row: Row, reused_at: Text?, toda
     fail Unusable { reason: "it has no address, and {line} names another home" }
   }
 
-  (id, turn) = (id_of(row), Turn { day: row.day, line: row.line })
+  (id, turn) = (id_of(row), Turn.in_log(row))
   if edit known.get(id) is some(listing) { return listing.update(row, turn) }
   var listing = Listing { id, name: name_of(row), since: turn }
   listing.update(row, turn)
@@ -164,7 +164,7 @@ fn add_or_report(
   }
 
   row = log.rows[at]
-  reuses.catch_up(known, row.day, row.line)
+  reuses.catch_up(known, Turn.in_log(row))
   reused_at = if reuses.lines.is_empty() { none } else { reuses.lines.get(id_of(row)) }
   add_row(edit known, row, reused_at, today) catch unusable {
     if unusable.names_another_home { reuses.start(row) }

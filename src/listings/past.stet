@@ -1,11 +1,6 @@
 // Remembers what a listing used to say of its home.
 part of listings
 
-// When a row counts. An export's rows all count at once. Their line is 0, so the log comes after.
-pub data Turn { day: Day, line: Int = 0, export: Text = "" }
-
-Turn is Ordered
-
 pub data Extent { square_meters: F64?, bedrooms: Size? }
 
 // Where a home is, and how large.

@@ -18,9 +18,9 @@ fn Reuses.start(edit self, row: Row, export: Text? = none) {
   @lines[id_of(row)] = "line {row.line}{if export is some(file) { " of {file}" } else { "" }}"
 }
 
-// Notes the unread rows that come before this line. A home priced "POA" is still another home.
-fn Reuses.catch_up(edit self, known: Map<ListingId, Listing>, day: Day, line: Int) {
-  while @unread.last() is some(row) and (row.day, row.line) < (day, line) {
+// Notes the unread rows that come before this turn. A home priced "POA" is still another home.
+fn Reuses.catch_up(edit self, known: Map<ListingId, Listing>, turn: Turn) {
+  while @unread.last() is some(row) and Turn.in_log(row) < turn {
     if known.get(id_of(row)) is some(listing) and listing.is_not_home_of(row) { @start(row) }
     _ = @unread.pop()
   }

@@ -211,7 +211,7 @@ fn judge(
   }
 
   if row.status == :withdrawn and known.get(id)?.was_carried != true { return :used }
-  restate(edit known, row, Turn { day: row.day, export: file }) catch unusable {
+  restate(edit known, row, Turn.of_export(row.day, file)) catch unusable {
     if unusable.names_another_home { reuses.start(row, file) }
     return :refused(unusable)
   }
@@ -459,7 +459,7 @@ fn Sources.catch_up(
   }
 
   while @pending.last()?.origin.day is some(day) and day <= until {
-    reuses.catch_up(known, day, line: 0)
+    reuses.catch_up(known, Turn.start_of(day))
     @add_day(edit known, edit reuses, day)
   }
 }
