@@ -3,11 +3,46 @@ part of listings
 
 data Unusable { reason: Text, names_another_home: Bool = false }
 
+// Words that a row leaves out are kept, or "Maple St" could become "Maple Rd" by way of "Maple".
+fn fuller_street(earlier: Str, later: Address) -> Text {
+  name = later.street_name()
+  if address.goes_on_from(name, earlier) { return name }
+
+  // "Maple Grove, Ely" shows that "Maple Grove Ely" ended with its town.
+  if address.goes_on_from("{name} {later.town.join(" ")}", earlier) { name } else { earlier }
+}
+
+// Whatever the correction leaves out is kept.
+fn Listing.correct(edit self, take correction: Correction) {
+  match take correction {
+    :described(stated) => {
+      @numbers = @numbers.updated_by(stated)
+      @address.apartment = @numbers.surest()
+    }
+    :addressed(written, tidied, stated) => {
+      if not @address.may_share_town(tidied) {
+        @earlier_addresses.clear()
+      } else if not @written_address.is_empty() {
+        @earlier_addresses.push_unique(@written_address)
+      }
+
+      house = tidied.house else @address.house
+      is_shortened = tidied.town.all(word => @address.town.has(word))
+      town = if is_shortened { @address.town } else { tidied.town }
+      @numbers = @numbers.updated_by(stated)
+      @fullest_street = fuller_street(@fullest_street, tidied)
+      @address = Address { ..tidied, house, town, apartment: @numbers.surest() }
+      @district = address.district_in(written) else @district
+      @written_address = written
+    }
+  }
+}
+
 // Changes nothing if it fails.
 fn Listing.update_details(edit self, row: Row, turn: Turn) {
-  ended = @past_ended_by(row, turn)
-  @update_address(row)
-  if take ended is some(earlier) { @past.push(earlier) }
+  correction = @correction_in(row)
+  if @past_ended_by(row, turn) is some(earlier) { @past.push(earlier) }
+  if take correction is some(made) { @correct(made) }
   if row.area is not none { @area = row.area }
   if row.bedrooms is not none { @bedrooms = row.bedrooms }
   if not row.description.is_empty() { @description = row.description }
