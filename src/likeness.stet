@@ -16,7 +16,7 @@ type Fit = same_size | unknown | different_size
 
 // The percentage of their words that two descriptions have to share. The less the address says, the
 // more they have to. It's none if no description would be enough.
-table wording_needed(place: Place, fit: Fit) -> Int? {
+table percent_needed(place: Place, fit: Fit) -> Int? {
   :same_apartment | :same_size or :unknown => 0
   :same_apartment | :different_size        => 25
   :same_building  | :same_size             => 25
@@ -48,7 +48,7 @@ fn fit_of(first: Extent, second: Extent) -> Fit {
 
 // With no description to go by, the building and the size are enough.
 fn is_enough_undescribed(place: Place, fit: Fit) -> Bool {
-  wording_needed(place, fit) == 0 or (place == :same_building and fit == :same_size)
+  percent_needed(place, fit) == 0 or (place == :same_building and fit == :same_size)
 }
 
 // A listing, with what's worked out once for all its comparisons.
@@ -74,30 +74,54 @@ fn footing(first: Listing, second: Listing) -> (Place, Fit)? {
   if contradict(first, second) { return none }
   place = place_shared(first.address, second.address)
   fit = fit_of(first.extent(), second.extent())
-  if wording_needed(place, fit) is none { none } else { (place, fit) }
+  if percent_needed(place, fit) is none { none } else { (place, fit) }
 }
 
-// Ranks a likely repeat, with the surest lowest. It's none if the two don't look like one home.
-fn doubt(first: Candidate, second: Candidate, place: Place, fit: Fit, shared: Int?) -> Int? {
-  needed = try wording_needed(place, fit)
-  is_alike = (shared is some(percent) and percent >= needed)
-    or (is_enough_undescribed(place, fit)
-      and (shared is none or were_alike_undescribed(first, second)))
-  if not is_alike { return none }
-  1000 * Int(place) + 200 * Int(fit) + (100 - (shared else 0))
+// `shared` is the percentage of words that their descriptions share, if both have had one.
+fn are_repeats(first: Candidate, second: Candidate, place: Place, fit: Fit, shared: Int?) -> Bool {
+  if shared is some(percent) and percent_needed(place, fit) is some(needed) and percent >= needed {
+    return true
+  }
+
+  is_enough_undescribed(place, fit) and (shared is none or were_alike_undescribed(first, second))
 }
 
-// Orders links that are equally sure: the nearer in area first, and then one agent's own. It's
-// below 2^32.
-fn tie_break(first: Listing, second: Listing) -> Int {
+type Percent = Int where 0 <= it <= 100
+
+// How sure a link is. The lower is the surer, by the first of these fields that differs.
+type Rank {
+  place: Place,
+  fit: Fit,
+  unshared_words: Percent,
+  // It's infinite if an area is missing. As an F32, 72.1 is as near to 72 as to 72.2.
+  area_gap: F32,
+  has_two_agents: Bool,
+}
+
+fn Rank.of(first: Listing, second: Listing, place: Place, fit: Fit, shared: Int?) -> Rank {
   gap = if first.area is some(one) and second.area is some(other) {
     (one.square_meters - other.square_meters).abs()
   } else {
     F64.infinity()
   }
 
-  // Rounding to an F32 makes 72.1 as near to 72 as to 72.2, and its bits are in its own order.
-  2 * Int(F32(gap).bits()) + Int(first.id.agent != second.id.agent)
+  Rank {
+    place,
+    fit,
+    unshared_words: 100 - (shared else 0),
+    area_gap: F32(gap),
+    has_two_agents: first.id.agent != second.id.agent,
+  }
+}
+
+// A tower's listings make millions of links, which take less memory and sort faster with one Int
+// each. Every field is a digit of it. A float that isn't negative has 31 bits, in its own order.
+fn Rank.sort_key(self) -> Int {
+  var key = Int(@place)
+  key = key * Fit.all.size + Int(@fit)
+  key = key * 101 + @unshared_words
+  key = (key << 31) + Int(@area_gap.bits())
+  key * 2 + Int(@has_two_agents)
 }
 
 // The positions of one street's listings, in order.
@@ -136,8 +160,9 @@ pub fn links(all: [Listing]) -> List<Link> {
       neighbors.map(it => candidates[it.0].phrasing),
     )
     for at, (first, (place, fit)) in neighbors {
-      rank = doubt(candidates[first], candidates[second], place, fit, shares[at]) else continue
-      found.push(((rank << 32) + tie_break(all[first], listing), Link { first, second }))
+      if not are_repeats(candidates[first], candidates[second], place, fit, shares[at]) { continue }
+      rank = Rank.of(all[first], listing, place, fit, shares[at])
+      found.push((rank.sort_key(), Link { first, second }))
     }
   }
 

@@ -83,7 +83,7 @@ fn candidate(listing: Listing) -> Candidate {
 type Choice = Size where it < 3
 
 test "listings are linked as if every pair were compared" (picks: List<(Choice, Bool, Choice)>) {
-  var lines = List<Text>(), ranked = List<(Int, Size, Size)>()
+  var lines = List<Text>(), ranked = List<((Int, Int), Size, Size)>()
   for at, (house, is_on_elm, flat) in picks {
     written = "{["", "1 ", "2 "][house]}{if is_on_elm { "Elm Rd" } else { "Oak Ln" }}"
     lines.push("2026-01-01,Acme,{at},,100,{written},{["", "1", "2"][flat]},72,2,Sunny")
@@ -94,10 +94,29 @@ test "listings are linked as if every pair were compared" (picks: List<(Choice, 
     for first, earlier in all[..second] {
       if earlier.address.street != listing.address.street { continue }
       (place, fit) = footing(earlier, listing) else continue
-      rank = doubt(candidate(earlier), candidate(listing), place, fit, shared: 100) else continue
-      ranked.push((rank, second, first))
+      if are_repeats(candidate(earlier), candidate(listing), place, fit, shared: 100) {
+        ranked.push(((Int(place), Int(fit)), second, first))
+      }
     }
   }
 
   expect links(all) == ranked.sorted().map(((_, second, first)) => Link { first, second })
+}
+
+test "sort keys are in the order of a rank's fields, even at each field's ends" {
+  var keys = List<Int>()
+  for place in Place.all {
+    for fit in Fit.all {
+      for unshared_words in [0, 1, 99, 100] {
+        for gap in [0.0, 1e-45, 0.1, 72.0, 3e38, F64.infinity()] {
+          for has_two_agents in [false, true] {
+            rank = Rank { place, fit, unshared_words, area_gap: F32(gap), has_two_agents }
+            keys.push(rank.sort_key())
+          }
+        }
+      }
+    }
+  }
+
+  expect keys.is_sorted() and Set.of(keys).size == keys.size
 }

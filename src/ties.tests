@@ -32,7 +32,7 @@ data Neighbor { tenths: Tenths, is_own_agents: Bool, is_worded_alike: Bool }
 
 fn area_text(tenths: Tenths) -> Text { "{tenths / 10}.{tenths % 10}" }
 
-test "it goes by the wording, then the area, then the agent, and then to the earlier" (
+test "it goes by the words, then the area, then the agent, and then to the earlier" (
   neighbors: [Neighbor; 3],
   tenths: Tenths,
   position: u8,
