@@ -1,7 +1,7 @@
 // Tidies an address, so that the ways in which agents write the same one compare equal.
 import text_search
 import unicode
-import ./apartment { Numbers }
+import ./apartment { Numbers, both_stated_and_differ }
 
 part address/vocabulary, address/terms, address/numbers, address/asides
 part address/marked, address/opening, address/streets, address/described, address/places

@@ -1,6 +1,6 @@
 // Tells a dismissed apartment from its neighbors, however its listings are regrouped.
 import json { Json }
-import ./address
+import ./address { Locality }
 import ./apartment { Numbers, both_stated_and_differ }
 import ./grouping { Separation }
 import ./homes { Home }
@@ -65,9 +65,10 @@ fn Location.has_house_of(self, listing: Listing) -> Bool {
   @house is not none and listing.address.house == @house and listing.address.street == @street
 }
 
+fn Location.locality(self) -> Locality { Locality { town: @town, district: @district } }
+
 fn Location.has_other_town(self, other: Location) -> Bool {
-  both_stated_and_differ(@district, other.district)
-    or not address.may_be_one_town(@town, other.town)
+  @locality().differs_from(other.locality())
 }
 
 // Whether nothing has changed in the home since this was taken from it.

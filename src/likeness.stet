@@ -29,8 +29,7 @@ table percent_needed(place: Place, fit: Fit) -> Int? {
 pub fn contradict(first: Listing, second: Listing) -> Bool {
   both_stated_and_differ(first.address.apartment, second.address.apartment)
     or both_stated_and_differ(first.address.house, second.address.house)
-    or both_stated_and_differ(first.district, second.district)
-    or not first.address.may_share_town(second.address)
+    or first.locality().differs_from(second.locality())
     or first.numbers.disagree(second.numbers)
 }
 
@@ -54,15 +53,15 @@ fn is_enough_undescribed(place: Place, fit: Fit) -> Bool {
 // A listing, with what's worked out once for all its comparisons.
 type Candidate { listing: read Listing, phrasing: Phrasing, blank_until: Turn? }
 
-// Whether the two were alike until the one that had no description gained one.
+// Whether the two were alike until the one that had no description gained one. Whether their house
+// and apartment numbers differ is left to `contradict`, which goes by the latest.
 fn were_alike_undescribed(first: Candidate, second: Candidate) -> Bool {
   ours = first.blank_until else second.blank_until else return false
   turn = if second.blank_until is some(theirs) and theirs > ours { theirs } else { ours }
   if first.listing.since >= turn or second.listing.since >= turn { return false }
   (one, other) = (first.listing.look_before(turn), second.listing.look_before(turn))
   one.address.street == other.address.street
-    and one.address.may_share_town(other.address)
-    and not both_stated_and_differ(one.district, other.district)
+    and not one.locality().differs_from(other.locality())
     and is_enough_undescribed(
       place_shared(one.address, other.address),
       fit_of(one.extent, other.extent),

@@ -2,7 +2,7 @@
 import json { Json }
 import time
 import unicode
-import ./address { Address }
+import ./address { Address, Locality }
 import ./amounts { Area, Price }
 import ./apartment { Numbers, both_stated_and_differ }
 import ./days { Day, Span }

@@ -33,7 +33,7 @@ fn has_name(other: [Text], town: [Text], at: Size) -> Bool {
 }
 
 // Agents give more or less of the town, as in "Camden, London" and "London NW1".
-pub fn may_be_one_town(town: [Text], other: [Text]) -> Bool {
+fn may_be_one_town(town: [Text], other: [Text]) -> Bool {
   if town == other { return true }
   mine = town.find_where(word => not is_town_prefix(word)) else return true
   theirs = other.find_where(word => not is_town_prefix(word)) else return true
@@ -41,6 +41,13 @@ pub fn may_be_one_town(town: [Text], other: [Text]) -> Bool {
 }
 
 pub fn Address.may_share_town(self, other: Address) -> Bool { may_be_one_town(@town, other.town) }
+
+// A town, and the first half of a postcode.
+pub data Locality { town: [Text], district: Str? }
+
+pub fn Locality.differs_from(self, other: Locality) -> Bool {
+  both_stated_and_differ(@district, other.district) or not may_be_one_town(@town, other.town)
+}
 
 // A full postcode is two words, even if it was written as one.
 fn place_words(text: Str) -> List<Text> {

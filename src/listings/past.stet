@@ -13,6 +13,10 @@ pub fn Listing.extent(self) -> Extent {
   Extent { square_meters: @area?.square_meters, bedrooms: @bedrooms }
 }
 
+pub fn Listing.locality(self) -> Locality { Locality { town: @address.town, district: @district } }
+
+pub fn Look.locality(self) -> Locality { Locality { town: @address.town, district: @district } }
+
 fn Listing.look(self) -> Look {
   Look { address: @address, district: @district, extent: @extent() }
 }
