@@ -7,7 +7,7 @@ pub type Price = Money where it > 0
 // It's shown as it was written, and compared in square meters.
 pub data Area { written: Text, square_meters: F64 }
 
-table square_meters_in(unit: Str) -> F64? {
+table square_meters_in(measure: Str) -> F64? {
   "" or "m2" or "m²" or "sqm"      => 1.0
   "ft2" or "ft²" or "sqft" or "sf" => 0.09290304
   else                             => none
@@ -37,9 +37,11 @@ pub fn read_price(text: Str) -> Price? {
 
 pub fn read_area(text: Str) -> Area? {
   written = text.trim()
-  (number, unit) = unicode.split_prefix_where(written, char => char.is_digit() or char is ',' | '.')
+  (number, measure) =
+    unicode.split_prefix_where(written, char => char.is_digit() or char is ',' | '.')
   size = try (try without_commas(number)).to_float()
-  square_meters = size * try square_meters_in(unit.lower_ascii().replace(" ", "").replace(".", ""))
+  square_meters =
+    size * try square_meters_in(measure.lower_ascii().replace(" ", "").replace(".", ""))
   if not (0.0 < square_meters < F64.infinity()) { return none }
   Area { written, square_meters }
 }

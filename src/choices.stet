@@ -115,8 +115,8 @@ fn Dismissal.holds(self, home: Home) -> Bool {
 
 // Whether an agent asks less at the end of this day, and it's not before the dismissal's.
 spec fn Dismissal.is_undercut_on(self, home: Home, day: Int) -> Bool {
-  day >= @date.day_number() and any advert in home.listings {
-    asked_on(advert.askings, day) is some(asked) and asked < @price
+  day >= @date.day_number() and any listing in home.listings {
+    asked_on(listing.askings, day) is some(asked) and asked < @price
   }
 }
 

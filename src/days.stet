@@ -7,7 +7,7 @@ pub type Day = time.DayNumber
 pub const first_day: Day = -719_528
 pub const last_day: Day = 2_932_896
 
-// A time during which an advert ran. It includes `from` but not `until`, so an advert that went up
+// A time during which a listing ran. It includes `from` but not `until`, so one that went up
 // today has run for 0 days.
 pub data Span { from: Day, until: Day }
 
@@ -24,7 +24,7 @@ pub spec fn advertised_days_before(spans: [Span], end: Int) -> Int {
 }
 
 pub fn count(spans: [Span]) -> Int {
-  // A day counts once if any advert ran on it, however many did.
+  // A day counts once if any listing ran on it, however many did.
   claim result == advertised_days_before(spans, last_day)
 
   ordered = spans.sorted_by(span => span.from)
@@ -46,7 +46,7 @@ pub fn count(spans: [Span]) -> Int {
     }
   }
 
-  // No advert runs past the last day that was counted.
+  // No listing runs past the last day that was counted.
   proof quiet_days_add_nothing(spans, counted_until, last_day)
   total
 }

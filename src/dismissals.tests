@@ -50,12 +50,12 @@ table Look | area: Str | description: Str {
 type Agent = a | b | c | d | e
 type Flat = Int where 3 <= it <= 4
 type Amount = Int where 299 <= it <= 302
-data Advert { agent: Agent, flat: Flat?, look: Look, price: Amount }
+data Later { agent: Agent, flat: Flat?, look: Look, price: Amount }
 type Earlier = List<(Agent, Bool, Amount?)> where it.size <= 20
 
 test "a dismissed apartment stays away until its own price drops, and hides no other" (
   earlier: Earlier,
-  later: List<Advert>,
+  later: List<Later>,
 ) {
   // These are all one home. A row with no price is a withdrawal.
   var rows: List<Text> = [row("1", "a", "300", flat_3, description: plainer)]
@@ -69,13 +69,13 @@ test "a dismissed apartment stays away until its own price drops, and hides no o
 
   [before] = copy board_of(rows).homes.value else panic("there should be one home")
   chosen = dismiss(rows)
-  for advert in later {
-    (flat, look) = (advert.flat.map(number => "{number}") else "", advert.look)
-    price = "{advert.price}"
+  for change in later {
+    (flat, look) = (change.flat.map(number => "{number}") else "", change.look)
+    price = "{change.price}"
     rows.push(
       row(
         today_written,
-        advert.agent.name,
+        change.agent.name,
         price,
         maple,
         flat,

@@ -9,10 +9,10 @@ pub type Kind = arrived | cut | rise | withdrawn | relisted
 pub data Event { day: Day, kind: Kind, price: Price }
 
 // Whether this is the least that any agent asks at the end of the day, or none if none asks.
-pub spec fn is_lowest_on(adverts: [Listing], day: Int, price: Price?) -> Bool {
-  lowest = price else return every advert in adverts { asked_on(advert.askings, day) is none }
-  any advert in adverts { asked_on(advert.askings, day) == lowest } and every advert in adverts {
-    if asked_on(advert.askings, day) is some(asked) { lowest <= asked }
+pub spec fn is_lowest_on(members: [Listing], day: Int, price: Price?) -> Bool {
+  lowest = price else return every listing in members { asked_on(listing.askings, day) is none }
+  any listing in members { asked_on(listing.askings, day) == lowest } and every listing in members {
+    if asked_on(listing.askings, day) is some(asked) { lowest <= asked }
   }
 }
 
@@ -37,32 +37,32 @@ spec fn follows(before: Event, event: Event) -> Bool {
 }
 
 // Whether the listings bear an event out.
-spec fn has_happened(event: Event, adverts: [Listing]) -> Bool {
+spec fn has_happened(event: Event, members: [Listing]) -> Bool {
   match event.kind {
-    :cut | :rise => is_lowest_on(adverts, event.day, event.price)
-    :withdrawn => is_lowest_on(adverts, event.day, none)
+    :cut | :rise => is_lowest_on(members, event.day, event.price)
+    :withdrawn => is_lowest_on(members, event.day, none)
     :arrived | :relisted => {
-      was_brief = is_lowest_on(adverts, event.day, none)
-        and adverts.any(advert => advert.sets_and_withdraws(event.day, event.price))
-      is_lowest_on(adverts, event.day - 1, none)
-        and (is_lowest_on(adverts, event.day, event.price) or was_brief)
+      was_brief = is_lowest_on(members, event.day, none)
+        and members.any(listing => listing.sets_and_withdraws(event.day, event.price))
+      is_lowest_on(members, event.day - 1, none)
+        and (is_lowest_on(members, event.day, event.price) or was_brief)
     }
   }
 }
 
 // Returns the days on which any of these listings changed, in order.
-fn days_of_change(adverts: [Listing]) -> List<Day> {
+fn days_of_change(members: [Listing]) -> List<Day> {
   claim every at, day in result {
     every earlier in 0..at { result[earlier] < day }
   }
 
-  claim every advert in adverts {
-    every asking in advert.askings { result.has(asking.day) }
+  claim every listing in members {
+    every asking in listing.askings { result.has(asking.day) }
   }
 
   var found = List<Day>()
-  for advert in adverts {
-    for asking in advert.askings { found.push(asking.day) }
+  for listing in members {
+    for asking in listing.askings { found.push(asking.day) }
   }
 
   found.sort()
@@ -89,55 +89,55 @@ fn record(edit events: List<Event>, asking: Asking) {
 }
 
 // Adds what happened on one day to a history that's complete up to the day before.
-fn record_day(edit events: List<Event>, adverts: [Listing], day: Day) {
-  proved require is_true_until(events, adverts, day - 1)
-  proved require is_lowest_on(adverts, day - 1, shown_on(events, day - 1))
-  claim is_true_until(events, adverts, day)
+fn record_day(edit events: List<Event>, members: [Listing], day: Day) {
+  proved require is_true_until(events, members, day - 1)
+  proved require is_lowest_on(members, day - 1, shown_on(events, day - 1))
+  claim is_true_until(events, members, day)
   claim (old events).is_prefix_of(events)
-  claim is_lowest_on(adverts, day, shown_on(events, day))
+  claim is_lowest_on(members, day, shown_on(events, day))
   claim every other: Int {
     shown_on(events, other)
       == if other < day { shown_on(old events, other) } else { shown_on(events, day) }
   }
 
-  claim shows_any_advert(events, adverts, day)
+  claim shows_any_listing(events, members, day)
 
   // Only the day's end counts, so a home that changes agents within it never leaves the market.
-  price = lowest_on(adverts, day)
+  price = lowest_on(members, day)
 
   // A home that came and went within the day was still on the market.
   was_off_market = events.last()?.kind is none | some(:withdrawn)
   if price is none and was_off_market {
-    brief = adverts.filter_map(advert => advert.brief_price_on(day)).min()
+    brief = members.filter_map(listing => listing.brief_price_on(day)).min()
     record(edit events, Asking { day, price: brief })
   }
 
   record(edit events, Asking { day, price })
 }
 
-fn lowest_on(adverts: [Listing], day: Day) -> Price? {
-  claim is_lowest_on(adverts, day, result)
+fn lowest_on(members: [Listing], day: Day) -> Price? {
+  claim is_lowest_on(members, day, result)
 
-  adverts.filter_map(advert => advert.price_on(day)).min()
+  members.filter_map(listing => listing.price_on(day)).min()
 }
 
-spec fn is_true_until(events: [Event], adverts: [Listing], day: Int) -> Bool {
+spec fn is_true_until(events: [Event], members: [Listing], day: Int) -> Bool {
   events.sorted((one, other) => one.day < other.day) and every at, event in events {
     event.day <= day
-      and has_happened(event, adverts)
+      and has_happened(event, members)
       and if at == 0 { event.kind is :arrived } else { follows(events[at - 1], event) }
   }
 }
 
 // If the home was off the market and an agent lists it on this day, the history says so.
-spec fn shows_any_advert(events: [Event], adverts: [Listing], day: Int) -> Bool {
+spec fn shows_any_listing(events: [Event], members: [Listing], day: Int) -> Bool {
   is_news =
-    is_lowest_on(adverts, day - 1, none) and adverts.any(advert => advert.sets_price_on(day))
+    is_lowest_on(members, day - 1, none) and members.any(listing => listing.sets_price_on(day))
   not is_news or events.any(event => event.day == day and event.kind is :arrived | :relisted)
 }
 
 // Returns the history of the home that these listings advertise, oldest first.
-pub fn of(adverts: [Listing]) -> List<Event> {
+pub fn of(members: [Listing]) -> List<Event> {
   // A home arrives once, at the start of its history.
   claim every at, event in result { (event.kind is :arrived) == (at == 0) }
 
@@ -148,38 +148,38 @@ pub fn of(adverts: [Listing]) -> List<Event> {
 
   // Each event really happened, and has the right name. So an agent asks the price of each cut.
   claim result.sorted((one, other) => one.day < other.day)
-  claim every event in result { has_happened(event, adverts) }
+  claim every event in result { has_happened(event, members) }
   claim every at in 1..result.size { follows(result[at - 1], result[at]) }
 
   // No change is left out: for every day, the history gives the lowest price that an agent asks.
-  claim every day: Day { is_lowest_on(adverts, day, shown_on(result, day)) }
+  claim every day: Day { is_lowest_on(members, day, shown_on(result, day)) }
 
-  // Nor is an advert that's withdrawn on the day that it went up.
-  claim every day: Day { shows_any_advert(result, adverts, day) }
+  // Nor is a listing that's withdrawn on the day that it went up.
+  claim every day: Day { shows_any_listing(result, members, day) }
 
   var events = List<Event>()
-  changes = days_of_change(adverts)
+  changes = days_of_change(members)
   for at, day in changes {
     // The history is true up to the last day that was recorded.
     invariant if at == 0 {
       events.is_empty()
     } else {
-      is_true_until(events, adverts, changes[at - 1])
+      is_true_until(events, members, changes[at - 1])
     }
 
     invariant every past: Int {
       if at == changes.size or past < changes[at] {
-        is_lowest_on(adverts, past, shown_on(events, past))
+        is_lowest_on(members, past, shown_on(events, past))
       }
     }
 
-    invariant every past in changes[..at] { shows_any_advert(events, adverts, past) }
+    invariant every past in changes[..at] { shows_any_listing(events, members, past) }
 
-    record_day(edit events, adverts, day)
+    record_day(edit events, members, day)
     prove every quiet: Int {
       if day <= quiet and (at + 1 == changes.size or quiet < changes[at + 1]) {
-        every advert in adverts {
-          asked_on(advert.askings, quiet) == asked_on(advert.askings, day)
+        every listing in members {
+          asked_on(listing.askings, quiet) == asked_on(listing.askings, day)
         }
       }
     }

@@ -21,79 +21,79 @@ pub type Home {
 
   claim have_one_number(@listings)
 
-spec fn have_one_number(adverts: [Listing]) -> Bool {
-  every one in adverts {
-    every other in adverts {
+spec fn have_one_number(members: [Listing]) -> Bool {
+  every one in members {
+    every other in members {
       not both_stated_and_differ(one.address.apartment, other.address.apartment)
     }
   }
 }
 
-spec fn is_on_market(adverts: [Listing], day: Int) -> Bool {
-  any advert in adverts {
-    asked_on(advert.askings, day) is not none or advert.ran_unseen_on(day)
+spec fn is_on_market(members: [Listing], day: Int) -> Bool {
+  any listing in members {
+    asked_on(listing.askings, day) is not none or listing.ran_unseen_on(day)
   }
 }
 
-spec fn market_days_before(adverts: [Listing], end: Int) -> Int {
-  range_list(days.first_day, end).count(day => is_on_market(adverts, day))
+spec fn market_days_before(members: [Listing], end: Int) -> Int {
+  range_list(days.first_day, end).count(day => is_on_market(members, day))
 }
 
 // The days that a home would have if no row gave a figure.
-spec fn priced_days_before(adverts: [Listing], end: Int) -> Int {
-  range_list(days.first_day, end).count(day => not history.is_lowest_on(adverts, day, none))
+spec fn priced_days_before(members: [Listing], end: Int) -> Int {
+  range_list(days.first_day, end).count(day => not history.is_lowest_on(members, day, none))
 }
 
-proof fn spans_count_market_days(spans: [Span], adverts: [Listing], today: Day, end: Day) {
+proof fn spans_count_market_days(spans: [Span], members: [Listing], today: Day, end: Day) {
   require every day: Day {
-    days.is_advertised(spans, day) == (day < today and is_on_market(adverts, day))
+    days.is_advertised(spans, day) == (day < today and is_on_market(members, day))
   }
 
-  claim days.advertised_days_before(spans, end) == market_days_before(adverts, min(end, today))
+  claim days.advertised_days_before(spans, end) == market_days_before(members, min(end, today))
   decreases end - days.first_day
 
-  if end > days.first_day { spans_count_market_days(spans, adverts, today, end - 1) }
+  if end > days.first_day { spans_count_market_days(spans, members, today, end - 1) }
 }
 
-fn count_days(adverts: [Listing], today: Day) -> Int {
-  proved require every advert in adverts { advert.has_no_date_after(today) }
-  claim result == market_days_before(adverts, today)
+fn count_days(members: [Listing], today: Day) -> Int {
+  proved require every listing in members { listing.has_no_date_after(today) }
+  claim result == market_days_before(members, today)
 
-  spans = adverts.flat_map(advert => advert.spans(today))
-  proof spans_count_market_days(spans, adverts, today, days.last_day)
+  spans = members.flat_map(listing => listing.spans(today))
+  proof spans_count_market_days(spans, members, today, days.last_day)
   days.count(spans)
 }
 
-fn Home.new(take adverts: List<Listing>, today: Day) -> Home {
-  proved require every advert in adverts { advert.has_no_date_after(today) }
-  proved require have_one_number(adverts)
-  claim identical(result.listings, old adverts)
+fn Home.new(take members: List<Listing>, today: Day) -> Home {
+  proved require every listing in members { listing.has_no_date_after(today) }
+  proved require have_one_number(members)
+  claim identical(result.listings, old members)
   claim result.days_on_market == market_days_before(result.listings, today)
 
   // No figure lowers a home's days.
   claim result.days_on_market >= priced_days_before(result.listings, today)
 
-  events = history.of(adverts)
-  days_on_market = count_days(adverts, today)
-  Home { listings: adverts, events, days_on_market }
+  events = history.of(members)
+  days_on_market = count_days(members, today)
+  Home { listings: members, events, days_on_market }
 }
 
 pub spec fn times_listed(found: [Home], id: ListingId) -> Int {
   found.sum(home => home.listings.count(member => member.id == id))
 }
 
-fn listings_at(all: [Listing], members: [Size]) -> List<Listing> {
-  proved require listings.have_distinct_ids(all) and every at in members { at < all.size }
-  claim result.size == members.size
+fn listings_at(all: [Listing], positions: [Size]) -> List<Listing> {
+  proved require listings.have_distinct_ids(all) and every at in positions { at < all.size }
+  claim result.size == positions.size
   claim every listing in result {
-    any at in members { identical(listing, all[at]) }
+    any at in positions { identical(listing, all[at]) }
   }
 
   claim every at, listing in all {
-    result.count(member => member.id == listing.id) == members.count(member => member == at)
+    result.count(member => member.id == listing.id) == positions.count(member => member == at)
   }
 
-  ordered = members.sorted()
+  ordered = positions.sorted()
   found = ordered.map(at => all[at])
   prove every at, listing in all {
     found.count(member => member.id == listing.id) == ordered.count(member => member == at)
@@ -158,12 +158,12 @@ pub fn of(all: [Listing], separations: [Separation], today: Day) -> List<Home> {
 
   var found = List<Home>()
   groups = grouping.gather(all, likeness.links(all), separations)
-  for done, members in groups {
+  for done, positions in groups {
     invariant every at, listing in all {
       times_listed(found, listing.id) == grouping.times_placed(groups[..done], at)
     }
 
-    found.push(Home(listings_at(all, members), today))
+    found.push(Home(listings_at(all, positions), today))
   }
 
   found.sort_by_int(home => -home.news().day)

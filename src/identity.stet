@@ -27,13 +27,13 @@ pub data Identity is Json {
 // How surely a home is the apartment, from the most to the least.
 type Match = in_place | corrected | unnumbered | by_address
 
-fn Location.of(adverts: [Listing]) -> Location {
-  claim every advert in adverts {
-    advert.address.apartment is none or result.apartment is not none
+fn Location.of(members: [Listing]) -> Location {
+  claim every listing in members {
+    listing.address.apartment is none or result.apartment is not none
   }
 
   claim result.apartment is none
-    or any advert in adverts { advert.address.apartment == result.apartment }
+    or any listing in members { listing.address.apartment == result.apartment }
 
   var found = Location {
     apartment: none,
@@ -43,13 +43,13 @@ fn Location.of(adverts: [Listing]) -> Location {
     district: none,
   }
 
-  for advert in adverts {
-    found.apartment = found.apartment else advert.address.apartment
-    found.numbers = found.numbers.updated_by(advert.numbers)
-    found.house = found.house else advert.address.house
-    found.street = advert.address.street
-    found.district = found.district else advert.district
-    if advert.address.town.size > found.town.size { found.town = advert.address.town }
+  for listing in members {
+    found.apartment = found.apartment else listing.address.apartment
+    found.numbers = found.numbers.updated_by(listing.numbers)
+    found.house = found.house else listing.address.house
+    found.street = listing.address.street
+    found.district = found.district else listing.district
+    if listing.address.town.size > found.town.size { found.town = listing.address.town }
   }
 
   found

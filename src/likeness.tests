@@ -4,10 +4,10 @@ const sunny = "Sunny corner flat with oak floors and a balcony over the park"
 const reworded = "Oak floors throughout. Park views from the balcony. Must be seen"
 const unrelated = "Garden level with a private patio and new boiler"
 
-// Each advert is its address, apartment, area, bedrooms and description.
-fn links_among(adverts: [Text]) -> List<Link> {
+// Each is a listing's address, apartment, area, bedrooms and description.
+fn links_among(details: [Text]) -> List<Link> {
   var lines = List<Text>()
-  for at, advert in adverts { lines.push("2026-01-01,Agent {at},1,,100,{advert}") }
+  for at, cells in details { lines.push("2026-01-01,Agent {at},1,,100,{cells}") }
   market = market_of(lines)
   expect market.skipped.is_empty()
   links(market.listings)

@@ -47,8 +47,8 @@ const poll_interval = 1s
 
 type Failure { reason: Text }
 
-// Where the program's facts come from.
-type Sources { listings: Path, choices: Path, local: Zone }
+// The two paths and the time zone, which are settled at the start.
+type Setup { listings: Path, choices: Path, local: Zone }
 
 type Followed = file(Follower) | folder(Folder)
 
@@ -104,23 +104,23 @@ fn Followed.poll(edit self, path: Path) -> Feed? {
 fn today_in(local: Zone) -> Day { local.to_local(Clock.now()).date.day_number() }
 
 // If a file can't be read, what it last held stays on the screen.
-fn refresh(edit state: State, sources: Sources) {
+fn refresh(edit state: State, setup: Setup) {
   // Neither new rows nor a new day changes the choices. Only their own file does.
   claim state.app.board.choices == (old state).app.board.choices
     or any store.load(_) returned saved { state.app.board.choices == saved }
 
-  today = today_in(sources.local)
+  today = today_in(setup.local)
   if today != state.app.board.today { state.app.change_board(board => board.set_today(today)) }
 
   state.app.trouble.clear()
-  changed = state.followed.poll(sources.listings) catch e {
+  changed = state.followed.poll(setup.listings) catch e {
     state.app.trouble = "Can't read the listings, so these may be out of date: {e.reason}"
     none
   }
 
   if changed is some(files) { state.app.change_board(board => board.set_files(files)) }
 
-  saved = store.load(sources.choices) catch e {
+  saved = store.load(setup.choices) catch e {
     state.app.trouble = "Can't read your choices: {e.reason}"
     return
   }
@@ -153,12 +153,12 @@ fn save_request(edit app: App, path: Path) {
 }
 
 // Takes over the terminal, runs the view until it ends, and then puts the terminal back.
-fn run_on_screen(edit state: State, sources: Sources) -> ui.Ending {
+fn run_on_screen(edit state: State, setup: Setup) -> ui.Ending {
   (ending, received) = terminal.full_screen(time_to_stop, screen => with ScreenIo = screen.io() {
     ui.run(edit state, (edit draft, edit provider) => with ui.View = edit provider {
-      if ui.every("poll", poll_interval) { refresh(edit draft, sources) }
+      if ui.every("poll", poll_interval) { refresh(edit draft, setup) }
       view.show(edit draft.app)
-      save_request(edit draft.app, sources.choices)
+      save_request(edit draft.app, setup.choices)
     })
   }) catch e {
     fail Failure { reason: "can't use the terminal: {e}" }
@@ -169,21 +169,21 @@ fn run_on_screen(edit state: State, sources: Sources) -> ui.Ending {
   ending
 }
 
-fn starting_state(sources: Sources, wanted: Needs) -> State {
+fn starting_state(setup: Setup, wanted: Needs) -> State {
   // The screen starts with the choices that were saved.
   claim if succeeds {
     last store.load returned saved and result.app.board.choices == saved
   }
 
-  saved = store.load(sources.choices) catch e {
+  saved = store.load(setup.choices) catch e {
     fail Failure { reason: "can't read your choices: {e.reason}" }
   }
 
-  (followed, files) = start_following(sources.listings) catch e {
+  (followed, files) = start_following(setup.listings) catch e {
     fail Failure { reason: "can't read the listings: {e.reason}" }
   }
 
-  board = Board(files, wanted, saved, today_in(sources.local))
+  board = Board(files, wanted, saved, today_in(setup.local))
   State { app: App { board }, followed }
 }
 
@@ -193,9 +193,9 @@ fn run(options: Options, wanted: Needs) -> ui.Ending {
     fail Failure { reason: "there's nowhere to keep your choices, so give --choices: {e}" }
   }
 
-  sources = Sources { listings: options.file.path(), choices, local }
-  var state = starting_state(sources, wanted)
-  run_on_screen(edit state, sources)
+  setup = Setup { listings: options.file.path(), choices, local }
+  var state = starting_state(setup, wanted)
+  run_on_screen(edit state, setup)
 }
 
 fn main() -> u8 {

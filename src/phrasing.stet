@@ -4,7 +4,7 @@
 // descriptions is a bit in a u64, and a neighbor's is compared with 64 of them at once.
 import ./address
 
-// Words that any two adverts might share.
+// Words that any two descriptions might share.
 const filler: Set<Text> = Set.of(
   """
     a an and apartment are as at bed bedroom bedrooms by flat for from has home house in is it near

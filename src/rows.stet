@@ -132,8 +132,8 @@ fn read_bedrooms(text: Str) -> Size? {
 }
 
 fn read_days_run(cell: Str) -> DaysRun? {
-  (digits, unit) = unicode.split_prefix_where(unicode.trim(cell), char => char.is_digit())
-  if unicode.trim(unit).lower_ascii() is not "" | "day" | "days" { return none }
+  (digits, rest) = unicode.split_prefix_where(unicode.trim(cell), char => char.is_digit())
+  if unicode.trim(rest).lower_ascii() is not "" | "day" | "days" { return none }
   DaysRun.of(try digits.parse_digits(10))
 }
 

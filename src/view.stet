@@ -20,7 +20,7 @@ table Field | column: ui.TableColumn {
   price     | ui.TableColumn { title: "Price", width: :fit, align: :right }
   change    | ui.TableColumn { title: "Change", width: :fit, align: :right }
   days      | ui.TableColumn { title: "Days", width: :fit, align: :right }
-  adverts   | ui.TableColumn { title: "Ads", width: :fit, align: :right }
+  listings  | ui.TableColumn { title: "Ads", width: :fit, align: :right }
 }
 
 table when_empty(tab: Tab) -> Str {
@@ -109,7 +109,7 @@ fn cell(home: Home, field: Field, today: Day) -> Run {
     :price => Run { text: money_text(home.price()), style }
     :change => Run { text: wording.change(moved), style: wording.change_style(moved) }
     :days => Run { text: "{home.days_on_market}", style }
-    :adverts => Run { text: "{home.listings.size}", style }
+    :listings => Run { text: "{home.listings.size}", style }
   }
 }
 

@@ -41,7 +41,8 @@ fn is_verb(word: Str) -> Bool { word is "is" | "has" | "offers" }
 // "Apt 4 NE is" has an ending, but "flat 4 as is" and "apartment 2 br has" don't.
 fn is_described_ending(line: [Text], at: Size) -> Bool {
   (is_ending(line, at) and (line.get(at + 1) is some(next) and is_verb(next)))
-    and not (is_unit(line[at]) or line[at] is "as" | "at" | "in" | "is" | "it" | "on")
+    and not (is_measure_abbreviation(line[at])
+      or line[at] is "as" | "at" | "in" | "is" | "it" | "on")
 }
 
 fn is_unnumbered_street(line: [Text]) -> Bool {

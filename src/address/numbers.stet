@@ -36,7 +36,7 @@ fn starts_apartment(term: Str) -> Bool {
   term.split_in(joints).any(piece => is_code(piece) or is_letter_pair(piece))
 }
 
-fn is_unit(word: Str) -> Bool {
+fn is_measure_abbreviation(word: Str) -> Bool {
   word is "br" | "bd" | "ba" | "fl" | "ft" | "sf" | "km" | "mi" | "pw"
 }
 
@@ -47,7 +47,7 @@ fn is_short_code(number: Str) -> Bool {
   is_measure = is_ordinal(rest)
     or (rest.ends_with("m") or rest.ends_with("m2"))
     or (ending == "x" and not rest.ends_with("x"))
-    or is_unit(ending)
+    or is_measure_abbreviation(ending)
   1 <= rest.bytes.count(byte => byte.is_digit()) <= 5
     and (letters.size <= 3 and not is_small_word(letters))
     and (ending.size <= 2 and not is_measure)
