@@ -6,7 +6,7 @@ type Kind = floor | block | bedrooms | other_count
 // Where on a line some words may be an aside.
 type Reach = anywhere | opening | alone | nowhere
 
-// Every word that makes an aside. Many mean something else too, so they aren't all trusted alike.
+// The words that make an aside. Many mean something else too, so they aren't all trusted alike.
 // - `leads` is for "Floor 2". Later in a line, "Tower" ends a building's name.
 // - `trails` is for "2nd Floor". Most need a line alone, since they may start a street's name,
 //   as in "12 Level Crossing". A count of bedrooms is found anywhere, by `bedrooms_end`.
@@ -19,32 +19,33 @@ table AsideWord | kind: Kind   | leads: Reach | trails: Reach | owns_number: Boo
   floor         | :floor       | :anywhere    | :anywhere     | true              | false
   flr           | :floor       | :anywhere    | :anywhere     | true              | true
   level         | :floor       | :anywhere    | :alone        | true              | false
-  fl            | :floor       | :anywhere    | :alone        | true              | true
   storey        | :floor       | :anywhere    | :alone        | true              | true
   block         | :block       | :anywhere    | :alone        | false             | false
-  blk           | :block       | :anywhere    | :alone        | false             | false
-  building      | :block       | :anywhere    | :alone        | false             | false
-  bldg          | :block       | :anywhere    | :alone        | false             | false
   tower         | :block       | :opening     | :nowhere      | false             | true
   bed           | :bedrooms    | :nowhere     | :alone        | true              | false
-  beds          | :bedrooms    | :nowhere     | :alone        | true              | false
-  bedroom       | :bedrooms    | :nowhere     | :alone        | true              | false
-  bedrooms      | :bedrooms    | :nowhere     | :alone        | true              | false
-  br            | :bedrooms    | :nowhere     | :alone        | true              | false
-  bedroomed     | :bedrooms    | :nowhere     | :nowhere      | false             | false
   bd            | :bedrooms    | :nowhere     | :nowhere      | false             | false
-  bdrm          | :bedrooms    | :nowhere     | :nowhere      | false             | false
   bath          | :other_count | :nowhere     | :alone        | false             | true
-  baths         | :other_count | :nowhere     | :alone        | false             | true
-  room          | :other_count | :nowhere     | :alone        | true              | true
-  rooms         | :other_count | :nowhere     | :alone        | true              | true
   miles         | :other_count | :nowhere     | :alone        | true              | true
-  minutes       | :other_count | :nowhere     | :alone        | true              | true
 }
 
-fn is_floor(word: Str) -> Bool { AsideWord.from_name(word)?.kind == :floor }
+// Words that are trusted alike share a row above.
+table aside_word(word: Str) -> AsideWord? {
+  "floor"                                   => :floor
+  "flr"                                     => :flr
+  "level"                                   => :level
+  "storey" or "fl"                          => :storey
+  "block" or "blk" or "building" or "bldg"  => :block
+  "tower"                                   => :tower
+  "bed" or "beds" or "bedroom" or "bedrooms" or "br" => :bed
+  "bd" or "bdrm" or "bedroomed"             => :bd
+  "bath" or "baths"                         => :bath
+  "miles" or "minutes" or "room" or "rooms" => :miles
+  else                                      => none
+}
 
-fn is_bedroom(word: Str) -> Bool { AsideWord.from_name(word)?.kind == :bedrooms }
+fn is_floor(word: Str) -> Bool { aside_word(word)?.kind == :floor }
+
+fn is_bedroom(word: Str) -> Bool { aside_word(word)?.kind == :bedrooms }
 
 // Whether the two words at `at` are within this reach.
 fn Reach.covers(self, line: [Text], at: Size) -> Bool {
@@ -87,14 +88,14 @@ fn bedrooms_end(line: [Text], at: Size) -> Size? {
 // Where a word with its label ends, such as "Block B" or "top floor", if one starts at `at`.
 fn labeled_end(line: [Text], at: Size) -> Size? {
   [first, second, ..] = line[at..] else return none
-  if AsideWord.from_name(first) is some(leading) and leading.leads.covers(line, at) {
-    is_zip_code = leading is :fl and may_be_postal(second)
+  if aside_word(first) is some(leading) and leading.leads.covers(line, at) {
+    is_zip_code = first == "fl" and may_be_postal(second)
     is_label = is_code(second) and not is_ordinal(second) and not is_zip_code
     return if is_label { at + 2 } else { none }
   }
 
   if first is "lower" | "upper" and second == "ground" { return labeled_end(line, at + 1) }
-  trailing = try AsideWord.from_name(second)
+  trailing = try aside_word(second)
   if not trailing.trails.covers(line, at) { return none }
 
   // In "Kastanienallee 12 Floor 2" the 12 is the house's.
@@ -103,13 +104,12 @@ fn labeled_end(line: [Text], at: Size) -> Size? {
   if is_label { after_dwelling(line, at + 2) } else { none }
 }
 
-// Whether the word at `at` is a floor with its label after it, so that a number before it isn't
-// its.
+// Whether the word at `at` is a floor that has its own label after it.
 fn is_labeled_floor(line: [Text], at: Size) -> Bool {
   is_floor(line[at]) and (line.get(at + 1) is some(label) and is_code(label))
 }
 
-fn owns_number_before(word: Str) -> Bool { AsideWord.from_name(word)?.owns_number == true }
+fn owns_number_before(word: Str) -> Bool { aside_word(word)?.owns_number == true }
 
 // "2 bed flat" and "2 floor" are counts, but "4 floor 2" isn't.
 fn starts_with_count(line: [Text]) -> Bool {
@@ -175,7 +175,7 @@ fn town_in(after_street: [Text]) -> List<Text> {
   // "Beds" is also short for Bedfordshire, and "Church End, Beds" has to keep its "End".
   has_count = after_street.any(word => is_bedroom(word) and word != "beds")
   after_street.filter(word => {
-    is_aside = AsideWord.from_name(word)?.in_town == false or (has_count and is_dwelling(word))
+    is_aside = aside_word(word)?.in_town == false or (has_count and is_dwelling(word))
     is_direction(word) or not (is_code(word) or is_aside)
   })
 }
