@@ -95,11 +95,6 @@ pub fn Dismissal.of(home: Home, separations: [Separation], today: Day) -> Dismis
 // A dismissal is over once the home has cost less than was turned down, even if the price then goes
 // back up.
 fn Dismissal.holds(self, home: Home) -> Bool {
-  // A home that's on the market for less now is never hidden.
-  claim if home.events.last() is some(latest) and latest.price < @price {
-    not result or (latest.kind is :withdrawn and not home.has(@listing))
-  }
-
   // A home stays hidden just as long as it hasn't cost less at any time since.
   claim result == not any at in 0..home.events.size { @is_undercut_at(home, at) }
 
